@@ -1,0 +1,31 @@
+# Notes
+
+## Open questions
+The brief is silent on these. Each says what the app does for now.
+
+- **When an every-other-week bouquet is skipped, does it come one week later or two?** Two. A run keeps its rhythm, so a closure doesn't pile both halves of those customers into the same weeks.
+- **What if a delivery day passes and nobody marks the bouquet?** The app doesn't guess. The bouquet stays scheduled on that day, and the florist is asked until they mark it delivered or missed.
+- **Does the cutoff bind the florist?** No. They can pause a week for a customer who phones, up to its delivery day.
+- **When is a subscription "about to run out"?** With three bouquets or fewer to come. The florist can change that number.
+- **Does everyone get their flowers on the same day?** Yes. The shop has one delivery day and one cutoff a week.
+
+## Rules that must always hold
+Who may see and do what:
+- A **visitor** sees the shop's name, and can sign in or make an account.
+- A **customer** sees only their own subscriptions. They can pause and resume their own weeks, and change where their flowers go. They can change nothing else.
+- A **florist** sees every subscription. Only a florist records payments and refunds, marks bouquets, closes weeks and changes the shop's settings.
+- An **admin** is a florist who also gives out roles.
+
+Bouquets:
+- Delivered and scheduled bouquets always add up to the number bought, even when a pause overlaps a closure.
+- The number bought is what was paid for, less what was refunded. A delivered bouquet can't be refunded.
+- No bouquet is scheduled in a week that's paused or closed, and a subscription never gets two in one week.
+- Nobody waits longer than they have to: a run takes every free week of its rhythm until it's used up.
+- A customer can't pause or resume a week whose cutoff has passed, so nothing that they do changes that week's count.
+- Only a scheduled bouquet can be marked delivered, only once, and not before its week begins.
+- A bouquet that's added or made up never lands on a day that has passed.
+- A week whose delivery day has passed can't be closed or reopened.
+- A subscription that has had a delivery can't be deleted.
+
+## Other rules that a user would notice
+- A week runs from Monday to Sunday. Days and cutoffs go by the shop's time zone.
