@@ -1,0 +1,20 @@
+// The first screen.
+import icons { Icon }
+import ../../src/subscriptions
+import ./layout { Shell }
+
+view HomeScreen() at "/" in Shell {
+  live mine = await Server.subscriptions.mine()
+
+  <h1>"Your bouquets"</h1>
+  if @mine.is_empty() {
+    <div class="empty">
+      <Icon name={icons.sprout}/>
+      <h2>"No bouquets yet"</h2>
+      <p>
+        "Give the shop the email address that you signed in with. Once they've recorded your payment, your dates will be here."
+      </p>
+    </div>
+  }
+  for details in @mine { <h2>{details.delivery.address}</h2> }
+}
