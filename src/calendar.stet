@@ -1,0 +1,94 @@
+// The shop's weeks: the day on which each one's flowers go out, and when its cutoff passes.
+import time { Date }
+import zone { LocalTime }
+
+// Weeks run from Monday to Sunday, and are counted from January 5, 1970. The limit keeps every
+// week within the years that a Date can have.
+pub type Week = Int where 0 <= it <= 400_000
+
+// The day number of week 0's Monday.
+const first_monday = 4
+
+// Some weeks in a row, including both ends.
+pub data Span { first: Week, last: Week }
+  where first <= last, "The last week can't be before the first."
+
+pub fn Span.has(self, week: Int) -> Bool { @first <= week <= @last }
+
+// Gathers weeks into spans, in order. Two neighbors share one if they `belong_together`.
+pub fn spans(weeks: [Week], belong_together: fn(Week, Week) -> Bool) -> List<Span> {
+  var found = List<Span>()
+  for week in weeks.sorted() {
+    if found.last() is some(span) and span.last + 1 == week and belong_together(span.last, week) {
+      found[found.size - 1] = Span { first: span.first, last: week }
+    } else {
+      found.push(Span { first: week, last: week })
+    }
+  }
+
+  found
+}
+
+pub type Weekday = monday | tuesday | wednesday | thursday | friday | saturday | sunday
+
+// A week's cutoff is on the last `cutoff_day` up to its delivery, which may be in the week before.
+pub data Timetable {
+  delivery_day: Weekday = :friday,
+  cutoff_day: Weekday = :tuesday,
+  cutoff_hour: time.Hour = 18,
+}
+
+// The timetable, with the day and the hour that the shop's own clock shows.
+pub data Calendar { timetable: Timetable, day: time.DayNumber, hour: time.Hour }
+
+pub fn Calendar.new(timetable: Timetable, now: LocalTime) -> Calendar {
+  Calendar { timetable, day: now.date.day_number(), hour: now.time.hour }
+}
+
+pub fn Calendar.today(self) -> Date { Date.from_day_number(@day) }
+
+pub fn Calendar.this_week(self) -> Week { (@day - first_monday).floor_div(7) }
+
+// The first week whose delivery day is today or later.
+pub fn Calendar.upcoming_week(self) -> Week {
+  claim every week: Week { (week >= result) == (@delivery_day(week) >= @day) }
+
+  (@day - @delivery_day(0)).ceil_div(7)
+}
+
+// The first week whose cutoff hasn't passed.
+pub fn Calendar.first_open_week(self) -> Week {
+  claim every week: Week {
+    (week >= result)
+      == (@day < @cutoff_day(week)
+        or (@day == @cutoff_day(week) and @hour < @timetable.cutoff_hour))
+  }
+
+  // A week whose flowers have already gone out is never open.
+  claim @delivery_day(result) >= @day
+
+  earliest_cutoff = if @hour < @timetable.cutoff_hour { Int(@day) } else { @day + 1 }
+  (earliest_cutoff - @cutoff_day(0)).ceil_div(7)
+}
+
+pub fn Calendar.delivery_date(self, week: Week) -> Date {
+  Date.from_day_number(@delivery_day(week))
+}
+
+pub fn Calendar.cutoff_date(self, week: Week) -> Date { Date.from_day_number(@cutoff_day(week)) }
+
+fn Calendar.delivery_day(self, week: Week) -> Int {
+  first_monday + 7 * week + Int(@timetable.delivery_day)
+}
+
+fn Calendar.cutoff_day(self, week: Week) -> Int {
+  days_of_notice = (Int(@timetable.delivery_day) - Int(@timetable.cutoff_day)).floor_mod(7)
+  @delivery_day(week) - days_of_notice
+}
+
+// Returns the weeks whose delivery day is from one date through the other, if there are any.
+pub fn Calendar.weeks_delivering(self, from: Date, through: Date) -> Span? {
+  first = try Week.of((from.day_number() - @delivery_day(0)).ceil_div(7))
+  last = try Week.of((through.day_number() - @delivery_day(0)).floor_div(7))
+  if first <= last { Span { first, last } } else { none }
+}

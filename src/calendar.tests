@@ -1,0 +1,53 @@
+pub fn date(text: Str) -> Date { Date.parse(text) else panic("not a date") }
+
+// Counts from the week in which every scene starts, so `week(0)` delivers on Friday, March 5, 2027.
+pub fn week(number: Int) -> Week { 2982 + number }
+
+pub fn weeks(first: Int, last: Int) -> Span { Span { first: week(first), last: week(last) } }
+
+pub fn calendar_on(day: Str, hour: time.Hour = 9, timetable: Timetable = Timetable {}) -> Calendar {
+  Calendar { timetable, day: date(day).day_number(), hour }
+}
+
+test "a week's flowers go out on Friday, and its cutoff is on Tuesday" {
+  monday = calendar_on("2027-03-01")
+  expect monday.delivery_date(week(0)) == date("2027-03-05")
+  expect monday.cutoff_date(week(0)) == date("2027-03-02")
+  expect monday.delivery_date(week(44)) == date("2028-01-07")
+}
+
+test "a week runs from Monday to Sunday" {
+  expect calendar_on(each("2027-03-01", "2027-03-07")).this_week() == week(0)
+  expect calendar_on("2027-03-08").this_week() == week(1)
+}
+
+test "a week is upcoming until the end of its delivery day" {
+  expect calendar_on("2027-03-05", hour: 23).upcoming_week() == week(0)
+  expect calendar_on("2027-03-06", hour: 0).upcoming_week() == week(1)
+}
+
+test "a cutoff passes on the hour" {
+  expect calendar_on("2027-03-02", hour: 17).first_open_week() == week(0)
+  expect calendar_on("2027-03-02", hour: 18).first_open_week() == week(1)
+}
+
+test "a cutoff can be in the week before its delivery" {
+  timetable = Timetable { delivery_day: :monday, cutoff_day: :thursday }
+  friday = calendar_on("2027-03-05", timetable: timetable)
+  expect friday.cutoff_date(week(1)) == date("2027-03-04")
+  expect friday.upcoming_week() == week(1) and friday.first_open_week() == week(2)
+}
+
+test "a trip covers just the weeks whose delivery day is in it" {
+  monday = calendar_on("2027-03-01")
+  expect monday.weeks_delivering(date("2027-03-12"), date("2027-03-26")) == weeks(1, 3)
+  expect monday.weeks_delivering(date("2027-03-13"), date("2027-03-25")) == weeks(2, 2)
+  expect monday.weeks_delivering(date("2027-03-13"), date("2027-03-18")) is none
+}
+
+test "neighboring weeks share a span if they belong together" {
+  unsorted = [week(4), week(1), week(2), week(5)]
+  expect spans(unsorted, (_, _) => true) == [weeks(1, 2), weeks(4, 5)]
+  expect spans(unsorted, (a, _) => a != week(4)) == [weeks(1, 2), weeks(4, 4), weeks(5, 5)]
+  expect spans([], (_, _) => true).is_empty()
+}
