@@ -1,0 +1,72 @@
+// A run of prepaid bouquets, and the weeks in which they come.
+//
+// No future date is ever saved. A run records what was bought and which weeks are spoken for, and
+// its schedule is laid out afresh from that. So there's nothing to push along when a week is paused
+// or closed, and a week that's both can't be counted twice.
+import time { Date }
+import ./calendar { Week }
+
+pub type Rhythm = weekly | every_other_week
+
+pub table Rhythm.weeks_apart(self) -> Int {
+  :weekly           => 1
+  :every_other_week => 2
+}
+
+pub data Run {
+  bought: Size,
+  rhythm: Rhythm,
+  first_week: Week,                    // The rhythm counts from here.
+  delivered: Map<Week, Date> = Map(),  // These keep their dates if the delivery day is changed.
+  paused: Set<Week> = Set(),
+  missed: Set<Week> = Set(),
+  idle: Set<Week> = Set(),  // These went by while the run had no bouquet to send.
+} where delivered.size <= bought
+
+pub fn Run.remaining(self) -> Size { @bought - @delivered.size }
+
+pub fn Run.is_in_rhythm(self, week: Week) -> Bool {
+  week >= @first_week and (@rhythm is :weekly or (week - @first_week) % 2 == 0)
+}
+
+fn Run.is_free(self, closed: Set<Week>, week: Week) -> Bool {
+  not (closed.has(week)
+    or @paused.has(week)
+    or @delivered.has(week)
+    or @missed.has(week)
+    or @idle.has(week))
+}
+
+// Returns the week of each bouquet that's still to come, in order.
+pub fn Run.schedule(self, closed: Set<Week>) -> List<Week> {
+  // Nobody loses a bouquet or gains one, however the pauses and the closures fall.
+  claim @delivered.size + result.size == @bought
+
+  // No flowers go to an empty house or come from a closed shop, and no week gets two bouquets.
+  claim every week in result {
+    not @paused.has(week) and not closed.has(week) and not @delivered.has(week)
+  }
+
+  claim every j in 0..result.size {
+    every i in 0..j { result[i] < result[j] }
+  }
+
+  // The run takes the free weeks of its rhythm, and passes over none of them.
+  claim every week in result { @is_in_rhythm(week) and @is_free(closed, week) }
+  claim every week: Week {
+    if result.last() is some(last)
+        and week <= last
+        and @is_in_rhythm(week)
+        and @is_free(closed, week) {
+      result.has(week)
+    }
+  }
+
+  var weeks = List<Week>(), next = @first_week
+  while weeks.size < @remaining() {
+    if @is_free(closed, next) { weeks.push(next) }
+    next += @rhythm.weeks_apart()
+  }
+
+  weeks
+}
