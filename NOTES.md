@@ -11,7 +11,7 @@ The brief is silent on these. Each says what the app does for now.
 
 ## Rules that must always hold
 Who may see and do what:
-- A **visitor** sees the shop's name, and can sign in or make an account.
+- A **visitor** can only sign in or make an account.
 - A **customer** sees only their own subscriptions. They can pause and resume their own weeks, and change where their flowers go. They can change nothing else.
 - A **florist** sees every subscription. Only a florist records payments and refunds, marks bouquets, closes weeks and changes the shop's settings.
 - An **admin** is a florist who also gives out roles.
@@ -29,3 +29,5 @@ Bouquets:
 
 ## Other rules that a user would notice
 - A week runs from Monday to Sunday. Days and cutoffs go by the shop's time zone.
+- Until a florist saves the settings, flowers go out on Fridays, and changes close on Tuesday at 6 PM UTC.
+- New settings apply at once, so a later cutoff can reopen a week. Delivered bouquets keep their dates.

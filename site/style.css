@@ -16,6 +16,7 @@ h2 { font-size: 1.4rem; letter-spacing: 0 }
 .brand { font: 600 1.25rem var(--font-heading) }
 .account-link { display: flex; text-decoration: none }
 .short-form { max-width: 36rem }
+.fields { display: grid; grid-template-columns: repeat(auto-fit, minmax(9rem, 1fr)); align-items: start; gap: 1rem }
 
 .doorstep { display: grid; grid-template-columns: repeat(auto-fit, min(26rem, 100%)); place-content: center; align-items: center; gap: 2rem 5rem; min-height: 100dvh; padding: 1.5rem; background: var(--blush) }
 .doorstep > header { display: grid; gap: 1rem; font-size: 1.1rem }

@@ -1,10 +1,13 @@
 // What the server saves, and the rules that it follows. Rows are held in memory, and each change is
 // synced to a log on disk before the reply is sent.
 import email { Email }
+import json { Json }
+import tzdata
 import server/members
 import server/private_rows { Private }
 import server/saved_state
 import server/store
+import ./calendar { Calendar, Timetable }
 import ./roles { Role }
 
 // A form shows the message that follows each `where`.
@@ -17,6 +20,18 @@ pub type Address = Text
 pub type Phone = Text where it.char_count() <= 40, "Keep the phone number to 40 characters."
 pub type Note = Text where it.char_count() <= 300, "Keep the note to 300 characters."
 
+pub type LowCount = Int where 1 <= it <= 12, "Choose a number from 1 to 12."
+
+pub data Shop {
+  name: UserName = "Twelve Bouquets",
+  time_zone: Text = "UTC",
+  timetable: Timetable = Timetable {},
+  running_out_at: LowCount = 3,  // A run is about to end if it has this many left, or fewer.
+}
+
+// Every user may see all of the settings, so nothing secret goes in them.
+pub Shop is Json
+
 pub data Customer { name: UserName, email: Email? = none }
 
 // Where the flowers go, which a customer may change for themselves.
@@ -28,6 +43,8 @@ pub data Subscription { customer: Customer, delivery: Delivery }
 pub const no_account = ""
 
 pub type State {
+  pub shop: Shop? = none,  // This is none until a florist has saved the settings.
+
   // By user id. Show these to others, and not email addresses.
   pub names: store.Table<Text, UserName> = store.Table(),
 
@@ -43,6 +60,15 @@ pub SubscriptionIndexes is store.Indexes<Text, Private<Subscription>> {
 }
 
 pub State is store.Tables
+
+pub fn State.settings(self) -> Shop { @shop else Shop {} }
+
+// Returns the shop's calendar as it stands at this moment.
+pub fn State.calendar(self, now: Moment) -> Calendar {
+  shop = @settings()
+  time_zone = tzdata.load(shop.time_zone) else panic("an invariant keeps the time zone valid")
+  Calendar(shop.timetable, time_zone.to_local(now))
+}
 
 pub const database = saved_state.Database<State>.new()
 
@@ -66,11 +92,17 @@ pub State is saved_state.Stored {
   // nothing is saved. state.tests breaks each one on purpose.
   fn rules(before: State, after: State, edit tx: saved_state.Tx) {
     // A new table won't compile until it's listed here. Give it a rule, or write `name: _`.
-    State { names, subscriptions } = after
+    State { shop, names, subscriptions } = after
     is_florist = tx.role >= Role.florist.rank()
 
     only_own_name = names.all_changes(before.names, (member_id, _, _) => member_id == tx.user_id)
     tx.guard_rule("only a florist can set someone else's name", is_florist or only_own_name)
+
+    kept_settings = tx.keeps_rule(
+      "only a florist can change the shop's settings",
+      is_florist or shop == before.shop,
+    )
+    proved require kept_settings
 
     only_own = subscriptions.all_changes(before.subscriptions, (_, old_row, new_row) => {
       tx.user_id != no_account and old_row?.owner == tx.user_id and new_row?.owner == tx.user_id
@@ -81,5 +113,10 @@ pub State is saved_state.Stored {
       is_florist or only_own,
     )
     proved require kept_only_own
+  }
+
+  fn invariants(before: State, after: State, edit checks: saved_state.Checks) {
+    has_zone = after.shop == before.shop or tzdata.load(after.settings().time_zone) is not none
+    checks.guard_rule("the shop's time zone exists", has_zone)
   }
 }

@@ -1,9 +1,11 @@
 // What the screens share.
 import avatar { Avatar }
 import icons { Icon }
+import router
 import widgets/dialog
 import widgets/toasts
 import ../../src/account
+import ../../src/shop
 import ./sign_in { SignInAgain }
 
 // Goes around every screen.
@@ -32,12 +34,15 @@ pub view Doorstep(children: view()) in Layout {
 // Goes around the screens that need an account.
 pub view Shell(children: view()) in Layout {
   live name = await Server.account.my_name()
+  live is_florist = await Server.account.is_florist()
+  live settings = await Server.shop.settings()
 
   task live { await Server.follow_changes() }
 
   <div class="shell">
     <header>
-      <a class="brand" href="/"><Icon name={icons.flower_2}/>"Twelve Bouquets"</a>
+      <a class="brand" href="/"><Icon name={icons.flower_2}/>{@settings.name}</a>
+      if @is_florist { <FloristNav/> }
       <div class="row end">
         <a class="account-link" href="/account" aria-label="Your account"><Avatar name={@name}/></a>
         <button class="ghost small" on.click={Server.sign_out("/")}>"Sign out"</button>
@@ -47,6 +52,16 @@ pub view Shell(children: view()) in Layout {
   </div>
   <dialog.ConfirmDialog/>
   <toasts.ToastList/>
+}
+
+view FloristNav() {
+  live section = copy router.segments().first() else ""
+
+  <nav>
+    <a href="/settings" aria-current={if @section is "settings" | "people" { "page" }}>
+      <Icon name={icons.settings}/>"Settings"
+    </a>
+  </nav>
 }
 
 // An input and its label. If what's typed is refused, Stet puts the reason after the label, inside

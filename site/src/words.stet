@@ -1,0 +1,23 @@
+// How the screens put things, so that they all agree.
+import locale
+import time
+import ../../src/calendar { Timetable, Weekday }
+
+pub table weekday(day: Weekday) -> Str {
+  :monday    => "Monday"
+  :tuesday   => "Tuesday"
+  :wednesday => "Wednesday"
+  :thursday  => "Thursday"
+  :friday    => "Friday"
+  :saturday  => "Saturday"
+  :sunday    => "Sunday"
+}
+
+pub fn hour(of_day: time.Hour) -> Text {
+  locale.time(time.TimeOfDay { hour: of_day, minute: 0, second: 0, ms: 0 })
+}
+
+pub fn timetable(shown: Timetable) -> Text {
+  cutoff = "{weekday(shown.cutoff_day)} at {hour(shown.cutoff_hour)}"
+  "Flowers go out on {weekday(shown.delivery_day)}s. Changes close on {cutoff}."
+}
