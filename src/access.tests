@@ -11,6 +11,7 @@ test "each route keeps users apart" with scenarios {
   set_time_limit(5m)
   access_test.run(play, set_up_users, [
     :shared("/_calls/account/join"),
+    :shared("/_calls/closures/upcoming"),
     :shared("/_calls/reset/*"),
     :shared("/_calls/shop/settings"),
   ])
@@ -48,7 +49,11 @@ fn set_up_users(name: Str) -> Customer {
   Customer {
     people: [user],
     staff: [copy admin, copy clerk],  // They may see every user's data.
-    staff_only: ["/_calls/people/*", "/_calls/shop/* except /_calls/shop/settings"],
+    staff_only: [
+      "/_calls/closures/* except /_calls/closures/upcoming",
+      "/_calls/people/*",
+      "/_calls/shop/* except /_calls/shop/settings",
+    ],
     refused: [(signed_out, "/_calls/account/my_name"), (clerk, only_for_admins)],
     leavers: [(leaver, admin.new_call(Server.people.set_disabled(leaver_id, true)))],
   }

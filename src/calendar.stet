@@ -15,6 +15,9 @@ pub data Span { first: Week, last: Week }
 
 pub fn Span.has(self, week: Int) -> Bool { @first <= week <= @last }
 
+// A span with its first and last delivery days, for a screen.
+pub data DatedSpan { span: Span, from: Date, through: Date }
+
 // Gathers weeks into spans, in order. Two neighbors share one if they `belong_together`.
 pub fn spans(weeks: [Week], belong_together: fn(Week, Week) -> Bool) -> List<Span> {
   var found = List<Span>()
@@ -76,6 +79,10 @@ pub fn Calendar.delivery_date(self, week: Week) -> Date {
 }
 
 pub fn Calendar.cutoff_date(self, week: Week) -> Date { Date.from_day_number(@cutoff_day(week)) }
+
+pub fn Calendar.dated(self, span: Span) -> DatedSpan {
+  DatedSpan { span, from: @delivery_date(span.first), through: @delivery_date(span.last) }
+}
 
 fn Calendar.delivery_day(self, week: Week) -> Int {
   first_monday + 7 * week + Int(@timetable.delivery_day)

@@ -7,7 +7,7 @@ import server/members
 import server/private_rows { Private }
 import server/saved_state
 import server/store
-import ./calendar { Calendar, Timetable }
+import ./calendar { Calendar, Timetable, Week }
 import ./roles { Role }
 
 // A form shows the message that follows each `where`.
@@ -20,6 +20,7 @@ pub type Address = Text
 pub type Phone = Text where it.char_count() <= 40, "Keep the phone number to 40 characters."
 pub type Note = Text where it.char_count() <= 300, "Keep the note to 300 characters."
 
+pub type Reason = Text where it.char_count() <= 60, "Keep the reason to 60 characters."
 pub type LowCount = Int where 1 <= it <= 12, "Choose a number from 1 to 12."
 
 pub data Shop {
@@ -45,6 +46,8 @@ pub const no_account = ""
 pub type State {
   pub shop: Shop? = none,  // This is none until a florist has saved the settings.
 
+  pub closures: store.Table<Week, Reason> = store.Table(),  // Each closed week has a row.
+
   // By user id. Show these to others, and not email addresses.
   pub names: store.Table<Text, UserName> = store.Table(),
 
@@ -62,6 +65,8 @@ pub SubscriptionIndexes is store.Indexes<Text, Private<Subscription>> {
 pub State is store.Tables
 
 pub fn State.settings(self) -> Shop { @shop else Shop {} }
+
+pub fn State.closed_weeks(self) -> Set<Week> { Set.of(@closures.all().keys()) }
 
 // Returns the shop's calendar as it stands at this moment.
 pub fn State.calendar(self, now: Moment) -> Calendar {
@@ -92,7 +97,7 @@ pub State is saved_state.Stored {
   // nothing is saved. state.tests breaks each one on purpose.
   fn rules(before: State, after: State, edit tx: saved_state.Tx) {
     // A new table won't compile until it's listed here. Give it a rule, or write `name: _`.
-    State { shop, names, subscriptions } = after
+    State { shop, closures, names, subscriptions } = after
     is_florist = tx.role >= Role.florist.rank()
 
     only_own_name = names.all_changes(before.names, (member_id, _, _) => member_id == tx.user_id)
@@ -103,6 +108,16 @@ pub State is saved_state.Stored {
       is_florist or shop == before.shop,
     )
     proved require kept_settings
+
+    closed_in_time = closures.all_changes(before.closures, (week, _, _) => {
+      is_florist and week >= before.calendar(tx.now).upcoming_week()
+    })
+
+    kept_closures = tx.keeps_rule(
+      "only a florist can close or reopen a week, and only up to its delivery day",
+      closed_in_time,
+    )
+    proved require kept_closures
 
     only_own = subscriptions.all_changes(before.subscriptions, (_, old_row, new_row) => {
       tx.user_id != no_account and old_row?.owner == tx.user_id and new_row?.owner == tx.user_id

@@ -1,18 +1,20 @@
 // These tests break each rule in `State.rules` on purpose. The mutations never do, so nothing else
 // would notice if a rule were weakened or removed.
+import ./calendar { date, week }
 
 fn sample() -> Subscription {
   Subscription { customer: Customer { name: "Ann" }, delivery: Delivery { address: "1 Elm St" } }
 }
 
 // Returns whether the rules let `user_id` make this edit. Subscription 1 is Ann's, subscription 2
-// has no account, and Flo is the florist.
+// has no account, and Flo is the florist. It's the Wednesday of week 0, whose cutoff has passed.
 fn is_allowed(user_id: Str, make_edit: fn(edit State)) -> Bool {
   var before = State {}
   before.subscriptions.insert("1", Private("ann", sample()))
   before.subscriptions.insert("2", Private(no_account, sample()))
   role = if user_id == "flo" { Role.florist } else { Role.customer }
-  var after = copy before, tx = saved_state.fake_tx(user_id, Moment.epoch(), role.rank())
+  now = date("2027-03-03").start_of_day()
+  var after = copy before, tx = saved_state.fake_tx(user_id, now, role.rank())
   make_edit(edit after)
   saved_state.run_rules(before, after, edit tx)
   tx.broken_rule is none
@@ -35,4 +37,16 @@ test "a customer can't add or remove a subscription" {
   expect is_allowed("flo", db => db.subscriptions.put("3", Private("ann", sample())))
   expect not is_allowed("ann", db => db.subscriptions.put("3", Private("ann", sample())))
   expect not is_allowed("ann", db => db.subscriptions.remove("1"))
+}
+
+test "only a florist can change the settings, and only to a real time zone" {
+  expect is_allowed("flo", db => { db.shop = Shop { time_zone: "Europe/Oslo" } })
+  expect not is_allowed("ann", db => { db.shop = Shop { time_zone: "Europe/Oslo" } })
+  expect not is_allowed("flo", db => { db.shop = Shop { time_zone: "Narnia" } })
+}
+
+test "only a florist can close a week, and only up to its delivery day" {
+  expect is_allowed("flo", db => db.closures.put(week(0), ""))
+  expect not is_allowed("flo", db => db.closures.put(week(-1), ""))
+  expect not is_allowed("ann", db => db.closures.put(week(3), ""))
 }

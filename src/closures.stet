@@ -1,0 +1,29 @@
+// The weeks in which the shop is closed. No subscription is edited here, since each run's schedule
+// is laid out around these weeks whenever it's read.
+import server/backend { Now, Staff, User }
+import ./calendar { DatedSpan, Span }
+import ./deadlines
+import ./state { Reason, State }
+
+pub data Closure { weeks: DatedSpan, reason: Text }
+
+// Lists the closed weeks that are still to come. Neighbors that have the same reason are joined.
+export query upcoming(_: User, db: State, now: Now) -> List<Closure> {
+  shop_calendar = db.calendar(now)
+  weeks = db.closures.all().from(shop_calendar.upcoming_week()).keys()
+  spans = calendar.spans(weeks, (a, b) => db.closures.get(a) == db.closures.get(b))
+  spans.map(span => Closure {
+    weeks: shop_calendar.dated(span),
+    reason: db.closures.get(span.first) else panic("the week came from this table"),
+  })
+}
+
+export mutation close(_: Staff, edit db: State, now: Now, span: Span, reason: Reason) {
+  deadlines.check_upcoming(db.calendar(now), span)
+  for week in span.first..=span.last { db.closures.put(week, reason) }
+}
+
+export mutation reopen(_: Staff, edit db: State, now: Now, span: Span) {
+  deadlines.check_upcoming(db.calendar(now), span)
+  for week in span.first..=span.last { db.closures.remove(week) }
+}

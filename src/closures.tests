@@ -1,0 +1,49 @@
+import server/scenarios { TestClient, wait }
+import ./account { joined, signed_in }
+import ./calendar { weeks }
+import ./main { play }
+
+with scenarios
+
+fn listed(client: TestClient) -> List<Text> {
+  client.send(Server.closures.upcoming())
+    .map(it => "{it.weeks.from} to {it.weeks.through}: {it.reason}")
+}
+
+test "a florist closes some weeks, and reopens one in the middle" {
+  play(() => {
+    florist = signed_in("admin")
+    florist.send(Server.closures.close(weeks(1, 3), "Vacation"))
+    florist.send(Server.closures.close(weeks(4, 4), "Painting"))
+    florist.send(Server.closures.reopen(weeks(2, 2)))
+    expect listed(joined("ann")) == [
+      "2027-03-12 to 2027-03-12: Vacation",
+      "2027-03-26 to 2027-03-26: Vacation",
+      "2027-04-02 to 2027-04-02: Painting",
+    ]
+  })
+}
+
+test "a week can't be closed or reopened once its day has passed, or years ahead" {
+  play(() => {
+    florist = signed_in("admin")
+    florist.send(Server.closures.close(weeks(0, 2), "Vacation"))
+    wait(5 * 24h)
+    expect listed(florist) == ["2027-03-12 to 2027-03-19: Vacation"]
+    for call in [Server.closures.close(weeks(0, 1), ""), Server.closures.reopen(weeks(0, 1))] {
+      expect florist.send(call) fails e and e.message == "March 5 has already passed."
+    }
+
+    expect florist.send(Server.closures.close(weeks(1, 300), "")) fails e
+      and e.message == "That's more than 5 years away. Check the year."
+  })
+}
+
+test "a customer can't close or reopen the shop" {
+  play(() => {
+    ann = joined("ann")
+    for call in [Server.closures.close(weeks(1, 1), ""), Server.closures.reopen(weeks(1, 1))] {
+      expect ann.send(call) fails e and e.kind is :forbidden
+    }
+  })
+}
