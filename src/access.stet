@@ -1,5 +1,6 @@
 // Who may see and do what. Queries and mutations get their subscriptions from here, and don't test
 // the user themselves. What only a florist may do takes a `Staff` in place of a `User`.
+import calls
 import server/backend { User }
 import server/private_rows { Private }
 import ./roles { Role }
@@ -19,6 +20,15 @@ pub fn open(user: User, id: Str, stored: Private<Subscription>) -> Opened? {
   if not (is_theirs or is_florist(user)) { return none }
   subscription = try stored.read(private_rows.read_as(stored.owner))
   Opened { id, owner: stored.owner, subscription }
+}
+
+// A stranger gets the same answer whether or not the subscription exists.
+pub fn subscription(db: State, user: User, id: Str) -> Opened {
+  if db.subscriptions.get(id) is some(stored) and open(user, id, stored) is some(opened) {
+    return opened
+  }
+
+  fail calls.not_found("We can't find that subscription.")
 }
 
 // Returns the user's own subscriptions, oldest first.

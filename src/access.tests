@@ -4,6 +4,7 @@ import server/two_worlds
 import ./account { joined, signed_in }
 import ./main { play }
 import ./people { invited }
+import ./sales { sell }
 
 // This fails if a user can see or change what's another's, or use what's only for staff. It finds
 // each export by itself. What's meant for everyone is listed here.
@@ -46,12 +47,14 @@ fn set_up_users(name: Str) -> Customer {
   expect signed_out.post("/_calls/sign_out", "").status() == 204
   ((clerk, _), (leaver, leaver_id)) =
     (invited("clerk-{name}", :florist), invited("left-{name}", :florist))
+  _ = sell(name, 12)
   Customer {
     people: [user],
     staff: [copy admin, copy clerk],  // They may see every user's data.
     staff_only: [
       "/_calls/closures/* except /_calls/closures/upcoming",
       "/_calls/people/*",
+      "/_calls/sales/*",
       "/_calls/shop/* except /_calls/shop/settings",
     ],
     refused: [(signed_out, "/_calls/account/my_name"), (clerk, only_for_admins)],

@@ -13,6 +13,8 @@ const first_monday = 4
 pub data Span { first: Week, last: Week }
   where first <= last, "The last week can't be before the first."
 
+pub fn Span.just(week: Week) -> Span { Span { first: week, last: week } }
+
 pub fn Span.has(self, week: Int) -> Bool { @first <= week <= @last }
 
 // A span with its first and last delivery days, for a screen.
@@ -25,7 +27,7 @@ pub fn spans(weeks: [Week], belong_together: fn(Week, Week) -> Bool) -> List<Spa
     if found.last() is some(span) and span.last + 1 == week and belong_together(span.last, week) {
       found[found.size - 1] = Span { first: span.first, last: week }
     } else {
-      found.push(Span { first: week, last: week })
+      found.push(Span.just(week))
     }
   }
 
@@ -48,7 +50,7 @@ pub fn Calendar.new(timetable: Timetable, now: LocalTime) -> Calendar {
   Calendar { timetable, day: now.date.day_number(), hour: now.time.hour }
 }
 
-pub fn Calendar.today(self) -> Date { Date.from_day_number(@day) }
+pub fn Calendar.date(self) -> Date { Date.from_day_number(@day) }
 
 pub fn Calendar.this_week(self) -> Week { (@day - first_monday).floor_div(7) }
 

@@ -9,11 +9,11 @@ pub data Closure { weeks: DatedSpan, reason: Text }
 
 // Lists the closed weeks that are still to come. Neighbors that have the same reason are joined.
 export query upcoming(_: User, db: State, now: Now) -> List<Closure> {
-  shop_calendar = db.calendar(now)
-  weeks = db.closures.all().from(shop_calendar.upcoming_week()).keys()
+  today = db.calendar(now)
+  weeks = db.closures.all().from(today.upcoming_week()).keys()
   spans = calendar.spans(weeks, (a, b) => db.closures.get(a) == db.closures.get(b))
   spans.map(span => Closure {
-    weeks: shop_calendar.dated(span),
+    weeks: today.dated(span),
     reason: db.closures.get(span.first) else panic("the week came from this table"),
   })
 }

@@ -6,6 +6,7 @@ import ./account_mail
 import ./closures
 import ./people
 import ./reset
+import ./sales
 import ./shop
 import ./state { database }
 import ./subscriptions
@@ -23,6 +24,7 @@ pub fn add(edit router: backend.Router) {
   closures.add_routes(edit router)
   people.add_routes(edit router)
   reset.add_routes(edit router)
+  sales.add_routes(edit router)
   shop.add_routes(edit router)
   subscriptions.add_routes(edit router)
   backend.add_sign_out(edit router, database)

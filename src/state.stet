@@ -2,6 +2,7 @@
 // synced to a log on disk before the reply is sent.
 import email { Email }
 import json { Json }
+import time
 import tzdata
 import server/members
 import server/private_rows { Private }
@@ -9,6 +10,7 @@ import server/saved_state
 import server/store
 import ./calendar { Calendar, Timetable, Week }
 import ./roles { Role }
+import ./run { Run }
 
 // A form shows the message that follows each `where`.
 pub type UserName = Text
@@ -38,7 +40,11 @@ pub data Customer { name: UserName, email: Email? = none }
 // Where the flowers go, which a customer may change for themselves.
 pub data Delivery { address: Address, phone: Phone = "", notes: Note = "" }
 
-pub data Subscription { customer: Customer, delivery: Delivery }
+// A refund has a negative number of bouquets.
+pub data Payment { date: time.Date, bouquets: Int, note: Note }
+
+pub data Subscription { customer: Customer, delivery: Delivery, payments: List<Payment>, run: Run }
+  where run.bought == payments.sum(payment => payment.bouquets)
 
 // The owner of a subscription whose customer has no email address. Only florists can reach it.
 pub const no_account = ""

@@ -3,7 +3,12 @@
 import ./calendar { date, week }
 
 fn sample() -> Subscription {
-  Subscription { customer: Customer { name: "Ann" }, delivery: Delivery { address: "1 Elm St" } }
+  Subscription {
+    customer: Customer { name: "Ann" },
+    delivery: Delivery { address: "1 Elm St" },
+    payments: [Payment { date: date("2027-02-01"), bouquets: 4, note: "" }],
+    run: Run { bought: 4, rhythm: :weekly, first_week: week(0) },
+  }
 }
 
 // Returns whether the rules let `user_id` make this edit. Subscription 1 is Ann's, subscription 2

@@ -1,0 +1,55 @@
+import calls { ExportCall }
+import email { Email }
+import server/scenarios { TestClient, anonymous, checkpoint }
+import ./account { joined, mailed_code, signed_in }
+import ./calendar { week }
+import ./main { play }
+import ./reset
+import ./subscriptions { dates }
+
+with scenarios
+
+pub fn customer_named(name: Str) -> Customer {
+  Customer { name, email: Email.read("{name}@example.com") }
+}
+
+pub fn selling(
+  name: Str,
+  bouquets: Quantity,
+  rhythm: Rhythm = :weekly,
+  from: Int = 0,
+) -> ExportCall<Text> {
+  plan = Plan { bouquets, rhythm, first_week: week(from) }
+  Server.sales.start(customer_named(name), Delivery { address: "1 {name} Street" }, plan, "Cash")
+}
+
+// Has the admin record a sale, and returns its id.
+pub fn sell(name: Str, bouquets: Quantity, rhythm: Rhythm = :weekly, from: Int = 0) -> Text {
+  signed_in("admin").send(selling(name, bouquets, rhythm, from))
+}
+
+test "a sale goes to the account that has the address, whatever its capitals" {
+  play(() => {
+    (ann, bo) = (joined("ann"), joined("bo"))
+    id = sell("ANN", 3, :every_other_week, from: 1)
+    expect dates(ann, id) == ["March 12", "March 26", "April 9"]
+    expect bo.send(Server.subscriptions.mine()).is_empty()
+    expect bo.send(Server.subscriptions.one(id)) fails e and e.kind is :not_found
+  })
+}
+
+test "a new customer is invited, and finds their bouquets waiting" {
+  play(() => {
+    since = checkpoint()
+    ids: List<Text> = [sell("ann", 2), sell("ann", 5)]
+    anonymous().send(Server.reset.set_password(mailed_code("ann", since), "a-password"))
+    expect signed_in("ann").send(Server.subscriptions.mine()).map(it => it.id) == ids
+  })
+}
+
+test "a run can't start in the past, and a customer can't record one" {
+  play(() => {
+    expect sell("ann", 3, from: -1) fails e and e.message == "February 26 has already passed."
+    expect joined("ann").send(selling("ann", 12)) fails e and e.kind is :forbidden
+  })
+}

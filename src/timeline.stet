@@ -1,0 +1,37 @@
+// A run week by week, with the reason for each week that it skips.
+import time { Date }
+import ./calendar { Calendar, Week }
+import ./run { Run }
+
+// An `unmarked` bouquet's day has passed, and the florist hasn't yet said what became of it.
+pub type Status = delivered | scheduled | unmarked | missed | closed | paused
+
+// `number` says which bouquet of the run this is, if the week has one.
+pub data Slot { key week: Week, date: Date, status: Status, number: Int? }
+
+// Lists the run's weeks in order. Pauses and closures after its last bouquet are left out.
+pub fn slots(run: Run, closed: Set<Week>, today: Calendar) -> List<Slot> {
+  bouquets = (run.delivered.keys() + run.schedule(closed)).sorted()
+  last = bouquets.last() else return []
+  skipped =
+    (run.paused.keys() + closed.keys()).filter(week => run.is_in_rhythm(week) and week < last)
+  weeks = Set.of(bouquets + skipped + run.missed.keys()).keys().sorted()
+  weeks.map(week => Slot {
+    week,
+    date: run.delivered.get(week) else today.delivery_date(week),
+    status: status_of(run, closed, today, week),
+    number: bouquets.find(week).map(index => index + 1),
+  })
+}
+
+pub fn next_date(all: [Slot]) -> Date? { all.first_where(slot => slot.status is :scheduled)?.date }
+
+pub fn end_date(all: [Slot]) -> Date? { all.last_where(slot => slot.number is not none)?.date }
+
+fn status_of(run: Run, closed: Set<Week>, today: Calendar, week: Week) -> Status {
+  if run.delivered.has(week) { return :delivered }
+  if run.missed.has(week) { return :missed }
+  if closed.has(week) { return :closed }
+  if run.paused.has(week) { return :paused }
+  if week < today.upcoming_week() { :unmarked } else { :scheduled }
+}
