@@ -8,6 +8,7 @@
   --font-size: 15px;
   --font-heading: "Iowan Old Style", "Palatino Linotype", Palatino, Georgia, "Liberation Serif", serif;
   --blush: light-dark(#fcf1f0, #2b1e22);
+  --hatching: repeating-linear-gradient(135deg, var(--muted) 0 5px, transparent 5px 10px);
   --leaf: light-dark(#4c7a55, #86b58f);
 }
 
@@ -18,8 +19,20 @@ h2 { font-size: 1.4rem; letter-spacing: 0 }
 .short-form { max-width: 36rem }
 .fields { display: grid; grid-template-columns: repeat(auto-fit, minmax(9rem, 1fr)); align-items: start; gap: 1rem }
 
+.hero { display: flex; flex-wrap: wrap; align-items: center; gap: 1rem 2.5rem; padding: 1.5rem clamp(1.25rem, 3vw, 2.25rem); border-radius: calc(var(--radius) * 1.75); background: var(--blush) }
+.hero > div { flex: 1 1 18rem; min-width: 0 }
+.hero h2 { font-size: clamp(1.6rem, 4vw, 2.2rem); line-height: 1.15 }
+.eyebrow { margin-bottom: 0.35rem; color: var(--primary-text); font-size: 0.78rem; font-weight: 600; letter-spacing: 0.08em; text-transform: uppercase }
+.figures { display: flex; flex-wrap: wrap; gap: 0.75rem clamp(1.5rem, 4vw, 2.75rem); margin: 1.25rem 0 0 }
+.figures dt { color: var(--muted-foreground); font-size: 0.85rem }
+.figures dd { margin: 0; font: 600 1.5rem var(--font-heading) }
+
+@media (max-width: 40rem) {
+  .hero { --bouquet-width: 7rem }
+}
+
 .doorstep { display: grid; grid-template-columns: repeat(auto-fit, min(26rem, 100%)); place-content: center; align-items: center; gap: 2rem 5rem; min-height: 100dvh; padding: 1.5rem; background: var(--blush) }
-.doorstep > header { display: grid; gap: 1rem; font-size: 1.1rem }
+.doorstep > header { --bouquet-width: clamp(7rem, 20vw, 15rem); display: grid; gap: 1rem; font-size: 1.1rem }
 .doorstep h1 { font-size: 1.6rem }
 .wordmark { font: 600 clamp(2.2rem, 5vw, 3.2rem) / 1.05 var(--font-heading) }
 .wordmark em { color: var(--primary-text) }

@@ -1,8 +1,11 @@
-import test_tabs { open_tab }
-import server/scenarios { TestClient, anonymous }
-import ./account { join_by_form }
+import test_tabs { BrowserTab, css, open_tab }
+import server/scenarios { TestClient, anonymous, wait }
+import ./account { join_by_form, joined, signed_in }
+import ./calendar { weeks }
+import ./closures
 import ./deadlines
 import ./main { play }
+import ./sales { sell }
 
 with scenarios
 
@@ -13,6 +16,32 @@ pub fn dates(client: TestClient, id: Str) -> List<Text> {
   delivered = shown.slots.count(slot => slot.status is :delivered)
   expect delivered + to_come.size == shown.payments.sum(payment => payment.bouquets)
   to_come.map(slot => deadlines.day_text(slot.date))
+}
+
+// Reads each tile as "Mar 5: Bouquet 1".
+pub fn tiles(tab: BrowserTab) -> List<Text> {
+  (days, captions) = (tab.texts(css(".slot h3")), tab.texts(css(".slot p")))
+  List.filled_by(days.size, i => "{days[i]}: {captions[i]}")
+}
+
+pub fn figures(tab: BrowserTab) -> List<Text> { tab.texts(css(".figures dd")) }
+
+test "a customer sees their dates, and sees them move when the shop closes" with test_tabs {
+  play(() => {
+    ann = joined("ann")
+    _ = sell("ann", 3, :every_other_week)
+    tab = ann.open_tab("/")
+    expect tiles(tab) == ["Mar 5: Bouquet 1", "Mar 19: Bouquet 2", "Apr 2: Bouquet 3"]
+    expect figures(tab) == ["3", "0", "3", "Apr 2, 2027"]
+
+    signed_in("admin").send(Server.closures.close(weeks(0, 1), "Vacation"))
+    signed_in("admin").send(Server.closures.close(weeks(8, 8), "After her run"))
+    wait(5s)
+    expect tiles(tab)
+      == ["Mar 5: Shop closed", "Mar 19: Bouquet 1", "Apr 2: Bouquet 2", "Apr 16: Bouquet 3"]
+    expect figures(tab) == ["3", "0", "3", "Apr 16, 2027"]
+    expect tab.is_visible("Next bouquet on Friday, Mar 19")
+  })
 }
 
 test "someone who has only just joined has no bouquets yet" with test_tabs {

@@ -7,7 +7,7 @@ import ./run { Run }
 pub type Status = delivered | scheduled | unmarked | missed | closed | paused
 
 // `number` says which bouquet of the run this is, if the week has one.
-pub data Slot { key week: Week, date: Date, status: Status, number: Int? }
+pub data Slot { key week: Week, date: Date, status: Status, number: Int?, is_past: Bool }
 
 // Lists the run's weeks in order. Pauses and closures after its last bouquet are left out.
 pub fn slots(run: Run, closed: Set<Week>, today: Calendar) -> List<Slot> {
@@ -21,6 +21,7 @@ pub fn slots(run: Run, closed: Set<Week>, today: Calendar) -> List<Slot> {
     date: run.delivered.get(week) else today.delivery_date(week),
     status: status_of(run, closed, today, week),
     number: bouquets.find(week).map(index => index + 1),
+    is_past: week < today.upcoming_week(),
   })
 }
 

@@ -2,6 +2,7 @@
 import icons { Icon }
 import ../../src/subscriptions
 import ./layout { Shell }
+import ./subscription { SubscriptionView }
 
 view HomeScreen() at "/" in Shell {
   live mine = await Server.subscriptions.mine()
@@ -16,5 +17,8 @@ view HomeScreen() at "/" in Shell {
       </p>
     </div>
   }
-  for details in @mine { <h2>{details.delivery.address}</h2> }
+  for details in @mine {
+    if @mine.size > 1 { <h2>"To {details.delivery.address}"</h2> }
+    <SubscriptionView details={details}/>
+  }
 }

@@ -6,6 +6,7 @@ import widgets/dialog
 import widgets/toasts
 import ../../src/account
 import ../../src/shop
+import ./bouquet { Bouquet }
 import ./sign_in { SignInAgain }
 
 // Goes around every screen.
@@ -24,6 +25,7 @@ pub view Layout(children: view()) {
 pub view Doorstep(children: view()) in Layout {
   <main class="doorstep">
     <header>
+      <Bouquet blooms={9} buds={3}/>
       <p class="wordmark">"Twelve Bouquets, " <em>"Whenever"</em></p>
       <p>"We count bouquets, not weeks. Skip a delivery, and it waits for you at the end."</p>
     </header>

@@ -1,7 +1,19 @@
 // How the screens put things, so that they all agree.
 import locale
-import time
+import time { Date }
 import ../../src/calendar { Timetable, Weekday }
+import ../../src/run { Rhythm }
+
+pub fn bouquets(count: Int) -> Text { count.with_noun("bouquet", "bouquets") }
+
+pub fn day(date: Date) -> Text { locale.date(date, :month_and_day) }
+
+pub fn long_day(date: Date) -> Text { "{locale.date(date, :weekday)}, {day(date)}" }
+
+pub table rhythm(shown: Rhythm) -> Str {
+  :weekly           => "Every week"
+  :every_other_week => "Every other week"
+}
 
 pub table weekday(day: Weekday) -> Str {
   :monday    => "Monday"

@@ -1,0 +1,59 @@
+// A subscription's weeks, with a tile for each.
+import icons { Icon }
+import ../../src/subscriptions { Details }
+import ../../src/timeline { Slot, Status }
+import ./words
+
+// A customer of some years has a long history, so all but this many past weeks are folded away.
+const past_weeks_shown = 6
+
+pub view Dates(details: Details) {
+  var shows_all = false
+  live past = details.slots.find_where(slot => slot.status is :unmarked or not slot.is_past)
+    else details.slots.size
+  live folded = if @shows_all { 0 } else { max(0, @past - past_weeks_shown) }
+
+  <section>
+    <header><h2>"Dates"</h2></header>
+    if @folded > 0 {
+      <p>
+        <button class="link" on.click={@shows_all = true}>
+          "Show {@folded.with_noun("earlier week", "earlier weeks")}"
+        </button>
+      </p>
+    }
+    <ol class="slots">
+      for slot in details.slots[@folded..] { <SlotTile slot={slot}/> }
+    </ol>
+  </section>
+}
+
+view SlotTile(slot: Slot) {
+  <li class="slot is-{slot.status.name}">
+    <StatusIcon status={slot.status}/>
+    <h3>{words.day(slot.date)}</h3>
+    <p>{caption(slot)}</p>
+  </li>
+}
+
+fn caption(slot: Slot) -> Text {
+  match slot.status {
+    :delivered => "Delivered"
+    :scheduled => "Bouquet {slot.number else panic("a scheduled week has a bouquet")}"
+    :unmarked => "Not confirmed yet"
+    :missed => "Missed, moved to the end"
+    :closed => "Shop closed"
+    :paused => "Paused"
+  }
+}
+
+view StatusIcon(status: Status) {
+  match status {
+    :delivered => <Icon name={icons.check}/>
+    :scheduled => <Icon name={icons.flower_2}/>
+    :unmarked => <Icon name={icons.hourglass}/>
+    :missed => <Icon name={icons.redo_2}/>
+    :closed => <Icon name={icons.store}/>
+    :paused => <Icon name={icons.luggage}/>
+  }
+}

@@ -1,0 +1,72 @@
+// One subscription, as both its customer and the florist see it.
+import locale
+import ../../src/state { Delivery, Payment }
+import ../../src/subscriptions { Details }
+import ./bouquet { Bouquet }
+import ./dates { Dates }
+import ./words
+
+pub view SubscriptionView(details: Details) {
+  <Overview details={details}/>
+  <Dates details={details}/>
+  <div class="columns">
+    <DeliverySection delivery={details.delivery}/>
+    <Payments payments={details.payments}/>
+  </div>
+}
+
+view Overview(details: Details) {
+  live balance = details.balance
+  live left = @balance.bought - @balance.delivered
+
+  <div class="hero">
+    <Bouquet blooms={@balance.delivered} buds={@left}/>
+    <div>
+      <p class="eyebrow">{words.rhythm(details.rhythm)}</p>
+      <h2>
+        if details.next is some(next) {
+          "Next bouquet on {words.long_day(next)}"
+        } else {
+          "This run has ended"
+        }
+      </h2>
+      <dl class="figures">
+        <div><dt>"Bought"</dt><dd>"{@balance.bought}"</dd></div>
+        <div><dt>"Delivered"</dt><dd>"{@balance.delivered}"</dd></div>
+        <div><dt>"To come"</dt><dd>"{@left}"</dd></div>
+        if details.ends is some(ends) {
+          <div><dt>"Last bouquet"</dt><dd>{locale.date(ends)}</dd></div>
+        }
+      </dl>
+    </div>
+  </div>
+}
+
+view DeliverySection(delivery: Delivery) {
+  <section>
+    <header><h2>"Delivery"</h2></header>
+    <div class="delivery">
+      <p>{delivery.address}</p>
+      if not delivery.phone.is_blank() { <p>{delivery.phone}</p> }
+      if not delivery.notes.is_blank() { <p class="muted">{delivery.notes}</p> }
+    </div>
+  </section>
+}
+
+view Payments(payments: [Payment]) {
+  <section>
+    <header><h2>"Payments"</h2></header>
+    <ul class="list payments">
+      for index, payment in payments key index {
+        verb = if payment.bouquets < 0 { "Refunded" } else { "Paid for" }
+        <li>
+          <div>
+            <p>"{verb} {words.bouquets(payment.bouquets.abs())}"</p>
+            if not payment.note.is_blank() { <small>{payment.note}</small> }
+          </div>
+          <span class="muted">{locale.date(payment.date)}</span>
+        </li>
+      }
+    </ul>
+  </section>
+}

@@ -1,0 +1,23 @@
+// One subscription at an address of its own, which is how a florist reaches it.
+import ../../src/subscriptions
+import ./layout { Shell }
+import ./subscription { SubscriptionView }
+
+view SubscriptionScreen(id: Text) at "/subscriptions/{id}" in Shell {
+  live details = await Server.subscriptions.one(id)
+
+  <title>{@details.customer.name}</title>
+  <header>
+    <hgroup>
+      <h1>{@details.customer.name}</h1>
+      <p>
+        if @details.customer.email is some(email) {
+          "{email}"
+        } else {
+          "No email, so the shop looks after their dates."
+        }
+      </p>
+    </hgroup>
+  </header>
+  <SubscriptionView details={@details}/>
+}
