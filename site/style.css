@@ -13,7 +13,9 @@
 }
 
 h1 { font-size: 2.1rem; letter-spacing: -0.01em }
+h2, h3 { font-family: var(--font-heading) }
 h2 { font-size: 1.4rem; letter-spacing: 0 }
+.flow section { border-top: 1px solid var(--border) }
 .brand { font: 600 1.25rem var(--font-heading) }
 .account-link { display: flex; text-decoration: none }
 .short-form { max-width: 36rem }
@@ -21,7 +23,7 @@ h2 { font-size: 1.4rem; letter-spacing: 0 }
 
 .hero { display: flex; flex-wrap: wrap; align-items: center; gap: 1rem 2.5rem; padding: 1.5rem clamp(1.25rem, 3vw, 2.25rem); border-radius: calc(var(--radius) * 1.75); background: var(--blush) }
 .hero > div { flex: 1 1 18rem; min-width: 0 }
-.hero h2 { font-size: clamp(1.6rem, 4vw, 2.2rem); line-height: 1.15 }
+.hero h2 { margin: 0; font-size: clamp(1.6rem, 4vw, 2.2rem); line-height: 1.15 }
 .eyebrow { margin-bottom: 0.35rem; color: var(--primary-text); font-size: 0.78rem; font-weight: 600; letter-spacing: 0.08em; text-transform: uppercase }
 .figures { display: flex; flex-wrap: wrap; gap: 0.75rem clamp(1.5rem, 4vw, 2.75rem); margin: 1.25rem 0 0 }
 .figures dt { color: var(--muted-foreground); font-size: 0.85rem }

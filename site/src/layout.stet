@@ -22,7 +22,10 @@ pub view Layout(children: view()) {
 }
 
 // Goes around the screens that a visitor can see.
-pub view Doorstep(children: view()) in Layout {
+pub view VisitorLayout(children: view()) in Layout { <Doorstep>children()</Doorstep> }
+
+// The error page draws this itself, since it takes the place of screens in any layout.
+pub view Doorstep(children: view()) {
   <main class="doorstep">
     <header>
       <Bouquet blooms={9} buds={3}/>
