@@ -31,3 +31,7 @@ Bouquets:
 - A week runs from Monday to Sunday. Days and cutoffs go by the shop's time zone.
 - Until a florist saves the settings, flowers go out on Fridays, and changes close on Tuesday at 6 PM UTC.
 - New settings apply at once, so a later cutoff can reopen a week. Delivered bouquets keep their dates.
+- A pause for a trip covers every delivery day in it, even one that's closed, off the run's rhythm or past its end. So it still holds if the dates move.
+- Nothing can be paused, closed or started more than five years ahead.
+- A sale is for 1 to 104 bouquets, and can't start on a day that has passed. For a customer who is partway through a run, record what's left.
+- A sale to a new email address mails an invitation. A sale with no address is managed by the florist alone.

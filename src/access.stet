@@ -3,11 +3,26 @@
 import calls
 import server/backend { User }
 import server/private_rows { Private }
+import ./calendar { Calendar, Span, Week }
+import ./deadlines
 import ./roles { Role }
 import ./state { State, Subscription, no_account }
 
 // A subscription that the caller may see.
 pub data Opened { id: Text, owner: Text, subscription: Subscription }
+
+pub spec fn Opened.is_saved_in(self, db: State) -> Bool {
+  db.subscriptions.row(@id) is some(stored)
+    and stored.owner == @owner
+    and stored.read(private_rows.read_as(stored.owner)) is some(saved)
+    and identical(saved, @subscription)
+}
+
+pub fn Opened.save(self, edit db: State) {
+  claim @is_saved_in(db) and db.subscriptions.differs_only_at(old db.subscriptions, @id)
+
+  db.subscriptions.put(@id, Private(@owner, @subscription))
+}
 
 pub fn is_florist(user: User) -> Bool { user.role >= Role.florist.rank() }
 
@@ -24,6 +39,8 @@ pub fn open(user: User, id: Str, stored: Private<Subscription>) -> Opened? {
 
 // A stranger gets the same answer whether or not the subscription exists.
 pub fn subscription(db: State, user: User, id: Str) -> Opened {
+  claim if succeeds { result.id == id and result.is_saved_in(db) }
+
   if db.subscriptions.get(id) is some(stored) and open(user, id, stored) is some(opened) {
     return opened
   }
@@ -35,4 +52,24 @@ pub fn subscription(db: State, user: User, id: Str) -> Opened {
 pub fn own(db: State, user: User) -> List<Opened> {
   rows = db.subscriptions.all_with_key(it => it.owner, user.id).to_list()
   rows.filter_map(((id, stored)) => open(user, id, stored))
+}
+
+// Returns the first week that the user may pause or resume. The cutoff doesn't bind a florist.
+pub fn earliest_week(user: User, today: Calendar) -> Week {
+  if is_florist(user) { today.upcoming_week() } else { today.first_open_week() }
+}
+
+pub fn check_may_move(user: User, today: Calendar, span: Span) {
+  claim if succeeds and user.role < Role.florist.rank() { span.first >= today.first_open_week() }
+
+  // Nobody is refused weeks in the coming year whose cutoff is still ahead.
+  claim if span.first >= today.first_open_week() and span.last <= today.upcoming_week() + 52 {
+    succeeds
+  }
+
+  deadlines.check_upcoming(today, span)
+  if span.first < earliest_week(user, today) {
+    day = deadlines.day_text(today.delivery_date(span.first))
+    fail calls.invalid("The cutoff for {day} has passed, so only the shop can change that week.")
+  }
 }

@@ -2,7 +2,9 @@ import server/access_test { Customer }
 import server/scenarios { anonymous }
 import server/two_worlds
 import ./account { joined, signed_in }
+import ./calendar { date, weeks }
 import ./main { play }
+import ./pauses
 import ./people { invited }
 import ./sales { sell }
 
@@ -47,7 +49,10 @@ fn set_up_users(name: Str) -> Customer {
   expect signed_out.post("/_calls/sign_out", "").status() == 204
   ((clerk, _), (leaver, leaver_id)) =
     (invited("clerk-{name}", :florist), invited("left-{name}", :florist))
-  _ = sell(name, 12)
+  id = sell(name, 12)
+  user.send(Server.pauses.pause(id, weeks(1, 3)))
+  user.send(Server.pauses.resume(id, weeks(2, 2)))
+  _ = user.send(Server.pauses.plan_trip(id, date("2027-04-01"), date("2027-04-20")))
   Customer {
     people: [user],
     staff: [copy admin, copy clerk],  // They may see every user's data.

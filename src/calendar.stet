@@ -43,8 +43,11 @@ pub data Timetable {
   cutoff_hour: time.Hour = 18,
 }
 
+// The number of a day that's well within the weeks that are counted.
+pub type Day = Int where 14 <= it <= 2_700_000
+
 // The timetable, with the day and the hour that the shop's own clock shows.
-pub data Calendar { timetable: Timetable, day: time.DayNumber, hour: time.Hour }
+pub data Calendar { timetable: Timetable, day: Day, hour: time.Hour }
 
 pub fn Calendar.new(timetable: Timetable, now: LocalTime) -> Calendar {
   Calendar { timetable, day: now.date.day_number(), hour: now.time.hour }
@@ -70,7 +73,7 @@ pub fn Calendar.first_open_week(self) -> Week {
   }
 
   // A week whose flowers have already gone out is never open.
-  claim @delivery_day(result) >= @day
+  claim result >= @upcoming_week()
 
   earliest_cutoff = if @hour < @timetable.cutoff_hour { Int(@day) } else { @day + 1 }
   (earliest_cutoff - @cutoff_day(0)).ceil_div(7)

@@ -1,5 +1,5 @@
 // Refuses a change that comes too late or too early, and tells the person which date is in the way.
-import calls
+import calls { CallError }
 import time { Date }
 import zone
 import ./calendar { Calendar, Span, Week }
@@ -9,15 +9,24 @@ const years_ahead = 5
 
 pub fn day_text(date: Date) -> Text { zone.format("%B %-d", date.start_of_day()) }
 
+fn too_far() -> CallError {
+  calls.invalid("That's more than {years_ahead} years away. Check the year.")
+}
+
 // Refuses weeks whose delivery day has passed, or is years away.
 pub fn check_upcoming(today: Calendar, span: Span) {
-  claim if succeeds { span.first >= today.upcoming_week() }
-
   if span.first < today.upcoming_week() {
     fail calls.invalid("{day_text(today.delivery_date(span.first))} has already passed.")
   }
 
-  if span.last > today.upcoming_week() + 52 * years_ahead {
-    fail calls.invalid("That's more than {years_ahead} years away. Check the year.")
+  if span.last > today.upcoming_week() + 52 * years_ahead { fail too_far() }
+}
+
+// The same for dates that someone has typed.
+pub fn check_dates(today: Calendar, from: Date, through: Date) {
+  if from < today.date() {
+    fail calls.invalid("{day_text(from)}, {from.year} has already passed.")
   }
+
+  if through.year > today.date().year + years_ahead { fail too_far() }
 }

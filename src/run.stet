@@ -4,7 +4,7 @@
 // its schedule is laid out afresh from that. So there's nothing to push along when a week is paused
 // or closed, and a week that's both can't be counted twice.
 import time { Date }
-import ./calendar { Week }
+import ./calendar { Span, Week }
 
 pub type Rhythm = weekly | every_other_week
 
@@ -69,4 +69,37 @@ pub fn Run.schedule(self, closed: Set<Week>) -> List<Week> {
   }
 
   weeks
+}
+
+// ## Pauses
+
+pub fn Run.pause(edit self, span: Span) {
+  claim every week: Week {
+    @paused.has(week) == ((old @paused).has(week) or span.has(week))
+  }
+
+  claim every from: Week {
+    if from <= span.first { (old self).differs_only_in_pauses(self, from) }
+  }
+
+  for week in span.first..=span.last { @paused.add(week) }
+}
+
+pub fn Run.resume(edit self, span: Span) {
+  claim every week: Week {
+    @paused.has(week) == ((old @paused).has(week) and not span.has(week))
+  }
+
+  claim every from: Week {
+    if from <= span.first { (old self).differs_only_in_pauses(self, from) }
+  }
+
+  @paused.retain(week => not span.has(week))
+}
+
+// Returns whether the two runs are the same, apart from their pauses from this week on.
+pub fn Run.differs_only_in_pauses(self, other: Run, from: Week) -> Bool {
+  other == Run { ..self, paused: other.paused }
+    and @paused.all(week => week >= from or other.paused.has(week))
+    and other.paused.all(week => week >= from or @paused.has(week))
 }

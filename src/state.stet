@@ -134,6 +134,23 @@ pub State is saved_state.Stored {
       is_florist or only_own,
     )
     proved require kept_only_own
+
+    only_open_pauses = is_florist
+      or subscriptions.all_changes(before.subscriptions, (_, old_row, new_row) => {
+        (some(was_stored), some(is_stored)) = (old_row, new_row) else return false
+        reader = private_rows.read_as(was_stored.owner)
+        was = was_stored.read(reader) else return false
+        now = is_stored.read(reader) else return false
+        now.customer == was.customer
+          and now.payments == was.payments
+          and was.run.differs_only_in_pauses(now.run, before.calendar(tx.now).first_open_week())
+      })
+
+    kept_cutoff = tx.keeps_rule(
+      "a customer can change only their delivery details, and pauses before their cutoff",
+      only_open_pauses,
+    )
+    proved require kept_cutoff
   }
 
   fn invariants(before: State, after: State, edit checks: saved_state.Checks) {

@@ -1,6 +1,6 @@
 // These tests break each rule in `State.rules` on purpose. The mutations never do, so nothing else
 // would notice if a rule were weakened or removed.
-import ./calendar { date, week }
+import ./calendar { date, week, weeks }
 
 fn sample() -> Subscription {
   Subscription {
@@ -23,6 +23,13 @@ fn is_allowed(user_id: Str, make_edit: fn(edit State)) -> Bool {
   make_edit(edit after)
   saved_state.run_rules(before, after, edit tx)
   tx.broken_rule is none
+}
+
+// The same for an edit of Ann's subscription.
+fn may_edit(user_id: Str, make_edit: fn(edit Subscription)) -> Bool {
+  var edited = sample()
+  make_edit(edit edited)
+  is_allowed(user_id, db => db.subscriptions.put("1", Private("ann", edited)))
 }
 
 test "only a florist can set someone else's name" {
@@ -54,4 +61,17 @@ test "only a florist can close a week, and only up to its delivery day" {
   expect is_allowed("flo", db => db.closures.put(week(0), ""))
   expect not is_allowed("flo", db => db.closures.put(week(-1), ""))
   expect not is_allowed("ann", db => db.closures.put(week(3), ""))
+}
+
+test "a customer can't pause a week whose cutoff has passed" {
+  expect may_edit("ann", it => it.run.pause(weeks(1, 2)))
+  expect may_edit("flo", it => it.run.pause(weeks(0, 2)))
+  expect not may_edit("ann", it => it.run.pause(weeks(0, 2)))
+}
+
+test "a customer can't change their run in any other way, or their name or payments" {
+  expect not may_edit("ann", it => { it.run.first_week = week(1) })
+  expect not may_edit("ann", it => { it.run.missed.add(week(0)) })
+  expect not may_edit("ann", it => { it.customer.name = "Bo" })
+  expect not may_edit("ann", it => { it.payments[0].note = "Paid twice" })
 }

@@ -1,0 +1,72 @@
+// Pausing and resuming weeks, which a customer does for themselves or a florist does for them.
+import calls
+import time { Date }
+import server/backend { Now, User }
+import ./access
+import ./calendar { Calendar, Span }
+import ./deadlines
+import ./run { Run }
+import ./state { State }
+
+export mutation pause(user: User, edit db: State, now: Now, id: Text, span: Span) {
+  var opened = access.subscription(db, user, id)
+  access.check_may_move(user, db.calendar(now), span)
+  check_undelivered(opened.subscription.run, span)
+  opened.subscription.run.pause(span)
+  opened.save(edit db)
+}
+
+export mutation resume(user: User, edit db: State, now: Now, id: Text, span: Span) {
+  var opened = access.subscription(db, user, id)
+  access.check_may_move(user, db.calendar(now), span)
+  opened.subscription.run.resume(span)
+  opened.save(edit db)
+}
+
+// The weeks to pause for a trip, the bouquets that would move, and when the run would then end.
+pub data Trip { span: Span, moved: List<Date>, ends: Date? }
+
+// The span has the trip's closed weeks too, so the pause still holds if the shop reopens.
+export query plan_trip(
+  user: User,
+  db: State,
+  now: Now,
+  id: Text,
+  from: Date,
+  through: Date,
+) -> Trip {
+  var run = access.subscription(db, user, id).subscription.run
+  (today, closed) = (db.calendar(now), db.closed_weeks())
+  away = weeks_away(today, from, through)
+  moved = run.schedule(closed).filter(week => away.has(week))
+
+  // A cutoff that has passed only matters if that week has a bouquet.
+  earliest = min(access.earliest_week(user, today), moved.first() else away.last)
+  span = Span { first: max(away.first, earliest), last: away.last }
+  access.check_may_move(user, today, span)
+  check_undelivered(run, span)
+  run.pause(span)
+  Trip {
+    span,
+    moved: moved.map(week => today.delivery_date(week)),
+    ends: run.schedule(closed).last().map(week => today.delivery_date(week)),
+  }
+}
+
+fn weeks_away(today: Calendar, from: Date, through: Date) -> Span {
+  if through < from {
+    fail calls.invalid("The last day away can't be before the first.")
+  }
+
+  deadlines.check_dates(today, from, through)
+  today.weeks_delivering(from, through)
+    else fail calls.invalid("There's no delivery day in those dates, so there's nothing to pause.")
+}
+
+fn check_undelivered(run: Run, span: Span) {
+  for week, date in run.delivered {
+    if span.has(week) {
+      fail calls.invalid("The bouquet for {deadlines.day_text(date)} has already been delivered.")
+    }
+  }
+}

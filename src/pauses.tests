@@ -1,0 +1,90 @@
+import calls { Edit }
+import server/scenarios { anonymous, wait }
+import ./account { joined, signed_in }
+import ./calendar { date, weeks }
+import ./closures
+import ./main { play }
+import ./sales { sell }
+import ./shop
+import ./state { Shop }
+import ./subscriptions { dates }
+
+with scenarios
+
+const too_late = "The cutoff for March 5 has passed, so only the shop can change that week."
+
+test "a pause that overlaps a closure costs nothing, and holds when the shop reopens" {
+  play(() => {
+    (ann, florist, id) = (joined("ann"), signed_in("admin"), sell("ann", 3))
+    florist.send(Server.closures.close(weeks(2, 3), ""))
+    ann.send(Server.pauses.pause(id, weeks(1, 2)))
+    expect dates(ann, id) == ["March 5", "April 2", "April 9"]
+    florist.send(Server.closures.reopen(weeks(2, 3)))
+    expect dates(ann, id) == ["March 5", "March 26", "April 2"]
+    ann.send(Server.pauses.resume(id, weeks(1, 2)))
+    expect dates(ann, id) == ["March 5", "March 12", "March 19"]
+  })
+}
+
+test "after the cutoff, by the shop's clock, only a florist can pause or resume the week" {
+  play(() => {
+    (ann, florist, id) = (joined("ann"), signed_in("admin"), sell("ann", 2))
+    _ = florist.send(Server.shop.update(Edit.of(Shop {}, Shop { time_zone: "America/New_York" })))
+    (pausing, resuming) =
+      (Server.pauses.pause(id, weeks(0, 1)), Server.pauses.resume(id, weeks(0, 1)))
+
+    wait(37h + 58m)  // It's 5:58 PM on Tuesday in New York.
+    ann.send(pausing)
+    ann.send(resuming)
+    wait(2m)
+    expect ann.send(pausing) fails e and e.message == too_late
+    expect dates(ann, id) == ["March 5", "March 12"]
+
+    florist.send(pausing)
+    expect ann.send(resuming) fails e and e.message == too_late
+    expect dates(ann, id) == ["March 19", "March 26"]
+    wait(4 * 24h)
+    expect florist.send(resuming) fails e and e.message == "March 5 has already passed."
+  })
+}
+
+test "nobody can move someone else's dates" {
+  play(() => {
+    (ann, bo, id) = (joined("ann"), joined("bo"), sell("ann", 2))
+    ann.send(Server.pauses.pause(id, weeks(1, 1)))
+    for call in [Server.pauses.pause(id, weeks(0, 0)), Server.pauses.resume(id, weeks(1, 1))] {
+      expect bo.send(call) fails e and e.kind is :not_found
+      expect anonymous().send(call) fails e and e.kind is :signed_out
+    }
+
+    expect dates(ann, id) == ["March 5", "March 19"]
+  })
+}
+
+test "a trip may begin in a week whose cutoff has passed, unless that week has a bouquet" {
+  play(() => {
+    (ann, due, not_due) = (joined("ann"), sell("ann", 2), sell("ann", 2, from: 1))
+    wait(2 * 24h)
+    (from, through) = (date("2027-03-04"), date("2027-03-14"))
+    expect ann.send(Server.pauses.plan_trip(due, from, through)) fails e and e.message == too_late
+    expect ann.send(Server.pauses.plan_trip(not_due, from, through))
+      == Trip { span: weeks(1, 1), moved: [date("2027-03-12")], ends: date("2027-03-26") }
+  })
+}
+
+test "a trip with impossible dates is refused in words" {
+  play(() => {
+    (ann, id) = (joined("ann"), sell("ann", 2))
+    for (from, through, reason) in [
+      ("2027-03-20", "2027-03-10", "can't be before the first"),
+      ("2027-03-06", "2027-03-11", "no delivery day"),
+      ("2026-03-06", "2026-03-20", "has already passed"),
+      ("0027-03-06", "2027-03-20", "has already passed"),
+      ("2027-03-06", "2207-03-20", "Check the year"),
+      ("2027-03-06", "9999-12-31", "Check the year"),
+    ] {
+      expect ann.send(Server.pauses.plan_trip(id, date(from), date(through))) fails e
+        and e.message.contains(reason)
+    }
+  })
+}
