@@ -15,6 +15,7 @@ import server/saved_state
 import ./access
 import ./people
 import ./routes
+import ./run_proofs  // so that a release proves them
 import ./state { database }
 
 // Only these can look inside a saved subscription. This doesn't cover a copy of one.

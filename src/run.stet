@@ -37,6 +37,31 @@ fn Run.is_free(self, closed: Set<Week>, week: Week) -> Bool {
     or @idle.has(week))
 }
 
+// What a schedule is: the free weeks of the run's rhythm, in order and with none passed over, until
+// its bouquets are used up.
+pub spec fn Run.is_schedule(self, closed: Set<Week>, weeks: [Week]) -> Bool {
+  weeks.size == @remaining()
+    and (every j in 0..weeks.size {
+      every i in 0..j { weeks[i] < weeks[j] }
+    })
+    and (every week in weeks { @can_take(closed, week) })
+    and (every week: Week {
+      if weeks.size > 0 and week <= weeks[weeks.size - 1] and @can_take(closed, week) {
+        weeks.has(week)
+      }
+    })
+}
+
+pub spec fn Run.can_take(self, closed: Set<Week>, week: Week) -> Bool {
+  week >= @first_week
+    and (@rhythm is :weekly or (week - @first_week) % 2 == 0)
+    and not closed.has(week)
+    and not @paused.has(week)
+    and not @delivered.has(week)
+    and not @missed.has(week)
+    and not @idle.has(week)
+}
+
 // Returns the week of each bouquet that's still to come, in order.
 pub fn Run.schedule(self, closed: Set<Week>) -> List<Week> {
   // Nobody loses a bouquet or gains one, however the pauses and the closures fall.
@@ -51,16 +76,7 @@ pub fn Run.schedule(self, closed: Set<Week>) -> List<Week> {
     every i in 0..j { result[i] < result[j] }
   }
 
-  // The run takes the free weeks of its rhythm, and passes over none of them.
-  claim every week in result { @is_in_rhythm(week) and @is_free(closed, week) }
-  claim every week: Week {
-    if result.last() is some(last)
-        and week <= last
-        and @is_in_rhythm(week)
-        and @is_free(closed, week) {
-      result.has(week)
-    }
-  }
+  claim @is_schedule(closed, result)
 
   var weeks = List<Week>(), next = @first_week
   while weeks.size < @remaining() {
