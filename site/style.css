@@ -25,6 +25,7 @@ h2 { font-size: 1.4rem; letter-spacing: 0 }
 .hero > div { flex: 1 1 18rem; min-width: 0 }
 .hero h2 { margin: 0; font-size: clamp(1.6rem, 4vw, 2.2rem); line-height: 1.15 }
 .eyebrow { margin-bottom: 0.35rem; color: var(--primary-text); font-size: 0.78rem; font-weight: 600; letter-spacing: 0.08em; text-transform: uppercase }
+.cutoff { margin-top: 0.4rem; color: var(--muted-foreground) }
 .figures { display: flex; flex-wrap: wrap; gap: 0.75rem clamp(1.5rem, 4vw, 2.75rem); margin: 1.25rem 0 0 }
 .figures dt { color: var(--muted-foreground); font-size: 0.85rem }
 .figures dd { margin: 0; font: 600 1.5rem var(--font-heading) }

@@ -83,7 +83,14 @@ pub fn Calendar.delivery_date(self, week: Week) -> Date {
   Date.from_day_number(@delivery_day(week))
 }
 
-pub fn Calendar.cutoff_date(self, week: Week) -> Date { Date.from_day_number(@cutoff_day(week)) }
+// Returns the week's cutoff by the shop's clock, or none if it has passed.
+pub fn Calendar.coming_cutoff(self, week: Week) -> LocalTime? {
+  if week < @first_open_week() { return none }
+  LocalTime {
+    date: Date.from_day_number(@cutoff_day(week)),
+    time: time.TimeOfDay { hour: @timetable.cutoff_hour, minute: 0, second: 0, ms: 0 },
+  }
+}
 
 pub fn Calendar.dated(self, span: Span) -> DatedSpan {
   DatedSpan { span, from: @delivery_date(span.first), through: @delivery_date(span.last) }

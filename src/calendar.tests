@@ -12,7 +12,7 @@ pub fn calendar_on(day: Str, hour: time.Hour = 9, timetable: Timetable = Timetab
 test "a week's flowers go out on Friday, and its cutoff is on Tuesday" {
   monday = calendar_on("2027-03-01")
   expect monday.delivery_date(week(0)) == date("2027-03-05")
-  expect monday.cutoff_date(week(0)) == date("2027-03-02")
+  expect monday.coming_cutoff(week(0))?.date == date("2027-03-02")
   expect monday.delivery_date(week(44)) == date("2028-01-07")
 }
 
@@ -34,7 +34,8 @@ test "a cutoff passes on the hour" {
 test "a cutoff can be in the week before its delivery" {
   timetable = Timetable { delivery_day: :monday, cutoff_day: :thursday }
   friday = calendar_on("2027-03-05", timetable: timetable)
-  expect friday.cutoff_date(week(1)) == date("2027-03-04")
+  expect friday.coming_cutoff(week(1)) is none
+  expect friday.coming_cutoff(week(2))?.date == date("2027-03-11")
   expect friday.upcoming_week() == week(1) and friday.first_open_week() == week(2)
 }
 

@@ -1,4 +1,5 @@
 import calls { Edit }
+import test_tabs { css }
 import server/scenarios { anonymous, wait }
 import ./account { joined, signed_in }
 import ./calendar { date, weeks }
@@ -7,7 +8,7 @@ import ./main { play }
 import ./sales { sell }
 import ./shop
 import ./state { Shop }
-import ./subscriptions { dates }
+import ./subscriptions { dates, figures, tiles }
 
 with scenarios
 
@@ -86,5 +87,59 @@ test "a trip with impossible dates is refused in words" {
       expect ann.send(Server.pauses.plan_trip(id, date(from), date(through))) fails e
         and e.message.contains(reason)
     }
+  })
+}
+
+// ## Through the page
+
+test "a customer pauses a week, sees the end move, and resumes it" with test_tabs {
+  play(() => {
+    (ann, _) = (joined("ann"), sell("ann", 2))
+    tab = ann.open_tab("/")
+    expect tab.has_text(css(".cutoff"), "until Tuesday, Mar 2 at 6:00")
+    tab.click("Pause Mar 5")
+    expect tiles(tab) == ["Mar 5: Paused", "Mar 12: Bouquet 1", "Mar 19: Bouquet 2"]
+    expect figures(tab) == ["2", "0", "2", "Mar 19, 2027"]
+    expect tab.has_text(css(".cutoff"), "until Tuesday, Mar 9 at 6:00")
+    tab.click("Resume Mar 5")
+    expect tiles(tab) == ["Mar 5: Bouquet 1", "Mar 12: Bouquet 2"]
+  })
+}
+
+test "a customer sees what a trip would do, pauses for it, and cancels it" with test_tabs {
+  play(() => {
+    (ann, _) = (joined("ann"), sell("ann", 4))
+    signed_in("admin").send(Server.closures.close(weeks(2, 2), "Vacation"))
+    tab = ann.open_tab("/")
+    tab.click("Pause for a trip")
+    tab.type("First day away", "2027-03-10")
+    tab.type("Last day away", "2027-03-09")
+    expect tab.is_visible("The last day away can't be before the first.")
+    tab.type("Last day away", "2027-03-28")
+    expect tab.is_visible(
+      "This moves 2 bouquets (Mar 12 and Mar 26), so the last one will come on Apr 16, 2027."
+    )
+    tab.click("Pause these dates")
+    expect figures(tab) == ["4", "0", "4", "Apr 16, 2027"]
+    expect tab.texts(css(".time-off p")) == ["Mar 12 – Mar 26", "Mar 19"]
+    expect tab.texts(css(".time-off small")) == ["Paused", "Shop closed: Vacation"]
+    tab.click("Cancel the pause for Mar 12 – Mar 26")
+    expect figures(tab) == ["4", "0", "4", "Apr 2, 2027"]
+  })
+}
+
+test "a pause that only reaches the shop after the cutoff is refused" with test_tabs {
+  play(() => {
+    (ann, id) = (joined("ann"), sell("ann", 2))
+    wait(32h + 59m)
+    tab = ann.open_tab("/")
+    wait(50s)
+    tab.set_network(:offline)
+    tab.click("Pause Mar 5")
+    wait(11s)
+    tab.set_network(:ok)
+    wait(15s)
+    expect tab.is_visible(too_late) and dates(ann, id) == ["March 5", "March 12"]
+    expect tab.is_visible("Past the cutoff") and not tab.is_visible("Pause Mar 5")
   })
 }

@@ -1,8 +1,9 @@
 // A subscription as its customer and the florist see it.
 import time { Date }
+import zone { LocalTime }
 import server/backend { Now, User }
 import ./access { Opened }
-import ./calendar { Calendar }
+import ./calendar { Calendar, DatedSpan, Week }
 import ./run { Rhythm }
 import ./state { Customer, Delivery, Payment, State, Subscription }
 import ./timeline { Slot }
@@ -23,22 +24,28 @@ pub data Details {
   rhythm: Rhythm,
   balance: Balance,
   slots: List<Slot>,
+  may_move_from: Week,      // The first week that this user may pause or resume.
+  pauses: List<DatedSpan>,  // Those that they may still cancel.
   next: Date?,
-  ends: Date?,  // The day of the last bouquet, which may have passed.
+  next_cutoff: LocalTime?,  // The cutoff for the next bouquet, unless it has passed.
+  ends: Date?,              // The day of the last bouquet, which may have passed.
 }
 
 export query mine(user: User, db: State, now: Now) -> List<Details> {
   today = db.calendar(now)
-  access.own(db, user).map(opened => details(db, today, opened))
+  access.own(db, user).map(opened => details(db, user, today, opened))
 }
 
 export query one(user: User, db: State, now: Now, id: Text) -> Details {
-  details(db, db.calendar(now), access.subscription(db, user, id))
+  details(db, user, db.calendar(now), access.subscription(db, user, id))
 }
 
-fn details(db: State, today: Calendar, opened: Opened) -> Details {
+fn details(db: State, user: User, today: Calendar, opened: Opened) -> Details {
   Subscription { customer, delivery, payments, run } = opened.subscription
   slots = timeline.slots(run, db.closed_weeks(), today)
+  may_move_from = access.earliest_week(user, today)
+  pauses = calendar.spans(run.paused.keys().filter(week => week >= may_move_from), (_, _) => true)
+  next = timeline.next_bouquet(slots)
   Details {
     id: opened.id,
     customer,
@@ -46,7 +53,10 @@ fn details(db: State, today: Calendar, opened: Opened) -> Details {
     payments,
     rhythm: run.rhythm,
     balance: balance_of(opened),
-    next: timeline.next_date(slots),
+    may_move_from,
+    pauses: pauses.map(span => today.dated(span)),
+    next: next?.date,
+    next_cutoff: if next is some(slot) { today.coming_cutoff(slot.week) } else { none },
     ends: timeline.end_date(slots),
     slots,
   }

@@ -25,7 +25,7 @@ pub fn slots(run: Run, closed: Set<Week>, today: Calendar) -> List<Slot> {
   })
 }
 
-pub fn next_date(all: [Slot]) -> Date? { all.first_where(slot => slot.status is :scheduled)?.date }
+pub fn next_bouquet(all: [Slot]) -> Slot? { all.first_where(slot => slot.status is :scheduled) }
 
 pub fn end_date(all: [Slot]) -> Date? { all.last_where(slot => slot.number is not none)?.date }
 

@@ -1,7 +1,10 @@
 // A subscription's weeks, with a tile for each.
 import icons { Icon }
+import ../../src/calendar { Span }
+import ../../src/pauses
 import ../../src/subscriptions { Details }
 import ../../src/timeline { Slot, Status }
+import ./trip_dialog { TripDialog }
 import ./words
 
 // A customer of some years has a long history, so all but this many past weeks are folded away.
@@ -9,12 +12,23 @@ const past_weeks_shown = 6
 
 pub view Dates(details: Details) {
   var shows_all = false
+  var is_planning_trip = false
   live past = details.slots.find_where(slot => slot.status is :unmarked or not slot.is_past)
     else details.slots.size
   live folded = if @shows_all { 0 } else { max(0, @past - past_weeks_shown) }
 
   <section>
-    <header><h2>"Dates"</h2></header>
+    <header>
+      <h2>"Dates"</h2>
+      if details.next is not none {
+        <button on.click={@is_planning_trip = true}>
+          <Icon name={icons.luggage}/>"Pause for a trip"
+        </button>
+      }
+    </header>
+    if @is_planning_trip {
+      <TripDialog id={details.id} on.close={@is_planning_trip = false}/>
+    }
     if @folded > 0 {
       <p>
         <button class="link" on.click={@shows_all = true}>
@@ -23,17 +37,46 @@ pub view Dates(details: Details) {
       </p>
     }
     <ol class="slots">
-      for slot in details.slots[@folded..] { <SlotTile slot={slot}/> }
+      for slot in details.slots[@folded..] {
+        <SlotTile slot={slot}><PauseButton details={details} slot={slot}/></SlotTile>
+      }
     </ol>
   </section>
 }
 
-view SlotTile(slot: Slot) {
+view SlotTile(slot: Slot, children: view()) {
   <li class="slot is-{slot.status.name}">
     <StatusIcon status={slot.status}/>
     <h3>{words.day(slot.date)}</h3>
     <p>{caption(slot)}</p>
+    <footer>children()</footer>
   </li>
+}
+
+view PauseButton(details: Details, slot: Slot) {
+  span = Span { first: slot.week, last: slot.week }
+  day = words.day(slot.date)
+
+  if slot.is_past or slot.status is not :scheduled | :paused { return }
+  if slot.week < details.may_move_from {
+    <small><Icon name={icons.lock}/>"Past the cutoff"</small>
+  } else if slot.status is :paused {
+    <button
+      class="small"
+      aria-label="Resume {day}"
+      on.click={await Server.pauses.resume(details.id, span)}
+    >
+      "Resume"
+    </button>
+  } else {
+    <button
+      class="small"
+      aria-label="Pause {day}"
+      on.click={await Server.pauses.pause(details.id, span)}
+    >
+      "Pause"
+    </button>
+  }
 }
 
 fn caption(slot: Slot) -> Text {

@@ -4,6 +4,7 @@ import ../../src/state { Delivery, Payment }
 import ../../src/subscriptions { Details }
 import ./bouquet { Bouquet }
 import ./dates { Dates }
+import ./time_off { TimeOff }
 import ./words
 
 pub view SubscriptionView(details: Details) {
@@ -11,6 +12,7 @@ pub view SubscriptionView(details: Details) {
   <Dates details={details}/>
   <div class="columns">
     <DeliverySection delivery={details.delivery}/>
+    <TimeOff details={details}/>
     <Payments payments={details.payments}/>
   </div>
 }
@@ -30,6 +32,11 @@ view Overview(details: Details) {
           "This run has ended"
         }
       </h2>
+      if details.next_cutoff is some(cutoff) {
+        <p class="cutoff">"It can be paused until {words.cutoff(cutoff)}, shop time."</p>
+      } else if details.next is not none {
+        <p class="cutoff">"Its cutoff has passed, so only the shop can pause it now."</p>
+      }
       <dl class="figures">
         <div><dt>"Bought"</dt><dd>"{@balance.bought}"</dd></div>
         <div><dt>"Delivered"</dt><dd>"{@balance.delivered}"</dd></div>

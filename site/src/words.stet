@@ -1,7 +1,8 @@
 // How the screens put things, so that they all agree.
 import locale
 import time { Date }
-import ../../src/calendar { Timetable, Weekday }
+import zone { LocalTime }
+import ../../src/calendar { DatedSpan, Timetable, Weekday }
 import ../../src/run { Rhythm }
 
 pub fn bouquets(count: Int) -> Text { count.with_noun("bouquet", "bouquets") }
@@ -9,6 +10,16 @@ pub fn bouquets(count: Int) -> Text { count.with_noun("bouquet", "bouquets") }
 pub fn day(date: Date) -> Text { locale.date(date, :month_and_day) }
 
 pub fn long_day(date: Date) -> Text { "{locale.date(date, :weekday)}, {day(date)}" }
+
+pub fn days(weeks: DatedSpan) -> Text {
+  if weeks.from == weeks.through {
+    day(weeks.from)
+  } else {
+    "{day(weeks.from)} – {day(weeks.through)}"
+  }
+}
+
+pub fn cutoff(at: LocalTime) -> Text { "{long_day(at.date)} at {locale.time(at.time)}" }
 
 pub table rhythm(shown: Rhythm) -> Str {
   :weekly           => "Every week"

@@ -1,0 +1,42 @@
+// The pauses and the closures that are still ahead, including any after the run's last bouquet.
+import ../../src/closures
+import ../../src/pauses
+import ../../src/subscriptions { Details }
+import ./words
+
+pub view TimeOff(details: Details) {
+  live shop_closures = Server.closures.upcoming()
+
+  <section>
+    <header><h2>"Pauses and closures"</h2></header>
+    <ul class="list time-off">
+      for pause in details.pauses key pause.span.first {
+        <li>
+          <div><p>{words.days(pause)}</p><small>"Paused"</small></div>
+          <button
+            class="small"
+            aria-label="Cancel the pause for {words.days(pause)}"
+            on.click={await Server.pauses.resume(details.id, pause.span)}
+          >
+            "Cancel pause"
+          </button>
+        </li>
+      }
+      if @shop_closures is some(upcoming) {
+        for closure in upcoming key closure.weeks.span.first {
+          <li>
+            <div>
+              <p>{words.days(closure.weeks)}</p>
+              <small>
+                "Shop closed" if not closure.reason.is_blank() { ": {closure.reason}" }
+              </small>
+            </div>
+          </li>
+        }
+        if upcoming.is_empty() and details.pauses.is_empty() {
+          <li class="muted">"Nothing further is planned."</li>
+        }
+      }
+    </ul>
+  </section>
+}

@@ -1,0 +1,63 @@
+// Pauses all the weeks of a trip, after showing what that would do.
+import locale
+import time { Date }
+import widgets/dialog
+import widgets/toasts
+import ../../src/pauses { Trip }
+import ./layout { Field }
+import ./words
+
+pub view TripDialog(id: Text, on.close) {
+  var from: Date? = none
+  var through: Date? = none
+
+  <dialog.Dialog aria-label="Pause for a trip" on.close={on.close()}>
+    <div class="stack">
+      <h2>"Pause for a trip"</h2>
+      <div class="fields">
+        <Field label="First day away" type="date" value={edit @from}/>
+        <Field label="Last day away" type="date" value={edit @through}/>
+      </div>
+      if @from is some(from) and @through is some(through) {
+        <TripPlan id={id} from={from} through={through} on.close={on.close()}/>
+      } else {
+        <p class="muted">"Any bouquet in those dates moves to the end of the run."</p>
+        <footer class="row"><button class="end" on.click={on.close()}>"Cancel"</button></footer>
+      }
+    </div>
+  </dialog.Dialog>
+}
+
+view TripPlan(id: Text, from: Date, through: Date, on.close) {
+  live plan = Server.pauses.plan_trip(id, from, through)
+
+  if @plan.failure is some(refusal) {
+    <p class="alert warning" role="status">{refusal.message}</p>
+  } else if @plan is some(trip) {
+    <p class="alert" role="status">{outcome(trip)}</p>
+  }
+  <footer class="row">
+    <button class="end" on.click={on.close()}>"Cancel"</button>
+    if @plan.failure is none and @plan is some(trip) {
+      <button
+        class="primary"
+        on.click={
+          await Server.pauses.pause(id, trip.span)
+          toasts.show("The pause is saved.", kind: :success)
+          await on.close()
+        }
+      >
+        "Pause these dates"
+      </button>
+    }
+  </footer>
+}
+
+fn outcome(trip: Trip) -> Text {
+  if trip.ends is some(ends) and not trip.moved.is_empty() {
+    days = locale.list(trip.moved.map(words.day))
+    "This moves {words.bouquets(trip.moved.size)} ({days}), so the last one will come on {locale.date(ends)}."
+  } else {
+    "No bouquet is due in those dates now. A pause will keep it that way."
+  }
+}
