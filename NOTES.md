@@ -35,3 +35,4 @@ Bouquets:
 - Nothing can be paused, closed or started more than five years ahead.
 - A sale is for 1 to 104 bouquets, and can't start on a day that has passed. For a customer who is partway through a run, record what's left.
 - A sale to a new email address mails an invitation. A sale with no address is managed by the florist alone.
+- In the florist's list, a subscription is “Paused” if its next turn is. “Running out” comes before that.

@@ -1,7 +1,7 @@
 // Who may see and do what. Queries and mutations get their subscriptions from here, and don't test
 // the user themselves. What only a florist may do takes a `Staff` in place of a `User`.
 import calls
-import server/backend { User }
+import server/backend { Staff, User }
 import server/private_rows { Private }
 import ./calendar { Calendar, Span, Week }
 import ./deadlines
@@ -52,6 +52,11 @@ pub fn subscription(db: State, user: User, id: Str) -> Opened {
 pub fn own(db: State, user: User) -> List<Opened> {
   rows = db.subscriptions.all_with_key(it => it.owner, user.id).to_list()
   rows.filter_map(((id, stored)) => open(user, id, stored))
+}
+
+pub fn all(db: State, staff: Staff) -> List<Opened> {
+  florist = User.of_staff(staff)
+  db.subscriptions.all().to_list().filter_map(((id, stored)) => open(florist, id, stored))
 }
 
 // Returns the first week that the user may pause or resume. The cutoff doesn't bind a florist.

@@ -59,6 +59,7 @@ fn set_up_users(name: Str) -> Customer {
     staff_only: [
       "/_calls/closures/* except /_calls/closures/upcoming",
       "/_calls/people/*",
+      "/_calls/roster/*",
       "/_calls/sales/*",
       "/_calls/shop/* except /_calls/shop/settings",
     ],

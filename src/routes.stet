@@ -7,6 +7,7 @@ import ./closures
 import ./pauses
 import ./people
 import ./reset
+import ./roster
 import ./sales
 import ./shop
 import ./state { database }
@@ -26,6 +27,7 @@ pub fn add(edit router: backend.Router) {
   pauses.add_routes(edit router)
   people.add_routes(edit router)
   reset.add_routes(edit router)
+  roster.add_routes(edit router)
   sales.add_routes(edit router)
   shop.add_routes(edit router)
   subscriptions.add_routes(edit router)

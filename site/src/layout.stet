@@ -63,6 +63,9 @@ view FloristNav() {
   live section = copy router.segments().first() else ""
 
   <nav>
+    <a href="/subscriptions" aria-current={if @section == "subscriptions" { "page" }}>
+      <Icon name={icons.book_user}/>"Subscriptions"
+    </a>
     <a href="/settings" aria-current={if @section is "settings" | "people" { "page" }}>
       <Icon name={icons.settings}/>"Settings"
     </a>

@@ -11,6 +11,8 @@ pub fn day(date: Date) -> Text { locale.date(date, :month_and_day) }
 
 pub fn long_day(date: Date) -> Text { "{locale.date(date, :weekday)}, {day(date)}" }
 
+pub fn date_or_dash(date: Date?) -> Text { date.map(it => locale.date(it)) else "–" }
+
 pub fn days(weeks: DatedSpan) -> Text {
   if weeks.from == weeks.through {
     day(weeks.from)
