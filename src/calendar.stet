@@ -64,6 +64,10 @@ pub fn Calendar.upcoming_week(self) -> Week {
   (@day - @delivery_day(0)).ceil_div(7)
 }
 
+pub fn Calendar.coming_weeks(self, count: Size) -> List<Week> {
+  List.filled_by(count, ahead => Week(@upcoming_week() + ahead))
+}
+
 // The first week whose cutoff hasn't passed.
 pub fn Calendar.first_open_week(self) -> Week {
   claim every week: Week {

@@ -1,5 +1,6 @@
 // What a florist records when money changes hands. The app counts bouquets, and takes no payments.
-import server/backend { Staff, Tx }
+import time { Date }
+import server/backend { Now, Staff, Tx }
 import server/private_rows { Private }
 import ./calendar { Span, Week }
 import ./customers
@@ -13,6 +14,28 @@ pub data Plan { bouquets: Quantity, rhythm: Rhythm, first_week: Week }
 
 fn Plan.run(self) -> Run {
   Run { bought: @bouquets, rhythm: @rhythm, first_week: @first_week }
+}
+
+pub data StartWeek { key week: Week, date: Date, is_closed: Bool }
+
+// `first_open` is the first week whose cutoff hasn't passed, which is the one to suggest.
+pub data StartWeeks { choices: List<StartWeek>, first_open: Week }
+
+export query start_weeks(_: Staff, db: State, now: Now) -> StartWeeks {
+  today = db.calendar(now)
+  choices = today.coming_weeks(52).map(week => StartWeek {
+    week,
+    date: today.delivery_date(week),
+    is_closed: db.closures.has(week),
+  })
+
+  StartWeeks { choices, first_open: today.first_open_week() }
+}
+
+export query preview(_: Staff, db: State, now: Now, plan: Plan) -> List<Date> {
+  today = db.calendar(now)
+  deadlines.check_upcoming(today, Span.just(plan.first_week))
+  plan.run().schedule(db.closed_weeks()).map(week => today.delivery_date(week))
 }
 
 // Returns the new subscription's id.

@@ -1,11 +1,13 @@
 import calls { ExportCall }
 import email { Email }
-import server/scenarios { TestClient, anonymous, checkpoint }
+import test_tabs { css }
+import server/scenarios { TestClient, anonymous, checkpoint, wait }
 import ./account { joined, mailed_code, signed_in }
-import ./calendar { week }
+import ./calendar { week, weeks }
+import ./closures
 import ./main { play }
 import ./reset
-import ./subscriptions { dates }
+import ./subscriptions { dates, figures }
 
 with scenarios
 
@@ -51,5 +53,43 @@ test "a run can't start in the past, and a customer can't record one" {
   play(() => {
     expect sell("ann", 3, from: -1) fails e and e.message == "February 26 has already passed."
     expect joined("ann").send(selling("ann", 12)) fails e and e.kind is :forbidden
+  })
+}
+
+// ## Through the page
+
+test "the florist previews a run and records it, once, even if the reply is lost" with test_tabs {
+  play(() => {
+    (ann, florist) = (joined("ann"), signed_in("admin"))
+    florist.send(Server.closures.close(weeks(3, 3), ""))
+    tab = florist.open_tab("/subscriptions/new")
+    tab.type("Customer's name", "an")
+    tab.click("ann (ann@example.com)")
+    tab.type("Delivery address", "4 Elm St")
+    tab.type("Bouquets paid for", "3")
+    tab.type("How often", "Every other week")
+    tab.type("Starting", "Friday, Mar 12")
+    expect figures(tab) == ["Mar 12, 2027", "Apr 23, 2027"]
+
+    tab.set_network(:lost_reply(1))
+    tab.click("Record payment")
+    wait(20s)
+    expect figures(tab) == ["3", "0", "3", "Apr 23, 2027"]
+    expect tab.texts(css(".payments p")) == ["Paid for 3 bouquets"]
+    expect ann.send(Server.subscriptions.mine()).size == 1
+  })
+}
+
+test "a sale needs some bouquets, but no email" with test_tabs {
+  play(() => {
+    tab = signed_in("admin").open_tab("/subscriptions/new")
+    tab.type("Customer's name", "Mrs. Okafor")
+    tab.type("Delivery address", "4 Elm St")
+    tab.type("Bouquets paid for", "0")
+    tab.click("Record payment")
+    expect tab.is_visible("Choose from 1 to 104 bouquets.")
+    tab.type("Bouquets paid for", "12")
+    tab.click("Record payment")
+    expect figures(tab) == ["12", "0", "12", "May 21, 2027"]
   })
 }

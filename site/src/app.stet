@@ -8,6 +8,7 @@ import ./home_screen
 import ./people_screen
 import ./reset_screens
 import ./roster_screen
+import ./sale_screen
 import ./settings_screen
 import ./sign_in { SignInForm }
 import ./subscription_screen

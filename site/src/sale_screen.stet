@@ -1,0 +1,115 @@
+// Where a florist records that a customer has paid for a new run.
+import router
+import text_search
+import widgets/combobox
+import ../../src/calendar { Week }
+import ../../src/people
+import ../../src/run { Rhythm }
+import ../../src/sales { Plan, Quantity }
+import ./bouquet { Bouquet }
+import ./layout { Field, Shell }
+import ./plan_fields { PlanFields }
+import ./words
+
+view SaleScreen() at "/subscriptions/new" in Shell {
+  live starts = await Server.sales.start_weeks()
+  var bouquets: Quantity? = 12
+  var rhythm = Rhythm.weekly
+  var first_week: Week = @starts.first_open
+
+  <title>"New subscription"</title>
+  <h1>"New subscription"</h1>
+  <div class="columns sale">
+    <form
+      class="card wide"
+      on.submit={
+        id = await Server.sales.start(form)
+        router.push("/subscriptions/{id}")
+      }
+    >
+      <CustomerFields/>
+      <Field label="Delivery address" name="address" required autocomplete="off"/>
+      <div class="fields">
+        <Field label="Phone" name="phone" type="tel" autocomplete="off"/>
+        <Field label="Notes" name="notes" placeholder="No lilies. Leave on the porch."/>
+      </div>
+      <div class="fields">
+        <Field
+          label="Bouquets paid for"
+          name="bouquets"
+          type="number"
+          value={edit @bouquets}
+          required
+        />
+        <PlanFields starts={@starts} rhythm={edit @rhythm} first_week={edit @first_week}/>
+      </div>
+      <Field
+        label="Payment note"
+        name="note"
+        placeholder="Receipt number or amount. The customer sees this too."
+      />
+      <footer>
+        <button class="primary">"Record payment"</button>
+        <button type="button" on.click={router.push("/subscriptions")}>"Cancel"</button>
+      </footer>
+    </form>
+    <aside class="hero">
+      if @bouquets is some(count) {
+        <Preview plan={Plan { bouquets: count, rhythm: @rhythm, first_week: @first_week }}/>
+      } else {
+        <p class="muted">"Enter a number of bouquets to see when the run would end."</p>
+      }
+    </aside>
+  </div>
+}
+
+// Picking someone who has an account fills in their email, so the run can't go to a mistyped one.
+view CustomerFields() {
+  live accounts = Server.people.list()
+  var name = ""
+  var email = ""
+  live matches =
+    (@accounts else []).filter(it => not @name.is_blank() and text_search.contains(it.name, @name))
+
+  <div class="fields">
+    <div>
+      <label>
+        "Customer's name"
+        <combobox.Combobox
+          name="name"
+          required
+          text={@name}
+          options={@matches[..min(@matches.size, 8)]}
+          no_options=""
+          on.input={@name = value}
+          on.pick={(@name, @email) = (value.name, value.email)}
+        >
+          view row(person) { "{person.name} ({person.email})" }
+        </combobox.Combobox>
+      </label>
+    </div>
+    <div>
+      <label>
+        "Email, if they have one"
+        <input name="email" type="email" value={edit @email} autocomplete="off"/>
+        <small>"A new address gets an invitation to sign in."</small>
+      </label>
+    </div>
+  </div>
+}
+
+view Preview(plan: Plan) {
+  live dates = Server.sales.preview(plan)
+
+  <Bouquet blooms={plan.bouquets} buds={0}/>
+  <div>
+    <p class="eyebrow">{words.rhythm(plan.rhythm)}</p>
+    <h2>{words.bouquets(plan.bouquets)}</h2>
+    if @dates is some(all) {
+      <dl class="figures">
+        <div><dt>"First"</dt><dd>{words.date_or_dash(all.first())}</dd></div>
+        <div><dt>"Last"</dt><dd>{words.date_or_dash(all.last())}</dd></div>
+      </dl>
+    }
+  </div>
+}
