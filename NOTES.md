@@ -36,3 +36,6 @@ Bouquets:
 - A sale is for 1 to 104 bouquets, and can't start on a day that has passed. For a customer who is partway through a run, record what's left.
 - A sale to a new email address mails an invitation. A sale with no address is managed by the florist alone.
 - In the florist's list, a subscription is “Paused” if its next turn is. “Running out” comes before that.
+- A missed bouquet goes to the end of its run. If that has passed, it goes to the run's first turn whose cutoff hasn't.
+- A florist can take back a mark, except a miss that has since been made up, moved or refunded.
+- Closing a week leaves alone any bouquet that was already delivered in it.

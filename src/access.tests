@@ -3,6 +3,7 @@ import server/scenarios { anonymous }
 import server/two_worlds
 import ./account { joined, signed_in }
 import ./calendar { date, weeks }
+import ./deliveries { marking }
 import ./main { play }
 import ./pauses
 import ./people { invited }
@@ -50,6 +51,7 @@ fn set_up_users(name: Str) -> Customer {
   ((clerk, _), (leaver, leaver_id)) =
     (invited("clerk-{name}", :florist), invited("left-{name}", :florist))
   id = sell(name, 12)
+  admin.send(marking(id, 0))
   user.send(Server.pauses.pause(id, weeks(1, 3)))
   user.send(Server.pauses.resume(id, weeks(2, 2)))
   _ = user.send(Server.pauses.plan_trip(id, date("2027-04-01"), date("2027-04-20")))
@@ -59,6 +61,7 @@ fn set_up_users(name: Str) -> Customer {
     staff_only: [
       "/_calls/closures/* except /_calls/closures/upcoming",
       "/_calls/people/*",
+      "/_calls/deliveries/*",
       "/_calls/roster/*",
       "/_calls/sales/*",
       "/_calls/shop/* except /_calls/shop/settings",

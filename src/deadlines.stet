@@ -30,3 +30,11 @@ pub fn check_dates(today: Calendar, from: Date, through: Date) {
 
   if through.year > today.date().year + years_ahead { fail too_far() }
 }
+
+pub fn check_begun(today: Calendar, week: Week) {
+  if week > today.this_week() {
+    fail calls.invalid(
+      "The bouquets for {day_text(today.delivery_date(week))} can't be marked until that week."
+    )
+  }
+}

@@ -4,6 +4,7 @@ import server/http
 import ./account
 import ./account_mail
 import ./closures
+import ./deliveries
 import ./pauses
 import ./people
 import ./reset
@@ -24,6 +25,7 @@ pub fn config() -> http.Config {
 pub fn add(edit router: backend.Router) {
   account.add_routes(edit router)
   closures.add_routes(edit router)
+  deliveries.add_routes(edit router)
   pauses.add_routes(edit router)
   people.add_routes(edit router)
   reset.add_routes(edit router)

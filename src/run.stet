@@ -119,3 +119,51 @@ pub fn Run.differs_only_in_pauses(self, other: Run, from: Week) -> Bool {
     and @paused.all(week => week >= from or other.paused.has(week))
     and other.paused.all(week => week >= from or @paused.has(week))
 }
+
+// ## Deliveries
+
+pub fn Run.deliver(edit self, closed: Set<Week>, week: Week, date: Date) {
+  require @schedule(closed).has(week)
+
+  @delivered[week] = date
+}
+
+// A missed bouquet is still owed, so it goes to the end of the run.
+pub fn Run.miss(edit self, closed: Set<Week>, week: Week, first_open: Week) {
+  claim @remaining() == old @remaining()
+  claim @adds_nothing_before(closed, first_open, old @schedule(closed))
+
+  @rest_until(closed, first_open)
+  @missed.add(week)
+}
+
+// Takes back a mark of delivered or missed.
+pub fn Run.unmark(edit self, closed: Set<Week>, week: Week, first_open: Week) {
+  @rest_until(closed, first_open)
+  _ = @delivered.swap_remove(week)
+  @missed.swap_remove(week)
+}
+
+// Sets aside the free weeks between the run's end and `first_open`. Otherwise a bouquet that's
+// added to a run which ended a while ago would be laid out in the past.
+fn Run.rest_until(edit self, closed: Set<Week>, first_open: Week) {
+  claim @adds_nothing_before(closed, first_open, old @schedule(closed))
+  claim identical(self, Run { ..old self, idle: @idle })
+
+  scheduled = @schedule(closed)
+  for week in @first_week..first_open {
+    if @is_free(closed, week) and not scheduled.has(week) { @idle.add(week) }
+  }
+}
+
+// Before `first_open`, the run can only take the weeks that it already had.
+pub spec fn Run.adds_nothing_before(
+  self,
+  closed: Set<Week>,
+  first_open: Week,
+  had: [Week],
+) -> Bool {
+  every week: Week {
+    if week < first_open and @can_take(closed, week) { had.has(week) }
+  }
+}

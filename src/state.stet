@@ -10,6 +10,7 @@ import server/saved_state
 import server/store
 import ./calendar { Calendar, Timetable, Week }
 import ./roles { Role }
+import ./rules
 import ./run { Run }
 
 // A form shows the message that follows each `where`.
@@ -137,13 +138,7 @@ pub State is saved_state.Stored {
 
     only_open_pauses = is_florist
       or subscriptions.all_changes(before.subscriptions, (_, old_row, new_row) => {
-        (some(was_stored), some(is_stored)) = (old_row, new_row) else return false
-        reader = private_rows.read_as(was_stored.owner)
-        was = was_stored.read(reader) else return false
-        now = is_stored.read(reader) else return false
-        now.customer == was.customer
-          and now.payments == was.payments
-          and was.run.differs_only_in_pauses(now.run, before.calendar(tx.now).first_open_week())
+        rules.is_open_to_customer(old_row, new_row, before.calendar(tx.now).first_open_week())
       })
 
     kept_cutoff = tx.keeps_rule(
@@ -151,6 +146,13 @@ pub State is saved_state.Stored {
       only_open_pauses,
     )
     proved require kept_cutoff
+
+    were_due = subscriptions.all_changes(before.subscriptions, (_, old_row, new_row) => {
+      this_week = before.calendar(tx.now).this_week()
+      rules.delivers_only_what_was_due(old_row, new_row, before.closed_weeks(), this_week)
+    })
+
+    tx.guard_rule("only a scheduled bouquet is delivered, and not before its week", were_due)
   }
 
   fn invariants(before: State, after: State, edit checks: saved_state.Checks) {

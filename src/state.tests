@@ -75,3 +75,10 @@ test "a customer can't change their run in any other way, or their name or payme
   expect not may_edit("ann", it => { it.customer.name = "Bo" })
   expect not may_edit("ann", it => { it.payments[0].note = "Paid twice" })
 }
+
+test "only a scheduled bouquet is delivered, and not before its week" {
+  expect may_edit("flo", it => { it.run.delivered[week(0)] = date("2027-03-05") })
+  expect not may_edit("ann", it => { it.run.delivered[week(0)] = date("2027-03-05") })
+  wrong_week = week(each(-1, 1))
+  expect not may_edit("flo", it => { it.run.delivered[wrong_week] = date("2027-03-05") })
+}

@@ -1,0 +1,92 @@
+import calls { Edit, ExportCall }
+import server/scenarios { wait }
+import ./account { joined, signed_in }
+import ./calendar { Timetable, week, weeks }
+import ./closures
+import ./main { play }
+import ./pauses
+import ./sales { sell }
+import ./shop
+import ./state { Shop }
+import ./subscriptions { dates }
+
+with scenarios
+
+pub fn marking(id: Str, number: Int, outcome: Mark = :delivered) -> ExportCall<()> {
+  Server.deliveries.mark([id], week(number), outcome)
+}
+
+test "a bouquet counts once, however often it's marked, and the mark can be taken back" {
+  play(() => {
+    (florist, id) = (signed_in("admin"), sell("ann", 2))
+    for _ in 0..2 { florist.send(marking(id, 0)) }
+    expect dates(florist, id) == ["March 12"]
+    expect florist.send(marking(id, 0, :missed)) fails e
+      and e.message == "ann's bouquet for March 5 is already marked as delivered."
+    expect florist.send(Server.pauses.pause(id, weeks(0, 1))) fails e
+      and e.message == "The bouquet for March 5 has already been delivered."
+    expect florist.send(Server.deliveries.unmark(id, week(0), :missed)) fails e
+      and e.message == "Someone has since marked that bouquet as delivered."
+    florist.send(Server.deliveries.unmark(id, week(0), :delivered))
+    expect dates(florist, id) == ["March 5", "March 12"]
+  })
+}
+
+test "a bouquet can't be marked before its week, or once it's been paused" {
+  play(() => {
+    (florist, ann, bo) = (signed_in("admin"), sell("ann", 2), sell("bo", 2))
+    expect florist.send(marking(ann, 1)) fails e
+      and e.message == "The bouquets for March 12 can't be marked until that week."
+    florist.send(Server.pauses.pause(bo, weeks(0, 0)))
+    expect florist.send(Server.deliveries.mark([ann, bo], week(0), :delivered)) fails e
+      and e.message == "bo has no bouquet scheduled for March 5, so nothing was marked."
+    expect dates(florist, ann) == ["March 5", "March 12"]
+  })
+}
+
+test "a bouquet that was missed weeks ago is made up in the first open week" {
+  play(() => {
+    id = sell("ann", 1)
+    wait(16 * 24h)  // It's Wednesday, March 17, and this week's cutoff has passed.
+    florist = signed_in("admin")
+    expect dates(florist, id) == ["March 5"]
+    florist.send(marking(id, 0, :missed))
+    expect dates(florist, id) == ["March 26"]
+    florist.send(Server.deliveries.unmark(id, week(0), :missed))
+    expect dates(florist, id) == ["March 5"]
+  })
+}
+
+test "a miss can't be taken back once it's been made up" {
+  play(() => {
+    id = sell("ann", 1)
+    wait(7 * 24h)
+    florist = signed_in("admin")
+    florist.send(marking(id, 0, :missed))
+    florist.send(marking(id, 1))
+    expect florist.send(Server.deliveries.unmark(id, week(0), :missed)) fails e
+      and e.message.contains("has since been made up")
+  })
+}
+
+test "a delivery keeps its date if its week is then closed, or the delivery day changes" {
+  play(() => {
+    (florist, id) = (signed_in("admin"), sell("ann", 2))
+    florist.send(marking(id, 0))
+    florist.send(Server.closures.close(weeks(0, 0), "The van broke down"))
+    saturdays = Shop { timetable: Timetable { delivery_day: :saturday } }
+    _ = florist.send(Server.shop.update(Edit.of(Shop {}, saturdays)))
+    slots = florist.send(Server.subscriptions.one(id)).slots
+    expect slots.map(it => "{it.date} {it.status.name}")
+      == ["2027-03-05 delivered", "2027-03-13 scheduled"]
+  })
+}
+
+test "a customer can't mark their own bouquet, or take a mark back" {
+  play(() => {
+    (ann, id) = (joined("ann"), sell("ann", 2))
+    for call in [marking(id, 0, :missed), Server.deliveries.unmark(id, week(0), :delivered)] {
+      expect ann.send(call) fails e and e.kind is :forbidden
+    }
+  })
+}
