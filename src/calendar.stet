@@ -9,6 +9,8 @@ pub type Week = Int where 0 <= it <= 400_000
 // The day number of week 0's Monday.
 const first_monday = 4
 
+pub fn week_of(date: Date) -> Week? { Week.of((date.day_number() - first_monday).floor_div(7)) }
+
 // Some weeks in a row, including both ends.
 pub data Span { first: Week, last: Week }
   where first <= last, "The last week can't be before the first."
