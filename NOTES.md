@@ -39,3 +39,4 @@ Bouquets:
 - A missed bouquet goes to the end of its run. If that has passed, it goes to the run's first turn whose cutoff hasn't.
 - A florist can take back a mark, except a miss that has since been made up, moved or refunded.
 - Closing a week leaves alone any bouquet that was already delivered in it.
+- A week's count is its scheduled and delivered bouquets. The florist's first screen moves on to the next week once delivery day is over.

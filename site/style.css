@@ -22,6 +22,8 @@ h2 { font-size: 1.4rem; letter-spacing: 0 }
 .two-lines { display: grid; overflow-wrap: anywhere }
 .two-lines small { color: var(--muted-foreground); font-weight: 400 }
 .sale { align-items: start }
+.name { color: inherit; font-weight: 600; text-decoration: none }
+.name:hover { text-decoration: underline }
 .fields { display: grid; grid-template-columns: repeat(auto-fit, minmax(9rem, 1fr)); align-items: start; gap: 1rem }
 
 .hero { display: flex; flex-wrap: wrap; align-items: center; gap: 1rem 2.5rem; padding: 1.5rem clamp(1.25rem, 3vw, 2.25rem); border-radius: calc(var(--radius) * 1.75); background: var(--blush) }
@@ -35,6 +37,10 @@ h2 { font-size: 1.4rem; letter-spacing: 0 }
 
 @media (max-width: 40rem) {
   .hero { --bouquet-width: 7rem }
+}
+
+@media print {
+  .screen-only { display: none !important }
 }
 
 .doorstep { display: grid; grid-template-columns: repeat(auto-fit, min(26rem, 100%)); place-content: center; align-items: center; gap: 2rem 5rem; min-height: 100dvh; padding: 1.5rem; background: var(--blush) }

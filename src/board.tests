@@ -1,3 +1,4 @@
+import test_tabs { css }
 import server/scenarios { TestClient, wait }
 import ./account { joined, signed_in }
 import ./calendar { date, weeks }
@@ -6,6 +7,7 @@ import ./deliveries { marking }
 import ./main { play }
 import ./pauses
 import ./sales { sell }
+import ./subscriptions { figures, tiles }
 
 with scenarios
 
@@ -41,5 +43,65 @@ test "a customer can't see the week's list or the counts" {
     ann = joined("ann")
     expect ann.send(Server.board.week_of(none)) fails e and e.kind is :forbidden
     expect ann.send(Server.board.outlook()) fails e and e.kind is :forbidden
+  })
+}
+
+// ## Through the page
+
+test "the florist sees the count, the list and the weeks ahead" with test_tabs {
+  play(() => {
+    tab = busy_shop().open_tab("/")
+    expect tab.address() == "/week" and tab.texts(css(".count")) == ["2 bouquets"]
+    expect tab.texts(css(".stops .name")) == ["ann", "bo"]
+      and tab.texts(css(".skipped li")) == ["cy"]
+    expect tab.texts(css(".amount"))[..8] == ["2", "2", "Closed", "2", "2", "0", "1", "0"]
+
+    tab.click("Mar 26: 2 bouquets")
+    expect tab.is_visible("In 3 weeks") and not tab.is_visible("Mark delivered for ann")
+    expect tab.texts(css(".stops .name")) == ["ann", "cy"]
+    expect tab.texts(css(".stops .badge")) == ["3 of 4", "Last of 2"]
+    tab.click("The week before")
+    expect tab.texts(css(".count")) == ["0 bouquets"] and tab.is_visible("Shop closed: Vacation")
+  })
+}
+
+test "the florist ticks off bouquets, and the customer sees theirs bloom" with test_tabs {
+  play(() => {
+    ann = joined("ann")
+    tab = busy_shop().open_tab("/week")
+    tab.click("Mark delivered for ann")
+    expect figures(tab) == ["1", "1"] and tab.texts(css(".count")) == ["2 bouquets"]
+    tab.click("Missed for bo")
+    expect figures(tab) == ["1", "0"] and tab.texts(css(".count")) == ["1 bouquet"]
+    tab.click("Undo for bo")
+    expect figures(tab) == ["1", "1"]
+
+    hers = ann.open_tab("/")
+    expect figures(hers) == ["4", "1", "3", "Apr 2, 2027"]
+    expect tiles(hers)[..2] == ["Mar 5: Delivered", "Mar 12: Bouquet 2"]
+    expect hers.count(css(".bloom")) == 1 and hers.count(css(".bud")) == 3
+  })
+}
+
+test "the florist is reminded of a week that wasn't marked, and marks it all" with test_tabs {
+  play(() => {
+    florist = busy_shop()
+    wait(7 * 24h)
+    tab = florist.open_tab("/week")
+    tab.click("2 from Mar 5")
+    tab.click("Mark all delivered")
+    tab.click("Mark them")
+    expect tab.is_visible("Last week") and figures(tab) == ["2", "0"]
+    tab.click("To make")
+    expect tab.count(css(".unmarked")) == 0 and figures(tab) == ["0", "2"]
+  })
+}
+
+test "a new shop has nothing to make, and is asked to set itself up" with test_tabs {
+  play(() => {
+    tab = signed_in("admin").open_tab("/week")
+    expect tab.is_visible("No bouquets go out in this week.")
+    tab.click("choosing your delivery day, cutoff and time zone")
+    expect tab.address() == "/settings"
   })
 }

@@ -12,6 +12,7 @@ import ./sale_screen
 import ./settings_screen
 import ./sign_in { SignInForm }
 import ./subscription_screen
+import ./week_screen
 
 // The page's settings, which an ordinary app leaves as they are.
 const config = site.Config {}

@@ -1,12 +1,22 @@
-// The first screen.
+// A customer's first screen. A florist is sent on to the week's work.
 import icons { Icon }
+import router
+import ../../src/account
 import ../../src/subscriptions
 import ./layout { Shell }
 import ./subscription { SubscriptionView }
 
 view HomeScreen() at "/" in Shell {
   live mine = await Server.subscriptions.mine()
+  live is_florist = await Server.account.is_florist()
 
+  task go_to_work {
+    run while @is_florist
+
+    router.replace("/week")
+  }
+
+  if @is_florist { return }
   <h1>"Your bouquets"</h1>
   if @mine.is_empty() {
     <div class="empty">

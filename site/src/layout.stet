@@ -63,6 +63,9 @@ view FloristNav() {
   live section = copy router.segments().first() else ""
 
   <nav>
+    <a href="/week" aria-current={if @section == "week" { "page" }}>
+      <Icon name={icons.scissors}/>"To make"
+    </a>
     <a href="/subscriptions" aria-current={if @section == "subscriptions" { "page" }}>
       <Icon name={icons.book_user}/>"Subscriptions"
     </a>

@@ -23,6 +23,7 @@ view SaleScreen() at "/subscriptions/new" in Shell {
     <form
       class="card wide"
       on.submit={
+        // allow(unchecked-edit): this only adds, and the first week is just a suggestion.
         id = await Server.sales.start(form)
         router.push("/subscriptions/{id}")
       }

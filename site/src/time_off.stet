@@ -27,9 +27,7 @@ pub view TimeOff(details: Details) {
           <li>
             <div>
               <p>{words.days(closure.weeks)}</p>
-              <small>
-                "Shop closed" if not closure.reason.is_blank() { ": {closure.reason}" }
-              </small>
+              <small>{words.closure(closure.reason)}</small>
             </div>
           </li>
         }

@@ -23,6 +23,10 @@ pub fn days(weeks: DatedSpan) -> Text {
 
 pub fn cutoff(at: LocalTime) -> Text { "{long_day(at.date)} at {locale.time(at.time)}" }
 
+pub fn closure(reason: Str) -> Text {
+  if reason.is_blank() { "Shop closed" } else { "Shop closed: {reason}" }
+}
+
 pub table rhythm(shown: Rhythm) -> Str {
   :weekly           => "Every week"
   :every_other_week => "Every other week"

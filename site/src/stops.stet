@@ -1,0 +1,120 @@
+// A week's deliveries, to tick off one by one or all at once.
+import icons { Icon }
+import locale
+import widgets/dialog
+import ../../src/board { Board, Stop }
+import ../../src/calendar { Week }
+import ../../src/deliveries { Mark }
+import ./words
+
+pub fn is_waiting(stop: Stop) -> Bool { stop.slot.status is :scheduled | :unmarked }
+
+fn by_name(take listed: List<Stop>) -> List<Stop> {
+  locale.sort_by(edit listed, stop => stop.name)
+  listed
+}
+
+pub view Stops(shown: Board) {
+  live listed = by_name(shown.stops.filter(stop => stop.slot.status is not :paused | :closed))
+  live waiting = @listed.filter(is_waiting).map(stop => stop.id)
+  live may_mark = shown.weeks_from_now <= 0
+
+  // The ids are those that were shown at the click, so one that's added meanwhile isn't marked.
+  action mark_all(ids: List<Text>, week: Week) {
+    skip if running
+
+    if await dialog.confirm("Mark {words.bouquets(ids.size)} as delivered?", accept: "Mark them") {
+      await Server.deliveries.mark(ids, week, :delivered)
+    }
+  }
+
+  <section class="wide">
+    <header>
+      <h2>"Deliveries"</h2>
+      if @may_mark and @waiting.size > 1 {
+        <button class="ghost screen-only" on.click={mark_all(@waiting, shown.week)}>
+          <Icon name={icons.check_check}/>"Mark all delivered"
+        </button>
+      }
+    </header>
+    if @listed.is_empty() { <p class="empty">"No bouquets go out in this week."</p> }
+    <ul class="list stops">
+      for stop in @listed { <StopRow stop={stop} may_mark={@may_mark}/> }
+    </ul>
+  </section>
+}
+
+view StopRow(stop: Stop, may_mark: Bool) {
+  <li tabindex="-1">
+    <div>
+      <p class="row">
+        <a class="name" href="/subscriptions/{stop.id}">{stop.name}</a>
+        if stop.slot.number is some(number) {
+          if number == stop.bought {
+            <span class="badge warning">"Last of {stop.bought}"</span>
+          } else {
+            <span class="badge">"{number} of {stop.bought}"</span>
+          }
+        }
+      </p>
+      <small>
+        {stop.delivery.address} if not stop.delivery.phone.is_blank() { " · {stop.delivery.phone}" }
+      </small>
+      if not stop.delivery.notes.is_blank() { <small class="primary">{stop.delivery.notes}</small> }
+    </div>
+    match stop.slot.status {
+      :delivered => <Marked stop={stop} mark={:delivered}/>
+      :missed => <Marked stop={stop} mark={:missed}/>
+      else => if may_mark { <MarkButtons stop={stop}/> }
+    }
+  </li>
+}
+
+view MarkButtons(stop: Stop) {
+  fn mark(outcome: Mark) {
+    await Server.deliveries.mark([stop.id], stop.slot.week, outcome)
+  }
+
+  <span class="row screen-only">
+    <button
+      class="small"
+      aria-label="Mark delivered for {stop.name}"
+      on.click={await mark(:delivered)}
+    >
+      <Icon name={icons.check}/>"Mark delivered"
+    </button>
+    <button class="ghost small" aria-label="Missed for {stop.name}" on.click={await mark(:missed)}>
+      "Missed"
+    </button>
+  </span>
+}
+
+view Marked(stop: Stop, mark: Mark) {
+  <span class="row">
+    match mark {
+      :delivered => <span class="status success">"Delivered"</span>
+      :missed => <span class="status warning">"Missed, moved to the end"</span>
+    }
+    <button
+      class="ghost small screen-only"
+      aria-label="Undo for {stop.name}"
+      on.click={await Server.deliveries.unmark(stop.id, stop.slot.week, mark)}
+    >
+      "Undo"
+    </button>
+  </span>
+}
+
+pub view Skipped(shown: Board) {
+  live away = by_name(shown.stops.filter(stop => stop.slot.status is :paused))
+
+  if @away.is_empty() { return }
+  <section>
+    <header><h2>"Paused"</h2></header>
+    <ul class="list skipped">
+      for stop in @away {
+        <li><a class="name" href="/subscriptions/{stop.id}">{stop.name}</a></li>
+      }
+    </ul>
+  </section>
+}
