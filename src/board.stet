@@ -5,6 +5,7 @@ import zone { LocalTime }
 import server/backend { Now, Staff }
 import ./access { Opened }
 import ./calendar { Calendar, Week }
+import ./run { Run }
 import ./state { Delivery, State, Subscription }
 import ./timeline { Slot }
 
@@ -44,40 +45,40 @@ fn stop_in(week: Week, opened: Opened, closed: Set<Week>, today: Calendar) -> St
   Stop { id: opened.id, name: customer.name, delivery, bought: run.bought, slot }
 }
 
-pub data WeekCount { key week: Week, date: Date, count: Int, is_closed: Bool }
+// `count` includes the bouquets that are already `delivered`.
+pub data WeekCount { key week: Week, date: Date, count: Int, delivered: Int, is_closed: Bool }
 
 pub data Outlook {
-  // The bouquets of each week for a year, including any that are delivered.
-  coming: List<WeekCount>,
+  coming: List<WeekCount>,    // Each week for a year.
   unmarked: List<WeekCount>,  // The past weeks that still have bouquets to mark.
 }
 
 export query outlook(staff: Staff, db: State, now: Now) -> Outlook {
   (today, closed) = (db.calendar(now), db.closed_weeks())
-  var counts = Map<Week, Int>()
-  for opened in access.all(db, staff) {
-    run = opened.subscription.run
-    just_delivered = run.delivered.keys().filter(week => week >= today.upcoming_week())
-    for week in run.schedule(closed) + just_delivered { counts.get_or_insert(week, 0) += 1 }
-  }
+  var tally = Tally {}
+  for opened in access.all(db, staff) { tally.add(opened.subscription.run, closed) }
 
-  past = counts.keys().filter(week => week < today.upcoming_week()).sorted()
+  past = tally.scheduled.keys().filter(week => week < today.upcoming_week()).sorted()
   Outlook {
-    coming: counted(today.coming_weeks(52), counts, closed, today),
-    unmarked: counted(past, counts, closed, today),
+    coming: today.coming_weeks(52).map(week => tally.count(week, closed, today)),
+    unmarked: past.map(week => tally.count(week, closed, today)),
   }
 }
 
-fn counted(
-  weeks: [Week],
-  counts: Map<Week, Int>,
-  closed: Set<Week>,
-  today: Calendar,
-) -> List<WeekCount> {
-  weeks.map(week => WeekCount {
+type Tally { scheduled: Map<Week, Int> = Map(), delivered: Map<Week, Int> = Map() }
+
+fn Tally.add(edit self, run: Run, closed: Set<Week>) {
+  for week in run.schedule(closed) { @scheduled.get_or_insert(week, 0) += 1 }
+  for week, _ in run.delivered { @delivered.get_or_insert(week, 0) += 1 }
+}
+
+fn Tally.count(self, week: Week, closed: Set<Week>, today: Calendar) -> WeekCount {
+  delivered = @delivered.get(week) else 0
+  WeekCount {
     week,
     date: today.delivery_date(week),
-    count: counts.get(week) else 0,
+    count: delivered + (@scheduled.get(week) else 0),
+    delivered,
     is_closed: closed.has(week),
-  })
+  }
 }

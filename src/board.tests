@@ -33,7 +33,8 @@ test "each week's count includes what's delivered, and what's left unmarked is r
 
     wait(12 * 24h)
     expect florist.send(Server.board.week_of(none)).date == date("2027-03-19")
-    expect florist.send(Server.board.outlook()).unmarked.map(it => "{it.date}: {it.count}")
+    expect florist.send(Server.board.outlook()).unmarked
+        .map(it => "{it.date}: {it.count - it.delivered}")
       == ["2027-03-05: 1", "2027-03-12: 2"]
   })
 }
@@ -86,12 +87,13 @@ test "the florist ticks off bouquets, and the customer sees theirs bloom" with t
 test "the florist is reminded of a week that wasn't marked, and marks it all" with test_tabs {
   play(() => {
     florist = busy_shop()
+    florist.send(marking(sell("di", 1), 0))
     wait(7 * 24h)
     tab = florist.open_tab("/week")
     tab.click("2 from Mar 5")
     tab.click("Mark all delivered")
     tab.click("Mark them")
-    expect tab.is_visible("Last week") and figures(tab) == ["2", "0"]
+    expect tab.is_visible("Last week") and figures(tab) == ["3", "0"]
     tab.click("To make")
     expect tab.count(css(".unmarked")) == 0 and figures(tab) == ["0", "2"]
   })

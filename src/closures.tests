@@ -1,5 +1,7 @@
+import test_tabs { css }
 import server/scenarios { TestClient, wait }
 import ./account { joined, signed_in }
+import ./board { busy_shop }
 import ./calendar { weeks }
 import ./main { play }
 
@@ -45,5 +47,26 @@ test "a customer can't close or reopen the shop" {
     for call in [Server.closures.close(weeks(1, 1), ""), Server.closures.reopen(weeks(1, 1))] {
       expect ann.send(call) fails e and e.kind is :forbidden
     }
+  })
+}
+
+test "the florist sees what a closure would move, closes, and reopens" with test_tabs {
+  play(() => {
+    tab = busy_shop().open_tab("/closures")
+    tab.click("Close the week of Mar 26")
+    tab.type("No deliveries on", "Mar 26 – Apr 2 (2 weeks)")
+    tab.type("Reason, which customers see", "Painting")
+    expect tab.is_visible("4 bouquets will move to a later week.")
+    tab.click("Close the shop")
+    expect tab.texts(css(".planned p")) == ["Mar 19", "Mar 26 – Apr 2"]
+    expect tab.texts(css(".week small"))[1..7]
+      == ["2 due", "Closed", "Closed", "Closed", "2 due", "2 due"]
+
+    tab.click("Reopen Mar 26 – Apr 2")
+    tab.click("Reopen the shop")
+    tab.click("Reopen the week of Mar 19")
+    tab.click("Reopen the shop")
+    expect tab.is_visible("The shop is open every week.")
+    expect tab.texts(css(".week small"))[1..6] == ["2 due", "3 due", "1 due", "1 due", "Open"]
   })
 }

@@ -4,6 +4,7 @@ import calls { CallError }
 import site
 import ./layout { Doorstep, Layout }
 import ./account_screen
+import ./closures_screen
 import ./home_screen
 import ./people_screen
 import ./reset_screens

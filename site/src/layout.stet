@@ -69,6 +69,9 @@ view FloristNav() {
     <a href="/subscriptions" aria-current={if @section == "subscriptions" { "page" }}>
       <Icon name={icons.book_user}/>"Subscriptions"
     </a>
+    <a href="/closures" aria-current={if @section == "closures" { "page" }}>
+      <Icon name={icons.calendar_off}/>"Closures"
+    </a>
     <a href="/settings" aria-current={if @section is "settings" | "people" { "page" }}>
       <Icon name={icons.settings}/>"Settings"
     </a>

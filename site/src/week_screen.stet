@@ -95,7 +95,9 @@ view Unmarked(weeks: [WeekCount]) {
       "Not yet marked delivered or missed: "
       for index, week in weeks {
         if index > 0 { ", " }
-        <a href="/week?of={week.date}">"{week.count} from {words.day(week.date)}"</a>
+        <a href="/week?of={week.date}">
+          "{week.count - week.delivered} from {words.day(week.date)}"
+        </a>
       }
     </span>
   </p>
