@@ -40,3 +40,6 @@ Bouquets:
 - A florist can take back a mark, except a miss that has since been made up, moved or refunded.
 - Closing a week leaves alone any bouquet that was already delivered in it.
 - A week's count is its scheduled and delivered bouquets. The florist's first screen moves on to the next week once delivery day is over.
+- A renewal adds to the end of the run. If that has ended, it starts again at its first turn whose cutoff hasn't passed.
+- A refund comes off the end. Refunding all that's left cancels the subscription. No amounts of money are kept.
+- A run that has ended stays on the “Running out” screen for eight weeks.

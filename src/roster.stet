@@ -26,6 +26,29 @@ export query all(staff: Staff, db: State, now: Now) -> List<Summary> {
   access.all(db, staff).map(opened => summary(db, today, closed, opened))
 }
 
+// Whom to ask about another run. Those who are running out come soonest first, and those who have
+// ended come latest first.
+pub data Renewals { running_out: List<Summary>, just_ended: List<Summary> }
+
+const days_listed_after_ending = 56
+
+export query renewals(staff: Staff, db: State, now: Now) -> Renewals {
+  (summaries, today) = (all(staff, db, now), db.calendar(now).date())
+  running_out = summaries.filter(it => it.standing is :running_out)
+  just_ended = summaries.filter(
+    it => it.standing is :ended and it.days_left(today) >= -days_listed_after_ending
+  )
+  Renewals {
+    running_out: running_out.sorted_by(it => it.days_left(today)),
+    just_ended: just_ended.sorted_by(it => -it.days_left(today)),
+  }
+}
+
+// A run that was refunded in full has no last day, and counts as having ended long ago.
+fn Summary.days_left(self, today: Date) -> Int {
+  @ends.map(ends => time.days_between(today, ends)) else Int.min_value()
+}
+
 fn summary(db: State, today: Calendar, closed: Set<Week>, opened: Opened) -> Summary {
   Subscription { customer, delivery, run, .. } = opened.subscription
   slots = timeline.slots(run, closed, today)

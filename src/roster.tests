@@ -1,7 +1,8 @@
 import test_tabs { css }
-import server/scenarios
+import server/scenarios { wait }
 import ./account { joined, signed_in }
 import ./calendar { weeks }
+import ./deliveries { marking }
 import ./main { play }
 import ./pauses
 import ./sales { sell }
@@ -26,6 +27,37 @@ test "the florist sees where each subscription stands, and can search them" with
 
 test "a customer can't list the subscriptions" {
   play(() => {
-    expect joined("ann").send(Server.roster.all()) fails e and e.kind is :forbidden
+    ann = joined("ann")
+    expect ann.send(Server.roster.all()) fails e and e.kind is :forbidden
+    expect ann.send(Server.roster.renewals()) fails e and e.kind is :forbidden
+  })
+}
+
+test "those about to run out are listed soonest first, until they renew" with test_tabs {
+  play(() => {
+    florist = signed_in("admin")
+    _ = (sell("ann", 3, :every_other_week), sell("bo", 4))
+    for id in [sell("cy", 4), sell("di", 1)] { florist.send(marking(id, 0)) }
+    tab = florist.open_tab("/running-out")
+    expect tab.texts(css(".renewals .name")) == ["cy", "ann", "di"]
+    expect tab.texts(css(".renewals small"))
+      == ["3 of 4 left · ends Mar 26", "3 of 3 left · ends Apr 2", "Last bouquet on Mar 5"]
+
+    tab.click("Renew cy")
+    tab.type("Bouquets", "6")
+    tab.click("Record payment")
+    expect tab.texts(css(".renewals .name")) == ["ann", "di"]
+    tab.click("Subscriptions")
+    expect tab.texts(css("td:nth-child(4)")) == ["3 of 3", "4 of 4", "9 of 10", "0 of 1"]
+  })
+}
+
+test "a run that has ended is listed for eight weeks" {
+  play(() => {
+    signed_in("admin").send(marking(sell("ann", 1), 0))
+    wait(60 * 24h)
+    expect signed_in("admin").send(Server.roster.renewals()).just_ended.size == 1
+    wait(24h)
+    expect signed_in("admin").send(Server.roster.renewals()).just_ended.is_empty()
   })
 }

@@ -144,6 +144,16 @@ pub fn Run.unmark(edit self, closed: Set<Week>, week: Week, first_open: Week) {
   @missed.swap_remove(week)
 }
 
+// ## Renewals
+
+pub fn Run.add_bouquets(edit self, closed: Set<Week>, count: Size, first_open: Week) {
+  claim @remaining() == (old @remaining()) + count
+  claim @adds_nothing_before(closed, first_open, old @schedule(closed))
+
+  @rest_until(closed, first_open)
+  @bought += count
+}
+
 // Sets aside the free weeks between the run's end and `first_open`. Otherwise a bouquet that's
 // added to a run which ended a while ago would be laid out in the past.
 fn Run.rest_until(edit self, closed: Set<Week>, first_open: Week) {

@@ -1,12 +1,15 @@
 // What a florist records when money changes hands. The app counts bouquets, and takes no payments.
+import calls { Seen }
 import time { Date }
-import server/backend { Now, Staff, Tx }
+import server/backend { Now, Staff, Tx, User }
 import server/private_rows { Private }
+import ./access { Opened }
 import ./calendar { Span, Week }
 import ./customers
 import ./deadlines
 import ./run { Rhythm, Run }
 import ./state { Customer, Delivery, Note, Payment, State, Subscription }
+import ./subscriptions { Balance }
 
 pub type Quantity = Int where 1 <= it <= 104, "Choose from 1 to 104 bouquets."
 
@@ -56,4 +59,54 @@ export mutation start(
   id = tx.new_id()
   db.subscriptions.insert(id, Private(owner, subscription))
   id
+}
+
+// Adds bouquets to the end of a run.
+export mutation renew(
+  staff: Staff,
+  edit db: State,
+  now: Now,
+  seen: Seen<Balance>,
+  bouquets: Quantity,
+  note: Note,
+) {
+  var opened = unchanged(db, staff, seen), run = copy opened.subscription.run
+  today = db.calendar(now)
+  run.add_bouquets(db.closed_weeks(), bouquets, today.first_open_week())
+  opened.subscription.record(Payment { date: today.date(), bouquets, note }, run)
+  opened.save(edit db)
+}
+
+// Takes bouquets off the end of a run. To cancel a subscription, refund all that are left.
+export mutation refund(
+  staff: Staff,
+  edit db: State,
+  now: Now,
+  seen: Seen<Balance>,
+  bouquets: Quantity,
+  note: Note,
+) {
+  var opened = unchanged(db, staff, seen), run = copy opened.subscription.run
+  if bouquets > run.remaining() {
+    fail calls.invalid(
+      "Only {run.remaining()} can be refunded, since that's all that's left.",
+      field: "bouquets",
+    )
+  }
+
+  run.bought -= bouquets
+  opened.subscription.record(
+    Payment { date: db.calendar(now).date(), bouquets: -bouquets, note },
+    run,
+  )
+  opened.save(edit db)
+}
+
+fn unchanged(db: State, staff: Staff, seen: Seen<Balance>) -> Opened {
+  opened = access.subscription(db, User.of_staff(staff), seen.value.id)
+  seen.check_unchanged(
+    subscriptions.balance_of(opened),
+    "Someone has just recorded a payment, a refund or a delivery here. Check it, and try again.",
+  )
+  opened
 }

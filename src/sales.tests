@@ -1,10 +1,12 @@
 import calls { ExportCall }
 import email { Email }
+import tasks
 import test_tabs { css }
 import server/scenarios { TestClient, anonymous, checkpoint, wait }
 import ./account { joined, mailed_code, signed_in }
 import ./calendar { week, weeks }
 import ./closures
+import ./deliveries { marking }
 import ./main { play }
 import ./reset
 import ./subscriptions { dates, figures }
@@ -56,6 +58,46 @@ test "a run can't start in the past, and a customer can't record one" {
   })
 }
 
+pub fn seen(florist: TestClient, id: Str) -> Seen<Balance> {
+  Seen.of(florist.send(Server.subscriptions.one(id)).balance)
+}
+
+test "a renewal follows on from the run, or from the next open week if that has ended" {
+  play(() => {
+    (ended, going) = (sell("ann", 1, :every_other_week), sell("bo", 1, from: 5))
+    signed_in("admin").send(marking(ended, 0))
+    wait(21 * 24h)
+    florist = signed_in("admin")
+    for id in [ended, going] { florist.send(Server.sales.renew(seen(florist, id), 2, "")) }
+    expect dates(florist, ended) == ["April 2", "April 16"]
+    expect dates(florist, going) == ["April 9", "April 16", "April 23"]
+  })
+}
+
+test "three florists record the same payment at once, and it counts once" {
+  play(() => {
+    simulate(only: [], () => {
+      (florist, id) = (signed_in("admin"), sell("ann", 1))
+      renewing = Server.sales.renew(seen(florist, id), 2, "")
+      replies = tasks.map_index(3, _ => florist.post_call(renewing))
+      expect replies.count(reply => reply.status() == 200) == 1
+      expect dates(florist, id).size == 3
+    })
+  })
+}
+
+test "a customer can't renew or refund" {
+  play(() => {
+    (ann, id) = (joined("ann"), sell("ann", 2))
+    for call in [
+      Server.sales.renew(seen(ann, id), 1, ""),
+      Server.sales.refund(seen(ann, id), 1, ""),
+    ] {
+      expect ann.send(call) fails e and e.kind is :forbidden
+    }
+  })
+}
+
 // ## Through the page
 
 test "the florist previews a run and records it, once, even if the reply is lost" with test_tabs {
@@ -91,5 +133,22 @@ test "a sale needs some bouquets, but no email" with test_tabs {
     tab.type("Bouquets paid for", "12")
     tab.click("Record payment")
     expect figures(tab) == ["12", "0", "12", "May 21, 2027"]
+  })
+}
+
+test "a refund comes off the end, and can't include a delivered bouquet" with test_tabs {
+  play(() => {
+    (florist, id) = (signed_in("admin"), sell("ann", 4))
+    florist.send(marking(id, 0))
+    tab = florist.open_tab("/subscriptions/{id}")
+    tab.click("Manage")
+    tab.click("Refund or cancel")
+    tab.type("Bouquets", "4")
+    tab.click("Record refund")
+    expect tab.is_visible("Only 3 can be refunded, since that's all that's left.")
+    tab.type("Bouquets", "2")
+    tab.click("Record refund")
+    expect figures(tab) == ["2", "1", "1", "Mar 12, 2027"]
+    expect tab.texts(css(".payments p")) == ["Paid for 4 bouquets", "Refunded 2 bouquets"]
   })
 }

@@ -47,6 +47,11 @@ pub data Payment { date: time.Date, bouquets: Int, note: Note }
 pub data Subscription { customer: Customer, delivery: Delivery, payments: List<Payment>, run: Run }
   where run.bought == payments.sum(payment => payment.bouquets)
 
+// Saves a payment together with the run that it leads to, since the two have to agree.
+pub fn Subscription.record(edit self, payment: Payment, run: Run) {
+  self = Subscription { ..self, payments: @payments + [payment], run }
+}
+
 // The owner of a subscription whose customer has no email address. Only florists can reach it.
 pub const no_account = ""
 

@@ -7,6 +7,7 @@ import ./account_screen
 import ./closures_screen
 import ./home_screen
 import ./people_screen
+import ./renewals_screen
 import ./reset_screens
 import ./roster_screen
 import ./sale_screen

@@ -69,6 +69,9 @@ view FloristNav() {
     <a href="/subscriptions" aria-current={if @section == "subscriptions" { "page" }}>
       <Icon name={icons.book_user}/>"Subscriptions"
     </a>
+    <a href="/running-out" aria-current={if @section == "running-out" { "page" }}>
+      <Icon name={icons.hourglass}/>"Running out"
+    </a>
     <a href="/closures" aria-current={if @section == "closures" { "page" }}>
       <Icon name={icons.calendar_off}/>"Closures"
     </a>
@@ -81,3 +84,10 @@ view FloristNav() {
 // An input and its label. If what's typed is refused, Stet puts the reason after the label, inside
 // the div.
 pub view Field(label: Str, ...input) {<div><label>{label} <input .../></label></div>}
+
+pub view DialogButtons(submit: Str, on.cancel) {
+  <footer>
+    <button type="button" on.click={on.cancel()}>"Cancel"</button>
+    <button class="primary">{submit}</button>
+  </footer>
+}

@@ -3,15 +3,18 @@ import icons { Icon }
 import locale
 import time { Date }
 import ../../src/board { Board, WeekCount }
+import ../../src/roster
 import ../../src/shop
 import ./forecast { Forecast }
 import ./layout { Shell }
+import ./renewals_screen { RenewalList }
 import ./stops { Skipped, Stops }
 import ./words
 
 view WeekScreen(of: Date? = none) at "/week" in Shell {
   live shown = await Server.board.week_of(of)
   live outlook = await Server.board.outlook()
+  live renewals = await Server.roster.renewals()
   live is_set_up = await Server.shop.is_set_up()
 
   <title>{heading(@shown)}</title>
@@ -51,7 +54,16 @@ view WeekScreen(of: Date? = none) at "/week" in Shell {
   </div>
   <div class="columns">
     <Stops shown={@shown}/>
-    <div class="stack"><Skipped shown={@shown}/></div>
+    <div class="stack">
+      <Skipped shown={@shown}/>
+      <section class="screen-only">
+        <header><h2>"Running out"</h2></header>
+        <RenewalList
+          summaries={@renewals.running_out}
+          empty="Nobody is near the end of their run."
+        />
+      </section>
+    </div>
   </div>
 }
 

@@ -1,0 +1,57 @@
+// Records a renewal or a refund.
+import calls
+import widgets/dialog
+import widgets/toasts
+import ../../src/sales
+import ../../src/subscriptions { Balance }
+import ./layout { DialogButtons, Field }
+import ./words
+
+pub view RenewDialog(name: Str, balance: Balance, on.close) {
+  live decision = calls.deciding_on(balance)
+
+  <dialog.Dialog aria-label="Renew" on.close={on.close()}>
+    <form
+      on.submit={
+        await Server.sales.renew(@decision.seen, form)
+        toasts.show("The payment is recorded.", kind: :success)
+        await on.close()
+      }
+    >
+      <h2>"{name} has paid for more"</h2>
+      <p class="muted">"{standing(balance)} The new ones go on the end."</p>
+      <PaymentFields suggested={12}/>
+      <DialogButtons submit="Record payment" on.cancel={on.close()}/>
+    </form>
+  </dialog.Dialog>
+}
+
+pub view RefundDialog(name: Str, balance: Balance, on.close) {
+  live decision = calls.deciding_on(balance)
+
+  <dialog.Dialog aria-label="Refund" on.close={on.close()}>
+    <form
+      on.submit={
+        await Server.sales.refund(@decision.seen, form)
+        toasts.show("The refund is recorded.", kind: :success)
+        await on.close()
+      }
+    >
+      <h2>"Refund {name}"</h2>
+      <p class="muted">
+        "{standing(balance)} A refund comes off the end, and refunding them all cancels the run."
+      </p>
+      <PaymentFields suggested={1}/>
+      <DialogButtons submit="Record refund" on.cancel={on.close()}/>
+    </form>
+  </dialog.Dialog>
+}
+
+fn standing(balance: Balance) -> Text {
+  "They have {words.bouquets(balance.bought - balance.delivered)} to come."
+}
+
+view PaymentFields(suggested: Int) {
+  <Field label="Bouquets" name="bouquets" type="number" value="{suggested}" required autofocus/>
+  <Field label="Note, which the customer sees" name="note" placeholder="Receipt number or amount"/>
+}
