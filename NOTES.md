@@ -43,3 +43,6 @@ Bouquets:
 - A renewal adds to the end of the run. If that has ended, it starts again at its first turn whose cutoff hasn't passed.
 - A refund comes off the end. Refunding all that's left cancels the subscription. No amounts of money are kept.
 - A run that has ended stays on the “Running out” screen for eight weeks.
+- Only a florist can change a run's rhythm or start week, and only once its past bouquets are marked. Its pauses stay.
+- Changing a subscription's email address moves it to that account.
+- If a delivery is taken back after its week was closed or its run rescheduled, that bouquet goes to the end.

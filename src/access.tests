@@ -59,6 +59,7 @@ fn set_up_users(name: Str) -> Customer {
     people: [user],
     staff: [copy admin, copy clerk],  // They may see every user's data.
     staff_only: [
+      "/_calls/amendments/* except /_calls/amendments/set_delivery",
       "/_calls/board/*",
       "/_calls/closures/* except /_calls/closures/upcoming",
       "/_calls/people/*",

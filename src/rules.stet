@@ -31,3 +31,7 @@ pub fn delivers_only_what_was_due(
     was.run.delivered.has(week) or (week <= this_week and was.run.schedule(closed).has(week))
   })
 }
+
+pub fn has_had_a_delivery(row: Row) -> Bool {
+  inside(row) is some(it) and it.run.delivered.size > 0
+}

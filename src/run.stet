@@ -154,6 +154,11 @@ pub fn Run.add_bouquets(edit self, closed: Set<Week>, count: Size, first_open: W
   @bought += count
 }
 
+pub fn Run.restart(edit self, rhythm: Rhythm, first_week: Week) {
+  (@rhythm, @first_week) = (rhythm, first_week)
+  @idle.clear()
+}
+
 // Sets aside the free weeks between the run's end and `first_open`. Otherwise a bouquet that's
 // added to a run which ended a while ago would be laid out in the past.
 fn Run.rest_until(edit self, closed: Set<Week>, first_open: Week) {

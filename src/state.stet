@@ -152,6 +152,14 @@ pub State is saved_state.Stored {
     )
     proved require kept_cutoff
 
+    keeps_history = subscriptions.all_changes(before.subscriptions, (_, old_row, new_row) => {
+      new_row is not none or not rules.has_had_a_delivery(old_row)
+    })
+
+    kept_history =
+      tx.keeps_rule("a subscription that has had a delivery isn't deleted", keeps_history)
+    proved require kept_history
+
     were_due = subscriptions.all_changes(before.subscriptions, (_, old_row, new_row) => {
       this_week = before.calendar(tx.now).this_week()
       rules.delivers_only_what_was_due(old_row, new_row, before.closed_weeks(), this_week)

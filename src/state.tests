@@ -16,7 +16,10 @@ fn sample() -> Subscription {
 fn is_allowed(user_id: Str, make_edit: fn(edit State)) -> Bool {
   var before = State {}
   before.subscriptions.insert("1", Private("ann", sample()))
+  var begun = sample()
+  begun.run.delivered[week(0)] = date("2027-03-05")
   before.subscriptions.insert("2", Private(no_account, sample()))
+  before.subscriptions.insert("begun", Private("cy", begun))
   role = if user_id == "flo" { Role.florist } else { Role.customer }
   now = date("2027-03-03").start_of_day()
   var after = copy before, tx = saved_state.fake_tx(user_id, now, role.rank())
@@ -81,4 +84,9 @@ test "only a scheduled bouquet is delivered, and not before its week" {
   expect not may_edit("ann", it => { it.run.delivered[week(0)] = date("2027-03-05") })
   wrong_week = week(each(-1, 1))
   expect not may_edit("flo", it => { it.run.delivered[wrong_week] = date("2027-03-05") })
+}
+
+test "a subscription that has had a delivery isn't deleted" {
+  expect is_allowed("flo", db => db.subscriptions.remove("1"))
+  expect not is_allowed("flo", db => db.subscriptions.remove("begun"))
 }

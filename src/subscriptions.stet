@@ -16,12 +16,20 @@ pub fn balance_of(opened: Opened) -> Balance {
   Balance { id: opened.id, bought: run.bought, delivered: run.delivered.size }
 }
 
+// The same for a change of rhythm. `next_week` has the first bouquet that isn't yet marked.
+pub data Timing { id: Text, rhythm: Rhythm, next_week: Week? }
+
+pub fn timing_of(opened: Opened, closed: Set<Week>) -> Timing {
+  run = opened.subscription.run
+  Timing { id: opened.id, rhythm: run.rhythm, next_week: run.schedule(closed).first() }
+}
+
 pub data Details {
   key id: Text,
   customer: Customer,
   delivery: Delivery,
   payments: List<Payment>,
-  rhythm: Rhythm,
+  timing: Timing,
   balance: Balance,
   slots: List<Slot>,
   may_move_from: Week,      // The first week that this user may pause or resume.
@@ -42,7 +50,8 @@ export query one(user: User, db: State, now: Now, id: Text) -> Details {
 
 fn details(db: State, user: User, today: Calendar, opened: Opened) -> Details {
   Subscription { customer, delivery, payments, run } = opened.subscription
-  slots = timeline.slots(run, db.closed_weeks(), today)
+  closed = db.closed_weeks()
+  slots = timeline.slots(run, closed, today)
   may_move_from = access.earliest_week(user, today)
   pauses = calendar.spans(run.paused.keys().filter(week => week >= may_move_from), (_, _) => true)
   next = timeline.next_bouquet(slots)
@@ -51,7 +60,7 @@ fn details(db: State, user: User, today: Calendar, opened: Opened) -> Details {
     customer,
     delivery,
     payments,
-    rhythm: run.rhythm,
+    timing: timing_of(opened, closed),
     balance: balance_of(opened),
     may_move_from,
     pauses: pauses.map(span => today.dated(span)),

@@ -1,7 +1,8 @@
 // One subscription, as both its customer and the florist see it.
 import locale
-import ../../src/state { Delivery, Payment }
+import ../../src/state { Payment }
 import ../../src/subscriptions { Details }
+import ./amend_dialogs { DeliveryDialog }
 import ./bouquet { Bouquet }
 import ./dates { Dates }
 import ./time_off { TimeOff }
@@ -11,7 +12,7 @@ pub view SubscriptionView(details: Details) {
   <Overview details={details}/>
   <Dates details={details}/>
   <div class="columns">
-    <DeliverySection delivery={details.delivery}/>
+    <DeliverySection details={details}/>
     <TimeOff details={details}/>
     <Payments payments={details.payments}/>
   </div>
@@ -24,7 +25,7 @@ view Overview(details: Details) {
   <div class="hero">
     <Bouquet blooms={@balance.delivered} buds={@left}/>
     <div>
-      <p class="eyebrow">{words.rhythm(details.rhythm)}</p>
+      <p class="eyebrow">{words.rhythm(details.timing.rhythm)}</p>
       <h2>
         if details.next is some(next) {
           "Next bouquet on {words.long_day(next)}"
@@ -49,9 +50,21 @@ view Overview(details: Details) {
   </div>
 }
 
-view DeliverySection(delivery: Delivery) {
+view DeliverySection(details: Details) {
+  var is_editing = false
+
+  delivery = details.delivery
+
   <section>
-    <header><h2>"Delivery"</h2></header>
+    <header>
+      <h2>"Delivery"</h2>
+      <button class="ghost small" aria-label="Edit delivery details" on.click={@is_editing = true}>
+        "Edit"
+      </button>
+    </header>
+    if @is_editing {
+      <DeliveryDialog details={details} on.close={@is_editing = false}/>
+    }
     <div class="delivery">
       <p>{delivery.address}</p>
       if not delivery.phone.is_blank() { <p>{delivery.phone}</p> }

@@ -1,0 +1,76 @@
+// Corrections to a subscription after it's been sold.
+import calls { Edit, Seen }
+import server/backend { Now, Staff, Tx, User }
+import ./access
+import ./calendar { Span, Week }
+import ./customers
+import ./deadlines
+import ./run { Rhythm }
+import ./state { Customer, Delivery, State }
+import ./subscriptions { Balance, Timing }
+
+export mutation set_delivery(
+  user: User,
+  edit db: State,
+  id: Text,
+  change: Edit<Delivery>,
+) -> Delivery {
+  var opened = access.subscription(db, user, id)
+  opened.subscription.delivery = change.over(opened.subscription.delivery)
+  opened.save(edit db)
+  opened.subscription.delivery
+}
+
+// A new email address moves the subscription to that account, and the old one loses sight of it.
+export mutation set_customer(
+  staff: Staff,
+  edit db: State,
+  edit tx: Tx,
+  id: Text,
+  change: Edit<Customer>,
+) -> Customer {
+  var opened = access.subscription(db, User.of_staff(staff), id)
+  customer = change.over(opened.subscription.customer)
+  opened.owner = customers.account_for(staff, edit db, edit tx, customer)
+  opened.subscription.customer = customer
+  opened.save(edit db)
+  customer
+}
+
+// Lays out the remaining bouquets afresh, from a new week or in a new rhythm.
+export mutation reschedule(
+  staff: Staff,
+  edit db: State,
+  now: Now,
+  seen: Seen<Timing>,
+  rhythm: Rhythm,
+  first_week: Week,
+) {
+  (today, closed) = (db.calendar(now), db.closed_weeks())
+  var opened = access.subscription(db, User.of_staff(staff), seen.value.id)
+  timing = subscriptions.timing_of(opened, closed)
+  seen.check_unchanged(timing)
+  deadlines.check_upcoming(today, Span.just(first_week))
+
+  // That bouquet may well have been delivered, and moving it would send it twice.
+  if timing.next_week is some(week) and week < today.upcoming_week() {
+    day = deadlines.day_text(today.delivery_date(week))
+    fail calls.invalid("First mark the bouquet for {day} as delivered or missed.")
+  }
+
+  opened.subscription.run.restart(rhythm, first_week)
+  opened.save(edit db)
+}
+
+// For a subscription that was entered by mistake.
+export mutation delete(staff: Staff, edit db: State, seen: Seen<Balance>) {
+  opened = access.subscription(db, User.of_staff(staff), seen.value.id)
+  seen.check_unchanged(subscriptions.balance_of(opened))
+  if opened.subscription.run.delivered.size > 0 {
+    fail calls.invalid(
+      "This has had a delivery, so it can't be deleted. Refund what's left instead."
+    )
+  }
+
+  db.subscriptions.remove(opened.id)
+}
