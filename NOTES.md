@@ -46,3 +46,4 @@ Bouquets:
 - Only a florist can change a run's rhythm or start week, and only once its past bouquets are marked. Its pauses stay.
 - Changing a subscription's email address moves it to that account.
 - If a delivery is taken back after its week was closed or its run rescheduled, that bouquet goes to the end.
+- A subscriber's invitation can't be withdrawn. Disabling their account doesn't stop their bouquets.

@@ -5,6 +5,8 @@ import ./main { play }
 import ./people
 import ./reset
 import ./roles { Role }
+import ./sales { sell }
+import ./subscriptions
 
 // Returns someone whom the admin has invited, and their account's id.
 pub fn invited(name: Str, role: Role = :customer) -> (TestClient, Text) {
@@ -31,9 +33,11 @@ test "an admin invites a florist, demotes them, and disables them" with scenario
 
     ann = signed_in("ann")
     expect ann.send(Server.people.list()).size == 2
-    office.click("Make ann@example.com customer")
+    office.click("Change ann@example.com")
+    office.click("Make customer")
     expect ann.send(Server.people.list()) fails e and e.kind is :forbidden
-    office.click("Disable ann@example.com")
+    office.click("Change ann@example.com")
+    office.click("Disable")
     expect ann.send(Server.people.list()) fails e and e.kind is :signed_out
   })
 }
@@ -55,5 +59,22 @@ test "an admin can disable another, even the first, but not themselves" with sce
     ann.send(Server.people.set_disabled(id_of(ann, "admin"), true))
     expect first.send(Server.people.list()) fails e and e.kind is :signed_out
     expect ann.send(Server.people.set_disabled(ann_id, true)) fails e and e.kind is :forbidden
+  })
+}
+
+test "a subscriber's invitation can be sent again, but not withdrawn" with scenarios, test_tabs {
+  play(() => {
+    _ = sell("ann", 2)
+    scenarios.wait(8 * 24h)
+    (office, since) = (signed_in("admin").open_tab("/people"), checkpoint())
+    office.click("Change ann@example.com")
+    office.click("Withdraw invitation")
+    expect office.is_visible(
+      "They have a subscription. Change its email address first, or delete it."
+    )
+    office.click("Change ann@example.com")
+    office.click("Invite again")
+    anonymous().send(Server.reset.set_password(mailed_code("ann", since), "a-password"))
+    expect signed_in("ann").send(Server.subscriptions.mine()).size == 1
   })
 }
