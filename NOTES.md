@@ -6,7 +6,7 @@ The brief is silent on these. Each says what the app does for now.
 - **When an every-other-week bouquet is skipped, does it come one week later or two?** Two. A run keeps its rhythm, so a closure doesn't pile both halves of those customers into the same weeks.
 - **What if a delivery day passes and nobody marks the bouquet?** The app doesn't guess. The bouquet stays scheduled on that day, and the florist is asked until they mark it delivered or missed.
 - **Does the cutoff bind the florist?** No. They can pause a week for a customer who phones, up to its delivery day.
-- **When is a subscription "about to run out"?** With three bouquets or fewer to come. The florist can change that number.
+- **When is a subscription "about to run out"?** With three delivery dates or fewer ahead. The florist can change that number.
 - **Does everyone get their flowers on the same day?** Yes. The shop has one delivery day and one cutoff a week.
 
 ## Rules that must always hold

@@ -6,7 +6,7 @@ import ./calendar { Calendar, Week }
 import ./run { Rhythm }
 import ./state { Customer, Delivery, State, Subscription }
 import ./subscriptions { Balance }
-import ./timeline
+import ./timeline { Slot }
 
 pub type Standing = active | paused | running_out | ended
 
@@ -52,20 +52,24 @@ fn Summary.days_left(self, today: Date) -> Int {
 fn summary(db: State, today: Calendar, closed: Set<Week>, opened: Opened) -> Summary {
   Subscription { customer, delivery, run, .. } = opened.subscription
   slots = timeline.slots(run, closed, today)
-  next_turn = slots.first_where(slot => not slot.is_past and slot.status is :scheduled | :paused)
   Summary {
     id: opened.id,
     customer,
     delivery,
     rhythm: run.rhythm,
     balance: subscriptions.balance_of(opened),
-    standing: match run.remaining() {
-      0 => :ended
-      left if left <= db.settings().running_out_at => :running_out
-      _ if next_turn?.status == some(:paused) => :paused
-      else => :active
-    },
+    standing: standing_of(slots, db.settings().running_out_at),
     next: timeline.next_bouquet(slots)?.date,
     ends: timeline.end_date(slots),
   }
+}
+
+fn standing_of(slots: [Slot], running_out_at: Int) -> Standing {
+  if not slots.any(slot => slot.status is :scheduled | :unmarked) { return :ended }
+
+  // This counts the dates that are ahead, so a florist who is behind with marking is still warned.
+  if slots.count(slot => slot.status is :scheduled) <= running_out_at { return :running_out }
+
+  next_turn = slots.first_where(slot => not slot.is_past and slot.status is :scheduled | :paused)
+  if next_turn?.status == some(:paused) { :paused } else { :active }
 }

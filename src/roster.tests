@@ -61,3 +61,11 @@ test "a run that has ended is listed for eight weeks" {
     expect signed_in("admin").send(Server.roster.renewals()).just_ended.is_empty()
   })
 }
+
+test "a run is running out even if the florist is behind with marking it" with test_tabs {
+  play(() => {
+    _ = sell("ann", 5)
+    wait(14 * 24h)
+    expect signed_in("admin").open_tab("/week").texts(css(".renewals .name")) == ["ann"]
+  })
+}

@@ -32,6 +32,7 @@ pub data Details {
   timing: Timing,
   balance: Balance,
   slots: List<Slot>,
+  may_manage: Bool,
   may_move_from: Week,      // The first week that this user may pause or resume.
   pauses: List<DatedSpan>,  // Those that they may still cancel.
   next: Date?,
@@ -62,6 +63,7 @@ fn details(db: State, user: User, today: Calendar, opened: Opened) -> Details {
     payments,
     timing: timing_of(opened, closed),
     balance: balance_of(opened),
+    may_manage: access.is_florist(user),
     may_move_from,
     pauses: pauses.map(span => today.dated(span)),
     next: next?.date,

@@ -4,6 +4,7 @@ import ./account { join_by_form, joined, signed_in }
 import ./calendar { weeks }
 import ./closures
 import ./deadlines
+import ./deliveries { marking }
 import ./main { play }
 import ./sales { sell }
 
@@ -50,5 +51,26 @@ test "someone who has only just joined has no bouquets yet" with test_tabs {
     join_by_form(tab, "ann")
     expect tab.is_visible("No bouquets yet")
     expect anonymous().send(Server.subscriptions.mine()) fails e and e.kind is :signed_out
+  })
+}
+
+test "a run hasn't ended until its last bouquet is marked, and old weeks are folded away"
+    with test_tabs {
+  play(() => {
+    (_, id) = (joined("ann"), sell("ann", 9))
+    wait(63 * 24h)
+    florist = signed_in("admin")
+    for number in 0..8 { florist.send(marking(id, number)) }
+    tab = signed_in("ann").open_tab("/")
+    expect tab.is_visible("The shop has yet to confirm 1 bouquet") and not tab.is_visible("Mark it")
+    expect tiles(tab).size == 7 and tiles(tab)[6] == "Apr 30: Not confirmed yet"
+    tab.click("Show 2 earlier weeks")
+    expect tiles(tab).size == 9
+
+    office = florist.open_tab("/subscriptions/{id}")
+    office.click("Mark it")
+    office.click("Mark delivered for ann")
+    wait(5s)
+    expect tab.is_visible("This run has ended") and figures(tab) == ["9", "9", "0", "Apr 30, 2027"]
   })
 }

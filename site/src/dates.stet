@@ -38,7 +38,12 @@ pub view Dates(details: Details) {
     }
     <ol class="slots">
       for slot in details.slots[@folded..] {
-        <SlotTile slot={slot}><PauseButton details={details} slot={slot}/></SlotTile>
+        <SlotTile slot={slot}>
+          <PauseButton details={details} slot={slot}/>
+          if details.may_manage and slot.status is :unmarked {
+            <a class="button small" href="/week?of={slot.date}">"Mark it"</a>
+          }
+        </SlotTile>
       }
     </ol>
   </section>

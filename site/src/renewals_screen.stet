@@ -17,7 +17,9 @@ view RenewalsScreen() at "/running-out" in Shell {
   </header>
   <div class="columns">
     <section>
-      <header><h2>"{words.bouquets(@settings.running_out_at)} or fewer to come"</h2></header>
+      <header>
+        <h2>"{@settings.running_out_at.with_noun("date", "dates")} or fewer ahead"</h2>
+      </header>
       <RenewalList
         summaries={@renewals.running_out}
         shows_contact={true}

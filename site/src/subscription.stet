@@ -29,6 +29,8 @@ view Overview(details: Details) {
       <h2>
         if details.next is some(next) {
           "Next bouquet on {words.long_day(next)}"
+        } else if @left > 0 {
+          "The shop has yet to confirm {words.bouquets(@left)}"
         } else {
           "This run has ended"
         }

@@ -1,5 +1,4 @@
 // One subscription at an address of its own, which is how a florist reaches it.
-import ../../src/account
 import ../../src/subscriptions
 import ./layout { Shell }
 import ./manage { ManageButtons }
@@ -7,7 +6,6 @@ import ./subscription { SubscriptionView }
 
 view SubscriptionScreen(id: Text) at "/subscriptions/{id}" in Shell {
   live details = await Server.subscriptions.one(id)
-  live is_florist = await Server.account.is_florist()
 
   <title>{@details.customer.name}</title>
   <header>
@@ -21,7 +19,7 @@ view SubscriptionScreen(id: Text) at "/subscriptions/{id}" in Shell {
         }
       </p>
     </hgroup>
-    if @is_florist { <ManageButtons details={@details}/> }
+    if @details.may_manage { <ManageButtons details={@details}/> }
   </header>
   <SubscriptionView details={@details}/>
 }
