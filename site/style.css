@@ -15,12 +15,20 @@
 h1 { font-size: 2.1rem; letter-spacing: -0.01em }
 h2, h3 { font-family: var(--font-heading) }
 h2 { font-size: 1.4rem; letter-spacing: 0 }
-.flow section { border-top: 1px solid var(--border) }
+.flow section { padding-top: 0.75rem; border-top: 1px solid var(--border) }
+.flow section > header { min-height: 2rem }
+.columns { --column-width: 19rem }
+.alert { max-width: none }
+.list small { overflow-wrap: anywhere; white-space: normal }
 .brand { font: 600 1.25rem var(--font-heading) }
 .account-link { display: flex; text-decoration: none }
 .short-form { max-width: 36rem }
 .two-lines { display: grid; overflow-wrap: anywhere }
 .two-lines small { color: var(--muted-foreground); font-weight: 400 }
+.side-panels { display: grid; align-content: start; gap: 1.5rem }
+.week-header { display: flex; flex-flow: row nowrap; justify-content: space-between }
+.week-header > .row { flex: none; width: auto }
+.delivery p { margin-block: 0.3rem; overflow-wrap: anywhere; white-space: pre-line }
 .sale { align-items: start }
 .name { color: inherit; font-weight: 600; text-decoration: none }
 .name:hover { text-decoration: underline }
@@ -37,7 +45,7 @@ h2 { font-size: 1.4rem; letter-spacing: 0 }
 .figures dd { margin: 0; font: 600 1.5rem var(--font-heading) }
 
 @media (max-width: 40rem) {
-  .hero { --bouquet-width: 7rem }
+  .hero { --bouquet-width: 8rem; justify-content: center }
 }
 
 @media print {

@@ -6,7 +6,7 @@ import ../../src/amendments
 import ../../src/calendar { Week }
 import ../../src/sales { StartWeeks }
 import ../../src/subscriptions { Details, Timing }
-import ./layout { DialogButtons, Field }
+import ./layout { Field, FormButtons }
 import ./plan_fields { PlanFields }
 
 pub view DeliveryDialog(details: Details, on.close) {
@@ -33,7 +33,7 @@ pub view DeliveryDialog(details: Details, on.close) {
           ></textarea>
         </label>
       </div>
-      <DialogButtons submit="Save" on.cancel={on.close()}/>
+      <FormButtons submit="Save" on.cancel={on.close()}/>
     </form>
   </dialog.Dialog>
 }
@@ -56,7 +56,7 @@ pub view CustomerDialog(details: Details, on.close) {
       <p class="muted">
         "Whoever has this address can see and pause the subscription. A new address gets an invitation."
       </p>
-      <DialogButtons submit="Save" on.cancel={on.close()}/>
+      <FormButtons submit="Save" on.cancel={on.close()}/>
     </form>
   </dialog.Dialog>
 }
@@ -88,6 +88,6 @@ view RescheduleForm(timing: Timing, starts: StartWeeks, on.close) {
     <div class="fields">
       <PlanFields starts={starts} rhythm={edit @rhythm} first_week={edit @first_week}/>
     </div>
-    <DialogButtons submit="Save" on.cancel={on.close()}/>
+    <FormButtons submit="Save" on.cancel={on.close()}/>
   </form>
 }

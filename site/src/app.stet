@@ -4,6 +4,7 @@ import calls { CallError }
 import site
 import ./layout { Doorstep, Layout }
 import ./account_screen
+import ./bouquet { Bouquet }
 import ./closures_screen
 import ./home_screen
 import ./people_screen
@@ -22,15 +23,14 @@ const config = site.Config {}
 // This takes a screen's place if there's no such address, or if a query that the screen awaits is
 // refused.
 view ErrorPage(error: CallError) at else in Layout {
-  <Doorstep>
-    // If a session has just ended, the layout is already offering a sign-in.
-    if error.kind is :signed_out and not Server.session_ended {
-      <SignInForm/>
-    } else {
-      <div class="card stack">
-        <h1>{error.message}</h1>
-        <a href="/">"Back to the start"</a>
-      </div>
-    }
-  </Doorstep>
+  // If a session has just ended, the layout is already offering a sign-in.
+  if error.kind is :signed_out and not Server.session_ended {
+    <Doorstep><SignInForm/></Doorstep>
+  } else {
+    <div class="empty">
+      <Bouquet blooms={0} buds={3}/>
+      <h1>{error.message}</h1>
+      <a href="/">"Back to the start"</a>
+    </div>
+  }
 }

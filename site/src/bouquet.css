@@ -1,4 +1,4 @@
-svg { display: block; width: var(--bouquet-width, 11rem) }
+svg { display: block; overflow: visible; width: var(--bouquet-width, 11rem) }
 .stem { fill: none; stroke: var(--leaf); stroke-width: 1.3 }
 .leaf { fill: var(--leaf) }
 .vase { fill: light-dark(#54708a, #7e9bb5) }

@@ -34,7 +34,7 @@ pub view Bouquet(blooms: Int, buds: Int) {
 
 // The heads spiral outward as a sunflower's seeds do, which spaces any number of them evenly.
 fn place(index: Int, stems: Int) -> (F64, F64) {
-  distance = (F64(index) / F64(stems)).sqrt()
+  distance = ((F64(index) + 0.4) / (F64(stems) + 1.0)).sqrt()
   angle = F64(index) * golden_angle + 1.2
   (100.0 + 80.0 * distance * angle.cos(), 74.0 + 56.0 * distance * angle.sin())
 }

@@ -5,7 +5,7 @@ import ../../src/board { WeekCount }
 import ../../src/calendar { Span, Week }
 import ../../src/closures { Closure }
 import ../../src/state { Reason }
-import ./layout { DialogButtons, Field, Shell }
+import ./layout { Field, FormButtons, Shell }
 import ./words
 
 view ClosuresScreen() at "/closures" in Shell {
@@ -127,7 +127,7 @@ view CloseDialog(first: Week, choices: [WeekCount], on.close) {
       </label>
       <Field label="Reason, which customers see" name="reason" placeholder="Summer vacation"/>
       <p class="alert" role="status">"{words.bouquets(@moved)} will move to a later week."</p>
-      <DialogButtons submit="Close the shop" on.cancel={on.close()}/>
+      <FormButtons submit="Close the shop" on.cancel={on.close()}/>
     </form>
   </dialog.Dialog>
 }

@@ -24,7 +24,7 @@ pub view Layout(children: view()) {
 // Goes around the screens that a visitor can see.
 pub view VisitorLayout(children: view()) in Layout { <Doorstep>children()</Doorstep> }
 
-// The error page draws this itself, since it takes the place of screens in any layout.
+// The sign-in form draws this itself, since it takes the place of screens in any layout.
 pub view Doorstep(children: view()) {
   <main class="doorstep">
     <header>
@@ -48,7 +48,7 @@ pub view Shell(children: view()) in Layout {
     <header>
       <a class="brand" href="/"><Icon name={icons.flower_2}/>{@settings.name}</a>
       if @is_florist { <FloristNav/> }
-      <div class="row end">
+      <div class="row end screen-only">
         <a class="account-link" href="/account" aria-label="Your account"><Avatar name={@name}/></a>
         <button class="ghost small" on.click={Server.sign_out("/")}>"Sign out"</button>
       </div>
@@ -85,7 +85,7 @@ view FloristNav() {
 // the div.
 pub view Field(label: Str, ...input) {<div><label>{label} <input .../></label></div>}
 
-pub view DialogButtons(submit: Str, on.cancel) {
+pub view FormButtons(submit: Str, on.cancel) {
   <footer>
     <button type="button" on.click={on.cancel()}>"Cancel"</button>
     <button class="primary">{submit}</button>

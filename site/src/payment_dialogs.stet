@@ -4,7 +4,7 @@ import widgets/dialog
 import widgets/toasts
 import ../../src/sales
 import ../../src/subscriptions { Balance }
-import ./layout { DialogButtons, Field }
+import ./layout { Field, FormButtons }
 import ./words
 
 pub view RenewDialog(name: Str, balance: Balance, on.close) {
@@ -21,7 +21,7 @@ pub view RenewDialog(name: Str, balance: Balance, on.close) {
       <h2>"{name} has paid for more"</h2>
       <p class="muted">"{standing(balance)} The new ones go on the end."</p>
       <PaymentFields suggested={12}/>
-      <DialogButtons submit="Record payment" on.cancel={on.close()}/>
+      <FormButtons submit="Record payment" on.cancel={on.close()}/>
     </form>
   </dialog.Dialog>
 }
@@ -42,7 +42,7 @@ pub view RefundDialog(name: Str, balance: Balance, on.close) {
         "{standing(balance)} A refund comes off the end, and refunding them all cancels the run."
       </p>
       <PaymentFields suggested={1}/>
-      <DialogButtons submit="Record refund" on.cancel={on.close()}/>
+      <FormButtons submit="Record refund" on.cancel={on.close()}/>
     </form>
   </dialog.Dialog>
 }

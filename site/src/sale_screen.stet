@@ -7,7 +7,7 @@ import ../../src/people
 import ../../src/run { Rhythm }
 import ../../src/sales { Plan, Quantity }
 import ./bouquet { Bouquet }
-import ./layout { Field, Shell }
+import ./layout { Field, FormButtons, Shell }
 import ./plan_fields { PlanFields }
 import ./words
 
@@ -49,10 +49,7 @@ view SaleScreen() at "/subscriptions/new" in Shell {
         name="note"
         placeholder="Receipt number or amount. The customer sees this too."
       />
-      <footer>
-        <button class="primary">"Record payment"</button>
-        <button type="button" on.click={router.push("/subscriptions")}>"Cancel"</button>
-      </footer>
+      <FormButtons submit="Record payment" on.cancel={router.push("/subscriptions")}/>
     </form>
     <aside class="hero">
       if @bouquets is some(count) {

@@ -60,7 +60,7 @@ view StopRow(stop: Stop, may_mark: Bool) {
       <small>
         {stop.delivery.address} if not stop.delivery.phone.is_blank() { " · {stop.delivery.phone}" }
       </small>
-      if not stop.delivery.notes.is_blank() { <small class="primary">{stop.delivery.notes}</small> }
+      if not stop.delivery.notes.is_blank() { <small class="notes">{stop.delivery.notes}</small> }
     </div>
     match stop.slot.status {
       :delivered => <Marked stop={stop} mark={:delivered}/>

@@ -18,7 +18,7 @@ view WeekScreen(of: Date? = none) at "/week" in Shell {
   live is_set_up = await Server.shop.is_set_up()
 
   <title>{heading(@shown)}</title>
-  <header>
+  <header class="week-header">
     <hgroup><h1>{heading(@shown)}</h1><p>{locale.date(@shown.date, :full)}</p></hgroup>
     <div class="row screen-only">
       if @shown.date.plus_days(-7) is some(previous) {
@@ -54,7 +54,7 @@ view WeekScreen(of: Date? = none) at "/week" in Shell {
   </div>
   <div class="columns">
     <Stops shown={@shown}/>
-    <div class="stack">
+    <div class="side-panels">
       <Skipped shown={@shown}/>
       <section class="screen-only">
         <header><h2>"Running out"</h2></header>

@@ -1,0 +1,3 @@
+.stops > li { flex-wrap: wrap; align-items: center; break-inside: avoid }
+.stops > li > div { flex: 1 1 16rem }
+.notes { color: var(--primary-text) }
