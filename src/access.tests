@@ -7,7 +7,7 @@ import ./deliveries { marking }
 import ./main { play }
 import ./pauses
 import ./people { invited }
-import ./sales { sell }
+import ./sales { sell, selling }
 
 // This fails if a user can see or change what's another's, or use what's only for staff. It finds
 // each export by itself. What's meant for everyone is listed here.
@@ -22,9 +22,23 @@ test "each route keeps users apart" with scenarios {
 }
 
 // The test above lets a `:shared` route send anything. This one plays a scene twice, changing only
-// a secret, and fails if any route then sends an outsider something different. Copy it for each
-// thing that your app hides, such as a private title or a bid.
-test "only staff can tell what a member's email address is" with scenarios {
+// a secret, and fails if any route then sends an outsider something different.
+test "only florists can tell a customer's email address, or where and when their flowers go"
+    with scenarios {
+  set_time_limit(5m)
+  two_worlds.run(play, worlds => {
+    (admin, (bo, _)) = (signed_in("admin"), invited("bo"))
+    _ = sell("bo", 4)
+    _ = worlds.secretly_either(
+      owner: admin,
+      outsiders: [bo, anonymous()],
+      () => admin.post_call(selling("ann", 12)),
+      () => admin.post_call(selling("amy", 3, :every_other_week)),
+    )
+  })
+}
+
+test "only florists can tell whom they've invited" with scenarios {
   set_time_limit(5m)
   two_worlds.run(play, worlds => {
     (admin, (bo, _)) = (signed_in("admin"), invited("bo"))

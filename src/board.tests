@@ -104,6 +104,8 @@ test "a new shop has nothing to make, and is asked to set itself up" with test_t
     tab = signed_in("admin").open_tab("/week")
     expect tab.is_visible("No bouquets go out in this week.")
     tab.click("choosing your delivery day, cutoff and time zone")
-    expect tab.address() == "/settings"
+    tab.click("Save settings")
+    tab.click("To make")
+    expect not tab.is_visible("choosing your delivery day, cutoff and time zone")
   })
 }
