@@ -57,6 +57,19 @@ test "a new rhythm keeps the bouquets and the pauses" with test_tabs {
   })
 }
 
+test "a florist can squeeze a late renewal into this week" {
+  play(() => {
+    (florist, id) = (signed_in("admin"), sell("ann", 1))
+    florist.send(marking(id, 0))
+    wait(9 * 24h)
+    florist.send(Server.sales.renew(seen(florist, id), 1, ""))
+    expect dates(florist, id) == ["March 19"]
+    timing = Seen.of(florist.send(Server.subscriptions.one(id)).timing)
+    florist.send(Server.amendments.reschedule(timing, :weekly, week(1)))
+    expect dates(florist, id) == ["March 12"]
+  })
+}
+
 test "a run isn't rescheduled into the past, or while it has a bouquet to mark" {
   play(() => {
     (florist, id) = (signed_in("admin"), sell("ann", 2))

@@ -56,6 +56,8 @@ test "the florist sees the count, the list and the weeks ahead" with test_tabs {
     expect tab.texts(css(".stops .name")) == ["ann", "bo"]
       and tab.texts(css(".skipped li")) == ["cy"]
     expect tab.texts(css(".amount"))[..8] == ["2", "2", "Closed", "2", "2", "0", "1", "0"]
+    expect tab.attribute(css("li:nth-child(2) .bar"), "style")?.contains(" 102px") == true
+    expect tab.attribute(css("li:nth-child(7) .bar"), "style")?.contains(" 52px") == true
 
     tab.click("Mar 26: 2 bouquets")
     expect tab.is_visible("In 3 weeks") and not tab.is_visible("Mark delivered for ann")

@@ -70,3 +70,13 @@ test "the florist sees what a closure would move, closes, and reopens" with test
     expect tab.texts(css(".week small"))[1..6] == ["2 due", "3 due", "1 due", "1 due", "Open"]
   })
 }
+
+test "closing this week wouldn't move a bouquet that's already delivered" with test_tabs {
+  play(() => {
+    tab = busy_shop().open_tab("/week")
+    tab.click("Mark delivered for ann")
+    tab.click("Closures")
+    tab.click("Close the week of Mar 5")
+    expect tab.is_visible("1 bouquet will move to a later week.")
+  })
+}

@@ -82,6 +82,17 @@ test "a delivery keeps its date if its week is then closed, or the delivery day 
   })
 }
 
+test "a delivery that's taken back from a closed week is owed in an open one" {
+  play(() => {
+    (florist, id) = (signed_in("admin"), sell("ann", 1))
+    florist.send(marking(id, 0))
+    florist.send(Server.closures.close(weeks(0, 0), ""))
+    wait(12 * 24h)
+    florist.send(Server.deliveries.unmark(id, week(0), :delivered))
+    expect dates(florist, id) == ["March 19"]
+  })
+}
+
 test "a customer can't mark their own bouquet, or take a mark back" {
   play(() => {
     (ann, id) = (joined("ann"), sell("ann", 2))

@@ -143,3 +143,14 @@ test "a pause that only reaches the shop after the cutoff is refused" with test_
     expect tab.is_visible("Past the cutoff") and not tab.is_visible("Pause Mar 5")
   })
 }
+
+test "a customer who comes home early cancels the rest of their pause" with test_tabs {
+  play(() => {
+    (ann, id) = (joined("ann"), sell("ann", 1))
+    ann.send(Server.pauses.pause(id, weeks(0, 2)))
+    wait(2 * 24h)
+    tab = ann.open_tab("/")
+    tab.click("Cancel the pause for Mar 12 – Mar 19")
+    expect tiles(tab) == ["Mar 5: Paused", "Mar 12: Bouquet 1"]
+  })
+}

@@ -1,3 +1,4 @@
+import calls { Edit }
 import test_tabs { css }
 import server/scenarios { wait }
 import ./account { joined, signed_in }
@@ -6,6 +7,8 @@ import ./deliveries { marking }
 import ./main { play }
 import ./pauses
 import ./sales { sell }
+import ./shop
+import ./state { Shop }
 
 with scenarios
 
@@ -67,5 +70,13 @@ test "a run is running out even if the florist is behind with marking it" with t
     _ = sell("ann", 5)
     wait(14 * 24h)
     expect signed_in("admin").open_tab("/week").texts(css(".renewals .name")) == ["ann"]
+  })
+}
+
+test "the florist chooses how early to be warned" {
+  play(() => {
+    (florist, _, _) = (signed_in("admin"), sell("ann", 5), sell("bo", 6))
+    _ = florist.send(Server.shop.update(Edit.of(Shop {}, Shop { running_out_at: 5 })))
+    expect florist.send(Server.roster.renewals()).running_out.map(it => it.balance.bought) == [5]
   })
 }

@@ -152,3 +152,10 @@ test "a refund comes off the end, and can't include a delivered bouquet" with te
     expect tab.texts(css(".payments p")) == ["Paid for 4 bouquets", "Refunded 2 bouquets"]
   })
 }
+
+test "after this week's cutoff, a new run is suggested for next week" with test_tabs {
+  play(() => {
+    wait(2 * 24h)
+    expect figures(signed_in("admin").open_tab("/subscriptions/new"))[0] == "Mar 12, 2027"
+  })
+}

@@ -1,6 +1,7 @@
 // Customers and florists acting on the same run: in any order, at the same time, and across a
 // crash.
 import calls { ExportCall, Seen }
+import random
 import tasks
 import server/scenarios { TestClient, kill, start, wait }
 import ./account { joined, signed_in }
@@ -20,9 +21,18 @@ with scenarios
 type Kind = pause | resume | close | reopen | deliver | miss | undo | renew | refund | reschedule
 
 // `offset` is in weeks from the present one, and `days` pass before the step is taken.
-type Offset = Int where -2 <= it <= 2
-type Days = Int where 0 <= it <= 8
-data Step { kind: Kind, offset: Offset, days: Days, rhythm: Rhythm, mark: Mark }
+data Step { kind: Kind, offset: Int, days: Int, rhythm: Rhythm, mark: Mark }
+
+// Steps are drawn evenly, since it takes a long season for a run to end and be taken up again.
+fn Step.draw(edit rng: random.Rng) -> Step {
+  Step {
+    kind: Kind.all[rng.below(Kind.all.size)],
+    offset: rng.below(5) - 2,
+    days: rng.below(7),
+    rhythm: Rhythm.all[rng.below(2)],
+    mark: Mark.all[rng.below(2)],
+  }
+}
 
 fn Step.call(self, shown: Details, number: Int) -> ExportCall<()> {
   span = weeks(number, number + 1)
@@ -74,10 +84,10 @@ fn expect_no_harm(before: Details, after: Details, kind: Kind, target: Week, led
   }
 }
 
-test "whatever happens in a season, no bouquet is lost or lands where it can't go" (
-  steps: [Step; 16],
-) {
+test "whatever happens in a season, no bouquet is lost or lands where it can't go" {
   set_time_limit(120s)
+  var rng = random.new(each(1..=20))
+  steps = List.filled_by(50, _ => Step.draw(edit rng))
   play(() => {
     (_, id) = (joined("ann"), sell("ann", 3))
     var ledger = Ledger { bought: 3 }, day = 0
