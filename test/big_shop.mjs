@@ -1,0 +1,65 @@
+#!/usr/bin/env node
+// Runs the built server with 1,000 subscriptions of the largest size, and checks the florist's lists.
+import assert from "node:assert/strict";
+import { spawn } from "node:child_process";
+import { setTimeout as sleep } from "node:timers/promises";
+
+const { PROGRAM, URL: site } = process.env;
+const admin = { email: "admin@example.com", password: "a-long-test-password" };
+const server = spawn(PROGRAM, {
+  env: { ...process.env, ADMIN_EMAIL: admin.email, ADMIN_PASSWORD: admin.password },
+  stdio: "ignore",
+  timeout: 300_000,
+});
+let cookie = "";
+
+async function call(name, args = {}) {
+  const reply = await fetch(`${site}/_calls/${name}`, {
+    method: "POST",
+    headers: { "content-type": "application/json", origin: site, cookie },
+    body: JSON.stringify(args),
+  });
+  const body = await reply.text();
+  assert(reply.ok, `${name}: ${reply.status} ${body}`);
+  cookie = reply.headers.getSetCookie().map((line) => line.split(";")[0]).join("; ") || cookie;
+  return body && JSON.parse(body);
+}
+
+async function timed(name) {
+  console.time(name);
+  const result = await call(name);
+  console.timeEnd(name);
+  return result;
+}
+
+async function waitForServer() {
+  for (let tries = 0; tries < 300; tries++) {
+    if (await fetch(`${site}/healthz`).then((reply) => reply.ok, () => false)) return;
+    await sleep(100);
+  }
+  assert.fail("The server didn't start.");
+}
+
+try {
+  await waitForServer();
+  await call("account/sign_in", admin);
+  const { first_open } = await call("sales/start_weeks");
+  const first_week = first_open + 1;
+  for (let number = 0; number < 1000; number++) {
+    await call("sales/start", {
+      customer: { name: `Customer ${number}` },
+      delivery: { address: "a".repeat(200), notes: "n".repeat(300) },
+      plan: { bouquets: 104, rhythm: number % 4 ? "weekly" : "every_other_week", first_week },
+      note: "",
+    });
+  }
+  await call("closures/close", { span: { first: first_week + 2, last: first_week + 2 }, reason: "" });
+
+  const { coming } = await timed("board/outlook");
+  const counts = coming.filter(({ week }) => week >= first_week).map(({ count }) => count);
+  assert.deepEqual(counts.slice(0, 5), [1000, 750, 0, 750, 1000]);
+  assert.equal((await timed("roster/all")).length, 1000);
+  assert.equal((await timed("roster/renewals")).running_out.length, 0);
+} finally {
+  server.kill();
+}
