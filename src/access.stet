@@ -11,6 +11,7 @@ import ./state { State, Subscription, no_account }
 // A subscription that the caller may see.
 pub data Opened { id: Text, owner: Text, subscription: Subscription }
 
+// The proofs of `State.rules` use this to follow a subscription from its reading to its saving.
 pub spec fn Opened.is_saved_in(self, db: State) -> Bool {
   db.subscriptions.row(@id) is some(stored)
     and stored.owner == @owner

@@ -1,7 +1,7 @@
 // A run of prepaid bouquets, and the weeks in which they come.
 //
-// No future date is ever saved. A run records what was bought and which weeks are spoken for, and
-// its schedule is laid out afresh from that. So there's nothing to push along when a week is paused
+// The schedule is never saved. A run records what was bought and which weeks are spoken for, and
+// its dates are laid out afresh from that. So there's nothing to push along when a week is paused
 // or closed, and a week that's both can't be counted twice.
 import time { Date }
 import ./calendar { Span, Week }
@@ -154,6 +154,7 @@ pub fn Run.add_bouquets(edit self, closed: Set<Week>, count: Size, first_open: W
   @bought += count
 }
 
+// The weeks before the new first week no longer matter, and those after it mustn't stay idle.
 pub fn Run.restart(edit self, rhythm: Rhythm, first_week: Week) {
   (@rhythm, @first_week) = (rhythm, first_week)
   @idle.clear()
