@@ -25,7 +25,7 @@ Bouquets:
 - Only a scheduled bouquet can be marked delivered, only once, and not before its week begins.
 - A bouquet that's added or made up never lands on a day that has passed.
 - A week whose delivery day has passed can't be closed or reopened.
-- A subscription that has had a delivery can't be deleted.
+- A subscription with a bouquet marked delivered can't be deleted.
 
 ## Other rules that a user would notice
 - A week runs from Monday to Sunday. Days and cutoffs go by the shop's time zone.
@@ -47,3 +47,6 @@ Bouquets:
 - Changing a subscription's email address moves it to that account.
 - If a delivery is taken back after its week was closed or its run rescheduled, that bouquet goes to the end.
 - A subscriber's invitation can't be withdrawn. Disabling their account doesn't stop their bouquets.
+- A trip can't begin on a day that has passed. It may begin in a week past its cutoff only if that week has no bouquet.
+- The florist's screens offer the next 52 weeks for a closure or a start. Customers see a closure's reason and a payment's note.
+- Reopening a week brings its bouquets back, even after its cutoff, except for customers who had paused it.
