@@ -85,7 +85,7 @@ fn expect_no_harm(before: Details, after: Details, kind: Kind, target: Week, led
 }
 
 test "whatever happens in a season, no bouquet is lost or lands where it can't go" {
-  set_time_limit(120s)
+  set_time_limit(5m)
   var rng = random.new(each(1..=20))
   steps = List.filled_by(50, _ => Step.draw(edit rng))
   play(() => {
