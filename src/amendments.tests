@@ -2,6 +2,7 @@ import test_tabs { css }
 import server/scenarios { wait }
 import ./account { joined, signed_in }
 import ./calendar { week, weeks }
+import ./closures
 import ./deliveries { marking }
 import ./main { play }
 import ./pauses
@@ -79,6 +80,17 @@ test "a run isn't rescheduled into the past, or while it has a bouquet to mark" 
       and e.message == "March 5 has already passed."
     expect florist.send(Server.amendments.reschedule(timing, :weekly, week(3))) fails e
       and e.message == "First mark the bouquet for March 5 as delivered or missed."
+  })
+}
+
+test "a closed week has no bouquet to mark, so it doesn't hold up a new rhythm" {
+  play(() => {
+    (florist, id) = (signed_in("admin"), sell("ann", 2))
+    florist.send(Server.closures.close(weeks(0, 0), ""))
+    wait(7 * 24h)
+    timing = Seen.of(florist.send(Server.subscriptions.one(id)).timing)
+    florist.send(Server.amendments.reschedule(timing, :every_other_week, week(1)))
+    expect dates(florist, id) == ["March 12", "March 26"]
   })
 }
 

@@ -57,6 +57,30 @@ test "a bouquet that was missed weeks ago is made up in the first open week" {
   })
 }
 
+test "a miss leaves a bouquet that a closure has moved where it is" {
+  play(() => {
+    id = sell("ann", 2)
+    signed_in("admin").send(Server.closures.close(weeks(1, 1), ""))
+    wait(16 * 24h)
+    florist = signed_in("admin")
+    florist.send(marking(id, 0, :missed))
+    expect dates(florist, id) == ["March 19", "March 26"]
+  })
+}
+
+test "taking back a mark leaves a bouquet that a closure has moved where it is" {
+  outcome = each(Mark.delivered, Mark.missed)
+  play(() => {
+    id = sell("ann", 2)
+    signed_in("admin").send(Server.closures.close(weeks(1, 1), ""))
+    signed_in("admin").send(marking(id, 0, outcome))
+    wait(16 * 24h)
+    florist = signed_in("admin")
+    florist.send(Server.deliveries.unmark(id, week(0), outcome))
+    expect dates(florist, id) == ["March 5", "March 19"]
+  })
+}
+
 test "a miss can't be taken back once it's been made up" {
   play(() => {
     id = sell("ann", 1)

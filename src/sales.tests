@@ -74,6 +74,16 @@ test "a renewal follows on from the run, or from the next open week if that has 
   })
 }
 
+test "a renewal leaves a bouquet that a closure has moved where it is" {
+  play(() => {
+    (florist, id) = (signed_in("admin"), sell("ann", 1))
+    florist.send(Server.closures.close(weeks(0, 0), ""))
+    wait(9 * 24h)  // It's Wednesday, March 10, and this week's cutoff has passed.
+    florist.send(Server.sales.renew(seen(florist, id), 1, ""))
+    expect dates(florist, id) == ["March 12", "March 19"]
+  })
+}
+
 test "three florists record the same payment at once, and it counts once" {
   play(() => {
     simulate(only: [], () => {
