@@ -5,6 +5,7 @@
 // or closed, and a week that's both can't be counted twice.
 import time { Date }
 import ./calendar { Span, Week }
+import ./run_proofs { dates_stay, no_more_than }
 
 pub type Rhythm = weekly | every_other_week
 
@@ -124,14 +125,43 @@ pub fn Run.differs_only_in_pauses(self, other: Run, from: Week) -> Bool {
 
 pub fn Run.deliver(edit self, closed: Set<Week>, week: Week, date: Date) {
   require @schedule(closed).has(week)
+  spec had = old @schedule(closed)
+
+  // That bouquet leaves the schedule, and no other date moves.
+  claim if @schedule(closed) returns now {
+    every other: Week { now.has(other) == (had.has(other) and other != week) }
+  } by {
+    dates_stay(old self, self, closed, had, @schedule(closed), week)
+    dates_stay(self, old self, closed, @schedule(closed), had, week)
+  }
+
+  claim every other: Week {
+    @delivered.get(other) == if other == week { some(date) } else { (old @delivered).get(other) }
+  }
+
+  claim identical(self, Run { ..old self, delivered: @delivered })
 
   @delivered[week] = date
 }
 
 // A missed bouquet is still owed, so it goes to the end of the run.
 pub fn Run.miss(edit self, closed: Set<Week>, week: Week, first_open: Week) {
+  spec had = old @schedule(closed)
   claim @remaining() == old @remaining()
-  claim @adds_nothing_before(closed, first_open, old @schedule(closed))
+  claim if @schedule(closed) returns now {
+    (every other in had { now.has(other) == (other != week) })
+      and adds_only_at_the_end(had, now, first_open)
+  } by {
+    dates_stay(old self, self, closed, had, @schedule(closed), week)
+  }
+
+  claim @adds_nothing_before(closed, first_open, had)
+  claim @rests_only_before(first_open, old self, had)
+  claim every other: Week {
+    @missed.has(other) == (other == week or (old @missed).has(other))
+  }
+
+  claim identical(self, Run { ..old self, missed: @missed, idle: @idle })
 
   @rest_until(closed, first_open)
   @missed.add(week)
@@ -139,6 +169,34 @@ pub fn Run.miss(edit self, closed: Set<Week>, week: Week, first_open: Week) {
 
 // Takes back a mark of delivered or missed.
 pub fn Run.unmark(edit self, closed: Set<Week>, week: Week, first_open: Week) {
+  spec had = old @schedule(closed)
+  spec was_delivered = (old @delivered).has(week)
+
+  // The other dates stay, except that the last one goes if a missed bouquet gets its week back.
+  claim if @schedule(closed) returns now {
+    every other in had {
+      now.has(other) or (other == had.last() and not was_delivered and now.has(week))
+    }
+  } by {
+    dates_stay(old self, self, closed, had, @schedule(closed), week)
+  }
+
+  // A delivered bouquet is owed in its own week again, if that's still free.
+  claim if @schedule(closed) returns now {
+    if was_delivered and week <= first_open and @can_take(closed, week) { now.has(week) }
+  } by {
+    no_more_than(@schedule(closed), had)
+  }
+
+  claim @adds_nothing_before(closed, first_open, had + [week])
+  claim @rests_only_before(first_open, old self, had)
+  claim every other: Week {
+    @missed.has(other) == (other != week and (old @missed).has(other))
+      and @delivered.get(other) == if other == week { none } else { (old @delivered).get(other) }
+  }
+
+  claim identical(self, Run { ..old self, delivered: @delivered, missed: @missed, idle: @idle })
+
   @rest_until(closed, first_open)
   _ = @delivered.swap_remove(week)
   @missed.swap_remove(week)
@@ -147,8 +205,17 @@ pub fn Run.unmark(edit self, closed: Set<Week>, week: Week, first_open: Week) {
 // ## Renewals
 
 pub fn Run.add_bouquets(edit self, closed: Set<Week>, count: Size, first_open: Week) {
+  spec had = old @schedule(closed)
   claim @remaining() == (old @remaining()) + count
-  claim @adds_nothing_before(closed, first_open, old @schedule(closed))
+  claim if @schedule(closed) returns now {
+    (every week in had { now.has(week) }) and adds_only_at_the_end(had, now, first_open)
+  } by {
+    dates_stay(old self, self, closed, had, @schedule(closed), none)
+  }
+
+  claim @adds_nothing_before(closed, first_open, had)
+  claim @rests_only_before(first_open, old self, had)
+  claim identical(self, Run { ..old self, bought: @bought, idle: @idle })
 
   @rest_until(closed, first_open)
   @bought += count
@@ -156,6 +223,12 @@ pub fn Run.add_bouquets(edit self, closed: Set<Week>, count: Size, first_open: W
 
 // The weeks before the new first week no longer matter, and those after it mustn't stay idle.
 pub fn Run.restart(edit self, rhythm: Rhythm, first_week: Week) {
+  // It keeps its bouquets, its marks and its pauses.
+  claim identical(self, Run { ..old self, rhythm, first_week, idle: @idle })
+
+  // Only those and the closures make it skip a turn.
+  claim every week: Week { not @idle.has(week) }
+
   (@rhythm, @first_week) = (rhythm, first_week)
   @idle.clear()
 }
@@ -164,11 +237,27 @@ pub fn Run.restart(edit self, rhythm: Rhythm, first_week: Week) {
 // added to a run which ended a while ago would be laid out in the past.
 fn Run.rest_until(edit self, closed: Set<Week>, first_open: Week) {
   claim @adds_nothing_before(closed, first_open, old @schedule(closed))
+  claim @rests_only_before(first_open, old self, old @schedule(closed))
   claim identical(self, Run { ..old self, idle: @idle })
 
   scheduled = @schedule(closed)
   for week in @first_week..first_open {
     if @is_free(closed, week) and not scheduled.has(week) { @idle.add(week) }
+  }
+}
+
+// Any week that's new comes after all those that the run had, and isn't before `first_open`.
+pub spec fn adds_only_at_the_end(had: [Week], has: [Week], first_open: Week) -> Bool {
+  every week in has {
+    had.has(week) or (week >= first_open and every earlier in had { earlier < week })
+  }
+}
+
+// A week only becomes idle if it's before `first_open` and had no bouquet, and it then stays idle.
+pub spec fn Run.rests_only_before(self, first_open: Week, was: Run, had: [Week]) -> Bool {
+  every week: Week {
+    @idle.has(week) == was.idle.has(week)
+      or (@idle.has(week) and week < first_open and not had.has(week))
   }
 }
 

@@ -1,10 +1,10 @@
-// The harm that the cutoff is there to prevent. `State.rules` limits which pauses a customer can
-// change, and this shows that the limit is enough. None of this file runs.
+// How the schedules before and after a change compare. None of this file runs.
 import ./calendar { Week }
 import ./run { Run }
 
 // Once a week's cutoff has passed, no pause or resumption of later weeks adds a bouquet to it or
-// takes one away. So the florist can buy flowers for that count.
+// takes one away. So the florist can buy flowers for that count. `State.rules` limits which pauses
+// a customer can change, and this shows that the limit is enough.
 pub proof fn locked_weeks_keep_their_bouquets(
   before: Run,
   after: Run,
@@ -47,4 +47,65 @@ proof fn schedules_begin_alike(
   prove if now[last] < first_open { before.can_take(closed, now[last]) }
   prove if was[last] < first_open and was[last] < now[last] { now.has(was[last]) }
   prove if now[last] < first_open and now[last] < was[last] { was.has(now[last]) }
+}
+
+// If a change frees no week but `changed`, a bouquet only loses a week that's still free because
+// the run is now too short to reach it.
+pub proof fn dates_stay(
+  before: Run,
+  after: Run,
+  closed: Set<Week>,
+  was: [Week],
+  now: [Week],
+  changed: Week?,
+) {
+  require before.is_schedule(closed, was) and after.is_schedule(closed, now)
+  require every week: Week {
+    if week != changed and after.can_take(closed, week) { before.can_take(closed, week) }
+  }
+
+  claim every i in 0..was.size {
+    if after.can_take(closed, was[i]) and not now.has(was[i]) {
+      now.size <= i + gained_before(was[i], was, now, changed)
+    }
+  } by {
+    stops_short(was, now, changed, i)
+  }
+}
+
+// How many more bouquets come before this week than did, because of the one that changed.
+spec fn gained_before(week: Week, was: [Week], now: [Week], changed: Week?) -> Int {
+  other = changed else return 0
+  if other >= week or now.has(other) == was.has(other) { return 0 }
+  if now.has(other) { 1 } else { -1 }
+}
+
+proof fn stops_short(was: [Week], now: [Week], changed: Week?, at: Int) {
+  require 0 <= at < was.size and is_in_order(was) and is_in_order(now)
+  require every week in now { week < was[at] and (was.has(week) or week == changed) }
+  claim now.size <= at + gained_before(was[at], was, now, changed)
+
+  prove every week in now {
+    if was.has(week) { was[..at].has(week) }
+  }
+
+  no_more_than(now, was[..at])
+  other = changed else return
+  no_more_than(now, was[..at] + [other])
+  if other < was[at] and was.has(other) and not now.has(other) {
+    pigeonhole(now + [other], week => week, was[..at])
+  }
+}
+
+pub proof fn no_more_than(weeks: [Week], among: [Week]) {
+  require is_in_order(weeks)
+  claim if every week in weeks { among.has(week) } { weeks.size <= among.size }
+
+  if every week in weeks { among.has(week) } { pigeonhole(weeks, week => week, among) }
+}
+
+pub spec fn is_in_order(weeks: [Week]) -> Bool {
+  every j in 0..weeks.size {
+    every i in 0..j { weeks[i] < weeks[j] }
+  }
 }
