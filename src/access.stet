@@ -6,6 +6,7 @@ import server/private_rows { Private }
 import ./calendar { Calendar, Span, Week }
 import ./deadlines
 import ./roles { Role }
+import ./run { Run }
 import ./state { State, Subscription, no_account }
 
 // A subscription that the caller may see.
@@ -17,6 +18,12 @@ pub spec fn Opened.is_saved_in(self, db: State) -> Bool {
     and stored.owner == @owner
     and stored.read(private_rows.read_as(stored.owner)) is some(saved)
     and identical(saved, @subscription)
+}
+
+// The run that's saved under this id, for claims about what a change does to it.
+pub spec fn saved_run(db: State, id: Str) -> Run? {
+  stored = try db.subscriptions.row(id)
+  (try stored.read(private_rows.read_as(stored.owner))).run
 }
 
 pub fn Opened.save(self, edit db: State) {

@@ -1,10 +1,11 @@
 // A florist's record of what became of each bouquet.
 import calls
 import server/backend { Now, Staff, User }
-import ./access { Opened }
+import ./access { Opened, saved_run }
 import ./calendar { Calendar, Week }
 import ./deadlines
-import ./run { Run }
+import ./rules
+import ./run { Run, adds_only_at_the_end }
 import ./state { State }
 
 pub type Mark = delivered | missed
@@ -26,6 +27,13 @@ export mutation mark(
   (today, closed) = (db.calendar(now), db.closed_weeks())
   deadlines.check_begun(today, week)
   for id in ids {
+    invariant every other: Text {
+      identical(db.subscriptions.row(other), (old db).subscriptions.row(other))
+        or (saved_run(old db, other) is some(was)
+          and saved_run(db, other) is some(run)
+          and is_marked(was, run, closed, today, week, outcome))
+    }
+
     var opened = access.subscription(db, User.of_staff(staff), id)
     if mark_of(opened.subscription.run, week) == outcome { continue }
     check_scheduled(opened, closed, today, week)
@@ -36,6 +44,55 @@ export mutation mark(
 
     opened.save(edit db)
   }
+
+  prove every id: Text {
+    if rules.marks_only_what_was_due(
+      (old db).subscriptions.row(id),
+      db.subscriptions.row(id),
+      closed,
+      today.this_week(),
+    ) returns is_kept {
+      is_kept
+    }
+  }
+
+  prove every id: Text {
+    if rules.idles_only_empty_weeks(
+      (old db).subscriptions.row(id),
+      db.subscriptions.row(id),
+      closed,
+      today.first_open_week(),
+    ) returns is_kept {
+      is_kept
+    }
+  }
+}
+
+// The run had a bouquet in this week, which now has this mark. Its other dates and marks are as
+// they were, and a bouquet that makes up for it comes last, in a week whose cutoff is ahead.
+spec fn is_marked(
+  was: Run,
+  run: Run,
+  closed: Set<Week>,
+  today: Calendar,
+  week: Week,
+  outcome: Mark,
+) -> Bool {
+  mark_of(run, week) == outcome
+    and run.bought == was.bought
+    and (every other: Week {
+      other == week
+        or (run.delivered.get(other) == was.delivered.get(other)
+          and run.missed.has(other) == was.missed.has(other))
+    })
+    and if was.schedule(closed) returns had {
+      had.has(week)
+        and run.rests_only_before(today.first_open_week(), was, had)
+        and if run.schedule(closed) returns now {
+          (every other in had { now.has(other) == (other != week) })
+            and adds_only_at_the_end(had, now, today.first_open_week())
+        }
+    }
 }
 
 // `seen` is the mark that the florist means to take back.

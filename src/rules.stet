@@ -19,16 +19,43 @@ pub fn is_open_to_customer(old_row: Row, new_row: Row, first_open: Week) -> Bool
     and was.run.differs_only_in_pauses(now.run, first_open)
 }
 
-pub fn delivers_only_what_was_due(
+pub fn marks_only_what_was_due(
   old_row: Row,
   new_row: Row,
   closed: Set<Week>,
   this_week: Week,
 ) -> Bool {
   now = inside(new_row) else return true
-  was = inside(old_row) else return now.run.delivered.size == 0
-  now.run.delivered.all((week, _) => {
-    was.run.delivered.has(week) or (week <= this_week and was.run.schedule(closed).has(week))
+  was = inside(old_row) else return now.run.delivered.size == 0 and now.run.missed.size == 0
+  had = was.run.schedule(closed)
+  now.run.delivered.all((week, _) => was.run.delivered.has(week) or is_due(week, had, this_week))
+    and now.run.missed.all(week => was.run.missed.has(week) or is_due(week, had, this_week))
+}
+
+fn is_due(week: Week, scheduled: [Week], this_week: Week) -> Bool {
+  week <= this_week and scheduled.has(week)
+}
+
+// An idle week is the only kind that a run skips without anyone asking it to.
+pub fn idles_only_empty_weeks(
+  old_row: Row,
+  new_row: Row,
+  closed: Set<Week>,
+  first_open: Week,
+) -> Bool {
+  now = inside(new_row) else return true
+  was = inside(old_row) else return now.run.idle.size == 0
+  had = was.run.schedule(closed)
+  now.run.idle.all(week => was.run.idle.has(week) or (week < first_open and not had.has(week)))
+}
+
+// A bouquet whose mark is taken back isn't new to its week, so it may return there.
+pub fn adds_no_past_date(old_row: Row, new_row: Row, closed: Set<Week>, upcoming: Week) -> Bool {
+  now = inside(new_row) else return true
+  was = inside(old_row) else return now.run.first_week >= upcoming
+  had = was.run.schedule(closed)
+  now.run.schedule(closed).all(week => {
+    week >= upcoming or had.has(week) or was.run.delivered.has(week) or was.run.missed.has(week)
   })
 }
 

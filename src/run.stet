@@ -5,7 +5,7 @@
 // or closed, and a week that's both can't be counted twice.
 import time { Date }
 import ./calendar { Span, Week }
-import ./run_proofs { dates_stay, no_more_than }
+import ./run_proofs { dates_stay, no_more_than, pauses_spare_earlier_weeks, refunds_shorten }
 
 pub type Rhythm = weekly | every_other_week
 
@@ -99,6 +99,10 @@ pub fn Run.pause(edit self, span: Span) {
     if from <= span.first { (old self).differs_only_in_pauses(self, from) }
   }
 
+  claim every closed: Set<Week> { @keeps_dates_before(span.first, old self, closed) } by {
+    pauses_spare_earlier_weeks(old self, self, closed, span.first)
+  }
+
   for week in span.first..=span.last { @paused.add(week) }
 }
 
@@ -111,6 +115,10 @@ pub fn Run.resume(edit self, span: Span) {
     if from <= span.first { (old self).differs_only_in_pauses(self, from) }
   }
 
+  claim every closed: Set<Week> { @keeps_dates_before(span.first, old self, closed) } by {
+    pauses_spare_earlier_weeks(old self, self, closed, span.first)
+  }
+
   @paused.retain(week => not span.has(week))
 }
 
@@ -119,6 +127,17 @@ pub fn Run.differs_only_in_pauses(self, other: Run, from: Week) -> Bool {
   other == Run { ..self, paused: other.paused }
     and @paused.all(week => week >= from or other.paused.has(week))
     and other.paused.all(week => week >= from or @paused.has(week))
+}
+
+// Each week before this one has a bouquet just if it had one.
+pub spec fn Run.keeps_dates_before(self, first: Week, was: Run, closed: Set<Week>) -> Bool {
+  if was.schedule(closed) returns had {
+    if @schedule(closed) returns now {
+      every week: Week {
+        if week < first { now.has(week) == had.has(week) }
+      }
+    }
+  }
 }
 
 // ## Deliveries
@@ -219,6 +238,27 @@ pub fn Run.add_bouquets(edit self, closed: Set<Week>, count: Size, first_open: W
 
   @rest_until(closed, first_open)
   @bought += count
+}
+
+pub fn Run.refund(edit self, count: Size) {
+  require count <= @remaining()
+  claim @remaining() == (old @remaining()) - count
+  claim identical(self, Run { ..old self, bought: @bought })
+
+  // The bouquets come off the end, and those that are left keep their dates.
+  claim every closed: Set<Week> { @is_start_of(old self, closed) } by {
+    refunds_shorten(old self, self, closed)
+  }
+
+  @bought -= count
+}
+
+pub spec fn Run.is_start_of(self, longer: Run, closed: Set<Week>) -> Bool {
+  if longer.schedule(closed) returns had {
+    if @schedule(closed) returns now {
+      (every week in now { had.has(week) }) and adds_only_at_the_end(now, had, 0)
+    }
+  }
 }
 
 // The weeks before the new first week no longer matter, and those after it mustn't stay idle.

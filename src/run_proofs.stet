@@ -22,6 +22,17 @@ pub proof fn locked_weeks_keep_their_bouquets(
   schedules_begin_alike(before, after, closed, first_open, was, now, was.size)
 }
 
+pub proof fn pauses_spare_earlier_weeks(before: Run, after: Run, closed: Set<Week>, first: Week) {
+  require before.differs_only_in_pauses(after, first)
+  claim after.keeps_dates_before(first, before, closed)
+
+  if before.schedule(closed) returns was {
+    if after.schedule(closed) returns now {
+      locked_weeks_keep_their_bouquets(before, after, closed, first, was, now)
+    }
+  }
+}
+
 // Bouquet by bouquet, the two schedules agree until both have reached the open weeks.
 proof fn schedules_begin_alike(
   before: Run,
@@ -70,6 +81,16 @@ pub proof fn dates_stay(
     }
   } by {
     stops_short(was, now, changed, i)
+  }
+}
+
+pub proof fn refunds_shorten(before: Run, after: Run, closed: Set<Week>) {
+  require after.bought <= before.bought
+    and identical(before, Run { ..after, bought: before.bought })
+  claim after.is_start_of(before, closed)
+
+  if before.schedule(closed) returns was {
+    if after.schedule(closed) returns now { dates_stay(after, before, closed, now, was, none) }
   }
 }
 

@@ -94,7 +94,7 @@ export mutation refund(
     )
   }
 
-  run.bought -= bouquets
+  run.refund(bouquets)
   opened.subscription.record(
     Payment { date: db.calendar(now).date(), bouquets: -bouquets, note },
     run,
@@ -103,6 +103,8 @@ export mutation refund(
 }
 
 fn unchanged(db: State, staff: Staff, seen: Seen<Balance>) -> Opened {
+  claim if succeeds { result.id == seen.value.id and result.is_saved_in(db) }
+
   opened = access.subscription(db, User.of_staff(staff), seen.value.id)
   seen.check_unchanged(
     subscriptions.balance_of(opened),

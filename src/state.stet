@@ -78,7 +78,11 @@ pub State is store.Tables
 
 pub fn State.settings(self) -> Shop { @shop else Shop {} }
 
-pub fn State.closed_weeks(self) -> Set<Week> { Set.of(@closures.all().keys()) }
+pub fn State.closed_weeks(self) -> Set<Week> {
+  claim every week: Week { result.has(week) == (@closures.row(week) is not none) }
+
+  Set.of(@closures.all().keys())
+}
 
 // Returns the shop's calendar as it stands at this moment.
 pub fn State.calendar(self, now: Moment) -> Calendar {
@@ -160,12 +164,34 @@ pub State is saved_state.Stored {
       tx.keeps_rule("a subscription that has had a delivery isn't deleted", keeps_history)
     proved require kept_history
 
+    // The rest need the calendar, which a change that leaves every subscription alone can do
+    // without.
+    if subscriptions.all_changes(before.subscriptions, (_, _, _) => false) { return }
+    (today, closed) = (before.calendar(tx.now), before.closed_weeks())
     were_due = subscriptions.all_changes(before.subscriptions, (_, old_row, new_row) => {
-      this_week = before.calendar(tx.now).this_week()
-      rules.delivers_only_what_was_due(old_row, new_row, before.closed_weeks(), this_week)
+      rules.marks_only_what_was_due(old_row, new_row, closed, today.this_week())
     })
 
-    tx.guard_rule("only a scheduled bouquet is delivered, and not before its week", were_due)
+    kept_marks =
+      tx.keeps_rule("only a scheduled bouquet is marked, and not before its week", were_due)
+    proved require kept_marks
+
+    were_empty = subscriptions.all_changes(before.subscriptions, (_, old_row, new_row) => {
+      rules.idles_only_empty_weeks(old_row, new_row, closed, today.first_open_week())
+    })
+
+    kept_turns = tx.keeps_rule(
+      "a run only gives up a free week that had no bouquet and is past its cutoff",
+      were_empty,
+    )
+    proved require kept_turns
+
+    are_ahead = subscriptions.all_changes(before.subscriptions, (_, old_row, new_row) => {
+      rules.adds_no_past_date(old_row, new_row, closed, today.upcoming_week())
+    })
+
+    kept_past = tx.keeps_rule("no bouquet lands on a day that has passed", are_ahead)
+    proved require kept_past
   }
 
   fn invariants(before: State, after: State, edit checks: saved_state.Checks) {

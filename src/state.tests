@@ -1,6 +1,7 @@
 // These tests break each rule in `State.rules` on purpose. The mutations never do, so nothing else
 // would notice if a rule were weakened or removed.
 import ./calendar { date, week, weeks }
+import ./run { week_set }
 
 fn sample() -> Subscription {
   Subscription {
@@ -20,6 +21,10 @@ fn is_allowed(user_id: Str, make_edit: fn(edit State)) -> Bool {
   begun.run.delivered[week(0)] = date("2027-03-05")
   before.subscriptions.insert("2", Private(no_account, sample()))
   before.subscriptions.insert("begun", Private("cy", begun))
+  is_allowed_from(before, user_id, make_edit)
+}
+
+fn is_allowed_from(before: State, user_id: Str, make_edit: fn(edit State)) -> Bool {
   role = if user_id == "flo" { Role.florist } else { Role.customer }
   now = date("2027-03-03").start_of_day()
   var after = copy before, tx = saved_state.fake_tx(user_id, now, role.rank())
@@ -34,6 +39,21 @@ fn may_edit(user_id: Str, make_edit: fn(edit Subscription)) -> Bool {
   make_edit(edit edited)
   is_allowed(user_id, db => db.subscriptions.put("1", Private("ann", edited)))
 }
+
+fn row_with(run: Run) -> Private<Subscription> {
+  payment = Payment { date: date("2027-02-01"), bouquets: run.bought, note: "" }
+  Private("ann", Subscription { ..sample(), payments: [payment], run })
+}
+
+// The same for the florist, who saves one run in place of another while these weeks are closed.
+fn may_replace(was: Run, now: Run, closed: [Int] = []) -> Bool {
+  var before = State {}
+  before.subscriptions.insert("1", row_with(was))
+  for number in closed { before.closures.put(week(number), "") }
+  is_allowed_from(before, "flo", db => db.subscriptions.put("1", row_with(now)))
+}
+
+fn one_bouquet(from: Int) -> Run { Run { bought: 1, rhythm: :weekly, first_week: week(from) } }
 
 test "only a florist can set someone else's name" {
   expect is_allowed(each("ann", "flo"), db => db.names.put("ann", "Ann"))
@@ -84,6 +104,47 @@ test "only a scheduled bouquet is delivered, and not before its week" {
   expect not may_edit("ann", it => { it.run.delivered[week(0)] = date("2027-03-05") })
   wrong_week = week(each(-1, 1))
   expect not may_edit("flo", it => { it.run.delivered[wrong_week] = date("2027-03-05") })
+}
+
+test "only a scheduled bouquet is missed, and not before its week" {
+  expect may_edit("flo", it => { it.run.missed.add(week(0)) })
+  wrong_week = week(each(-1, 1))
+  expect not may_edit("flo", it => { it.run.missed.add(wrong_week) })
+  missed = Run { ..one_bouquet(0), missed: week_set([0]) }
+  expect not may_replace(one_bouquet(0), missed, closed: [0])
+}
+
+test "a run only gives up a week that had no bouquet and is past its cutoff" {
+  was = one_bouquet(-1)
+  expect may_replace(was, Run { ..was, idle: week_set([0]) })
+  expect not may_replace(was, Run { ..was, idle: week_set([each(-1, 1)]) })
+  expect not may_replace(was, Run { ..was, idle: week_set([0]) }, closed: [-1])
+}
+
+test "no bouquet lands on a day that has passed, unless its mark is taken back" {
+  was = one_bouquet(-2)
+  expect not may_replace(was, Run { ..was, bought: 2 })
+  expect may_replace(was, Run { ..was, bought: 2 }, closed: [-1])
+  expect not may_replace(was, Run { ..was, missed: week_set([-2]) })
+  expect not may_replace(was, one_bouquet(-1))
+  expect may_replace(Run { ..was, missed: week_set([-2]) }, was)
+  var delivered = copy was
+  delivered.delivered[week(-2)] = date("2027-02-19")
+  expect may_replace(delivered, was)
+}
+
+test "a new run can't start in the past, or with weeks that are marked or idle" {
+  fresh = one_bouquet(0)
+  var delivered = copy fresh
+  delivered.delivered[week(0)] = date("2027-03-05")
+  for run in [
+    one_bouquet(-1),
+    delivered,
+    Run { ..fresh, missed: week_set([0]) },
+    Run { ..fresh, idle: week_set([0]) },
+  ] {
+    expect not is_allowed("flo", db => db.subscriptions.put("3", row_with(run)))
+  }
 }
 
 test "a subscription that has had a delivery isn't deleted" {
