@@ -48,6 +48,9 @@ pub fn open(user: User, id: Str, stored: Private<Subscription>) -> Opened? {
 // A stranger gets the same answer whether or not the subscription exists.
 pub fn subscription(db: State, user: User, id: Str) -> Opened {
   claim if succeeds { result.id == id and result.is_saved_in(db) }
+  claim succeeds
+    == (db.subscriptions.row(id) is some(stored)
+      and (user.role >= Role.florist.rank() or (stored.owner == user.id and user.id != no_account)))
 
   if db.subscriptions.get(id) is some(stored) and open(user, id, stored) is some(opened) {
     return opened

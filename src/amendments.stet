@@ -1,11 +1,11 @@
 // Corrections to a subscription after it's been sold.
 import calls { Edit, Seen }
 import server/backend { Now, Staff, Tx, User }
-import ./access
+import ./access { saved_run }
 import ./calendar { Span, Week }
 import ./customers
 import ./deadlines
-import ./run { Rhythm }
+import ./run { Rhythm, Run }
 import ./state { Customer, Delivery, State }
 import ./subscriptions { Balance, Timing }
 
@@ -46,6 +46,20 @@ export mutation reschedule(
   rhythm: Rhythm,
   first_week: Week,
 ) {
+  claim if succeeds {
+    saved_run(old db, seen.value.id) is some(was)
+      and saved_run(db, seen.value.id) is some(saved)
+      and identical(saved, Run { ..was, rhythm, first_week, idle: saved.idle })
+      and every week: Week { not saved.idle.has(week) }
+  }
+
+  // No bouquet is moved from a day that has passed.
+  claim if succeeds and saved_run(old db, seen.value.id) is some(was) {
+    every week in was.schedule((old db).closed_weeks()) {
+      week >= (old db).calendar(now).upcoming_week()
+    }
+  }
+
   (today, closed) = (db.calendar(now), db.closed_weeks())
   var opened = access.subscription(db, User.of_staff(staff), seen.value.id)
   timing = subscriptions.timing_of(opened, closed)

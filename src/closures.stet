@@ -1,7 +1,7 @@
 // The weeks in which the shop is closed. No subscription is edited here, since each run's schedule
 // is laid out around these weeks whenever it's read.
 import server/backend { Now, Staff, User }
-import ./calendar { DatedSpan, Span }
+import ./calendar { DatedSpan, Span, Week }
 import ./deadlines
 import ./state { Reason, State }
 
@@ -19,11 +19,24 @@ export query upcoming(_: User, db: State, now: Now) -> List<Closure> {
 }
 
 export mutation close(_: Staff, edit db: State, now: Now, span: Span, reason: Reason) {
+  claim if succeeds {
+    every week: Week {
+      db.closures.row(week)
+        == if span.has(week) { some(reason) } else { (old db).closures.row(week) }
+    }
+  }
+
   deadlines.check_upcoming(db.calendar(now), span)
   for week in span.first..=span.last { db.closures.put(week, reason) }
 }
 
 export mutation reopen(_: Staff, edit db: State, now: Now, span: Span) {
+  claim if succeeds {
+    every week: Week {
+      db.closures.row(week) == if span.has(week) { none } else { (old db).closures.row(week) }
+    }
+  }
+
   deadlines.check_upcoming(db.calendar(now), span)
   for week in span.first..=span.last { db.closures.remove(week) }
 }

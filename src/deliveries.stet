@@ -24,14 +24,22 @@ export mutation mark(
   week: Week,
   outcome: Mark,
 ) {
+  claim if succeeds {
+    every id in ids {
+      saved_run(db, id) is some(run) and mark_of(run, week) == outcome
+    }
+  }
+
+  claim if succeeds {
+    marks_only(ids, old db, db, (old db).closed_weeks(), (old db).calendar(now), week, outcome)
+  }
+
   (today, closed) = (db.calendar(now), db.closed_weeks())
   deadlines.check_begun(today, week)
-  for id in ids {
-    invariant every other: Text {
-      identical(db.subscriptions.row(other), (old db).subscriptions.row(other))
-        or (saved_run(old db, other) is some(was)
-          and saved_run(db, other) is some(run)
-          and is_marked(was, run, closed, today, week, outcome))
+  for done, id in ids {
+    invariant marks_only(ids, old db, db, closed, today, week, outcome)
+    invariant every i in 0..done {
+      saved_run(db, ids[i]) is some(run) and mark_of(run, week) == outcome
     }
 
     var opened = access.subscription(db, User.of_staff(staff), id)
@@ -68,6 +76,25 @@ export mutation mark(
   }
 }
 
+// Each subscription is as it was, unless it's one of these and has been marked.
+spec fn marks_only(
+  ids: [Text],
+  before: State,
+  after: State,
+  closed: Set<Week>,
+  today: Calendar,
+  week: Week,
+  outcome: Mark,
+) -> Bool {
+  every id: Text {
+    identical(after.subscriptions.row(id), before.subscriptions.row(id))
+      or (ids.has(id)
+        and saved_run(before, id) is some(was)
+        and saved_run(after, id) is some(run)
+        and is_marked(was, run, closed, today, week, outcome))
+  }
+}
+
 // The run had a bouquet in this week, which now has this mark. Its other dates and marks are as
 // they were, and a bouquet that makes up for it comes last, in a week whose cutoff is ahead.
 spec fn is_marked(
@@ -97,6 +124,12 @@ spec fn is_marked(
 
 // `seen` is the mark that the florist means to take back.
 export mutation unmark(staff: Staff, edit db: State, now: Now, id: Text, week: Week, seen: Mark) {
+  claim if succeeds {
+    saved_run(old db, id) is some(was)
+      and saved_run(db, id) is some(run)
+      and is_unmarked(was, run, (old db).closed_weeks(), (old db).calendar(now), week)
+  }
+
   (today, closed) = (db.calendar(now), db.closed_weeks())
   var opened = access.subscription(db, User.of_staff(staff), id)
   current = mark_of(opened.subscription.run, week) else return
@@ -112,6 +145,22 @@ export mutation unmark(staff: Staff, edit db: State, now: Now, id: Text, week: W
   }
 
   opened.save(edit db)
+}
+
+// The week has no mark. A missed bouquet is back in its week, and comes off the end. The other
+// dates stay, and any new one is in a week whose cutoff is ahead.
+spec fn is_unmarked(was: Run, run: Run, closed: Set<Week>, today: Calendar, week: Week) -> Bool {
+  was_missed = mark_of(was, week) == some(:missed)
+  mark_of(run, week) is none
+    and if was.schedule(closed) returns had {
+      if run.schedule(closed) returns now {
+        (if was_missed { now.has(week) })
+          and (every other in had { now.has(other) or (was_missed and other == had.last()) })
+          and every other in now {
+            other == week or had.has(other) or other >= today.first_open_week()
+          }
+      }
+    }
 }
 
 fn check_scheduled(opened: Opened, closed: Set<Week>, today: Calendar, week: Week) {

@@ -2,13 +2,18 @@
 import calls
 import time { Date }
 import server/backend { Now, User }
-import ./access
-import ./calendar { Calendar, Span }
+import ./access { saved_run }
+import ./calendar { Calendar, Span, Week }
 import ./deadlines
 import ./run { Run }
-import ./state { State }
+import ./state { State, no_account }
 
 export mutation pause(user: User, edit db: State, now: Now, id: Text, span: Span) {
+  claim if succeeds { sets_pauses(old db, db, id, span, true) }
+  claim if is_theirs_to_move(old db, user, now, id, span) and saved_run(old db, id) is some(was) {
+    succeeds == every week, _ in was.delivered { not span.has(week) }
+  }
+
   var opened = access.subscription(db, user, id)
   access.check_may_move(user, db.calendar(now), span)
   check_undelivered(opened.subscription.run, span)
@@ -17,10 +22,33 @@ export mutation pause(user: User, edit db: State, now: Now, id: Text, span: Span
 }
 
 export mutation resume(user: User, edit db: State, now: Now, id: Text, span: Span) {
+  claim if succeeds { sets_pauses(old db, db, id, span, false) }
+  claim if is_theirs_to_move(old db, user, now, id, span) { succeeds }
+
   var opened = access.subscription(db, user, id)
   access.check_may_move(user, db.calendar(now), span)
   opened.subscription.run.resume(span)
   opened.save(edit db)
+}
+
+// Just these weeks of this one run were paused or resumed.
+spec fn sets_pauses(before: State, after: State, id: Str, span: Span, is_paused: Bool) -> Bool {
+  after.subscriptions.differs_only_at(before.subscriptions, id)
+    and saved_run(before, id) is some(was)
+    and saved_run(after, id) is some(run)
+    and identical(run, Run { ..was, paused: run.paused })
+    and every week: Week {
+      run.paused.has(week) == if span.has(week) { is_paused } else { was.paused.has(week) }
+    }
+}
+
+// The subscription is the user's own, and the weeks are in the coming year, with their cutoff
+// ahead.
+spec fn is_theirs_to_move(db: State, user: User, now: Moment, id: Str, span: Span) -> Bool {
+  user.id != no_account
+    and db.subscriptions.row(id)?.owner == user.id
+    and span.first >= db.calendar(now).first_open_week()
+    and span.last <= db.calendar(now).upcoming_week() + 52
 }
 
 // The weeks to pause for a trip, the bouquets that would move, and when the run would then end.

@@ -3,11 +3,11 @@ import calls { Seen }
 import time { Date }
 import server/backend { Now, Staff, Tx, User }
 import server/private_rows { Private }
-import ./access { Opened }
-import ./calendar { Span, Week }
+import ./access { Opened, saved_run }
+import ./calendar { Calendar, Span, Week }
 import ./customers
 import ./deadlines
-import ./run { Rhythm, Run }
+import ./run { Rhythm, Run, adds_only_at_the_end }
 import ./state { Customer, Delivery, Note, Payment, State, Subscription }
 import ./subscriptions { Balance }
 
@@ -51,6 +51,11 @@ export mutation start(
   plan: Plan,
   note: Note,
 ) -> Text {
+  claim if succeeds {
+    saved_run(db, result)
+      == Run { bought: plan.bouquets, rhythm: plan.rhythm, first_week: plan.first_week }
+  }
+
   today = db.calendar(tx.now)
   deadlines.check_upcoming(today, Span.just(plan.first_week))
   owner = customers.account_for(staff, edit db, edit tx, customer)
@@ -70,11 +75,29 @@ export mutation renew(
   bouquets: Quantity,
   note: Note,
 ) {
+  claim if succeeds {
+    saved_run(old db, seen.value.id) is some(was)
+      and saved_run(db, seen.value.id) is some(saved)
+      and is_renewed(was, saved, (old db).closed_weeks(), (old db).calendar(now), bouquets)
+  }
+
   var opened = unchanged(db, staff, seen), run = copy opened.subscription.run
   today = db.calendar(now)
   run.add_bouquets(db.closed_weeks(), bouquets, today.first_open_week())
   opened.subscription.record(Payment { date: today.date(), bouquets, note }, run)
   opened.save(edit db)
+}
+
+// The run keeps every date that it had, and its new ones follow, in weeks whose cutoff is ahead.
+spec fn is_renewed(was: Run, run: Run, closed: Set<Week>, today: Calendar, bouquets: Int) -> Bool {
+  run.bought == was.bought + bouquets
+    and identical(run, Run { ..was, bought: run.bought, idle: run.idle })
+    and if was.schedule(closed) returns had {
+      if run.schedule(closed) returns now {
+        (every week in had { now.has(week) })
+          and adds_only_at_the_end(had, now, today.first_open_week())
+      }
+    }
 }
 
 // Takes bouquets off the end of a run. To cancel a subscription, refund all that are left.
@@ -86,6 +109,14 @@ export mutation refund(
   bouquets: Quantity,
   note: Note,
 ) {
+  claim if succeeds {
+    saved_run(old db, seen.value.id) is some(was)
+      and saved_run(db, seen.value.id) is some(saved)
+      and saved.bought == was.bought - bouquets
+      and identical(saved.delivered, was.delivered)
+      and every closed: Set<Week> { saved.is_start_of(was, closed) }
+  }
+
   var opened = unchanged(db, staff, seen), run = copy opened.subscription.run
   if bouquets > run.remaining() {
     fail calls.invalid(

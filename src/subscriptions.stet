@@ -20,6 +20,15 @@ pub fn balance_of(opened: Opened) -> Balance {
 pub data Timing { id: Text, rhythm: Rhythm, next_week: Week? }
 
 pub fn timing_of(opened: Opened, closed: Set<Week>) -> Timing {
+  claim (result.next_week is none) == (opened.subscription.run.remaining() == 0)
+  claim if result.next_week is some(next) {
+    every week: Week {
+      if week <= next {
+        opened.subscription.run.can_take(closed, week) == (week == next)
+      }
+    }
+  }
+
   run = opened.subscription.run
   Timing { id: opened.id, rhythm: run.rhythm, next_week: run.schedule(closed).first() }
 }
