@@ -9,6 +9,21 @@ pub type Week = Int where 0 <= it <= 400_000
 // The day number of week 0's Monday.
 const first_monday = 4
 
+// For claims. Day 0 is January 1, 1970, which was a Thursday in the week before week 0.
+spec fn week_with(day: Int) -> Int { (day + 3).floor_div(7) - 1 }
+
+spec fn weekday_of(day: Int) -> Weekday {
+  match day.floor_mod(7) {
+    0 => :thursday
+    1 => :friday
+    2 => :saturday
+    3 => :sunday
+    4 => :monday
+    5 => :tuesday
+    else => :wednesday
+  }
+}
+
 pub fn week_of(date: Date) -> Week? { Week.of((date.day_number() - first_monday).floor_div(7)) }
 
 // Some weeks in a row, including both ends.
@@ -57,7 +72,11 @@ pub fn Calendar.new(timetable: Timetable, now: LocalTime) -> Calendar {
 
 pub fn Calendar.date(self) -> Date { Date.from_day_number(@day) }
 
-pub fn Calendar.this_week(self) -> Week { (@day - first_monday).floor_div(7) }
+pub fn Calendar.this_week(self) -> Week {
+  claim result == week_with(@day)
+
+  (@day - first_monday).floor_div(7)
+}
 
 // The first week whose delivery day is today or later.
 pub fn Calendar.upcoming_week(self) -> Week {
@@ -103,16 +122,27 @@ pub fn Calendar.dated(self, span: Span) -> DatedSpan {
 }
 
 fn Calendar.delivery_day(self, week: Week) -> Int {
+  claim week_with(result) == week and weekday_of(result) == @timetable.delivery_day
+
   first_monday + 7 * week + Int(@timetable.delivery_day)
 }
 
 fn Calendar.cutoff_day(self, week: Week) -> Int {
+  claim weekday_of(result) == @timetable.cutoff_day
+  claim @delivery_day(week) - 7 < result <= @delivery_day(week)
+
   days_of_notice = (Int(@timetable.delivery_day) - Int(@timetable.cutoff_day)).floor_mod(7)
   @delivery_day(week) - days_of_notice
 }
 
 // Returns the weeks whose delivery day is from one date through the other, if there are any.
 pub fn Calendar.weeks_delivering(self, from: Date, through: Date) -> Span? {
+  claim if result is some(span) {
+    every week: Week {
+      span.has(week) == (from.day_number() <= @delivery_day(week) <= through.day_number())
+    }
+  }
+
   first = try Week.of((from.day_number() - @delivery_day(0)).ceil_div(7))
   last = try Week.of((through.day_number() - @delivery_day(0)).floor_div(7))
   if first <= last { Span { first, last } } else { none }

@@ -19,7 +19,29 @@ pub proof fn locked_weeks_keep_their_bouquets(
     if week < first_open { was.has(week) == now.has(week) }
   }
 
-  schedules_begin_alike(before, after, closed, first_open, was, now, was.size)
+  schedules_begin_alike(before, after, closed, closed, first_open, was, now, was.size)
+}
+
+// `State.rules` only lets weeks from the upcoming one on be closed or reopened. That never puts a
+// bouquet on a day that has passed, or takes one from it.
+pub proof fn closures_spare_past_weeks(
+  run: Run,
+  was_closed: Set<Week>,
+  now_closed: Set<Week>,
+  upcoming: Week,
+  was: [Week],
+  now: [Week],
+) {
+  require every week: Week {
+    if week < upcoming { was_closed.has(week) == now_closed.has(week) }
+  }
+
+  require run.is_schedule(was_closed, was) and run.is_schedule(now_closed, now)
+  claim every week: Week {
+    if week < upcoming { was.has(week) == now.has(week) }
+  }
+
+  schedules_begin_alike(run, run, was_closed, now_closed, upcoming, was, now, was.size)
 }
 
 pub proof fn pauses_spare_earlier_weeks(before: Run, after: Run, closed: Set<Week>, first: Week) {
@@ -37,14 +59,21 @@ pub proof fn pauses_spare_earlier_weeks(before: Run, after: Run, closed: Set<Wee
 proof fn schedules_begin_alike(
   before: Run,
   after: Run,
-  closed: Set<Week>,
+  was_closed: Set<Week>,
+  now_closed: Set<Week>,
   first_open: Week,
   was: [Week],
   now: [Week],
   count: Int,
 ) {
-  require before.differs_only_in_pauses(after, first_open) and 0 <= count <= was.size
-  require before.is_schedule(closed, was) and after.is_schedule(closed, now)
+  require every week: Week {
+    if week < first_open {
+      before.can_take(was_closed, week) == after.can_take(now_closed, week)
+    }
+  }
+
+  require before.remaining() == after.remaining() and 0 <= count <= was.size
+  require before.is_schedule(was_closed, was) and after.is_schedule(now_closed, now)
   claim was.size == now.size
   claim every i in 0..count {
     was[i] == now[i] or (was[i] >= first_open and now[i] >= first_open)
@@ -52,10 +81,10 @@ proof fn schedules_begin_alike(
 
   if count == 0 { return }
   last = count - 1
-  schedules_begin_alike(before, after, closed, first_open, was, now, last)
+  schedules_begin_alike(before, after, was_closed, now_closed, first_open, was, now, last)
   prove was.size == now.size
-  prove if was[last] < first_open { after.can_take(closed, was[last]) }
-  prove if now[last] < first_open { before.can_take(closed, now[last]) }
+  prove if was[last] < first_open { after.can_take(now_closed, was[last]) }
+  prove if now[last] < first_open { before.can_take(was_closed, now[last]) }
   prove if was[last] < first_open and was[last] < now[last] { now.has(was[last]) }
   prove if now[last] < first_open and now[last] < was[last] { was.has(now[last]) }
 }
