@@ -55,9 +55,7 @@ pub data Outlook {
 
 export query outlook(staff: Staff, db: State, now: Now) -> Outlook {
   (today, closed) = (db.calendar(now), db.closed_weeks())
-  var tally = Tally {}
-  for opened in access.all(db, staff) { tally.add(opened.subscription.run, closed) }
-
+  tally = Tally.of_all(access.all(db, staff), closed)
   past = tally.scheduled.keys().filter(week => week < today.upcoming_week()).sorted()
   Outlook {
     coming: today.coming_weeks(52).map(week => tally.count(week, closed, today)),
@@ -67,9 +65,55 @@ export query outlook(staff: Staff, db: State, now: Now) -> Outlook {
 
 type Tally { scheduled: Map<Week, Int> = Map(), delivered: Map<Week, Int> = Map() }
 
+fn Tally.of_all(all: [Opened], closed: Set<Week>) -> Tally {
+  // A week's figures are the number of runs that have such a bouquet in it.
+  claim every week: Week {
+    (result.scheduled.get(week) else 0)
+        == all.count(it => is_scheduled(it.subscription.run, closed, week))
+      and (result.delivered.get(week) else 0)
+        == all.count(it => it.subscription.run.delivered.has(week))
+  }
+
+  var tally = Tally {}
+  for opened in all { tally.add(opened.subscription.run, closed) }
+
+  tally
+}
+
+spec fn is_scheduled(run: Run, closed: Set<Week>, week: Week) -> Bool {
+  if run.schedule(closed) returns weeks { weeks.has(week) }
+}
+
 fn Tally.add(edit self, run: Run, closed: Set<Week>) {
-  for week in run.schedule(closed) { @scheduled.get_or_insert(week, 0) += 1 }
-  for week, _ in run.delivered { @delivered.get_or_insert(week, 0) += 1 }
+  claim every week: Week {
+    (@scheduled.get(week) else 0)
+      == ((old @scheduled).get(week) else 0) + (if is_scheduled(run, closed, week) { 1 } else { 0 })
+  }
+
+  claim every week: Week {
+    (@delivered.get(week) else 0)
+      == ((old @delivered).get(week) else 0) + (if run.delivered.has(week) { 1 } else { 0 })
+  }
+
+  weeks = run.schedule(closed)
+  for done, week in weeks {
+    invariant every other: Week {
+      (@scheduled.get(other) else 0)
+        == ((old @scheduled).get(other) else 0) + (if weeks[..done].has(other) { 1 } else { 0 })
+    }
+
+    @scheduled.get_or_insert(week, 0) += 1
+  }
+
+  for week, _ in run.delivered {
+    invariant every other: Week {
+      (@delivered.get(other) else 0)
+        == ((old @delivered).get(other) else 0)
+          + (if run.delivered.has(other) and not _rest.has(other) { 1 } else { 0 })
+    }
+
+    @delivered.get_or_insert(week, 0) += 1
+  }
 }
 
 fn Tally.count(self, week: Week, closed: Set<Week>, today: Calendar) -> WeekCount {

@@ -11,11 +11,33 @@ pub data Slot { key week: Week, date: Date, status: Status, number: Int?, is_pas
 
 // Lists the run's weeks in order. Pauses and closures after its last bouquet are left out.
 pub fn slots(run: Run, closed: Set<Week>, today: Calendar) -> List<Slot> {
+  // Every bouquet is listed, and no other week is passed off as having one.
+  claim every week: Week {
+    if run.schedule(closed).has(week) or run.delivered.has(week) {
+      any slot in result { slot.week == week }
+    }
+  }
+
+  claim every slot in result {
+    (slot.status is :scheduled | :unmarked) == run.schedule(closed).has(slot.week)
+      and (slot.status is :delivered) == run.delivered.has(slot.week)
+  }
+
   bouquets = (run.delivered.keys() + run.schedule(closed)).sorted()
+  prove every week: Week {
+    bouquets.has(week) == (run.delivered.has(week) or run.schedule(closed).has(week))
+  }
+
   last = bouquets.last() else return []
   skipped =
     (run.paused.keys() + closed.keys()).filter(week => run.is_in_rhythm(week) and week < last)
+  prove every week in skipped { run.paused.has(week) or closed.has(week) }
   weeks = Set.of(bouquets + skipped + run.missed.keys()).keys().sorted()
+  prove every week in bouquets { weeks.has(week) }
+  prove every week in weeks {
+    bouquets.has(week) or run.paused.has(week) or closed.has(week) or run.missed.has(week)
+  }
+
   weeks.map(week => Slot {
     week,
     date: run.delivered.get(week) else today.delivery_date(week),
