@@ -1,0 +1,221 @@
+// A model of the shop, written from NOTES.md: a paper diary, in which each bouquet has its week
+// written down, and is crossed out and written in again when it moves. It calls none of the
+// server's code. Weeks and days are counted from Monday, March 1, 2027.
+import time { Date }
+import ./calendar { Timetable, Weekday, date }
+
+pub table Place | zone: Str {
+  greenwich     | "UTC"
+  los_angeles   | "America/Los_Angeles"
+  kathmandu     | "Asia/Kathmandu"
+  auckland      | "Pacific/Auckland"
+}
+
+fn utc(day: Str, hour: Int) -> Moment { date(day).start_of_day() + hour * 1h }
+
+// This holds until March 2028.
+fn Place.offset(self, now: Moment) -> Duration {
+  match self {
+    :greenwich => 0s
+    :los_angeles => if utc("2027-03-14", 10) <= now < utc("2027-11-07", 9) { -7h } else { -8h }
+    :kathmandu => 5h + 45m
+    :auckland => if utc("2027-04-03", 14) <= now < utc("2027-09-25", 14) { 12h } else { 13h }
+  }
+}
+
+// One subscription's page. `due` has the weeks of the bouquets that aren't marked, in order.
+pub data Card {
+  bought: Int = 0,
+  first: Int,
+  weeks_apart: Int,
+  due: List<Int> = [],
+  delivered: Map<Int, Date> = Map(),
+  missed: Set<Int> = Set(),
+  paused: Set<Int> = Set(),
+  too_late: Set<Int> = Set(),  // Turns whose cutoff had passed when a bouquet was written in.
+}
+
+pub data Diary {
+  now: Moment,
+  place: Place,
+  timetable: Timetable,
+  closed: Set<Int> = Set(),
+  cards: List<Card> = [],
+}
+
+// ## The clock
+
+pub fn date_of(day: Int) -> Date { date("2027-03-01").plus_days(day) else panic("it's near") }
+
+// By the shop's clock.
+pub fn Diary.minute(self) -> Int {
+  (@now + @place.offset(@now) - utc("2027-03-01", 0)).ms() / 60_000
+}
+
+pub fn Diary.today(self) -> Int { @minute() / (24 * 60) }
+
+pub fn Diary.delivery_day(self, week: Int) -> Int { last_on(@timetable.delivery_day, 7 * week + 6) }
+
+pub fn Diary.cutoff_minute(self, week: Int) -> Int {
+  (last_on(@timetable.cutoff_day, @delivery_day(week)) * 24 + @timetable.cutoff_hour) * 60
+}
+
+fn last_on(weekday: Weekday, latest: Int) -> Int {
+  var day = latest
+  while Weekday.all[day.floor_mod(7)] != weekday { day -= 1 }
+
+  day
+}
+
+pub fn Diary.has_passed(self, week: Int) -> Bool { @delivery_day(week) < @today() }
+
+pub fn Diary.is_locked(self, week: Int) -> Bool { @cutoff_minute(week) <= @minute() }
+
+// ## Moving bouquets
+
+pub fn Card.has_turn(self, week: Int) -> Bool {
+  week >= @first and (week - @first) % @weeks_apart == 0
+}
+
+fn Diary.is_free(self, at: Int, week: Int) -> Bool {
+  card = @cards[at]
+  card.has_turn(week)
+    and not (@closed.has(week) or card.paused.has(week) or card.too_late.has(week))
+    and not (card.due.has(week) or card.delivered.has(week) or card.missed.has(week))
+}
+
+// Writes a bouquet in at the end of the run.
+fn Diary.write_in(edit self, at: Int) {
+  var week = @cards[at].due.last() else @cards[at].first
+  while not @is_free(at, week) { week += 1 }
+
+  @cards[at].due.push(week)
+}
+
+fn Diary.rule_out_locked_turns(edit self, at: Int) {
+  var week = @cards[at].first
+  while @is_locked(week) {
+    if @is_free(at, week) { @cards[at].too_late.add(week) }
+    week += 1
+  }
+}
+
+fn Diary.move_to_end(edit self, at: Int, week: Int) {
+  place = @cards[at].due.find(week) else return
+  @write_in(at)
+  _ = @cards[at].due.remove(place)
+}
+
+// Moves the run's last bouquet up to this week, if it can go there.
+fn Diary.bring_back(edit self, at: Int, week: Int) {
+  if not @is_free(at, week) { return }
+  edit due = @cards[at].due
+  due.push(week)
+  due.sort()
+  _ = due.pop()
+}
+
+// ## Changes
+// Each returns whether the shop allows it. If not, the caller throws the diary's copy away.
+
+pub fn Diary.sell(edit self, bouquets: Int, weeks_apart: Int, first: Int) -> Bool {
+  @cards.push(Card { bought: bouquets, first, weeks_apart })
+  for _ in 0..bouquets { @write_in(@cards.size - 1) }
+
+  not @has_passed(first)
+}
+
+fn Diary.may_move(self, weeks: [Int], is_florist: Bool) -> Bool {
+  not weeks.any(week => if is_florist { @has_passed(week) } else { @is_locked(week) })
+}
+
+pub fn Diary.pause(edit self, at: Int, weeks: [Int], is_florist: Bool) -> Bool {
+  @cards[at].paused.extend(weeks)
+  for week in weeks { @move_to_end(at, week) }
+
+  @may_move(weeks, is_florist) and not weeks.any(week => @cards[at].delivered.has(week))
+}
+
+pub fn Diary.resume(edit self, at: Int, weeks: [Int], is_florist: Bool) -> Bool {
+  for week in weeks {
+    @cards[at].paused.swap_remove(week)
+    @bring_back(at, week)
+  }
+
+  @may_move(weeks, is_florist)
+}
+
+pub fn Diary.close(edit self, weeks: [Int]) -> Bool {
+  @closed.extend(weeks)
+  for week in weeks {
+    for at in 0..@cards.size { @move_to_end(at, week) }
+  }
+
+  @may_move(weeks, true)
+}
+
+pub fn Diary.reopen(edit self, weeks: [Int]) -> Bool {
+  for week in weeks {
+    @closed.swap_remove(week)
+    for at in 0..@cards.size { @bring_back(at, week) }
+  }
+
+  @may_move(weeks, true)
+}
+
+pub fn Diary.deliver(edit self, at: Int, week: Int) -> Bool {
+  if 7 * week > @today() { return false }
+  place = @cards[at].due.find(week) else return @cards[at].delivered.has(week)
+  _ = @cards[at].due.remove(place)
+  day = date_of(@delivery_day(week))
+  @cards[at].delivered[week] = day
+  true
+}
+
+pub fn Diary.miss(edit self, at: Int, week: Int) -> Bool {
+  if 7 * week > @today() { return false }
+  if not @cards[at].due.has(week) { return @cards[at].missed.has(week) }
+  @rule_out_locked_turns(at)
+  @move_to_end(at, week)
+  @cards[at].missed.add(week)
+  true
+}
+
+pub fn Diary.undo_delivery(edit self, at: Int, week: Int) -> Bool {
+  if not @cards[at].delivered.has(week) { return not @cards[at].missed.has(week) }
+  @rule_out_locked_turns(at)
+  @write_in(at)
+  _ = @cards[at].delivered.swap_remove(week)
+  @bring_back(at, week)
+  true
+}
+
+pub fn Diary.undo_miss(edit self, at: Int, week: Int) -> Bool {
+  if not @cards[at].missed.has(week) { return not @cards[at].delivered.has(week) }
+  @cards[at].missed.swap_remove(week)
+  @bring_back(at, week)
+  @cards[at].due.has(week)
+}
+
+pub fn Diary.renew(edit self, at: Int, bouquets: Int) -> Bool {
+  @rule_out_locked_turns(at)
+  for _ in 0..bouquets { @write_in(at) }
+
+  @cards[at].bought += bouquets
+  true
+}
+
+pub fn Diary.refund(edit self, at: Int, bouquets: Int) -> Bool {
+  for _ in 0..bouquets { _ = @cards[at].due.pop() else return false }
+
+  @cards[at].bought -= bouquets
+  true
+}
+
+pub fn Diary.reschedule(edit self, at: Int, weeks_apart: Int, first: Int) -> Bool {
+  was = copy @cards[at]
+  @cards[at] = Card { ..was, first, weeks_apart, due: [], too_late: Set() }
+  for _ in was.due { @write_in(at) }
+
+  not @has_passed(first) and not was.due.any(week => @has_passed(week))
+}

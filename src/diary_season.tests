@@ -1,0 +1,304 @@
+// Drawn seasons, with several subscriptions in any time zone and on any timetable. The server has
+// to accept just the steps that the diary does, and then show just what the diary has.
+import calls { Edit, ExportCall, Seen }
+import random { Rng }
+import server/scenarios { TestClient, wait }
+import ./account { joined, signed_in }
+import ./amendments
+import ./board
+import ./calendar { Timetable, Weekday, week, weeks }
+import ./closures
+import ./deliveries
+import ./diary { Card, Diary, Place, date_of }
+import ./main { play }
+import ./pauses
+import ./roster { Standing }
+import ./run { Rhythm }
+import ./sales { sell }
+import ./shop
+import ./state { Shop }
+import ./subscriptions { Details }
+import ./timeline { Slot, Status }
+
+with scenarios
+
+// Whose each subscription is.
+const owners: [Str] = ["ann", "ann", "bo"]
+
+type Kind =
+  | pause
+  | resume
+  | close
+  | reopen
+  | deliver
+  | miss
+  | undo_delivery
+  | undo_miss
+  | renew
+  | refund
+  | reschedule
+
+// Deliveries come up more often, so that runs end and are taken up again.
+const kinds: List<Kind> = Kind.all + [Kind.deliver, :deliver, :deliver]
+
+fn pick<T: Copy>(edit rng: Rng, choices: [T]) -> T { copy choices[rng.below(choices.size)] }
+
+fn draw_timetable(edit rng: Rng) -> Timetable {
+  Timetable {
+    delivery_day: pick(edit rng, Weekday.all),
+    cutoff_day: pick(edit rng, Weekday.all),
+    cutoff_hour: rng.below(24),
+  }
+}
+
+// Many steps are taken in the minute before or after a cutoff or a midnight.
+fn draw_delay(edit rng: Rng, diary: Diary) -> Duration {
+  (near, now) = (pick(edit rng, [-1, 0]), diary.minute())
+  minutes = match rng.below(6) {
+    0 => diary.cutoff_minute(first_open(diary)) + near - now
+    1 => (diary.today() + 1) * 24 * 60 + near - now
+    2 => rng.below(9 * 24 * 60)
+    else => 0
+  }
+
+  max(minutes, 1) * 1m
+}
+
+// `at` is the subscription, and `batch` has all those that a mark is for. `count` is a number of
+// weeks or of bouquets.
+data Step {
+  kind: Kind,
+  at: Int,
+  batch: List<Int>,
+  week: Int,
+  count: Int,
+  rhythm: Rhythm,
+  actor: Text,
+}
+
+fn Step.draw(edit rng: Rng, diary: Diary) -> Step {
+  (kind, at) = (pick(edit rng, kinds), rng.below(owners.size))
+  card = diary.cards[at]
+  fitting = match kind {
+    :pause | :close => card.due.filter(it => it >= diary.today() / 7)
+    :deliver | :miss => card.due
+    :resume => card.paused.keys().sorted().reversed()
+    :reopen => diary.closed.keys().sorted().reversed()
+    :undo_delivery => card.delivered.keys().reversed()
+    :undo_miss => card.missed.keys().reversed()
+    else => []
+  }
+
+  Step {
+    kind,
+    at,
+    batch: if rng.below(4) == 0 { [at, rng.below(owners.size)] } else { [at] },
+    week: if fitting.is_empty() or rng.below(4) == 0 {
+      diary.today() / 7 + rng.below(4) - 1
+    } else {
+      fitting[rng.below(min(fitting.size, 2))]
+    },
+    count: 1 + rng.below(2),
+    rhythm: pick(edit rng, Rhythm.all),
+    actor: if kind is :pause | :resume {
+      pick(edit rng, [owners[at], owners[at], "bo", "admin"])
+    } else {
+      "admin"
+    },
+  }
+}
+
+fn Step.write(self, edit diary: Diary) -> Bool {
+  (span, is_florist) = (List.filled_by(@count, i => @week + i), @actor == "admin")
+  if not is_florist and @actor != owners[@at] { return false }
+  match @kind {
+    :pause => diary.pause(@at, span, is_florist)
+    :resume => diary.resume(@at, span, is_florist)
+    :close => diary.close(span)
+    :reopen => diary.reopen(span)
+    :deliver => @batch.all(at => diary.deliver(at, @week))
+    :miss => @batch.all(at => diary.miss(at, @week))
+    :undo_delivery => diary.undo_delivery(@at, @week)
+    :undo_miss => diary.undo_miss(@at, @week)
+    :renew => diary.renew(@at, @count)
+    :refund => diary.refund(@at, @count)
+    :reschedule => diary.reschedule(@at, weeks_apart(@rhythm), @week)
+  }
+}
+
+fn Step.call(self, all: [Details]) -> ExportCall<()> {
+  (shown, span) = (all[@at], weeks(@week, @week + @count - 1))
+  batch = @batch.map(at => copy all[at].id)
+  match @kind {
+    :pause => Server.pauses.pause(shown.id, span)
+    :resume => Server.pauses.resume(shown.id, span)
+    :close => Server.closures.close(span, "")
+    :reopen => Server.closures.reopen(span)
+    :deliver => Server.deliveries.mark(batch, week(@week), :delivered)
+    :miss => Server.deliveries.mark(batch, week(@week), :missed)
+    :undo_delivery => Server.deliveries.unmark(shown.id, week(@week), :delivered)
+    :undo_miss => Server.deliveries.unmark(shown.id, week(@week), :missed)
+    :renew => Server.sales.renew(Seen.of(shown.balance), @count, "")
+    :refund => Server.sales.refund(Seen.of(shown.balance), @count, "")
+    :reschedule => Server.amendments.reschedule(Seen.of(shown.timing), @rhythm, week(@week))
+  }
+}
+
+fn weeks_apart(rhythm: Rhythm) -> Int {
+  if rhythm is :weekly { 1 } else { 2 }
+}
+
+// ## What the screens should show
+
+// A season stays within these weeks.
+const all_weeks: List<Int> = List.filled_by(100, i => i)
+
+fn first_open(diary: Diary) -> Int { all_weeks.count(it => diary.is_locked(it)) }
+
+fn upcoming(diary: Diary) -> Int { all_weeks.count(it => diary.has_passed(it)) }
+
+fn status_in(diary: Diary, card: Card, number: Int) -> Status? {
+  bouquets = card.due + card.delivered.keys()
+  if card.delivered.has(number) { return :delivered }
+  if card.due.has(number) {
+    return if diary.has_passed(number) { :unmarked } else { :scheduled }
+  }
+
+  if card.missed.has(number) and not bouquets.is_empty() { return :missed }
+  if not (card.has_turn(number) and bouquets.any(it => it > number)) { return none }
+  if diary.closed.has(number) { :closed } else if card.paused.has(number) { :paused } else { none }
+}
+
+fn slots_of(diary: Diary, card: Card) -> List<Slot> {
+  var slots = List<Slot>(), count = 0
+  for number in all_weeks {
+    status = status_in(diary, card, number) else continue
+    has_bouquet = status is :delivered | :unmarked | :scheduled
+    if has_bouquet { count += 1 }
+    slots.push(Slot {
+      week: week(number),
+      date: card.delivered.get(number) else date_of(diary.delivery_day(number)),
+      status,
+      number: if has_bouquet { count } else { none },
+      is_past: diary.has_passed(number),
+    })
+  }
+
+  slots
+}
+
+fn expect_customer_sees(shown: Details, diary: Diary, card: Card) {
+  (slots, next) = (slots_of(diary, card), card.due.first_where(it => not diary.has_passed(it)))
+  expect shown.slots == slots
+  expect (shown.balance.bought, shown.balance.delivered) == (card.bought, card.delivered.size)
+  expect shown.payments.sum(it => it.bouquets) == card.delivered.size + card.due.size
+  expect shown.next == next.map(it => date_of(diary.delivery_day(it)))
+  expect shown.ends == slots.last_where(it => it.number == card.bought)?.date
+  expect shown.timing.next_week == card.due.first().map(week)
+  expect shown.may_move_from == week(first_open(diary))
+  cutoff =
+    shown.next_cutoff.map(it => (it.date.at(it.time) - date_of(0).start_of_day()).ms() / 60_000)
+  expect cutoff
+    == if next is some(it) and not diary.is_locked(it) { diary.cutoff_minute(it) } else { none }
+}
+
+fn standing_of(diary: Diary, card: Card) -> Standing {
+  ahead = card.due.filter(it => not diary.has_passed(it))
+  if card.due.is_empty() { return :ended }
+  if ahead.size <= 3 { return :running_out }
+  skipped = all_weeks[upcoming(diary)..ahead[0]]
+  if skipped.any(it => status_in(diary, card, it) == some(:paused)) { :paused } else { :active }
+}
+
+fn expect_florist_sees(florist: TestClient, diary: Diary) {
+  (outlook, next) = (florist.send(Server.board.outlook()), upcoming(diary))
+  to_mark = all_weeks[..next].filter(it => diary.cards.any(card => card.due.has(it)))
+  expect outlook.unmarked == to_mark.map(it => count_in(diary, it))
+  expect outlook.coming == List.filled_by(52, ahead => count_in(diary, next + ahead))
+  expect florist.send(Server.board.week_of(none)).stops.map(it => it.slot)
+    == diary.cards.flat_map(card => slots_of(diary, card).filter(it => it.week == week(next)))
+  expect florist.send(Server.roster.all()).map(it => it.standing)
+    == diary.cards.map(card => standing_of(diary, card))
+}
+
+fn count_in(diary: Diary, number: Int) -> board.WeekCount {
+  board.WeekCount {
+    week: week(number),
+    date: date_of(diary.delivery_day(number)),
+    count: diary.cards.count(card => card.due.has(number) or card.delivered.has(number)),
+    delivered: diary.cards.count(card => card.delivered.has(number)),
+    is_closed: diary.closed.has(number),
+  }
+}
+
+// ## The season
+
+fn save_settings(florist: TestClient, diary: Diary) {
+  wanted = Shop { time_zone: diary.place.zone, timetable: diary.timetable }
+  _ = florist.send(Server.shop.update(Edit.of(florist.send(Server.shop.settings()), wanted)))
+}
+
+fn open_shop(edit rng: Rng) -> Diary {
+  _ = (joined("ann"), joined("bo"))
+  var diary = Diary {
+    now: Clock.now(),
+    place: pick(edit rng, Place.all),
+    timetable: draw_timetable(edit rng),
+  }
+
+  save_settings(signed_in("admin"), diary)
+  for owner in owners {
+    (bouquets, rhythm) = (1 + rng.below(5), pick(edit rng, Rhythm.all))
+    first = upcoming(diary) + rng.below(2)
+    _ = sell(owner, bouquets, rhythm, first)
+    is_sold = diary.sell(bouquets, weeks_apart(rhythm), first)
+    expect is_sold
+  }
+
+  diary
+}
+
+fn sign_all_in() -> Map<Text, TestClient> {
+  Map.of(["ann", "bo", "admin"], name => (Text(name), signed_in(name)))
+}
+
+fn seen_by_customers(people: Map<Text, TestClient>) -> List<Details> {
+  people["ann"].send(Server.subscriptions.mine()) + people["bo"].send(Server.subscriptions.mine())
+}
+
+fn take_step(step: Step, people: Map<Text, TestClient>, shown: [Details], edit diary: Diary) {
+  var written = copy diary
+  is_allowed = step.write(edit written)
+  if is_allowed {
+    people[step.actor].send(step.call(shown))
+    diary = written
+  } else {
+    may_see = step.actor == "admin" or step.actor == owners[step.at]
+    expect people[step.actor].send(step.call(shown)) fails e
+      and e.kind == if may_see { :invalid } else { :not_found }
+  }
+}
+
+test "through a whole season, the server agrees with a paper diary" {
+  set_time_limit(5m)
+  seed = each(1..=20)
+  play(() => {
+    var rng = random.new(seed)
+    var diary = open_shop(edit rng), people = sign_all_in(), signed_in_at = diary.now
+    var shown = seen_by_customers(people)
+    for _ in 0..80 {
+      diary.now += draw_delay(edit rng, diary)
+      wait(diary.now - Clock.now(), jumps: 1)
+
+      // A session lasts for 30 days.
+      if diary.now - signed_in_at > 28 * 24h { (people, signed_in_at) = (sign_all_in(), diary.now) }
+
+      take_step(Step.draw(edit rng, diary), people, shown, edit diary)
+      shown = seen_by_customers(people)
+      expect shown.size == diary.cards.size
+      for at, card in diary.cards { expect_customer_sees(shown[at], diary, card) }
+
+      expect_florist_sees(people["admin"], diary)
+    }
+  })
+}
