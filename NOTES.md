@@ -8,6 +8,7 @@ The brief is silent on these. Each says what the app does for now.
 - **Does the cutoff bind the florist?** No. They can pause a week for a customer who phones, up to its delivery day.
 - **When is a subscription "about to run out"?** With three delivery dates or fewer ahead. The florist can change that number.
 - **Does everyone get their flowers on the same day?** Yes. The shop has one delivery day and one cutoff a week.
+- **If new settings reopen a week, does a renewal or a made-up bouquet that had missed its cutoff move into it?** Yes, as when a closed week is reopened, since a run takes every free week. The customer isn't mailed, and can pause that week until its new cutoff.
 
 ## Rules that must always hold
 Who may see and do what:
@@ -30,7 +31,7 @@ Bouquets:
 ## Other rules that a user would notice
 - A week runs from Monday to Sunday. Days and cutoffs go by the shop's time zone.
 - Until a florist saves the settings, flowers go out on Fridays, and changes close on Tuesday at 6 PM UTC.
-- New settings apply at once, so a later cutoff can reopen a week. Delivered bouquets keep their dates.
+- New settings apply at once, so a later cutoff can reopen a week. Delivered bouquets keep their dates. Every other bouquet takes the new delivery day of its week, even if that has passed.
 - A pause for a trip covers every delivery day in it, even one that's closed, off the run's rhythm or past its end. So it still holds if the dates move.
 - Nothing can be paused, closed or started more than five years ahead.
 - A sale is for 1 to 104 bouquets, and can't start on a day that has passed. For a customer who is partway through a run, record what's left.

@@ -4,7 +4,6 @@ import server/backend { Now, Staff, User }
 import ./access { Opened, saved_run }
 import ./calendar { Calendar, Week }
 import ./deadlines
-import ./rules
 import ./run { Run, adds_only_at_the_end }
 import ./state { State }
 
@@ -51,28 +50,6 @@ export mutation mark(
     }
 
     opened.save(edit db)
-  }
-
-  prove every id: Text {
-    if rules.marks_only_what_was_due(
-      (old db).subscriptions.row(id),
-      db.subscriptions.row(id),
-      closed,
-      today.this_week(),
-    ) returns is_kept {
-      is_kept
-    }
-  }
-
-  prove every id: Text {
-    if rules.idles_only_empty_weeks(
-      (old db).subscriptions.row(id),
-      db.subscriptions.row(id),
-      closed,
-      today.first_open_week(),
-    ) returns is_kept {
-      is_kept
-    }
   }
 }
 

@@ -219,3 +219,15 @@ pub fn Diary.reschedule(edit self, at: Int, weeks_apart: Int, first: Int) -> Boo
 
   not @has_passed(first) and not was.due.any(week => @has_passed(week))
 }
+
+// This one is always allowed.
+pub fn Diary.change_settings(edit self, place: Place, timetable: Timetable) {
+  (@place, @timetable) = (place, timetable)
+  for at in 0..@cards.size {
+    reopened = @cards[at].too_late.keys().filter(week => not @is_locked(week))
+    for week in reopened {
+      @cards[at].too_late.swap_remove(week)
+      @bring_back(at, week)
+    }
+  }
+}

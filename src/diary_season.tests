@@ -1,5 +1,5 @@
-// Drawn seasons, with several subscriptions in any time zone and on any timetable. The server has
-// to accept just the steps that the diary does, and then show just what the diary has.
+// Drawn seasons with several subscriptions, in which the time zone and the timetable keep changing.
+// The server has to accept just the steps that the diary does, and then show just what it has.
 import calls { Edit, ExportCall, Seen }
 import random { Rng }
 import server/scenarios { TestClient, wait }
@@ -281,19 +281,25 @@ fn take_step(step: Step, people: Map<Text, TestClient>, shown: [Details], edit d
 
 test "through a whole season, the server agrees with a paper diary" {
   set_time_limit(5m)
-  seed = each(1..=20)
+  seed = each(1..=30)
   play(() => {
     var rng = random.new(seed)
     var diary = open_shop(edit rng), people = sign_all_in(), signed_in_at = diary.now
     var shown = seen_by_customers(people)
-    for _ in 0..80 {
+    for _ in 0..100 {
       diary.now += draw_delay(edit rng, diary)
       wait(diary.now - Clock.now(), jumps: 1)
 
       // A session lasts for 30 days.
       if diary.now - signed_in_at > 28 * 24h { (people, signed_in_at) = (sign_all_in(), diary.now) }
 
-      take_step(Step.draw(edit rng, diary), people, shown, edit diary)
+      if rng.below(6) == 0 {
+        diary.change_settings(pick(edit rng, Place.all), draw_timetable(edit rng))
+        save_settings(people["admin"], diary)
+      } else {
+        take_step(Step.draw(edit rng, diary), people, shown, edit diary)
+      }
+
       shown = seen_by_customers(people)
       expect shown.size == diary.cards.size
       for at, card in diary.cards { expect_customer_sees(shown[at], diary, card) }

@@ -5,7 +5,7 @@
 // or closed, and a week that's both can't be counted twice.
 import time { Date }
 import ./calendar { Span, Week }
-import ./run_proofs { dates_stay, no_more_than, pauses_spare_earlier_weeks, refunds_shorten }
+import ./run_proofs { dates_stay, no_more_than, earlier_weeks_are_spared, refunds_shorten }
 
 pub type Rhythm = weekly | every_other_week
 
@@ -100,7 +100,7 @@ pub fn Run.pause(edit self, span: Span) {
   }
 
   claim every closed: Set<Week> { @keeps_dates_before(span.first, old self, closed) } by {
-    pauses_spare_earlier_weeks(old self, self, closed, span.first)
+    earlier_weeks_are_spared(old self, self, closed, span.first)
   }
 
   for week in span.first..=span.last { @paused.add(week) }
@@ -116,7 +116,7 @@ pub fn Run.resume(edit self, span: Span) {
   }
 
   claim every closed: Set<Week> { @keeps_dates_before(span.first, old self, closed) } by {
-    pauses_spare_earlier_weeks(old self, self, closed, span.first)
+    earlier_weeks_are_spared(old self, self, closed, span.first)
   }
 
   @paused.retain(week => not span.has(week))
@@ -284,6 +284,20 @@ fn Run.rest_until(edit self, closed: Set<Week>, first_open: Week) {
   for week in @first_week..first_open {
     if @is_free(closed, week) and not scheduled.has(week) { @idle.add(week) }
   }
+}
+
+// Frees the weeks from `first_open` on that `rest_until` had set aside.
+pub fn Run.wake_from(edit self, first_open: Week) {
+  claim every week: Week {
+    @idle.has(week) == ((old @idle).has(week) and week < first_open)
+  }
+
+  claim identical(self, Run { ..old self, idle: @idle })
+  claim every closed: Set<Week> { @keeps_dates_before(first_open, old self, closed) } by {
+    earlier_weeks_are_spared(old self, self, closed, first_open)
+  }
+
+  @idle.retain(week => week < first_open)
 }
 
 // Any week that's new comes after all those that the run had, and isn't before `first_open`.

@@ -44,13 +44,19 @@ pub proof fn closures_spare_past_weeks(
   schedules_begin_alike(run, run, was_closed, now_closed, upcoming, was, now, was.size)
 }
 
-pub proof fn pauses_spare_earlier_weeks(before: Run, after: Run, closed: Set<Week>, first: Week) {
-  require before.differs_only_in_pauses(after, first)
+pub proof fn earlier_weeks_are_spared(before: Run, after: Run, closed: Set<Week>, first: Week) {
+  require before.remaining() == after.remaining()
+  require every week: Week {
+    if week < first {
+      before.can_take(closed, week) == after.can_take(closed, week)
+    }
+  }
+
   claim after.keeps_dates_before(first, before, closed)
 
   if before.schedule(closed) returns was {
     if after.schedule(closed) returns now {
-      locked_weeks_keep_their_bouquets(before, after, closed, first, was, now)
+      schedules_begin_alike(before, after, closed, closed, first, was, now, was.size)
     }
   }
 }

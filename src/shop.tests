@@ -1,8 +1,11 @@
 import test_tabs { css }
-import server/scenarios
+import server/scenarios { wait }
 import ./account { joined, signed_in }
-import ./calendar { Timetable }
+import ./calendar { Timetable, week }
+import ./deliveries { marking }
 import ./main { play }
+import ./sales { seen, sell }
+import ./subscriptions { dates }
 
 with scenarios
 
@@ -42,5 +45,47 @@ test "a customer can't move the cutoff" with test_tabs {
     expect not ann.open_tab("/").is_visible("Settings")
     lax = Shop { timetable: Timetable { cutoff_day: :friday } }
     expect ann.send(Server.shop.update(Edit.of(Shop {}, lax))) fails e and e.kind is :forbidden
+  })
+}
+
+fn set_timetable(timetable: Timetable) {
+  florist = signed_in("admin")
+  saved = florist.send(Server.shop.settings())
+  _ = florist.send(Server.shop.update(Edit.of(saved, Shop { ..saved, timetable })))
+}
+
+test "a renewal that just missed the cutoff gets that week if new settings reopen it" {
+  play(() => {
+    (florist, id) = (signed_in("admin"), sell("ann", 1))
+    florist.send(marking(id, 0))
+    wait(9 * 24h)  // It's Wednesday, March 10, and this week's cutoff has passed.
+    florist.send(Server.sales.renew(seen(florist, id), 2, ""))
+    set_timetable(Timetable { cutoff_day: :monday })
+    expect dates(florist, id) == ["March 19", "March 26"]
+    set_timetable(Timetable { cutoff_day: :thursday })
+    expect dates(florist, id) == ["March 12", "March 19"]
+  })
+}
+
+test "a miss is made up in a week that new settings have reopened" {
+  play(() => {
+    (florist, id) = (signed_in("admin"), sell("ann", 1))
+    florist.send(marking(id, 0))
+    wait(9 * 24h)
+    florist.send(Server.deliveries.unmark(id, week(0), :delivered))
+    set_timetable(Timetable { cutoff_day: :thursday })
+    florist.send(marking(id, 0, :missed))
+    expect dates(florist, id) == ["March 12"]
+  })
+}
+
+test "a later delivery day reopens a week whose old day had passed" {
+  play(() => {
+    (florist, id) = (signed_in("admin"), sell("ann", 1))
+    florist.send(marking(id, 0))
+    wait(12 * 24h)  // It's Saturday, March 13.
+    florist.send(Server.sales.renew(seen(florist, id), 1, ""))
+    set_timetable(Timetable { delivery_day: :sunday, cutoff_day: :saturday })
+    expect dates(florist, id) == ["March 14"]
   })
 }

@@ -164,9 +164,6 @@ pub State is saved_state.Stored {
       tx.keeps_rule("a subscription that has had a delivery isn't deleted", keeps_history)
     proved require kept_history
 
-    // The rest need the calendar, which a change that leaves every subscription alone can do
-    // without.
-    if subscriptions.all_changes(before.subscriptions, (_, _, _) => false) { return }
     (today, closed) = (before.calendar(tx.now), before.closed_weeks())
     were_due = subscriptions.all_changes(before.subscriptions, (_, old_row, new_row) => {
       rules.marks_only_what_was_due(old_row, new_row, closed, today.this_week())
@@ -187,7 +184,9 @@ pub State is saved_state.Stored {
     proved require kept_turns
 
     are_ahead = subscriptions.all_changes(before.subscriptions, (_, old_row, new_row) => {
-      rules.adds_no_past_date(old_row, new_row, closed, today.upcoming_week())
+      // If this change moves the delivery day, the new one is what counts.
+      upcoming = after.calendar(tx.now).upcoming_week()
+      rules.adds_no_past_date(old_row, new_row, closed, upcoming)
     })
 
     kept_past = tx.keeps_rule("no bouquet lands on a day that has passed", are_ahead)
