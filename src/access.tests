@@ -7,6 +7,7 @@ import ./deliveries { marking }
 import ./main { play }
 import ./pauses
 import ./people { invited }
+import ./roster
 import ./sales { sell, selling }
 
 // This fails if a user can see or change what's another's, or use what's only for staff. It finds
@@ -28,13 +29,21 @@ test "only florists can tell a customer's email address, or where and when their
   set_time_limit(5m)
   two_worlds.run(play, worlds => {
     (admin, (bo, _)) = (signed_in("admin"), invited("bo"))
-    _ = sell("bo", 4)
+    his = sell("bo", 4)
     _ = worlds.secretly_either(
       owner: admin,
       outsiders: [bo, anonymous()],
       () => admin.post_call(selling("ann", 12)),
       () => admin.post_call(selling("amy", 3, :every_other_week)),
     )
+
+    // The test can't try every combination of a trip's inputs by itself.
+    hers = admin.send(Server.roster.all())[1].id
+    for outsider in [bo, anonymous()] {
+      for id in [his, hers] {
+        _ = outsider.post_call(Server.pauses.plan_trip(id, date("2027-03-08"), date("2027-03-28")))
+      }
+    }
   })
 }
 

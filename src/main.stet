@@ -14,8 +14,8 @@ import server/private_rows
 import server/saved_state
 import ./access
 import ./people
+import ./privacy_proofs  // so that a release proves them
 import ./routes
-import ./run_proofs  // so that a release proves them
 import ./state { database }
 
 // Only these can look inside a saved subscription. This doesn't cover a copy of one.
