@@ -94,6 +94,23 @@ test "a closed week has no bouquet to mark, so it doesn't hold up a new rhythm" 
   })
 }
 
+test "a run isn't rescheduled or deleted from a screen that's out of date" {
+  play(() => {
+    (florist, id) = (signed_in("admin"), sell("ann", 2))
+    stale = florist.send(Server.subscriptions.one(id))
+    florist.send(Server.closures.close(weeks(0, 0), ""))
+    florist.send(Server.sales.renew(seen(florist, id), 1, ""))
+    for call in [
+      Server.amendments.reschedule(Seen.of(stale.timing), :weekly, week(4)),
+      Server.amendments.delete(Seen.of(stale.balance)),
+    ] {
+      expect florist.send(call) fails e and e.code == "changed_elsewhere"
+    }
+
+    expect dates(florist, id) == ["March 12", "March 19", "March 26"]
+  })
+}
+
 test "a mistake can be deleted, unless it has had a delivery" with test_tabs {
   play(() => {
     (florist, mistake, real) = (signed_in("admin"), sell("ann", 2), sell("bo", 2))
