@@ -1,5 +1,6 @@
 #!/usr/bin/env node
-// Runs the built server with 1,000 subscriptions of the largest size, and checks the florist's lists.
+// Runs the built server with 1,000 subscriptions of the largest size, and checks the florist's lists
+// and the changes that go through every subscription.
 import assert from "node:assert/strict";
 import { spawn } from "node:child_process";
 import { setTimeout as sleep } from "node:timers/promises";
@@ -25,9 +26,9 @@ async function call(name, args = {}) {
   return body && JSON.parse(body);
 }
 
-async function timed(name) {
+async function timed(name, args) {
   console.time(name);
-  const result = await call(name);
+  const result = await call(name, args);
   console.timeEnd(name);
   return result;
 }
@@ -58,8 +59,25 @@ try {
   const { coming } = await timed("board/outlook");
   const counts = coming.filter(({ week }) => week >= first_week).map(({ count }) => count);
   assert.deepEqual(counts.slice(0, 5), [1000, 750, 0, 750, 1000]);
-  assert.equal((await timed("roster/all")).length, 1000);
+  const roster = await timed("roster/all");
+  assert.equal(roster.length, 1000);
   assert.equal((await timed("roster/renewals")).running_out.length, 0);
+
+  // With delivery on Sunday, the upcoming week has always begun, so its bouquets can be marked. The
+  // time zone is one in which it's about noon, so that the week can't end meanwhile.
+  const settings = await call("shop/settings");
+  const behind = new Date().getUTCHours() - 12;
+  const time_zone = `Etc/GMT${behind < 0 ? "" : "+"}${behind}`;
+  const timetable = { ...settings.timetable, delivery_day: "sunday" };
+  await timed("shop/update", { change: { was: settings, now: { ...settings, time_zone, timetable } } });
+  const { week } = await call("board/week_of");
+  const ids = roster.map(({ id }) => id);
+  for (const id of ids) {
+    const { timing } = await call("subscriptions/one", { id });
+    await call("amendments/reschedule", { seen: timing, rhythm: "weekly", first_week: week });
+  }
+  await timed("deliveries/mark", { ids, week, outcome: "delivered" });
+  assert.equal((await call("board/outlook")).coming[0].delivered, 1000);
 } finally {
   server.kill();
 }
