@@ -1,3 +1,4 @@
+import json
 import server/access_test { Customer }
 import server/scenarios { anonymous }
 import server/two_worlds
@@ -44,6 +45,22 @@ test "only florists can tell a customer's email address, or where and when their
         _ = outsider.post_call(Server.pauses.plan_trip(id, date("2027-03-08"), date("2027-03-28")))
       }
     }
+  })
+}
+
+test "a customer can't tell whether someone else's subscription exists" with scenarios {
+  set_time_limit(5m)
+  two_worlds.run(play, worlds => {
+    (admin, (bo, _), _) = (signed_in("admin"), invited("bo"), invited("ann"))
+    _ = sell("bo", 4)
+    sale = worlds.secretly(
+      owner: admin,
+      outsiders: [bo, anonymous()],
+      () => admin.post_call(selling("ann", 12)),
+    )
+    hers = json.decode<Text>(sale.body)
+    _ = bo.post_call(Server.pauses.pause(hers, weeks(1, 2)))
+    _ = bo.post_call(Server.pauses.resume(hers, weeks(1, 2)))
   })
 }
 
