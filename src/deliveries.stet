@@ -10,6 +10,9 @@ import ./state { State }
 pub type Mark = delivered | missed
 
 fn mark_of(run: Run, week: Week) -> Mark? {
+  claim (result == some(:delivered)) == run.delivered.has(week)
+  claim (result is not none) == (run.delivered.has(week) or run.missed.has(week))
+
   if run.delivered.has(week) { :delivered } else if run.missed.has(week) { :missed } else { none }
 }
 

@@ -253,6 +253,7 @@ pub fn Run.refund(edit self, count: Size) {
   @bought -= count
 }
 
+// This run's dates are the first of the longer one's.
 pub spec fn Run.is_start_of(self, longer: Run, closed: Set<Week>) -> Bool {
   if longer.schedule(closed) returns had {
     if @schedule(closed) returns now {

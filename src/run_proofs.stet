@@ -44,6 +44,7 @@ pub proof fn closures_spare_past_weeks(
   schedules_begin_alike(run, run, was_closed, now_closed, upcoming, was, now, was.size)
 }
 
+// Freeing or blocking weeks from `first` on makes no difference to those before it.
 pub proof fn earlier_weeks_are_spared(before: Run, after: Run, closed: Set<Week>, first: Week) {
   require before.remaining() == after.remaining()
   require every week: Week {
@@ -136,6 +137,7 @@ spec fn gained_before(week: Week, was: [Week], now: [Week], changed: Week?) -> I
   if now.has(other) { 1 } else { -1 }
 }
 
+// If `now` ends before `was[at]`, it has only the weeks before that to draw on, and `changed`.
 proof fn stops_short(was: [Week], now: [Week], changed: Week?, at: Int) {
   require 0 <= at < was.size and is_in_order(was) and is_in_order(now)
   require every week in now { week < was[at] and (was.has(week) or week == changed) }

@@ -86,6 +86,8 @@ pub fn State.closed_weeks(self) -> Set<Week> {
 
 // Returns the shop's calendar as it stands at this moment.
 pub fn State.calendar(self, now: Moment) -> Calendar {
+  claim if @shop is some(saved) { result.timetable == saved.timetable }
+
   shop = @settings()
   time_zone = tzdata.load(shop.time_zone) else panic("an invariant keeps the time zone valid")
   Calendar(shop.timetable, time_zone.to_local(now))
