@@ -9,6 +9,7 @@ The brief is silent on these. Each says what the app does for now.
 - **When is a subscription "about to run out"?** With three delivery dates or fewer ahead. The florist can change that number.
 - **Does everyone get their flowers on the same day?** Yes. The shop has one delivery day and one cutoff a week.
 - **If new settings reopen a week, does a renewal or a made-up bouquet that had missed its cutoff move into it?** Yes, as when a closed week is reopened, since a run takes every free week. The customer isn't mailed, and can pause that week until its new cutoff.
+- **Can a miss be taken back if it was made up or refunded, but the run still has later bouquets, as after a renewal?** Yes. The app doesn't track which bouquet made up for which, so the run's last one moves back to that week, if it's free.
 
 ## Rules that must always hold
 Who may see and do what:
@@ -23,8 +24,9 @@ Bouquets:
 - No bouquet is scheduled in a week that's paused or closed, and a subscription never gets two in one week.
 - Nobody waits longer than they have to: a run takes every free week of its rhythm until it's used up.
 - A customer can't pause or resume a week whose cutoff has passed, so nothing that they do changes that week's count.
-- Only a scheduled bouquet can be marked delivered, only once, and not before its week begins.
+- Only a scheduled bouquet can be marked delivered or missed, only once, and not before its week begins.
 - A bouquet that's added or made up never lands on a day that has passed.
+- A renewal, a delivery or a miss never moves a run's other dates.
 - A week whose delivery day has passed can't be closed or reopened.
 - A subscription with a bouquet marked delivered can't be deleted.
 

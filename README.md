@@ -20,28 +20,48 @@ Sign in at http://127.0.0.1:8081, choose the delivery day, cutoff and time zone 
     stet accept    # after a saved type changes
 
 ## What's proved, and what's only tested
-The proofs are about calls that return, and take the store and the sign-in library on trust.
+The proofs are about calls that return, and take the store and the sign-in library on trust. They work in weeks and day numbers, and start from the day and the hour that the shop's clock shows.
 
 **Proved of any run's schedule** (src/run.stet, src/run_proofs.stet):
 - Delivered and scheduled bouquets add up to the number bought, however pauses and closures overlap.
-- No bouquet is scheduled in a paused or closed week, no week gets two, and no free week of the rhythm is passed over.
-- Pausing or resuming weeks whose cutoff is ahead never changes which earlier weeks have a bouquet.
-- A renewal or a miss adds no bouquet before the first open week that it's given.
+- No bouquet is scheduled in a paused or closed week, and no week gets two.
+- A turn is only passed over if it's paused, closed, already marked or set aside. The next list says when one may be set aside.
+- Pausing, resuming, closing or reopening weeks never changes which earlier weeks have a bouquet.
 
-**Proved of every change that the server can save** (src/state.stet):
+**Proved of every change that the server can save,** and checked again at each save (src/state.stet). These don't cover rows that another release saved.
 - A customer can change only their own subscription, and there only the delivery details and the pauses of weeks whose cutoff hasn't passed.
-- Only a florist changes the settings or the closed weeks, and never a week whose delivery day has passed.
+- Only a florist changes the settings or the closed weeks, and no week is closed or reopened once its delivery day has passed.
+- Only a scheduled bouquet is marked delivered or missed, and not before its week begins.
+- A week is only set aside if the run had no bouquet in it and its cutoff has passed.
+- No change to a subscription puts a bouquet in a week whose delivery day has passed, unless it takes back that week's mark.
 - A subscription with a bouquet marked delivered isn't deleted.
 
-It's also proved that the function which opens a subscription does so for its customer and for florists, and for nobody else (src/access.stet). The compiler checks that queries have no other way to look inside one.
+**Proved of each request that's accepted,** with the closures and settings that are saved:
+- A sale saves the number, the rhythm and the first week that were asked for (src/sales.stet).
+- A renewal keeps every date, and adds its bouquets after them, in weeks whose cutoff is ahead. A refund takes its bouquets off the end.
+- A mark goes on every subscription that's listed and on no other, and moves none of their other dates. A missed bouquet goes to the end, in a week whose cutoff is ahead (src/deliveries.stet).
+- Taking back a mark keeps the other dates, except that a missed bouquet returns to its week from the end.
+- A pause, a resumption, a closure or a reopening changes just the weeks that were asked for (src/pauses.stet, src/closures.stet).
+- A new rhythm or start keeps the bouquets, the marks and the pauses, and moves no bouquet from a day that has passed (src/amendments.stet).
 
-**Checked on every save:** the number bought equals the payments less the refunds, no more than that are delivered, and only a scheduled bouquet is marked delivered, once its week has begun.
+**Also proved:**
+- A customer is never refused a pause or a resumption of their own weeks in the coming year whose cutoff is ahead, unless they're pausing a delivered one.
+- Each week's delivery and cutoff fall on the weekdays that the florist chose, and a week is open until its cutoff's hour (src/calendar.stet).
+- A run's list of weeks shows every scheduled and delivered bouquet as such, and no other week (src/timeline.stet). The weekly tally counts each bouquet of the subscriptions that it's given, once (src/board.stet).
+- A subscription opens for its customer and for florists, and for nobody else (src/access.stet). The compiler checks that queries have no other way to look inside one.
+- A customer who asks for someone else's subscription, or plans a trip on it, gets the same refusal as if it didn't exist (src/privacy_proofs.stet).
+
+**Checked on every save:** the number bought equals the payments less the refunds, no more than that are delivered, the shop's time zone exists, and only a florist sets someone else's name.
 
 **Only tested:**
-- Reading the shop's clock, and finding each week's delivery day and cutoff day. The proofs about cutoffs rest on those.
-- That the schedule is given the right closures and first open week, and that a change saves what was asked for.
-- Every count, list and date on the screens, and matching a sale to an account by its email address.
-- People acting at once, lost replies, crashes and restarts (src/season.tests), and that no reply leaks another customer's data (src/access.tests).
+- Reading the shop's clock in its time zone, and turning day numbers into dates.
+- That a florist's valid requests are accepted, and the limit of five years.
+- That new settings give every run back the weeks that they reopen.
+- Gathering the subscriptions for a list or a count, all that the screens show, and matching a sale to an account by its email address.
+- That changes to an address, a customer or the settings save what was typed.
+- People acting at once, lost replies, crashes and restarts (src/season.tests), and that no other reply leaks a customer's data (src/access.tests).
+
+src/diary.tests is a second, plain version of the shop's rules. src/diary_season.tests plays drawn seasons on both it and the server, with three subscriptions, four time zones and changing timetables. After each step it compares what was accepted, the customers' dates and the florist's counts.
 
 ## Reading the code
 Start with src/run.stet, which lays out a run, and src/calendar.stet. src/state.stet has the saved data and its rules, and src/access.stet says who may do what. The files that src/routes.stet lists export what the screens in site/src/ call. package.stet limits what the server and the page can reach.
