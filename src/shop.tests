@@ -89,3 +89,36 @@ test "a later delivery day reopens a week whose old day had passed" {
     expect dates(florist, id) == ["March 14"]
   })
 }
+
+test "an earlier delivery day waits if it would put this week's bouquets in the past" {
+  play(() => {
+    (florist, id) = (signed_in("admin"), sell("ann", 2))
+    tuesdays = Timetable { delivery_day: :tuesday, cutoff_day: :monday }
+    wait(2 * 24h)  // It's Wednesday, March 3.
+    expect set_timetable(tuesdays) fails e
+      and e.message
+        == "That would move the bouquets for March 5 to a day that has passed. Save it once they're marked delivered or missed."
+    expect dates(florist, id) == ["March 5", "March 12"]
+
+    wait(2 * 24h)
+    florist.send(marking(id, 0))
+    set_timetable(tuesdays)
+    expect dates(florist, id) == ["March 9"]
+  })
+}
+
+test "a later delivery day waits if it would make yesterday's bouquets due again" {
+  play(() => {
+    (florist, id) = (signed_in("admin"), sell("ann", 2))
+    sundays = Timetable { delivery_day: :sunday, cutoff_day: :saturday }
+    wait(5 * 24h)  // It's Saturday, March 6.
+    expect set_timetable(sundays) fails e
+      and e.message
+        == "That would make the bouquets for March 5 due again. Save it once they're marked delivered or missed."
+    expect dates(florist, id) == ["March 5", "March 12"]
+
+    florist.send(marking(id, 0))
+    set_timetable(sundays)
+    expect dates(florist, id) == ["March 14"]
+  })
+}
