@@ -220,9 +220,12 @@ pub fn Diary.reschedule(edit self, at: Int, weeks_apart: Int, first: Int) -> Boo
   not @has_passed(first) and not was.due.any(week => @has_passed(week))
 }
 
-// This one is always allowed.
-pub fn Diary.change_settings(edit self, place: Place, timetable: Timetable) {
+fn Diary.overdue(self) -> Int { @cards.sum(card => card.due.count(week => @has_passed(week))) }
+
+pub fn Diary.change_settings(edit self, place: Place, timetable: Timetable) -> Bool {
+  were_overdue = @overdue()
   (@place, @timetable) = (place, timetable)
+  if @overdue() != were_overdue { return false }
   for at in 0..@cards.size {
     reopened = @cards[at].too_late.keys().filter(week => not @is_locked(week))
     for week in reopened {
@@ -230,4 +233,6 @@ pub fn Diary.change_settings(edit self, place: Place, timetable: Timetable) {
       @bring_back(at, week)
     }
   }
+
+  true
 }

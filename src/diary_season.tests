@@ -238,6 +238,16 @@ fn save_settings(florist: TestClient, diary: Diary) {
   _ = florist.send(Server.shop.update(Edit.of(florist.send(Server.shop.settings()), wanted)))
 }
 
+fn try_new_settings(edit rng: Rng, florist: TestClient, edit diary: Diary) {
+  var written = copy diary
+  if written.change_settings(pick(edit rng, Place.all), draw_timetable(edit rng)) {
+    save_settings(florist, written)
+    diary = written
+  } else {
+    expect save_settings(florist, written) fails e and e.kind is :invalid
+  }
+}
+
 fn open_shop(edit rng: Rng) -> Diary {
   _ = (joined("ann"), joined("bo"))
   var diary = Diary {
@@ -294,8 +304,7 @@ test "through a whole season, the server agrees with a paper diary" {
       if diary.now - signed_in_at > 28 * 24h { (people, signed_in_at) = (sign_all_in(), diary.now) }
 
       if rng.below(6) == 0 {
-        diary.change_settings(pick(edit rng, Place.all), draw_timetable(edit rng))
-        save_settings(people["admin"], diary)
+        try_new_settings(edit rng, people["admin"], edit diary)
       } else {
         take_step(Step.draw(edit rng, diary), people, shown, edit diary)
       }

@@ -59,6 +59,12 @@ pub fn adds_no_past_date(old_row: Row, new_row: Row, closed: Set<Week>, upcoming
   })
 }
 
+// Returns whether the same bouquets are in the past, whichever of the two weeks is upcoming.
+pub fn has_the_same_past(row: Row, closed: Set<Week>, was_upcoming: Week, upcoming: Week) -> Bool {
+  saved = inside(row) else return true
+  saved.run.schedule(closed).all(week => (week < was_upcoming) == (week < upcoming))
+}
+
 pub fn has_had_a_delivery(row: Row) -> Bool {
   inside(row) is some(it) and it.run.delivered.size > 0
 }

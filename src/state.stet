@@ -78,6 +78,8 @@ pub State is store.Tables
 
 pub fn State.settings(self) -> Shop { @shop else Shop {} }
 
+fn State.has_a_time_zone(self) -> Bool { tzdata.load(@settings().time_zone) is not none }
+
 pub fn State.closed_weeks(self) -> Set<Week> {
   claim every week: Week { result.has(week) == (@closures.row(week) is not none) }
 
@@ -193,10 +195,20 @@ pub State is saved_state.Stored {
 
     kept_past = tx.keeps_rule("no bouquet lands on a day that has passed", are_ahead)
     proved require kept_past
+
+    // New settings date every run afresh, so this looks at those that haven't changed too.
+    has_new_calendar = shop != before.shop and after.has_a_time_zone()
+    none_cross = not has_new_calendar or before.subscriptions.all().values().all(row => {
+      upcoming = after.calendar(tx.now).upcoming_week()
+      rules.has_the_same_past(row, closed, today.upcoming_week(), upcoming)
+    })
+
+    kept_days = tx.keeps_rule("new settings move no bouquet into or out of the past", none_cross)
+    proved require kept_days
   }
 
   fn invariants(before: State, after: State, edit checks: saved_state.Checks) {
-    has_zone = after.shop == before.shop or tzdata.load(after.settings().time_zone) is not none
+    has_zone = after.shop == before.shop or after.has_a_time_zone()
     checks.guard_rule("the shop's time zone exists", has_zone)
   }
 }

@@ -1,6 +1,6 @@
 // These tests break each rule in `State.rules` on purpose. The mutations never do, so nothing else
 // would notice if a rule were weakened or removed.
-import ./calendar { date, week, weeks }
+import ./calendar { Weekday, date, week, weeks }
 import ./run { week_set }
 
 fn sample() -> Subscription {
@@ -52,6 +52,15 @@ fn may_replace(was: Run, now: Run, closed: [Int] = []) -> Bool {
   for number in closed { before.closures.put(week(number), "") }
   is_allowed_from(before, "flo", db => db.subscriptions.put("1", row_with(now)))
 }
+
+// The same for the florist's change of settings, in a shop that has this one run.
+fn may_change_settings(was: Shop, now: Shop, run: Run) -> Bool {
+  var before = State { shop: was }
+  before.subscriptions.insert("1", row_with(run))
+  is_allowed_from(before, "flo", db => { db.shop = now })
+}
+
+fn delivering_on(delivery_day: Weekday) -> Shop { Shop { timetable: Timetable { delivery_day } } }
 
 fn one_bouquet(from: Int) -> Run { Run { bought: 1, rhythm: :weekly, first_week: week(from) } }
 
@@ -131,6 +140,18 @@ test "no bouquet lands on a day that has passed, unless its mark is taken back" 
   var delivered = copy was
   delivered.delivered[week(-2)] = date("2027-02-19")
   expect may_replace(delivered, was)
+}
+
+test "new settings move no bouquet into or out of the past" {
+  (tuesdays, wednesdays) = (delivering_on(:tuesday), delivering_on(:wednesday))
+  still_tuesday = Shop { ..tuesdays, time_zone: "America/Chicago" }
+  for (was, now) in [(wednesdays, tuesdays), (tuesdays, wednesdays), (tuesdays, still_tuesday)] {
+    expect not may_change_settings(was, now, one_bouquet(0))
+    expect may_change_settings(was, now, one_bouquet(-1))
+    expect may_change_settings(was, now, one_bouquet(1))
+  }
+
+  expect may_change_settings(Shop {}, wednesdays, one_bouquet(0))
 }
 
 test "a new run can't start in the past, or with weeks that are marked or idle" {
