@@ -26,6 +26,7 @@ Bouquets:
 - A customer can't pause or resume a week whose cutoff has passed, so nothing that they do changes that week's count.
 - Only a scheduled bouquet can be marked delivered or missed, only once, and not before its week begins.
 - A bouquet that's added or made up never lands on a day that has passed.
+- New settings never move a bouquet into the past or out of it. If they would, they're refused until that bouquet is marked or moved.
 - A renewal, a delivery or a miss never moves a run's other dates.
 - A week whose delivery day has passed can't be closed or reopened.
 - A subscription with a bouquet marked delivered can't be deleted.
@@ -33,7 +34,7 @@ Bouquets:
 ## Other rules that a user would notice
 - A week runs from Monday to Sunday. Days and cutoffs go by the shop's time zone.
 - Until a florist saves the settings, flowers go out on Fridays, and changes close on Tuesday at 6 PM UTC.
-- New settings apply at once, so a later cutoff can reopen a week. Delivered bouquets keep their dates. Every other bouquet takes the new delivery day of its week, even if that has passed.
+- New settings apply at once, so a later cutoff can reopen a week. Delivered bouquets keep their dates. Every other bouquet takes the new delivery day of its week.
 - A pause for a trip covers every delivery day in it, even one that's closed, off the run's rhythm or past its end. So it still holds if the dates move.
 - Nothing can be paused, closed or started more than five years ahead.
 - A sale is for 1 to 104 bouquets, and can't start on a day that has passed. For a customer who is partway through a run, record what's left.

@@ -34,6 +34,7 @@ The proofs are about calls that return, and take the store and the sign-in libra
 - Only a scheduled bouquet is marked delivered or missed, and not before its week begins.
 - A week is only set aside if the run had no bouquet in it and its cutoff has passed.
 - No change to a subscription puts a bouquet in a week whose delivery day has passed, unless it takes back that week's mark.
+- No change of settings moves a bouquet that's waiting to be marked into the past, or out of it.
 - A subscription with a bouquet marked delivered isn't deleted.
 
 **Proved of each request that's accepted,** with the closures and settings that are saved:

@@ -38,3 +38,17 @@ pub fn check_begun(today: Calendar, week: Week) {
     )
   }
 }
+
+// Refuses a new calendar that would move this week's delivery day into the past, or out of it.
+pub fn check_same_side(was: Calendar, today: Calendar, week: Week) {
+  had_passed = week < was.upcoming_week()
+  if had_passed == (week < today.upcoming_week()) { return }
+  bouquets: Text = "the bouquets for {day_text(was.delivery_date(week))}"
+  harm: Text = if had_passed {
+    "make {bouquets} due again"
+  } else {
+    "move {bouquets} to a day that has passed"
+  }
+
+  fail calls.invalid("That would {harm}. Save it once they're marked delivered or missed.")
+}

@@ -220,7 +220,9 @@ pub fn Diary.reschedule(edit self, at: Int, weeks_apart: Int, first: Int) -> Boo
   not @has_passed(first) and not was.due.any(week => @has_passed(week))
 }
 
-fn Diary.overdue(self) -> Int { @cards.sum(card => card.due.count(week => @has_passed(week))) }
+fn Diary.overdue(self) -> Int {
+  @cards.sum(card => card.due.count(week => @has_passed(week)))
+}
 
 pub fn Diary.change_settings(edit self, place: Place, timetable: Timetable) -> Bool {
   were_overdue = @overdue()

@@ -1,7 +1,9 @@
-// The tests that `State.rules` applies to each subscription that changes.
+// The tests that `State.rules` applies to the subscriptions.
 import server/private_rows { Private }
-import ./calendar { Week }
-import ./state { Subscription }
+import ./access { saved_run }
+import ./calendar { Calendar, Week }
+import ./run { Run }
+import ./state { State, Subscription }
 
 // A row is none before it's added, and after it's removed.
 type Row = Private<Subscription>?
@@ -59,10 +61,30 @@ pub fn adds_no_past_date(old_row: Row, new_row: Row, closed: Set<Week>, upcoming
   })
 }
 
-// Returns whether the same bouquets are in the past, whichever of the two weeks is upcoming.
-pub fn has_the_same_past(row: Row, closed: Set<Week>, was_upcoming: Week, upcoming: Week) -> Bool {
-  saved = inside(row) else return true
-  saved.run.schedule(closed).all(week => (week < was_upcoming) == (week < upcoming))
+// Returns whether the same bouquets are in the past by both calendars.
+pub fn has_the_same_past(db: State, closed: Set<Week>, was: Calendar, today: Calendar) -> Bool {
+  claim result == every id: Text { keeps_its_past(saved_run(db, id), closed, was, today) }
+
+  ids = db.subscriptions.all().keys()
+  for done, id in ids {
+    invariant every i in 0..done { keeps_its_past(saved_run(db, ids[i]), closed, was, today) }
+
+    saved = inside(db.subscriptions.get(id)) else panic("the id came from this table")
+    for week in saved.run.schedule(closed) {
+      if (week < was.upcoming_week()) != (week < today.upcoming_week()) { return false }
+    }
+  }
+
+  true
+}
+
+pub spec fn keeps_its_past(saved: Run?, closed: Set<Week>, was: Calendar, today: Calendar) -> Bool {
+  run = saved else return true
+  if run.schedule(closed) returns weeks {
+    every week in weeks {
+      (week < was.upcoming_week()) == (week < today.upcoming_week())
+    }
+  }
 }
 
 pub fn has_had_a_delivery(row: Row) -> Bool {

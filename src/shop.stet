@@ -3,7 +3,9 @@ import calls { Edit }
 import tzdata
 import server/backend { Now, Staff, User }
 import ./access { saved_run }
-import ./calendar { Week }
+import ./calendar { Calendar, Week }
+import ./deadlines
+import ./rules { keeps_its_past }
 import ./run { Run }
 import ./state { Shop, State }
 
@@ -23,10 +25,29 @@ export mutation update(staff: Staff, edit db: State, now: Now, change: Edit<Shop
     )
   }
 
+  (florist, was, closed) = (User.of_staff(staff), db.calendar(now), db.closed_weeks())
   db.shop = shop
-  first_open = db.calendar(now).first_open_week()
-  wake_runs(User.of_staff(staff), edit db, first_open)
+  today = db.calendar(now)
+  check_same_past(florist, db, closed, was, today)
+  wake_runs(florist, edit db, today.first_open_week())
   shop
+}
+
+// A bouquet that slipped into the past would never be made, and one that came out of it would be
+// sent twice.
+fn check_same_past(florist: User, db: State, closed: Set<Week>, was: Calendar, today: Calendar) {
+  claim if succeeds {
+    every id: Text { keeps_its_past(saved_run(db, id), closed, was, today) }
+  }
+
+  ids = db.subscriptions.all().keys()
+  for done, id in ids {
+    invariant every i in 0..done { keeps_its_past(saved_run(db, ids[i]), closed, was, today) }
+
+    for week in access.subscription(db, florist, id).subscription.run.schedule(closed) {
+      deadlines.check_same_side(was, today, week)
+    }
+  }
 }
 
 // New settings can reopen a week that some runs had set aside because its cutoff had passed.

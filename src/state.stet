@@ -198,10 +198,8 @@ pub State is saved_state.Stored {
 
     // New settings date every run afresh, so this looks at those that haven't changed too.
     has_new_calendar = shop != before.shop and after.has_a_time_zone()
-    none_cross = not has_new_calendar or before.subscriptions.all().values().all(row => {
-      upcoming = after.calendar(tx.now).upcoming_week()
-      rules.has_the_same_past(row, closed, today.upcoming_week(), upcoming)
-    })
+    none_cross =
+      not has_new_calendar or rules.has_the_same_past(before, closed, today, after.calendar(tx.now))
 
     kept_days = tx.keeps_rule("new settings move no bouquet into or out of the past", none_cross)
     proved require kept_days
