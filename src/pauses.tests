@@ -128,6 +128,29 @@ test "a customer sees what a trip would do, pauses for it, and cancels it" with 
   })
 }
 
+test "a customer is told if it's too late for a trip's pause to cover its first week"
+    with test_tabs {
+  play(() => {
+    (ann, florist, id) = (joined("ann"), signed_in("admin"), sell("ann", 2, :every_other_week))
+    florist.send(Server.closures.close(weeks(0, 0), ""))
+    wait(2 * 24h)
+    tab = ann.open_tab("/")
+    tab.click("Pause for a trip")
+    tab.type("First day away", "2027-03-06")
+    tab.type("Last day away", "2027-03-14")
+    expect tab.is_visible("No bouquet is due in those dates now. A pause will keep it that way.")
+    tab.type("First day away", "2027-03-04")
+    expect tab.texts(css("dialog .alert")) == [
+      "No bouquet is due in those dates now.",
+      "This pause won't cover Mar 5, whose cutoff has passed. The shop could still add a bouquet on that day, so tell them you're away.",
+    ]
+
+    tab.click("Pause these dates")
+    florist.send(Server.closures.reopen(weeks(0, 0)))
+    expect dates(ann, id) == ["March 5", "March 19"]
+  })
+}
+
 test "a pause that only reaches the shop after the cutoff is refused" with test_tabs {
   play(() => {
     (ann, id) = (joined("ann"), sell("ann", 2))
