@@ -52,7 +52,8 @@ spec fn is_theirs_to_move(db: State, user: User, now: Moment, id: Str, span: Spa
 }
 
 // The weeks to pause for a trip, the bouquets that would move, and when the run would then end.
-pub data Trip { span: Span, moved: List<Date>, ends: Date? }
+// `too_late` has any delivery day of the trip that can no longer be paused.
+pub data Trip { span: Span, moved: List<Date>, ends: Date?, too_late: List<Date> = [] }
 
 // The span has the trip's closed weeks too, so the pause still holds if the shop reopens.
 export query plan_trip(
@@ -63,6 +64,12 @@ export query plan_trip(
   from: Date,
   through: Date,
 ) -> Trip {
+  claim if succeeds {
+    saved_run(db, id) is some(saved)
+      and db.calendar(now).weeks_delivering(from, through) is some(weeks)
+      and result.accounts_for(weeks, saved, db.calendar(now))
+  }
+
   var run = access.subscription(db, user, id).subscription.run
   (today, closed) = (db.calendar(now), db.closed_weeks())
   away = weeks_away(today, from, through)
@@ -78,6 +85,21 @@ export query plan_trip(
     span,
     moved: moved.map(week => today.delivery_date(week)),
     ends: run.schedule(closed).last().map(week => today.delivery_date(week)),
+  }
+}
+
+// The pause stays within the trip, and the customer is told of any day in it that could still get a
+// bouquet.
+spec fn Trip.accounts_for(self, away: Span, run: Run, today: Calendar) -> Bool {
+  every week: Week {
+    if not away.has(week) {
+      not @span.has(week)
+    } else {
+      @span.has(week)
+        or run.paused.has(week)
+        or run.delivered.has(week)
+        or @too_late.has(today.delivery_date(week))
+    }
   }
 }
 
