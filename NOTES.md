@@ -51,6 +51,6 @@ Bouquets:
 - Changing a subscription's email address moves it to that account.
 - If a delivery is taken back after its week was closed or its run rescheduled, that bouquet goes to the end.
 - A subscriber's invitation can't be withdrawn. Disabling their account doesn't stop their bouquets.
-- A trip can't begin on a day that has passed. It may begin in a week past its cutoff only if that week has no bouquet.
+- A trip can't begin on a day that has passed. It may begin in a week past its cutoff only if that week has no bouquet. The pause then leaves that week out, and the customer is told so.
 - The florist's screens offer the next 52 weeks for a closure or a start. Customers see a closure's reason and a payment's note.
 - Reopening a week brings its bouquets back, even after its cutoff, except for customers who had paused it.

@@ -53,7 +53,7 @@ spec fn is_theirs_to_move(db: State, user: User, now: Moment, id: Str, span: Spa
 
 // The weeks to pause for a trip, the bouquets that would move, and when the run would then end.
 // `too_late` has any delivery day of the trip that can no longer be paused.
-pub data Trip { span: Span, moved: List<Date>, ends: Date?, too_late: List<Date> = [] }
+pub data Trip { span: Span, moved: List<Date>, ends: Date?, too_late: List<Date> }
 
 // The span has the trip's closed weeks too, so the pause still holds if the shop reopens.
 export query plan_trip(
@@ -80,11 +80,19 @@ export query plan_trip(
   span = Span { first: max(away.first, earliest), last: away.last }
   access.check_may_move(user, today, span)
   check_undelivered(run, span)
+  var too_late = List<Date>()
+  for week in away.first..span.first {
+    if not (run.paused.has(week) or run.delivered.has(week)) {
+      too_late.push(today.delivery_date(week))
+    }
+  }
+
   run.pause(span)
   Trip {
     span,
     moved: moved.map(week => today.delivery_date(week)),
     ends: run.schedule(closed).last().map(week => today.delivery_date(week)),
+    too_late,
   }
 }
 

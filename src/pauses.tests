@@ -68,8 +68,15 @@ test "a trip may begin in a week whose cutoff has passed, unless that week has a
     wait(2 * 24h)
     (from, through) = (date("2027-03-04"), date("2027-03-14"))
     expect ann.send(Server.pauses.plan_trip(due, from, through)) fails e and e.message == too_late
-    expect ann.send(Server.pauses.plan_trip(not_due, from, through))
-      == Trip { span: weeks(1, 1), moved: [date("2027-03-12")], ends: date("2027-03-26") }
+    expect ann.send(Server.pauses.plan_trip(not_due, from, through)) == Trip {
+      span: weeks(1, 1),
+      moved: [date("2027-03-12")],
+      ends: date("2027-03-26"),
+      too_late: [date("2027-03-05")],
+    }
+
+    signed_in("admin").send(Server.pauses.pause(due, weeks(0, 0)))
+    expect ann.send(Server.pauses.plan_trip(due, from, through)).too_late.is_empty()
   })
 }
 

@@ -35,6 +35,11 @@ view TripPlan(id: Text, from: Date, through: Date, on.close) {
     <p class="alert warning" role="status">{refusal.message}</p>
   } else if @plan is some(trip) {
     <p class="alert" role="status">{outcome(trip)}</p>
+    for day in trip.too_late key "{day}" {
+      <p class="alert warning" role="status">
+        "This pause won't cover {words.day(day)}, whose cutoff has passed. The shop could still add a bouquet on that day, so tell them you're away."
+      </p>
+    }
   }
   <footer class="row">
     <button class="end" on.click={on.close()}>"Cancel"</button>
@@ -57,7 +62,9 @@ fn outcome(trip: Trip) -> Text {
   if trip.ends is some(ends) and not trip.moved.is_empty() {
     days = locale.list(trip.moved.map(words.day))
     "This moves {words.bouquets(trip.moved.size)} ({days}), so the last one will come on {locale.date(ends)}."
-  } else {
+  } else if trip.too_late.is_empty() {
     "No bouquet is due in those dates now. A pause will keep it that way."
+  } else {
+    "No bouquet is due in those dates now."
   }
 }
