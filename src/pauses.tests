@@ -158,6 +158,21 @@ test "a customer is told if it's too late for a trip's pause to cover its first 
   })
 }
 
+test "a pause whose year was mistyped doesn't pass for a short one" with test_tabs {
+  play(() => {
+    (ann, _) = (joined("ann"), sell("ann", 2))
+    tab = ann.open_tab("/")
+    tab.click("Pause for a trip")
+    tab.type("First day away", "2027-03-03")
+    tab.type("Last day away", "2028-03-14")
+    tab.click("Pause these dates")
+    expect tab.texts(css(".time-off p")) == ["Mar 5, 2027 – Mar 10, 2028"]
+    expect tab.is_visible("Next bouquet on Friday, March 17, 2028")
+    expect signed_in("admin").open_tab("/running-out").texts(css(".renewals small"))
+      == ["2 of 2 left · ends Mar 24, 2028"]
+  })
+}
+
 test "a pause that only reaches the shop after the cutoff is refused" with test_tabs {
   play(() => {
     (ann, id) = (joined("ann"), sell("ann", 2))
