@@ -58,11 +58,11 @@ test "the florist sees what a closure would move, closes, and reopens" with test
     tab.type("Reason, which customers see", "Painting")
     expect tab.is_visible("4 bouquets will move to a later week.")
     tab.click("Close the shop")
-    expect tab.texts(css(".planned p")) == ["Mar 19", "Mar 26 – Apr 2"]
+    expect tab.texts(css(".planned p")) == ["Mar 19, 2027", "Mar 26, 2027 – Apr 2, 2027"]
     expect tab.texts(css(".week small"))[1..7]
       == ["2 due", "Closed", "Closed", "Closed", "2 due", "2 due"]
 
-    tab.click("Reopen Mar 26 – Apr 2")
+    tab.click("Reopen Mar 26, 2027 – Apr 2, 2027")
     tab.click("Reopen the shop")
     tab.click("Reopen the week of Mar 19")
     tab.click("Reopen the shop")

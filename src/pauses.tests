@@ -128,9 +128,9 @@ test "a customer sees what a trip would do, pauses for it, and cancels it" with 
     )
     tab.click("Pause these dates")
     expect figures(tab) == ["4", "0", "4", "Apr 16, 2027"]
-    expect tab.texts(css(".time-off p")) == ["Mar 12 – Mar 26", "Mar 19"]
+    expect tab.texts(css(".time-off p")) == ["Mar 12, 2027 – Mar 26, 2027", "Mar 19, 2027"]
     expect tab.texts(css(".time-off small")) == ["Paused", "Shop closed: Vacation"]
-    tab.click("Cancel the pause for Mar 12 – Mar 26")
+    tab.click("Cancel the pause for Mar 12, 2027 – Mar 26, 2027")
     expect figures(tab) == ["4", "0", "4", "Apr 2, 2027"]
   })
 }
@@ -195,7 +195,7 @@ test "a customer who comes home early cancels the rest of their pause" with test
     ann.send(Server.pauses.pause(id, weeks(0, 2)))
     wait(2 * 24h)
     tab = ann.open_tab("/")
-    tab.click("Cancel the pause for Mar 12 – Mar 19")
+    tab.click("Cancel the pause for Mar 12, 2027 – Mar 19, 2027")
     expect tiles(tab) == ["Mar 5: Paused", "Mar 12: Bouquet 1"]
   })
 }

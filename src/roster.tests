@@ -43,8 +43,11 @@ test "those about to run out are listed soonest first, until they renew" with te
     for id in [sell("cy", 4), sell("di", 1)] { florist.send(marking(id, 0)) }
     tab = florist.open_tab("/running-out")
     expect tab.texts(css(".renewals .name")) == ["cy", "ann", "di"]
-    expect tab.texts(css(".renewals small"))
-      == ["3 of 4 left · ends Mar 26", "3 of 3 left · ends Apr 2", "Last bouquet on Mar 5"]
+    expect tab.texts(css(".renewals small")) == [
+      "3 of 4 left · ends Mar 26, 2027",
+      "3 of 3 left · ends Apr 2, 2027",
+      "Last bouquet on Mar 5, 2027",
+    ]
 
     tab.click("Renew cy")
     tab.type("Bouquets", "6")

@@ -41,7 +41,7 @@ test "a customer sees their dates, and sees them move when the shop closes" with
     expect tiles(tab)
       == ["Mar 5: Shop closed", "Mar 19: Bouquet 1", "Apr 2: Bouquet 2", "Apr 16: Bouquet 3"]
     expect figures(tab) == ["3", "0", "3", "Apr 16, 2027"]
-    expect tab.is_visible("Next bouquet on Friday, Mar 19")
+    expect tab.is_visible("Next bouquet on Friday, March 19, 2027")
   })
 }
 

@@ -1,9 +1,9 @@
 // The subscriptions that are about to run out, and those that just have.
+import locale
 import ../../src/roster { Summary }
 import ../../src/shop
 import ./layout { Shell }
 import ./payment_dialogs { RenewDialog }
-import ./words
 
 view RenewalsScreen() at "/running-out" in Shell {
   live renewals = await Server.roster.renewals()
@@ -69,7 +69,7 @@ view RenewalRow(summary: Summary, shows_contact: Bool) {
 }
 
 fn progress(summary: Summary) -> Text {
-  ends = words.day(summary.ends else return "")
+  ends = locale.date(summary.ends else return "")
   left = summary.balance.bought - summary.balance.delivered
   if left == 0 {
     "Last bouquet on {ends}"

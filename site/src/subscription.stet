@@ -28,7 +28,7 @@ view Overview(details: Details) {
       <p class="eyebrow">{words.rhythm(details.timing.rhythm)}</p>
       <h2>
         if details.next is some(next) {
-          "Next bouquet on {words.long_day(next)}"
+          "Next bouquet on {locale.date(next, :full)}"
         } else if @left > 0 {
           "The shop has yet to confirm {words.bouquets(@left)}"
         } else {

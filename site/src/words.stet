@@ -7,6 +7,7 @@ import ../../src/run { Rhythm }
 
 pub fn bouquets(count: Int) -> Text { count.with_noun("bouquet", "bouquets") }
 
+// This and `long_day` leave out the year, so use them only where the screen makes it plain.
 pub fn day(date: Date) -> Text { locale.date(date, :month_and_day) }
 
 pub fn long_day(date: Date) -> Text { "{locale.date(date, :weekday)}, {day(date)}" }
@@ -15,9 +16,9 @@ pub fn date_or_dash(date: Date?) -> Text { date.map(it => locale.date(it)) else 
 
 pub fn days(weeks: DatedSpan) -> Text {
   if weeks.from == weeks.through {
-    day(weeks.from)
+    locale.date(weeks.from)
   } else {
-    "{day(weeks.from)} – {day(weeks.through)}"
+    "{locale.date(weeks.from)} – {locale.date(weeks.through)}"
   }
 }
 
