@@ -163,6 +163,19 @@ test "a refund comes off the end, and can't include a delivered bouquet" with te
   })
 }
 
+test "a renewed run is canceled by one refund, however long it is" with test_tabs {
+  play(() => {
+    (florist, id) = (signed_in("admin"), sell("ann", 2))
+    florist.send(Server.sales.renew(seen(florist, id), 104, ""))
+    tab = florist.open_tab("/subscriptions/{id}")
+    tab.click("Manage")
+    tab.click("Refund or cancel")
+    tab.type("Bouquets", "106")
+    tab.click("Record refund")
+    expect figures(tab) == ["0", "0", "0"]
+  })
+}
+
 test "after this week's cutoff, a new run is suggested for next week" with test_tabs {
   play(() => {
     wait(2 * 24h)
