@@ -96,6 +96,19 @@ test "three florists record the same payment at once, and it counts once" {
   })
 }
 
+test "a refund is accepted just if that many are left" (sold: Quantity, renewed: Quantity) {
+  play(() => {
+    (florist, id) = (signed_in("admin"), sell("ann", sold))
+    florist.send(Server.sales.renew(seen(florist, id), renewed, ""))
+    florist.send(marking(id, 0))
+    left = sold + renewed - 1
+    expect florist.send(Server.sales.refund(seen(florist, id), left + 1, "")) fails e
+      and e.message == "Only {left} can be refunded, since that's all that's left."
+    florist.send(Server.sales.refund(seen(florist, id), left, ""))
+    expect dates(florist, id).is_empty()
+  })
+}
+
 test "a customer can't renew or refund" {
   play(() => {
     (ann, id) = (joined("ann"), sell("ann", 2))
