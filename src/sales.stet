@@ -13,6 +13,9 @@ import ./subscriptions { Balance }
 
 pub type Quantity = Int where 1 <= it <= 104, "Choose from 1 to 104 bouquets."
 
+// Renewals can leave more to refund than one sale may have.
+pub type RefundQuantity = Int where it >= 1, "Refund at least 1 bouquet."
+
 pub data Plan { bouquets: Quantity, rhythm: Rhythm, first_week: Week }
 
 fn Plan.run(self) -> Run {
@@ -106,7 +109,7 @@ export mutation refund(
   edit db: State,
   now: Now,
   seen: Seen<Balance>,
-  bouquets: Quantity,
+  bouquets: RefundQuantity,
   note: Note,
 ) {
   claim if succeeds {
