@@ -26,6 +26,24 @@ pub spec fn saved_run(db: State, id: Str) -> Run? {
   (try stored.read(private_rows.read_as(stored.owner))).run
 }
 
+pub spec fn saved_subscription(db: State, id: Str) -> Subscription? {
+  stored = try db.subscriptions.row(id)
+  stored.read(private_rows.read_as(stored.owner))
+}
+
+// The subscription still belongs to the same person, and its flowers go to the same place.
+pub spec fn keeps_its_recipient(before: State, after: State, id: Str) -> Bool {
+  after.subscriptions.row(id)?.owner == before.subscriptions.row(id)?.owner
+    and saved_subscription(before, id) is some(was)
+    and saved_subscription(after, id) is some(now)
+    and identical(now.customer, was.customer)
+    and identical(now.delivery, was.delivery)
+}
+
+pub spec fn spares_the_others(before: State, after: State, id: Str) -> Bool {
+  after.subscriptions.differs_only_at(before.subscriptions, id)
+}
+
 pub fn Opened.save(self, edit db: State) {
   claim @is_saved_in(db) and db.subscriptions.differs_only_at(old db.subscriptions, @id)
 

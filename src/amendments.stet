@@ -1,12 +1,12 @@
 // Corrections to a subscription after it's been sold.
 import calls { Edit, Seen }
 import server/backend { Now, Staff, Tx, User }
-import ./access { saved_run }
+import ./access { keeps_its_recipient, saved_run, saved_subscription, spares_the_others }
 import ./calendar { Span, Week }
 import ./customers
 import ./deadlines
 import ./run { Rhythm, Run }
-import ./state { Customer, Delivery, State }
+import ./state { Customer, Delivery, State, Subscription }
 import ./subscriptions { Balance, Timing }
 
 export mutation set_delivery(
@@ -15,6 +15,17 @@ export mutation set_delivery(
   id: Text,
   change: Edit<Delivery>,
 ) -> Delivery {
+  claim if succeeds {
+    saved_subscription(old db, id) is some(was)
+      and saved_subscription(db, id) is some(saved)
+      and identical(saved, Subscription { ..was, delivery: result })
+      and spares_the_others(old db, db, id)
+  }
+
+  claim if succeeds {
+    db.subscriptions.row(id)?.owner == (old db).subscriptions.row(id)?.owner
+  }
+
   var opened = access.subscription(db, user, id)
   opened.subscription.delivery = change.over(opened.subscription.delivery)
   opened.save(edit db)
@@ -29,6 +40,13 @@ export mutation set_customer(
   id: Text,
   change: Edit<Customer>,
 ) -> Customer {
+  claim if succeeds {
+    saved_subscription(old db, id) is some(was)
+      and saved_subscription(db, id) is some(saved)
+      and identical(saved, Subscription { ..was, customer: result })
+      and spares_the_others(old db, db, id)
+  }
+
   var opened = access.subscription(db, User.of_staff(staff), id)
   customer = change.over(opened.subscription.customer)
   opened.owner = customers.account_for(staff, edit db, edit tx, customer)
@@ -51,6 +69,10 @@ export mutation reschedule(
       and saved_run(db, seen.value.id) is some(saved)
       and identical(saved, Run { ..was, rhythm, first_week, idle: saved.idle })
       and every week: Week { not saved.idle.has(week) }
+  }
+
+  claim if succeeds {
+    keeps_its_recipient(old db, db, seen.value.id) and spares_the_others(old db, db, seen.value.id)
   }
 
   // No bouquet is moved from a day that has passed.
@@ -78,6 +100,10 @@ export mutation reschedule(
 
 // For a subscription that was entered by mistake.
 export mutation delete(staff: Staff, edit db: State, seen: Seen<Balance>) {
+  claim if succeeds {
+    db.subscriptions.row(seen.value.id) is none and spares_the_others(old db, db, seen.value.id)
+  }
+
   opened = access.subscription(db, User.of_staff(staff), seen.value.id)
   seen.check_unchanged(subscriptions.balance_of(opened))
   if opened.subscription.run.delivered.size > 0 {

@@ -1,7 +1,7 @@
 // A florist's record of what became of each bouquet.
 import calls
 import server/backend { Now, Staff, User }
-import ./access { Opened, saved_run }
+import ./access { Opened, keeps_its_recipient, saved_run, spares_the_others }
 import ./calendar { Calendar, Week }
 import ./deadlines
 import ./run { Run, adds_only_at_the_end }
@@ -69,14 +69,16 @@ spec fn marks_only(
   every id: Text {
     identical(after.subscriptions.row(id), before.subscriptions.row(id))
       or (ids.has(id)
+        and keeps_its_recipient(before, after, id)
         and saved_run(before, id) is some(was)
         and saved_run(after, id) is some(run)
         and is_marked(was, run, closed, today, week, outcome))
   }
 }
 
-// The run had a bouquet in this week, which now has this mark. Its other dates and marks are as
-// they were, and a bouquet that makes up for it comes last, in a week whose cutoff is ahead.
+// The run had a bouquet in this week, which now has this mark. Its pauses, other dates and other
+// marks are as they were, and a bouquet that makes up for it comes last, in a week whose cutoff is
+// ahead.
 spec fn is_marked(
   was: Run,
   run: Run,
@@ -86,12 +88,8 @@ spec fn is_marked(
   outcome: Mark,
 ) -> Bool {
   mark_of(run, week) == outcome
-    and run.bought == was.bought
-    and (every other: Week {
-      other == week
-        or (run.delivered.get(other) == was.delivered.get(other)
-          and run.missed.has(other) == was.missed.has(other))
-    })
+    and differs_only_in_mark(was, run, week)
+    and (if outcome is :delivered { run.delivered.get(week) == today.delivery_date(week) })
     and if was.schedule(closed) returns had {
       had.has(week)
         and run.rests_only_before(today.first_open_week(), was, had)
@@ -102,12 +100,26 @@ spec fn is_marked(
     }
 }
 
+// Apart from any weeks that are set aside, only this week's mark has changed.
+spec fn differs_only_in_mark(was: Run, run: Run, week: Week) -> Bool {
+  identical(run, Run { ..was, delivered: run.delivered, missed: run.missed, idle: run.idle })
+    and every other: Week {
+      other == week
+        or (run.delivered.get(other) == was.delivered.get(other)
+          and run.missed.has(other) == was.missed.has(other))
+    }
+}
+
 // `seen` is the mark that the florist means to take back.
 export mutation unmark(staff: Staff, edit db: State, now: Now, id: Text, week: Week, seen: Mark) {
   claim if succeeds {
     saved_run(old db, id) is some(was)
       and saved_run(db, id) is some(run)
       and is_unmarked(was, run, (old db).closed_weeks(), (old db).calendar(now), week)
+  }
+
+  claim if succeeds {
+    keeps_its_recipient(old db, db, id) and spares_the_others(old db, db, id)
   }
 
   (today, closed) = (db.calendar(now), db.closed_weeks())
@@ -132,6 +144,7 @@ export mutation unmark(staff: Staff, edit db: State, now: Now, id: Text, week: W
 spec fn is_unmarked(was: Run, run: Run, closed: Set<Week>, today: Calendar, week: Week) -> Bool {
   was_missed = mark_of(was, week) == some(:missed)
   mark_of(run, week) is none
+    and differs_only_in_mark(was, run, week)
     and if was.schedule(closed) returns had {
       if run.schedule(closed) returns now {
         (if was_missed { now.has(week) })

@@ -2,7 +2,7 @@
 import calls
 import time { Date }
 import server/backend { Now, User }
-import ./access { saved_run }
+import ./access { keeps_its_recipient, saved_run, spares_the_others }
 import ./calendar { Calendar, Span, Week }
 import ./deadlines
 import ./run { Run }
@@ -33,7 +33,8 @@ export mutation resume(user: User, edit db: State, now: Now, id: Text, span: Spa
 
 // Just these weeks of this one run were paused or resumed.
 spec fn sets_pauses(before: State, after: State, id: Str, span: Span, is_paused: Bool) -> Bool {
-  after.subscriptions.differs_only_at(before.subscriptions, id)
+  spares_the_others(before, after, id)
+    and keeps_its_recipient(before, after, id)
     and saved_run(before, id) is some(was)
     and saved_run(after, id) is some(run)
     and identical(run, Run { ..was, paused: run.paused })

@@ -3,7 +3,7 @@ import calls { Seen }
 import time { Date }
 import server/backend { Now, Staff, Tx, User }
 import server/private_rows { Private }
-import ./access { Opened, saved_run }
+import ./access { Opened, keeps_its_recipient, saved_run, spares_the_others }
 import ./calendar { Calendar, Span, Week }
 import ./customers
 import ./deadlines
@@ -59,6 +59,8 @@ export mutation start(
       == Run { bought: plan.bouquets, rhythm: plan.rhythm, first_week: plan.first_week }
   }
 
+  claim if succeeds { spares_the_others(old db, db, result) }
+
   today = db.calendar(tx.now)
   deadlines.check_upcoming(today, Span.just(plan.first_week))
   owner = customers.account_for(staff, edit db, edit tx, customer)
@@ -82,6 +84,10 @@ export mutation renew(
     saved_run(old db, seen.value.id) is some(was)
       and saved_run(db, seen.value.id) is some(saved)
       and is_renewed(was, saved, (old db).closed_weeks(), (old db).calendar(now), bouquets)
+  }
+
+  claim if succeeds {
+    keeps_its_recipient(old db, db, seen.value.id) and spares_the_others(old db, db, seen.value.id)
   }
 
   var opened = unchanged(db, staff, seen), run = copy opened.subscription.run
@@ -116,8 +122,12 @@ export mutation refund(
     saved_run(old db, seen.value.id) is some(was)
       and saved_run(db, seen.value.id) is some(saved)
       and saved.bought == was.bought - bouquets
-      and identical(saved.delivered, was.delivered)
+      and identical(saved, Run { ..was, bought: saved.bought })
       and every closed: Set<Week> { saved.is_start_of(was, closed) }
+  }
+
+  claim if succeeds {
+    keeps_its_recipient(old db, db, seen.value.id) and spares_the_others(old db, db, seen.value.id)
   }
 
   var opened = unchanged(db, staff, seen), run = copy opened.subscription.run
