@@ -1,15 +1,19 @@
+import calls { Edit, Seen }
 import json
 import server/access_test { Customer }
-import server/scenarios { anonymous }
+import server/scenarios { TestClient, anonymous }
 import server/two_worlds
 import ./account { joined, signed_in }
-import ./calendar { date, weeks }
+import ./amendments
+import ./calendar { date, week, weeks }
+import ./closures
 import ./deliveries { marking }
 import ./main { play }
 import ./pauses
 import ./people { invited }
 import ./roster
-import ./sales { sell, selling }
+import ./sales { customer_named, sell, selling }
+import ./subscriptions { Timing }
 
 // This fails if a user can see or change what's another's, or use what's only for staff. It finds
 // each export by itself. What's meant for everyone is listed here.
@@ -45,6 +49,8 @@ test "only florists can tell a customer's email address, or where and when their
         _ = outsider.post_call(Server.pauses.plan_trip(id, date("2027-03-08"), date("2027-03-28")))
       }
     }
+
+    try_florists_changes(bo, hers)
   })
 }
 
@@ -61,6 +67,7 @@ test "a customer can't tell whether someone else's subscription exists" with sce
     hers = json.decode<Text>(sale.body)
     _ = bo.post_call(Server.pauses.pause(hers, weeks(1, 2)))
     _ = bo.post_call(Server.pauses.resume(hers, weeks(1, 2)))
+    try_florists_changes(bo, hers)
   })
 }
 
@@ -74,7 +81,22 @@ test "only florists can tell whom they've invited" with scenarios {
       () => admin.post_call(Server.people.invite("Ann", "ann@example.com", :customer)),
       () => admin.post_call(Server.people.invite("Ann", "amy@example.com", :customer)),
     )
+
+    try_florists_changes(bo, sell("bo", 4))
   })
+}
+
+// two_worlds can't make up arguments for these. They're the ones that would find out about Ann.
+fn try_florists_changes(customer: TestClient, id: Str) {
+  timing = Seen.of(Timing { id, rhythm: :weekly, next_week: week(0) })
+  ann = customer_named("ann")
+  for outsider in [copy customer, anonymous()] {
+    _ = outsider.post_call(selling("ann", 12))
+    _ = outsider.post_call(Server.amendments.set_customer(id, Edit.of(ann, ann)))
+    _ = outsider.post_call(Server.amendments.reschedule(timing, :weekly, week(1)))
+    _ = outsider.post_call(Server.closures.close(weeks(1, 2), ""))
+    _ = outsider.post_call(Server.closures.reopen(weeks(1, 2)))
+  }
 }
 
 // List what a lower role may use after `except`, so that a route that's added later is refused too.
