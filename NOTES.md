@@ -3,13 +3,19 @@
 ## Open questions
 The brief is silent on these. Each says what the app does for now.
 
+**To answer before a release,** since each can cost someone a bouquet:
+- **Should a trip's pause follow a new delivery day?** It doesn't, since a pause is saved as weeks. Someone who is away from Saturday, March 13 to March 21 pauses Friday the 19th, and gets flowers on the 13th if the shop moves to Saturdays. The alternative is to save each trip's dates.
+- **Should customers be told when the shop brings a bouquet forward?** They aren't mailed. It happens when a closed week is reopened, and when new settings reopen a week whose cutoff a renewal or a made-up bouquet had missed. If a closed week is reopened after its cutoff, they can't pause it either. The alternatives are to mail them, or to leave their dates alone.
+- **Should a delivery be taken back once its week is closed or its run rescheduled?** It can be, with one click. That bouquet goes to the end and can't be marked in its own week again, so a slip gives one away until it's refunded. The alternative is to refuse, which would leave a wrong mark standing.
+- **Can a miss be taken back if it was made up or refunded, but the run still has later bouquets, as after a renewal?** Yes. The app doesn't track which bouquet made up for which, so the run's last one moves back to that week, and the customer has one date fewer ahead. Marking it missed again puts that right. The alternative is to refuse once a later bouquet is delivered or refunded.
+
+**Others:**
 - **When an every-other-week bouquet is skipped, does it come one week later or two?** Two. A run keeps its rhythm, so a closure doesn't pile both halves of those customers into the same weeks.
 - **What if a delivery day passes and nobody marks the bouquet?** The app doesn't guess. The bouquet stays scheduled on that day, and the florist is asked until they mark it delivered or missed.
 - **Does the cutoff bind the florist?** No. They can pause a week for a customer who phones, up to its delivery day.
 - **When is a subscription "about to run out"?** With three delivery dates or fewer ahead. The florist can change that number.
 - **Does everyone get their flowers on the same day?** Yes. The shop has one delivery day and one cutoff a week.
-- **If new settings reopen a week, does a renewal or a made-up bouquet that had missed its cutoff move into it?** Yes, as when a closed week is reopened, since a run takes every free week. The customer isn't mailed, and can pause that week until its new cutoff.
-- **Can a miss be taken back if it was made up or refunded, but the run still has later bouquets, as after a renewal?** Yes. The app doesn't track which bouquet made up for which, so the run's last one moves back to that week, if it's free.
+- **Does the cutoff cover a customer's address?** No. They can change it even after the week's list is printed.
 
 ## Rules that must always hold
 Who may see and do what:
@@ -35,13 +41,13 @@ Bouquets:
 - A week runs from Monday to Sunday. Days and cutoffs go by the shop's time zone.
 - Until a florist saves the settings, flowers go out on Fridays, and changes close on Tuesday at 6 PM UTC.
 - New settings apply at once, so a later cutoff can reopen a week. Delivered bouquets keep their dates. Every other bouquet takes the new delivery day of its week.
-- A pause for a trip covers every delivery day in it, even one that's closed, off the run's rhythm or past its end. So it still holds if the dates move.
+- A pause for a trip covers every delivery day in it, even one that's closed, off the run's rhythm or past its end. So it still holds if the shop reopens, or the run is renewed or rescheduled.
 - Nothing can be paused, closed or started more than five years ahead.
 - A sale is for 1 to 104 bouquets, and can't start on a day that has passed. For a customer who is partway through a run, record what's left.
-- A sale to a new email address mails an invitation. A sale with no address is managed by the florist alone.
+- A sale to a new email address mails an invitation. If mail isn't set up yet, the sale is saved and the invitation waits. A sale with no address is managed by the florist alone.
 - In the florist's list, a subscription is “Paused” if its next turn is. “Running out” comes before that.
 - A missed bouquet goes to the end of its run. If that has passed, it goes to the run's first turn whose cutoff hasn't.
-- A florist can take back a mark, except a miss that has since been made up, moved or refunded.
+- A florist can take back a mark, except a miss whose week is no longer free, or whose run has no later bouquet to move back.
 - Closing a week leaves alone any bouquet that was already delivered in it.
 - A week's count is its scheduled and delivered bouquets. The florist's first screen moves on to the next week once delivery day is over.
 - A renewal adds to the end of the run. If that has ended, it starts again at its first turn whose cutoff hasn't passed.
@@ -49,7 +55,6 @@ Bouquets:
 - A run that has ended stays on the “Running out” screen for eight weeks.
 - Only a florist can change a run's rhythm or start week, and only once its past bouquets are marked. Its pauses stay.
 - Changing a subscription's email address moves it to that account.
-- If a delivery is taken back after its week was closed or its run rescheduled, that bouquet goes to the end.
 - A subscriber's invitation can't be withdrawn. Disabling their account doesn't stop their bouquets.
 - A trip can't begin on a day that has passed. It may begin in a week past its cutoff only if that week has no bouquet. The pause then leaves that week out, and the customer is told so.
 - The florist's screens offer the next 52 weeks for a closure or a start. Customers see a closure's reason and a payment's note.

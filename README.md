@@ -40,10 +40,12 @@ The proofs are about calls that return, and take the store and the sign-in libra
 **Proved of each request that's accepted,** with the closures and settings that are saved:
 - A sale saves the number, the rhythm and the first week that were asked for (src/sales.stet).
 - A renewal keeps every date, and adds its bouquets after them, in weeks whose cutoff is ahead. A refund takes its bouquets off the end.
-- A mark goes on every subscription that's listed and on no other, and moves none of their other dates. A missed bouquet goes to the end, in a week whose cutoff is ahead (src/deliveries.stet).
+- A mark goes on every subscription that's listed and on no other, and changes none of their other dates, marks or pauses. A delivery is dated on its week's delivery day. A missed bouquet goes to the end, in a week whose cutoff is ahead (src/deliveries.stet).
 - Taking back a mark keeps the other dates, except that a missed bouquet returns to its week from the end.
 - A pause, a resumption, a closure or a reopening changes just the weeks that were asked for (src/pauses.stet, src/closures.stet).
 - A new rhythm or start keeps the bouquets, the marks and the pauses, and moves no bouquet from a day that has passed (src/amendments.stet).
+- A sale, a deletion or a change to one subscription touches no other. Only a change of customer gives it to another account or name, and only a change of delivery details sends it elsewhere. Neither of those changes its run.
+- A trip's plan pauses no week outside the trip, and names any of its delivery days that it leaves neither paused nor delivered (src/pauses.stet).
 
 **Also proved:**
 - A customer is never refused a pause or a resumption of their own weeks in the coming year whose cutoff is ahead, unless they're pausing a delivered one.
@@ -58,6 +60,7 @@ The proofs are about calls that return, and take the store and the sign-in libra
 - Reading the shop's clock in its time zone, and turning day numbers into dates.
 - That a florist's valid requests are accepted, and the limit of five years.
 - That new settings give every run back the weeks that they reopen.
+- Which bouquets a trip's plan says will move, and its new end date.
 - Gathering the subscriptions for a list or a count, all that the screens show, and matching a sale to an account by its email address.
 - That changes to an address, a customer or the settings save what was typed.
 - People acting at once, lost replies, crashes and restarts (src/season.tests), and that no other reply leaks a customer's data (src/access.tests).
