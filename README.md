@@ -44,7 +44,7 @@ The proofs are about calls that return, and take the store and the sign-in libra
 - Taking back a mark keeps the other dates, except that a missed bouquet returns to its week from the end.
 - A pause, a resumption, a closure or a reopening changes just the weeks that were asked for (src/pauses.stet, src/closures.stet).
 - A new rhythm or start keeps the bouquets, the marks and the pauses, and moves no bouquet from a day that has passed (src/amendments.stet).
-- A sale, a deletion or a change to one subscription touches no other. Only a change of customer gives it to another account or name, and only a change of delivery details sends it elsewhere. Neither of those changes its run.
+- A sale, a deletion or a change to one subscription touches no other. Of those, only a change of customer gives it to another account or name, and only a change of delivery details sends it elsewhere. Neither changes its run.
 - A trip's plan pauses no week outside the trip, and names any of its delivery days that it leaves neither paused nor delivered (src/pauses.stet).
 
 **Also proved:**
@@ -59,7 +59,7 @@ The proofs are about calls that return, and take the store and the sign-in libra
 **Only tested:**
 - Reading the shop's clock in its time zone, and turning day numbers into dates.
 - That a florist's valid requests are accepted, and the limit of five years.
-- That new settings give every run back the weeks that they reopen.
+- That new settings give every run back the weeks that they reopen, and that they and closures change nothing else in a subscription.
 - Which bouquets a trip's plan says will move, and its new end date.
 - Gathering the subscriptions for a list or a count, all that the screens show, and matching a sale to an account by its email address.
 - That changes to an address, a customer or the settings save what was typed.
