@@ -1,7 +1,7 @@
 import test_tabs { css }
 import server/scenarios { wait }
 import ./account { joined, signed_in }
-import ./calendar { Timetable, week }
+import ./calendar { Timetable, Weekday, week }
 import ./deliveries { marking }
 import ./main { play }
 import ./sales { seen, sell }
@@ -48,11 +48,13 @@ test "a customer can't move the cutoff" with test_tabs {
   })
 }
 
-fn set_timetable(timetable: Timetable) {
+pub fn set_timetable(timetable: Timetable) {
   florist = signed_in("admin")
   saved = florist.send(Server.shop.settings())
   _ = florist.send(Server.shop.update(Edit.of(saved, Shop { ..saved, timetable })))
 }
+
+pub fn move_to(delivery_day: Weekday) { set_timetable(Timetable { delivery_day }) }
 
 test "a renewal that just missed the cutoff gets that week if new settings reopen it" {
   play(() => {
