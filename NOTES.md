@@ -4,7 +4,6 @@
 The brief is silent on these. Each says what the app does for now.
 
 **To answer before a release,** since each can cost someone a bouquet:
-- **Should a trip's pause follow a new delivery day?** It doesn't, since a pause is saved as weeks. Someone who is away from Saturday, March 13 to March 21 pauses Friday the 19th, and gets flowers on the 13th if the shop moves to Saturdays. The alternative is to save each trip's dates.
 - **Should customers be told when the shop brings a bouquet forward?** They aren't mailed. It happens when a closed week is reopened, and when new settings reopen a week whose cutoff a renewal or a made-up bouquet had missed. If a closed week is reopened after its cutoff, they can't pause it either. The alternatives are to mail them, or to leave their dates alone.
 - **Should a delivery be taken back once its week is closed or its run rescheduled?** It can be, with one click. That bouquet goes to the end and can't be marked in its own week again, so a slip gives one away until it's refunded. The alternative is to refuse, which would leave a wrong mark standing.
 - **Can a miss be taken back if it was made up or refunded, but the run still has later bouquets, as after a renewal?** Yes. The app doesn't track which bouquet made up for which, so the run's last one moves back to that week, and the customer has one date fewer ahead. Marking it missed again puts that right. The alternative is to refuse once a later bouquet is delivered or refunded.
@@ -20,16 +19,17 @@ The brief is silent on these. Each says what the app does for now.
 ## Rules that must always hold
 Who may see and do what:
 - A **visitor** can only sign in or make an account.
-- A **customer** sees only their own subscriptions. They can pause and resume their own weeks, and change where their flowers go. They can change nothing else.
+- A **customer** sees only their own subscriptions. They can pause and resume their own weeks, enter and cancel their own trips, and change where their flowers go. They can change nothing else.
 - A **florist** sees every subscription. Only a florist records payments and refunds, marks bouquets, closes weeks and changes the shop's settings.
 - An **admin** is a florist who also gives out roles.
 
 Bouquets:
-- Delivered and scheduled bouquets always add up to the number bought, even when a pause overlaps a closure.
+- Delivered and scheduled bouquets always add up to the number bought, however pauses, trips, closures and changes of day overlap.
 - The number bought is what was paid for, less what was refunded. A delivered bouquet can't be refunded.
 - No bouquet is scheduled in a week that's paused or closed, and a subscription never gets two in one week.
 - Nobody waits longer than they have to: a run takes every free week of its rhythm until it's used up.
-- A customer can't pause or resume a week whose cutoff has passed, so nothing that they do changes that week's count.
+- A customer can't pause or resume a week whose cutoff has passed, even by entering or canceling a trip, so nothing that they do changes that week's count.
+- A new delivery day never puts a bouquet inside a saved trip, except in a week that someone resumed.
 - Only a scheduled bouquet can be marked delivered or missed, only once, and not before its week begins.
 - A bouquet that's added or made up never lands on a day that has passed.
 - New settings never move a bouquet into the past or out of it. If they would, they're refused until that bouquet is marked or moved.
@@ -42,6 +42,11 @@ Bouquets:
 - Until a florist saves the settings, flowers go out on Fridays, and changes close on Tuesday at 6 PM UTC.
 - New settings apply at once, so a later cutoff can reopen a week. Delivered bouquets keep their dates. Every other bouquet takes the new delivery day of its week.
 - A pause for a trip covers every delivery day in it, even one that's closed, off the run's rhythm or past its end. So it still holds if the shop reopens, or the run is renewed or rescheduled.
+- A trip is listed by its own dates until its last day is over. It needn't have a delivery day in it. Entering the same dates again replaces it.
+- When the delivery day changes, a trip pauses each week whose new day is in it, whatever the cutoff. It frees a week whose new day isn't, unless that's paused on its own or by another trip. A week stays as it is if it's marked, if its new day has passed, or if someone resumed it after the trip was entered.
+- A pause with no trip behind it stays in its week, including any that was saved before trips kept their dates. It isn't listed separately while a trip pauses that week too.
+- Resuming a week ends every pause of it, whether its own or a trip's.
+- Canceling a trip frees its weeks, unless they're paused on their own or by another trip. A week that it's too late to resume stays paused, on its own.
 - Nothing can be paused, closed or started more than five years ahead.
 - A sale is for 1 to 104 bouquets, and can't start on a day that has passed. For a customer who is partway through a run, record what's left.
 - A sale to a new email address mails an invitation. If mail isn't set up yet, the sale is saved and the invitation waits. A sale with no address is managed by the florist alone.

@@ -14,6 +14,7 @@ import ./people { invited }
 import ./roster
 import ./sales { customer_named, sell, selling }
 import ./subscriptions { Timing }
+import ./trips { in_march }
 
 // This fails if a user can see or change what's another's, or use what's only for staff. It finds
 // each export by itself. What's meant for everyone is listed here.
@@ -42,11 +43,13 @@ test "only florists can tell a customer's email address, or where and when their
       () => admin.post_call(selling("amy", 3, :every_other_week)),
     )
 
-    // The test can't try every combination of a trip's inputs by itself.
+    // The test can't try every combination of a trip's inputs by itself, or make up a pause's.
     hers = admin.send(Server.roster.all())[1].id
     for outsider in [bo, anonymous()] {
       for id in [his, hers] {
         _ = outsider.post_call(Server.pauses.plan_trip(id, date("2027-03-08"), date("2027-03-28")))
+        _ = outsider.post_call(Server.pauses.pause(id, weeks(1, 2)))
+        _ = outsider.post_call(Server.pauses.resume(id, weeks(1, 2)))
       }
     }
 
@@ -67,6 +70,8 @@ test "a customer can't tell whether someone else's subscription exists" with sce
     hers = json.decode<Text>(sale.body)
     _ = bo.post_call(Server.pauses.pause(hers, weeks(1, 2)))
     _ = bo.post_call(Server.pauses.resume(hers, weeks(1, 2)))
+    _ = bo.post_call(Server.pauses.add_trip(hers, in_march(8, 28)))
+    _ = bo.post_call(Server.pauses.cancel_trip(hers, in_march(8, 28)))
     try_florists_changes(bo, hers)
   })
 }
@@ -117,6 +122,11 @@ fn set_up_users(name: Str) -> Customer {
   user.send(Server.pauses.pause(id, weeks(1, 3)))
   user.send(Server.pauses.resume(id, weeks(2, 2)))
   _ = user.send(Server.pauses.plan_trip(id, date("2027-04-01"), date("2027-04-20")))
+  for trip in [in_march(13, 14), in_march(20, 28)] {
+    _ = user.send(Server.pauses.add_trip(id, trip))
+  }
+
+  user.send(Server.pauses.cancel_trip(id, in_march(13, 14)))
   Customer {
     people: [user],
     staff: [copy admin, copy clerk],  // They may see every user's data.

@@ -6,6 +6,8 @@ import zone { LocalTime }
 // week within the years that a Date can have.
 pub type Week = Int where 0 <= it <= 400_000
 
+const last_week: Week = 400_000
+
 // The day number of week 0's Monday.
 const first_monday = 4
 
@@ -135,15 +137,17 @@ fn Calendar.cutoff_day(self, week: Week) -> Int {
   @delivery_day(week) - days_of_notice
 }
 
+pub fn Calendar.delivers_between(self, week: Week, from: Date, through: Date) -> Bool {
+  from.day_number() <= @delivery_day(week) <= through.day_number()
+}
+
 // Returns the weeks whose delivery day is from one date through the other, if there are any.
 pub fn Calendar.weeks_delivering(self, from: Date, through: Date) -> Span? {
-  claim if result is some(span) {
-    every week: Week {
-      span.has(week) == (from.day_number() <= @delivery_day(week) <= through.day_number())
-    }
+  claim every week: Week {
+    (result is some(span) and span.has(week)) == @delivers_between(week, from, through)
   }
 
-  first = try Week.of((from.day_number() - @delivery_day(0)).ceil_div(7))
-  last = try Week.of((through.day_number() - @delivery_day(0)).floor_div(7))
+  first = try Week.of(max((from.day_number() - @delivery_day(0)).ceil_div(7), 0))
+  last = try Week.of(min((through.day_number() - @delivery_day(0)).floor_div(7), last_week))
   if first <= last { Span { first, last } } else { none }
 }

@@ -1,11 +1,11 @@
-// Pausing and resuming weeks, which a customer does for themselves or a florist does for them.
+// Pauses and trips, which a customer enters for themselves or a florist enters for them.
 import calls
 import time { Date }
 import server/backend { Now, User }
 import ./access { keeps_its_recipient, saved_run, spares_the_others }
 import ./calendar { Calendar, Span, Week }
 import ./deadlines
-import ./run { Run }
+import ./run { Run, Trip }
 import ./state { State, no_account }
 
 export mutation pause(user: User, edit db: State, now: Now, id: Text, span: Span) {
@@ -37,9 +37,11 @@ spec fn sets_pauses(before: State, after: State, id: Str, span: Span, is_paused:
     and keeps_its_recipient(before, after, id)
     and saved_run(before, id) is some(was)
     and saved_run(after, id) is some(run)
-    and identical(run, Run { ..was, paused: run.paused })
+    and identical(run, Run { ..was, paused: run.paused, trips: run.trips, away: run.away })
+    and (if is_paused { identical(run.trips, was.trips) } else { run.notes_resumption(was, span) })
     and every week: Week {
-      run.paused.has(week) == if span.has(week) { is_paused } else { was.paused.has(week) }
+      run.paused.has(week) == (if span.has(week) { is_paused } else { was.paused.has(week) })
+        and run.away.has(week) == (was.away.has(week) and (is_paused or not span.has(week)))
     }
 }
 
@@ -52,11 +54,12 @@ spec fn is_theirs_to_move(db: State, user: User, now: Moment, id: Str, span: Spa
     and span.last <= db.calendar(now).upcoming_week() + 52
 }
 
-// The weeks to pause for a trip, the bouquets that would move, and when the run would then end.
-// `too_late` has any delivery day of the trip that can no longer be paused.
-pub data Trip { span: Span, moved: List<Date>, ends: Date?, too_late: List<Date> }
+// ## Trips
 
-// The span has the trip's closed weeks too, so the pause still holds if the shop reopens.
+// Any weeks to pause for a trip, the bouquets that would move, and when the run would then end.
+// `too_late` has any delivery day of the trip that can no longer be paused.
+pub data TripPlan { span: Span?, moved: List<Date>, ends: Date?, too_late: List<Date> }
+
 export query plan_trip(
   user: User,
   db: State,
@@ -64,32 +67,24 @@ export query plan_trip(
   id: Text,
   from: Date,
   through: Date,
-) -> Trip {
+) -> TripPlan {
   claim if succeeds {
     saved_run(db, id) is some(saved)
-      and db.calendar(now).weeks_delivering(from, through) is some(weeks)
-      and result.accounts_for(weeks, saved, db.calendar(now))
+      and accounts_for(
+        Trip { from, through },
+        result.span,
+        result.too_late,
+        saved,
+        db.calendar(now),
+      )
   }
 
   var run = access.subscription(db, user, id).subscription.run
-  (today, closed) = (db.calendar(now), db.closed_weeks())
-  away = weeks_away(today, from, through)
-  moved = run.schedule(closed).filter(week => away.has(week))
-
-  // A cutoff that has passed only matters if that week has a bouquet.
-  earliest = min(access.earliest_week(user, today), moved.first() else away.last)
-  span = Span { first: max(away.first, earliest), last: away.last }
-  access.check_may_move(user, today, span)
-  check_undelivered(run, span)
-  var too_late = List<Date>()
-  for week in away.first..span.first {
-    if not (run.paused.has(week) or run.delivered.has(week)) {
-      too_late.push(today.delivery_date(week))
-    }
-  }
-
-  run.pause(span)
-  Trip {
+  (today, closed, trip) = (db.calendar(now), db.closed_weeks(), Trip { from, through })
+  (span, too_late) = weeks_to_pause(user, today, closed, run, trip)
+  moved = run.schedule(closed).filter(week => today.delivers_between(week, from, through))
+  run.add_trip(trip, span)
+  TripPlan {
     span,
     moved: moved.map(week => today.delivery_date(week)),
     ends: run.schedule(closed).last().map(week => today.delivery_date(week)),
@@ -97,29 +92,76 @@ export query plan_trip(
   }
 }
 
-// The pause stays within the trip, and the customer is told of any day in it that could still get a
-// bouquet.
-spec fn Trip.accounts_for(self, away: Span, run: Run, today: Calendar) -> Bool {
-  every week: Week {
-    if not away.has(week) {
-      not @span.has(week)
-    } else {
-      @span.has(week)
-        or run.paused.has(week)
-        or run.delivered.has(week)
-        or @too_late.has(today.delivery_date(week))
-    }
-  }
+// Returns the days that it was too late for, since a cutoff may have passed since the plan was
+// shown.
+export mutation add_trip(user: User, edit db: State, now: Now, id: Text, trip: Trip) -> List<Date> {
+  var opened = access.subscription(db, user, id)
+  (span, too_late) =
+    weeks_to_pause(user, db.calendar(now), db.closed_weeks(), opened.subscription.run, trip)
+  opened.subscription.run.add_trip(trip, span)
+  opened.save(edit db)
+  too_late
 }
 
-fn weeks_away(today: Calendar, from: Date, through: Date) -> Span {
-  if through < from {
+export mutation cancel_trip(user: User, edit db: State, now: Now, id: Text, trip: Trip) {
+  var opened = access.subscription(db, user, id)
+  today = db.calendar(now)
+  opened.subscription.run.cancel_trip(trip, today, access.earliest_week(user, today))
+  opened.save(edit db)
+}
+
+// Returns any weeks that the trip would pause, and the days that it's too late for. The span has
+// closed weeks too, so the pause still holds if the shop reopens.
+fn weeks_to_pause(
+  user: User,
+  today: Calendar,
+  closed: Set<Week>,
+  run: Run,
+  trip: Trip,
+) -> (Span?, List<Date>) {
+  if trip.through < trip.from {
     fail calls.invalid("The last day away can't be before the first.")
   }
 
-  deadlines.check_dates(today, from, through)
-  today.weeks_delivering(from, through)
-    else fail calls.invalid("There's no delivery day in those dates, so there's nothing to pause.")
+  deadlines.check_dates(today, trip.from, trip.through)
+  away = today.weeks_delivering(trip.from, trip.through) else return (none, [])
+
+  // A cutoff that has passed only matters if that week has a bouquet.
+  if run.schedule(closed).first_where(week => away.has(week)) is some(due) {
+    access.check_may_move(user, today, Span.just(due))
+  }
+
+  first = max(away.first, access.earliest_week(user, today))
+  var too_late = List<Date>()
+  for week in away.first..first {
+    if away.has(week) and not (run.is_paused(week) or run.delivered.has(week)) {
+      too_late.push(today.delivery_date(week))
+    }
+  }
+
+  if first > away.last { return (none, too_late) }
+  span = Span { first, last: away.last }
+  access.check_may_move(user, today, span)
+  check_undelivered(run, span)
+  (span, too_late)
+}
+
+// The pause stays within the trip, and the customer is told of any day in it that could still get a
+// bouquet.
+spec fn accounts_for(
+  trip: Trip,
+  weeks: Span?,
+  too_late: [Date],
+  run: Run,
+  today: Calendar,
+) -> Bool {
+  every week: Week {
+    if weeks is some(span) and span.has(week) {
+      today.delivers_between(week, trip.from, trip.through)
+    } else if today.delivers_between(week, trip.from, trip.through) {
+      run.is_paused(week) or run.delivered.has(week) or too_late.has(today.delivery_date(week))
+    }
+  }
 }
 
 fn check_undelivered(run: Run, span: Span) {

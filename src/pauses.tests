@@ -68,7 +68,7 @@ test "a trip may begin in a week whose cutoff has passed, unless that week has a
     wait(2 * 24h)
     (from, through) = (date("2027-03-04"), date("2027-03-14"))
     expect ann.send(Server.pauses.plan_trip(due, from, through)) fails e and e.message == too_late
-    expect ann.send(Server.pauses.plan_trip(not_due, from, through)) == Trip {
+    expect ann.send(Server.pauses.plan_trip(not_due, from, through)) == TripPlan {
       span: weeks(1, 1),
       moved: [date("2027-03-12")],
       ends: date("2027-03-26"),
@@ -85,7 +85,6 @@ test "a trip with impossible dates is refused in words" {
     (ann, id) = (joined("ann"), sell("ann", 2))
     for (from, through, reason) in [
       ("2027-03-20", "2027-03-10", "can't be before the first"),
-      ("2027-03-06", "2027-03-11", "no delivery day"),
       ("2026-03-06", "2026-03-20", "has already passed"),
       ("0027-03-06", "2027-03-20", "has already passed"),
       ("2027-03-06", "2207-03-20", "Check the year"),
@@ -93,6 +92,10 @@ test "a trip with impossible dates is refused in words" {
     ] {
       expect ann.send(Server.pauses.plan_trip(id, date(from), date(through))) fails e
         and e.message.contains(reason)
+      expect ann.send(Server.pauses.add_trip(id, Trip {
+        from: date(from),
+        through: date(through),
+      })) fails e and e.message.contains(reason)
     }
   })
 }
@@ -128,9 +131,9 @@ test "a customer sees what a trip would do, pauses for it, and cancels it" with 
     )
     tab.click("Pause these dates")
     expect figures(tab) == ["4", "0", "4", "Apr 16, 2027"]
-    expect tab.texts(css(".time-off p")) == ["Mar 12, 2027 – Mar 26, 2027", "Mar 19, 2027"]
-    expect tab.texts(css(".time-off small")) == ["Paused", "Shop closed: Vacation"]
-    tab.click("Cancel the pause for Mar 12, 2027 – Mar 26, 2027")
+    expect tab.texts(css(".time-off p")) == ["Mar 10, 2027 – Mar 28, 2027", "Mar 19, 2027"]
+    expect tab.texts(css(".time-off small")) == ["Trip", "Shop closed: Vacation"]
+    tab.click("Cancel the trip for Mar 10, 2027 – Mar 28, 2027")
     expect figures(tab) == ["4", "0", "4", "Apr 2, 2027"]
   })
 }
@@ -166,7 +169,7 @@ test "a pause whose year was mistyped doesn't pass for a short one" with test_ta
     tab.type("First day away", "2027-03-03")
     tab.type("Last day away", "2028-03-14")
     tab.click("Pause these dates")
-    expect tab.texts(css(".time-off p")) == ["Mar 5, 2027 – Mar 10, 2028"]
+    expect tab.texts(css(".time-off p")) == ["Mar 3, 2027 – Mar 14, 2028"]
     expect tab.is_visible("Next bouquet on Friday, March 17, 2028")
     expect signed_in("admin").open_tab("/running-out").texts(css(".renewals small"))
       == ["2 of 2 left · ends Mar 24, 2028"]

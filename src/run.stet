@@ -4,7 +4,7 @@
 // its dates are laid out afresh from that. So there's nothing to push along when a week is paused
 // or closed, and a week that's both can't be counted twice.
 import time { Date }
-import ./calendar { Span, Week }
+import ./calendar { Calendar, Span, Week }
 import ./run_proofs { dates_stay, no_more_than, earlier_weeks_are_spared, refunds_shorten }
 
 pub type Rhythm = weekly | every_other_week
@@ -14,14 +14,19 @@ pub table Rhythm.weeks_apart(self) -> Int {
   :every_other_week => 2
 }
 
+// The first and last days that a customer is away.
+pub data Trip { from: Date, through: Date }
+
 pub data Run {
   bought: Size,
   rhythm: Rhythm,
   first_week: Week,                    // The rhythm counts from here.
   delivered: Map<Week, Date> = Map(),  // These keep their dates if the delivery day is changed.
-  paused: Set<Week> = Set(),
+  paused: Set<Week> = Set(),           // These were paused on their own, whatever day they fall on.
   missed: Set<Week> = Set(),
   idle: Set<Week> = Set(),  // These went by while the run had no bouquet to send.
+  trips: Map<Trip, Set<Week>> = Map(),  // With the weeks resumed since each was entered.
+  away: Set<Week> = Set(),  // These are paused by a trip.
 } where delivered.size <= bought
 
 pub fn Run.remaining(self) -> Size { @bought - @delivered.size }
@@ -30,9 +35,11 @@ pub fn Run.is_in_rhythm(self, week: Week) -> Bool {
   week >= @first_week and (@rhythm is :weekly or (week - @first_week) % 2 == 0)
 }
 
+pub fn Run.is_paused(self, week: Week) -> Bool { @paused.has(week) or @away.has(week) }
+
 fn Run.is_free(self, closed: Set<Week>, week: Week) -> Bool {
   not (closed.has(week)
-    or @paused.has(week)
+    or @is_paused(week)
     or @delivered.has(week)
     or @missed.has(week)
     or @idle.has(week))
@@ -58,6 +65,7 @@ pub spec fn Run.can_take(self, closed: Set<Week>, week: Week) -> Bool {
     and (@rhythm is :weekly or (week - @first_week) % 2 == 0)
     and not closed.has(week)
     and not @paused.has(week)
+    and not @away.has(week)
     and not @delivered.has(week)
     and not @missed.has(week)
     and not @idle.has(week)
@@ -70,7 +78,7 @@ pub fn Run.schedule(self, closed: Set<Week>) -> List<Week> {
 
   // No flowers go to an empty house or come from a closed shop, and no week gets two bouquets.
   claim every week in result {
-    not @paused.has(week) and not closed.has(week) and not @delivered.has(week)
+    not (@paused.has(week) or @away.has(week) or closed.has(week) or @delivered.has(week))
   }
 
   claim every j in 0..result.size {
@@ -109,7 +117,10 @@ pub fn Run.pause(edit self, span: Span) {
 pub fn Run.resume(edit self, span: Span) {
   claim every week: Week {
     @paused.has(week) == ((old @paused).has(week) and not span.has(week))
+      and @away.has(week) == ((old @away).has(week) and not span.has(week))
   }
+
+  claim @notes_resumption(old self, span)
 
   claim every from: Week {
     if from <= span.first { (old self).differs_only_in_pauses(self, from) }
@@ -119,14 +130,32 @@ pub fn Run.resume(edit self, span: Span) {
     earlier_weeks_are_spared(old self, self, closed, span.first)
   }
 
-  @paused.retain(week => not span.has(week))
+  resumed = @paused.union(@away).filter(week => span.has(week))
+  for trip in @trips.keys() { @trips[trip].add_all(resumed) }
+  @paused.remove_all(resumed)
+  @away.remove_all(resumed)
 }
 
-// Returns whether the two runs are the same, apart from their pauses from this week on.
+// The run has the same trips, and each has taken note of just those of the weeks that were paused.
+pub spec fn Run.notes_resumption(self, was: Run, span: Span) -> Bool {
+  (every trip: Trip { @trips.has(trip) == was.trips.has(trip) }) and every trip, resumed in @trips {
+    every week: Week {
+      resumed.has(week) == (was.trips[trip].has(week) or (span.has(week) and was.is_paused(week)))
+    }
+  }
+}
+
+// Returns whether the two runs are the same, apart from their trips and which weeks are paused from
+// this one on.
 pub fn Run.differs_only_in_pauses(self, other: Run, from: Week) -> Bool {
-  other == Run { ..self, paused: other.paused }
-    and @paused.all(week => week >= from or other.paused.has(week))
-    and other.paused.all(week => week >= from or @paused.has(week))
+  other == Run { ..self, paused: other.paused, trips: other.trips, away: other.away }
+    and other.has_pauses_of(self, from)
+    and @has_pauses_of(other, from)
+}
+
+fn Run.has_pauses_of(self, other: Run, until: Week) -> Bool {
+  other.paused.all(week => week >= until or @is_paused(week))
+    and other.away.all(week => week >= until or @is_paused(week))
 }
 
 // Each week before this one has a bouquet just if it had one.
@@ -138,6 +167,55 @@ pub spec fn Run.keeps_dates_before(self, first: Week, was: Run, closed: Set<Week
       }
     }
   }
+}
+
+// ## Trips
+
+// The week's delivery day is in one of the trips, and nobody has resumed it since that was entered.
+pub spec fn Run.is_on_a_trip(self, today: Calendar, week: Week) -> Bool {
+  any trip, resumed in @trips {
+    today.delivers_between(week, trip.from, trip.through) and not resumed.has(week)
+  }
+}
+
+fn Run.weeks_on_trips(self, today: Calendar) -> Set<Week> {
+  claim every week: Week { result.has(week) == @is_on_a_trip(today, week) }
+
+  var weeks = Set<Week>()
+  for trip, resumed in @trips {
+    span = today.weeks_delivering(trip.from, trip.through) else continue
+    for week in span.first..=span.last {
+      if not resumed.has(week) { weeks.add(week) }
+    }
+  }
+
+  weeks
+}
+
+// `weeks` has those that it's not too late to pause. The same dates again start the trip afresh.
+pub fn Run.add_trip(edit self, trip: Trip, weeks: Span?) {
+  @trips[trip] = Set()
+  span = weeks else return
+  for week in span.first..=span.last { @away.add(week) }
+}
+
+// Frees the weeks that no other trip needs. Those before `earliest` stay paused, on their own.
+pub fn Run.cancel_trip(edit self, trip: Trip, today: Calendar, earliest: Week) {
+  needed = @weeks_on_trips(today)
+  @trips.swap_remove(trip)
+  freed = needed.difference(@weeks_on_trips(today)).intersection(@away)
+  @away.remove_all(freed)
+  @paused.add_all(freed.filter(week => week < earliest))
+}
+
+// Moves the trips' pauses to the weeks whose new delivery day is in them.
+pub fn Run.follow_trips(edit self, today: Calendar) {
+  settled = @away.filter(week => @is_settled(today, week))
+  @away = settled.union(@weeks_on_trips(today).filter(week => not @is_settled(today, week)))
+}
+
+fn Run.is_settled(self, today: Calendar, week: Week) -> Bool {
+  week < today.upcoming_week() or @delivered.has(week) or @missed.has(week)
 }
 
 // ## Deliveries

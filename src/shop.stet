@@ -2,7 +2,7 @@
 import calls { Edit }
 import tzdata
 import server/backend { Now, Staff, User }
-import ./access { saved_run }
+import ./access { keeps_its_recipient, saved_run }
 import ./calendar { Calendar, Week }
 import ./deadlines
 import ./rules { keeps_its_past }
@@ -29,7 +29,7 @@ export mutation update(staff: Staff, edit db: State, now: Now, change: Edit<Shop
   db.shop = shop
   today = db.calendar(now)
   check_same_past(florist, db, closed, was, today)
-  wake_runs(florist, edit db, today.first_open_week())
+  adjust_runs(florist, edit db, was, today)
   shop
 }
 
@@ -50,34 +50,56 @@ fn check_same_past(florist: User, db: State, closed: Set<Week>, was: Calendar, t
   }
 }
 
-// New settings can reopen a week that some runs had set aside because its cutoff had passed.
-fn wake_runs(florist: User, edit db: State, first_open: Week) {
-  claim only_wakes(old db, db, first_open)
+fn adjust_runs(florist: User, edit db: State, was: Calendar, today: Calendar) {
+  claim every id: Text { is_adjusted_in(old db, db, id, was, today) }
 
   for id in db.subscriptions.all().keys() {
-    invariant only_wakes(old db, db, first_open)
-
     var opened = access.subscription(db, florist, id)
-    if opened.subscription.run.idle.all(week => week < first_open) { continue }
-    opened.subscription.run.wake_from(first_open)
+    run = adjusted(opened.subscription.run, was, today)
+    if run == opened.subscription.run { continue }
+    opened.subscription.run = run
     opened.save(edit db)
   }
 }
 
-// Each subscription is as it was, or has just had its idle weeks from `first_open` on freed.
-spec fn only_wakes(before: State, after: State, first_open: Week) -> Bool {
-  every id: Text {
-    identical(after.subscriptions.row(id), before.subscriptions.row(id))
-      or (saved_run(before, id) is some(was)
-        and saved_run(after, id) is some(run)
-        and is_woken(was, run, first_open))
-  }
+fn adjusted(saved: Run, was: Calendar, today: Calendar) -> Run {
+  var run = copy saved
+
+  // New settings can reopen a week that the run had set aside because its cutoff had passed.
+  run.wake_from(today.first_open_week())
+  if today.timetable.delivery_day != was.timetable.delivery_day { run.follow_trips(today) }
+
+  run
 }
 
-spec fn is_woken(was: Run, run: Run, first_open: Week) -> Bool {
-  identical(run, Run { ..was, idle: run.idle })
+spec fn is_adjusted_in(
+  before: State,
+  after: State,
+  id: Str,
+  was: Calendar,
+  today: Calendar,
+) -> Bool {
+  saved = saved_run(before, id) else return after.subscriptions.row(id) is none
+  keeps_its_recipient(before, after, id)
+    and saved_run(after, id) is some(run)
+    and is_adjusted(saved, run, was, today)
+}
+
+// The run gets back its idle weeks that are open again. If the delivery day has changed, its trips
+// pause just the weeks whose new day is in them, apart from those that are marked or have passed.
+spec fn is_adjusted(saved: Run, run: Run, was: Calendar, today: Calendar) -> Bool {
+  has_new_day = today.timetable.delivery_day != was.timetable.delivery_day
+  identical(run, Run { ..saved, idle: run.idle, away: run.away })
     and (every week: Week {
-      run.idle.has(week) == (was.idle.has(week) and week < first_open)
+      run.idle.has(week) == (saved.idle.has(week) and week < today.first_open_week())
     })
-    and every closed: Set<Week> { run.keeps_dates_before(first_open, was, closed) }
+    and (every week: Week {
+      is_marked = saved.delivered.has(week) or saved.missed.has(week)
+      if has_new_day and week >= today.upcoming_week() and not is_marked {
+        run.away.has(week) == saved.is_on_a_trip(today, week)
+      } else {
+        run.away.has(week) == saved.away.has(week)
+      }
+    })
+    and every closed: Set<Week> { run.keeps_dates_before(today.upcoming_week(), saved, closed) }
 }

@@ -4,7 +4,7 @@ import zone { LocalTime }
 import server/backend { Now, User }
 import ./access { Opened }
 import ./calendar { Calendar, DatedSpan, Week }
-import ./run { Rhythm }
+import ./run { Rhythm, Trip }
 import ./state { Customer, Delivery, Payment, State, Subscription }
 import ./timeline { Slot }
 
@@ -42,8 +42,9 @@ pub data Details {
   balance: Balance,
   slots: List<Slot>,
   may_manage: Bool,
-  may_move_from: Week,      // The first week that this user may pause or resume.
-  pauses: List<DatedSpan>,  // Those that they may still cancel.
+  may_move_from: Week,  // The first week that this user may pause or resume.
+  pauses: List<DatedSpan>,  // Those that they may still cancel, outside any trip.
+  trips: List<Trip>,  // Those that aren't over, in order.
   next: Date?,
   next_cutoff: LocalTime?,  // The cutoff for the next bouquet, unless it has passed.
   ends: Date?,              // The day of the last bouquet, which may have passed.
@@ -63,7 +64,8 @@ fn details(db: State, user: User, today: Calendar, opened: Opened) -> Details {
   closed = db.closed_weeks()
   slots = timeline.slots(run, closed, today)
   may_move_from = access.earliest_week(user, today)
-  pauses = calendar.spans(run.paused.keys().filter(week => week >= may_move_from), (_, _) => true)
+  paused = run.paused.keys().filter(week => week >= may_move_from and not run.away.has(week))
+  trips = run.trips.keys().filter(trip => trip.through >= today.date())
   next = timeline.next_bouquet(slots)
   Details {
     id: opened.id,
@@ -74,7 +76,8 @@ fn details(db: State, user: User, today: Calendar, opened: Opened) -> Details {
     balance: balance_of(opened),
     may_manage: access.is_florist(user),
     may_move_from,
-    pauses: pauses.map(span => today.dated(span)),
+    pauses: calendar.spans(paused, (_, _) => true).map(span => today.dated(span)),
+    trips: trips.sorted_by(trip => (trip.from, trip.through)),
     next: next?.date,
     next_cutoff: if next is some(slot) { today.coming_cutoff(slot.week) } else { none },
     ends: timeline.end_date(slots),

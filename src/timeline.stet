@@ -29,13 +29,14 @@ pub fn slots(run: Run, closed: Set<Week>, today: Calendar) -> List<Slot> {
   }
 
   last = bouquets.last() else return []
-  skipped =
-    (run.paused.keys() + closed.keys()).filter(week => run.is_in_rhythm(week) and week < last)
-  prove every week in skipped { run.paused.has(week) or closed.has(week) }
+  skipped = (run.paused.keys() + run.away.keys() + closed.keys()).filter(
+    week => run.is_in_rhythm(week) and week < last
+  )
+  prove every week in skipped { run.is_paused(week) or closed.has(week) }
   weeks = Set.of(bouquets + skipped + run.missed.keys()).keys().sorted()
   prove every week in bouquets { weeks.has(week) }
   prove every week in weeks {
-    bouquets.has(week) or run.paused.has(week) or closed.has(week) or run.missed.has(week)
+    bouquets.has(week) or run.is_paused(week) or closed.has(week) or run.missed.has(week)
   }
 
   weeks.map(week => Slot {
@@ -55,6 +56,6 @@ fn status_of(run: Run, closed: Set<Week>, today: Calendar, week: Week) -> Status
   if run.delivered.has(week) { return :delivered }
   if run.missed.has(week) { return :missed }
   if closed.has(week) { return :closed }
-  if run.paused.has(week) { return :paused }
+  if run.is_paused(week) { return :paused }
   if week < today.upcoming_week() { :unmarked } else { :scheduled }
 }

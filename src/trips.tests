@@ -1,20 +1,29 @@
 // Trips, and what becomes of them when the shop changes its delivery day.
 import random
 import test_tabs { css }
-import time { Date }
-import server/scenarios { TestClient, wait }
+import server/scenarios { TestClient, anonymous, wait }
 import ./account { joined, signed_in }
-import ./calendar { Weekday, weeks }
+import ./calendar { Weekday, week, weeks }
 import ./closures
 import ./deadlines
+import ./deliveries { marking }
 import ./diary { date_of }
 import ./main { play }
 import ./pauses
+import ./run { Trip }
 import ./sales { sell }
 import ./shop { move_to }
 import ./subscriptions { dates }
 
 with scenarios
+
+pub fn in_march(from: Int, through: Int) -> Trip {
+  Trip { from: date_of(from - 1), through: date_of(through - 1) }
+}
+
+pub fn enter(client: TestClient, id: Str, trip: Trip) {
+  _ = client.send(Server.pauses.add_trip(id, trip))
+}
 
 test "a trip keeps its dates, and its pause follows the delivery day" with test_tabs {
   play(() => {
@@ -34,9 +43,127 @@ test "a trip keeps its dates, and its pause follows the delivery day" with test_
   })
 }
 
-fn enter(customer: TestClient, id: Str, from: Date, through: Date) {
-  plan = customer.send(Server.pauses.plan_trip(id, from, through))
-  customer.send(Server.pauses.pause(id, plan.span))
+test "a trip with no delivery day in it is kept, and can be canceled" with test_tabs {
+  play(() => {
+    (ann, id) = (joined("ann"), sell("ann", 4))
+    enter(ann, id, in_march(13, 14))
+    expect dates(ann, id) == ["March 5", "March 12", "March 19", "March 26"]
+    tab = ann.open_tab("/")
+    tab.click("Pause Mar 26")
+    expect tab.texts(css(".time-off p")) == ["Mar 13, 2027 – Mar 14, 2027", "Mar 26, 2027"]
+    move_to(:saturday)
+    expect dates(ann, id) == ["March 6", "March 20", "April 3", "April 10"]
+    tab.click("Cancel the trip for Mar 13, 2027 – Mar 14, 2027")
+    expect dates(ann, id) == ["March 6", "March 13", "March 20", "April 3"]
+    expect tab.texts(css(".time-off p")) == ["Mar 27, 2027"]
+  })
+}
+
+test "a week that was resumed stays so, until the trip is entered again" {
+  play(() => {
+    (ann, id) = (joined("ann"), sell("ann", 4))
+    enter(ann, id, in_march(8, 28))
+    ann.send(Server.pauses.resume(id, weeks(2, 2)))
+    expect dates(ann, id) == ["March 5", "March 19", "April 2", "April 9"]
+    move_to(:saturday)
+    expect dates(ann, id) == ["March 6", "March 20", "April 3", "April 10"]
+    enter(ann, id, in_march(8, 28))
+    move_to(:friday)
+    expect dates(ann, id) == ["March 5", "April 2", "April 9", "April 16"]
+    expect ann.send(Server.subscriptions.one(id)).trips == [in_march(8, 28)]
+  })
+}
+
+test "a trip frees no week that's paused on its own or by another trip" {
+  is_canceled = each(true, false)
+  play(() => {
+    (ann, id) = (joined("ann"), sell("ann", 2))
+    ann.send(Server.pauses.pause(id, weeks(1, 1)))
+    for trip in [in_march(12, 12), in_march(19, 19), in_march(18, 21)] { enter(ann, id, trip) }
+    expect ann.send(Server.subscriptions.one(id)).pauses.is_empty()
+    if is_canceled {
+      for day in [12, 19] { ann.send(Server.pauses.cancel_trip(id, in_march(day, day))) }
+      expect dates(ann, id) == ["March 5", "March 26"]
+    }
+
+    move_to(:saturday)
+    expect dates(ann, id) == ["March 6", "March 27"]
+  })
+}
+
+test "the cutoff doesn't stop a trip from following the delivery day" {
+  play(() => {
+    (ann, early, late) = (joined("ann"), sell("ann", 1), sell("ann", 1))
+    enter(ann, early, in_march(4, 5))
+    enter(ann, late, in_march(6, 7))
+    wait(2 * 24h)
+    move_to(:saturday)
+    expect dates(ann, early) == ["March 6"] and dates(ann, late) == ["March 13"]
+  })
+}
+
+test "a trip's week stays as it is if its new day has passed" {
+  play(() => {
+    (ann, id) = (joined("ann"), sell("ann", 1))
+    enter(ann, id, in_march(4, 5))
+    wait(2 * 24h)
+    move_to(:tuesday)
+    expect dates(ann, id) == ["March 9"]
+  })
+}
+
+test "a trip's week stays as it is if it's marked" {
+  outcome = each(deliveries.Mark.delivered, deliveries.Mark.missed)
+  play(() => {
+    (florist, id) = (signed_in("admin"), sell("ann", 1))
+    enter(florist, id, in_march(6, 7))
+    florist.send(marking(id, 0, outcome))
+    move_to(:saturday)
+    florist.send(Server.deliveries.unmark(id, week(0), outcome))
+    expect dates(florist, id) == ["March 6"]
+  })
+}
+
+test "canceling a trip frees a week past its cutoff only for a florist" {
+  play(() => {
+    (ann, hers, theirs) = (joined("ann"), sell("ann", 1), sell("ann", 1))
+    for id in [hers, theirs] { enter(ann, id, in_march(4, 14)) }
+    wait(2 * 24h)
+    ann.send(Server.pauses.cancel_trip(hers, in_march(4, 14)))
+    signed_in("admin").send(Server.pauses.cancel_trip(theirs, in_march(4, 14)))
+    expect dates(ann, hers) == ["March 12"] and dates(ann, theirs) == ["March 5"]
+    move_to(:saturday)
+    expect dates(ann, hers) == ["March 13"]
+  })
+}
+
+test "nobody can enter or cancel someone else's trip" {
+  play(() => {
+    (ann, bo, id) = (joined("ann"), joined("bo"), sell("ann", 2))
+    enter(ann, id, in_march(8, 14))
+    canceling = Server.pauses.cancel_trip(id, in_march(8, 14))
+    expect enter(bo, id, in_march(1, 7)) fails e and e.kind is :not_found
+    expect bo.send(canceling) fails e and e.kind is :not_found
+    expect anonymous().send(canceling) fails e and e.kind is :signed_out
+    expect dates(ann, id) == ["March 5", "March 19"]
+  })
+}
+
+test "a customer is told if a cutoff passes while they're entering a trip" with test_tabs {
+  play(() => {
+    (ann, _) = (joined("ann"), sell("ann", 2, from: 1))
+    wait(32h + 59m)
+    tab = ann.open_tab("/")
+    wait(50s)
+    tab.click("Pause for a trip")
+    tab.type("First day away", "2027-03-04")
+    tab.type("Last day away", "2027-03-09")
+    expect tab.count(css("dialog .warning")) == 0
+    wait(11s)
+    tab.click("Pause these dates")
+    expect tab.screen().contains("This pause won't cover Mar 5")
+    expect tab.texts(css(".time-off p")) == ["Mar 4, 2027 – Mar 9, 2027"]
+  })
 }
 
 test "on any delivery day, bouquets come in the first weeks when the customer is home" {
@@ -46,8 +173,8 @@ test "on any delivery day, bouquets come in the first weeks when the customer is
     var rng = random.new(seed), days_away = Set<Int>()
     for _ in 0..3 {
       first = rng.below(50)
-      last = first + 6 + rng.below(10)
-      enter(ann, id, date_of(first), date_of(last))
+      last = first + rng.below(16)
+      enter(ann, id, Trip { from: date_of(first), through: date_of(last) })
       for day in first..=last { days_away.add(day) }
     }
 

@@ -1,4 +1,4 @@
-// The pauses and the closures that are still ahead, including any after the run's last bouquet.
+// The trips, pauses and closures that are still ahead, including any after the run's last bouquet.
 import ../../src/closures
 import ../../src/pauses
 import ../../src/subscriptions { Details }
@@ -10,6 +10,19 @@ pub view TimeOff(details: Details) {
   <section>
     <header><h2>"Pauses and closures"</h2></header>
     <ul class="list time-off">
+      for trip in details.trips key "{trip.from} {trip.through}" {
+        days = words.date_range(trip.from, trip.through)
+        <li>
+          <div><p>{days}</p><small>"Trip"</small></div>
+          <button
+            class="small"
+            aria-label="Cancel the trip for {days}"
+            on.click={await Server.pauses.cancel_trip(details.id, trip)}
+          >
+            "Cancel trip"
+          </button>
+        </li>
+      }
       for pause in details.pauses key pause.span.first {
         <li>
           <div><p>{words.days(pause)}</p><small>"Paused"</small></div>
@@ -31,7 +44,7 @@ pub view TimeOff(details: Details) {
             </div>
           </li>
         }
-        if upcoming.is_empty() and details.pauses.is_empty() {
+        if upcoming.is_empty() and details.pauses.is_empty() and details.trips.is_empty() {
           <li class="muted">"Nothing further is planned."</li>
         }
       }

@@ -3,7 +3,8 @@ import locale
 import time { Date }
 import widgets/dialog
 import widgets/toasts
-import ../../src/pauses { Trip }
+import ../../src/pauses { TripPlan }
+import ../../src/run { Trip }
 import ./layout { Field }
 import ./words
 
@@ -19,7 +20,7 @@ pub view TripDialog(id: Text, on.close) {
         <Field label="Last day away" type="date" value={edit @through}/>
       </div>
       if @from is some(from) and @through is some(through) {
-        <TripPlan id={id} from={from} through={through} on.close={on.close()}/>
+        <TripPreview id={id} from={from} through={through} on.close={on.close()}/>
       } else {
         <p class="muted">"Any bouquet in those dates moves to the end of the run."</p>
         <footer class="row"><button class="end" on.click={on.close()}>"Cancel"</button></footer>
@@ -28,7 +29,7 @@ pub view TripDialog(id: Text, on.close) {
   </dialog.Dialog>
 }
 
-view TripPlan(id: Text, from: Date, through: Date, on.close) {
+view TripPreview(id: Text, from: Date, through: Date, on.close) {
   live plan = Server.pauses.plan_trip(id, from, through)
 
   if @plan.failure is some(refusal) {
@@ -36,9 +37,7 @@ view TripPlan(id: Text, from: Date, through: Date, on.close) {
   } else if @plan is some(trip) {
     <p class="alert" role="status">{outcome(trip)}</p>
     for day in trip.too_late key "{day}" {
-      <p class="alert warning" role="status">
-        "This pause won't cover {words.day(day)}, whose cutoff has passed. The shop could still add a bouquet on that day, so tell them you're away."
-      </p>
+      <p class="alert warning" role="status">{too_late_for(day)}</p>
     }
   }
   <footer class="row">
@@ -47,8 +46,10 @@ view TripPlan(id: Text, from: Date, through: Date, on.close) {
       <button
         class="primary"
         on.click={
-          await Server.pauses.pause(id, trip.span)
+          too_late = await Server.pauses.add_trip(id, Trip { from, through })
           toasts.show("The pause is saved.", kind: :success)
+          for day in too_late { toasts.show(too_late_for(day), kind: :warning, duration: 0s) }
+
           await on.close()
         }
       >
@@ -58,7 +59,7 @@ view TripPlan(id: Text, from: Date, through: Date, on.close) {
   </footer>
 }
 
-fn outcome(trip: Trip) -> Text {
+fn outcome(trip: TripPlan) -> Text {
   if trip.ends is some(ends) and not trip.moved.is_empty() {
     days = locale.list(trip.moved.map(words.day))
     "This moves {words.bouquets(trip.moved.size)} ({days}), so the last one will come on {locale.date(ends)}."
@@ -67,4 +68,8 @@ fn outcome(trip: Trip) -> Text {
   } else {
     "No bouquet is due in those dates now."
   }
+}
+
+fn too_late_for(day: Date) -> Text {
+  "This pause won't cover {words.day(day)}, whose cutoff has passed. The shop could still add a bouquet on that day, so tell them you're away."
 }

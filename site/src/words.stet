@@ -14,12 +14,10 @@ pub fn long_day(date: Date) -> Text { "{locale.date(date, :weekday)}, {day(date)
 
 pub fn date_or_dash(date: Date?) -> Text { date.map(it => locale.date(it)) else "–" }
 
-pub fn days(weeks: DatedSpan) -> Text {
-  if weeks.from == weeks.through {
-    locale.date(weeks.from)
-  } else {
-    "{locale.date(weeks.from)} – {locale.date(weeks.through)}"
-  }
+pub fn days(weeks: DatedSpan) -> Text { date_range(weeks.from, weeks.through) }
+
+pub fn date_range(from: Date, through: Date) -> Text {
+  if from == through { locale.date(from) } else { "{locale.date(from)} – {locale.date(through)}" }
 }
 
 pub fn cutoff(at: LocalTime) -> Text { "{long_day(at.date)} at {locale.time(at.time)}" }
