@@ -23,6 +23,9 @@ fn Place.offset(self, now: Moment) -> Duration {
   }
 }
 
+// A trip, with the weeks that were resumed after it was written down.
+pub data Absence { first_day: Int, last_day: Int, resumed: Set<Int> = Set() }
+
 // One subscription's page. `due` has the weeks of the bouquets that aren't marked, in order.
 pub data Card {
   bought: Int = 0,
@@ -32,6 +35,8 @@ pub data Card {
   delivered: Map<Int, Date> = Map(),
   missed: Set<Int> = Set(),
   paused: Set<Int> = Set(),
+  on_their_own: Set<Int> = Set(),  // The paused weeks that don't depend on a trip.
+  absences: List<Absence> = [],
   too_late: Set<Int> = Set(),  // Turns whose cutoff had passed when a bouquet was written in.
 }
 
@@ -44,6 +49,9 @@ pub data Diary {
 }
 
 // ## The clock
+
+// A season stays within these weeks.
+pub const all_weeks: List<Int> = List.filled_by(100, i => i)
 
 pub fn date_of(day: Int) -> Date { date("2027-03-01").plus_days(day) else panic("it's near") }
 
@@ -129,20 +137,75 @@ fn Diary.may_move(self, weeks: [Int], is_florist: Bool) -> Bool {
   not weeks.any(week => if is_florist { @has_passed(week) } else { @is_locked(week) })
 }
 
+fn Diary.skip(edit self, at: Int, week: Int) {
+  @cards[at].paused.add(week)
+  @move_to_end(at, week)
+}
+
+fn Diary.stop_skipping(edit self, at: Int, week: Int) {
+  @cards[at].paused.swap_remove(week)
+  @bring_back(at, week)
+}
+
 pub fn Diary.pause(edit self, at: Int, weeks: [Int], is_florist: Bool) -> Bool {
-  @cards[at].paused.extend(weeks)
-  for week in weeks { @move_to_end(at, week) }
+  @cards[at].on_their_own.extend(weeks)
+  for week in weeks { @skip(at, week) }
 
   @may_move(weeks, is_florist) and not weeks.any(week => @cards[at].delivered.has(week))
 }
 
 pub fn Diary.resume(edit self, at: Int, weeks: [Int], is_florist: Bool) -> Bool {
   for week in weeks {
-    @cards[at].paused.swap_remove(week)
-    @bring_back(at, week)
+    if not @cards[at].paused.has(week) { continue }
+    for edit absence in @cards[at].absences { absence.resumed.add(week) }
+    @cards[at].on_their_own.swap_remove(week)
+    @stop_skipping(at, week)
   }
 
   @may_move(weeks, is_florist)
+}
+
+fn Diary.falls_in(self, absence: Absence, week: Int) -> Bool {
+  absence.first_day <= @delivery_day(week) <= absence.last_day and not absence.resumed.has(week)
+}
+
+fn Diary.is_absent(self, at: Int, week: Int) -> Bool {
+  @cards[at].absences.any(it => @falls_in(it, week))
+}
+
+pub fn Diary.go_away(edit self, at: Int, first_day: Int, last_day: Int, is_florist: Bool) -> Bool {
+  absence = Absence { first_day, last_day }
+  @cards[at].absences.retain(it => (it.first_day, it.last_day) != (first_day, last_day))
+  @cards[at].absences.push(absence)
+  for week in all_weeks.filter(it => @falls_in(absence, it)) {
+    if @may_move([week], is_florist) {
+      if @cards[at].delivered.has(week) { return false }
+      @skip(at, week)
+    } else if @cards[at].due.has(week) {
+      return false
+    }
+  }
+
+  first_day >= @today()
+}
+
+pub fn Diary.stay_home(
+  edit self,
+  at: Int,
+  first_day: Int,
+  last_day: Int,
+  is_florist: Bool,
+) -> Bool {
+  place = @cards[at].absences.find_where(it => (it.first_day, it.last_day) == (first_day, last_day))
+    else return true
+  absence = @cards[at].absences.remove(place)
+  for week in @cards[at].paused.keys() {
+    if not @falls_in(absence, week) or @is_absent(at, week) { continue }
+    if not @may_move([week], is_florist) { @cards[at].on_their_own.add(week) }
+    if not @cards[at].on_their_own.has(week) { @stop_skipping(at, week) }
+  }
+
+  true
 }
 
 pub fn Diary.close(edit self, weeks: [Int]) -> Bool {
@@ -224,11 +287,23 @@ fn Diary.overdue(self) -> Int {
   @cards.sum(card => card.due.count(week => @has_passed(week)))
 }
 
+fn Diary.go_over_absences(edit self, at: Int) {
+  for week in all_weeks.filter(it => not @has_passed(it)) {
+    if @cards[at].delivered.has(week) or @cards[at].missed.has(week) { continue }
+    if @is_absent(at, week) {
+      @skip(at, week)
+    } else if not @cards[at].on_their_own.has(week) {
+      @stop_skipping(at, week)
+    }
+  }
+}
+
 pub fn Diary.change_settings(edit self, place: Place, timetable: Timetable) -> Bool {
-  were_overdue = @overdue()
+  (were_overdue, has_new_day) = (@overdue(), timetable.delivery_day != @timetable.delivery_day)
   (@place, @timetable) = (place, timetable)
   if @overdue() != were_overdue { return false }
   for at in 0..@cards.size {
+    if has_new_day { @go_over_absences(at) }
     reopened = @cards[at].too_late.keys().filter(week => not @is_locked(week))
     for week in reopened {
       @cards[at].too_late.swap_remove(week)

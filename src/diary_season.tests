@@ -1,6 +1,6 @@
 // Drawn seasons with several subscriptions, in which the time zone and the timetable keep changing.
 // The server has to accept just the steps that the diary does, and then show just what it has.
-import calls { Edit, ExportCall, Seen }
+import calls { Edit, Seen }
 import random { Rng }
 import server/scenarios { TestClient, wait }
 import ./account { joined, signed_in }
@@ -9,11 +9,11 @@ import ./board
 import ./calendar { Timetable, Weekday, week, weeks }
 import ./closures
 import ./deliveries
-import ./diary { Card, Diary, Place, date_of }
+import ./diary { Card, Diary, Place, all_weeks, date_of }
 import ./main { play }
 import ./pauses
 import ./roster { Standing }
-import ./run { Rhythm }
+import ./run { Rhythm, Trip }
 import ./sales { sell }
 import ./shop
 import ./state { Shop }
@@ -28,6 +28,8 @@ const owners: [Str] = ["ann", "ann", "bo"]
 type Kind =
   | pause
   | resume
+  | go_away
+  | stay_home
   | close
   | reopen
   | deliver
@@ -65,13 +67,14 @@ fn draw_delay(edit rng: Rng, diary: Diary) -> Duration {
 }
 
 // `at` is the subscription, and `batch` has all those that a mark is for. `count` is a number of
-// weeks or of bouquets.
+// weeks or of bouquets, and `days` has a trip's first and last.
 data Step {
   kind: Kind,
   at: Int,
   batch: List<Int>,
   week: Int,
   count: Int,
+  days: (Int, Int),
   rhythm: Rhythm,
   actor: Text,
 }
@@ -89,6 +92,7 @@ fn Step.draw(edit rng: Rng, diary: Diary) -> Step {
     else => []
   }
 
+  leaving = diary.today() + rng.below(10) - 1
   Step {
     kind,
     at,
@@ -99,8 +103,13 @@ fn Step.draw(edit rng: Rng, diary: Diary) -> Step {
       fitting[rng.below(min(fitting.size, 2))]
     },
     count: 1 + rng.below(2),
+    days: if card.absences.last() is some(latest) and (kind is :stay_home or rng.below(8) == 0) {
+      (latest.first_day, latest.last_day)
+    } else {
+      (leaving, leaving + rng.below(pick(edit rng, [4, 40])))
+    },
     rhythm: pick(edit rng, Rhythm.all),
-    actor: if kind is :pause | :resume {
+    actor: if kind is :pause | :resume | :go_away | :stay_home {
       pick(edit rng, [owners[at], owners[at], "bo", "admin"])
     } else {
       "admin"
@@ -114,6 +123,8 @@ fn Step.write(self, edit diary: Diary) -> Bool {
   match @kind {
     :pause => diary.pause(@at, span, is_florist)
     :resume => diary.resume(@at, span, is_florist)
+    :go_away => diary.go_away(@at, @days.0, @days.1, is_florist)
+    :stay_home => diary.stay_home(@at, @days.0, @days.1, is_florist)
     :close => diary.close(span)
     :reopen => diary.reopen(span)
     :deliver => @batch.all(at => diary.deliver(at, @week))
@@ -126,21 +137,25 @@ fn Step.write(self, edit diary: Diary) -> Bool {
   }
 }
 
-fn Step.call(self, all: [Details]) -> ExportCall<()> {
+fn Step.send(self, actor: TestClient, all: [Details]) {
   (shown, span) = (all[@at], weeks(@week, @week + @count - 1))
   batch = @batch.map(at => copy all[at].id)
+  trip = Trip { from: date_of(@days.0), through: date_of(@days.1) }
   match @kind {
-    :pause => Server.pauses.pause(shown.id, span)
-    :resume => Server.pauses.resume(shown.id, span)
-    :close => Server.closures.close(span, "")
-    :reopen => Server.closures.reopen(span)
-    :deliver => Server.deliveries.mark(batch, week(@week), :delivered)
-    :miss => Server.deliveries.mark(batch, week(@week), :missed)
-    :undo_delivery => Server.deliveries.unmark(shown.id, week(@week), :delivered)
-    :undo_miss => Server.deliveries.unmark(shown.id, week(@week), :missed)
-    :renew => Server.sales.renew(Seen.of(shown.balance), @count, "")
-    :refund => Server.sales.refund(Seen.of(shown.balance), @count, "")
-    :reschedule => Server.amendments.reschedule(Seen.of(shown.timing), @rhythm, week(@week))
+    :pause => actor.send(Server.pauses.pause(shown.id, span))
+    :resume => actor.send(Server.pauses.resume(shown.id, span))
+    :go_away => _ = actor.send(Server.pauses.add_trip(shown.id, trip))
+    :stay_home => actor.send(Server.pauses.cancel_trip(shown.id, trip))
+    :close => actor.send(Server.closures.close(span, ""))
+    :reopen => actor.send(Server.closures.reopen(span))
+    :deliver => actor.send(Server.deliveries.mark(batch, week(@week), :delivered))
+    :miss => actor.send(Server.deliveries.mark(batch, week(@week), :missed))
+    :undo_delivery => actor.send(Server.deliveries.unmark(shown.id, week(@week), :delivered))
+    :undo_miss => actor.send(Server.deliveries.unmark(shown.id, week(@week), :missed))
+    :renew => actor.send(Server.sales.renew(Seen.of(shown.balance), @count, ""))
+    :refund => actor.send(Server.sales.refund(Seen.of(shown.balance), @count, ""))
+    :reschedule =>
+      actor.send(Server.amendments.reschedule(Seen.of(shown.timing), @rhythm, week(@week)))
   }
 }
 
@@ -149,9 +164,6 @@ fn weeks_apart(rhythm: Rhythm) -> Int {
 }
 
 // ## What the screens should show
-
-// A season stays within these weeks.
-const all_weeks: List<Int> = List.filled_by(100, i => i)
 
 fn first_open(diary: Diary) -> Int { all_weeks.count(it => diary.is_locked(it)) }
 
@@ -195,6 +207,9 @@ fn expect_customer_sees(shown: Details, diary: Diary, card: Card) {
   expect shown.next == next.map(it => date_of(diary.delivery_day(it)))
   expect shown.ends == slots.last_where(it => it.number == card.bought)?.date
   expect shown.timing.next_week == card.due.first().map(week)
+  trips = card.absences.map(it => (it.first_day, it.last_day)).filter(it => it.1 >= diary.today())
+  expect shown.trips
+    == trips.sorted().map(it => Trip { from: date_of(it.0), through: date_of(it.1) })
   expect shown.may_move_from == week(first_open(diary))
   cutoff =
     shown.next_cutoff.map(it => (it.date.at(it.time) - date_of(0).start_of_day()).ms() / 60_000)
@@ -280,11 +295,11 @@ fn take_step(step: Step, people: Map<Text, TestClient>, shown: [Details], edit d
   var written = copy diary
   is_allowed = step.write(edit written)
   if is_allowed {
-    people[step.actor].send(step.call(shown))
+    step.send(people[step.actor], shown)
     diary = written
   } else {
     may_see = step.actor == "admin" or step.actor == owners[step.at]
-    expect people[step.actor].send(step.call(shown)) fails e
+    expect step.send(people[step.actor], shown) fails e
       and e.kind == if may_see { :invalid } else { :not_found }
   }
 }
@@ -296,7 +311,7 @@ test "through a whole season, the server agrees with a paper diary" {
     var rng = random.new(seed)
     var diary = open_shop(edit rng), people = sign_all_in(), signed_in_at = diary.now
     var shown = seen_by_customers(people)
-    for _ in 0..100 {
+    for _ in 0..120 {
       diary.now += draw_delay(edit rng, diary)
       wait(diary.now - Clock.now(), jumps: 1)
 

@@ -24,9 +24,9 @@ pub data Run {
   delivered: Map<Week, Date> = Map(),  // These keep their dates if the delivery day is changed.
   paused: Set<Week> = Set(),           // These were paused on their own, whatever day they fall on.
   missed: Set<Week> = Set(),
-  idle: Set<Week> = Set(),  // These went by while the run had no bouquet to send.
+  idle: Set<Week> = Set(),              // These went by while the run had no bouquet to send.
   trips: Map<Trip, Set<Week>> = Map(),  // With the weeks resumed since each was entered.
-  away: Set<Week> = Set(),  // These are paused by a trip.
+  away: Set<Week> = Set(),              // These are paused by a trip.
 } where delivered.size <= bought
 
 pub fn Run.remaining(self) -> Size { @bought - @delivered.size }

@@ -42,9 +42,9 @@ pub data Details {
   balance: Balance,
   slots: List<Slot>,
   may_manage: Bool,
-  may_move_from: Week,  // The first week that this user may pause or resume.
+  may_move_from: Week,      // The first week that this user may pause or resume.
   pauses: List<DatedSpan>,  // Those that they may still cancel, outside any trip.
-  trips: List<Trip>,  // Those that aren't over, in order.
+  trips: List<Trip>,        // Those that aren't over, in order.
   next: Date?,
   next_cutoff: LocalTime?,  // The cutoff for the next bouquet, unless it has passed.
   ends: Date?,              // The day of the last bouquet, which may have passed.
