@@ -5,7 +5,7 @@ import ./calendar { Timetable, Weekday, week }
 import ./deliveries { marking }
 import ./main { play }
 import ./sales { seen, sell }
-import ./subscriptions { dates }
+import ./subscriptions { dates, tiles }
 
 with scenarios
 
@@ -122,5 +122,28 @@ test "a later delivery day waits if it would make yesterday's bouquets due again
     florist.send(marking(id, 0))
     set_timetable(sundays)
     expect dates(florist, id) == ["March 14"]
+  })
+}
+
+test "a missed bouquet and an unmarked one keep their dates on every screen" with test_tabs {
+  play(() => {
+    (ann, bo, florist) = (joined("ann"), joined("bo"), signed_in("admin"))
+    (hers, his) = (sell("ann", 4), sell("bo", 4))
+    wait(4 * 24h)
+    florist.send(marking(hers, 0, :missed))
+    wait(3 * 24h)
+    move_to(:saturday)
+    expect tiles(ann.open_tab("/"))[0] == "Mar 5: Missed, moved to the end"
+    expect tiles(bo.open_tab("/"))[0] == "Mar 5: Not confirmed yet"
+    expect dates(ann, hers) == ["March 13", "March 20", "March 27", "April 3"]
+
+    office = florist.open_tab("/subscriptions/{hers}")
+    expect tiles(office)[0] == "Mar 5: Missed, moved to the end"
+    office.click("To make")
+    office.click("1 from Mar 5")
+    expect office.is_visible("Friday, March 5, 2027")
+    office.click("Mark delivered for bo")
+    office.visit("/subscriptions/{his}")
+    expect tiles(office)[0] == "Mar 5: Delivered"
   })
 }
