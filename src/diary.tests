@@ -33,7 +33,7 @@ pub data Card {
   weeks_apart: Int,
   due: List<Int> = [],
   delivered: Map<Int, Date> = Map(),
-  missed: Set<Int> = Set(),
+  missed: Map<Int, Date> = Map(),
   paused: Set<Int> = Set(),
   on_their_own: Set<Int> = Set(),  // The paused weeks that don't depend on a trip.
   absences: List<Absence> = [],
@@ -46,6 +46,7 @@ pub data Diary {
   timetable: Timetable,
   closed: Set<Int> = Set(),
   cards: List<Card> = [],
+  in_ink: Map<Int, Date> = Map(),  // The weeks that were over when the settings last changed.
 }
 
 // ## The clock
@@ -63,6 +64,10 @@ pub fn Diary.minute(self) -> Int {
 pub fn Diary.today(self) -> Int { @minute() / (24 * 60) }
 
 pub fn Diary.delivery_day(self, week: Int) -> Int { last_on(@timetable.delivery_day, 7 * week + 6) }
+
+pub fn Diary.date_of_week(self, week: Int) -> Date {
+  @in_ink.get(week) else date_of(@delivery_day(week))
+}
 
 pub fn Diary.cutoff_minute(self, week: Int) -> Int {
   (last_on(@timetable.cutoff_day, @delivery_day(week)) * 24 + @timetable.cutoff_hour) * 60
@@ -230,7 +235,7 @@ pub fn Diary.deliver(edit self, at: Int, week: Int) -> Bool {
   if 7 * week > @today() { return false }
   place = @cards[at].due.find(week) else return @cards[at].delivered.has(week)
   _ = @cards[at].due.remove(place)
-  day = date_of(@delivery_day(week))
+  day = @date_of_week(week)
   @cards[at].delivered[week] = day
   true
 }
@@ -240,7 +245,8 @@ pub fn Diary.miss(edit self, at: Int, week: Int) -> Bool {
   if not @cards[at].due.has(week) { return @cards[at].missed.has(week) }
   @rule_out_locked_turns(at)
   @move_to_end(at, week)
-  @cards[at].missed.add(week)
+  day = @date_of_week(week)
+  @cards[at].missed[week] = day
   true
 }
 
@@ -299,11 +305,13 @@ fn Diary.go_over_absences(edit self, at: Int) {
 }
 
 pub fn Diary.change_settings(edit self, place: Place, timetable: Timetable) -> Bool {
-  (were_overdue, has_new_day) = (@overdue(), timetable.delivery_day != @timetable.delivery_day)
+  was = copy self
   (@place, @timetable) = (place, timetable)
-  if @overdue() != were_overdue { return false }
+  if @overdue() != was.overdue() { return false }
+  over = all_weeks.filter(it => it < @today() / 7 or (was.has_passed(it) and @has_passed(it)))
+  @in_ink = Map.of(over, week => (week, was.date_of_week(week)))
   for at in 0..@cards.size {
-    if has_new_day { @go_over_absences(at) }
+    if timetable.delivery_day != was.timetable.delivery_day { @go_over_absences(at) }
     reopened = @cards[at].too_late.keys().filter(week => not @is_locked(week))
     for week in reopened {
       @cards[at].too_late.swap_remove(week)

@@ -189,7 +189,7 @@ fn slots_of(diary: Diary, card: Card) -> List<Slot> {
     if has_bouquet { count += 1 }
     slots.push(Slot {
       week: week(number),
-      date: card.delivered.get(number) else date_of(diary.delivery_day(number)),
+      date: card.delivered.get(number) else card.missed.get(number) else diary.date_of_week(number),
       status,
       number: if has_bouquet { count } else { none },
       is_past: diary.has_passed(number),
@@ -232,6 +232,11 @@ fn expect_florist_sees(florist: TestClient, diary: Diary) {
   expect outlook.coming == List.filled_by(52, ahead => count_in(diary, next + ahead))
   expect florist.send(Server.board.week_of(none)).stops.map(it => it.slot)
     == diary.cards.flat_map(card => slots_of(diary, card).filter(it => it.week == week(next)))
+  if next > 0 {
+    expect florist.send(Server.board.week_of(date_of(7 * (next - 1)))).date
+      == diary.date_of_week(next - 1)
+  }
+
   expect florist.send(Server.roster.all()).map(it => it.standing)
     == diary.cards.map(card => standing_of(diary, card))
 }
@@ -239,7 +244,7 @@ fn expect_florist_sees(florist: TestClient, diary: Diary) {
 fn count_in(diary: Diary, number: Int) -> board.WeekCount {
   board.WeekCount {
     week: week(number),
-    date: date_of(diary.delivery_day(number)),
+    date: diary.date_of_week(number),
     count: diary.cards.count(card => card.due.has(number) or card.delivered.has(number)),
     delivered: diary.cards.count(card => card.delivered.has(number)),
     is_closed: diary.closed.has(number),
