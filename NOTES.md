@@ -33,6 +33,7 @@ Bouquets:
 - Only a scheduled bouquet can be marked delivered or missed, only once, and not before its week begins.
 - A bouquet that's added or made up never lands on a day that has passed.
 - New settings never move a bouquet into the past or out of it. If they would, they're refused until that bouquet is marked or moved.
+- New settings never change the date of a bouquet that's delivered or missed, of an unmarked one whose day has passed, or of a week before the current one.
 - A renewal, a delivery or a miss never moves a run's other dates.
 - A week whose delivery day has passed can't be closed or reopened.
 - A subscription with a bouquet marked delivered can't be deleted.
@@ -40,7 +41,8 @@ Bouquets:
 ## Other rules that a user would notice
 - A week runs from Monday to Sunday. Days and cutoffs go by the shop's time zone.
 - Until a florist saves the settings, flowers go out on Fridays, and changes close on Tuesday at 6 PM UTC.
-- New settings apply at once, so a later cutoff can reopen a week. Delivered bouquets keep their dates. Every other bouquet takes the new delivery day of its week.
+- New settings apply at once, so a later cutoff can reopen a week. Every bouquet that's still ahead takes the new delivery day of its week.
+- The current week keeps its date only if both its old day and its new one have passed. If a marked bouquet's date isn't its week's, the florist's list shows it, and Undo gives it the week's.
 - A pause for a trip covers every delivery day in it, even one that's closed, off the run's rhythm or past its end. So it still holds if the shop reopens, or the run is renewed or rescheduled.
 - A trip is listed by its own dates until its last day is over. It needn't have a delivery day in it. Entering the same dates again replaces it.
 - When the delivery day changes, a trip pauses each week whose new day is in it, whatever the cutoff. It frees a week whose new day isn't, unless that's paused on its own or by another trip. A week stays as it is if it's marked, if its new day has passed, or if someone resumed it after the trip was entered.

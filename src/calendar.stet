@@ -65,11 +65,14 @@ pub data Timetable {
 // The number of a day that's well within the weeks that are counted.
 pub type Day = Int where 14 <= it <= 2_700_000
 
-// The timetable, with the day and the hour that the shop's own clock shows.
-pub data Calendar { timetable: Timetable, day: Day, hour: time.Hour }
+// Flowers went out on this day in the weeks before `until`, unless an earlier entry has them.
+pub data FormerDay { day: Weekday, until: Week }
 
-pub fn Calendar.new(timetable: Timetable, now: LocalTime) -> Calendar {
-  Calendar { timetable, day: now.date.day_number(), hour: now.time.hour }
+// The timetable and its past, with the day and the hour that the shop's own clock shows.
+pub data Calendar { timetable: Timetable, former_days: List<FormerDay>, day: Day, hour: time.Hour }
+
+pub fn Calendar.new(timetable: Timetable, former_days: [FormerDay], now: LocalTime) -> Calendar {
+  Calendar { timetable, former_days, day: now.date.day_number(), hour: now.time.hour }
 }
 
 pub fn Calendar.date(self) -> Date { Date.from_day_number(@day) }
@@ -107,7 +110,29 @@ pub fn Calendar.first_open_week(self) -> Week {
 }
 
 pub fn Calendar.delivery_date(self, week: Week) -> Date {
+  if week < @upcoming_week() and @former_days.first_where(it => week < it.until) is some(former) {
+    return Date.from_day_number(day_in(week, former.day))
+  }
+
   Date.from_day_number(@delivery_day(week))
+}
+
+// The first week that takes its date from `next`, when that replaces this calendar. The current
+// week keeps its date if its delivery day has passed by both.
+pub fn Calendar.first_week_of(self, next: Calendar) -> Week {
+  max(next.this_week(), min(@upcoming_week(), next.upcoming_week()))
+}
+
+// Returns the former days that `next` needs, for the weeks before that one to keep their dates.
+pub fn Calendar.former_days_for(self, next: Calendar) -> List<FormerDay> {
+  until = @first_week_of(next)
+  var kept =
+    @former_days.map(it => FormerDay { ..it, until: min(it.until, min(until, @upcoming_week())) })
+  if next.timetable.delivery_day != @timetable.delivery_day {
+    kept.push(FormerDay { day: @timetable.delivery_day, until })
+  }
+
+  kept
 }
 
 // Returns the week's cutoff by the shop's clock, or none if it has passed.
@@ -126,8 +151,10 @@ pub fn Calendar.dated(self, span: Span) -> DatedSpan {
 fn Calendar.delivery_day(self, week: Week) -> Int {
   claim week_with(result) == week and weekday_of(result) == @timetable.delivery_day
 
-  first_monday + 7 * week + Int(@timetable.delivery_day)
+  day_in(week, @timetable.delivery_day)
 }
+
+fn day_in(week: Week, weekday: Weekday) -> Int { first_monday + 7 * week + Int(weekday) }
 
 fn Calendar.cutoff_day(self, week: Week) -> Int {
   claim weekday_of(result) == @timetable.cutoff_day

@@ -6,7 +6,7 @@ pub fn week(number: Int) -> Week { 2982 + number }
 pub fn weeks(first: Int, last: Int) -> Span { Span { first: week(first), last: week(last) } }
 
 pub fn calendar_on(day: Str, hour: time.Hour = 9, timetable: Timetable = Timetable {}) -> Calendar {
-  Calendar { timetable, day: date(day).day_number(), hour }
+  Calendar { timetable, former_days: [], day: date(day).day_number(), hour }
 }
 
 test "a week's flowers go out on Friday, and its cutoff is on Tuesday" {

@@ -102,10 +102,17 @@ spec fn is_marked(
 
 // Apart from any weeks that are set aside, only this week's mark has changed.
 spec fn differs_only_in_mark(was: Run, run: Run, week: Week) -> Bool {
-  identical(run, Run { ..was, delivered: run.delivered, missed: run.missed, idle: run.idle })
+  identical(run, Run {
+    ..was,
+    delivered: run.delivered,
+    missed: run.missed,
+    missed_on: run.missed_on,
+    idle: run.idle,
+  })
     and every other: Week {
       other == week
         or (run.delivered.get(other) == was.delivered.get(other)
+          and run.missed_on.get(other) == was.missed_on.get(other)
           and run.missed.has(other) == was.missed.has(other))
     }
 }
@@ -159,7 +166,7 @@ spec fn is_unmarked(was: Run, run: Run, closed: Set<Week>, today: Calendar, week
 fn check_scheduled(opened: Opened, closed: Set<Week>, today: Calendar, week: Week) {
   (name, run) = (opened.subscription.customer.name, opened.subscription.run)
   if run.schedule(closed).has(week) { return }
-  day = deadlines.day_text(today.delivery_date(week))
+  day = deadlines.day_text(run.date_of(today, week))
   if mark_of(run, week) is some(other) {
     fail calls.invalid("{name}'s bouquet for {day} is already marked as {other.name}.")
   }

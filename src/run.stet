@@ -24,6 +24,7 @@ pub data Run {
   delivered: Map<Week, Date> = Map(),  // These keep their dates if the delivery day is changed.
   paused: Set<Week> = Set(),           // These were paused on their own, whatever day they fall on.
   missed: Set<Week> = Set(),
+  missed_on: Map<Week, Date> = Map(),   // Only for those whose week has since had a new date.
   idle: Set<Week> = Set(),              // These went by while the run had no bouquet to send.
   trips: Map<Trip, Set<Week>> = Map(),  // With the weeks resumed since each was entered.
   away: Set<Week> = Set(),              // These are paused by a trip.
@@ -220,6 +221,20 @@ fn Run.is_settled(self, today: Calendar, week: Week) -> Bool {
 
 // ## Deliveries
 
+// A bouquet that's marked has its own date, and any other takes its week's.
+pub fn Run.date_of(self, today: Calendar, week: Week) -> Date {
+  @delivered.get(week) else @missed_on.get(week) else today.delivery_date(week)
+}
+
+// Writes down the date of each missed bouquet whose week is getting a new one. Doing it now, and
+// not as they're marked, also covers the misses that were saved before dates were kept.
+pub fn Run.keep_missed_dates(edit self, was: Calendar, today: Calendar) {
+  for week in @missed {
+    date = was.delivery_date(week)
+    if date != today.delivery_date(week) and not @missed_on.has(week) { @missed_on[week] = date }
+  }
+}
+
 pub fn Run.deliver(edit self, closed: Set<Week>, week: Week, date: Date) {
   require @schedule(closed).has(week)
   spec had = old @schedule(closed)
@@ -289,14 +304,22 @@ pub fn Run.unmark(edit self, closed: Set<Week>, week: Week, first_open: Week) {
   claim @rests_only_before(first_open, old self, had)
   claim every other: Week {
     @missed.has(other) == (other != week and (old @missed).has(other))
+      and @missed_on.get(other) == (if other == week { none } else { (old @missed_on).get(other) })
       and @delivered.get(other) == if other == week { none } else { (old @delivered).get(other) }
   }
 
-  claim identical(self, Run { ..old self, delivered: @delivered, missed: @missed, idle: @idle })
+  claim identical(self, Run {
+    ..old self,
+    delivered: @delivered,
+    missed: @missed,
+    missed_on: @missed_on,
+    idle: @idle,
+  })
 
   @rest_until(closed, first_open)
   _ = @delivered.swap_remove(week)
   @missed.swap_remove(week)
+  @missed_on.swap_remove(week)
 }
 
 // ## Renewals

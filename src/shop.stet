@@ -27,6 +27,7 @@ export mutation update(staff: Staff, edit db: State, now: Now, change: Edit<Shop
 
   (florist, was, closed) = (User.of_staff(staff), db.calendar(now), db.closed_weeks())
   db.shop = shop
+  db.former_days = was.former_days_for(db.calendar(now))
   today = db.calendar(now)
   check_same_past(florist, db, closed, was, today)
   adjust_runs(florist, edit db, was, today)
@@ -64,6 +65,7 @@ fn adjust_runs(florist: User, edit db: State, was: Calendar, today: Calendar) {
 
 fn adjusted(saved: Run, was: Calendar, today: Calendar) -> Run {
   var run = copy saved
+  run.keep_missed_dates(was, today)
 
   // New settings can reopen a week that the run had set aside because its cutoff had passed.
   run.wake_from(today.first_open_week())
@@ -89,7 +91,7 @@ spec fn is_adjusted_in(
 // pause just the weeks whose new day is in them, apart from those that are marked or have passed.
 spec fn is_adjusted(saved: Run, run: Run, was: Calendar, today: Calendar) -> Bool {
   has_new_day = today.timetable.delivery_day != was.timetable.delivery_day
-  identical(run, Run { ..saved, idle: run.idle, away: run.away })
+  identical(run, Run { ..saved, missed_on: run.missed_on, idle: run.idle, away: run.away })
     and (every week: Week {
       run.idle.has(week) == (saved.idle.has(week) and week < today.first_open_week())
     })

@@ -147,3 +147,29 @@ test "a missed bouquet and an unmarked one keep their dates on every screen" wit
     expect tiles(office)[0] == "Mar 5: Delivered"
   })
 }
+
+test "a missed bouquet keeps its date when its week gets a day that's still ahead" with test_tabs {
+  play(() => {
+    (florist, id) = (signed_in("admin"), sell("ann", 1))
+    wait(5 * 24h)  // It's Saturday, March 6.
+    florist.send(marking(id, 0, :missed))
+    for day in [Weekday.sunday, :saturday] { move_to(day) }
+    expect tiles(florist.open_tab("/subscriptions/{id}"))
+      == ["Mar 5: Missed, moved to the end", "Mar 13: Bouquet 1"]
+    office = florist.open_tab("/week")
+    expect office.is_visible("Saturday, March 6, 2027")
+    expect office.texts(css(".stops .badge")) == ["Friday, Mar 5"]
+  })
+}
+
+test "an unmarked bouquet keeps its date when the day changes later in its own week" {
+  play(() => {
+    (florist, id) = (signed_in("admin"), sell("ann", 3))
+    wait(5 * 24h)
+    move_to(:thursday)
+    expect dates(florist, id) == ["March 5", "March 11", "March 18"]
+    wait(7 * 24h)
+    move_to(:monday)
+    expect dates(florist, id) == ["March 5", "March 11", "March 15"]
+  })
+}

@@ -8,7 +8,7 @@ import server/members
 import server/private_rows { Private }
 import server/saved_state
 import server/store
-import ./calendar { Calendar, Timetable, Week }
+import ./calendar { Calendar, FormerDay, Timetable, Week }
 import ./roles { Role }
 import ./rules
 import ./run { Run }
@@ -58,6 +58,8 @@ pub const no_account = ""
 pub type State {
   pub shop: Shop? = none,  // This is none until a florist has saved the settings.
 
+  pub former_days: List<FormerDay> = [],  // Each change of delivery day adds one.
+
   pub closures: store.Table<Week, Reason> = store.Table(),  // Each closed week has a row.
 
   // By user id. Show these to others, and not email addresses.
@@ -92,7 +94,7 @@ pub fn State.calendar(self, now: Moment) -> Calendar {
 
   shop = @settings()
   time_zone = tzdata.load(shop.time_zone) else panic("an invariant keeps the time zone valid")
-  Calendar(shop.timetable, time_zone.to_local(now))
+  Calendar(shop.timetable, @former_days, time_zone.to_local(now))
 }
 
 pub const database = saved_state.Database<State>.new()
@@ -117,7 +119,7 @@ pub State is saved_state.Stored {
   // nothing is saved. state.tests breaks each one on purpose.
   fn rules(before: State, after: State, edit tx: saved_state.Tx) {
     // A new table won't compile until it's listed here. Give it a rule, or write `name: _`.
-    State { shop, closures, names, subscriptions } = after
+    State { shop, former_days, closures, names, subscriptions } = after
     is_florist = tx.role >= Role.florist.rank()
 
     only_own_name = names.all_changes(before.names, (member_id, _, _) => member_id == tx.user_id)
@@ -125,7 +127,7 @@ pub State is saved_state.Stored {
 
     kept_settings = tx.keeps_rule(
       "only a florist can change the shop's settings",
-      is_florist or shop == before.shop,
+      is_florist or (shop == before.shop and former_days == before.former_days),
     )
     proved require kept_settings
 

@@ -87,6 +87,10 @@ test "only a florist can change the settings, and only to a real time zone" {
   expect is_allowed("flo", db => { db.shop = Shop { time_zone: "Europe/Oslo" } })
   expect not is_allowed("ann", db => { db.shop = Shop { time_zone: "Europe/Oslo" } })
   expect not is_allowed("flo", db => { db.shop = Shop { time_zone: "Narnia" } })
+  expect not is_allowed("ann", db => db.former_days.push(FormerDay {
+    day: :monday,
+    until: week(0),
+  }))
 }
 
 test "only a florist can close a week, and only up to its delivery day" {

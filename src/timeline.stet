@@ -21,6 +21,7 @@ pub fn slots(run: Run, closed: Set<Week>, today: Calendar) -> List<Slot> {
   claim every slot in result {
     (slot.status is :scheduled | :unmarked) == run.schedule(closed).has(slot.week)
       and (slot.status is :delivered) == run.delivered.has(slot.week)
+      and slot.date == run.date_of(today, slot.week)
   }
 
   bouquets = (run.delivered.keys() + run.schedule(closed)).sorted()
@@ -41,7 +42,7 @@ pub fn slots(run: Run, closed: Set<Week>, today: Calendar) -> List<Slot> {
 
   weeks.map(week => Slot {
     week,
-    date: run.delivered.get(week) else today.delivery_date(week),
+    date: run.date_of(today, week),
     status: status_of(run, closed, today, week),
     number: bouquets.find(week).map(index => index + 1),
     is_past: week < today.upcoming_week(),

@@ -1,6 +1,7 @@
 // A week's deliveries, to tick off one by one or all at once.
 import icons { Icon }
 import locale
+import time { Date }
 import widgets/dialog
 import ../../src/board { Board, Stop }
 import ../../src/calendar { Week }
@@ -39,12 +40,14 @@ pub view Stops(shown: Board) {
     </header>
     if @listed.is_empty() { <p class="empty">"No bouquets go out in this week."</p> }
     <ul class="list stops">
-      for stop in @listed { <StopRow stop={stop} may_mark={@may_mark}/> }
+      for stop in @listed {
+        <StopRow stop={stop} day={shown.date} may_mark={@may_mark}/>
+      }
     </ul>
   </section>
 }
 
-view StopRow(stop: Stop, may_mark: Bool) {
+view StopRow(stop: Stop, day: Date, may_mark: Bool) {
   <li tabindex="-1">
     <div>
       <p class="row">
@@ -55,6 +58,9 @@ view StopRow(stop: Stop, may_mark: Bool) {
           } else {
             <span class="badge">"{number} of {stop.bought}"</span>
           }
+        }
+        if stop.slot.date != day {
+          <span class="badge">{words.long_day(stop.slot.date)}</span>
         }
       </p>
       <small>

@@ -42,7 +42,7 @@ view TripPreview(id: Text, from: Date, through: Date, on.close) {
   }
   <footer class="row">
     <button class="end" on.click={on.close()}>"Cancel"</button>
-    if @plan.failure is none and @plan is some(trip) {
+    if @plan.failure is none and @plan is not none {
       <button
         class="primary"
         on.click={
