@@ -2,7 +2,9 @@
 // The server has to accept just the steps that the diary does, and then show just what it has.
 import calls { Edit, Seen }
 import random { Rng }
-import server/scenarios { TestClient, wait }
+import time { Date }
+import zone
+import server/scenarios { Checkpoint, TestClient, checkpoint, wait }
 import ./account { joined, signed_in }
 import ./amendments
 import ./board
@@ -11,6 +13,7 @@ import ./closures
 import ./deliveries
 import ./diary { Card, Diary, Place, all_weeks, date_of }
 import ./main { play }
+import ./notices { mails_to }
 import ./pauses
 import ./roster { Standing }
 import ./run { Rhythm, Trip }
@@ -251,6 +254,41 @@ fn count_in(diary: Diary, number: Int) -> board.WeekCount {
   }
 }
 
+// ## What the mail should say
+
+fn bouquet_days(diary: Diary, at: Int) -> List<Date> {
+  slots_of(diary, diary.cards[at]).filter(it => it.number is not none).map(it => it.date)
+}
+
+fn in_words(date: Date) -> Text { zone.format("%A, %B %-d, %Y", date.start_of_day()) }
+
+// Returns none unless the subscription has a bouquet on a day when it had none.
+fn news_of(before: Diary, diary: Diary, at: Int) -> Text? {
+  (had, has) = (bouquet_days(before, at), bouquet_days(diary, at))
+  day = try has.first_where(it => not had.has(it))
+  number = time.days_between(date_of(0), day) / 7
+  cutoff = date_of(0).start_of_day() + diary.cutoff_minute(number) * 1m
+  advice: Text = if diary.is_locked(number) {
+    "Its cutoff has passed, so contact the shop"
+  } else {
+    "You can pause it until {zone.format("%A, %B %-d, %Y at %-I %p", cutoff)}"
+  }
+
+  "on {in_words(day)}, and your run ends on {in_words(try has.last())}. {advice}"
+}
+
+fn expect_notices(since: Checkpoint, before: Diary, diary: Diary) {
+  for name in ["ann", "bo"] {
+    theirs = List.filled_by(owners.size, at => at).filter(at => owners[at] == name)
+    (news, mails) = (theirs.filter_map(at => news_of(before, diary, at)), mails_to(name, since))
+    expect mails.size == min(news.size, 1)
+    for mail in mails {
+      expect mail.lines().count(line => line.starts_with("A bouquet")) == news.size
+      for item in news { expect mail.contains(item) }
+    }
+  }
+}
+
 // ## The season
 
 fn save_settings(florist: TestClient, diary: Diary) {
@@ -323,10 +361,18 @@ test "through a whole season, the server agrees with a paper diary" {
       // A session lasts for 30 days.
       if diary.now - signed_in_at > 28 * 24h { (people, signed_in_at) = (sign_all_in(), diary.now) }
 
+      (before, since) = (copy diary, checkpoint())
       if rng.below(6) == 0 {
         try_new_settings(edit rng, people["admin"], edit diary)
+        expect_notices(since, before, diary)
       } else {
-        take_step(Step.draw(edit rng, diary), people, shown, edit diary)
+        step = Step.draw(edit rng, diary)
+        take_step(step, people, shown, edit diary)
+        if step.kind is :reopen {
+          expect_notices(since, before, diary)
+        } else {
+          expect mails_to("ann", since).is_empty() and mails_to("bo", since).is_empty()
+        }
       }
 
       shown = seen_by_customers(people)
