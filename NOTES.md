@@ -4,7 +4,6 @@
 The brief is silent on these. Each says what the app does for now.
 
 **To answer before a release,** since each can cost someone a bouquet:
-- **Should customers be told when the shop brings a bouquet forward?** They aren't mailed. It happens when a closed week is reopened, and when new settings reopen a week whose cutoff a renewal or a made-up bouquet had missed. If a closed week is reopened after its cutoff, they can't pause it either. The alternatives are to mail them, or to leave their dates alone.
 - **Should a delivery be taken back once its week is closed or its run rescheduled?** It can be, with one click. That bouquet goes to the end and can't be marked in its own week again, so a slip gives one away until it's refunded. The alternative is to refuse, which would leave a wrong mark standing.
 - **Can a miss be taken back if it was made up or refunded, but the run still has later bouquets, as after a renewal?** Yes. The app doesn't track which bouquet made up for which, so the run's last one moves back to that week, and the customer has one date fewer ahead. Marking it missed again puts that right. The alternative is to refuse once a later bouquet is delivered or refunded.
 
@@ -66,3 +65,6 @@ Bouquets:
 - A trip can't begin on a day that has passed. It may begin in a week past its cutoff only if that week has no bouquet. The pause then leaves that week out, and the customer is told so.
 - The florist's screens offer the next 52 weeks for a closure or a start. Customers see a closure's reason and a payment's note.
 - Reopening a week brings its bouquets back, even after its cutoff, except for customers who had paused it.
+- When reopening weeks or saving settings puts a bouquet on a day when a subscription had none, its customer is mailed once. The mail gives the first such day and the run's new end, and says until when they can pause that day or, past its cutoff, to contact the shop. Someone with several subscriptions gets one mail for them all.
+- The florist who made that change is shown the name on each subscription that couldn't be mailed, because it has no email address or mail isn't set up. No mail is kept for them.
+- A mail that fails is tried again, and never holds up or undoes the change. It says what's true when it's sent, and is dropped once none of its new days has a bouquet to come, or the subscription is no longer that customer's.

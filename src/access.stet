@@ -2,9 +2,11 @@
 // the user themselves. What only a florist may do takes a `Staff` in place of a `User`.
 import calls
 import server/backend { Staff, User }
+import server/jobs { Job }
 import server/private_rows { Private }
 import ./calendar { Calendar, Span, Week }
 import ./deadlines
+import ./notices { Notice }
 import ./roles { Role }
 import ./run { Run }
 import ./state { State, Subscription, no_account }
@@ -75,6 +77,14 @@ pub fn subscription(db: State, user: User, id: Str) -> Opened {
   }
 
   fail calls.not_found("We can't find that subscription.")
+}
+
+// Returns none unless the subscription still belongs to the account that the notice is for.
+pub fn for_notice(db: State, job: Job<Notice>, id: Str) -> Subscription? {
+  claim (result is not none) == (db.subscriptions.row(id)?.owner == job.value.owner)
+
+  stored = try db.subscriptions.get(id)
+  stored.read(private_rows.read_as(job.value.owner))
 }
 
 // Returns the user's own subscriptions, oldest first.

@@ -1,8 +1,9 @@
 // The weeks in which the shop is closed. No subscription is edited here, since each run's schedule
 // is laid out around these weeks whenever it's read.
-import server/backend { Now, Staff, User }
+import server/backend { Now, Staff, Tx, User }
 import ./calendar { DatedSpan, Span, Week }
 import ./deadlines
+import ./notices
 import ./state { Reason, State }
 
 pub data Closure { weeks: DatedSpan, reason: Text }
@@ -30,13 +31,15 @@ export mutation close(_: Staff, edit db: State, now: Now, span: Span, reason: Re
   for week in span.first..=span.last { db.closures.put(week, reason) }
 }
 
-export mutation reopen(_: Staff, edit db: State, now: Now, span: Span) {
+export mutation reopen(staff: Staff, edit db: State, edit tx: Tx, span: Span) {
   claim if succeeds {
     every week: Week {
       db.closures.row(week) == if span.has(week) { none } else { (old db).closures.row(week) }
     }
   }
 
-  deadlines.check_upcoming(db.calendar(now), span)
+  deadlines.check_upcoming(db.calendar(tx.now), span)
+  before = copy db
   for week in span.first..=span.last { db.closures.remove(week) }
+  notices.announce(staff, before, edit db, edit tx)
 }

@@ -13,13 +13,16 @@ import server/http
 import server/private_rows
 import server/saved_state
 import ./access
+import ./mail_settings
+import ./notice_mail
 import ./people
 import ./privacy_proofs  // so that a release proves them
 import ./routes
 import ./state { database }
 
 // Only these can look inside a saved subscription. This doesn't cover a copy of one.
-claim never uses private_rows.read_as except [access.open, state.State.rules]
+claim never uses private_rows.read_as except [access.open, access.for_notice, state.State.rules]
+claim never uses access.for_notice except [notice_mail.send_all]
 
 fn main() {
   system.private_file_modes()  // so that this machine's other users can't read what it saves
@@ -27,7 +30,8 @@ fn main() {
   port = settings.port("PORT") else 8080
   routes.config().validate(host)  // so that a bad setting stops it before it upgrades the data
   var page = built_page.load()
-  with saved_state.Store = database.open(state.store_options) {
+  with saved_state.Store = database.open(state.store_options),
+      settings.Given = settings.give(mail_settings.status()) {
     // After a deploy, a returning visitor then downloads only what has changed in the scripts.
     earlier_pages.remember(edit page, database.upload_folder().path)
     people.add_first_admin()

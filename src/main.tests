@@ -14,3 +14,7 @@ pub fn play(scene: fn()) {
 
   scenarios.run(main, settings: settings, scene)
 }
+
+pub fn restart_with_mail(is_set_up: Bool) {
+  scenarios.start([if is_set_up { "MAIL_FROM=app@example.com" } else { "MAIL_FROM=" }])
+}

@@ -1,9 +1,18 @@
-import server/scenarios { Checkpoint, checkpoint, wait }
+import calls { Edit }
+import tasks
+import test_tabs
+import server/scenarios { Checkpoint, checkpoint, kill, set_peer, start, wait }
 import ./account { joined, signed_in }
-import ./calendar { weeks }
+import ./amendments
+import ./calendar { Timetable, week, weeks }
 import ./closures
-import ./main { play }
-import ./sales { sell }
+import ./deliveries { marking }
+import ./main { play, restart_with_mail }
+import ./sales { Plan, customer_named, seen, sell }
+import ./shop { move_to, set_timetable }
+import ./state { Customer, Delivery, Shop }
+import ./subscriptions { dates }
+import ./trips { enter, in_march }
 
 with scenarios
 
@@ -12,12 +21,150 @@ pub fn mails_to(name: Str, since: Checkpoint) -> List<Text> {
   since.outgoing_calls("MAIL {name}@example.com").map(it => copy it.body)
 }
 
-test "a customer is mailed when a reopened week brings a bouquet forward" {
+// Ann, Bo and Cy each have four weekly bouquets, and Cy has no email address. Returns Ann's and
+// Bo's.
+fn three_customers() -> (Text, Text) {
+  _ = (joined("ann"), joined("bo"))
+  plan = Plan { bouquets: 4, rhythm: :weekly, first_week: week(0) }
+  _ = signed_in("admin")
+    .send(Server.sales.start(Customer { name: "cy" }, Delivery { address: "3 Elm St" }, plan, ""))
+  (sell("ann", 4), sell("bo", 4))
+}
+
+// The week of March 12 is closed, and Bo will be away then. Returns Ann's subscription.
+fn closed_on_march_12() -> Text {
+  (hers, his) = three_customers()
+  signed_in("admin").send(Server.closures.close(weeks(1, 1), ""))
+  enter(signed_in("bo"), his, in_march(11, 13))
+  hers
+}
+
+fn reopen() { signed_in("admin").send(Server.closures.reopen(weeks(1, 1))) }
+
+fn letter(paragraph: Str) -> Text {
+  "Twelve Bouquets has changed its deliveries.\n\n{paragraph}\n\nAll your dates are at https://app.example\n"
+}
+
+const tell_them = "mailed about their new dates, so please tell them yourself."
+
+test "a customer is mailed when a reopened week brings a bouquet forward" with test_tabs {
+  (days, advice) = each(
+    (7, "You can pause it until Tuesday, March 9, 2027 at 6 PM, shop time."),
+    (9, "Its cutoff has passed, so contact the shop if you can't take it."),
+  )
   play(() => {
-    (_, _, florist) = (joined("ann"), sell("ann", 4), signed_in("admin"))
-    florist.send(Server.closures.close(weeks(1, 1), ""))
+    _ = closed_on_march_12()
+    wait(days * 24h)
+    (tab, since) = (signed_in("admin").open_tab("/closures"), checkpoint())
+    tab.click("Reopen the week of Mar 12")
+    tab.click("Reopen the shop")
+    expect mails_to("ann", since) == [
+      letter(
+        "A bouquet now comes to 1 ann Street on Friday, March 12, 2027, and your run ends on Friday, March 26, 2027. {advice}"
+      ),
+    ]
+    expect mails_to("bo", since).is_empty()
+    wait(1m)
+    tab.click("Subscriptions")
+    expect tab.is_visible("cy wasn't {tell_them}")
+  })
+}
+
+test "a new delivery day is mailed to everyone, and a new name to nobody" with test_tabs {
+  play(() => {
+    _ = three_customers()
+    (tab, since) = (signed_in("admin").open_tab("/settings"), checkpoint())
+    tab.type("Delivery day", "Wednesday")
+    tab.click("Save settings")
+    expect tab.is_visible("cy wasn't {tell_them}")
+    tab.reload()
+    tab.type("Shop name", "Fern & Thistle")
+    tab.click("Save settings")
+    expect tab.is_visible("The settings are saved.") and not tab.screen().contains("mailed")
+    for name in ["ann", "bo"] {
+      expect mails_to(name, since) == [
+        letter(
+          "A bouquet now comes to 1 {name} Street on Wednesday, March 3, 2027, and your run ends on Wednesday, March 24, 2027. You can pause it until Tuesday, March 2, 2027 at 6 PM, shop time."
+        ),
+      ]
+    }
+  })
+}
+
+test "a customer is mailed when a later cutoff brings their renewal forward" {
+  play(() => {
+    (_, florist, id) = (joined("ann"), signed_in("admin"), sell("ann", 1))
+    florist.send(marking(id, 0))
+    wait(9 * 24h)
+    florist.send(Server.sales.renew(seen(florist, id), 2, ""))
     since = checkpoint()
-    florist.send(Server.closures.reopen(weeks(1, 1)))
+    set_timetable(Timetable { cutoff_day: :thursday })
+    expect mails_to("ann", since) is [mail] and mail.contains("Street on Friday, March 12")
+  })
+}
+
+test "without mail, a reopening goes through, names everyone and keeps no notice" with test_tabs {
+  play(() => {
+    id = closed_on_march_12()
+    restart_with_mail(false)
+    (tab, since) = (signed_in("admin").open_tab("/closures"), checkpoint())
+    tab.click("Reopen the week of Mar 12")
+    tab.click("Reopen the shop")
+    expect tab.is_visible("ann and cy weren't {tell_them}")
+    expect dates(signed_in("ann"), id) == ["March 5", "March 12", "March 19", "March 26"]
+    restart_with_mail(true)
+    wait(1h)
+    expect mails_to("ann", since).is_empty()
+  })
+}
+
+test "a mail that fails is sent after a restart, and says what's true by then" {
+  play(() => {
+    id = closed_on_march_12()
+    wait(5 * 24h)
+    set_peer("smtp", :down)
+    reopen()
+    expect dates(signed_in("ann"), id) == ["March 5", "March 12", "March 19", "March 26"]
+    wait(4 * 24h)
+    kill()
+    set_peer("smtp", :ok)
+    since = checkpoint()
+    start([])
+    wait(20m)
+    expect mails_to("ann", since) is [mail] and mail.contains("contact the shop")
+  })
+}
+
+test "a mail that was held up is dropped if its bouquet has gone, or is someone else's" {
+  change = each("close", "delete", "hand over")
+  play(() => {
+    (id, florist) = (closed_on_march_12(), signed_in("admin"))
+    set_peer("smtp", :down)
+    reopen()
+    match change {
+      "close" => florist.send(Server.closures.close(weeks(1, 1), ""))
+      "delete" => florist.send(Server.amendments.delete(seen(florist, id)))
+      else => {
+        to_bo = Edit.of(customer_named("ann"), customer_named("bo"))
+        _ = florist.send(Server.amendments.set_customer(id, to_bo))
+      }
+    }
+
+    since = checkpoint()
+    set_peer("smtp", :ok)
+    wait(20m)
+    expect mails_to("ann", since).is_empty() and mails_to("bo", since).is_empty()
+  })
+}
+
+test "if two florists reopen a week at the same time, a customer is mailed once" {
+  play(() => {
+    _ = closed_on_march_12()
+    (florist, since) = (signed_in("admin"), checkpoint())
+    simulate(only: [], () => {
+      _ = tasks.map_index(2, _ => florist.send(Server.closures.reopen(weeks(1, 1))))
+    })
+
     expect mails_to("ann", since).size == 1
   })
 }

@@ -7,6 +7,8 @@ import ./amendments
 import ./board
 import ./closures
 import ./deliveries
+import ./notice_mail
+import ./notices
 import ./pauses
 import ./people
 import ./reset
@@ -30,6 +32,7 @@ pub fn add(edit router: backend.Router) {
   board.add_routes(edit router)
   closures.add_routes(edit router)
   deliveries.add_routes(edit router)
+  notices.add_routes(edit router)
   pauses.add_routes(edit router)
   people.add_routes(edit router)
   reset.add_routes(edit router)
@@ -40,6 +43,7 @@ pub fn add(edit router: backend.Router) {
   backend.add_sign_out(edit router, database)
   router.background(() => account_mail.send_codes(database))
   router.background(() => account_mail.send_links(database))
+  router.background(() => notice_mail.send_all())
 }
 
 // Says who sent each request.

@@ -1,10 +1,11 @@
 // The shop's settings.
 import calls { Edit }
 import tzdata
-import server/backend { Now, Staff, User }
+import server/backend { Staff, Tx, User }
 import ./access { keeps_its_recipient, saved_run }
 import ./calendar { Calendar, Week }
 import ./deadlines
+import ./notices
 import ./rules { keeps_its_past }
 import ./run { Run }
 import ./state { Shop, State }
@@ -16,7 +17,7 @@ export query is_set_up(_: Staff, db: State) -> Bool { db.shop is not none }
 export query time_zones(_: Staff) -> List<Text> { tzdata.names() }
 
 // allow(mass-assignment): a florist may change every setting.
-export mutation update(staff: Staff, edit db: State, now: Now, change: Edit<Shop>) -> Shop {
+export mutation update(staff: Staff, edit db: State, edit tx: Tx, change: Edit<Shop>) -> Shop {
   shop = change.over(db.settings())
   if tzdata.load(shop.time_zone) is none {
     fail calls.invalid(
@@ -25,12 +26,14 @@ export mutation update(staff: Staff, edit db: State, now: Now, change: Edit<Shop
     )
   }
 
-  (florist, was, closed) = (User.of_staff(staff), db.calendar(now), db.closed_weeks())
+  (florist, was, closed) = (User.of_staff(staff), db.calendar(tx.now), db.closed_weeks())
+  before = copy db
   db.shop = shop
-  db.former_days = was.former_days_for(db.calendar(now))
-  today = db.calendar(now)
+  db.former_days = was.former_days_for(db.calendar(tx.now))
+  today = db.calendar(tx.now)
   check_same_past(florist, db, closed, was, today)
   adjust_runs(florist, edit db, was, today)
+  notices.announce(staff, before, edit db, edit tx)
   shop
 }
 

@@ -68,6 +68,10 @@ pub type State {
   // By id. Each is owned by its customer's account.
   pub subscriptions: store.Table<Text, Private<Subscription>, store.InMemory, SubscriptionIndexes> =
     store.Table(),
+
+  // By florist: the subscriptions that their latest reopening or settings couldn't send a notice
+  // to.
+  pub unmailed: store.Table<Text, List<Text>> = store.Table(),
 }
 
 pub data SubscriptionIndexes { owner: store.Index<Text> }
@@ -119,11 +123,15 @@ pub State is saved_state.Stored {
   // nothing is saved. state.tests breaks each one on purpose.
   fn rules(before: State, after: State, edit tx: saved_state.Tx) {
     // A new table won't compile until it's listed here. Give it a rule, or write `name: _`.
-    State { shop, former_days, closures, names, subscriptions } = after
+    State { shop, former_days, closures, names, subscriptions, unmailed } = after
     is_florist = tx.role >= Role.florist.rank()
 
     only_own_name = names.all_changes(before.names, (member_id, _, _) => member_id == tx.user_id)
     tx.guard_rule("only a florist can set someone else's name", is_florist or only_own_name)
+
+    only_own_list =
+      unmailed.all_changes(before.unmailed, (id, _, _) => is_florist and id == tx.user_id)
+    tx.guard_rule("only a florist can change their list of those who weren't mailed", only_own_list)
 
     kept_settings = tx.keeps_rule(
       "only a florist can change the shop's settings",

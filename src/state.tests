@@ -69,6 +69,11 @@ test "only a florist can set someone else's name" {
   expect not is_allowed("bo", db => db.names.put("ann", "Ann"))
 }
 
+test "only a florist can change their list of those who weren't mailed" {
+  expect is_allowed("flo", db => db.unmailed.put("flo", ["2"]))
+  expect not is_allowed(each("ann", "flo"), db => db.unmailed.put("ann", ["2"]))
+}
+
 test "a customer can edit only their own subscription" {
   moved = Subscription { ..sample(), delivery: Delivery { address: "2 Oak St" } }
   expect is_allowed(each("ann", "flo"), db => db.subscriptions.put("1", Private("ann", moved)))

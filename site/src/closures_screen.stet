@@ -6,6 +6,7 @@ import ../../src/calendar { Span, Week }
 import ../../src/closures { Closure }
 import ../../src/state { Reason }
 import ./layout { Field, FormButtons, Shell }
+import ./unmailed
 import ./words
 
 view ClosuresScreen() at "/closures" in Shell {
@@ -52,6 +53,7 @@ fn reopen(span: Span, days: Str) {
   detail = "Bouquets will be scheduled then again, and those runs will end sooner."
   if await dialog.confirm("Reopen for {days}?", detail: detail, accept: "Reopen the shop") {
     await Server.closures.reopen(span)
+    await unmailed.warn()
   }
 }
 

@@ -7,6 +7,7 @@ import widgets/toasts
 import ../../src/calendar { Timetable, Weekday }
 import ../../src/shop
 import ./layout { Field, Shell }
+import ./unmailed
 import ./words
 
 view SettingsScreen() at "/settings" in Shell {
@@ -26,6 +27,7 @@ view SettingsScreen() at "/settings" in Shell {
     on.submit={
       await Server.shop.update(form)
       toasts.show("The settings are saved.", kind: :success)
+      await unmailed.warn()
     }
   >
     <Field label="Shop name" value={edit @draft.name} required/>

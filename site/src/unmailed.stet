@@ -1,0 +1,17 @@
+// Tells a florist whom they have to reach themselves.
+import locale
+import widgets/toasts
+import ../../src/notices
+
+// Call this after a reopening or new settings. The warning stays while they look up each number.
+pub fn warn() {
+  var names = await Server.notices.unmailed()
+  if names.is_empty() { return }
+  locale.sort_by(edit names, name => name)
+  verb = if names.size == 1 { "wasn't" } else { "weren't" }
+  toasts.show(
+    "{locale.list(names)} {verb} mailed about their new dates, so please tell them yourself.",
+    kind: :warning,
+    duration: 0s,
+  )
+}

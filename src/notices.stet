@@ -1,0 +1,57 @@
+// Finds whom to tell when the shop puts a bouquet on a day that had none. ./notice_mail sends it.
+import json { Json }
+import time { Date }
+import server/backend { Staff, Tx, User }
+import server/jobs
+import ./access
+import ./calendar { Calendar, Week }
+import ./mail_settings
+import ./run { Run }
+import ./state { State }
+
+// One subscription's new days.
+pub data News { id: Text, days: List<Date> }
+pub News is Json
+
+// What one change did to one account's subscriptions.
+pub data Notice { owner: Text, news: List<News> }
+pub Notice is Json { is_saved = true }
+
+pub data Notices {}
+
+pub Notices is jobs.Queue {
+  name = "notices"
+  Value = Notice
+}
+
+// Call this at the end of a change, with the State as it began.
+pub fn announce(staff: Staff, before: State, edit db: State, edit tx: Tx) {
+  (was, was_closed) = (before.calendar(tx.now), before.closed_weeks())
+  (today, closed) = (db.calendar(tx.now), db.closed_weeks())
+  var by_owner = Map<Text, List<News>>(), left_out = List<Text>()
+  for opened in access.all(db, staff) {
+    earlier = access.subscription(before, User.of_staff(staff), opened.id)
+    had = Set.of(days_due(earlier.subscription.run, was_closed, was))
+    days = days_due(opened.subscription.run, closed, today).filter(day => not had.has(day))
+    if days.is_empty() { continue }
+    if opened.subscription.customer.email is not none and mail_settings.is_set_up() {
+      by_owner.get_or_insert(opened.owner, []).push(News { id: opened.id, days })
+    } else {
+      left_out.push(opened.id)
+    }
+  }
+
+  for owner, news in by_owner { Notices {}.add(edit tx, owner, Notice { owner, news }) }
+  db.unmailed.put(tx.user_id, left_out)
+}
+
+fn days_due(run: Run, closed: Set<Week>, today: Calendar) -> List<Date> {
+  run.schedule(closed).map(week => today.delivery_date(week))
+}
+
+// The names of those who couldn't be mailed about this florist's latest reopening or settings. The
+// change can't return them itself, since a form that edits the settings has to get those back.
+export query unmailed(staff: Staff, db: State) -> List<Text> {
+  ids = (db.unmailed.get(staff.id) else []).filter(id => db.subscriptions.has(id))
+  ids.map(id => access.subscription(db, User.of_staff(staff), id).subscription.customer.name)
+}
