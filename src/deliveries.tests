@@ -1,4 +1,5 @@
 import calls { Edit, ExportCall }
+import test_tabs { css }
 import server/scenarios { wait }
 import ./account { joined, signed_in }
 import ./calendar { Timetable, week, weeks }
@@ -123,5 +124,34 @@ test "a customer can't mark their own bouquet, or take a mark back" {
     for call in [marking(id, 0, :missed), Server.deliveries.unmark(id, week(0), :delivered)] {
       expect ann.send(call) fails e and e.kind is :forbidden
     }
+  })
+}
+
+// ## Through the page
+
+test "Undo asks first just if the bouquet can't go back to its own week" with test_tabs {
+  play(() => {
+    (florist, id) = (signed_in("admin"), sell("ann", 4))
+    wait(4 * 24h)
+    tab = florist.open_tab("/week")
+    tab.click("Mark delivered for ann")
+    tab.click("Undo for ann")
+    tab.click("Mark delivered for ann")
+    florist.send(Server.closures.close(weeks(0, 0), ""))
+
+    tab.click("Undo for ann")
+    expect dates(florist, id) == ["March 12", "March 19", "March 26"]
+    expect tab.has_text(
+      css("dialog"),
+      "This bouquet can't go back to Mar 5, so it would be owed on Friday, April 2, 2027. This can't be reversed.",
+    )
+    tab.click("Keep it delivered")
+    expect dates(florist, id) == ["March 12", "March 19", "March 26"]
+    expect florist.send(Server.subscriptions.one(id)).balance.delivered == 1
+
+    tab.click("Undo for ann")
+    tab.click("Undo the delivery")
+    expect dates(florist, id) == ["March 12", "March 19", "March 26", "April 2"]
+    expect florist.send(Server.subscriptions.one(id)).balance.delivered == 0
   })
 }
