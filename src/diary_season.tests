@@ -120,6 +120,15 @@ fn Step.draw(edit rng: Rng, diary: Diary) -> Step {
   }
 }
 
+// The day on which the bouquet would be owed if its delivery were undone, unless that's in its own
+// week.
+fn Step.owed_instead(self, diary: Diary) -> Date? {
+  var undone = copy diary
+  _ = undone.undo_delivery(@at, @week)
+  added = undone.cards[@at].due.first_where(it => it != @week and not diary.cards[@at].due.has(it))
+  added.map(it => diary.date_of_week(it))
+}
+
 fn Step.write(self, edit diary: Diary) -> Bool {
   (span, is_florist) = (List.filled_by(@count, i => @week + i), @actor == "admin")
   if not is_florist and @actor != owners[@at] { return false }
@@ -132,7 +141,8 @@ fn Step.write(self, edit diary: Diary) -> Bool {
     :reopen => diary.reopen(span)
     :deliver => @batch.all(at => diary.deliver(at, @week))
     :miss => @batch.all(at => diary.miss(at, @week))
-    :undo_delivery => diary.undo_delivery(@at, @week)
+    // One click is only enough if the same week can then be marked again.
+    :undo_delivery => @owed_instead(diary) is none and diary.undo_delivery(@at, @week)
     :undo_miss => diary.undo_miss(@at, @week)
     :renew => diary.renew(@at, @count)
     :refund => diary.refund(@at, @count)
