@@ -4,7 +4,6 @@
 The brief is silent on these. Each says what the app does for now.
 
 **To answer before a release,** since each can cost someone a bouquet:
-- **Should a delivery be taken back once its week is closed or its run rescheduled?** It can be, with one click. That bouquet goes to the end and can't be marked in its own week again, so a slip gives one away until it's refunded. The alternative is to refuse, which would leave a wrong mark standing.
 - **Can a miss be taken back if it was made up or refunded, but the run still has later bouquets, as after a renewal?** Yes. The app doesn't track which bouquet made up for which, so the run's last one moves back to that week, and the customer has one date fewer ahead. Marking it missed again puts that right. The alternative is to refuse once a later bouquet is delivered or refunded.
 
 **Others:**
@@ -54,6 +53,7 @@ Bouquets:
 - In the florist's list, a subscription is “Paused” if its next turn is. “Running out” comes before that.
 - A missed bouquet goes to the end of its run. If that has passed, it goes to the run's first turn whose cutoff hasn't.
 - A florist can take back a mark, except a miss whose week is no longer free, or whose run has no later bouquet to move back.
+- If a delivered bouquet can't go back to its own week, as after a closure or a reschedule, Undo asks first, naming its new date and saying that this can't be reversed. It's refused if that date changes before they confirm. Every other Undo is one click.
 - Closing a week leaves alone any bouquet that was already delivered in it.
 - A week's count is its scheduled and delivered bouquets. The florist's first screen moves on to the next week once delivery day is over.
 - A renewal adds to the end of the run. If that has ended, it starts again at its first turn whose cutoff hasn't passed.

@@ -101,6 +101,7 @@ fn try_florists_changes(customer: TestClient, id: Str) {
     _ = outsider.post_call(Server.amendments.reschedule(timing, :weekly, week(1)))
     _ = outsider.post_call(Server.closures.close(weeks(1, 2), ""))
     _ = outsider.post_call(Server.closures.reopen(weeks(1, 2)))
+    _ = outsider.post_call(Server.deliveries.plan_undo(id, week(0)))
   }
 }
 

@@ -1,5 +1,6 @@
 // A florist's record of what became of each bouquet.
 import calls
+import time { Date }
 import server/backend { Now, Staff, User }
 import ./access { Opened, keeps_its_recipient, saved_run, spares_the_others }
 import ./calendar { Calendar, Week }
@@ -117,8 +118,33 @@ spec fn differs_only_in_mark(was: Run, run: Run, week: Week) -> Bool {
     }
 }
 
-// `seen` is the mark that the florist means to take back.
-export mutation unmark(staff: Staff, edit db: State, now: Now, id: Text, week: Week, seen: Mark) {
+// Returns the day on which this week's bouquet would be owed if its delivery were taken back,
+// unless it can go back to its own week.
+export query plan_undo(staff: Staff, db: State, now: Now, id: Text, week: Week) -> Date? {
+  run = access.subscription(db, User.of_staff(staff), id).subscription.run
+  (today, closed) = (db.calendar(now), db.closed_weeks())
+  var undone = copy run
+  undone.unmark(closed, week, today.first_open_week())
+  new_week(run, undone, closed, week).map(it => today.delivery_date(it))
+}
+
+// Returns any other week that gained a bouquet when this one's mark was taken back.
+fn new_week(was: Run, undone: Run, closed: Set<Week>, week: Week) -> Week? {
+  had = Set.of(was.schedule(closed))
+  undone.schedule(closed).first_where(other => other != week and not had.has(other))
+}
+
+// `seen` is the mark that the florist means to take back, and `agreed` is any day from `plan_undo`
+// that they've confirmed.
+export mutation unmark(
+  staff: Staff,
+  edit db: State,
+  now: Now,
+  id: Text,
+  week: Week,
+  seen: Mark,
+  agreed: Date? = none,
+) {
   claim if succeeds {
     saved_run(old db, id) is some(was)
       and saved_run(db, id) is some(run)
@@ -136,11 +162,18 @@ export mutation unmark(staff: Staff, edit db: State, now: Now, id: Text, week: W
     fail calls.invalid("Someone has since marked that bouquet as {current.name}.")
   }
 
+  marked = copy opened.subscription.run
   opened.subscription.run.unmark(closed, week, today.first_open_week())
   if current is :missed and not opened.subscription.run.schedule(closed).has(week) {
     fail calls.invalid(
       "That bouquet has since been made up, moved or refunded, so it can't go back."
     )
+  }
+
+  if new_week(marked, opened.subscription.run, closed, week) is some(other)
+      and agreed != today.delivery_date(other) {
+    day = deadlines.day_text(today.delivery_date(other))
+    fail calls.invalid("That bouquet would now be owed on {day}. Click Undo again to confirm it.")
   }
 
   opened.save(edit db)

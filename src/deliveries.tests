@@ -1,8 +1,9 @@
-import calls { Edit, ExportCall }
+import calls { Edit, ExportCall, Seen }
 import test_tabs { css }
 import server/scenarios { wait }
 import ./account { joined, signed_in }
-import ./calendar { Timetable, week, weeks }
+import ./amendments
+import ./calendar { Timetable, date, week, weeks }
 import ./closures
 import ./main { play }
 import ./pauses
@@ -113,7 +114,26 @@ test "a delivery that's taken back from a closed week is owed in an open one" {
     florist.send(marking(id, 0))
     florist.send(Server.closures.close(weeks(0, 0), ""))
     wait(12 * 24h)
-    florist.send(Server.deliveries.unmark(id, week(0), :delivered))
+    florist.send(Server.deliveries.unmark(id, week(0), :delivered, agreed: date("2027-03-19")))
+    expect dates(florist, id) == ["March 19"]
+  })
+}
+
+test "after a reschedule, Undo needs the florist to have agreed to the day that it now gives" {
+  play(() => {
+    (florist, id) = (signed_in("admin"), sell("ann", 2))
+    florist.send(marking(id, 0))
+    timing = Seen.of(florist.send(Server.subscriptions.one(id)).timing)
+    florist.send(Server.amendments.reschedule(timing, :weekly, week(2)))
+    asked = florist.send(Server.deliveries.plan_undo(id, week(0)))
+    expect asked == date("2027-03-26")
+    florist.send(Server.pauses.pause(id, weeks(3, 3)))
+    for agreed in [asked, none] {
+      expect florist.send(Server.deliveries.unmark(id, week(0), :delivered, agreed: agreed)) fails e
+        and e.message
+          == "That bouquet would now be owed on April 2. Click Undo again to confirm it."
+    }
+
     expect dates(florist, id) == ["March 19"]
   })
 }

@@ -80,6 +80,7 @@ data Step {
   days: (Int, Int),
   rhythm: Rhythm,
   actor: Text,
+  confirms: Bool,  // Whether the florist says yes, if Undo asks.
 }
 
 fn Step.draw(edit rng: Rng, diary: Diary) -> Step {
@@ -117,6 +118,7 @@ fn Step.draw(edit rng: Rng, diary: Diary) -> Step {
     } else {
       "admin"
     },
+    confirms: rng.below(3) > 0,
   }
 }
 
@@ -142,7 +144,8 @@ fn Step.write(self, edit diary: Diary) -> Bool {
     :deliver => @batch.all(at => diary.deliver(at, @week))
     :miss => @batch.all(at => diary.miss(at, @week))
     // One click is only enough if the same week can then be marked again.
-    :undo_delivery => @owed_instead(diary) is none and diary.undo_delivery(@at, @week)
+    :undo_delivery =>
+      (@confirms or @owed_instead(diary) is none) and diary.undo_delivery(@at, @week)
     :undo_miss => diary.undo_miss(@at, @week)
     :renew => diary.renew(@at, @count)
     :refund => diary.refund(@at, @count)
@@ -150,7 +153,7 @@ fn Step.write(self, edit diary: Diary) -> Bool {
   }
 }
 
-fn Step.send(self, actor: TestClient, all: [Details]) {
+fn Step.send(self, actor: TestClient, all: [Details], diary: Diary) {
   (shown, span) = (all[@at], weeks(@week, @week + @count - 1))
   batch = @batch.map(at => copy all[at].id)
   trip = Trip { from: date_of(@days.0), through: date_of(@days.1) }
@@ -163,7 +166,12 @@ fn Step.send(self, actor: TestClient, all: [Details]) {
     :reopen => actor.send(Server.closures.reopen(span))
     :deliver => actor.send(Server.deliveries.mark(batch, week(@week), :delivered))
     :miss => actor.send(Server.deliveries.mark(batch, week(@week), :missed))
-    :undo_delivery => actor.send(Server.deliveries.unmark(shown.id, week(@week), :delivered))
+    :undo_delivery => {
+      asked = actor.send(Server.deliveries.plan_undo(shown.id, week(@week)))
+      expect asked == @owed_instead(diary)
+      agreed = if @confirms { asked } else { none }
+      actor.send(Server.deliveries.unmark(shown.id, week(@week), :delivered, agreed: agreed))
+    }
     :undo_miss => actor.send(Server.deliveries.unmark(shown.id, week(@week), :missed))
     :renew => actor.send(Server.sales.renew(Seen.of(shown.balance), @count, ""))
     :refund => actor.send(Server.sales.refund(Seen.of(shown.balance), @count, ""))
@@ -348,11 +356,11 @@ fn take_step(step: Step, people: Map<Text, TestClient>, shown: [Details], edit d
   var written = copy diary
   is_allowed = step.write(edit written)
   if is_allowed {
-    step.send(people[step.actor], shown)
+    step.send(people[step.actor], shown, diary)
     diary = written
   } else {
     may_see = step.actor == "admin" or step.actor == owners[step.at]
-    expect step.send(people[step.actor], shown) fails e
+    expect step.send(people[step.actor], shown, diary) fails e
       and e.kind == if may_see { :invalid } else { :not_found }
   }
 }

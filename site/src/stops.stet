@@ -6,6 +6,7 @@ import widgets/dialog
 import ../../src/board { Board, Stop }
 import ../../src/calendar { Week }
 import ../../src/deliveries { Mark }
+import ../../src/timeline { Slot }
 import ./words
 
 pub fn is_waiting(stop: Stop) -> Bool { stop.slot.status is :scheduled | :unmarked }
@@ -96,6 +97,22 @@ view MarkButtons(stop: Stop) {
 }
 
 view Marked(stop: Stop, mark: Mark) {
+  fn undo(id: Text, slot: Slot, seen: Mark) {
+    owed_on = await Server.deliveries.plan_undo(id, slot.week)
+    if owed_on is some(day) {
+      is_sure = await dialog.confirm(
+        "Undo {stop.name}'s delivery?",
+        detail: "This bouquet can't go back to {words.day(slot.date)}, so it would be owed on {locale.date(day, :full)}. This can't be reversed.",
+        accept: "Undo the delivery",
+        decline: "Keep it delivered",
+        is_destructive: true,
+      )
+      if not is_sure { return }
+    }
+
+    await Server.deliveries.unmark(id, slot.week, seen, agreed: owed_on)
+  }
+
   <span class="row">
     match mark {
       :delivered => <span class="status success">"Delivered"</span>
@@ -104,7 +121,7 @@ view Marked(stop: Stop, mark: Mark) {
     <button
       class="ghost small screen-only"
       aria-label="Undo for {stop.name}"
-      on.click={await Server.deliveries.unmark(stop.id, stop.slot.week, mark)}
+      on.click={await undo(stop.id, stop.slot, mark)}
     >
       "Undo"
     </button>
