@@ -137,6 +137,7 @@ fn set_up_users(name: Str) -> Customer {
       "/_calls/closures/* except /_calls/closures/upcoming",
       "/_calls/people/*",
       "/_calls/deliveries/*",
+      "/_calls/customers/*",
       "/_calls/notices/*",
       "/_calls/roster/*",
       "/_calls/sales/*",

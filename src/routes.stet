@@ -6,6 +6,7 @@ import ./account_mail
 import ./amendments
 import ./board
 import ./closures
+import ./customers
 import ./deliveries
 import ./notice_mail
 import ./notices
@@ -31,6 +32,7 @@ pub fn add(edit router: backend.Router) {
   amendments.add_routes(edit router)
   board.add_routes(edit router)
   closures.add_routes(edit router)
+  customers.add_routes(edit router)
   deliveries.add_routes(edit router)
   notices.add_routes(edit router)
   pauses.add_routes(edit router)

@@ -1,4 +1,5 @@
 // One subscription at an address of its own, which is how a florist reaches it.
+import ../../src/customers
 import ../../src/subscriptions
 import ./layout { Shell }
 import ./manage { ManageButtons }
@@ -21,5 +22,18 @@ view SubscriptionScreen(id: Text) at "/subscriptions/{id}" in Shell {
     </hgroup>
     if @details.may_manage { <ManageButtons details={@details}/> }
   </header>
+  if @details.may_manage and @details.customer.email is some(email) {
+    <WaitingInvitation id={id} email="{email}"/>
+  }
   <SubscriptionView details={@details}/>
+}
+
+view WaitingInvitation(id: Text, email: Text) {
+  live is_waiting = Server.customers.is_invitation_waiting(id)
+
+  if @is_waiting == true {
+    <p class="alert warning" role="status">
+      "Mail isn't set up, so the invitation to {email} is waiting. It will be sent once mail works."
+    </p>
+  }
 }
