@@ -33,6 +33,10 @@ async function timed(name, args) {
   return result;
 }
 
+function plusDays(date, days) {
+  return new Date(Date.parse(date) + days * 86_400_000).toISOString().slice(0, 10);
+}
+
 async function waitForServer() {
   for (let tries = 0; tries < 300; tries++) {
     if (await fetch(`${site}/healthz`).then((reply) => reply.ok, () => false)) return;
@@ -63,6 +67,14 @@ try {
   assert.equal(roster.length, 1000);
   assert.equal((await timed("roster/renewals")).running_out.length, 0);
 
+  await timed("closures/reopen", { span: { first: first_week + 2, last: first_week + 2 } });
+  assert.equal((await timed("notices/unmailed")).length, 1000);
+
+  // Everyone leaves on a Saturday, for nearly five years.
+  const lastAtHome = coming.find(({ week }) => week === first_week + 4);
+  const trip = { from: plusDays(lastAtHome.date, 1), through: plusDays(lastAtHome.date, 1700) };
+  for (const { id } of roster) await call("pauses/add_trip", { id, trip });
+
   // With delivery on Sunday, the upcoming week has always begun, so its bouquets can be marked. The
   // time zone is one in which it's about noon, so that the week can't end meanwhile.
   const settings = await call("shop/settings");
@@ -70,6 +82,8 @@ try {
   const time_zone = `Etc/GMT${behind < 0 ? "" : "+"}${behind}`;
   const timetable = { ...settings.timetable, delivery_day: "sunday" };
   await timed("shop/update", { change: { was: settings, now: { ...settings, time_zone, timetable } } });
+  const onSundays = (await timed("board/outlook")).coming.filter(({ week }) => week >= first_week);
+  assert.deepEqual(onSundays.slice(0, 5).map(({ count }) => count), [1000, 750, 1000, 750, 0]);
   const { week } = await call("board/week_of");
   const ids = roster.map(({ id }) => id);
   for (const id of ids) {
