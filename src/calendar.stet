@@ -117,15 +117,22 @@ pub fn Calendar.delivery_date(self, week: Week) -> Date {
   Date.from_day_number(@delivery_day(week))
 }
 
-// The first week that takes its date from `next`, when that replaces this calendar. The current
-// week keeps its date if its delivery day has passed by both.
-pub fn Calendar.first_week_of(self, next: Calendar) -> Week {
-  max(next.this_week(), min(@upcoming_week(), next.upcoming_week()))
+// Each week before the current one keeps its date, and so does that if its day has passed by both.
+pub spec fn Calendar.keeps_the_past_of(self, was: Calendar) -> Bool {
+  every week: Week {
+    if week < week_with(@day) or (was.delivery_day(week) < was.day and @delivery_day(week) < @day) {
+      @delivery_date(week) == was.delivery_date(week)
+    }
+  }
 }
 
-// Returns the former days that `next` needs, for the weeks before that one to keep their dates.
+// Returns the former days that `next` needs when it replaces this calendar.
 pub fn Calendar.former_days_for(self, next: Calendar) -> List<FormerDay> {
-  until = @first_week_of(next)
+  claim Calendar { ..next, former_days: result }.keeps_the_past_of(self)
+
+  until = max(next.this_week(), min(@upcoming_week(), next.upcoming_week()))
+
+  // A week that was over may be due again, if its new day is still ahead.
   var kept =
     @former_days.map(it => FormerDay { ..it, until: min(it.until, min(until, @upcoming_week())) })
   if next.timetable.delivery_day != @timetable.delivery_day {

@@ -125,13 +125,13 @@ export query plan_undo(staff: Staff, db: State, now: Now, id: Text, week: Week) 
   (today, closed) = (db.calendar(now), db.closed_weeks())
   var undone = copy run
   undone.unmark(closed, week, today.first_open_week())
-  new_week(run, undone, closed, week).map(it => today.delivery_date(it))
+  new_weeks(run, undone, closed, week).first().map(it => today.delivery_date(it))
 }
 
 // Returns any other week that gained a bouquet when this one's mark was taken back.
-fn new_week(was: Run, undone: Run, closed: Set<Week>, week: Week) -> Week? {
+fn new_weeks(was: Run, undone: Run, closed: Set<Week>, week: Week) -> List<Week> {
   had = Set.of(was.schedule(closed))
-  undone.schedule(closed).first_where(other => other != week and not had.has(other))
+  undone.schedule(closed).filter(other => other != week and not had.has(other))
 }
 
 // `seen` is the mark that the florist means to take back, and `agreed` is any day from `plan_undo`
@@ -149,6 +149,12 @@ export mutation unmark(
     saved_run(old db, id) is some(was)
       and saved_run(db, id) is some(run)
       and is_unmarked(was, run, (old db).closed_weeks(), (old db).calendar(now), week)
+  }
+
+  claim if succeeds {
+    saved_run(old db, id) is some(was)
+      and saved_run(db, id) is some(run)
+      and adds_only(agreed, was, run, (old db).closed_weeks(), (old db).calendar(now), week)
   }
 
   claim if succeeds {
@@ -170,12 +176,7 @@ export mutation unmark(
     )
   }
 
-  if new_week(marked, opened.subscription.run, closed, week) is some(other)
-      and agreed != today.delivery_date(other) {
-    day = deadlines.day_text(today.delivery_date(other))
-    fail calls.invalid("That bouquet would now be owed on {day}. Click Undo again to confirm it.")
-  }
-
+  check_agreed(agreed, marked, opened.subscription.run, closed, today, week)
   opened.save(edit db)
 }
 
@@ -194,6 +195,40 @@ spec fn is_unmarked(was: Run, run: Run, closed: Set<Week>, today: Calendar, week
           }
       }
     }
+}
+
+fn check_agreed(
+  agreed: Date?,
+  was: Run,
+  undone: Run,
+  closed: Set<Week>,
+  today: Calendar,
+  week: Week,
+) {
+  claim succeeds == adds_only(agreed, was, undone, closed, today, week)
+
+  other = new_weeks(was, undone, closed, week).first_where(it => agreed != today.delivery_date(it))
+    else return
+  day = deadlines.day_text(today.delivery_date(other))
+  fail calls.invalid("That bouquet would now be owed on {day}. Click Undo again to confirm it.")
+}
+
+// No bouquet appears outside this week, unless the florist agreed to its day.
+spec fn adds_only(
+  agreed: Date?,
+  was: Run,
+  run: Run,
+  closed: Set<Week>,
+  today: Calendar,
+  week: Week,
+) -> Bool {
+  if was.schedule(closed) returns had {
+    if run.schedule(closed) returns now {
+      every other in now {
+        other == week or had.has(other) or agreed == today.delivery_date(other)
+      }
+    }
+  }
 }
 
 fn check_scheduled(opened: Opened, closed: Set<Week>, today: Calendar, week: Week) {

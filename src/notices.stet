@@ -26,6 +26,8 @@ pub Notices is jobs.Queue {
 
 // Call this at the end of a change, with the State as it began.
 pub fn announce(staff: Staff, before: State, edit db: State, edit tx: Tx) {
+  claim identical(db, State { ..old db, unmailed: db.unmailed })
+
   (was, was_closed) = (before.calendar(tx.now), before.closed_weeks())
   (today, closed) = (db.calendar(tx.now), db.closed_weeks())
   var by_owner = Map<Text, List<News>>(), left_out = List<Text>()

@@ -95,6 +95,13 @@ export query plan_trip(
 // Returns the days that it was too late for, since a cutoff may have passed since the plan was
 // shown.
 export mutation add_trip(user: User, edit db: State, now: Now, id: Text, trip: Trip) -> List<Date> {
+  claim if succeeds { moves_only_open_weeks(old db, db, user, now, id) }
+  claim if succeeds {
+    saved_run(old db, id) is some(was)
+      and saved_run(db, id) is some(run)
+      and is_entered(trip, result, was, run, (old db).calendar(now))
+  }
+
   var opened = access.subscription(db, user, id)
   (span, too_late) =
     weeks_to_pause(user, db.calendar(now), db.closed_weeks(), opened.subscription.run, trip)
@@ -104,10 +111,55 @@ export mutation add_trip(user: User, edit db: State, now: Now, id: Text, trip: T
 }
 
 export mutation cancel_trip(user: User, edit db: State, now: Now, id: Text, trip: Trip) {
+  claim if succeeds { moves_only_open_weeks(old db, db, user, now, id) }
+  claim if succeeds {
+    saved_run(old db, id) is some(was)
+      and saved_run(db, id) is some(run)
+      and run.is_without(
+        trip,
+        was,
+        (old db).calendar(now),
+        access.earliest_week(user, (old db).calendar(now)),
+      )
+  }
+
   var opened = access.subscription(db, user, id)
   today = db.calendar(now)
   opened.subscription.run.cancel_trip(trip, today, access.earliest_week(user, today))
   opened.save(edit db)
+}
+
+// Only this run's trips have changed, and the pauses of weeks that the user may still move.
+spec fn moves_only_open_weeks(
+  before: State,
+  after: State,
+  user: User,
+  now: Moment,
+  id: Str,
+) -> Bool {
+  earliest = access.earliest_week(user, before.calendar(now))
+  spares_the_others(before, after, id)
+    and keeps_its_recipient(before, after, id)
+    and saved_run(before, id) is some(was)
+    and saved_run(after, id) is some(run)
+    and was.differs_only_in_pauses(run, earliest)
+}
+
+// The trip is saved, and pauses no week outside it. Each of its delivery days is paused, delivered
+// or named as too late.
+spec fn is_entered(trip: Trip, too_late: [Date], was: Run, run: Run, today: Calendar) -> Bool {
+  run.trips.get(trip)?.size == 0
+    and (every other: Trip {
+      other == trip or run.trips.get(other) == was.trips.get(other)
+    })
+    and identical(run.paused, was.paused)
+    and every week: Week {
+      if today.delivers_between(week, trip.from, trip.through) {
+        run.is_paused(week) or run.delivered.has(week) or too_late.has(today.delivery_date(week))
+      } else {
+        run.away.has(week) == was.away.has(week)
+      }
+    }
 }
 
 // Returns any weeks that the trip would pause, and the days that it's too late for. The span has
@@ -119,6 +171,9 @@ fn weeks_to_pause(
   run: Run,
   trip: Trip,
 ) -> (Span?, List<Date>) {
+  claim if succeeds { accounts_for(trip, result.0, result.1, run, today) }
+  claim if succeeds and result.0 is some(weeks) { weeks.first >= access.earliest_week(user, today) }
+
   if trip.through < trip.from {
     fail calls.invalid("The last day away can't be before the first.")
   }
@@ -134,6 +189,12 @@ fn weeks_to_pause(
   first = max(away.first, access.earliest_week(user, today))
   var too_late = List<Date>()
   for week in away.first..first {
+    invariant every other: Week {
+      if away.has(other) and other < week {
+        run.is_paused(other) or run.delivered.has(other) or too_late.has(today.delivery_date(other))
+      }
+    }
+
     if away.has(week) and not (run.is_paused(week) or run.delivered.has(week)) {
       too_late.push(today.delivery_date(week))
     }

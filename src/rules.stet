@@ -87,6 +87,33 @@ pub spec fn keeps_its_past(saved: Run?, closed: Set<Week>, was: Calendar, today:
   }
 }
 
+// Returns whether every bouquet that's still ahead is outside its customer's trips.
+pub fn avoids_all_trips(db: State, closed: Set<Week>, today: Calendar) -> Bool {
+  claim result == every id: Text { avoids_its_trips(saved_run(db, id), closed, today) }
+
+  ids = db.subscriptions.all().keys()
+  for done, id in ids {
+    invariant every i in 0..done { avoids_its_trips(saved_run(db, ids[i]), closed, today) }
+
+    saved = inside(db.subscriptions.get(id)) else panic("the id came from this table")
+    on_trips = saved.run.weeks_on_trips(today)
+    for week in saved.run.schedule(closed) {
+      if week >= today.upcoming_week() and on_trips.has(week) { return false }
+    }
+  }
+
+  true
+}
+
+pub spec fn avoids_its_trips(saved: Run?, closed: Set<Week>, today: Calendar) -> Bool {
+  run = saved else return true
+  if run.schedule(closed) returns weeks {
+    every week in weeks {
+      week < today.upcoming_week() or not run.is_on_a_trip(today, week)
+    }
+  }
+}
+
 pub fn has_had_a_delivery(row: Row) -> Bool {
   inside(row) is some(it) and it.run.delivered.size > 0
 }

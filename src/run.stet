@@ -132,7 +132,19 @@ pub fn Run.resume(edit self, span: Span) {
   }
 
   resumed = @paused.union(@away).filter(week => span.has(week))
-  for trip in @trips.keys() { @trips[trip].add_all(resumed) }
+  entered = @trips.keys()
+  for done, trip in entered {
+    invariant every other: Trip { @trips.has(other) == (old @trips).has(other) }
+    invariant every other, weeks in @trips {
+      every week: Week {
+        weeks.has(week)
+          == ((old @trips)[other].has(week) or (entered[..done].has(other) and resumed.has(week)))
+      }
+    }
+
+    @trips[trip].add_all(resumed)
+  }
+
   @paused.remove_all(resumed)
   @away.remove_all(resumed)
 }
@@ -179,13 +191,27 @@ pub spec fn Run.is_on_a_trip(self, today: Calendar, week: Week) -> Bool {
   }
 }
 
-fn Run.weeks_on_trips(self, today: Calendar) -> Set<Week> {
+pub fn Run.weeks_on_trips(self, today: Calendar) -> Set<Week> {
   claim every week: Week { result.has(week) == @is_on_a_trip(today, week) }
 
   var weeks = Set<Week>()
   for trip, resumed in @trips {
+    invariant every week: Week {
+      weeks.has(week) == any seen, its in @trips {
+        not _rest.has(seen)
+          and today.delivers_between(week, seen.from, seen.through)
+          and not its.has(week)
+      }
+    }
+
+    spec earlier = weeks
     span = today.weeks_delivering(trip.from, trip.through) else continue
     for week in span.first..=span.last {
+      invariant every other: Week {
+        weeks.has(other)
+          == (earlier.has(other) or (span.first <= other < week and not resumed.has(other)))
+      }
+
       if not resumed.has(week) { weeks.add(week) }
     }
   }
@@ -195,6 +221,25 @@ fn Run.weeks_on_trips(self, today: Calendar) -> Set<Week> {
 
 // `weeks` has those that it's not too late to pause. The same dates again start the trip afresh.
 pub fn Run.add_trip(edit self, trip: Trip, weeks: Span?) {
+  claim every week: Week {
+    @away.has(week) == ((old @away).has(week) or (weeks is some(span) and span.has(week)))
+  }
+
+  claim every closed: Set<Week> {
+    every from: Week {
+      if from <= (weeks?.first else from) { @keeps_dates_before(from, old self, closed) }
+    }
+  } by {
+    earlier_weeks_are_spared(old self, self, closed, from)
+  }
+
+  claim @trips.get(trip)?.size == 0
+  claim every other: Trip {
+    other == trip or @trips.get(other) == (old @trips).get(other)
+  }
+
+  claim identical(self, Run { ..old self, trips: @trips, away: @away })
+
   @trips[trip] = Set()
   span = weeks else return
   for week in span.first..=span.last { @away.add(week) }
@@ -202,6 +247,11 @@ pub fn Run.add_trip(edit self, trip: Trip, weeks: Span?) {
 
 // Frees the weeks that no other trip needs. Those before `earliest` stay paused, on their own.
 pub fn Run.cancel_trip(edit self, trip: Trip, today: Calendar, earliest: Week) {
+  claim @is_without(trip, old self, today, earliest)
+  claim every closed: Set<Week> { @keeps_dates_before(earliest, old self, closed) } by {
+    earlier_weeks_are_spared(old self, self, closed, earliest)
+  }
+
   needed = @weeks_on_trips(today)
   @trips.swap_remove(trip)
   freed = needed.difference(@weeks_on_trips(today)).intersection(@away)
@@ -209,8 +259,29 @@ pub fn Run.cancel_trip(edit self, trip: Trip, today: Calendar, earliest: Week) {
   @paused.add_all(freed.filter(week => week < earliest))
 }
 
+// The trip is gone. Each of its weeks from `earliest` on is freed, unless it's paused on its own or
+// by another trip.
+pub spec fn Run.is_without(self, trip: Trip, was: Run, today: Calendar, earliest: Week) -> Bool {
+  identical(self, Run { ..was, paused: @paused, trips: @trips, away: @away })
+    and not @trips.has(trip)
+    and (every other: Trip { other == trip or @trips.get(other) == was.trips.get(other) })
+    and every week: Week {
+      is_freed = week >= earliest
+        and was.is_on_a_trip(today, week)
+        and not (was.paused.has(week) or @is_on_a_trip(today, week))
+      @is_paused(week) == (was.is_paused(week) and not is_freed)
+    }
+}
+
 // Moves the trips' pauses to the weeks whose new delivery day is in them.
 pub fn Run.follow_trips(edit self, today: Calendar) {
+  claim every week: Week {
+    @away.has(week)
+      == if @is_settled(today, week) { (old @away).has(week) } else { @is_on_a_trip(today, week) }
+  }
+
+  claim identical(self, Run { ..old self, away: @away })
+
   settled = @away.filter(week => @is_settled(today, week))
   @away = settled.union(@weeks_on_trips(today).filter(week => not @is_settled(today, week)))
 }
@@ -229,7 +300,18 @@ pub fn Run.date_of(self, today: Calendar, week: Week) -> Date {
 // Writes down the date of each missed bouquet whose week is getting a new one. Doing it now, and
 // not as they're marked, also covers the misses that were saved before dates were kept.
 pub fn Run.keep_missed_dates(edit self, was: Calendar, today: Calendar) {
+  claim every week in @missed { @date_of(today, week) == (old self).date_of(was, week) }
+  claim identical(self, Run { ..old self, missed_on: @missed_on })
+
   for week in @missed {
+    invariant every other in @missed {
+      if _rest.has(other) {
+        @missed_on.get(other) == (old @missed_on).get(other)
+      } else {
+        @date_of(today, other) == (old self).date_of(was, other)
+      }
+    }
+
     date = was.delivery_date(week)
     if date != today.delivery_date(week) and not @missed_on.has(week) { @missed_on[week] = date }
   }

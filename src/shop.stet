@@ -6,8 +6,9 @@ import ./access { keeps_its_recipient, saved_run }
 import ./calendar { Calendar, Week }
 import ./deadlines
 import ./notices
-import ./rules { keeps_its_past }
+import ./rules { avoids_its_trips, keeps_its_past }
 import ./run { Run }
+import ./run_proofs { earlier_weeks_are_spared }
 import ./state { Shop, State }
 
 export query settings(_: User, db: State) -> Shop { db.settings() }
@@ -18,6 +19,34 @@ export query time_zones(_: Staff) -> List<Text> { tzdata.names() }
 
 // allow(mass-assignment): a florist may change every setting.
 export mutation update(staff: Staff, edit db: State, edit tx: Tx, change: Edit<Shop>) -> Shop {
+  claim if succeeds {
+    every id: Text {
+      is_adjusted_in(old db, db, id, (old db).calendar(tx.now), db.calendar(tx.now))
+    }
+  }
+
+  claim if succeeds {
+    db.calendar(tx.now).keeps_the_past_of((old db).calendar(tx.now))
+  }
+
+  claim if succeeds {
+    every id: Text {
+      keeps_its_past(
+        saved_run(old db, id),
+        (old db).closed_weeks(),
+        (old db).calendar(tx.now),
+        db.calendar(tx.now),
+      )
+    }
+  }
+
+  claim if succeeds
+      and db.settings().timetable.delivery_day != (old db).settings().timetable.delivery_day {
+    every id: Text {
+      avoids_its_trips(saved_run(db, id), db.closed_weeks(), db.calendar(tx.now))
+    }
+  }
+
   shop = change.over(db.settings())
   if tzdata.load(shop.time_zone) is none {
     fail calls.invalid(
@@ -55,9 +84,20 @@ fn check_same_past(florist: User, db: State, closed: Set<Week>, was: Calendar, t
 }
 
 fn adjust_runs(florist: User, edit db: State, was: Calendar, today: Calendar) {
-  claim every id: Text { is_adjusted_in(old db, db, id, was, today) }
+  claim if succeeds {
+    every id: Text { is_adjusted_in(old db, db, id, was, today) }
+  }
 
-  for id in db.subscriptions.all().keys() {
+  ids = db.subscriptions.all().keys()
+  for done, id in ids {
+    invariant every other: Text {
+      if ids[..done].has(other) {
+        is_adjusted_in(old db, db, other, was, today)
+      } else {
+        identical(db.subscriptions.row(other), (old db).subscriptions.row(other))
+      }
+    }
+
     var opened = access.subscription(db, florist, id)
     run = adjusted(opened.subscription.run, was, today)
     if run == opened.subscription.run { continue }
@@ -67,12 +107,19 @@ fn adjust_runs(florist: User, edit db: State, was: Calendar, today: Calendar) {
 }
 
 fn adjusted(saved: Run, was: Calendar, today: Calendar) -> Run {
+  claim is_adjusted(saved, result, was, today)
+
   var run = copy saved
   run.keep_missed_dates(was, today)
 
   // New settings can reopen a week that the run had set aside because its cutoff had passed.
   run.wake_from(today.first_open_week())
   if today.timetable.delivery_day != was.timetable.delivery_day { run.follow_trips(today) }
+  prove every closed: Set<Week> {
+    run.keeps_dates_before(today.upcoming_week(), saved, closed)
+  } by {
+    earlier_weeks_are_spared(saved, run, closed, today.upcoming_week())
+  }
 
   run
 }
@@ -90,8 +137,9 @@ spec fn is_adjusted_in(
     and is_adjusted(saved, run, was, today)
 }
 
-// The run gets back its idle weeks that are open again. If the delivery day has changed, its trips
-// pause just the weeks whose new day is in them, apart from those that are marked or have passed.
+// The run gets back its idle weeks that are open again, and its misses keep their dates. If the
+// delivery day has changed, its trips pause just the weeks whose new day is in them, apart from
+// those that are marked or have passed.
 spec fn is_adjusted(saved: Run, run: Run, was: Calendar, today: Calendar) -> Bool {
   has_new_day = today.timetable.delivery_day != was.timetable.delivery_day
   identical(run, Run { ..saved, missed_on: run.missed_on, idle: run.idle, away: run.away })
@@ -106,5 +154,6 @@ spec fn is_adjusted(saved: Run, run: Run, was: Calendar, today: Calendar) -> Boo
         run.away.has(week) == saved.away.has(week)
       }
     })
+    and (every week in saved.missed { run.date_of(today, week) == saved.date_of(was, week) })
     and every closed: Set<Week> { run.keeps_dates_before(today.upcoming_week(), saved, closed) }
 }

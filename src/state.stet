@@ -213,6 +213,14 @@ pub State is saved_state.Stored {
 
     kept_days = tx.keeps_rule("new settings move no bouquet into or out of the past", none_cross)
     proved require kept_days
+
+    has_new_day = has_new_calendar
+      and after.settings().timetable.delivery_day != before.settings().timetable.delivery_day
+    are_home =
+      not has_new_day or rules.avoids_all_trips(after, after.closed_weeks(), after.calendar(tx.now))
+
+    kept_trips = tx.keeps_rule("a new delivery day puts no bouquet inside a trip", are_home)
+    proved require kept_trips
   }
 
   fn invariants(before: State, after: State, edit checks: saved_state.Checks) {

@@ -2,6 +2,7 @@
 // would notice if a rule were weakened or removed.
 import ./calendar { Weekday, date, week, weeks }
 import ./run { week_set }
+import ./trips { in_march }
 
 fn sample() -> Subscription {
   Subscription {
@@ -110,6 +111,18 @@ test "a customer can't pause a week whose cutoff has passed" {
   expect not may_edit("ann", it => it.run.pause(weeks(0, 2)))
 }
 
+test "nor can they pause or free such a week by a trip" {
+  expect may_edit("ann", it => it.run.add_trip(in_march(4, 14), weeks(1, 1)))
+  expect not may_edit("ann", it => it.run.add_trip(in_march(4, 14), weeks(0, 1)))
+  var before = State {}
+  before.subscriptions.insert("1", row_with(Run { ..one_bouquet(0), away: week_set([0]) }))
+  expect not is_allowed_from(
+    before,
+    "ann",
+    db => db.subscriptions.put("1", row_with(one_bouquet(0))),
+  )
+}
+
 test "a customer can't change their run in any other way, or their name or payments" {
   expect not may_edit("ann", it => { it.run.first_week = week(1) })
   expect not may_edit("ann", it => { it.run.missed.add(week(0)) })
@@ -161,6 +174,17 @@ test "new settings move no bouquet into or out of the past" {
   }
 
   expect may_change_settings(Shop {}, wednesdays, one_bouquet(0))
+}
+
+test "a new delivery day puts no bouquet inside a trip, unless its week was resumed" {
+  (saturdays, weekend) = (delivering_on(:saturday), in_march(13, 14))
+  var run = one_bouquet(1)
+  run.trips[weekend] = Set()
+  expect not may_change_settings(Shop {}, saturdays, run)
+  expect may_change_settings(Shop {}, saturdays, Run { ..run, away: week_set([1]) })
+  expect may_change_settings(Shop {}, delivering_on(:thursday), run)
+  run.trips[weekend] = week_set([1])
+  expect may_change_settings(Shop {}, saturdays, run)
 }
 
 test "a new run can't start in the past, or with weeks that are marked or idle" {
