@@ -19,6 +19,7 @@ h2 { font-size: 1.4rem; letter-spacing: 0 }
 .flow section > header { min-height: 2rem }
 .columns { --column-width: 19rem }
 .alert { max-width: none }
+.toast[data-kind=warning] { align-items: start; max-height: 40dvh; overflow-y: auto }
 .list small { overflow-wrap: anywhere; white-space: normal }
 .brand { font: 600 1.25rem var(--font-heading) }
 .account-link { display: flex; text-decoration: none }

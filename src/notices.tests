@@ -45,7 +45,7 @@ fn letter(paragraph: Str) -> Text {
   "Twelve Bouquets has changed its deliveries.\n\n{paragraph}\n\nAll your dates are at https://app.example\n"
 }
 
-const tell_them = "mailed about their new dates, so please tell them yourself."
+const tell_them = "Not mailed about their new dates, so please tell them yourself:"
 
 test "a customer is mailed when a reopened week brings a bouquet forward" with test_tabs {
   (days, advice) = each(
@@ -66,7 +66,7 @@ test "a customer is mailed when a reopened week brings a bouquet forward" with t
     expect mails_to("bo", since).is_empty()
     wait(1m)
     tab.click("Subscriptions")
-    expect tab.is_visible("cy wasn't {tell_them}")
+    expect tab.is_visible("{tell_them} cy.")
   })
 }
 
@@ -76,7 +76,7 @@ test "a new delivery day is mailed to everyone, and a new name to nobody" with t
     (tab, since) = (signed_in("admin").open_tab("/settings"), checkpoint())
     tab.type("Delivery day", "Wednesday")
     tab.click("Save settings")
-    expect tab.is_visible("cy wasn't {tell_them}")
+    expect tab.is_visible("{tell_them} cy.")
     tab.reload()
     tab.type("Shop name", "Fern & Thistle")
     tab.click("Save settings")
@@ -108,9 +108,9 @@ test "without mail, a reopening goes through, names everyone and keeps no notice
     id = closed_on_march_12()
     restart_with_mail(false)
     (tab, since) = (signed_in("admin").open_tab("/closures"), checkpoint())
-    tab.click("Reopen the week of Mar 12")
+    tab.click("Reopen Mar 12, 2027")
     tab.click("Reopen the shop")
-    expect tab.is_visible("ann and cy weren't {tell_them}")
+    expect tab.is_visible("{tell_them} ann and cy.")
     expect dates(signed_in("ann"), id) == ["March 5", "March 12", "March 19", "March 26"]
     restart_with_mail(true)
     wait(1h)

@@ -8,9 +8,8 @@ pub fn warn() {
   var names = await Server.notices.unmailed()
   if names.is_empty() { return }
   locale.sort_by(edit names, name => name)
-  verb = if names.size == 1 { "wasn't" } else { "weren't" }
   toasts.show(
-    "{locale.list(names)} {verb} mailed about their new dates, so please tell them yourself.",
+    "Not mailed about their new dates, so please tell them yourself: {locale.list(names)}.",
     kind: :warning,
     duration: 0s,
   )
