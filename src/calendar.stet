@@ -110,6 +110,11 @@ pub fn Calendar.first_open_week(self) -> Week {
 }
 
 pub fn Calendar.delivery_date(self, week: Week) -> Date {
+  claim week_with(result.day_number()) == week
+
+  // A former day never dates a bouquet that's still to come.
+  claim if week >= @upcoming_week() { result.day_number() == @delivery_day(week) }
+
   if week < @upcoming_week() and @former_days.first_where(it => week < it.until) is some(former) {
     return Date.from_day_number(day_in(week, former.day))
   }
@@ -172,6 +177,10 @@ fn Calendar.cutoff_day(self, week: Week) -> Int {
 }
 
 pub fn Calendar.delivers_between(self, week: Week, from: Date, through: Date) -> Bool {
+  claim if week >= @upcoming_week() {
+    result == (from.day_number() <= @delivery_date(week).day_number() <= through.day_number())
+  }
+
   from.day_number() <= @delivery_day(week) <= through.day_number()
 }
 

@@ -2,7 +2,7 @@
 import calls { Edit }
 import tzdata
 import server/backend { Staff, Tx, User }
-import ./access { keeps_its_recipient, saved_run }
+import ./access { keeps_its_recipient, saved_run, spares_the_others }
 import ./calendar { Calendar, Week }
 import ./deadlines
 import ./notices
@@ -98,12 +98,20 @@ fn adjust_runs(florist: User, edit db: State, was: Calendar, today: Calendar) {
       }
     }
 
-    var opened = access.subscription(db, florist, id)
-    run = adjusted(opened.subscription.run, was, today)
-    if run == opened.subscription.run { continue }
-    opened.subscription.run = run
-    opened.save(edit db)
+    adjust_run(florist, edit db, id, was, today)
   }
+}
+
+fn adjust_run(florist: User, edit db: State, id: Str, was: Calendar, today: Calendar) {
+  claim if succeeds {
+    is_adjusted_in(old db, db, id, was, today) and spares_the_others(old db, db, id)
+  }
+
+  var opened = access.subscription(db, florist, id)
+  run = adjusted(opened.subscription.run, was, today)
+  if run == opened.subscription.run { return }
+  opened.subscription.run = run
+  opened.save(edit db)
 }
 
 fn adjusted(saved: Run, was: Calendar, today: Calendar) -> Run {

@@ -1,9 +1,11 @@
 // Trips, and what becomes of them when the shop changes its delivery day.
+import calls { Edit }
 import random
+import tasks
 import test_tabs { css }
 import server/scenarios { TestClient, anonymous, wait }
 import ./account { joined, signed_in }
-import ./calendar { Weekday, week, weeks }
+import ./calendar { Timetable, Weekday, week, weeks }
 import ./closures
 import ./deadlines
 import ./deliveries { marking }
@@ -13,6 +15,7 @@ import ./pauses
 import ./run { Trip }
 import ./sales { sell }
 import ./shop { move_to }
+import ./state { Shop }
 import ./subscriptions { dates }
 
 with scenarios
@@ -188,5 +191,20 @@ test "on any delivery day, bouquets come in the first weeks when the customer is
       at_home = open_weeks.map(it => 7 * it + weekday).filter(day => not days_away.has(day))
       expect dates(ann, id) == at_home[..8].map(day => deadlines.day_text(date_of(day)))
     }
+  })
+}
+
+test "a trip that's entered while the delivery day is changing pauses the new days" {
+  play(() => {
+    (ann, florist, id) = (joined("ann"), signed_in("admin"), sell("ann", 4))
+    saturdays = Shop { timetable: Timetable { delivery_day: :saturday } }
+    simulate(only: [], () => {
+      _ = tasks.map_index(2, turn => match turn {
+        0 => enter(ann, id, in_march(13, 21))
+        else => _ = florist.send(Server.shop.update(Edit.of(Shop {}, saturdays)))
+      })
+    })
+
+    expect dates(ann, id) == ["March 6", "March 27", "April 3", "April 10"]
   })
 }
