@@ -1,18 +1,9 @@
 # Notes
 
 ## Open questions
-The brief is silent on these. Each says what the app does for now.
+Each says what the app does for now.
 
-**To answer before a release,** since each can cost someone a bouquet:
-- **Can a miss be taken back if it was made up or refunded, but the run still has later bouquets, as after a renewal?** Yes. The app doesn't track which bouquet made up for which, so the run's last one moves back to that week, and the customer has one date fewer ahead. Marking it missed again puts that right. The alternative is to refuse once a later bouquet is delivered or refunded.
-
-**Others:**
-- **When an every-other-week bouquet is skipped, does it come one week later or two?** Two. A run keeps its rhythm, so a closure doesn't pile both halves of those customers into the same weeks.
-- **What if a delivery day passes and nobody marks the bouquet?** The app doesn't guess. The bouquet stays scheduled on that day, and the florist is asked until they mark it delivered or missed.
-- **Does the cutoff bind the florist?** No. They can pause a week for a customer who phones, up to its delivery day.
-- **When is a subscription "about to run out"?** With three delivery dates or fewer ahead. The florist can change that number.
-- **Does everyone get their flowers on the same day?** Yes. The shop has one delivery day and one cutoff a week.
-- **Does the cutoff cover a customer's address?** No. They can change it even after the week's list is printed.
+- **Should a trip take over a week that it had to leave alone, once that week is free?** It doesn't, so a bouquet can still land inside a trip in two ways. Undo returns one to a week that was marked when the delivery day moved into the trip. And if a trip was entered after an empty week's cutoff, reopening that week or moving the cutoff can fill it, though that customer is warned and then mailed. The alternative is to pause the week at that moment.
 
 ## Rules that must always hold
 Who may see and do what:
@@ -37,7 +28,10 @@ Bouquets:
 - A subscription with a bouquet marked delivered can't be deleted.
 
 ## Other rules that a user would notice
-- A week runs from Monday to Sunday. Days and cutoffs go by the shop's time zone.
+- A week runs from Monday to Sunday. The shop has one delivery day and one cutoff a week, which go by its time zone.
+- The cutoff doesn't bind a florist, who can pause or resume a week up to its delivery day. Nor does it cover a customer's address, which they can change even after the week's list is printed.
+- A run keeps its rhythm, so an every-other-week bouquet that's skipped comes two weeks later.
+- A bouquet that nobody marks stays scheduled on its day, and the florist is asked until they mark it delivered or missed.
 - Until a florist saves the settings, flowers go out on Fridays, and changes close on Tuesday at 6 PM UTC.
 - New settings apply at once, so a later cutoff can reopen a week. Every bouquet that's still ahead takes the new delivery day of its week.
 - The current week keeps its date only if both its old day and its new one have passed. If a marked bouquet's date isn't its week's, the florist's list shows it, and Undo gives it the week's.
@@ -45,18 +39,19 @@ Bouquets:
 - A trip is listed by its own dates until its last day is over. It needn't have a delivery day in it. Entering the same dates again replaces it.
 - When the delivery day changes, a trip pauses each week whose new day is in it, whatever the cutoff. It frees a week whose new day isn't, unless that's paused on its own or by another trip. A week stays as it is if it's marked, if its new day has passed, or if someone resumed it after the trip was entered.
 - A pause with no trip behind it stays in its week, including any that was saved before trips kept their dates. It isn't listed separately while a trip pauses that week too.
-- Resuming a week ends every pause of it, whether its own or a trip's.
+- Resuming a week ends every pause of it, whether its own or a trip's. It counts as resumed for every trip entered so far, even one that wasn't pausing it.
 - Canceling a trip frees its weeks, unless they're paused on their own or by another trip. A week that it's too late to resume stays paused, on its own.
 - Nothing can be paused, closed or started more than five years ahead.
 - A sale is for 1 to 104 bouquets, and can't start on a day that has passed. For a customer who is partway through a run, record what's left.
 - A sale to a new email address mails an invitation. If mail isn't set up yet, the sale is saved and the invitation waits. While there's no mail, the subscription's page tells florists so, for any customer who has yet to accept. A sale with no address is managed by the florist alone.
 - In the florist's list, a subscription is “Paused” if its next turn is. “Running out” comes before that.
 - A missed bouquet goes to the end of its run. If that has passed, it goes to the run's first turn whose cutoff hasn't.
-- A florist can take back a mark, except a miss whose week is no longer free, or whose run has no later bouquet to move back.
+- A florist can take back a mark, except a miss whose week is no longer free, or whose run has no later bouquet to move back. Taking back a miss moves the run's last bouquet to that week, even after a renewal, when the miss may already have been made up or refunded.
 - If a delivered bouquet can't go back to its own week, as after a closure or a reschedule, Undo asks first, naming its new date and saying that this can't be reversed. It's refused if that date changes before they confirm. Every other Undo is one click.
 - Closing a week leaves alone any bouquet that was already delivered in it.
 - A week's count is its scheduled and delivered bouquets. The florist's first screen moves on to the next week once delivery day is over.
 - A renewal adds to the end of the run. If that has ended, it starts again at its first turn whose cutoff hasn't passed.
+- There's no cap on renewals, and no rate limit on an account's calls.
 - A refund comes off the end. Refunding all that's left cancels the subscription. No amounts of money are kept.
 - A run that has ended stays on the “Running out” screen for eight weeks.
 - Only a florist can change a run's rhythm or start week, and only once its past bouquets are marked. Its pauses stay.

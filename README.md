@@ -2,7 +2,7 @@
 
 A prepaid flower subscription that counts deliveries, so skipped weeks and shop closures push the end date out and nobody loses a bouquet.
 
-- **Customers** see their dates and when their run ends, pause a week or a whole trip, and keep their address up to date.
+- **Customers** see their dates and when their run ends, pause a week or a whole trip, and keep their address up to date. A trip keeps its dates if the delivery day changes.
 - **Florists** record payments, renewals and refunds, close weeks, see how many bouquets to make in each, mark them delivered or missed, and see who is running out.
 - **Admins** are florists who also give out roles. Any admin can demote or disable another.
 
@@ -13,7 +13,7 @@ Running it this way, and testing it, need Node 22.15 or later. Some tests need C
 
     ADMIN_EMAIL=you@example.com ADMIN_PASSWORD=a-long-password stet run --watch
 
-Sign in at http://127.0.0.1:8081, choose the delivery day, cutoff and time zone under Settings, and record a subscription. Its customer is mailed an invitation, which `stet run` prints. Customers can also make an account first. No other notices are mailed.
+Sign in at http://127.0.0.1:8081, choose the delivery day, cutoff and time zone under Settings, and record a subscription. Its customer is mailed an invitation, which `stet run` prints. Customers can also make an account first. They're also mailed when a reopened week or new settings give them a bouquet on a new day.
 
     stet prove --thorough
     stet test --thorough --scripts
@@ -23,49 +23,55 @@ Sign in at http://127.0.0.1:8081, choose the delivery day, cutoff and time zone 
 The proofs are about calls that return, and take the store and the sign-in library on trust. They work in weeks and day numbers, and start from the day and the hour that the shop's clock shows.
 
 **Proved of any run's schedule** (src/run.stet, src/run_proofs.stet):
-- Delivered and scheduled bouquets add up to the number bought, however pauses and closures overlap.
+- Delivered and scheduled bouquets add up to the number bought, however pauses, trips and closures overlap.
 - No bouquet is scheduled in a paused or closed week, and no week gets two.
 - A turn is only passed over if it's paused, closed, already marked or set aside. The next list says when one may be set aside.
 - Pausing, resuming, closing or reopening weeks never changes which earlier weeks have a bouquet.
 
 **Proved of every change that the server can save,** and checked again at each save (src/state.stet). These don't cover rows that another release saved.
-- A customer can change only their own subscription, and there only the delivery details and the pauses of weeks whose cutoff hasn't passed.
+- A customer can change only their own subscription, and there only the delivery details, the trips and the pauses. They can't change whether a week is paused once its cutoff has passed.
 - Only a florist changes the settings or the closed weeks, and no week is closed or reopened once its delivery day has passed.
 - Only a scheduled bouquet is marked delivered or missed, and not before its week begins.
 - A week is only set aside if the run had no bouquet in it and its cutoff has passed.
 - No change to a subscription puts a bouquet in a week whose delivery day has passed, unless it takes back that week's mark.
 - No change of settings moves a bouquet that's waiting to be marked into the past, or out of it.
+- After a change of delivery day, no bouquet that's still ahead is inside a saved trip, unless its week was resumed after that trip was entered.
 - A subscription with a bouquet marked delivered isn't deleted.
 
 **Proved of each request that's accepted,** with the closures and settings that are saved:
 - A sale saves the number, the rhythm and the first week that were asked for (src/sales.stet).
 - A renewal keeps every date, and adds its bouquets after them, in weeks whose cutoff is ahead. A refund takes its bouquets off the end.
 - A mark goes on every subscription that's listed and on no other, and changes none of their other dates, marks or pauses. A delivery is dated on its week's delivery day. A missed bouquet goes to the end, in a week whose cutoff is ahead (src/deliveries.stet).
-- Taking back a mark keeps the other dates, except that a missed bouquet returns to its week from the end.
+- Taking back a mark keeps the other dates, except that a missed bouquet returns to its week from the end. It adds a date in another week only if the request names that date.
 - A pause, a resumption, a closure or a reopening changes just the weeks that were asked for (src/pauses.stet, src/closures.stet).
 - A new rhythm or start keeps the bouquets, the marks and the pauses, and moves no bouquet from a day that has passed (src/amendments.stet).
 - A sale, a deletion or a change to one subscription touches no other. Of those, only a change of customer gives it to another account or name, and only a change of delivery details sends it elsewhere. Neither changes its run.
-- A trip's plan pauses no week outside the trip, and names any of its delivery days that it leaves neither paused nor delivered (src/pauses.stet).
+- A trip's plan pauses no week outside the trip, and names any of its delivery days that it leaves neither paused nor delivered. So does entering the trip (src/pauses.stet).
+- Canceling a trip frees just those of its weeks that the user may still move, and that aren't paused on their own or by another trip.
+- New settings give every run back the weeks that they reopen. With a new delivery day, trips pause just the weeks whose new day is in them, apart from those that are marked, past or resumed. Nothing else in a run changes, and nor does who gets it (src/shop.stet).
+- New settings keep the date of each delivered or missed bouquet, of each unmarked one whose day has passed, and of each week before the current one.
 
 **Also proved:**
 - A customer is never refused a pause or a resumption of their own weeks in the coming year whose cutoff is ahead, unless they're pausing a delivered one.
-- Each week's delivery and cutoff fall on the weekdays that the florist chose, and a week is open until its cutoff's hour (src/calendar.stet).
+- Each coming week's delivery and cutoff fall on the weekdays that the florist chose, and a week is open until its cutoff's hour (src/calendar.stet).
 - A run's list of weeks shows every scheduled and delivered bouquet as such, and no other week (src/timeline.stet). The weekly tally counts each bouquet of the subscriptions that it's given, once (src/board.stet).
-- A subscription opens for its customer and for florists, and for nobody else (src/access.stet). The compiler checks that queries have no other way to look inside one.
+- A subscription opens for its customer and for florists, and for nobody else (src/access.stet). The compiler checks that queries have no other way to look inside one. The job that mails a notice can only open those of the account that it's for.
 - A customer who asks for someone else's subscription, or plans a trip on it, gets the same refusal as if it didn't exist (src/privacy_proofs.stet).
 
-**Checked on every save:** the number bought equals the payments less the refunds, no more than that are delivered, the shop's time zone exists, and only a florist sets someone else's name.
+**Checked on every save:** the number bought equals the payments less the refunds, no more than that are delivered, the shop's time zone exists, only a florist sets someone else's name, and only they change their own list of those who weren't mailed.
 
 **Only tested:**
 - Reading the shop's clock in its time zone, and turning day numbers into dates.
-- That a florist's valid requests are accepted, and the limit of five years.
-- That new settings give every run back the weeks that they reopen, and that they and closures change nothing else in a subscription.
+- That valid trips and a florist's valid requests are accepted, and the limit of five years.
+- That closures change nothing in a subscription, and that new settings leave its payments alone.
+- Who is mailed about a new day, what the mail says, trying it again, and what the florist is told of missing mail and waiting invitations.
+- When Undo asks first, and the date that it shows.
 - Which bouquets a trip's plan says will move, and its new end date.
 - Gathering the subscriptions for a list or a count, all that the screens show, and matching a sale to an account by its email address.
 - That changes to an address, a customer or the settings save what was typed.
 - People acting at once, lost replies, crashes and restarts (src/season.tests), and that no other reply leaks a customer's data (src/access.tests).
 
-src/diary.tests is a second, plain version of the shop's rules. src/diary_season.tests plays drawn seasons on both it and the server, with three subscriptions, four time zones and changing timetables. After each step it compares what was accepted, the customers' dates and the florist's counts.
+src/diary.tests is a second, plain version of the shop's rules. src/diary_season.tests plays drawn seasons on both it and the server, with three subscriptions, four time zones and changing timetables. After each step it compares what was accepted, the customers' dates, trips and mail, and the florist's counts.
 
 ## Reading the code
 Start with src/run.stet, which lays out a run, and src/calendar.stet. src/state.stet has the saved data and its rules, and src/access.stet says who may do what. The files that src/routes.stet lists export what the screens in site/src/ call. package.stet limits what the server and the page can reach.
@@ -82,4 +88,4 @@ For a hosting service, run `stet release --verify --target x86_64-linux-gnu` and
 - STET_BEHIND_PROXY=https says that a proxy in front of it handles TLS. With no proxy, as on a local network, set it to `none`. Passwords and cookies then travel unencrypted.
 - DATA is the folder that it saves in, which has to be on a disk that lasts. After the first start, set DATA_THERE=1, so that it won't start empty if that disk is missing. Back it up with `out/backup --from FOLDER --to NEW_FOLDER`, and never with cp.
 - ADMIN_EMAIL and ADMIN_PASSWORD add an admin. Use an address that's yours, since its mail can reset the password. If no admin can sign in, a new address adds another.
-- SMTP is the mail relay's HOST:PORT, and SMTP_LOGIN is user:password@HOST if it needs a login. MAIL_FROM is the sender's address, and SITE_URL is where a mail's links lead.
+- SMTP is the mail relay's HOST:PORT, and SMTP_LOGIN is user:password@HOST if it needs a login. MAIL_FROM is the sender's address, and SITE_URL is where a mail's links lead. Without these, invitations wait, and the florist has to tell customers of new dates. A mail can arrive twice if the server stops just as it's sent.
