@@ -301,6 +301,10 @@ pub fn Run.date_of(self, today: Calendar, week: Week) -> Date {
 // not as they're marked, also covers the misses that were saved before dates were kept.
 pub fn Run.keep_missed_dates(edit self, was: Calendar, today: Calendar) {
   claim every week in @missed { @date_of(today, week) == (old self).date_of(was, week) }
+  claim every week: Week {
+    @missed.has(week) or @missed_on.get(week) == (old @missed_on).get(week)
+  }
+
   claim identical(self, Run { ..old self, missed_on: @missed_on })
 
   for week in @missed {

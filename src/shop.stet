@@ -163,5 +163,8 @@ spec fn is_adjusted(saved: Run, run: Run, was: Calendar, today: Calendar) -> Boo
       }
     })
     and (every week in saved.missed { run.date_of(today, week) == saved.date_of(was, week) })
+    and (every week: Week {
+      saved.missed.has(week) or run.missed_on.get(week) == saved.missed_on.get(week)
+    })
     and every closed: Set<Week> { run.keeps_dates_before(today.upcoming_week(), saved, closed) }
 }
