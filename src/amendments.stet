@@ -94,7 +94,9 @@ export mutation reschedule(
     fail calls.invalid("First mark the bouquet for {day} as delivered or missed.")
   }
 
+  had = opened.subscription.run.schedule(closed)
   opened.subscription.run.restart(rhythm, first_week)
+  opened.subscription.run.honor_trips(closed, today, had, today.upcoming_week())
   opened.save(edit db)
 }
 

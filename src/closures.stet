@@ -1,6 +1,7 @@
-// The weeks in which the shop is closed. No subscription is edited here, since each run's schedule
-// is laid out around these weeks whenever it's read.
+// The weeks in which the shop is closed. Each run's schedule is laid out around these whenever it's
+// read, so a subscription is only edited here if one of its trips has to take over a week.
 import server/backend { Now, Staff, Tx, User }
+import ./access
 import ./calendar { DatedSpan, Span, Week }
 import ./deadlines
 import ./notices
@@ -41,5 +42,17 @@ export mutation reopen(staff: Staff, edit db: State, edit tx: Tx, span: Span) {
   deadlines.check_upcoming(db.calendar(tx.now), span)
   before = copy db
   for week in span.first..=span.last { db.closures.remove(week) }
+  honor_trips(User.of_staff(staff), edit db, tx.now, before.closed_weeks())
   notices.announce(staff, before, edit db, edit tx)
+}
+
+fn honor_trips(florist: User, edit db: State, now: Moment, was_closed: Set<Week>) {
+  (today, closed) = (db.calendar(now), db.closed_weeks())
+  for id in db.subscriptions.all().keys() {
+    var opened = access.subscription(db, florist, id), run = copy opened.subscription.run
+    run.honor_trips(closed, today, run.schedule(was_closed), today.upcoming_week())
+    if run == opened.subscription.run { continue }
+    opened.subscription.run = run
+    opened.save(edit db)
+  }
 }

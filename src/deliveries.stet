@@ -118,20 +118,32 @@ spec fn differs_only_in_mark(was: Run, run: Run, week: Week) -> Bool {
     }
 }
 
-// Returns the day on which this week's bouquet would be owed if its delivery were taken back,
-// unless it can go back to its own week.
+// Returns the day on which this week's bouquet would be owed if its mark were taken back, unless it
+// can go back to its own week.
 export query plan_undo(staff: Staff, db: State, now: Now, id: Text, week: Week) -> Date? {
   run = access.subscription(db, User.of_staff(staff), id).subscription.run
-  (today, closed) = (db.calendar(now), db.closed_weeks())
-  var undone = copy run
-  undone.unmark(closed, week, today.first_open_week())
-  new_weeks(run, undone, closed, week).first().map(it => today.delivery_date(it))
+  today = db.calendar(now)
+  undo(run, db.closed_weeks(), today, week).elsewhere.first().map(it => today.delivery_date(it))
 }
 
-// Returns any other week that gained a bouquet when this one's mark was taken back.
-fn new_weeks(was: Run, undone: Run, closed: Set<Week>, week: Week) -> List<Week> {
-  had = Set.of(was.schedule(closed))
-  undone.schedule(closed).filter(other => other != week and not had.has(other))
+// A run without one of its marks, and any other week in which that bouquet is then owed.
+data Undone { run: Run, elsewhere: List<Week> }
+
+fn undo(marked: Run, closed: Set<Week>, today: Calendar, week: Week) -> Undone {
+  var run = copy marked
+  run.unmark(closed, week, today.first_open_week())
+  (had, freed) = (marked.schedule(closed), run.schedule(closed))
+  if mark_of(marked, week) == some(:missed) and not freed.has(week) {
+    fail calls.invalid(
+      "That bouquet has since been made up, moved or refunded, so it can't go back."
+    )
+  }
+
+  // If a trip takes the week, a missed bouquet stays at the end, which the florist doesn't expect.
+  run.honor_trips(closed, today, had, today.upcoming_week())
+  expected = Set.of(had).intersection(Set.of(freed))
+  elsewhere = run.schedule(closed).filter(other => other != week and not expected.has(other))
+  Undone { run, elsewhere }
 }
 
 // `seen` is the mark that the florist means to take back, and `agreed` is any day from `plan_undo`
@@ -168,15 +180,9 @@ export mutation unmark(
     fail calls.invalid("Someone has since marked that bouquet as {current.name}.")
   }
 
-  marked = copy opened.subscription.run
-  opened.subscription.run.unmark(closed, week, today.first_open_week())
-  if current is :missed and not opened.subscription.run.schedule(closed).has(week) {
-    fail calls.invalid(
-      "That bouquet has since been made up, moved or refunded, so it can't go back."
-    )
-  }
-
-  check_agreed(agreed, marked, opened.subscription.run, closed, today, week)
+  undone = undo(opened.subscription.run, closed, today, week)
+  check_agreed(agreed, undone.elsewhere, today)
+  opened.subscription.run = undone.run
   opened.save(edit db)
 }
 
@@ -197,18 +203,10 @@ spec fn is_unmarked(was: Run, run: Run, closed: Set<Week>, today: Calendar, week
     }
 }
 
-fn check_agreed(
-  agreed: Date?,
-  was: Run,
-  undone: Run,
-  closed: Set<Week>,
-  today: Calendar,
-  week: Week,
-) {
-  claim succeeds == adds_only(agreed, was, undone, closed, today, week)
+fn check_agreed(agreed: Date?, weeks: [Week], today: Calendar) {
+  claim succeeds == every week in weeks { agreed == today.delivery_date(week) }
 
-  other = new_weeks(was, undone, closed, week).first_where(it => agreed != today.delivery_date(it))
-    else return
+  other = weeks.first_where(it => agreed != today.delivery_date(it)) else return
   day = deadlines.day_text(today.delivery_date(other))
   fail calls.invalid("That bouquet would now be owed on {day}. Click Undo again to confirm it.")
 }

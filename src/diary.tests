@@ -128,6 +128,16 @@ fn Diary.bring_back(edit self, at: Int, week: Int) {
   _ = due.pop()
 }
 
+// Goes through the coming weeks after a florist's change. A trip takes each that it had left alone,
+// if it's now free or open, unless that had a bouquet already.
+fn Diary.hand_over_to_trips(edit self, at: Int, had: [Int]) {
+  for week in all_weeks.filter(it => not @has_passed(it) and @is_absent(at, it)) {
+    card = copy @cards[at]
+    if had.has(week) or card.delivered.has(week) or card.missed.has(week) { continue }
+    if card.due.has(week) or @is_free(at, week) or not @is_locked(week) { @skip(at, week) }
+  }
+}
+
 // ## Changes
 // Each returns whether the shop allows it. If not, the caller throws the diary's copy away.
 
@@ -223,10 +233,13 @@ pub fn Diary.close(edit self, weeks: [Int]) -> Bool {
 }
 
 pub fn Diary.reopen(edit self, weeks: [Int]) -> Bool {
+  was = copy self
   for week in weeks {
     @closed.swap_remove(week)
     for at in 0..@cards.size { @bring_back(at, week) }
   }
+
+  for at, card in was.cards { @hand_over_to_trips(at, card.due) }
 
   @may_move(weeks, true)
 }
@@ -252,18 +265,24 @@ pub fn Diary.miss(edit self, at: Int, week: Int) -> Bool {
 
 pub fn Diary.undo_delivery(edit self, at: Int, week: Int) -> Bool {
   if not @cards[at].delivered.has(week) { return not @cards[at].missed.has(week) }
+  had = copy @cards[at].due
   @rule_out_locked_turns(at)
   @write_in(at)
   _ = @cards[at].delivered.swap_remove(week)
   @bring_back(at, week)
+  @hand_over_to_trips(at, had)
   true
 }
 
 pub fn Diary.undo_miss(edit self, at: Int, week: Int) -> Bool {
   if not @cards[at].missed.has(week) { return not @cards[at].delivered.has(week) }
+  had = copy @cards[at].due
+  @rule_out_locked_turns(at)
   @cards[at].missed.swap_remove(week)
   @bring_back(at, week)
-  @cards[at].due.has(week)
+  is_back = @cards[at].due.has(week)
+  @hand_over_to_trips(at, had)
+  is_back
 }
 
 pub fn Diary.renew(edit self, at: Int, bouquets: Int) -> Bool {
@@ -285,6 +304,7 @@ pub fn Diary.reschedule(edit self, at: Int, weeks_apart: Int, first: Int) -> Boo
   was = copy @cards[at]
   @cards[at] = Card { ..was, first, weeks_apart, due: [], too_late: Set() }
   for _ in was.due { @write_in(at) }
+  @hand_over_to_trips(at, was.due)
 
   not @has_passed(first) and not was.due.any(week => @has_passed(week))
 }
@@ -317,6 +337,8 @@ pub fn Diary.change_settings(edit self, place: Place, timetable: Timetable) -> B
       @cards[at].too_late.swap_remove(week)
       @bring_back(at, week)
     }
+
+    @hand_over_to_trips(at, was.cards[at].due)
   }
 
   true

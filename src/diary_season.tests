@@ -10,7 +10,7 @@ import ./amendments
 import ./board
 import ./calendar { Timetable, Weekday, week, weeks }
 import ./closures
-import ./deliveries
+import ./deliveries { Mark }
 import ./diary { Card, Diary, Place, all_weeks, date_of }
 import ./main { play }
 import ./notices { mails_to }
@@ -122,12 +122,18 @@ fn Step.draw(edit rng: Rng, diary: Diary) -> Step {
   }
 }
 
-// The day on which the bouquet would be owed if its delivery were undone, unless that's in its own
+// The day on which the bouquet would be owed if its mark were taken back, unless that's in its own
 // week.
 fn Step.owed_instead(self, diary: Diary) -> Date? {
   var undone = copy diary
+  was = diary.cards[@at]
+  if was.missed.has(@week) {
+    if not undone.undo_miss(@at, @week) or undone.cards[@at].due.has(@week) { return none }
+    return was.due.last().map(it => diary.date_of_week(it))
+  }
+
   _ = undone.undo_delivery(@at, @week)
-  added = undone.cards[@at].due.first_where(it => it != @week and not diary.cards[@at].due.has(it))
+  added = undone.cards[@at].due.first_where(it => it != @week and not was.due.has(it))
   added.map(it => diary.date_of_week(it))
 }
 
@@ -146,7 +152,7 @@ fn Step.write(self, edit diary: Diary) -> Bool {
     // One click is only enough if the same week can then be marked again.
     :undo_delivery =>
       (@confirms or @owed_instead(diary) is none) and diary.undo_delivery(@at, @week)
-    :undo_miss => diary.undo_miss(@at, @week)
+    :undo_miss => (@confirms or @owed_instead(diary) is none) and diary.undo_miss(@at, @week)
     :renew => diary.renew(@at, @count)
     :refund => diary.refund(@at, @count)
     :reschedule => diary.reschedule(@at, weeks_apart(@rhythm), @week)
@@ -166,13 +172,13 @@ fn Step.send(self, actor: TestClient, all: [Details], diary: Diary) {
     :reopen => actor.send(Server.closures.reopen(span))
     :deliver => actor.send(Server.deliveries.mark(batch, week(@week), :delivered))
     :miss => actor.send(Server.deliveries.mark(batch, week(@week), :missed))
-    :undo_delivery => {
+    :undo_delivery | :undo_miss => {
       asked = actor.send(Server.deliveries.plan_undo(shown.id, week(@week)))
       expect asked == @owed_instead(diary)
       agreed = if @confirms { asked } else { none }
-      actor.send(Server.deliveries.unmark(shown.id, week(@week), :delivered, agreed: agreed))
+      mark: Mark = if @kind is :undo_miss { :missed } else { :delivered }
+      actor.send(Server.deliveries.unmark(shown.id, week(@week), mark, agreed: agreed))
     }
-    :undo_miss => actor.send(Server.deliveries.unmark(shown.id, week(@week), :missed))
     :renew => actor.send(Server.sales.renew(Seen.of(shown.balance), @count, ""))
     :refund => actor.send(Server.sales.refund(Seen.of(shown.balance), @count, ""))
     :reschedule =>

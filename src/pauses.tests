@@ -152,12 +152,12 @@ test "a customer is told if it's too late for a trip's pause to cover its first 
     tab.type("First day away", "2027-03-04")
     expect tab.texts(css("dialog .alert")) == [
       "No bouquet is due in those dates now.",
-      "This pause won't cover Mar 5, whose cutoff has passed. The shop could still add a bouquet on that day, so tell them you're away.",
+      "Mar 5 is past its cutoff, so it isn't paused yet. It has no bouquet, and won't get one while this trip stands.",
     ]
 
     tab.click("Pause these dates")
     florist.send(Server.closures.reopen(weeks(0, 0)))
-    expect dates(ann, id) == ["March 5", "March 19"]
+    expect dates(ann, id) == ["March 19", "April 2"]
   })
 }
 

@@ -286,11 +286,26 @@ pub fn Run.follow_trips(edit self, today: Calendar) {
   @away = settled.union(@weeks_on_trips(today).filter(week => not @is_settled(today, week)))
 }
 
+// Has the trips take over the weeks from `earliest` on that they had to leave alone, if those are
+// now free or open. `had` is the schedule before the change: an earlier release may have put one of
+// its bouquets inside a trip, and that keeps its date.
+pub fn Run.honor_trips(edit self, closed: Set<Week>, today: Calendar, had: [Week], earliest: Week) {
+  left_alone = @weeks_on_trips(today)
+    .difference(@away)
+    .filter(week => { week >= earliest and not (had.has(week) or @is_marked(week)) })
+
+  @away.add_all(left_alone.filter(week => {
+    week >= today.first_open_week() or (@is_in_rhythm(week) and @is_free(closed, week))
+  }))
+}
+
 fn Run.is_settled(self, today: Calendar, week: Week) -> Bool {
-  week < today.upcoming_week() or @delivered.has(week) or @missed.has(week)
+  week < today.upcoming_week() or @is_marked(week)
 }
 
 // ## Deliveries
+
+pub fn Run.is_marked(self, week: Week) -> Bool { @delivered.has(week) or @missed.has(week) }
 
 // A bouquet that's marked has its own date, and any other takes its week's.
 pub fn Run.date_of(self, today: Calendar, week: Week) -> Date {

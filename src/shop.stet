@@ -108,13 +108,13 @@ fn adjust_run(florist: User, edit db: State, id: Str, was: Calendar, today: Cale
   }
 
   var opened = access.subscription(db, florist, id)
-  run = adjusted(opened.subscription.run, was, today)
+  run = adjusted(opened.subscription.run, db.closed_weeks(), was, today)
   if run == opened.subscription.run { return }
   opened.subscription.run = run
   opened.save(edit db)
 }
 
-fn adjusted(saved: Run, was: Calendar, today: Calendar) -> Run {
+fn adjusted(saved: Run, closed: Set<Week>, was: Calendar, today: Calendar) -> Run {
   claim is_adjusted(saved, result, was, today)
 
   var run = copy saved
@@ -123,10 +123,11 @@ fn adjusted(saved: Run, was: Calendar, today: Calendar) -> Run {
   // New settings can reopen a week that the run had set aside because its cutoff had passed.
   run.wake_from(today.first_open_week())
   if today.timetable.delivery_day != was.timetable.delivery_day { run.follow_trips(today) }
-  prove every closed: Set<Week> {
-    run.keeps_dates_before(today.upcoming_week(), saved, closed)
+  run.honor_trips(closed, today, saved.schedule(closed), today.upcoming_week())
+  prove every others: Set<Week> {
+    run.keeps_dates_before(today.upcoming_week(), saved, others)
   } by {
-    earlier_weeks_are_spared(saved, run, closed, today.upcoming_week())
+    earlier_weeks_are_spared(saved, run, others, today.upcoming_week())
   }
 
   run

@@ -1,20 +1,23 @@
 // Trips, and what becomes of them when the shop changes its delivery day.
-import calls { Edit }
+import calls { Edit, Seen }
 import random
 import tasks
 import test_tabs { css }
-import server/scenarios { TestClient, anonymous, wait }
+import server/scenarios { TestClient, anonymous, checkpoint, wait }
 import ./account { joined, signed_in }
-import ./calendar { Timetable, Weekday, week, weeks }
+import ./amendments
+import ./board
+import ./calendar { Timetable, Weekday, calendar_on, week, weeks }
 import ./closures
 import ./deadlines
 import ./deliveries { marking }
 import ./diary { date_of }
 import ./main { play }
+import ./notices { mails_to }
 import ./pauses
-import ./run { Trip }
-import ./sales { sell }
-import ./shop { move_to }
+import ./run { Trip, numbers, run_of }
+import ./sales { seen, sell }
+import ./shop { move_to, set_timetable }
 import ./state { Shop }
 import ./subscriptions { dates }
 
@@ -115,16 +118,72 @@ test "a trip's week stays as it is if its new day has passed" {
   })
 }
 
-test "a trip's week stays as it is if it's marked" {
-  outcome = each(deliveries.Mark.delivered, deliveries.Mark.missed)
+test "a trip takes over a marked week at Undo, which asks first" with test_tabs {
+  (outcome, noun) = each((deliveries.Mark.delivered, "delivery"), (deliveries.Mark.missed, "miss"))
   play(() => {
-    (florist, id) = (signed_in("admin"), sell("ann", 1))
-    enter(florist, id, in_march(6, 7))
+    (ann, florist, id) = (joined("ann"), signed_in("admin"), sell("ann", 4))
+    wait(4 * 24h)
     florist.send(marking(id, 0, outcome))
+    enter(ann, id, in_march(6, 7))
     move_to(:saturday)
-    florist.send(Server.deliveries.unmark(id, week(0), outcome))
-    expect dates(florist, id) == ["March 6"]
+    expect florist.send(Server.deliveries.unmark(id, week(0), outcome)) fails e
+      and e.message == "That bouquet would now be owed on April 3. Click Undo again to confirm it."
+
+    tab = florist.open_tab("/week")
+    tab.click("Undo for ann")
+    expect tab.has_text(css("dialog"), "it would be owed on Saturday, April 3, 2027")
+    tab.click("Keep it {outcome.name}")
+    expect florist.send(Server.subscriptions.one(id)).slots[0].status.name == outcome.name
+    tab.click("Undo for ann")
+    tab.click("Undo the {noun}")
+    expect dates(ann, id) == ["March 13", "March 20", "March 27", "April 3"]
+    expect tab.texts(css(".skipped li")) == ["ann"]
   })
+}
+
+test "a trip takes over a week that was past its cutoff, when the shop reopens it" {
+  play(() => {
+    (ann, _, florist) = (joined("ann"), joined("cy"), signed_in("admin"))
+    (id, _) = (sell("ann", 4), sell("cy", 4))
+    florist.send(Server.closures.close(weeks(0, 0), ""))
+    wait(2 * 24h)
+    enter(ann, id, in_march(4, 14))
+    since = checkpoint()
+    florist.send(Server.closures.reopen(weeks(0, 0)))
+    expect dates(ann, id) == ["March 19", "March 26", "April 2", "April 9"]
+    expect mails_to("ann", since).is_empty() and mails_to("cy", since).size == 1
+    expect florist.send(Server.board.outlook()).coming[0].count == 1
+
+    florist.send(Server.pauses.resume(id, weeks(0, 0)))
+    move_to(:saturday)
+    expect dates(ann, id) == ["March 6", "March 20", "March 27", "April 3"]
+  })
+}
+
+test "it also does when a later cutoff or a reschedule frees that week" {
+  change = each("cutoff, then renew", "renew, then cutoff", "reschedule")
+  play(() => {
+    (ann, florist, id) = (joined("ann"), signed_in("admin"), sell("ann", 1))
+    florist.send(marking(id, 0))
+    wait(9 * 24h)  // It's Wednesday, March 10, and this week's cutoff has passed.
+    enter(ann, id, in_march(11, 13))
+    if change == "cutoff, then renew" { set_timetable(Timetable { cutoff_day: :thursday }) }
+    florist.send(Server.sales.renew(seen(florist, id), 1, ""))
+    if change == "renew, then cutoff" { set_timetable(Timetable { cutoff_day: :thursday }) }
+    if change == "reschedule" {
+      timing = Seen.of(florist.send(Server.subscriptions.one(id)).timing)
+      florist.send(Server.amendments.reschedule(timing, :weekly, week(1)))
+    }
+
+    expect dates(ann, id) == ["March 19"]
+  })
+}
+
+test "a bouquet that an earlier release put inside a trip keeps its date" {
+  var run = run_of(2)
+  run.trips[in_march(4, 6)] = Set()
+  run.honor_trips(Set(), calendar_on("2027-03-03"), run.schedule(Set()), week(0))
+  expect numbers(run) == [0, 1]
 }
 
 test "canceling a trip frees a week past its cutoff only for a florist" {
@@ -161,10 +220,10 @@ test "a customer is told if a cutoff passes while they're entering a trip" with 
     tab.click("Pause for a trip")
     tab.type("First day away", "2027-03-04")
     tab.type("Last day away", "2027-03-09")
-    expect tab.count(css("dialog .warning")) == 0
+    expect tab.count(css("dialog .too-late")) == 0
     wait(11s)
     tab.click("Pause these dates")
-    expect tab.screen().contains("This pause won't cover Mar 5")
+    expect tab.screen().contains("Mar 5 is past its cutoff")
     expect tab.texts(css(".time-off p")) == ["Mar 4, 2027 – Mar 9, 2027"]
   })
 }

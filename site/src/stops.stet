@@ -100,11 +100,12 @@ view Marked(stop: Stop, mark: Mark) {
   fn undo(id: Text, slot: Slot, seen: Mark) {
     owed_on = await Server.deliveries.plan_undo(id, slot.week)
     if owed_on is some(day) {
+      noun = if seen is :delivered { "delivery" } else { "miss" }
       is_sure = await dialog.confirm(
-        "Undo {stop.name}'s delivery?",
+        "Undo {stop.name}'s {noun}?",
         detail: "This bouquet can't go back to {words.day(slot.date)}, so it would be owed on {locale.date(day, :full)}. This can't be reversed.",
-        accept: "Undo the delivery",
-        decline: "Keep it delivered",
+        accept: "Undo the {noun}",
+        decline: "Keep it {seen.name}",
         is_destructive: true,
       )
       if not is_sure { return }

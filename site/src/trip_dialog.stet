@@ -37,7 +37,7 @@ view TripPreview(id: Text, from: Date, through: Date, on.close) {
   } else if @plan is some(trip) {
     <p class="alert" role="status">{outcome(trip)}</p>
     for day in trip.too_late key "{day}" {
-      <p class="alert warning" role="status">{too_late_for(day)}</p>
+      <p class="alert too-late" role="status">{too_late_for(day)}</p>
     }
   }
   <footer class="row">
@@ -48,7 +48,7 @@ view TripPreview(id: Text, from: Date, through: Date, on.close) {
         on.click={
           too_late = await Server.pauses.add_trip(id, Trip { from, through })
           toasts.show("The pause is saved.", kind: :success)
-          for day in too_late { toasts.show(too_late_for(day), kind: :warning, duration: 0s) }
+          for day in too_late { toasts.show(too_late_for(day), duration: 0s) }
 
           await on.close()
         }
@@ -71,5 +71,5 @@ fn outcome(trip: TripPlan) -> Text {
 }
 
 fn too_late_for(day: Date) -> Text {
-  "This pause won't cover {words.day(day)}, whose cutoff has passed. The shop could still add a bouquet on that day, so tell them you're away."
+  "{words.day(day)} is past its cutoff, so it isn't paused yet. It has no bouquet, and won't get one while this trip stands."
 }
