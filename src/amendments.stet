@@ -77,13 +77,14 @@ export mutation reschedule(
 
   // No bouquet is moved from a day that has passed.
   claim if succeeds and saved_run(old db, seen.value.id) is some(was) {
-    every week in was.schedule((old db).closed_weeks()) {
-      week >= (old db).calendar(now).upcoming_week()
+    every week in was.schedule((old db).closed_weeks(was.rota)) {
+      week >= (old db).calendar(now, was.rota).upcoming_week()
     }
   }
 
-  (today, closed) = (db.calendar(now), db.closed_weeks())
   var opened = access.subscription(db, User.of_staff(staff), seen.value.id)
+  rota = copy opened.subscription.run.rota
+  (today, closed) = (db.calendar(now, rota), db.closed_weeks(rota))
   timing = subscriptions.timing_of(opened, closed)
   seen.check_unchanged(timing)
   deadlines.check_upcoming(today, Span.just(first_week))

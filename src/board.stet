@@ -5,6 +5,7 @@ import zone { LocalTime }
 import server/backend { Now, Staff }
 import ./access { Opened }
 import ./calendar { Calendar, Week }
+import ./rota { Rota }
 import ./run { Run }
 import ./state { Delivery, State, Subscription }
 import ./timeline { Slot }
@@ -23,7 +24,7 @@ pub data Board {
 
 // Gives the week that has this day, or else the upcoming one.
 export query week_of(staff: Staff, db: State, now: Now, day: Date?) -> Board {
-  (today, closed) = (db.calendar(now), db.closed_weeks())
+  (today, closed) = (db.calendar(now, Rota {}), db.closed_weeks(Rota {}))
   week = match day {
     some(date) => calendar.week_of(date) else fail calls.not_found("There's no such week.")
     none => today.upcoming_week()
@@ -33,7 +34,7 @@ export query week_of(staff: Staff, db: State, now: Now, day: Date?) -> Board {
     week,
     date: today.delivery_date(week),
     weeks_from_now: week - today.this_week(),
-    closure: db.closures.get(week),
+    closure: db.all_closures().reason(week, 0),
     cutoff: today.coming_cutoff(week),
     stops: access.all(db, staff).filter_map(opened => stop_in(week, opened, closed, today)),
   }
@@ -54,7 +55,7 @@ pub data Outlook {
 }
 
 export query outlook(staff: Staff, db: State, now: Now) -> Outlook {
-  (today, closed) = (db.calendar(now), db.closed_weeks())
+  (today, closed) = (db.calendar(now, Rota {}), db.closed_weeks(Rota {}))
   tally = Tally.of_all(access.all(db, staff), closed)
   past = tally.scheduled.keys().filter(week => week < today.upcoming_week()).sorted()
   Outlook {

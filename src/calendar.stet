@@ -1,6 +1,7 @@
-// The shop's weeks: the day on which each one's flowers go out, and when its cutoff passes.
+// The shop's weeks: the day on which each round's flowers go out, and when its cutoff passes.
 import time { Date }
 import zone { LocalTime }
+import ./rota { Rota, RoundId }
 
 // Weeks run from Monday to Sunday, and are counted from January 5, 1970. The limit keeps every
 // week within the years that a Date can have.
@@ -68,45 +69,104 @@ pub type Day = Int where 14 <= it <= 2_700_000
 // Flowers went out on this day in the weeks before `until`, unless an earlier entry has them.
 pub data FormerDay { day: Weekday, until: Week }
 
-// The timetable and its past, with the day and the hour that the shop's own clock shows.
-pub data Calendar { timetable: Timetable, former_days: List<FormerDay>, day: Day, hour: time.Hour }
-
-pub fn Calendar.new(timetable: Timetable, former_days: [FormerDay], now: LocalTime) -> Calendar {
-  Calendar { timetable, former_days, day: now.date.day_number(), hour: now.time.hour }
+// Each round's timetable and its past, with the day and the hour that the shop's own clock shows.
+pub data Almanac {
+  timetables: List<Timetable>,
+  former_days: List<List<FormerDay>>,  // A round that was only just added has no entry.
+  day: Day,
+  hour: time.Hour,
 }
 
-pub fn Calendar.date(self) -> Date { Date.from_day_number(@day) }
+pub fn Almanac.date(self) -> Date { Date.from_day_number(@day) }
 
-pub fn Calendar.this_week(self) -> Week {
+pub fn Almanac.this_week(self) -> Week {
   claim result == week_with(@day)
 
   (@day - first_monday).floor_div(7)
 }
 
+pub fn Almanac.rounds(self) -> List<RoundId> { List.filled_by(@timetables.size, i => RoundId(i)) }
+
+pub fn Almanac.calendar(self, rota: Rota) -> Calendar { Calendar { almanac: self, rota } }
+
+pub fn Almanac.of_round(self, round: RoundId) -> Calendar { @calendar(Rota { round }) }
+
+// Returns whether the round's day in this week is today or later. One that the shop has yet to add
+// could be on any day.
+pub fn Almanac.is_ahead(self, week: Week, round: RoundId) -> Bool {
+  week >= if round < @timetables.size { @of_round(round).upcoming_week() } else { @this_week() }
+}
+
+fn Almanac.former_days_of(self, round: RoundId) -> [FormerDay] {
+  if round < @former_days.size { @former_days[round] } else { [] }
+}
+
+// Returns the former days that `next` needs when it replaces this almanac.
+pub fn Almanac.former_days_for(self, next: Almanac) -> List<List<FormerDay>> {
+  claim every rota: Rota {
+    Almanac { ..next, former_days: result }.calendar(rota).keeps_the_past_of(@calendar(rota))
+  }
+
+  @rounds().map(round => @former_days_of_round(round, next))
+}
+
+fn Almanac.former_days_of_round(self, round: RoundId, next: Almanac) -> List<FormerDay> {
+  upcoming = @of_round(round).upcoming_week()
+  until = max(next.this_week(), min(upcoming, next.of_round(round).upcoming_week()))
+
+  // A week that was over may be due again, if its new day is still ahead.
+  var kept =
+    @former_days_of(round).map(it => FormerDay { ..it, until: min(it.until, min(until, upcoming)) })
+  day = @timetables[round].delivery_day
+  if next.timetables[round].delivery_day != day { kept.push(FormerDay { day, until }) }
+
+  kept
+}
+
+// The weeks as one run has them. Each goes by the round that the run is then on.
+pub data Calendar { almanac: Almanac, rota: Rota }
+
+pub fn Calendar.date(self) -> Date { @almanac.date() }
+
+pub fn Calendar.this_week(self) -> Week { @almanac.this_week() }
+
+fn Calendar.timetable_in(self, week: Int) -> Timetable { @almanac.timetables[@rota.round_in(week)] }
+
 // The first week whose delivery day is today or later.
 pub fn Calendar.upcoming_week(self) -> Week {
-  claim every week: Week { (week >= result) == (@delivery_day(week) >= @day) }
+  claim every week: Week { (week >= result) == (@delivery_day(week) >= @almanac.day) }
 
-  (@day - @delivery_day(0)).ceil_div(7)
+  @first_week_from(@almanac.day)
+}
+
+fn Calendar.first_week_from(self, day: Int) -> Int {
+  week = (day - first_monday).floor_div(7)
+  if @delivery_day(week) >= day { week } else { week + 1 }
 }
 
 pub fn Calendar.coming_weeks(self, count: Size) -> List<Week> {
   List.filled_by(count, ahead => Week(@upcoming_week() + ahead))
 }
 
-// The first week whose cutoff hasn't passed.
+// The first week from which no cutoff has passed. A switch can leave a week's cutoff later than the
+// next week's. It then closes with that one, since pausing it could push a bouquet there.
 pub fn Calendar.first_open_week(self) -> Week {
   claim every week: Week {
-    (week >= result)
-      == (@day < @cutoff_day(week)
-        or (@day == @cutoff_day(week) and @hour < @timetable.cutoff_hour))
+    (week >= result) == (@is_before_cutoff(week) and @is_before_cutoff(week + 1))
   }
 
   // A week whose flowers have already gone out is never open.
   claim result >= @upcoming_week()
 
-  earliest_cutoff = if @hour < @timetable.cutoff_hour { Int(@day) } else { @day + 1 }
-  (earliest_cutoff - @cutoff_day(0)).ceil_div(7)
+  week = @this_week()
+  if not @is_before_cutoff(week + 1) { return week + 2 }
+  if @is_before_cutoff(week) { week } else { week + 1 }
+}
+
+// This goes by the round's own cutoff for the week.
+pub fn Calendar.is_before_cutoff(self, week: Int) -> Bool {
+  (day, hour) = @cutoff(week)
+  @almanac.day < day or (@almanac.day == day and @almanac.hour < hour)
 }
 
 pub fn Calendar.delivery_date(self, week: Week) -> Date {
@@ -115,64 +175,62 @@ pub fn Calendar.delivery_date(self, week: Week) -> Date {
   // A former day never dates a bouquet that's still to come.
   claim if week >= @upcoming_week() { result.day_number() == @delivery_day(week) }
 
-  if week < @upcoming_week() and @former_days.first_where(it => week < it.until) is some(former) {
+  day = @delivery_day(week)
+  former_days = @almanac.former_days_of(@rota.round_in(week))
+  if day < @almanac.day and former_days.first_where(it => week < it.until) is some(former) {
     return Date.from_day_number(day_in(week, former.day))
   }
 
-  Date.from_day_number(@delivery_day(week))
+  Date.from_day_number(day)
+}
+
+// Returns whether new settings or a switch have given the week another delivery day.
+pub fn Calendar.has_moved(self, week: Week, was: Calendar) -> Bool {
+  @delivery_day(week) != was.delivery_day(week)
 }
 
 // Each week before the current one keeps its date, and so does that if its day has passed by both.
 pub spec fn Calendar.keeps_the_past_of(self, was: Calendar) -> Bool {
   every week: Week {
-    if week < week_with(@day) or (was.delivery_day(week) < was.day and @delivery_day(week) < @day) {
+    has_passed = was.delivery_day(week) < was.almanac.day and @delivery_day(week) < @almanac.day
+    if week < week_with(@almanac.day) or has_passed {
       @delivery_date(week) == was.delivery_date(week)
     }
   }
 }
 
-// Returns the former days that `next` needs when it replaces this calendar.
-pub fn Calendar.former_days_for(self, next: Calendar) -> List<FormerDay> {
-  claim Calendar { ..next, former_days: result }.keeps_the_past_of(self)
-
-  until = max(next.this_week(), min(@upcoming_week(), next.upcoming_week()))
-
-  // A week that was over may be due again, if its new day is still ahead.
-  var kept =
-    @former_days.map(it => FormerDay { ..it, until: min(it.until, min(until, @upcoming_week())) })
-  if next.timetable.delivery_day != @timetable.delivery_day {
-    kept.push(FormerDay { day: @timetable.delivery_day, until })
-  }
-
-  kept
-}
-
 // Returns the week's cutoff by the shop's clock, or none if it has passed.
 pub fn Calendar.coming_cutoff(self, week: Week) -> LocalTime? {
   if week < @first_open_week() { return none }
+  (day, hour) = min(@cutoff(week), @cutoff(week + 1))
   LocalTime {
-    date: Date.from_day_number(@cutoff_day(week)),
-    time: time.TimeOfDay { hour: @timetable.cutoff_hour, minute: 0, second: 0, ms: 0 },
+    date: Date.from_day_number(day),
+    time: time.TimeOfDay { hour, minute: 0, second: 0, ms: 0 },
   }
+}
+
+fn Calendar.cutoff(self, week: Int) -> (Int, time.Hour) {
+  (@cutoff_day(week), @timetable_in(week).cutoff_hour)
 }
 
 pub fn Calendar.dated(self, span: Span) -> DatedSpan {
   DatedSpan { span, from: @delivery_date(span.first), through: @delivery_date(span.last) }
 }
 
-fn Calendar.delivery_day(self, week: Week) -> Int {
-  claim week_with(result) == week and weekday_of(result) == @timetable.delivery_day
+fn Calendar.delivery_day(self, week: Int) -> Int {
+  claim week_with(result) == week and weekday_of(result) == @timetable_in(week).delivery_day
 
-  day_in(week, @timetable.delivery_day)
+  day_in(week, @timetable_in(week).delivery_day)
 }
 
-fn day_in(week: Week, weekday: Weekday) -> Int { first_monday + 7 * week + Int(weekday) }
+fn day_in(week: Int, weekday: Weekday) -> Int { first_monday + 7 * week + Int(weekday) }
 
-fn Calendar.cutoff_day(self, week: Week) -> Int {
-  claim weekday_of(result) == @timetable.cutoff_day
+fn Calendar.cutoff_day(self, week: Int) -> Int {
+  claim weekday_of(result) == @timetable_in(week).cutoff_day
   claim @delivery_day(week) - 7 < result <= @delivery_day(week)
 
-  days_of_notice = (Int(@timetable.delivery_day) - Int(@timetable.cutoff_day)).floor_mod(7)
+  timetable = @timetable_in(week)
+  days_of_notice = (Int(timetable.delivery_day) - Int(timetable.cutoff_day)).floor_mod(7)
   @delivery_day(week) - days_of_notice
 }
 
@@ -190,7 +248,7 @@ pub fn Calendar.weeks_delivering(self, from: Date, through: Date) -> Span? {
     (result is some(span) and span.has(week)) == @delivers_between(week, from, through)
   }
 
-  first = try Week.of(max((from.day_number() - @delivery_day(0)).ceil_div(7), 0))
-  last = try Week.of(min((through.day_number() - @delivery_day(0)).floor_div(7), last_week))
+  first = try Week.of(max(@first_week_from(from.day_number()), 0))
+  last = try Week.of(min(@first_week_from(through.day_number() + 1) - 1, last_week))
   if first <= last { Span { first, last } } else { none }
 }

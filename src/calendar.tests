@@ -1,3 +1,5 @@
+import ./rota { FormerRound }
+
 pub fn date(text: Str) -> Date { Date.parse(text) else panic("not a date") }
 
 // Counts from the week in which every scene starts, so `week(0)` delivers on Friday, March 5, 2027.
@@ -6,7 +8,9 @@ pub fn week(number: Int) -> Week { 2982 + number }
 pub fn weeks(first: Int, last: Int) -> Span { Span { first: week(first), last: week(last) } }
 
 pub fn calendar_on(day: Str, hour: time.Hour = 9, timetable: Timetable = Timetable {}) -> Calendar {
-  Calendar { timetable, former_days: [], day: date(day).day_number(), hour }
+  Almanac { timetables: [timetable], former_days: [], day: date(day).day_number(), hour }.of_round(
+    0
+  )
 }
 
 test "a week's flowers go out on Friday, and its cutoff is on Tuesday" {
@@ -51,4 +55,17 @@ test "neighboring weeks share a span if they belong together" {
   expect spans(unsorted, (_, _) => true) == [weeks(1, 2), weeks(4, 5)]
   expect spans(unsorted, (a, _) => a != week(4)) == [weeks(1, 2), weeks(4, 4), weeks(5, 5)]
   expect spans([], (_, _) => true).is_empty()
+}
+
+test "each week goes by its own round, and a later cutoff closes with the next week's" {
+  sundays = Timetable { delivery_day: :sunday, cutoff_day: :saturday }
+  mondays = Timetable { delivery_day: :monday, cutoff_day: :wednesday, cutoff_hour: 12 }
+  rota = Rota { round: 1, former: [FormerRound { round: 0, until: week(1) }] }
+  wednesday = date("2027-03-03").day_number()
+  almanac = Almanac { timetables: [sundays, mondays], former_days: [], day: wednesday, hour: 11 }
+  (before, after) = (almanac.calendar(rota), Almanac { ..almanac, hour: 12 }.calendar(rota))
+  expect before.dated(weeks(0, 1))
+    == DatedSpan { span: weeks(0, 1), from: date("2027-03-07"), through: date("2027-03-08") }
+  expect before.coming_cutoff(week(each(0, 1)))?.date == date("2027-03-03")
+  expect before.first_open_week() == week(0) and after.first_open_week() == week(2)
 }

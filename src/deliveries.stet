@@ -3,10 +3,10 @@ import calls
 import time { Date }
 import server/backend { Now, Staff, User }
 import ./access { Opened, keeps_its_recipient, saved_run, spares_the_others }
-import ./calendar { Calendar, Week }
+import ./calendar { Almanac, Calendar, Week }
 import ./deadlines
 import ./run { Run, adds_only_at_the_end }
-import ./state { State }
+import ./state { Closures, State }
 
 pub type Mark = delivered | missed
 
@@ -34,18 +34,20 @@ export mutation mark(
   }
 
   claim if succeeds {
-    marks_only(ids, old db, db, (old db).closed_weeks(), (old db).calendar(now), week, outcome)
+    marks_only(ids, old db, db, (old db).all_closures(), (old db).almanac(now), week, outcome)
   }
 
-  (today, closed) = (db.calendar(now), db.closed_weeks())
-  deadlines.check_begun(today, week)
+  (almanac, closures) = (db.almanac(now), db.all_closures())
   for done, id in ids {
-    invariant marks_only(ids, old db, db, closed, today, week, outcome)
+    invariant marks_only(ids, old db, db, closures, almanac, week, outcome)
     invariant every i in 0..done {
       saved_run(db, ids[i]) is some(run) and mark_of(run, week) == outcome
     }
 
     var opened = access.subscription(db, User.of_staff(staff), id)
+    rota = copy opened.subscription.run.rota
+    (today, closed) = (almanac.calendar(rota), closures.weeks(rota))
+    deadlines.check_begun(today, week)
     if mark_of(opened.subscription.run, week) == outcome { continue }
     check_scheduled(opened, closed, today, week)
     match outcome {
@@ -62,8 +64,8 @@ spec fn marks_only(
   ids: [Text],
   before: State,
   after: State,
-  closed: Set<Week>,
-  today: Calendar,
+  closures: Closures,
+  today: Almanac,
   week: Week,
   outcome: Mark,
 ) -> Bool {
@@ -73,7 +75,7 @@ spec fn marks_only(
         and keeps_its_recipient(before, after, id)
         and saved_run(before, id) is some(was)
         and saved_run(after, id) is some(run)
-        and is_marked(was, run, closed, today, week, outcome))
+        and is_marked(was, run, closures.weeks(was.rota), today.calendar(was.rota), week, outcome))
   }
 }
 
@@ -122,8 +124,10 @@ spec fn differs_only_in_mark(was: Run, run: Run, week: Week) -> Bool {
 // can go back to its own week.
 export query plan_undo(staff: Staff, db: State, now: Now, id: Text, week: Week) -> Date? {
   run = access.subscription(db, User.of_staff(staff), id).subscription.run
-  today = db.calendar(now)
-  undo(run, db.closed_weeks(), today, week).elsewhere.first().map(it => today.delivery_date(it))
+  today = db.calendar(now, run.rota)
+  undo(run, db.closed_weeks(run.rota), today, week).elsewhere
+    .first()
+    .map(it => today.delivery_date(it))
 }
 
 // A run without one of its marks, and any other week in which that bouquet is then owed.
@@ -160,21 +164,35 @@ export mutation unmark(
   claim if succeeds {
     saved_run(old db, id) is some(was)
       and saved_run(db, id) is some(run)
-      and is_unmarked(was, run, (old db).closed_weeks(), (old db).calendar(now), week)
+      and is_unmarked(
+        was,
+        run,
+        (old db).closed_weeks(was.rota),
+        (old db).calendar(now, was.rota),
+        week,
+      )
   }
 
   claim if succeeds {
     saved_run(old db, id) is some(was)
       and saved_run(db, id) is some(run)
-      and adds_only(agreed, was, run, (old db).closed_weeks(), (old db).calendar(now), week)
+      and adds_only(
+        agreed,
+        was,
+        run,
+        (old db).closed_weeks(was.rota),
+        (old db).calendar(now, was.rota),
+        week,
+      )
   }
 
   claim if succeeds {
     keeps_its_recipient(old db, db, id) and spares_the_others(old db, db, id)
   }
 
-  (today, closed) = (db.calendar(now), db.closed_weeks())
   var opened = access.subscription(db, User.of_staff(staff), id)
+  rota = copy opened.subscription.run.rota
+  (today, closed) = (db.calendar(now, rota), db.closed_weeks(rota))
   current = mark_of(opened.subscription.run, week) else return
   if current != seen {
     fail calls.invalid("Someone has since marked that bouquet as {current.name}.")

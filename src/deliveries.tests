@@ -9,7 +9,7 @@ import ./main { play }
 import ./pauses
 import ./sales { sell }
 import ./shop
-import ./state { Shop }
+import ./state { Round, Shop }
 import ./subscriptions { dates }
 
 with scenarios
@@ -100,7 +100,7 @@ test "a delivery keeps its date if its week is then closed, or the delivery day 
     (florist, id) = (signed_in("admin"), sell("ann", 2))
     florist.send(marking(id, 0))
     florist.send(Server.closures.close(weeks(0, 0), "The van broke down"))
-    saturdays = Shop { timetable: Timetable { delivery_day: :saturday } }
+    saturdays = Shop { rounds: [Round { timetable: Timetable { delivery_day: :saturday } }] }
     _ = florist.send(Server.shop.update(Edit.of(Shop {}, saturdays)))
     slots = florist.send(Server.subscriptions.one(id)).slots
     expect slots.map(it => "{it.date} {it.status.name}")

@@ -19,7 +19,7 @@ import ./roster { Standing }
 import ./run { Rhythm, Trip }
 import ./sales { sell }
 import ./shop
-import ./state { Shop }
+import ./state { Round, Shop }
 import ./subscriptions { Details }
 import ./timeline { Slot, Status }
 
@@ -316,7 +316,7 @@ fn expect_notices(since: Checkpoint, before: Diary, diary: Diary) {
 // ## The season
 
 fn save_settings(florist: TestClient, diary: Diary) {
-  wanted = Shop { time_zone: diary.place.zone, timetable: diary.timetable }
+  wanted = Shop { time_zone: diary.place.zone, rounds: [Round { timetable: diary.timetable }] }
   _ = florist.send(Server.shop.update(Edit.of(florist.send(Server.shop.settings()), wanted)))
 }
 

@@ -54,8 +54,9 @@ fn write(db: State, now: Moment, job: Job<Notice>) -> Letter? {
 
 // Returns none if no bouquet is still to come on one of those days.
 fn describe(db: State, now: Moment, subscription: Subscription, days: Set<Date>) -> Text? {
-  today = db.calendar(now)
-  ahead = subscription.run.schedule(db.closed_weeks()).filter(week => week >= today.upcoming_week())
+  run = subscription.run
+  today = db.calendar(now, run.rota)
+  ahead = run.schedule(db.closed_weeks(run.rota)).filter(week => week >= today.upcoming_week())
   first = try ahead.first_where(week => days.has(today.delivery_date(week)))
   (day, ends) = (today.delivery_date(first), today.delivery_date(try ahead.last()))
   advice: Text = match today.coming_cutoff(first) {

@@ -4,10 +4,10 @@ import time { Date }
 import server/backend { Staff, Tx, User }
 import server/jobs
 import ./access
-import ./calendar { Calendar, Week }
+import ./calendar { Almanac }
 import ./mail_settings
 import ./run { Run }
-import ./state { State }
+import ./state { Closures, State }
 
 // One subscription's new days.
 pub data News { id: Text, days: List<Date> }
@@ -28,8 +28,8 @@ pub Notices is jobs.Queue {
 pub fn announce(staff: Staff, before: State, edit db: State, edit tx: Tx) {
   claim identical(db, State { ..old db, unmailed: db.unmailed })
 
-  (was, was_closed) = (before.calendar(tx.now), before.closed_weeks())
-  (today, closed) = (db.calendar(tx.now), db.closed_weeks())
+  (was, was_closed) = (before.almanac(tx.now), before.all_closures())
+  (today, closed) = (db.almanac(tx.now), db.all_closures())
   var by_owner = Map<Text, List<News>>(), left_out = List<Text>()
   for opened in access.all(db, staff) {
     earlier = access.subscription(before, User.of_staff(staff), opened.id)
@@ -47,8 +47,9 @@ pub fn announce(staff: Staff, before: State, edit db: State, edit tx: Tx) {
   db.unmailed.put(tx.user_id, left_out)
 }
 
-fn days_due(run: Run, closed: Set<Week>, today: Calendar) -> List<Date> {
-  run.schedule(closed).map(week => today.delivery_date(week))
+fn days_due(run: Run, closures: Closures, almanac: Almanac) -> List<Date> {
+  today = almanac.calendar(run.rota)
+  run.schedule(closures.weeks(run.rota)).map(week => today.delivery_date(week))
 }
 
 // The names of those who couldn't be mailed about this florist's latest reopening or settings. The

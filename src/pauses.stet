@@ -15,7 +15,7 @@ export mutation pause(user: User, edit db: State, now: Now, id: Text, span: Span
   }
 
   var opened = access.subscription(db, user, id)
-  access.check_may_move(user, db.calendar(now), span)
+  access.check_may_move(user, db.calendar(now, opened.subscription.run.rota), span)
   check_undelivered(opened.subscription.run, span)
   opened.subscription.run.pause(span)
   opened.save(edit db)
@@ -26,7 +26,7 @@ export mutation resume(user: User, edit db: State, now: Now, id: Text, span: Spa
   claim if is_theirs_to_move(old db, user, now, id, span) { succeeds }
 
   var opened = access.subscription(db, user, id)
-  access.check_may_move(user, db.calendar(now), span)
+  access.check_may_move(user, db.calendar(now, opened.subscription.run.rota), span)
   opened.subscription.run.resume(span)
   opened.save(edit db)
 }
@@ -50,8 +50,9 @@ spec fn sets_pauses(before: State, after: State, id: Str, span: Span, is_paused:
 spec fn is_theirs_to_move(db: State, user: User, now: Moment, id: Str, span: Span) -> Bool {
   user.id != no_account
     and db.subscriptions.row(id)?.owner == user.id
-    and span.first >= db.calendar(now).first_open_week()
-    and span.last <= db.calendar(now).upcoming_week() + 52
+    and saved_run(db, id) is some(run)
+    and span.first >= db.calendar(now, run.rota).first_open_week()
+    and span.last <= db.calendar(now, run.rota).upcoming_week() + 52
 }
 
 // ## Trips
@@ -75,12 +76,13 @@ export query plan_trip(
         result.span,
         result.too_late,
         saved,
-        db.calendar(now),
+        db.calendar(now, saved.rota),
       )
   }
 
   var run = access.subscription(db, user, id).subscription.run
-  (today, closed, trip) = (db.calendar(now), db.closed_weeks(), Trip { from, through })
+  (today, closed) = (db.calendar(now, run.rota), db.closed_weeks(run.rota))
+  trip = Trip { from, through }
   (span, too_late) = weeks_to_pause(user, today, closed, run, trip)
   moved = run.schedule(closed).filter(week => today.delivers_between(week, from, through))
   run.add_trip(trip, span)
@@ -98,14 +100,15 @@ export mutation add_trip(user: User, edit db: State, now: Now, id: Text, trip: T
   claim if succeeds { moves_only_open_weeks(old db, db, user, now, id) }
   claim if succeeds {
     saved_run(old db, id) is some(was)
-      and saved_run(db, id) is some(run)
-      and is_entered(trip, result, was, run, (old db).calendar(now))
+      and saved_run(db, id) is some(saved)
+      and is_entered(trip, result, was, saved, (old db).calendar(now, was.rota))
   }
 
   var opened = access.subscription(db, user, id)
-  (span, too_late) =
-    weeks_to_pause(user, db.calendar(now), db.closed_weeks(), opened.subscription.run, trip)
-  opened.subscription.run.add_trip(trip, span)
+  edit run = opened.subscription.run
+  (today, closed) = (db.calendar(now, run.rota), db.closed_weeks(run.rota))
+  (span, too_late) = weeks_to_pause(user, today, closed, run, trip)
+  run.add_trip(trip, span)
   opened.save(edit db)
   too_late
 }
@@ -118,13 +121,13 @@ export mutation cancel_trip(user: User, edit db: State, now: Now, id: Text, trip
       and run.is_without(
         trip,
         was,
-        (old db).calendar(now),
-        access.earliest_week(user, (old db).calendar(now)),
+        (old db).calendar(now, was.rota),
+        access.earliest_week(user, (old db).calendar(now, was.rota)),
       )
   }
 
   var opened = access.subscription(db, user, id)
-  today = db.calendar(now)
+  today = db.calendar(now, opened.subscription.run.rota)
   opened.subscription.run.cancel_trip(trip, today, access.earliest_week(user, today))
   opened.save(edit db)
 }
@@ -137,12 +140,11 @@ spec fn moves_only_open_weeks(
   now: Moment,
   id: Str,
 ) -> Bool {
-  earliest = access.earliest_week(user, before.calendar(now))
   spares_the_others(before, after, id)
     and keeps_its_recipient(before, after, id)
     and saved_run(before, id) is some(was)
     and saved_run(after, id) is some(run)
-    and was.differs_only_in_pauses(run, earliest)
+    and was.differs_only_in_pauses(run, access.earliest_week(user, before.calendar(now, was.rota)))
 }
 
 // The trip is saved, and pauses no week outside it. Each of its delivery days is paused, delivered

@@ -2,9 +2,9 @@
 import time { Date }
 import server/backend { Now, Staff }
 import ./access { Opened }
-import ./calendar { Calendar, Week }
+import ./calendar { Almanac }
 import ./run { Rhythm }
-import ./state { Customer, Delivery, State, Subscription }
+import ./state { Closures, Customer, Delivery, State, Subscription }
 import ./subscriptions { Balance }
 import ./timeline { Slot }
 
@@ -22,8 +22,8 @@ pub data Summary {
 }
 
 export query all(staff: Staff, db: State, now: Now) -> List<Summary> {
-  (today, closed) = (db.calendar(now), db.closed_weeks())
-  access.all(db, staff).map(opened => summary(db, today, closed, opened))
+  (today, closures) = (db.almanac(now), db.all_closures())
+  access.all(db, staff).map(opened => summary(db, today, closures, opened))
 }
 
 // Whom to ask about another run. Those who are running out come soonest first, and those who have
@@ -33,7 +33,7 @@ pub data Renewals { running_out: List<Summary>, just_ended: List<Summary> }
 const days_listed_after_ending = 56
 
 export query renewals(staff: Staff, db: State, now: Now) -> Renewals {
-  (summaries, today) = (all(staff, db, now), db.calendar(now).date())
+  (summaries, today) = (all(staff, db, now), db.almanac(now).date())
   running_out = summaries.filter(it => it.standing is :running_out)
   just_ended = summaries.filter(
     it => it.standing is :ended and it.days_left(today) >= -days_listed_after_ending
@@ -49,9 +49,9 @@ fn Summary.days_left(self, today: Date) -> Int {
   @ends.map(ends => time.days_between(today, ends)) else Int.min_value()
 }
 
-fn summary(db: State, today: Calendar, closed: Set<Week>, opened: Opened) -> Summary {
+fn summary(db: State, today: Almanac, closures: Closures, opened: Opened) -> Summary {
   Subscription { customer, delivery, run, .. } = opened.subscription
-  slots = timeline.slots(run, closed, today)
+  slots = timeline.slots(run, closures.weeks(run.rota), today.calendar(run.rota))
   Summary {
     id: opened.id,
     customer,

@@ -1,9 +1,21 @@
-// The tests that `State.rules` applies to the subscriptions.
+// The tests that `State.rules` applies to the closures and the subscriptions.
 import server/private_rows { Private }
 import ./access { saved_run }
-import ./calendar { Calendar, Week }
+import ./calendar { Almanac, Calendar, Week }
+import ./rota { RoundId }
 import ./run { Run }
-import ./state { State, Subscription }
+import ./state { ClosedRounds, Closures, State, Subscription }
+
+pub fn spares_past_rounds(
+  week: Week,
+  was: ClosedRounds?,
+  now: ClosedRounds?,
+  today: Almanac,
+) -> Bool {
+  rota.every_round.all(round => {
+    today.is_ahead(week, round) or was?.reasons.get(round) == now?.reasons.get(round)
+  })
+}
 
 // A row is none before it's added, and after it's removed.
 type Row = Private<Subscription>?
@@ -13,9 +25,10 @@ fn inside(row: Row) -> Subscription? {
   stored.read(private_rows.read_as(stored.owner))
 }
 
-pub fn is_open_to_customer(old_row: Row, new_row: Row, first_open: Week) -> Bool {
+pub fn is_open_to_customer(old_row: Row, new_row: Row, today: Almanac) -> Bool {
   was = inside(old_row) else return false
   now = inside(new_row) else return false
+  first_open = today.calendar(was.run.rota).first_open_week()
   now.customer == was.customer
     and now.payments == was.payments
     and was.run.differs_only_in_pauses(now.run, first_open)
@@ -24,12 +37,12 @@ pub fn is_open_to_customer(old_row: Row, new_row: Row, first_open: Week) -> Bool
 pub fn marks_only_what_was_due(
   old_row: Row,
   new_row: Row,
-  closed: Set<Week>,
+  closures: Closures,
   this_week: Week,
 ) -> Bool {
   now = inside(new_row) else return true
   was = inside(old_row) else return now.run.delivered.size == 0 and now.run.missed.size == 0
-  had = was.run.schedule(closed)
+  had = was.run.schedule(closures.weeks(was.run.rota))
   now.run.delivered.all((week, _) => was.run.delivered.has(week) or is_due(week, had, this_week))
     and now.run.missed.all(week => was.run.missed.has(week) or is_due(week, had, this_week))
 }
@@ -42,76 +55,73 @@ fn is_due(week: Week, scheduled: [Week], this_week: Week) -> Bool {
 pub fn idles_only_empty_weeks(
   old_row: Row,
   new_row: Row,
-  closed: Set<Week>,
-  first_open: Week,
+  closures: Closures,
+  today: Almanac,
 ) -> Bool {
   now = inside(new_row) else return true
   was = inside(old_row) else return now.run.idle.size == 0
-  had = was.run.schedule(closed)
+  had = was.run.schedule(closures.weeks(was.run.rota))
+  first_open = today.calendar(was.run.rota).first_open_week()
   now.run.idle.all(week => was.run.idle.has(week) or (week < first_open and not had.has(week)))
 }
 
 // A bouquet whose mark is taken back isn't new to its week, so it may return there.
-pub fn adds_no_past_date(old_row: Row, new_row: Row, closed: Set<Week>, upcoming: Week) -> Bool {
+pub fn adds_no_past_date(old_row: Row, new_row: Row, closures: Closures, today: Almanac) -> Bool {
   now = inside(new_row) else return true
+  upcoming = today.calendar(now.run.rota).upcoming_week()
   was = inside(old_row) else return now.run.first_week >= upcoming
-  had = was.run.schedule(closed)
-  now.run.schedule(closed).all(week => {
+  had = was.run.schedule(closures.weeks(was.run.rota))
+  now.run.schedule(closures.weeks(now.run.rota)).all(week => {
     week >= upcoming or had.has(week) or was.run.delivered.has(week) or was.run.missed.has(week)
   })
 }
 
-// Returns whether the same bouquets are in the past by both calendars.
-pub fn has_the_same_past(db: State, closed: Set<Week>, was: Calendar, today: Calendar) -> Bool {
-  claim result == every id: Text { keeps_its_past(saved_run(db, id), closed, was, today) }
+// Returns whether the same bouquets are in the past by both almanacs.
+pub fn has_the_same_past(db: State, closures: Closures, was: Almanac, today: Almanac) -> Bool {
+  claim result == every id: Text { keeps_its_past(saved_run(db, id), closures, was, today) }
 
   ids = db.subscriptions.all().keys()
   for done, id in ids {
-    invariant every i in 0..done { keeps_its_past(saved_run(db, ids[i]), closed, was, today) }
+    invariant every i in 0..done { keeps_its_past(saved_run(db, ids[i]), closures, was, today) }
 
-    saved = inside(db.subscriptions.get(id)) else panic("the id came from this table")
-    for week in saved.run.schedule(closed) {
-      if (week < was.upcoming_week()) != (week < today.upcoming_week()) { return false }
+    run = inside(db.subscriptions.get(id))?.run else panic("the id came from this table")
+    (first, next) =
+      (was.calendar(run.rota).upcoming_week(), today.calendar(run.rota).upcoming_week())
+    for week in run.schedule(closures.weeks(run.rota)) {
+      if (week < first) != (week < next) { return false }
     }
   }
 
   true
 }
 
-pub spec fn keeps_its_past(saved: Run?, closed: Set<Week>, was: Calendar, today: Calendar) -> Bool {
+pub spec fn keeps_its_past(saved: Run?, closures: Closures, was: Almanac, today: Almanac) -> Bool {
   run = saved else return true
-  if run.schedule(closed) returns weeks {
+  if run.schedule(closures.weeks(run.rota)) returns weeks {
     every week in weeks {
-      (week < was.upcoming_week()) == (week < today.upcoming_week())
+      (week < was.calendar(run.rota).upcoming_week())
+        == (week < today.calendar(run.rota).upcoming_week())
     }
   }
 }
 
-// Returns whether every bouquet that's still ahead is outside its customer's trips.
-pub fn avoids_all_trips(db: State, closed: Set<Week>, today: Calendar) -> Bool {
-  claim result == every id: Text { avoids_its_trips(saved_run(db, id), closed, today) }
-
-  ids = db.subscriptions.all().keys()
-  for done, id in ids {
-    invariant every i in 0..done { avoids_its_trips(saved_run(db, ids[i]), closed, today) }
-
-    saved = inside(db.subscriptions.get(id)) else panic("the id came from this table")
-    on_trips = saved.run.weeks_on_trips(today)
-    for week in saved.run.schedule(closed) {
-      if week >= today.upcoming_week() and on_trips.has(week) { return false }
+// Returns whether every bouquet that has a new day ahead of it is outside its customer's trips.
+pub fn avoids_all_trips(before: State, after: State, now: Moment) -> Bool {
+  (was, was_closed) = (before.almanac(now), before.all_closures())
+  (today, closed) = (after.almanac(now), after.all_closures())
+  for id in after.subscriptions.all().keys() {
+    run = inside(after.subscriptions.get(id))?.run else panic("the id came from this table")
+    earlier = inside(before.subscriptions.get(id))?.run else continue
+    had = earlier.schedule(was_closed.weeks(earlier.rota))
+    (days, old_days) = (today.calendar(run.rota), was.calendar(earlier.rota))
+    on_trips = run.weeks_on_trips(days)
+    for week in run.schedule(closed.weeks(run.rota)) {
+      if week < days.upcoming_week() or not on_trips.has(week) { continue }
+      if days.has_moved(week, old_days) or not had.has(week) { return false }
     }
   }
 
   true
-}
-
-pub spec fn avoids_its_trips(saved: Run?, closed: Set<Week>, today: Calendar) -> Bool {
-  run = saved else return true
-  if run.schedule(closed) returns weeks {
-    every week in weeks {
-      week < today.upcoming_week() or not run.is_on_a_trip(today, week)
-    }
-  }
 }
 
 pub fn has_had_a_delivery(row: Row) -> Bool {

@@ -5,6 +5,7 @@
 // or closed, and a week that's both can't be counted twice.
 import time { Date }
 import ./calendar { Calendar, Span, Week }
+import ./rota { Rota }
 import ./run_proofs { dates_stay, no_more_than, earlier_weeks_are_spared, refunds_shorten }
 
 pub type Rhythm = weekly | every_other_week
@@ -28,6 +29,7 @@ pub data Run {
   idle: Set<Week> = Set(),              // These went by while the run had no bouquet to send.
   trips: Map<Trip, Set<Week>> = Map(),  // With the weeks resumed since each was entered.
   away: Set<Week> = Set(),              // These are paused by a trip.
+  rota: Rota = Rota {},
 } where delivered.size <= bought
 
 pub fn Run.remaining(self) -> Size { @bought - @delivered.size }
@@ -273,17 +275,21 @@ pub spec fn Run.is_without(self, trip: Trip, was: Run, today: Calendar, earliest
     }
 }
 
-// Moves the trips' pauses to the weeks whose new delivery day is in them.
-pub fn Run.follow_trips(edit self, today: Calendar) {
+// Of the weeks that have a new delivery day, the trips pause those whose new day is in them.
+pub fn Run.follow_trips(edit self, was: Calendar, today: Calendar) {
   claim every week: Week {
     @away.has(week)
-      == if @is_settled(today, week) { (old @away).has(week) } else { @is_on_a_trip(today, week) }
+      == if @is_settled(was, today, week) {
+        (old @away).has(week)
+      } else {
+        @is_on_a_trip(today, week)
+      }
   }
 
   claim identical(self, Run { ..old self, away: @away })
 
-  settled = @away.filter(week => @is_settled(today, week))
-  @away = settled.union(@weeks_on_trips(today).filter(week => not @is_settled(today, week)))
+  settled = @away.filter(week => @is_settled(was, today, week))
+  @away = settled.union(@weeks_on_trips(today).filter(week => not @is_settled(was, today, week)))
 }
 
 // Has the trips take over the weeks from `earliest` on that they had to leave alone, if those are
@@ -299,8 +305,8 @@ pub fn Run.honor_trips(edit self, closed: Set<Week>, today: Calendar, had: [Week
   }))
 }
 
-fn Run.is_settled(self, today: Calendar, week: Week) -> Bool {
-  week < today.upcoming_week() or @is_marked(week)
+fn Run.is_settled(self, was: Calendar, today: Calendar, week: Week) -> Bool {
+  not today.has_moved(week, was) or week < today.upcoming_week() or @is_marked(week)
 }
 
 // ## Deliveries

@@ -7,6 +7,7 @@ import ./access { Opened, keeps_its_recipient, saved_run, spares_the_others }
 import ./calendar { Calendar, Span, Week }
 import ./customers
 import ./deadlines
+import ./rota { Rota }
 import ./run { Rhythm, Run, adds_only_at_the_end }
 import ./state { Customer, Delivery, Note, Payment, State, Subscription }
 import ./subscriptions { Balance }
@@ -28,20 +29,18 @@ pub data StartWeek { key week: Week, date: Date, is_closed: Bool }
 pub data StartWeeks { choices: List<StartWeek>, first_open: Week }
 
 export query start_weeks(_: Staff, db: State, now: Now) -> StartWeeks {
-  today = db.calendar(now)
-  choices = today.coming_weeks(52).map(week => StartWeek {
-    week,
-    date: today.delivery_date(week),
-    is_closed: db.closures.has(week),
-  })
+  (today, closed) = (db.calendar(now, Rota {}), db.closed_weeks(Rota {}))
+  choices = today.coming_weeks(52)
+    .map(week => StartWeek { week, date: today.delivery_date(week), is_closed: closed.has(week) })
 
   StartWeeks { choices, first_open: today.first_open_week() }
 }
 
 export query preview(_: Staff, db: State, now: Now, plan: Plan) -> List<Date> {
-  today = db.calendar(now)
+  run = plan.run()
+  today = db.calendar(now, run.rota)
   deadlines.check_upcoming(today, Span.just(plan.first_week))
-  plan.run().schedule(db.closed_weeks()).map(week => today.delivery_date(week))
+  run.schedule(db.closed_weeks(run.rota)).map(week => today.delivery_date(week))
 }
 
 // Returns the new subscription's id.
@@ -61,7 +60,7 @@ export mutation start(
 
   claim if succeeds { spares_the_others(old db, db, result) }
 
-  today = db.calendar(tx.now)
+  today = db.calendar(tx.now, plan.run().rota)
   deadlines.check_upcoming(today, Span.just(plan.first_week))
   owner = customers.account_for(staff, edit db, edit tx, customer)
   payment = Payment { date: today.date(), bouquets: plan.bouquets, note }
@@ -83,7 +82,13 @@ export mutation renew(
   claim if succeeds {
     saved_run(old db, seen.value.id) is some(was)
       and saved_run(db, seen.value.id) is some(saved)
-      and is_renewed(was, saved, (old db).closed_weeks(), (old db).calendar(now), bouquets)
+      and is_renewed(
+        was,
+        saved,
+        (old db).closed_weeks(was.rota),
+        (old db).calendar(now, was.rota),
+        bouquets,
+      )
   }
 
   claim if succeeds {
@@ -91,8 +96,8 @@ export mutation renew(
   }
 
   var opened = unchanged(db, staff, seen), run = copy opened.subscription.run
-  today = db.calendar(now)
-  run.add_bouquets(db.closed_weeks(), bouquets, today.first_open_week())
+  today = db.calendar(now, run.rota)
+  run.add_bouquets(db.closed_weeks(run.rota), bouquets, today.first_open_week())
   opened.subscription.record(Payment { date: today.date(), bouquets, note }, run)
   opened.save(edit db)
 }
@@ -140,7 +145,7 @@ export mutation refund(
 
   run.refund(bouquets)
   opened.subscription.record(
-    Payment { date: db.calendar(now).date(), bouquets: -bouquets, note },
+    Payment { date: db.almanac(now).date(), bouquets: -bouquets, note },
     run,
   )
   opened.save(edit db)

@@ -3,13 +3,14 @@ import calls { Edit }
 import tzdata
 import server/backend { Staff, Tx, User }
 import ./access { keeps_its_recipient, saved_run, spares_the_others }
-import ./calendar { Calendar, Week }
+import ./calendar { Almanac, Calendar, Week }
 import ./deadlines
 import ./notices
-import ./rules { avoids_its_trips, keeps_its_past }
+import ./rota { Rota }
+import ./rules { keeps_its_past }
 import ./run { Run }
 import ./run_proofs { earlier_weeks_are_spared }
-import ./state { Shop, State }
+import ./state { Closures, FormerDays, Shop, State }
 
 export query settings(_: User, db: State) -> Shop { db.settings() }
 
@@ -19,31 +20,23 @@ export query time_zones(_: Staff) -> List<Text> { tzdata.names() }
 
 // allow(mass-assignment): a florist may change every setting.
 export mutation update(staff: Staff, edit db: State, edit tx: Tx, change: Edit<Shop>) -> Shop {
+  spec was = (old db).almanac((old tx).now)
+  spec closed = (old db).all_closures()
   claim if succeeds {
     every id: Text {
-      is_adjusted_in(old db, db, id, (old db).calendar(tx.now), db.calendar(tx.now))
+      is_adjusted_in(old db, db, id, closed, was, db.almanac(tx.now))
     }
   }
 
   claim if succeeds {
-    db.calendar(tx.now).keeps_the_past_of((old db).calendar(tx.now))
+    every rota: Rota {
+      db.calendar(tx.now, rota).keeps_the_past_of(was.calendar(rota))
+    }
   }
 
   claim if succeeds {
     every id: Text {
-      keeps_its_past(
-        saved_run(old db, id),
-        (old db).closed_weeks(),
-        (old db).calendar(tx.now),
-        db.calendar(tx.now),
-      )
-    }
-  }
-
-  claim if succeeds
-      and db.settings().timetable.delivery_day != (old db).settings().timetable.delivery_day {
-    every id: Text {
-      avoids_its_trips(saved_run(db, id), db.closed_weeks(), db.calendar(tx.now))
+      keeps_its_past(saved_run(old db, id), closed, was, db.almanac(tx.now))
     }
   }
 
@@ -55,74 +48,100 @@ export mutation update(staff: Staff, edit db: State, edit tx: Tx, change: Edit<S
     )
   }
 
-  (florist, was, closed) = (User.of_staff(staff), db.calendar(tx.now), db.closed_weeks())
-  before = copy db
+  check_rounds(db.settings(), shop)
+  (florist, before) = (User.of_staff(staff), copy db)
+  (earlier, closures) = (db.almanac(tx.now), db.all_closures())
   db.shop = shop
-  db.former_days = was.former_days_for(db.calendar(tx.now))
-  today = db.calendar(tx.now)
-  check_same_past(florist, db, closed, was, today)
-  adjust_runs(florist, edit db, was, today)
+  db.former_days = FormerDays { by_round: earlier.former_days_for(db.almanac(tx.now)) }
+  today = db.almanac(tx.now)
+  check_same_past(florist, db, closures, earlier, today)
+  adjust_runs(florist, edit db, closures, earlier, today)
   notices.announce(staff, before, edit db, edit tx)
   shop
 }
 
+fn check_rounds(was: Shop, shop: Shop) {
+  if shop.rounds.size < was.rounds.size {
+    fail calls.invalid("A round can't be deleted. Stop offering it instead.")
+  }
+
+  if not shop.has_a_day_for_each_round() {
+    fail calls.invalid("Two rounds can't go out on the same day.")
+  }
+}
+
 // A bouquet that slipped into the past would never be made, and one that came out of it would be
 // sent twice.
-fn check_same_past(florist: User, db: State, closed: Set<Week>, was: Calendar, today: Calendar) {
+fn check_same_past(florist: User, db: State, closures: Closures, was: Almanac, today: Almanac) {
   claim if succeeds {
-    every id: Text { keeps_its_past(saved_run(db, id), closed, was, today) }
+    every id: Text { keeps_its_past(saved_run(db, id), closures, was, today) }
   }
 
   ids = db.subscriptions.all().keys()
   for done, id in ids {
-    invariant every i in 0..done { keeps_its_past(saved_run(db, ids[i]), closed, was, today) }
+    invariant every i in 0..done { keeps_its_past(saved_run(db, ids[i]), closures, was, today) }
 
-    for week in access.subscription(db, florist, id).subscription.run.schedule(closed) {
-      deadlines.check_same_side(was, today, week)
+    run = access.subscription(db, florist, id).subscription.run
+    (old_days, days) = (was.calendar(run.rota), today.calendar(run.rota))
+    for week in run.schedule(closures.weeks(run.rota)) {
+      deadlines.check_same_side(old_days, days, week)
     }
   }
 }
 
-fn adjust_runs(florist: User, edit db: State, was: Calendar, today: Calendar) {
+fn adjust_runs(florist: User, edit db: State, closures: Closures, was: Almanac, today: Almanac) {
   claim if succeeds {
-    every id: Text { is_adjusted_in(old db, db, id, was, today) }
+    every id: Text { is_adjusted_in(old db, db, id, closures, was, today) }
   }
 
   ids = db.subscriptions.all().keys()
   for done, id in ids {
     invariant every other: Text {
       if ids[..done].has(other) {
-        is_adjusted_in(old db, db, other, was, today)
+        is_adjusted_in(old db, db, other, closures, was, today)
       } else {
         identical(db.subscriptions.row(other), (old db).subscriptions.row(other))
       }
     }
 
-    adjust_run(florist, edit db, id, was, today)
+    adjust_run(florist, edit db, id, closures, was, today)
   }
 }
 
-fn adjust_run(florist: User, edit db: State, id: Str, was: Calendar, today: Calendar) {
+fn adjust_run(
+  florist: User,
+  edit db: State,
+  id: Str,
+  closures: Closures,
+  was: Almanac,
+  today: Almanac,
+) {
   claim if succeeds {
-    is_adjusted_in(old db, db, id, was, today) and spares_the_others(old db, db, id)
+    is_adjusted_in(old db, db, id, closures, was, today) and spares_the_others(old db, db, id)
   }
 
   var opened = access.subscription(db, florist, id)
-  run = adjusted(opened.subscription.run, db.closed_weeks(), was, today)
+  rota = copy opened.subscription.run.rota
+  run = adjusted(
+    opened.subscription.run,
+    closures.weeks(rota),
+    was.calendar(rota),
+    today.calendar(rota),
+  )
   if run == opened.subscription.run { return }
   opened.subscription.run = run
   opened.save(edit db)
 }
 
 fn adjusted(saved: Run, closed: Set<Week>, was: Calendar, today: Calendar) -> Run {
-  claim is_adjusted(saved, result, was, today)
+  claim is_adjusted(saved, result, closed, was, today)
 
   var run = copy saved
   run.keep_missed_dates(was, today)
 
   // New settings can reopen a week that the run had set aside because its cutoff had passed.
   run.wake_from(today.first_open_week())
-  if today.timetable.delivery_day != was.timetable.delivery_day { run.follow_trips(today) }
+  run.follow_trips(was, today)
   run.honor_trips(closed, today, saved.schedule(closed), today.upcoming_week())
   prove every others: Set<Week> {
     run.keeps_dates_before(today.upcoming_week(), saved, others)
@@ -137,27 +156,34 @@ spec fn is_adjusted_in(
   before: State,
   after: State,
   id: Str,
-  was: Calendar,
-  today: Calendar,
+  closures: Closures,
+  was: Almanac,
+  today: Almanac,
 ) -> Bool {
   saved = saved_run(before, id) else return after.subscriptions.row(id) is none
+  rota = saved.rota
   keeps_its_recipient(before, after, id)
     and saved_run(after, id) is some(run)
-    and is_adjusted(saved, run, was, today)
+    and is_adjusted(saved, run, closures.weeks(rota), was.calendar(rota), today.calendar(rota))
 }
 
 // The run gets back its idle weeks that are open again, and its misses keep their dates. If the
 // delivery day has changed, its trips pause just the weeks whose new day is in them, apart from
 // those that are marked or have passed.
-spec fn is_adjusted(saved: Run, run: Run, was: Calendar, today: Calendar) -> Bool {
-  has_new_day = today.timetable.delivery_day != was.timetable.delivery_day
+spec fn is_adjusted(
+  saved: Run,
+  run: Run,
+  closed: Set<Week>,
+  was: Calendar,
+  today: Calendar,
+) -> Bool {
   identical(run, Run { ..saved, missed_on: run.missed_on, idle: run.idle, away: run.away })
     and (every week: Week {
       run.idle.has(week) == (saved.idle.has(week) and week < today.first_open_week())
     })
     and (every week: Week {
       is_marked = saved.delivered.has(week) or saved.missed.has(week)
-      if has_new_day and week >= today.upcoming_week() and not is_marked {
+      if today.has_moved(week, was) and week >= today.upcoming_week() and not is_marked {
         run.away.has(week) == saved.is_on_a_trip(today, week)
       } else {
         run.away.has(week) == saved.away.has(week)
@@ -167,5 +193,5 @@ spec fn is_adjusted(saved: Run, run: Run, was: Calendar, today: Calendar) -> Boo
     and (every week: Week {
       saved.missed.has(week) or run.missed_on.get(week) == saved.missed_on.get(week)
     })
-    and every closed: Set<Week> { run.keeps_dates_before(today.upcoming_week(), saved, closed) }
+    and run.keeps_dates_before(today.upcoming_week(), saved, closed)
 }

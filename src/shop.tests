@@ -5,6 +5,7 @@ import ./calendar { Timetable, Weekday, week }
 import ./deliveries { marking }
 import ./main { play }
 import ./sales { seen, sell }
+import ./state { Round }
 import ./subscriptions { dates, tiles }
 
 with scenarios
@@ -25,7 +26,7 @@ test "a florist sets up the shop" with test_tabs {
     expect tab.texts(css(".brand")) == ["Fern & Thistle"]
     saved = florist.send(Server.shop.settings())
     expect saved.time_zone == "America/New_York" and florist.send(Server.shop.is_set_up())
-    expect saved.timetable
+    expect saved.rounds[0].timetable
       == Timetable { delivery_day: :thursday, cutoff_day: :monday, cutoff_hour: 12 }
   })
 }
@@ -43,7 +44,7 @@ test "a customer can't move the cutoff" with test_tabs {
   play(() => {
     ann = joined("ann")
     expect not ann.open_tab("/").is_visible("Settings")
-    lax = Shop { timetable: Timetable { cutoff_day: :friday } }
+    lax = Shop { rounds: [Round { timetable: Timetable { cutoff_day: :friday } }] }
     expect ann.send(Server.shop.update(Edit.of(Shop {}, lax))) fails e and e.kind is :forbidden
   })
 }
@@ -51,7 +52,10 @@ test "a customer can't move the cutoff" with test_tabs {
 pub fn set_timetable(timetable: Timetable) {
   florist = signed_in("admin")
   saved = florist.send(Server.shop.settings())
-  _ = florist.send(Server.shop.update(Edit.of(saved, Shop { ..saved, timetable })))
+  _ = florist.send(Server.shop.update(Edit.of(saved, Shop {
+    ..saved,
+    rounds: [Round { timetable }],
+  })))
 }
 
 pub fn move_to(delivery_day: Weekday) { set_timetable(Timetable { delivery_day }) }

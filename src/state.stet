@@ -8,8 +8,9 @@ import server/members
 import server/private_rows { Private }
 import server/saved_state
 import server/store
-import ./calendar { Calendar, FormerDay, Timetable, Week }
+import ./calendar { Almanac, Calendar, FormerDay, Timetable, Week }
 import ./roles { Role }
+import ./rota { Rota, RoundId }
 import ./rules
 import ./run { Run }
 
@@ -26,15 +27,96 @@ pub type Note = Text where it.char_count() <= 300, "Keep the note to 300 charact
 pub type Reason = Text where it.char_count() <= 60, "Keep the reason to 60 characters."
 pub type LowCount = Int where 1 <= it <= 12, "Choose a number from 1 to 12."
 
+// Customers can only switch to a round that's offered.
+pub data Round { timetable: Timetable = Timetable {}, is_offered: Bool = true }
+
+pub type Rounds = List<Round> where 1 <= it.size <= 7, "A shop has one to seven rounds."
+
 pub data Shop {
   name: UserName = "Twelve Bouquets",
   time_zone: Text = "UTC",
-  timetable: Timetable = Timetable {},
+  rounds: Rounds = [Round {}],
   running_out_at: LowCount = 3,  // A run is about to end if it has this many left, or fewer.
+}
+
+pub fn Shop.has_a_day_for_each_round(self) -> Bool {
+  claim result == every j in 0..@rounds.size {
+    every i in 0..j {
+      @rounds[i].timetable.delivery_day != @rounds[j].timetable.delivery_day
+    }
+  }
+
+  for j, round in @rounds {
+    if @rounds[..j].any(it => it.timetable.delivery_day == round.timetable.delivery_day) {
+      return false
+    }
+  }
+
+  true
 }
 
 // Every user may see all of the settings, so nothing secret goes in them.
 pub Shop is Json
+
+pub Shop is store.Row {
+  version = 2
+
+  fn upgrade(take old: ShopV1) -> Shop {
+    Shop {
+      name: old.name,
+      time_zone: old.time_zone,
+      rounds: [Round { timetable: old.timetable }],
+      running_out_at: old.running_out_at,
+    }
+  }
+}
+
+// The settings as they were saved before there were rounds.
+data ShopV1 {
+  name: UserName = "Twelve Bouquets",
+  time_zone: Text = "UTC",
+  timetable: Timetable = Timetable {},
+  running_out_at: LowCount = 3,
+}
+
+pub ShopV1 is store.Row
+
+// Each change of a round's delivery day adds one to its list.
+pub data FormerDays { by_round: List<List<FormerDay>> }
+
+pub FormerDays is store.Row {
+  version = 2
+
+  fn upgrade(take old: List<FormerDay>) -> FormerDays { FormerDays { by_round: [old] } }
+}
+
+// The rounds that are closed in a week. A closure for every round has all seven ids, and so covers
+// those that are added later.
+pub data ClosedRounds { reasons: Map<RoundId, Reason> = Map() }
+
+pub ClosedRounds is store.Row {
+  version = 2
+
+  fn upgrade(take old: Reason) -> ClosedRounds {
+    ClosedRounds { reasons: Map.of(rota.every_round, round => (round, copy old)) }
+  }
+}
+
+// A copy of the table of closures, to lay out many runs by.
+pub data Closures { by_week: Map<Week, ClosedRounds> }
+
+pub fn Closures.reason(self, week: Week, round: RoundId) -> read Reason? {
+  (try @by_week.get(week)).reasons.get(round)
+}
+
+pub fn Closures.has(self, week: Week, round: RoundId) -> Bool { @reason(week, round) is not none }
+
+// Returns the weeks in which a run's round is closed.
+pub fn Closures.weeks(self, rota: Rota) -> Set<Week> {
+  claim every week: Week { result.has(week) == @has(week, rota.round_in(week)) }
+
+  Set.of(@by_week.keys().filter(week => @has(week, rota.round_in(week))))
+}
 
 pub data Customer { name: UserName, email: Email? = none }
 
@@ -58,9 +140,9 @@ pub const no_account = ""
 pub type State {
   pub shop: Shop? = none,  // This is none until a florist has saved the settings.
 
-  pub former_days: List<FormerDay> = [],  // Each change of delivery day adds one.
+  pub former_days: FormerDays = FormerDays { by_round: [[]] },
 
-  pub closures: store.Table<Week, Reason> = store.Table(),  // Each closed week has a row.
+  pub closures: store.Table<Week, ClosedRounds> = store.Table(),
 
   // By user id. Show these to others, and not email addresses.
   pub names: store.Table<Text, UserName> = store.Table(),
@@ -86,20 +168,30 @@ pub fn State.settings(self) -> Shop { @shop else Shop {} }
 
 fn State.has_a_time_zone(self) -> Bool { tzdata.load(@settings().time_zone) is not none }
 
-pub fn State.closed_weeks(self) -> Set<Week> {
-  claim every week: Week { result.has(week) == (@closures.row(week) is not none) }
+pub fn State.all_closures(self) -> Closures {
+  claim every week: Week { result.by_week.get(week) == @closures.row(week) }
 
-  Set.of(@closures.all().keys())
+  Closures { by_week: @closures.all().to_map() }
 }
 
-// Returns the shop's calendar as it stands at this moment.
-pub fn State.calendar(self, now: Moment) -> Calendar {
-  claim if @shop is some(saved) { result.timetable == saved.timetable }
+pub fn State.closed_weeks(self, rota: Rota) -> Set<Week> { @all_closures().weeks(rota) }
+
+// Returns the shop's rounds as they stand at this moment.
+pub fn State.almanac(self, now: Moment) -> Almanac {
+  claim if @shop is some(saved) { result.timetables == saved.rounds.map(it => it.timetable) }
 
   shop = @settings()
   time_zone = tzdata.load(shop.time_zone) else panic("an invariant keeps the time zone valid")
-  Calendar(shop.timetable, @former_days, time_zone.to_local(now))
+  local = time_zone.to_local(now)
+  Almanac {
+    timetables: shop.rounds.map(it => it.timetable),
+    former_days: @former_days.by_round,
+    day: local.date.day_number(),
+    hour: local.time.hour,
+  }
 }
+
+pub fn State.calendar(self, now: Moment, rota: Rota) -> Calendar { @almanac(now).calendar(rota) }
 
 pub const database = saved_state.Database<State>.new()
 
@@ -139,12 +231,20 @@ pub State is saved_state.Stored {
     )
     proved require kept_settings
 
-    closed_in_time = closures.all_changes(before.closures, (week, _, _) => {
-      is_florist and week >= before.calendar(tx.now).upcoming_week()
+    has_its_rounds = shop == before.shop
+      or (after.settings().rounds.size >= before.settings().rounds.size
+        and after.settings().has_a_day_for_each_round())
+
+    kept_rounds = tx.keeps_rule("no round is deleted, and no two share a day", has_its_rounds)
+    proved require kept_rounds
+
+    (today, closed) = (before.almanac(tx.now), before.all_closures())
+    closed_in_time = closures.all_changes(before.closures, (week, old_row, new_row) => {
+      is_florist and rules.spares_past_rounds(week, old_row, new_row, today)
     })
 
     kept_closures = tx.keeps_rule(
-      "only a florist can close or reopen a week, and only up to its delivery day",
+      "only a florist can close or reopen a round, and only up to its delivery day",
       closed_in_time,
     )
     proved require kept_closures
@@ -161,7 +261,7 @@ pub State is saved_state.Stored {
 
     only_open_pauses = is_florist
       or subscriptions.all_changes(before.subscriptions, (_, old_row, new_row) => {
-        rules.is_open_to_customer(old_row, new_row, before.calendar(tx.now).first_open_week())
+        rules.is_open_to_customer(old_row, new_row, today)
       })
 
     kept_cutoff = tx.keeps_rule(
@@ -178,7 +278,6 @@ pub State is saved_state.Stored {
       tx.keeps_rule("a subscription that has had a delivery isn't deleted", keeps_history)
     proved require kept_history
 
-    (today, closed) = (before.calendar(tx.now), before.closed_weeks())
     were_due = subscriptions.all_changes(before.subscriptions, (_, old_row, new_row) => {
       rules.marks_only_what_was_due(old_row, new_row, closed, today.this_week())
     })
@@ -188,7 +287,7 @@ pub State is saved_state.Stored {
     proved require kept_marks
 
     were_empty = subscriptions.all_changes(before.subscriptions, (_, old_row, new_row) => {
-      rules.idles_only_empty_weeks(old_row, new_row, closed, today.first_open_week())
+      rules.idles_only_empty_weeks(old_row, new_row, closed, today)
     })
 
     kept_turns = tx.keeps_rule(
@@ -199,27 +298,23 @@ pub State is saved_state.Stored {
 
     are_ahead = subscriptions.all_changes(before.subscriptions, (_, old_row, new_row) => {
       // If this change moves the delivery day, the new one is what counts.
-      upcoming = after.calendar(tx.now).upcoming_week()
-      rules.adds_no_past_date(old_row, new_row, closed, upcoming)
+      rules.adds_no_past_date(old_row, new_row, closed, after.almanac(tx.now))
     })
 
     kept_past = tx.keeps_rule("no bouquet lands on a day that has passed", are_ahead)
     proved require kept_past
 
     // New settings date every run afresh, so this looks at those that haven't changed too.
-    has_new_calendar = shop != before.shop and after.has_a_time_zone()
+    has_new_calendar = shop != before.shop and has_its_rounds and after.has_a_time_zone()
     none_cross =
-      not has_new_calendar or rules.has_the_same_past(before, closed, today, after.calendar(tx.now))
+      not has_new_calendar or rules.has_the_same_past(before, closed, today, after.almanac(tx.now))
 
     kept_days = tx.keeps_rule("new settings move no bouquet into or out of the past", none_cross)
     proved require kept_days
 
-    has_new_day = has_new_calendar
-      and after.settings().timetable.delivery_day != before.settings().timetable.delivery_day
-    are_home =
-      not has_new_day or rules.avoids_all_trips(after, after.closed_weeks(), after.calendar(tx.now))
-
-    kept_trips = tx.keeps_rule("a new delivery day puts no bouquet inside a trip", are_home)
+    has_new_days = has_new_calendar or not closures.all_changes(before.closures, (_, _, _) => false)
+    are_home = not has_new_days or rules.avoids_all_trips(before, after, tx.now)
+    kept_trips = tx.keeps_rule("new settings or closures put no bouquet inside a trip", are_home)
     proved require kept_trips
   }
 

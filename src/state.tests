@@ -1,5 +1,6 @@
 // These tests break each rule in `State.rules` on purpose. The mutations never do, so nothing else
 // would notice if a rule were weakened or removed.
+import bytes
 import ./calendar { Weekday, date, week, weeks }
 import ./run { week_set }
 import ./trips { in_march }
@@ -50,7 +51,7 @@ fn row_with(run: Run) -> Private<Subscription> {
 fn may_replace(was: Run, now: Run, closed: [Int] = []) -> Bool {
   var before = State {}
   before.subscriptions.insert("1", row_with(was))
-  for number in closed { before.closures.put(week(number), "") }
+  for number in closed { before.closures.put(week(number), closed_for(0)) }
   is_allowed_from(before, "flo", db => db.subscriptions.put("1", row_with(now)))
 }
 
@@ -61,7 +62,13 @@ fn may_change_settings(was: Shop, now: Shop, run: Run) -> Bool {
   is_allowed_from(before, "flo", db => { db.shop = now })
 }
 
-fn delivering_on(delivery_day: Weekday) -> Shop { Shop { timetable: Timetable { delivery_day } } }
+fn delivering_on(delivery_day: Weekday) -> Shop {
+  Shop { rounds: [Round { timetable: Timetable { delivery_day } }] }
+}
+
+fn closed_for(round: RoundId) -> ClosedRounds {
+  ClosedRounds { reasons: Map.of_pairs([(round, "")]) }
+}
 
 fn one_bouquet(from: Int) -> Run { Run { bought: 1, rhythm: :weekly, first_week: week(from) } }
 
@@ -93,16 +100,23 @@ test "only a florist can change the settings, and only to a real time zone" {
   expect is_allowed("flo", db => { db.shop = Shop { time_zone: "Europe/Oslo" } })
   expect not is_allowed("ann", db => { db.shop = Shop { time_zone: "Europe/Oslo" } })
   expect not is_allowed("flo", db => { db.shop = Shop { time_zone: "Narnia" } })
-  expect not is_allowed("ann", db => db.former_days.push(FormerDay {
-    day: :monday,
-    until: week(0),
-  }))
+  expect not is_allowed("ann", db => db.former_days.by_round.push([
+    FormerDay { day: :monday, until: week(0) },
+  ]))
+}
+
+test "no round is deleted, and no two share a day" {
+  (fridays, tuesdays) = (Round {}, Round { timetable: Timetable { delivery_day: :tuesday } })
+  both = Shop { rounds: [fridays, tuesdays] }
+  expect may_change_settings(Shop {}, both, one_bouquet(1))
+  expect not may_change_settings(both, Shop {}, one_bouquet(1))
+  expect not may_change_settings(Shop {}, Shop { rounds: [fridays, fridays] }, one_bouquet(1))
 }
 
 test "only a florist can close a week, and only up to its delivery day" {
-  expect is_allowed("flo", db => db.closures.put(week(0), ""))
-  expect not is_allowed("flo", db => db.closures.put(week(-1), ""))
-  expect not is_allowed("ann", db => db.closures.put(week(3), ""))
+  expect is_allowed("flo", db => db.closures.put(week(0), closed_for(0)))
+  expect not is_allowed("flo", db => db.closures.put(week(-1), closed_for(0)))
+  expect not is_allowed("ann", db => db.closures.put(week(3), closed_for(0)))
 }
 
 test "a customer can't pause a week whose cutoff has passed" {
@@ -204,4 +218,25 @@ test "a new run can't start in the past, or with weeks that are marked or idle" 
 test "a subscription that has had a delivery isn't deleted" {
   expect is_allowed("flo", db => db.subscriptions.remove("1"))
   expect not is_allowed("flo", db => db.subscriptions.remove("begun"))
+}
+
+test "what was saved before there were rounds opens as one round" {
+  timetable = Timetable { delivery_day: :thursday, cutoff_day: :monday, cutoff_hour: 7 }
+  shop = ShopV1 { name: "Fern", time_zone: "Europe/Oslo", timetable, running_out_at: 5 }
+  expect reopened<ShopV1, Shop>(shop) == Shop {
+    name: "Fern",
+    time_zone: "Europe/Oslo",
+    rounds: [Round { timetable }],
+    running_out_at: 5,
+  }
+
+  mondays = FormerDay { day: :monday, until: week(0) }
+  expect reopened<List<FormerDay>, FormerDays>([mondays]) == FormerDays { by_round: [[mondays]] }
+  expect reopened<Reason, ClosedRounds>("Vacation")?.reasons.get(each(0, 6)) == "Vacation"
+}
+
+fn reopened<Old: store.Row, New: store.Row + Owned>(saved: Old) -> New? {
+  var cell = List<u8>()
+  bytes.write_row(saved, edit cell)
+  bytes.read_row<New>(cell)
 }

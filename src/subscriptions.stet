@@ -3,7 +3,7 @@ import time { Date }
 import zone { LocalTime }
 import server/backend { Now, User }
 import ./access { Opened }
-import ./calendar { Calendar, DatedSpan, Week }
+import ./calendar { DatedSpan, Week }
 import ./run { Rhythm, Trip }
 import ./state { Customer, Delivery, Payment, State, Subscription }
 import ./timeline { Slot }
@@ -51,17 +51,16 @@ pub data Details {
 }
 
 export query mine(user: User, db: State, now: Now) -> List<Details> {
-  today = db.calendar(now)
-  access.own(db, user).map(opened => details(db, user, today, opened))
+  access.own(db, user).map(opened => details(db, user, now, opened))
 }
 
 export query one(user: User, db: State, now: Now, id: Text) -> Details {
-  details(db, user, db.calendar(now), access.subscription(db, user, id))
+  details(db, user, now, access.subscription(db, user, id))
 }
 
-fn details(db: State, user: User, today: Calendar, opened: Opened) -> Details {
+fn details(db: State, user: User, now: Moment, opened: Opened) -> Details {
   Subscription { customer, delivery, payments, run } = opened.subscription
-  closed = db.closed_weeks()
+  (today, closed) = (db.calendar(now, run.rota), db.closed_weeks(run.rota))
   slots = timeline.slots(run, closed, today)
   may_move_from = access.earliest_week(user, today)
   paused = run.paused.keys().filter(week => week >= may_move_from and not run.away.has(week))

@@ -18,7 +18,7 @@ import ./pauses
 import ./run { Trip, numbers, run_of }
 import ./sales { seen, sell }
 import ./shop { move_to, set_timetable }
-import ./state { Shop }
+import ./state { Round, Shop }
 import ./subscriptions { dates }
 
 with scenarios
@@ -256,7 +256,7 @@ test "on any delivery day, bouquets come in the first weeks when the customer is
 test "a trip that's entered while the delivery day is changing pauses the new days" {
   play(() => {
     (ann, florist, id) = (joined("ann"), signed_in("admin"), sell("ann", 4))
-    saturdays = Shop { timetable: Timetable { delivery_day: :saturday } }
+    saturdays = Shop { rounds: [Round { timetable: Timetable { delivery_day: :saturday } }] }
     simulate(only: [], () => {
       _ = tasks.map_index(2, turn => match turn {
         0 => enter(ann, id, in_march(13, 21))

@@ -80,8 +80,8 @@ try {
   const settings = await call("shop/settings");
   const behind = new Date().getUTCHours() - 12;
   const time_zone = `Etc/GMT${behind < 0 ? "" : "+"}${behind}`;
-  const timetable = { ...settings.timetable, delivery_day: "sunday" };
-  await timed("shop/update", { change: { was: settings, now: { ...settings, time_zone, timetable } } });
+  const rounds = [{ timetable: { ...settings.rounds[0].timetable, delivery_day: "sunday" } }];
+  await timed("shop/update", { change: { was: settings, now: { ...settings, time_zone, rounds } } });
   const onSundays = (await timed("board/outlook")).coming.filter(({ week }) => week >= first_week);
   assert.deepEqual(onSundays.slice(0, 5).map(({ count }) => count), [1000, 750, 1000, 750, 0]);
   const { week } = await call("board/week_of");

@@ -32,7 +32,8 @@ view SettingsScreen() at "/settings" in Shell {
   >
     <Field label="Shop name" value={edit @draft.name} required/>
     <ZoneField zone={edit @draft.time_zone} zones={@zones}/>
-    <TimetableFields timetable={edit @draft.timetable}/>
+    // allow(old-index): rounds are never moved or deleted.
+    <TimetableFields timetable={edit @draft.rounds[0].timetable}/>
     <Field
       label="Warn me when a subscription has this many bouquets left"
       type="number"
