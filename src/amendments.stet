@@ -6,6 +6,7 @@ import ./calendar { Span, Week }
 import ./customers
 import ./deadlines
 import ./run { Rhythm, Run }
+import ./sales { StartWeeks }
 import ./state { Customer, Delivery, State, Subscription }
 import ./subscriptions { Balance, Timing }
 
@@ -53,6 +54,11 @@ export mutation set_customer(
   opened.subscription.customer = customer
   opened.save(edit db)
   customer
+}
+
+export query start_weeks(staff: Staff, db: State, now: Now, id: Text) -> StartWeeks {
+  run = access.subscription(db, User.of_staff(staff), id).subscription.run
+  sales.start_weeks_on(db, now, run.rota)
 }
 
 // Lays out the remaining bouquets afresh, from a new week or in a new rhythm.

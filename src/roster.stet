@@ -2,7 +2,7 @@
 import time { Date }
 import server/backend { Now, Staff }
 import ./access { Opened }
-import ./calendar { Almanac }
+import ./calendar { Almanac, Weekday }
 import ./run { Rhythm }
 import ./state { Closures, Customer, Delivery, State, Subscription }
 import ./subscriptions { Balance }
@@ -14,6 +14,7 @@ pub data Summary {
   key id: Text,
   customer: Customer,
   delivery: Delivery,
+  round: Weekday,  // That of the round that it was last sold or switched to.
   rhythm: Rhythm,
   balance: Balance,
   standing: Standing,
@@ -56,6 +57,7 @@ fn summary(db: State, today: Almanac, closures: Closures, opened: Opened) -> Sum
     id: opened.id,
     customer,
     delivery,
+    round: today.timetables[run.rota.round].delivery_day,
     rhythm: run.rhythm,
     balance: subscriptions.balance_of(opened),
     standing: standing_of(slots, db.settings().running_out_at),

@@ -7,8 +7,9 @@ import ./access { Opened, keeps_its_recipient, saved_run, spares_the_others }
 import ./calendar { Calendar, Span, Week }
 import ./customers
 import ./deadlines
-import ./rota { Rota }
+import ./rota { Rota, RoundId }
 import ./run { Rhythm, Run, adds_only_at_the_end }
+import ./shop
 import ./state { Customer, Delivery, Note, Payment, State, Subscription }
 import ./subscriptions { Balance }
 
@@ -17,10 +18,10 @@ pub type Quantity = Int where 1 <= it <= 104, "Choose from 1 to 104 bouquets."
 // Renewals can leave more to refund than one sale may have.
 pub type RefundQuantity = Int where it >= 1, "Refund at least 1 bouquet."
 
-pub data Plan { bouquets: Quantity, rhythm: Rhythm, first_week: Week }
+pub data Plan { bouquets: Quantity, rhythm: Rhythm, first_week: Week, round: RoundId = 0 }
 
 fn Plan.run(self) -> Run {
-  Run { bought: @bouquets, rhythm: @rhythm, first_week: @first_week }
+  Run { bought: @bouquets, rhythm: @rhythm, first_week: @first_week, rota: Rota { round: @round } }
 }
 
 pub data StartWeek { key week: Week, date: Date, is_closed: Bool }
@@ -28,8 +29,13 @@ pub data StartWeek { key week: Week, date: Date, is_closed: Bool }
 // `first_open` is the first week whose cutoff hasn't passed, which is the one to suggest.
 pub data StartWeeks { choices: List<StartWeek>, first_open: Week }
 
-export query start_weeks(_: Staff, db: State, now: Now) -> StartWeeks {
-  (today, closed) = (db.calendar(now, Rota {}), db.closed_weeks(Rota {}))
+// By round.
+export query start_weeks(_: Staff, db: State, now: Now) -> List<StartWeeks> {
+  db.almanac(now).rounds().map(round => start_weeks_on(db, now, Rota { round }))
+}
+
+pub fn start_weeks_on(db: State, now: Moment, rota: Rota) -> StartWeeks {
+  (today, closed) = (db.calendar(now, rota), db.closed_weeks(rota))
   choices = today.coming_weeks(52)
     .map(week => StartWeek { week, date: today.delivery_date(week), is_closed: closed.has(week) })
 
@@ -37,6 +43,7 @@ export query start_weeks(_: Staff, db: State, now: Now) -> StartWeeks {
 }
 
 export query preview(_: Staff, db: State, now: Now, plan: Plan) -> List<Date> {
+  shop.check_has_round(db, plan.round)
   run = plan.run()
   today = db.calendar(now, run.rota)
   deadlines.check_upcoming(today, Span.just(plan.first_week))
@@ -54,12 +61,17 @@ export mutation start(
   note: Note,
 ) -> Text {
   claim if succeeds {
-    saved_run(db, result)
-      == Run { bought: plan.bouquets, rhythm: plan.rhythm, first_week: plan.first_week }
+    saved_run(db, result) == Run {
+      bought: plan.bouquets,
+      rhythm: plan.rhythm,
+      first_week: plan.first_week,
+      rota: Rota { round: plan.round },
+    }
   }
 
   claim if succeeds { spares_the_others(old db, db, result) }
 
+  shop.check_has_round(db, plan.round)
   today = db.calendar(tx.now, plan.run().rota)
   deadlines.check_upcoming(today, Span.just(plan.first_week))
   owner = customers.account_for(staff, edit db, edit tx, customer)

@@ -22,14 +22,21 @@ pub fn selling(
   bouquets: Quantity,
   rhythm: Rhythm = :weekly,
   from: Int = 0,
+  round: RoundId = 0,
 ) -> ExportCall<Text> {
-  plan = Plan { bouquets, rhythm, first_week: week(from) }
+  plan = Plan { bouquets, rhythm, first_week: week(from), round }
   Server.sales.start(customer_named(name), Delivery { address: "1 {name} Street" }, plan, "Cash")
 }
 
 // Has the admin record a sale, and returns its id.
-pub fn sell(name: Str, bouquets: Quantity, rhythm: Rhythm = :weekly, from: Int = 0) -> Text {
-  signed_in("admin").send(selling(name, bouquets, rhythm, from))
+pub fn sell(
+  name: Str,
+  bouquets: Quantity,
+  rhythm: Rhythm = :weekly,
+  from: Int = 0,
+  round: RoundId = 0,
+) -> Text {
+  signed_in("admin").send(selling(name, bouquets, rhythm, from, round))
 }
 
 test "a sale goes to the account that has the address, whatever its capitals" {

@@ -6,7 +6,7 @@ import ./access { keeps_its_recipient, saved_run, spares_the_others }
 import ./calendar { Almanac, Calendar, Week }
 import ./deadlines
 import ./notices
-import ./rota { Rota }
+import ./rota { Rota, RoundId }
 import ./rules { keeps_its_past }
 import ./run { Run }
 import ./run_proofs { earlier_weeks_are_spared }
@@ -17,6 +17,12 @@ export query settings(_: User, db: State) -> Shop { db.settings() }
 export query is_set_up(_: Staff, db: State) -> Bool { db.shop is not none }
 
 export query time_zones(_: Staff) -> List<Text> { tzdata.names() }
+
+pub fn check_has_round(db: State, round: RoundId) {
+  claim succeeds == (round < db.settings().rounds.size)
+
+  if round >= db.settings().rounds.size { fail calls.invalid("There's no such round.") }
+}
 
 // allow(mass-assignment): a florist may change every setting.
 export mutation update(staff: Staff, edit db: State, edit tx: Tx, change: Edit<Shop>) -> Shop {

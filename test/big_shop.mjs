@@ -48,7 +48,7 @@ async function waitForServer() {
 try {
   await waitForServer();
   await call("account/sign_in", admin);
-  const { first_open } = await call("sales/start_weeks");
+  const [{ first_open }] = await call("sales/start_weeks");
   const first_week = first_open + 1;
   for (let number = 0; number < 1000; number++) {
     await call("sales/start", {

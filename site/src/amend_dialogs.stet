@@ -62,7 +62,7 @@ pub view CustomerDialog(details: Details, on.close) {
 }
 
 pub view RescheduleDialog(timing: Timing, on.close) {
-  live starts = Server.sales.start_weeks()
+  live starts = Server.amendments.start_weeks(timing.id)
 
   <dialog.Dialog aria-label="Reschedule" on.close={on.close()}>
     if @starts is some(starts) {

@@ -4,6 +4,7 @@ import icons { Icon }
 import time { Date }
 import extra/data_table { DataTable, FilterOption }
 import ../../src/roster { Standing, Summary }
+import ../../src/shop
 import ./layout { Shell }
 import ./words
 
@@ -12,6 +13,7 @@ data Row {
   name: Text,
   email: Text,
   address: Text,
+  round: Text,
   rhythm: Text,
   standing: Standing,
   bought: Int,
@@ -28,6 +30,7 @@ fn Row.new(summary: Summary) -> Row {
     name: summary.customer.name,
     email: if summary.customer.email is some(email) { "{email}" } else { "" },
     address: summary.delivery.address,
+    round: words.round(summary.round),
     rhythm: words.rhythm(summary.rhythm),
     standing: summary.standing,
     bought: summary.balance.bought,
@@ -46,15 +49,17 @@ table label(standing: Standing) -> Str {
 
 view RosterScreen() at "/subscriptions" in Shell {
   live summaries = await Server.roster.all()
+  live settings = await Server.shop.settings()
   live standings = Standing.all.map(it => FilterOption { value: it.name, label: label(it) })
   live columns = [
     data_table.column("name", "Customer", cell_class: "wrap", also_shows: ["email", "address"]),
     data_table.column("standing", "Status", options: @standings, cell_class: "card-top"),
+    data_table.column("round", "Round", filter: true),
     data_table.column("rhythm", "Rhythm", filter: true),
     data_table.column("left", "To come"),
     data_table.column("next", "Next bouquet"),
     data_table.column("ends", "Last bouquet"),
-  ]
+  ].filter(column => column.field != "round" or @settings.rounds.size > 1)
   live table =
     data_table.table(@summaries.map(Row.new), row => row.id, @columns, default_sort: "name")
 

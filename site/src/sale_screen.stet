@@ -4,18 +4,32 @@ import text_search
 import widgets/combobox
 import ../../src/calendar { Week }
 import ../../src/people
+import ../../src/rota { RoundId }
 import ../../src/run { Rhythm }
 import ../../src/sales { Plan, Quantity }
+import ../../src/shop
 import ./bouquet { Bouquet }
 import ./layout { Field, FormButtons, Shell }
 import ./plan_fields { PlanFields }
+import ./rounds { RoundField }
 import ./words
 
 view SaleScreen() at "/subscriptions/new" in Shell {
   live starts = await Server.sales.start_weeks()
+  live settings = await Server.shop.settings()
+  live choices = rounds.choices(@settings)
+  var round: RoundId = (@choices.first_where(it => it.is_offered) else @choices[0]).id
   var bouquets: Quantity? = 12
   var rhythm = Rhythm.weekly
-  var first_week: Week = @starts.first_open
+  var first_week: Week = @starts[@round].first_open
+  var suggested: Week = @first_week
+
+  // Each round has its own first open week, but a later one that the florist chose can stay.
+  fn suggest_a_week() {
+    first_open = @starts[@round].first_open
+    if @first_week == @suggested or @first_week < first_open { @first_week = first_open }
+    @suggested = first_open
+  }
 
   <title>"New subscription"</title>
   <h1>"New subscription"</h1>
@@ -42,7 +56,15 @@ view SaleScreen() at "/subscriptions/new" in Shell {
           value={edit @bouquets}
           required
         />
-        <PlanFields starts={@starts} rhythm={edit @rhythm} first_week={edit @first_week}/>
+        if @choices.size > 1 {
+          <RoundField
+            label="Round"
+            among={@choices}
+            round={edit @round}
+            on.change={suggest_a_week()}
+          />
+        }
+        <PlanFields starts={@starts[@round]} rhythm={edit @rhythm} first_week={edit @first_week}/>
       </div>
       <Field
         label="Payment note"
@@ -53,7 +75,9 @@ view SaleScreen() at "/subscriptions/new" in Shell {
     </form>
     <aside class="hero">
       if @bouquets is some(count) {
-        <Preview plan={Plan { bouquets: count, rhythm: @rhythm, first_week: @first_week }}/>
+        <Preview
+          plan={Plan { bouquets: count, rhythm: @rhythm, first_week: @first_week, round: @round }}
+        />
       } else {
         <p class="muted">"Enter a number of bouquets to see when the run would end."</p>
       }

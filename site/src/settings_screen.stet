@@ -1,11 +1,13 @@
-// Where a florist sets the delivery day and the cutoff.
+// Where a florist sets up the shop and its rounds.
 import editing { Draft }
+import icons { Icon }
 import locale
 import text_search
 import widgets/combobox
 import widgets/toasts
 import ../../src/calendar { Timetable, Weekday }
 import ../../src/shop
+import ../../src/state { Round }
 import ./layout { Field, Shell }
 import ./unmailed
 import ./words
@@ -14,6 +16,12 @@ view SettingsScreen() at "/settings" in Shell {
   live saved = await Server.shop.settings()
   live zones = await Server.shop.time_zones()
   var draft = Draft.of(@saved)
+
+  fn add_round() {
+    taken = @draft.rounds.filter_map(round => round.timetable.delivery_day.value())
+    delivery_day = Weekday.all.first_where(day => not taken.has(day)) else return
+    @draft.rounds.push(Draft.of(Round { timetable: Timetable { delivery_day } }))
+  }
 
   <title>"Shop settings"</title>
   <header>
@@ -32,8 +40,25 @@ view SettingsScreen() at "/settings" in Shell {
   >
     <Field label="Shop name" value={edit @draft.name} required/>
     <ZoneField zone={edit @draft.time_zone} zones={@zones}/>
-    // allow(old-index): rounds are never moved or deleted.
-    <TimetableFields timetable={edit @draft.rounds[0].timetable}/>
+    for id, _ in @draft.rounds key id {
+      <fieldset class="round stack">
+        if @draft.rounds.size > 1 { <legend>"Round {id + 1}"</legend> }
+        // allow(old-index): rounds never move, and only the last can be removed, before it's saved.
+        <RoundFields round={edit @draft.rounds[id]} has_others={@draft.rounds.size > 1}/>
+        if id >= @saved.rounds.size and id == @draft.rounds.size - 1 {
+          <p>
+            <button type="button" class="small" on.click={_ = @draft.rounds.remove(id)}>
+              "Remove this round"
+            </button>
+          </p>
+        }
+      </fieldset>
+    }
+    if @draft.rounds.size < Weekday.all.size {
+      <p>
+        <button type="button" on.click={add_round()}><Icon name={icons.plus}/>"Add a round"</button>
+      </p>
+    }
     <Field
       label="Warn me when a subscription has this many bouquets left"
       type="number"
@@ -71,26 +96,34 @@ view ZoneField(edit zone: Draft<Text>, zones: [Text]) {
   </div>
 }
 
-view TimetableFields(edit timetable: Draft<Timetable>) {
+view RoundFields(edit round: Draft<Round>, has_others: Bool) {
   <div class="fields">
-    <WeekdayField label="Delivery day" day={edit @timetable.delivery_day}/>
-    <WeekdayField label="Cutoff day" day={edit @timetable.cutoff_day}/>
+    <WeekdayField
+      label="Delivery day"
+      name="delivery_day"
+      day={edit @round.timetable.delivery_day}
+    />
+    <WeekdayField label="Cutoff day" name="cutoff_day" day={edit @round.timetable.cutoff_day}/>
     <label>
       "Cutoff time"
-      <select value={edit @timetable.cutoff_hour}>
+      <select name="cutoff_hour" value={edit @round.timetable.cutoff_hour}>
         for hour in 0..24 { <option value="{hour}">{words.hour(hour)}</option> }
       </select>
     </label>
   </div>
-  if @timetable.value() is some(chosen) {
-    <p class="muted">"{words.timetable(chosen)} This applies to every subscription at once."</p>
+  if @round.timetable.value() is some(chosen) {
+    whom = if has_others { "everyone on this round" } else { "every subscription" }
+    <p class="muted">"{words.timetable(chosen)} This applies to {whom} at once."</p>
+  }
+  if has_others {
+    <label><input type="checkbox" checked={edit @round.is_offered}/> "Offered to customers"</label>
   }
 }
 
-view WeekdayField(label: Str, edit day: Draft<Weekday>) {
+view WeekdayField(label: Str, edit day: Draft<Weekday>, ...select) {
   <label>
     {label}
-    <select value={edit @day}>
+    <select value={edit @day} ...>
       for choice in Weekday.all {
         <option value={choice.name}>{words.weekday(choice)}</option>
       }

@@ -41,11 +41,13 @@ pub table weekday(day: Weekday) -> Str {
   :sunday    => "Sunday"
 }
 
+pub fn round(delivery_day: Weekday) -> Text { "{weekday(delivery_day)}s" }
+
 pub fn hour(of_day: time.Hour) -> Text {
   locale.time(time.TimeOfDay { hour: of_day, minute: 0, second: 0, ms: 0 })
 }
 
 pub fn timetable(shown: Timetable) -> Text {
   cutoff = "{weekday(shown.cutoff_day)} at {hour(shown.cutoff_hour)}"
-  "Flowers go out on {weekday(shown.delivery_day)}s. Changes close on {cutoff}."
+  "Flowers go out on {round(shown.delivery_day)}. Changes close on {cutoff}."
 }
