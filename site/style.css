@@ -26,7 +26,7 @@ h2 { font-size: 1.4rem; letter-spacing: 0 }
 .short-form { max-width: 36rem }
 .two-lines { display: grid; overflow-wrap: anywhere }
 .two-lines small { color: var(--muted-foreground); font-weight: 400 }
-.side-panels { display: grid; align-content: start; gap: 1.5rem }
+.side-panels, .rounds { display: grid; align-content: start; gap: 1.5rem }
 .week-header { display: flex; flex-flow: row nowrap; justify-content: space-between }
 .week-header > .row { flex: none; width: auto }
 .delivery p { margin-block: 0.3rem; overflow-wrap: anywhere; white-space: pre-line }

@@ -4,126 +4,215 @@ import time { Date }
 import zone { LocalTime }
 import server/backend { Now, Staff }
 import ./access { Opened }
-import ./calendar { Calendar, Week }
-import ./rota { Rota }
+import ./calendar { Almanac, Week }
+import ./rota { Rota, RoundId }
 import ./run { Run }
-import ./state { Delivery, State, Subscription }
+import ./state { Closures, Delivery, Shop, State, Subscription }
 import ./timeline { Slot }
 
 // One subscription's part in a week.
-pub data Stop { key id: Text, name: Text, delivery: Delivery, bought: Int, slot: Slot }
+pub data Stop {
+  key id: Text,
+  name: Text,
+  delivery: Delivery,
+  bought: Int,
+  round: RoundId,
+  slot: Slot,
+}
 
-pub data Board {
-  week: Week,
+fn Stop.is_listed(self) -> Bool { @slot.status is not :paused | :closed }
+
+pub data RoundList {
+  key round: RoundId,
   date: Date,
-  weeks_from_now: Int,
-  closure: Text?,      // The reason, if the shop is closed.
+  closure: Text?,      // The reason, if the round is closed.
   cutoff: LocalTime?,  // This is none once it has passed.
   stops: List<Stop>,
 }
 
-// Gives the week that has this day, or else the upcoming one.
+pub data Board {
+  week: Week,
+  date: Date,  // That of its first round.
+  weeks_from_now: Int,
+  rounds: List<RoundList>,  // Those that are shown, in order of day.
+  paused: List<Stop>,
+}
+
+// Gives the week that has this day, or else the one that the florist is working on.
 export query week_of(staff: Staff, db: State, now: Now, day: Date?) -> Board {
-  (today, closed) = (db.calendar(now, Rota {}), db.closed_weeks(Rota {}))
+  (all, today, closures) = (access.all(db, staff), db.almanac(now), db.all_closures())
   week = match day {
     some(date) => calendar.week_of(date) else fail calls.not_found("There's no such week.")
-    none => today.upcoming_week()
+    none => working_week(db.settings(), all, closures, today)
   }
 
+  stops = all.filter_map(opened => stop_in(week, opened, closures, today))
+  lists = today.rounds_by_day(week).map(round => list_of(week, round, stops, closures, today))
+  shown = lists.filter(it => db.settings().rounds[it.round].is_offered or not it.stops.is_empty())
   Board {
     week,
-    date: today.delivery_date(week),
+    date: (shown.first() else lists[0]).date,
     weeks_from_now: week - today.this_week(),
-    closure: db.all_closures().reason(week, 0),
-    cutoff: today.coming_cutoff(week),
-    stops: access.all(db, staff).filter_map(opened => stop_in(week, opened, closed, today)),
+    rounds: shown,
+    paused: stops.filter(stop => stop.slot.status is :paused),
   }
 }
 
-fn stop_in(week: Week, opened: Opened, closed: Set<Week>, today: Calendar) -> Stop? {
+// The present week, until the last round that it shows is over.
+fn working_week(shop: Shop, all: [Opened], closures: Closures, today: Almanac) -> Week {
+  week = today.this_week()
+  shown = today.rounds().filter(round => {
+    shop.rounds[round].is_offered or all.any(opened => {
+      opened.subscription.run.rota.round_in(week) == round
+        and stop_in(week, opened, closures, today) is some(stop)
+        and stop.is_listed()
+    })
+  })
+
+  rounds = if shown.is_empty() { today.rounds() } else { shown }
+  if rounds.any(round => today.is_ahead(week, round)) { week } else { week + 1 }
+}
+
+fn stop_in(week: Week, opened: Opened, closures: Closures, today: Almanac) -> Stop? {
   Subscription { customer, delivery, run, .. } = opened.subscription
-  slot = try timeline.slots(run, closed, today).first_where(it => it.week == week)
-  Stop { id: opened.id, name: customer.name, delivery, bought: run.bought, slot }
+  slots = timeline.slots(run, closures.weeks(run.rota), today.calendar(run.rota))
+  slot = try slots.first_where(it => it.week == week)
+  round = run.rota.round_in(week)
+  Stop { id: opened.id, name: customer.name, delivery, bought: run.bought, round, slot }
+}
+
+fn list_of(
+  week: Week,
+  round: RoundId,
+  stops: [Stop],
+  closures: Closures,
+  today: Almanac,
+) -> RoundList {
+  days = today.of_round(round)
+  RoundList {
+    round,
+    date: days.delivery_date(week),
+    closure: closures.reason(week, round),
+    cutoff: days.coming_cutoff(week),
+    stops: stops.filter(stop => stop.round == round and stop.is_listed()),
+  }
 }
 
 // `count` includes the bouquets that are already `delivered`.
-pub data WeekCount { key week: Week, date: Date, count: Int, delivered: Int, is_closed: Bool }
+pub data RoundCount {
+  week: Week,
+  round: RoundId,
+  date: Date,
+  count: Int,
+  delivered: Int,
+  is_closed: Bool,
+  is_past: Bool,
+}
+
+pub data WeekCount {
+  key week: Week,
+  date: Date,  // That of its first round that's offered or has a bouquet.
+  count: Int,
+  is_closed: Bool,
+  rounds: List<RoundCount>,  // All of them, in order of day.
+}
 
 pub data Outlook {
-  coming: List<WeekCount>,    // Each week for a year.
-  unmarked: List<WeekCount>,  // The past weeks that still have bouquets to mark.
+  coming: List<WeekCount>,     // Each week for a year.
+  unmarked: List<RoundCount>,  // The past rounds that still have bouquets to mark.
 }
 
 export query outlook(staff: Staff, db: State, now: Now) -> Outlook {
-  (today, closed) = (db.calendar(now, Rota {}), db.closed_weeks(Rota {}))
-  tally = Tally.of_all(access.all(db, staff), closed)
-  past = tally.scheduled.keys().filter(week => week < today.upcoming_week()).sorted()
+  (all, today, closures) = (access.all(db, staff), db.almanac(now), db.all_closures())
+  (tally, shop) = (Tally.of_all(all, closures), db.settings())
+  first = working_week(shop, all, closures, today)
+  past = tally.scheduled.keys().filter(((week, round)) => not today.is_ahead(week, round))
   Outlook {
-    coming: today.coming_weeks(52).map(week => tally.count(week, closed, today)),
-    unmarked: past.map(week => tally.count(week, closed, today)),
+    coming: List.filled_by(52, ahead => tally.week_count(first + ahead, shop, closures, today)),
+    unmarked: past
+      .map(((week, round)) => tally.round_count(week, round, closures, today))
+      .sorted_by(it => it.date.day_number()),
   }
 }
 
-type Tally { scheduled: Map<Week, Int> = Map(), delivered: Map<Week, Int> = Map() }
+type Tally {
+  scheduled: Map<(Week, RoundId), Int> = Map(),
+  delivered: Map<(Week, RoundId), Int> = Map(),
+}
 
-fn Tally.of_all(all: [Opened], closed: Set<Week>) -> Tally {
-  // A week's figures are the number of runs that have such a bouquet in it.
+fn Tally.of_all(all: [Opened], closures: Closures) -> Tally {
+  // A round's figures are the number of runs that are on it that week, and have such a bouquet.
   claim every week: Week {
-    (result.scheduled.get(week) else 0)
-        == all.count(it => is_scheduled(it.subscription.run, closed, week))
-      and (result.delivered.get(week) else 0)
-        == all.count(it => it.subscription.run.delivered.has(week))
+    every round: RoundId {
+      (result.scheduled.get((week, round)) else 0)
+          == all.count(it => is_scheduled(it.subscription.run, closures, week, round))
+        and (result.delivered.get((week, round)) else 0)
+          == all.count(it => is_delivered(it.subscription.run, week, round))
+    }
   }
 
   var tally = Tally {}
-  for opened in all { tally.add(opened.subscription.run, closed) }
+  for opened in all { tally.add(opened.subscription.run, closures) }
 
   tally
 }
 
-spec fn is_scheduled(run: Run, closed: Set<Week>, week: Week) -> Bool {
-  if run.schedule(closed) returns weeks { weeks.has(week) }
+spec fn is_scheduled(run: Run, closures: Closures, week: Week, round: RoundId) -> Bool {
+  run.rota.round_in(week) == round
+    and if run.schedule(closures.weeks(run.rota)) returns weeks { weeks.has(week) }
 }
 
-fn Tally.add(edit self, run: Run, closed: Set<Week>) {
+spec fn is_delivered(run: Run, week: Week, round: RoundId) -> Bool {
+  run.rota.round_in(week) == round and run.delivered.has(week)
+}
+
+fn Tally.add(edit self, run: Run, closures: Closures) {
   claim every week: Week {
-    (@scheduled.get(week) else 0)
-      == ((old @scheduled).get(week) else 0) + (if is_scheduled(run, closed, week) { 1 } else { 0 })
-  }
-
-  claim every week: Week {
-    (@delivered.get(week) else 0)
-      == ((old @delivered).get(week) else 0) + (if run.delivered.has(week) { 1 } else { 0 })
-  }
-
-  weeks = run.schedule(closed)
-  for done, week in weeks {
-    invariant every other: Week {
-      (@scheduled.get(other) else 0)
-        == ((old @scheduled).get(other) else 0) + (if weeks[..done].has(other) { 1 } else { 0 })
+    every round: RoundId {
+      (@scheduled.get((week, round)) else 0)
+          == ((old @scheduled).get((week, round)) else 0)
+            + (if is_scheduled(run, closures, week, round) { 1 } else { 0 })
+        and (@delivered.get((week, round)) else 0)
+          == ((old @delivered).get((week, round)) else 0)
+            + (if is_delivered(run, week, round) { 1 } else { 0 })
     }
-
-    @scheduled.get_or_insert(week, 0) += 1
   }
 
-  for week, _ in run.delivered {
-    invariant every other: Week {
-      (@delivered.get(other) else 0)
-        == ((old @delivered).get(other) else 0)
-          + (if run.delivered.has(other) and not _rest.has(other) { 1 } else { 0 })
-    }
+  add_one_each(edit @scheduled, run.schedule(closures.weeks(run.rota)), run.rota)
+  add_one_each(edit @delivered, run.delivered.keys(), run.rota)
+}
 
-    @delivered.get_or_insert(week, 0) += 1
+fn add_one_each(edit counts: Map<(Week, RoundId), Int>, weeks: [Week], rota: Rota) {
+  for week in weeks { counts.get_or_insert((week, rota.round_in(week)), 0) += 1 }
+}
+
+fn Tally.round_count(
+  self,
+  week: Week,
+  round: RoundId,
+  closures: Closures,
+  today: Almanac,
+) -> RoundCount {
+  delivered = @delivered.get((week, round)) else 0
+  RoundCount {
+    week,
+    round,
+    date: today.of_round(round).delivery_date(week),
+    count: delivered + (@scheduled.get((week, round)) else 0),
+    delivered,
+    is_closed: closures.has(week, round),
+    is_past: not today.is_ahead(week, round),
   }
 }
 
-fn Tally.count(self, week: Week, closed: Set<Week>, today: Calendar) -> WeekCount {
-  delivered = @delivered.get(week) else 0
+fn Tally.week_count(self, week: Week, shop: Shop, closures: Closures, today: Almanac) -> WeekCount {
+  rounds = today.rounds_by_day(week).map(round => @round_count(week, round, closures, today))
+  first = rounds.first_where(it => shop.rounds[it.round].is_offered or it.count > 0) else rounds[0]
   WeekCount {
     week,
-    date: today.delivery_date(week),
-    count: delivered + (@scheduled.get(week) else 0),
-    delivered,
-    is_closed: closed.has(week),
+    date: first.date,
+    count: rounds.sum(it => it.count),
+    is_closed: rounds.all(it => it.is_closed),
+    rounds,
   }
 }

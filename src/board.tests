@@ -1,12 +1,14 @@
-import test_tabs { css }
+import test_tabs { BrowserTab, css }
 import server/scenarios { TestClient, wait }
 import ./account { joined, signed_in }
-import ./calendar { date, weeks }
+import ./calendar { date, week, weeks }
 import ./closures
 import ./deliveries { marking }
 import ./main { play }
 import ./pauses
+import ./rounds { fridays, offices, offices_on, set_rounds, tuesdays, two_rounds }
 import ./sales { sell }
+import ./state { Round }
 import ./subscriptions { figures, tiles }
 
 with scenarios
@@ -26,7 +28,7 @@ pub fn busy_shop() -> TestClient {
 test "each week's count includes what's delivered, and what's left unmarked is remembered" {
   play(() => {
     florist = busy_shop()
-    florist.send(marking(florist.send(Server.board.week_of(none)).stops[0].id, 0))
+    florist.send(marking(florist.send(Server.board.week_of(none)).rounds[0].stops[0].id, 0))
     expect florist.send(Server.board.outlook()).coming[..8].map(it => it.count)
       == [2, 2, 0, 2, 2, 0, 1, 0]
     expect florist.send(Server.board.outlook()).unmarked.is_empty()
@@ -109,5 +111,94 @@ test "a new shop has nothing to make, and is asked to set itself up" with test_t
     tab.click("Save settings")
     tab.click("To make")
     expect not tab.is_visible("choosing your delivery day, cutoff and time zone")
+  })
+}
+
+// ## Several rounds
+
+// Reads each round that's shown as "2027-03-02: bo".
+pub fn lists(florist: TestClient, day: Str? = none) -> List<Text> {
+  rounds = florist.send(Server.board.week_of(day.map(it => date(it)))).rounds
+  rounds.map(list => "{list.date}: {list.stops.map(it => copy it.name).join(" ")}")
+}
+
+fn days_later(days: Int, tab: BrowserTab) -> BrowserTab {
+  tab.close()
+  wait(days * 24h)
+  signed_in("admin").open_tab("/")
+}
+
+test "the week shows each round, asks about it once it's over, and moves on after the last"
+    with test_tabs {
+  play(() => {
+    (_, his, _) = two_rounds()
+    var tab = signed_in("admin").open_tab("/")
+    expect tab.texts(css(".count")) == ["3 bouquets"] and tab.count(css(".unmarked")) == 0
+    expect tab.texts(css(".round h2"))
+      == ["Tuesday, Mar 2 · 1 bouquet", "Friday, Mar 5 · 2 bouquets"]
+    expect tab.has_text(css("#round-1"), "The cutoff has passed")
+    expect tab.has_text(css("#round-0"), "until Tuesday, Mar 2 at 6:00")
+    expect tab.texts(css(".stops .name")) == ["bo", "ann", "cy"]
+    expect signed_in("bo").send(Server.pauses.pause(his, weeks(0, 0))) fails e
+      and e.message.contains("The cutoff for March 2 has passed")
+
+    tab = days_later(2, tab)
+    expect tab.is_visible("This week") and tab.texts(css(".unmarked a")) == ["1 from Mar 2"]
+    tab = days_later(2, tab)
+    tab.click("Mark all delivered for Friday, Mar 5")
+    tab.click("Mark them")
+    expect figures(tab) == ["2", "1"] and tab.is_visible("Mark delivered for bo")
+    tab = days_later(1, tab)
+    expect tab.texts(css(".round h2"))
+      == ["Tuesday, Mar 9 · 1 bouquet", "Friday, Mar 12 · 2 bouquets"]
+    expect tab.texts(css(".amount"))[..4] == ["3", "3", "3", "0"]
+    tab.click("1 from Mar 2")
+    tab.click("Mark all delivered for Tuesday, Mar 2")
+    tab.click("Mark them")
+    expect figures(tab) == ["3", "0"] and tab.count(css(".unmarked")) == 0
+  })
+}
+
+test "one round's list is printed alone" with test_tabs {
+  play(() => {
+    _ = two_rounds()
+    tab = signed_in("admin").open_tab("/week")
+    on_paper = css(".round:not(.screen-only) .name")
+    tab.click("Print Tuesday, Mar 2")
+    wait(1s)
+    expect tab.texts(on_paper) == ["bo"] and tab.count(css(".hero.screen-only")) == 1
+    tab.click("Print")
+    expect tab.texts(on_paper) == ["bo", "ann", "cy"] and tab.count(css(".hero.screen-only")) == 0
+  })
+}
+
+test "a round that isn't offered is only shown, and waited for, in weeks when it has somebody" {
+  play(() => {
+    (florist, _) = (signed_in("admin"), sell("ann", 3))
+    set_rounds([Round {}, offices_on(:sunday, is_offered: false)])
+    _ = sell("bo", 1, from: 1, round: 1)
+    expect lists(florist) == ["2027-03-05: ann"]
+    wait(each(5, 13) * 24h)
+    expect lists(florist) == ["2027-03-12: ann", "2027-03-14: bo"]
+    expect florist.send(Server.board.outlook()).coming[0].week == week(1)
+  })
+}
+
+test "a week in which no round is shown lasts until the last one's day" with test_tabs {
+  play(() => {
+    set_rounds([Round { is_offered: false }, Round { ..offices, is_offered: false }])
+    wait(4 * 24h)
+    tab = signed_in("admin").open_tab("/week")
+    expect tab.is_visible("This week") and tab.is_visible("No bouquets go out in this week.")
+  })
+}
+
+test "a bouquet is only marked on its own round's list" {
+  play(() => {
+    ((hers, his, _), florist) = (two_rounds(), signed_in("admin"))
+    expect florist.send(Server.deliveries.mark([hers, his], week(0), fridays, :delivered)) fails e
+      and e.message == "bo is now on the round of March 2, so nothing was marked."
+    florist.send(marking(his, 0, round: tuesdays))
+    expect florist.send(Server.board.outlook()).coming[0].rounds.map(it => it.delivered) == [1, 0]
   })
 }

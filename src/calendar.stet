@@ -87,6 +87,10 @@ pub fn Almanac.this_week(self) -> Week {
 
 pub fn Almanac.rounds(self) -> List<RoundId> { List.filled_by(@timetables.size, i => RoundId(i)) }
 
+pub fn Almanac.rounds_by_day(self, week: Week) -> List<RoundId> {
+  @rounds().sorted_by(round => @of_round(round).delivery_date(week).day_number())
+}
+
 pub fn Almanac.calendar(self, rota: Rota) -> Calendar { Calendar { almanac: self, rota } }
 
 pub fn Almanac.of_round(self, round: RoundId) -> Calendar { @calendar(Rota { round }) }

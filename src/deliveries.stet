@@ -5,6 +5,7 @@ import server/backend { Now, Staff, User }
 import ./access { Opened, keeps_its_recipient, saved_run, spares_the_others }
 import ./calendar { Almanac, Calendar, Week }
 import ./deadlines
+import ./rota { RoundId }
 import ./run { Run, adds_only_at_the_end }
 import ./state { Closures, State }
 
@@ -17,7 +18,7 @@ fn mark_of(run: Run, week: Week) -> Mark? {
   if run.delivered.has(week) { :delivered } else if run.missed.has(week) { :missed } else { none }
 }
 
-// Marks this week's bouquet for each of the subscriptions, or for none if any is refused. One that
+// Marks a round's bouquet for each of the subscriptions, or for none if any is refused. One that
 // already has this mark is left as it is, since two florists may be ticking off the same list.
 export mutation mark(
   staff: Staff,
@@ -25,6 +26,7 @@ export mutation mark(
   now: Now,
   ids: List<Text>,
   week: Week,
+  round: RoundId,
   outcome: Mark,
 ) {
   claim if succeeds {
@@ -48,6 +50,7 @@ export mutation mark(
     rota = copy opened.subscription.run.rota
     (today, closed) = (almanac.calendar(rota), closures.weeks(rota))
     deadlines.check_begun(today, week)
+    check_on_round(opened, today, week, round)
     if mark_of(opened.subscription.run, week) == outcome { continue }
     check_scheduled(opened, closed, today, week)
     match outcome {
@@ -245,6 +248,14 @@ spec fn adds_only(
       }
     }
   }
+}
+
+// A list that's out of date mustn't tick off a bouquet that now goes out on another day.
+fn check_on_round(opened: Opened, today: Calendar, week: Week, round: RoundId) {
+  (name, run) = (opened.subscription.customer.name, opened.subscription.run)
+  if run.rota.round_in(week) == round { return }
+  day = deadlines.day_text(run.date_of(today, week))
+  fail calls.invalid("{name} is now on the round of {day}, so nothing was marked.")
 }
 
 fn check_scheduled(opened: Opened, closed: Set<Week>, today: Calendar, week: Week) {

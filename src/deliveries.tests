@@ -14,8 +14,13 @@ import ./subscriptions { dates }
 
 with scenarios
 
-pub fn marking(id: Str, number: Int, outcome: Mark = :delivered) -> ExportCall<()> {
-  Server.deliveries.mark([id], week(number), outcome)
+pub fn marking(
+  id: Str,
+  number: Int,
+  outcome: Mark = :delivered,
+  round: RoundId = 0,
+) -> ExportCall<()> {
+  Server.deliveries.mark([id], week(number), round, outcome)
 }
 
 test "a bouquet counts once, however often it's marked, and the mark can be taken back" {
@@ -40,7 +45,7 @@ test "a bouquet can't be marked before its week, or once it's been paused" {
     expect florist.send(marking(ann, 1)) fails e
       and e.message == "The bouquets for March 12 can't be marked until that week."
     florist.send(Server.pauses.pause(bo, weeks(0, 0)))
-    expect florist.send(Server.deliveries.mark([ann, bo], week(0), :delivered)) fails e
+    expect florist.send(Server.deliveries.mark([ann, bo], week(0), 0, :delivered)) fails e
       and e.message == "bo has no bouquet scheduled for March 5, so nothing was marked."
     expect dates(florist, ann) == ["March 5", "March 12"]
   })

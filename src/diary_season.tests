@@ -170,8 +170,8 @@ fn Step.send(self, actor: TestClient, all: [Details], diary: Diary) {
     :stay_home => actor.send(Server.pauses.cancel_trip(shown.id, trip))
     :close => actor.send(Server.closures.close(span, ""))
     :reopen => actor.send(Server.closures.reopen(span))
-    :deliver => actor.send(Server.deliveries.mark(batch, week(@week), :delivered))
-    :miss => actor.send(Server.deliveries.mark(batch, week(@week), :missed))
+    :deliver => actor.send(Server.deliveries.mark(batch, week(@week), 0, :delivered))
+    :miss => actor.send(Server.deliveries.mark(batch, week(@week), 0, :missed))
     :undo_delivery | :undo_miss => {
       asked = actor.send(Server.deliveries.plan_undo(shown.id, week(@week)))
       expect asked == @owed_instead(diary)
@@ -255,10 +255,13 @@ fn standing_of(diary: Diary, card: Card) -> Standing {
 fn expect_florist_sees(florist: TestClient, diary: Diary) {
   (outlook, next) = (florist.send(Server.board.outlook()), upcoming(diary))
   to_mark = all_weeks[..next].filter(it => diary.cards.any(card => card.due.has(it)))
-  expect outlook.unmarked == to_mark.map(it => count_in(diary, it))
+  expect outlook.unmarked == to_mark.map(it => count_in(diary, it).rounds[0])
   expect outlook.coming == List.filled_by(52, ahead => count_in(diary, next + ahead))
-  expect florist.send(Server.board.week_of(none)).stops.map(it => it.slot)
-    == diary.cards.flat_map(card => slots_of(diary, card).filter(it => it.week == week(next)))
+  shown = florist.send(Server.board.week_of(none))
+  slots = diary.cards.flat_map(card => slots_of(diary, card).filter(it => it.week == week(next)))
+  expect shown.rounds[0].stops.map(it => it.slot)
+    == slots.filter(it => it.status is not :paused | :closed)
+  expect shown.paused.map(it => it.slot) == slots.filter(it => it.status is :paused)
   if next > 0 {
     expect florist.send(Server.board.week_of(date_of(7 * (next - 1)))).date
       == diary.date_of_week(next - 1)
@@ -269,12 +272,22 @@ fn expect_florist_sees(florist: TestClient, diary: Diary) {
 }
 
 fn count_in(diary: Diary, number: Int) -> board.WeekCount {
-  board.WeekCount {
+  only = board.RoundCount {
     week: week(number),
+    round: 0,
     date: diary.date_of_week(number),
     count: diary.cards.count(card => card.due.has(number) or card.delivered.has(number)),
     delivered: diary.cards.count(card => card.delivered.has(number)),
     is_closed: diary.closed.has(number),
+    is_past: diary.has_passed(number),
+  }
+
+  board.WeekCount {
+    week: only.week,
+    date: only.date,
+    count: only.count,
+    is_closed: only.is_closed,
+    rounds: [only],
   }
 }
 

@@ -102,7 +102,9 @@ test "whatever happens in a season, no bouquet is lost or lands where it can't g
       after = ann.send(Server.subscriptions.one(id))
       expect_no_harm(before, after, step.kind, week(number), ledger)
       outlook = florist.send(Server.board.outlook())
-      to_make = (outlook.unmarked + outlook.coming).filter(it => it.count > it.delivered)
+      to_make = (outlook.unmarked + outlook.coming.flat_map(it => copy it.rounds)).filter(
+        it => it.count > it.delivered
+      )
       expect to_make.map(it => it.week)
         == to_come(after).filter(it => it <= outlook.coming[51].week)
     }

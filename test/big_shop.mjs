@@ -90,8 +90,8 @@ try {
     const { timing } = await call("subscriptions/one", { id });
     await call("amendments/reschedule", { seen: timing, rhythm: "weekly", first_week: week });
   }
-  await timed("deliveries/mark", { ids, week, outcome: "delivered" });
-  assert.equal((await call("board/outlook")).coming[0].delivered, 1000);
+  await timed("deliveries/mark", { ids, week, round: 0, outcome: "delivered" });
+  assert.equal((await call("board/outlook")).coming[0].rounds[0].delivered, 1000);
 } finally {
   server.kill();
 }

@@ -102,7 +102,10 @@ view Planned(planned: [Closure]) {
 
 view CloseDialog(first: Week, choices: [WeekCount], on.close) {
   var last = first
-  live moved = choices.filter(it => it.week <= @last).sum(it => it.count - it.delivered)
+  live moved = choices
+    .filter(it => it.week <= @last)
+    .flat_map(it => copy it.rounds)
+    .sum(it => it.count - it.delivered)
 
   fn close(reason: Reason) {
     await Server.closures.close(Span { first, last: @last }, reason)

@@ -1,11 +1,12 @@
-// A week's deliveries, to tick off one by one or all at once.
+// A round's deliveries, to tick off one by one or all at once.
 import icons { Icon }
 import locale
 import time { Date }
 import widgets/dialog
-import ../../src/board { Board, Stop }
+import ../../src/board { Board, RoundList, Stop }
 import ../../src/calendar { Week }
 import ../../src/deliveries { Mark }
+import ../../src/rota { RoundId }
 import ../../src/timeline { Slot }
 import ./words
 
@@ -16,33 +17,67 @@ fn by_name(take listed: List<Stop>) -> List<Stop> {
   listed
 }
 
-pub view Stops(shown: Board) {
-  live listed = by_name(shown.stops.filter(stop => stop.slot.status is not :paused | :closed))
+pub fn count(stops: [Stop]) -> Int { stops.count(stop => stop.slot.status is not :missed) }
+
+// Says why the round is closed, or else until when it can be changed.
+pub fn standing(list: RoundList) -> Text {
+  if list.closure is some(reason) { return words.closure(reason) }
+  cutoff = list.cutoff else return "The cutoff has passed, so customers can't change this."
+  "Customers can change this until {words.cutoff(cutoff)}."
+}
+
+// A week's only round needs no date or count of its own, since the top of the screen has those.
+pub view Stops(shown: Board, list: RoundList, is_printed: Bool, on.print) {
+  live listed = by_name(list.stops)
   live waiting = @listed.filter(is_waiting).map(stop => stop.id)
   live may_mark = shown.weeks_from_now <= 0
+  live has_others = shown.rounds.size > 1
+  live day = words.long_day(list.date)
 
   // The ids are those that were shown at the click, so one that's added meanwhile isn't marked.
-  action mark_all(ids: List<Text>, week: Week) {
+  action mark_all(ids: List<Text>, week: Week, round: RoundId) {
     skip if running
 
     if await dialog.confirm("Mark {words.bouquets(ids.size)} as delivered?", accept: "Mark them") {
-      await Server.deliveries.mark(ids, week, :delivered)
+      await Server.deliveries.mark(ids, week, round, :delivered)
     }
   }
 
-  <section class="wide">
+  <section id="round-{list.round}" class="round" class.screen-only={not is_printed}>
     <header>
-      <h2>"Deliveries"</h2>
-      if @may_mark and @waiting.size > 1 {
-        <button class="ghost screen-only" on.click={mark_all(@waiting, shown.week)}>
-          <Icon name={icons.check_check}/>"Mark all delivered"
-        </button>
+      if @has_others {
+        <hgroup>
+          <h2>"{@day} · {words.bouquets(count(list.stops))}"</h2>
+          <p>{standing(list)}</p>
+        </hgroup>
+      } else {
+        <h2>"Deliveries"</h2>
       }
+      <div class="row screen-only">
+        if @may_mark and not @waiting.is_empty() {
+          <button
+            class="ghost"
+            aria-label={if @has_others { "Mark all delivered for {@day}" }}
+            on.click={mark_all(@waiting, shown.week, list.round)}
+          >
+            <Icon name={icons.check_check}/>"Mark all delivered"
+          </button>
+        }
+        if @has_others and not @listed.is_empty() {
+          <button class="ghost" aria-label="Print {@day}" on.click={on.print()}>
+            <Icon name={icons.printer}/>"Print"
+          </button>
+        }
+      </div>
     </header>
-    if @listed.is_empty() { <p class="empty">"No bouquets go out in this week."</p> }
+    if @listed.is_empty() {
+      <p class="empty">
+        "No bouquets go out {if @has_others { "on this round" } else { "in this week" }}."
+      </p>
+    }
     <ul class="list stops">
       for stop in @listed {
-        <StopRow stop={stop} day={shown.date} may_mark={@may_mark}/>
+        <StopRow stop={stop} day={list.date} may_mark={@may_mark}/>
       }
     </ul>
   </section>
@@ -79,7 +114,7 @@ view StopRow(stop: Stop, day: Date, may_mark: Bool) {
 
 view MarkButtons(stop: Stop) {
   fn mark(outcome: Mark) {
-    await Server.deliveries.mark([stop.id], stop.slot.week, outcome)
+    await Server.deliveries.mark([stop.id], stop.slot.week, stop.round, outcome)
   }
 
   <span class="row screen-only">
@@ -130,7 +165,7 @@ view Marked(stop: Stop, mark: Mark) {
 }
 
 pub view Skipped(shown: Board) {
-  live away = by_name(shown.stops.filter(stop => stop.slot.status is :paused))
+  live away = by_name(shown.paused)
 
   if @away.is_empty() { return }
   <section>

@@ -2,8 +2,9 @@
 import icons { Icon }
 import locale
 import time { Date }
-import ../../src/board { Board, WeekCount }
+import ../../src/board { Board, RoundCount }
 import ../../src/roster
+import ../../src/rota { RoundId }
 import ../../src/shop
 import ./forecast { Forecast }
 import ./layout { Shell }
@@ -16,10 +17,27 @@ view WeekScreen(of: Date? = none) at "/week" in Shell {
   live outlook = await Server.board.outlook()
   live renewals = await Server.roster.renewals()
   live is_set_up = await Server.shop.is_set_up()
+  var printed_alone: RoundId? = none
+
+  action print(round: RoundId?) {
+    restart if running
+
+    @printed_alone = round
+    _ = await Window.next_frame()
+    Window.print()
+  }
+
+  // On a phone, printing goes on after the call has returned.
+  task restore_the_other_rounds {
+    run while @printed_alone is not none
+
+    await Window.wait_for(["afterprint"])
+    @printed_alone = none
+  }
 
   <title>{heading(@shown)}</title>
   <header class="week-header">
-    <hgroup><h1>{heading(@shown)}</h1><p>{locale.date(@shown.date, :full)}</p></hgroup>
+    <hgroup><h1>{heading(@shown)}</h1><p>{days(@shown)}</p></hgroup>
     <div class="row screen-only">
       if @shown.date.plus_days(-7) is some(previous) {
         <a class="button icon" href="/week?of={previous}" aria-label="The week before">
@@ -31,7 +49,7 @@ view WeekScreen(of: Date? = none) at "/week" in Shell {
           <Icon name={icons.chevron_right}/>
         </a>
       }
-      <button class="wide-only" on.click={Window.print()}>
+      <button class="wide-only" on.click={print(none)}>
         <Icon name={icons.printer}/>"Print"
       </button>
       <a class="button primary wide-only" href="/subscriptions/new">
@@ -47,14 +65,26 @@ view WeekScreen(of: Date? = none) at "/week" in Shell {
       </span>
     </p>
   }
-  <Unmarked weeks={@outlook.unmarked.filter(it => it.week != @shown.week)}/>
-  <div class="hero">
+  <Unmarked
+    rounds={@outlook.unmarked.filter(it => it.week != @shown.week or @shown.rounds.size > 1)}
+  />
+  <div class="hero" class.screen-only={@printed_alone is not none}>
     <Count shown={@shown}/>
     <Forecast weeks={@outlook.coming[..12]} current={@shown.week}/>
   </div>
   <div class="columns">
-    <Stops shown={@shown}/>
-    <div class="side-panels">
+    <div class="wide rounds">
+      if @shown.rounds.is_empty() { <p class="empty">"No bouquets go out in this week."</p> }
+      for list in @shown.rounds {
+        <Stops
+          shown={@shown}
+          list={list}
+          is_printed={@printed_alone is none or @printed_alone == list.round}
+          on.print={print(list.round)}
+        />
+      }
+    </div>
+    <div class="side-panels" class.screen-only={@printed_alone is not none}>
       <Skipped shown={@shown}/>
       <section class="screen-only">
         <header><h2>"Running out"</h2></header>
@@ -77,38 +107,35 @@ fn heading(shown: Board) -> Text {
   }
 }
 
+fn days(shown: Board) -> Text {
+  if shown.rounds.size < 2 { return locale.date(shown.date, :full) }
+  words.date_range(shown.date, shown.rounds[shown.rounds.size - 1].date)
+}
+
 view Count(shown: Board) {
-  live to_deliver = shown.stops.count(stops.is_waiting)
-  live delivered = shown.stops.count(stop => stop.slot.status is :delivered)
+  live total = shown.rounds.sum(list => stops.count(list.stops))
+  live to_deliver = shown.rounds.sum(list => list.stops.count(stops.is_waiting))
 
   <div>
     <p class="eyebrow">"To make"</p>
-    <h2 class="count">{words.bouquets(@to_deliver + @delivered)}</h2>
-    <p class="cutoff">
-      if shown.closure is some(reason) {
-        {words.closure(reason)}
-      } else if shown.cutoff is some(cutoff) {
-        "Customers can change this until {words.cutoff(cutoff)}."
-      } else {
-        "The cutoff has passed, so customers can't change this."
-      }
-    </p>
+    <h2 class="count">{words.bouquets(@total)}</h2>
+    if shown.rounds is [only] { <p class="cutoff">{stops.standing(only)}</p> }
     <dl class="figures">
-      <div><dt>"Delivered"</dt><dd>"{@delivered}"</dd></div>
+      <div><dt>"Delivered"</dt><dd>"{@total - @to_deliver}"</dd></div>
       <div><dt>"To go"</dt><dd>"{@to_deliver}"</dd></div>
     </dl>
   </div>
 }
 
-view Unmarked(weeks: [WeekCount]) {
-  if weeks.is_empty() { return }
+view Unmarked(rounds: [RoundCount]) {
+  if rounds.is_empty() { return }
   <p class="alert warning unmarked screen-only">
     <span>
       "Not yet marked delivered or missed: "
-      for index, week in weeks {
+      for index, round in rounds key "{round.week} {round.round}" {
         if index > 0 { ", " }
-        <a href="/week?of={week.date}">
-          "{week.count - week.delivered} from {words.day(week.date)}"
+        <a href="/week?of={round.date}#round-{round.round}">
+          "{round.count - round.delivered} from {words.day(round.date)}"
         </a>
       }
     </span>
