@@ -1,9 +1,13 @@
 import test_tabs { css }
 import server/scenarios { TestClient, wait }
 import ./account { joined, signed_in }
-import ./board { busy_shop }
-import ./calendar { weeks }
+import ./board { busy_shop, lists }
+import ./calendar { date, weeks }
 import ./main { play }
+import ./rounds { fridays, offices, offices_on, set_rounds, tuesdays, two_rounds }
+import ./sales { sell }
+import ./state { Round }
+import ./subscriptions { dates }
 
 with scenarios
 
@@ -32,8 +36,16 @@ test "a week can't be closed or reopened once its day has passed, or years ahead
     florist.send(Server.closures.close(weeks(0, 2), "Vacation"))
     wait(5 * 24h)
     expect listed(florist) == ["2027-03-12 to 2027-03-19: Vacation"]
-    for call in [Server.closures.close(weeks(0, 1), ""), Server.closures.reopen(weeks(0, 1))] {
+    for call in [Server.closures.close(weeks(0, 0), ""), Server.closures.reopen(weeks(0, 0))] {
       expect florist.send(call) fails e and e.message == "March 5 has already passed."
+    }
+
+    florist.send(Server.closures.reopen(weeks(0, 1)))
+    florist.send(Server.closures.close(weeks(-1, 1), "Painting"))
+    expect listed(florist)
+      == ["2027-03-12 to 2027-03-12: Painting", "2027-03-19 to 2027-03-19: Vacation"]
+    for (day, reason) in [("2027-02-26", none), ("2027-03-05", some("Vacation"))] {
+      expect florist.send(Server.board.week_of(date(day))).rounds[0].closure == reason
     }
 
     expect florist.send(Server.closures.close(weeks(1, 300), "")) fails e
@@ -78,5 +90,85 @@ test "closing this week wouldn't move a bouquet that's already delivered" with t
     tab.click("Closures")
     tab.click("Close the week of Mar 5")
     expect tab.is_visible("1 bouquet will move to a later week.")
+  })
+}
+
+// ## Several rounds
+
+test "closing one round leaves the others alone, and so does closing one that has passed" {
+  play(() => {
+    ((hers, his, cys), florist) = (two_rounds(), signed_in("admin"))
+    florist.send(Server.closures.close(weeks(3, 3), "Good Friday", rounds: [fridays]))
+    expect dates(florist, hers) == ["March 5", "March 12", "March 19", "April 2"]
+    expect dates(florist, his) == ["March 2", "March 9", "March 16", "March 23"]
+    expect florist.send(Server.board.outlook()).coming[3]
+      is board.WeekCount { count: 1, is_closed: false, .. }
+    expect florist.send(Server.subscriptions.one(his)).closures.is_empty()
+
+    wait(2 * 24h)
+    expect florist.send(Server.closures.close(weeks(0, 0), "", rounds: [tuesdays])) fails e
+      and e.message == "March 2 has already passed."
+    florist.send(Server.closures.close(weeks(0, 0), ""))
+    expect florist.send(Server.board.outlook()).unmarked.map(it => it.date) == [date("2027-03-02")]
+    expect lists(florist) == ["2027-03-02: bo", "2027-03-05: "]
+    expect dates(florist, cys) == ["March 12", "March 19", "April 2", "April 9"]
+  })
+}
+
+test "a closure or a reopening needs a round that the shop has, and that's still ahead" {
+  play(() => {
+    (_, florist) = (two_rounds(), signed_in("admin"))
+    florist.send(Server.closures.close(weeks(0, 0), "", rounds: [tuesdays]))
+    wait(2 * 24h)
+    expect florist.send(Server.closures.reopen(weeks(0, 0))) fails e
+      and e.message == "March 2 has already passed."
+    expect florist.send(Server.closures.close(weeks(1, 1), "", rounds: [])) fails e
+      and e.message == "Choose at least one round."
+    expect florist.send(Server.closures.close(weeks(1, 1), "", rounds: [2])) fails e
+      and e.message == "There's no such round."
+  })
+}
+
+test "a round that's added later is closed just in the weeks that were closed for every round" {
+  play(() => {
+    (_, florist) = (two_rounds(), signed_in("admin"))
+    florist.send(Server.closures.close(weeks(0, 0), "", rounds: [fridays, tuesdays]))
+    florist.send(Server.closures.close(weeks(1, 3), ""))
+    florist.send(Server.closures.reopen(weeks(2, 3), rounds: [tuesdays]))
+    florist.send(Server.closures.reopen(weeks(3, 3), rounds: [fridays]))
+    set_rounds([Round {}, offices, offices_on(:thursday)])
+    expect dates(florist, sell("di", 2, round: 2)) == ["March 4", "March 25"]
+    expect florist.send(Server.board.outlook()).coming[..4].map(it => it.is_closed)
+      == [false, true, false, false]
+  })
+}
+
+test "the florist chooses which rounds to close and to reopen" with test_tabs {
+  play(() => {
+    _ = two_rounds()
+    tab = signed_in("admin").open_tab("/closures")
+    tab.click("Close the week of Mar 23")
+    expect tab.is_visible("3 bouquets will move to a later week.")
+    tab.click("Just some")
+    tab.click("Fridays")
+    tab.type("Reason, which customers see", "Good Friday")
+    expect tab.is_visible("2 bouquets will move to a later week.")
+    tab.click("Close the shop")
+    tab.click("Close the week of Mar 9")
+    tab.click("Close the shop")
+    expect tab.texts(css(".planned p")) == ["Mar 9, 2027 – Mar 12, 2027", "Mar 26, 2027"]
+    expect tab.texts(css(".week small"))[..4] == ["3 due", "Closed", "3 due", "1 due"]
+    expect signed_in("bo").open_tab("/").texts(css(".time-off p")) == ["Mar 9, 2027"]
+
+    tab.click("Reopen the week of Mar 9")
+    tab.click("Just some")
+    tab.click("Tuesdays")
+    tab.click("Reopen the shop")
+    expect tab.texts(css(".planned p")) == ["Mar 12, 2027", "Mar 26, 2027"]
+    expect tab.has_text(css(".planned li:last-child"), "Fridays only")
+    tab.click("Reopen Mar 26, 2027")
+    expect tab.is_checked("Fridays") and not tab.is_checked("Tuesdays")
+    tab.click("Reopen the shop")
+    expect tab.texts(css(".week small"))[..4] == ["3 due", "1 due", "3 due", "3 due"]
   })
 }

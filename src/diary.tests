@@ -224,24 +224,28 @@ pub fn Diary.stay_home(
 }
 
 pub fn Diary.close(edit self, weeks: [Int]) -> Bool {
-  @closed.extend(weeks)
-  for week in weeks {
+  (was, ahead) = (copy self, weeks.filter(it => not @has_passed(it)))
+  @closed.extend(ahead)
+  for week in ahead {
     for at in 0..@cards.size { @move_to_end(at, week) }
   }
 
-  @may_move(weeks, true)
+  for at, card in was.cards { @hand_over_to_trips(at, card.due) }
+
+  not ahead.is_empty()
 }
 
 pub fn Diary.reopen(edit self, weeks: [Int]) -> Bool {
-  was = copy self
-  for week in weeks {
+  (was, ahead) = (copy self, weeks.filter(it => not @has_passed(it)))
+  for week in ahead {
     @closed.swap_remove(week)
     for at in 0..@cards.size { @bring_back(at, week) }
   }
 
   for at, card in was.cards { @hand_over_to_trips(at, card.due) }
 
-  @may_move(weeks, true)
+  closed = weeks.filter(it => was.closed.has(it))
+  not ahead.is_empty() and (closed.is_empty() or closed.any(it => ahead.has(it)))
 }
 
 pub fn Diary.deliver(edit self, at: Int, week: Int) -> Bool {

@@ -53,8 +53,9 @@ fn Step.call(self, shown: Details, number: Int) -> ExportCall<()> {
 // What the two people were told had been saved.
 type Ledger { bought: Int, paused: Set<Week> = Set(), closed: Set<Week> = Set() }
 
-fn Ledger.record(edit self, kind: Kind, number: Int) {
-  span = Set.of([week(number), week(number + 1)])
+fn Ledger.record(edit self, kind: Kind, number: Int, day: Int) {
+  // A closure or a reopening leaves alone a week whose Friday has passed.
+  span = Set.of([number, number + 1].filter(it => 7 * it + 4 >= day).map(week))
   match kind {
     :pause => @paused.add_all(span)
     :resume => @paused.remove_all(span)
@@ -97,7 +98,7 @@ test "whatever happens in a season, no bouquet is lost or lands where it can't g
       (ann, florist, number) = (signed_in("ann"), signed_in("admin"), day / 7 + step.offset)
       before = ann.send(Server.subscriptions.one(id))
       actor = if step.kind is :pause | :resume { ann } else { florist }
-      if is_accepted(actor, step.call(before, number)) { ledger.record(step.kind, number) }
+      if is_accepted(actor, step.call(before, number)) { ledger.record(step.kind, number, day) }
 
       after = ann.send(Server.subscriptions.one(id))
       expect_no_harm(before, after, step.kind, week(number), ledger)

@@ -2,6 +2,7 @@
 // would notice if a rule were weakened or removed.
 import bytes
 import ./calendar { Weekday, date, week, weeks }
+import ./rounds { offices }
 import ./run { week_set }
 import ./trips { in_march }
 
@@ -117,6 +118,9 @@ test "only a florist can close a week, and only up to its delivery day" {
   expect is_allowed("flo", db => db.closures.put(week(0), closed_for(0)))
   expect not is_allowed("flo", db => db.closures.put(week(-1), closed_for(0)))
   expect not is_allowed("ann", db => db.closures.put(week(3), closed_for(0)))
+  before = State { shop: Shop { rounds: [Round {}, offices] } }
+  expect is_allowed_from(before, "flo", db => db.closures.put(week(0), closed_for(each(0, 2))))
+  expect not is_allowed_from(before, "flo", db => db.closures.put(week(0), closed_for(1)))
 }
 
 test "a customer can't pause a week whose cutoff has passed" {
@@ -199,6 +203,17 @@ test "a new delivery day puts no bouquet inside a trip, unless its week was resu
   expect may_change_settings(Shop {}, delivering_on(:thursday), run)
   run.trips[weekend] = week_set([1])
   expect may_change_settings(Shop {}, saturdays, run)
+}
+
+test "nor does a reopening" {
+  var run = one_bouquet(1), before = State {}
+  run.trips[in_march(11, 13)] = Set()
+  before.closures.put(week(1), closed_for(0))
+  for is_taken_over in [false, true] {
+    if is_taken_over { run.away.add(week(1)) }
+    before.subscriptions.put("1", row_with(run))
+    expect is_allowed_from(before, "flo", db => db.closures.remove(week(1))) == is_taken_over
+  }
 }
 
 test "a new run can't start in the past, or with weeks that are marked or idle" {

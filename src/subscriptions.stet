@@ -4,6 +4,7 @@ import zone { LocalTime }
 import server/backend { Now, User }
 import ./access { Opened }
 import ./calendar { DatedSpan, Week }
+import ./closures { Closure }
 import ./run { Rhythm, Trip }
 import ./state { Customer, Delivery, Payment, State, Subscription }
 import ./timeline { Slot }
@@ -44,6 +45,7 @@ pub data Details {
   may_manage: Bool,
   may_move_from: Week,      // The first week that this user may pause or resume.
   pauses: List<DatedSpan>,  // Those that they may still cancel, outside any trip.
+  closures: List<Closure>,  // Those of its own round that are still ahead.
   trips: List<Trip>,        // Those that aren't over, in order.
   next: Date?,
   next_cutoff: LocalTime?,  // The cutoff for the next bouquet, unless it has passed.
@@ -60,7 +62,8 @@ export query one(user: User, db: State, now: Now, id: Text) -> Details {
 
 fn details(db: State, user: User, now: Moment, opened: Opened) -> Details {
   Subscription { customer, delivery, payments, run } = opened.subscription
-  (today, closed) = (db.calendar(now, run.rota), db.closed_weeks(run.rota))
+  (today, shop_closures) = (db.calendar(now, run.rota), db.all_closures())
+  closed = shop_closures.weeks(run.rota)
   slots = timeline.slots(run, closed, today)
   may_move_from = access.earliest_week(user, today)
   paused = run.paused.keys().filter(week => week >= may_move_from and not run.away.has(week))
@@ -76,6 +79,7 @@ fn details(db: State, user: User, now: Moment, opened: Opened) -> Details {
     may_manage: access.is_florist(user),
     may_move_from,
     pauses: calendar.spans(paused, (_, _) => true).map(span => today.dated(span)),
+    closures: closures.ahead_of(today, shop_closures),
     trips: trips.sorted_by(trip => (trip.from, trip.through)),
     next: next?.date,
     next_cutoff: if next is some(slot) { today.coming_cutoff(slot.week) } else { none },

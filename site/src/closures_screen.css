@@ -4,5 +4,6 @@
 .week { display: grid; justify-content: stretch; gap: 0; height: auto; padding: 0.45rem 0; border: 1px solid var(--border); border-radius: 10px; background: var(--card); text-align: center }
 .week:hover { border-color: var(--primary) }
 .week small { color: var(--muted-foreground); font-size: 0.75rem }
+.week.partly { border-color: var(--primary); background: linear-gradient(135deg, var(--card) 50%, color-mix(in srgb, var(--primary) 25%, var(--card)) 50%) }
 .week.closed { border-color: var(--primary); background: var(--primary); color: var(--primary-foreground) }
 .week.closed small { color: inherit }

@@ -3,17 +3,26 @@ import locale
 import widgets/dialog
 import ../../src/board { WeekCount }
 import ../../src/calendar { Span, Week }
-import ../../src/closures { Closure }
+import ../../src/closures { Planned }
+import ../../src/rota { RoundId }
+import ../../src/shop
 import ../../src/state { Reason }
 import ./layout { Field, FormButtons, Shell }
+import ./rounds { Choice, RoundsField }
 import ./unmailed
 import ./words
+
+// What a florist has asked to reopen, with the rounds to suggest.
+data Reopening { span: Span, days: Text, rounds: List<RoundId>? = none }
 
 view ClosuresScreen() at "/closures" in Shell {
   live outlook = await Server.board.outlook()
   live planned = await Server.closures.upcoming()
   live months = Set.of(@outlook.coming.map(week => week.date.with_day(1))).keys()
+  live settings = await Server.shop.settings()
+  live all_rounds = rounds.choices(@settings)
   var closing_from: Week? = none
+  var reopening: Reopening? = none
 
   <title>"Closures"</title>
   <header>
@@ -32,65 +41,87 @@ view ClosuresScreen() at "/closures" in Shell {
           <div class="month">
             <h3>{locale.date(month, :month_and_year)}</h3>
             for week in @outlook.coming if week.date.with_day(1) == month {
-              <WeekButton week={week} on.close={@closing_from = week.week}/>
+              <WeekButton
+                week={week}
+                on.close={@closing_from = week.week}
+                on.reopen={@reopening = value}
+              />
             }
           </div>
         }
       </div>
     </section>
-    <Planned planned={@planned}/>
+    <PlannedList planned={@planned} all_rounds={@all_rounds} on.reopen={@reopening = value}/>
   </div>
   if @closing_from is some(first) {
     <CloseDialog
       first={first}
       choices={@outlook.coming.filter(it => it.week >= first)}
+      all_rounds={@all_rounds}
       on.close={@closing_from = none}
     />
   }
-}
-
-fn reopen(span: Span, days: Str) {
-  detail = "Bouquets will be scheduled then again, and those runs will end sooner."
-  if await dialog.confirm("Reopen for {days}?", detail: detail, accept: "Reopen the shop") {
-    await Server.closures.reopen(span)
-    await unmailed.warn()
+  if @reopening is some(reopening) {
+    <ReopenDialog asked={reopening} all_rounds={@all_rounds} on.close={@reopening = none}/>
   }
 }
 
-view WeekButton(week: WeekCount, on.close) {
+view WeekButton(week: WeekCount, on.close, on.reopen: Reopening) {
   live day = words.day(week.date)
+  live ahead = week.rounds.filter(round => not round.is_past)
 
-  if week.is_closed {
+  if @ahead.all(round => round.is_closed) {
     <button
       class="plain week closed"
       aria-label="Reopen the week of {@day}"
-      on.click={await reopen(Span { first: week.week, last: week.week }, @day)}
+      on.click={on.reopen(Reopening {
+        span: Span { first: week.week, last: week.week },
+        days: @day,
+      })}
     >
       <strong>"{week.date.day}"</strong><small>"Closed"</small>
     </button>
   } else {
-    <button class="plain week" aria-label="Close the week of {@day}" on.click={on.close()}>
+    is_partly_closed = @ahead.any(round => round.is_closed)
+    <button
+      class="plain week"
+      class.partly={is_partly_closed}
+      aria-label="Close the week of {@day}"
+      on.click={on.close()}
+    >
       <strong>"{week.date.day}"</strong>
       <small>
-        if week.count > 0 { "{week.count} due" } else { "Open" }
+        if week.count > 0 {
+          "{week.count} due"
+        } else if is_partly_closed {
+          "Partly"
+        } else {
+          "Open"
+        }
       </small>
     </button>
   }
 }
 
-view Planned(planned: [Closure]) {
+view PlannedList(planned: [Planned], all_rounds: [Choice], on.reopen: Reopening) {
   <section>
     <header><h2>"Planned"</h2></header>
     if planned.is_empty() { <p class="empty">"The shop is open every week."</p> }
     <ul class="list planned">
-      for closure in planned key closure.weeks.span.first {
+      for closure in planned key "{closure.weeks.span.first} {closure.rounds[0]}" {
         days = words.days(closure.weeks)
+        only = if closure.rounds.size < all_rounds.size { some(copy closure.rounds) } else { none }
+        names = all_rounds.filter(it => closure.rounds.has(it.id)).map(it => words.round(it.day))
         <li>
-          <div><p>{days}</p><small>{closure.reason}</small></div>
+          <div>
+            <p>{days}</p>
+            if only is not none { <small>"{locale.list(names)} only"</small> }
+            <small>{closure.reason}</small>
+          </div>
           <button
             class="small"
             aria-label="Reopen {days}"
-            on.click={await reopen(closure.weeks.span, days)}
+            on.click={on.reopen(Reopening { span: closure.weeks.span, days, rounds: only })}
           >
             "Reopen"
           </button>
@@ -100,15 +131,37 @@ view Planned(planned: [Closure]) {
   </section>
 }
 
-view CloseDialog(first: Week, choices: [WeekCount], on.close) {
+view ReopenDialog(asked: Reopening, all_rounds: [Choice], on.close) {
+  var chosen = asked.rounds
+
+  <dialog.Dialog aria-label="Reopen" on.close={on.close()}>
+    <form
+      on.submit={
+        // allow(unchecked-edit): the rounds are just a suggestion, and nothing saved is replaced.
+        await Server.closures.reopen(asked.span, rounds: @chosen)
+        await unmailed.warn()
+        await on.close()
+      }
+    >
+      <h2>"Reopen for {asked.days}?"</h2>
+      <p class="muted">"Bouquets will be scheduled then again, and those runs will end sooner."</p>
+      <RoundsField among={all_rounds} chosen={edit @chosen}/>
+      <FormButtons submit="Reopen the shop" on.cancel={on.close()}/>
+    </form>
+  </dialog.Dialog>
+}
+
+view CloseDialog(first: Week, choices: [WeekCount], all_rounds: [Choice], on.close) {
   var last = first
+  var chosen: List<RoundId>? = none
   live moved = choices
     .filter(it => it.week <= @last)
     .flat_map(it => copy it.rounds)
+    .filter(it => not it.is_past and @chosen?.has(it.round) != false)
     .sum(it => it.count - it.delivered)
 
   fn close(reason: Reason) {
-    await Server.closures.close(Span { first, last: @last }, reason)
+    await Server.closures.close(Span { first, last: @last }, reason, rounds: @chosen)
     await on.close()
   }
 
@@ -116,7 +169,7 @@ view CloseDialog(first: Week, choices: [WeekCount], on.close) {
     <form on.submit={await close(form)}>
       <h2>"Close some weeks"</h2>
       <label>
-        "No deliveries on"
+        if all_rounds.size > 1 { "No deliveries in the week of" } else { "No deliveries on" }
         <select value={edit @last}>
           for index, choice in choices {
             from = words.day(choices[0].date)
@@ -130,6 +183,7 @@ view CloseDialog(first: Week, choices: [WeekCount], on.close) {
           }
         </select>
       </label>
+      <RoundsField among={all_rounds} chosen={edit @chosen}/>
       <Field label="Reason, which customers see" name="reason" placeholder="Summer vacation"/>
       <p class="alert" role="status">"{words.bouquets(@moved)} will move to a later week."</p>
       <FormButtons submit="Close the shop" on.cancel={on.close()}/>

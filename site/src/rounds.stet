@@ -29,3 +29,38 @@ pub view RoundField(label: Str, among: [Choice], edit round: RoundId, on.change)
     </select>
   </label>
 }
+
+// `chosen` is none for every round.
+pub view RoundsField(among: [Choice], edit chosen: List<RoundId>?) {
+  fn tick(round: RoundId, is_ticked: Bool) {
+    others = (@chosen else []).filter(it => it != round)
+    @chosen = if is_ticked { others + [round] } else { others }
+  }
+
+  if among.size == 1 { return }
+  <fieldset>
+    <legend>"Rounds"</legend>
+    <label>
+      <input type="radio" name="scope" checked={@chosen is none} on.change={@chosen = none}/>
+      "Every round, including any added later"
+    </label>
+    <label>
+      <input type="radio" name="scope" checked={@chosen is not none} on.change={@chosen = []}/>
+      "Just some"
+    </label>
+    if @chosen is some(chosen) {
+      <div class="row">
+        for choice in among {
+          <label>
+            <input
+              type="checkbox"
+              checked={chosen.has(choice.id)}
+              on.change={tick(choice.id, checked)}
+            />
+            {words.round(choice.day)}
+          </label>
+        }
+      </div>
+    }
+  </fieldset>
+}

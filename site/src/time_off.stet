@@ -1,12 +1,9 @@
 // The trips, pauses and closures that are still ahead, including any after the run's last bouquet.
-import ../../src/closures
 import ../../src/pauses
 import ../../src/subscriptions { Details }
 import ./words
 
 pub view TimeOff(details: Details) {
-  live shop_closures = Server.closures.upcoming()
-
   <section>
     <header><h2>"Pauses and closures"</h2></header>
     <ul class="list time-off">
@@ -35,18 +32,16 @@ pub view TimeOff(details: Details) {
           </button>
         </li>
       }
-      if @shop_closures is some(upcoming) {
-        for closure in upcoming key closure.weeks.span.first {
-          <li>
-            <div>
-              <p>{words.days(closure.weeks)}</p>
-              <small>{words.closure(closure.reason)}</small>
-            </div>
-          </li>
-        }
-        if upcoming.is_empty() and details.pauses.is_empty() and details.trips.is_empty() {
-          <li class="muted">"Nothing further is planned."</li>
-        }
+      for closure in details.closures key closure.weeks.span.first {
+        <li>
+          <div>
+            <p>{words.days(closure.weeks)}</p>
+            <small>{words.closure(closure.reason)}</small>
+          </div>
+        </li>
+      }
+      if details.closures.is_empty() and details.pauses.is_empty() and details.trips.is_empty() {
+        <li class="muted">"Nothing further is planned."</li>
       }
     </ul>
   </section>
