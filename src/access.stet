@@ -9,7 +9,7 @@ import ./deadlines
 import ./notices { Notice }
 import ./roles { Role }
 import ./run { Run }
-import ./state { State, Subscription, no_account }
+import ./state { Round, State, Subscription, no_account }
 
 // A subscription that the caller may see.
 pub data Opened { id: Text, owner: Text, subscription: Subscription }
@@ -102,6 +102,8 @@ pub fn all(db: State, staff: Staff) -> List<Opened> {
 pub fn earliest_week(user: User, today: Calendar) -> Week {
   if is_florist(user) { today.upcoming_week() } else { today.first_open_week() }
 }
+
+pub fn may_switch_to(user: User, round: Round) -> Bool { round.is_offered or is_florist(user) }
 
 pub fn check_may_move(user: User, today: Calendar, span: Span) {
   claim if succeeds and user.role < Role.florist.rank() { span.first >= today.first_open_week() }

@@ -12,8 +12,11 @@ import ./main { play }
 import ./pauses
 import ./people { invited }
 import ./roster
+import ./rounds { offices, set_rounds, tuesdays }
 import ./sales { customer_named, sell, selling }
-import ./subscriptions { Timing }
+import ./state { Round }
+import ./subscriptions { Balance, Timing }
+import ./switches { SwitchPlan, switch_to }
 import ./trips { in_march }
 
 // This fails if a user can see or change what's another's, or use what's only for staff. It finds
@@ -35,6 +38,7 @@ test "only florists can tell a customer's email address, or where and when their
   set_time_limit(5m)
   two_worlds.run(play, worlds => {
     (admin, (bo, _)) = (signed_in("admin"), invited("bo"))
+    set_rounds([Round {}, offices])
     his = sell("bo", 4)
     _ = worlds.secretly_either(
       owner: admin,
@@ -50,6 +54,7 @@ test "only florists can tell a customer's email address, or where and when their
         _ = outsider.post_call(Server.pauses.plan_trip(id, date("2027-03-08"), date("2027-03-28")))
         _ = outsider.post_call(Server.pauses.pause(id, weeks(1, 2)))
         _ = outsider.post_call(Server.pauses.resume(id, weeks(1, 2)))
+        _ = outsider.post_call(Server.switches.plan(id, tuesdays))
       }
     }
 
@@ -95,7 +100,15 @@ test "only florists can tell whom they've invited" with scenarios {
 fn try_florists_changes(customer: TestClient, id: Str) {
   timing = Seen.of(Timing { id, rhythm: :weekly, next_week: week(0) })
   ann = customer_named("ann")
+  switching = Seen.of(SwitchPlan { id, round: 0, starts: date("2027-03-05"), dates: [] })
   for outsider in [copy customer, anonymous()] {
+    _ = outsider.post_call(Server.switches.switch_round(switching))
+    _ = outsider.post_call(Server.amendments.delete(Seen.of(Balance {
+      id,
+      bought: 12,
+      delivered: 0,
+    })))
+
     _ = outsider.post_call(selling("ann", 12))
     _ = outsider.post_call(Server.amendments.set_customer(id, Edit.of(ann, ann)))
     _ = outsider.post_call(Server.amendments.reschedule(timing, :weekly, week(1)))
@@ -128,6 +141,8 @@ fn set_up_users(name: Str) -> Customer {
   }
 
   user.send(Server.pauses.cancel_trip(id, in_march(13, 14)))
+  set_rounds([Round {}, offices])
+  switch_to(user, id, tuesdays)
   Customer {
     people: [user],
     staff: [copy admin, copy clerk],  // They may see every user's data.

@@ -92,8 +92,9 @@ export mutation reopen(
     }
   }
 
-  honor_trips(User.of_staff(staff), edit db, tx.now, was)
-  notices.announce(staff, before, edit db, edit tx)
+  florist = User.of_staff(staff)
+  honor_trips(florist, edit db, tx.now, was)
+  notices.announce(florist, db.subscriptions.all().keys(), before, edit db, edit tx)
 }
 
 fn is_covered(week: Week, round: RoundId, chosen: List<RoundId>?, today: Almanac) -> Bool {

@@ -24,15 +24,17 @@ pub Notices is jobs.Queue {
   Value = Notice
 }
 
-// Call this at the end of a change, with the State as it began.
-pub fn announce(staff: Staff, before: State, edit db: State, edit tx: Tx) {
+// Call this at the end of a change, with the subscriptions that it may have touched and the State
+// as it began.
+pub fn announce(florist: User, ids: [Text], before: State, edit db: State, edit tx: Tx) {
   claim identical(db, State { ..old db, unmailed: db.unmailed })
 
   (was, was_closed) = (before.almanac(tx.now), before.all_closures())
   (today, closed) = (db.almanac(tx.now), db.all_closures())
   var by_owner = Map<Text, List<News>>(), left_out = List<Text>()
-  for opened in access.all(db, staff) {
-    earlier = access.subscription(before, User.of_staff(staff), opened.id)
+  for id in ids {
+    (earlier, opened) =
+      (access.subscription(before, florist, id), access.subscription(db, florist, id))
     had = Set.of(days_due(earlier.subscription.run, was_closed, was))
     days = days_due(opened.subscription.run, closed, today).filter(day => not had.has(day))
     if days.is_empty() { continue }
@@ -52,8 +54,9 @@ fn days_due(run: Run, closures: Closures, almanac: Almanac) -> List<Date> {
   run.schedule(closures.weeks(run.rota)).map(week => today.delivery_date(week))
 }
 
-// The names of those who couldn't be mailed about this florist's latest reopening or settings. The
-// change can't return them itself, since a form that edits the settings has to get those back.
+// The names of those who couldn't be mailed about this florist's latest reopening, settings or
+// switch. The change can't return them itself, since a form that edits the settings has to get
+// those back.
 export query unmailed(staff: Staff, db: State) -> List<Text> {
   ids = (db.unmailed.get(staff.id) else []).filter(id => db.subscriptions.has(id))
   ids.map(id => access.subscription(db, User.of_staff(staff), id).subscription.customer.name)

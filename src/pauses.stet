@@ -15,9 +15,15 @@ export mutation pause(user: User, edit db: State, now: Now, id: Text, span: Span
   }
 
   var opened = access.subscription(db, user, id)
-  access.check_may_move(user, db.calendar(now, opened.subscription.run.rota), span)
-  check_undelivered(opened.subscription.run, span)
-  opened.subscription.run.pause(span)
+  edit run = opened.subscription.run
+  (today, closed) = (db.calendar(now, run.rota), db.closed_weeks(run.rota))
+  access.check_may_move(user, today, span)
+  check_undelivered(run, span)
+  had = run.schedule(closed)
+  run.pause(span)
+
+  // After a switch, a florist's pause can push a bouquet into another week that's past its cutoff.
+  run.honor_trips(closed, today, had, span.first)
   opened.save(edit db)
 }
 
@@ -85,7 +91,7 @@ export query plan_trip(
   trip = Trip { from, through }
   (span, too_late) = weeks_to_pause(user, today, closed, run, trip)
   moved = run.schedule(closed).filter(week => today.delivers_between(week, from, through))
-  run.add_trip(trip, span)
+  enter_trip(edit run, trip, span, closed, today)
   TripPlan {
     span,
     moved: moved.map(week => today.delivery_date(week)),
@@ -108,9 +114,15 @@ export mutation add_trip(user: User, edit db: State, now: Now, id: Text, trip: T
   edit run = opened.subscription.run
   (today, closed) = (db.calendar(now, run.rota), db.closed_weeks(run.rota))
   (span, too_late) = weeks_to_pause(user, today, closed, run, trip)
-  run.add_trip(trip, span)
+  enter_trip(edit run, trip, span, closed, today)
   opened.save(edit db)
   too_late
+}
+
+fn enter_trip(edit run: Run, trip: Trip, weeks: Span?, closed: Set<Week>, today: Calendar) {
+  had = run.schedule(closed)
+  run.add_trip(trip, weeks)
+  if weeks is some(span) { run.honor_trips(closed, today, had, span.first) }
 }
 
 export mutation cancel_trip(user: User, edit db: State, now: Now, id: Text, trip: Trip) {

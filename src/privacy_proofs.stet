@@ -4,16 +4,19 @@ import time { Date }
 import server/backend { Now, User }
 import ./pauses
 import ./roles { Role }
+import ./rota { RoundId }
 import ./state { State }
 import ./subscriptions
+import ./switches
 
 // The queries that take a subscription's id from a customer. Add a case for each new one.
-pub type Question = details | trip(from: Date, through: Date)
+pub type Question = details | trip(from: Date, through: Date) | other_round(RoundId)
 
 fn ask(question: Question, user: User, db: State, now: Now, id: Text) {
   match question {
     :details => _ = subscriptions.one(user, db, now, id)
     :trip(from, through) => _ = pauses.plan_trip(user, db, now, id, from, through)
+    :other_round(round) => _ = switches.plan(user, db, now, id, round)
   }
 }
 

@@ -18,6 +18,7 @@ import ./sales
 import ./shop
 import ./state { database }
 import ./subscriptions
+import ./switches
 
 // To keep one user from filling the server, add `calls_per_tenant` (`stet doc OVERLOAD`).
 pub fn config() -> http.Config {
@@ -42,6 +43,7 @@ pub fn add(edit router: backend.Router) {
   sales.add_routes(edit router)
   shop.add_routes(edit router)
   subscriptions.add_routes(edit router)
+  switches.add_routes(edit router)
   backend.add_sign_out(edit router, database)
   router.background(() => account_mail.send_codes(database))
   router.background(() => account_mail.send_links(database))

@@ -2,9 +2,9 @@
 import server/private_rows { Private }
 import ./access { saved_run }
 import ./calendar { Almanac, Calendar, Week }
-import ./rota { RoundId }
+import ./rota { every_round }
 import ./run { Run }
-import ./state { ClosedRounds, Closures, State, Subscription }
+import ./state { ClosedRounds, Closures, Shop, State, Subscription }
 
 pub fn spares_past_rounds(
   week: Week,
@@ -12,7 +12,7 @@ pub fn spares_past_rounds(
   now: ClosedRounds?,
   today: Almanac,
 ) -> Bool {
-  rota.every_round.all(round => {
+  every_round.all(round => {
     today.is_ahead(week, round) or was?.reasons.get(round) == now?.reasons.get(round)
   })
 }
@@ -25,13 +25,37 @@ fn inside(row: Row) -> Subscription? {
   stored.read(private_rows.read_as(stored.owner))
 }
 
-pub fn is_open_to_customer(old_row: Row, new_row: Row, today: Almanac) -> Bool {
+pub fn keeps_earlier_rounds(old_row: Row, new_row: Row, today: Almanac) -> Bool {
+  rota = inside(new_row)?.run.rota else return true
+  is_known = rota.round < today.timetables.size
+  was = inside(old_row)?.run else return is_known and rota.former.is_empty()
+  if rota == was.rota { return true }
+  from = rota.since()
+  is_known
+    and rota == was.rota.switched(rota.round, from)
+    and from >= today.calendar(was.rota).upcoming_week()
+    and from >= today.of_round(rota.round).upcoming_week()
+    and was.delivered.all((week, _) => week < from)
+    and was.missed.all(week => week < from)
+}
+
+pub fn is_open_to_customer(old_row: Row, new_row: Row, shop: Shop, today: Almanac) -> Bool {
   was = inside(old_row) else return false
   now = inside(new_row) else return false
-  first_open = today.calendar(was.run.rota).first_open_week()
   now.customer == was.customer
     and now.payments == was.payments
-    and was.run.differs_only_in_pauses(now.run, first_open)
+    and (now.run.rota == was.run.rota or shop.rounds[now.run.rota.round].is_offered)
+    and changes_only_open_weeks(was.run, now.run, today)
+}
+
+// The runs differ only in their trips, and in the pauses and the round of weeks that are open.
+pub fn changes_only_open_weeks(was: Run, now: Run, today: Almanac) -> Bool {
+  first_open = today.calendar(was.rota).first_open_week()
+  (round, from) = (now.rota.round, now.rota.since())
+  was.differs_only_in_pauses(Run { ..now, rota: was.rota }, first_open)
+    and (now.rota == was.rota
+      or (now.rota == was.rota.switched(round, from)
+        and from >= max(first_open, today.of_round(round).first_open_week())))
 }
 
 pub fn marks_only_what_was_due(

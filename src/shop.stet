@@ -62,7 +62,7 @@ export mutation update(staff: Staff, edit db: State, edit tx: Tx, change: Edit<S
   today = db.almanac(tx.now)
   check_same_past(florist, db, closures, earlier, today)
   adjust_runs(florist, edit db, closures, earlier, today)
-  notices.announce(staff, before, edit db, edit tx)
+  notices.announce(florist, db.subscriptions.all().keys(), before, edit db, edit tx)
   shop
 }
 

@@ -151,8 +151,8 @@ pub type State {
   pub subscriptions: store.Table<Text, Private<Subscription>, store.InMemory, SubscriptionIndexes> =
     store.Table(),
 
-  // By florist: the subscriptions that their latest reopening or settings couldn't send a notice
-  // to.
+  // By florist: the subscriptions that their latest reopening, settings or switch couldn't send a
+  // notice to.
   pub unmailed: store.Table<Text, List<Text>> = store.Table(),
 }
 
@@ -259,13 +259,26 @@ pub State is saved_state.Stored {
     )
     proved require kept_only_own
 
+    are_in_time = subscriptions.all_changes(before.subscriptions, (_, old_row, new_row) => {
+      rules.keeps_earlier_rounds(old_row, new_row, today)
+    })
+
+    kept_lists = tx.keeps_rule(
+      "a run is on one of the shop's rounds, and a week that's past or marked keeps its round",
+      are_in_time,
+    )
+    proved require kept_lists
+
+    // The other rules go by each run's round.
+    if not are_in_time { return }
+
     only_open_pauses = is_florist
       or subscriptions.all_changes(before.subscriptions, (_, old_row, new_row) => {
-        rules.is_open_to_customer(old_row, new_row, today)
+        rules.is_open_to_customer(old_row, new_row, before.settings(), today)
       })
 
     kept_cutoff = tx.keeps_rule(
-      "a customer can change only their delivery details, and pauses before their cutoff",
+      "a customer can change only their delivery details, and pauses or switch before their cutoff",
       only_open_pauses,
     )
     proved require kept_cutoff

@@ -2,7 +2,7 @@
 // would notice if a rule were weakened or removed.
 import bytes
 import ./calendar { Weekday, date, week, weeks }
-import ./rounds { offices }
+import ./rounds { offices, offices_on }
 import ./run { week_set }
 import ./trips { in_march }
 
@@ -139,6 +139,33 @@ test "nor can they pause or free such a week by a trip" {
     "ann",
     db => db.subscriptions.put("1", row_with(one_bouquet(0))),
   )
+}
+
+// The same for a switch, in a shop whose round 1 is on Tuesdays. Round 2 is on Sundays, with a
+// cutoff that's still ahead, and round 3 isn't offered.
+fn may_switch(user_id: Str, was: Run, round: RoundId, from: Int) -> Bool {
+  sundays = Round { timetable: Timetable { delivery_day: :sunday, cutoff_day: :saturday } }
+  rounds: Rounds = [Round {}, offices, sundays, offices_on(:monday, is_offered: false)]
+  var before = State { shop: Shop { rounds } }
+  before.subscriptions.insert("1", row_with(was))
+  now = Run { ..was, rota: was.rota.switched(round, week(from)) }
+  is_allowed_from(before, user_id, db => db.subscriptions.put("1", row_with(now)))
+}
+
+test "a week that's past or marked keeps its round" {
+  on_tuesdays = Run { ..one_bouquet(0), rota: Rota { round: 1 } }
+  expect may_switch("flo", one_bouquet(0), 2, 0) and may_switch("flo", on_tuesdays, 0, 1)
+  expect not may_switch("flo", one_bouquet(0), 1, 0) and not may_switch("flo", on_tuesdays, 0, 0)
+  expect not may_switch("flo", Run { ..one_bouquet(0), missed: week_set([0]) }, 2, 0)
+  expect not may_switch("flo", one_bouquet(0), 4, 1)
+  expect not is_allowed("flo", db => db.subscriptions.put("3", row_with(on_tuesdays)))
+}
+
+test "a customer switches only to a round that's offered, and before both cutoffs" {
+  on_sundays = Run { ..one_bouquet(0), rota: Rota { round: 2 } }
+  expect may_switch("ann", one_bouquet(0), 2, 1) and may_switch("ann", on_sundays, 0, 1)
+  expect not may_switch("ann", one_bouquet(0), 2, 0) and not may_switch("ann", on_sundays, 0, 0)
+  expect may_switch("flo", one_bouquet(0), 3, 1) and not may_switch("ann", one_bouquet(0), 3, 1)
 }
 
 test "a customer can't change their run in any other way, or their name or payments" {

@@ -135,9 +135,9 @@ view ReopenDialog(asked: Reopening, all_rounds: [Choice], on.close) {
   var chosen = asked.rounds
 
   <dialog.Dialog aria-label="Reopen" on.close={on.close()}>
+    // allow(unchecked-edit): the rounds are just a suggestion, and nothing saved is replaced.
     <form
       on.submit={
-        // allow(unchecked-edit): the rounds are just a suggestion, and nothing saved is replaced.
         await Server.closures.reopen(asked.span, rounds: @chosen)
         await unmailed.warn()
         await on.close()
