@@ -34,6 +34,7 @@ h2 { font-size: 1.4rem; letter-spacing: 0 }
 .name { color: inherit; font-weight: 600; text-decoration: none }
 .name:hover { text-decoration: underline }
 .contact { margin-top: 0.2rem; font-size: 0.9rem }
+.round > legend { width: 100%; padding-top: 0.75rem; border-top: 1px solid var(--border); font-weight: 600 }
 .fields { display: grid; grid-template-columns: repeat(auto-fit, minmax(9rem, 1fr)); align-items: start; gap: 1rem }
 
 .hero { display: flex; flex-wrap: wrap; align-items: center; gap: 1rem 2.5rem; padding: 1.5rem clamp(1.25rem, 3vw, 2.25rem); border-radius: calc(var(--radius) * 1.75); background: var(--blush) }

@@ -5,6 +5,7 @@ import server/backend { Now, User }
 import ./access { Opened }
 import ./calendar { DatedSpan, Week }
 import ./closures { Closure }
+import ./rota { RoundId }
 import ./run { Rhythm, Trip }
 import ./state { Customer, Delivery, Payment, State, Subscription }
 import ./timeline { Slot }
@@ -39,6 +40,8 @@ pub data Details {
   customer: Customer,
   delivery: Delivery,
   payments: List<Payment>,
+  round: RoundId,       // The one that it was last sold or switched to.
+  round_starts: Date?,  // That round's first day, while the run is still on another.
   timing: Timing,
   balance: Balance,
   slots: List<Slot>,
@@ -68,12 +71,15 @@ fn details(db: State, user: User, now: Moment, opened: Opened) -> Details {
   may_move_from = access.earliest_week(user, today)
   paused = run.paused.keys().filter(week => week >= may_move_from and not run.away.has(week))
   trips = run.trips.keys().filter(trip => trip.through >= today.date())
+  joins = run.rota.former.last_where(it => it.round != run.rota.round)?.until else 0
   next = timeline.next_bouquet(slots)
   Details {
     id: opened.id,
     customer,
     delivery,
     payments,
+    round: run.rota.round,
+    round_starts: if joins > today.upcoming_week() { today.delivery_date(joins) } else { none },
     timing: timing_of(opened, closed),
     balance: balance_of(opened),
     may_manage: access.is_florist(user),

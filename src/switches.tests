@@ -1,17 +1,18 @@
 import tasks
+import test_tabs { css }
 import server/scenarios { TestClient, checkpoint, wait }
 import ./account { joined, signed_in }
 import ./board { lists }
 import ./calendar { Timetable, date, week, weeks }
 import ./closures
 import ./deliveries { Mark, marking }
-import ./main { play }
+import ./main { play, restart_with_mail }
 import ./notices { mails_to }
 import ./pauses
 import ./rounds { fridays, mailed, offices, offices_on, set_rounds, tuesdays, two_rounds }
 import ./sales { seen, sell }
 import ./state { Round }
-import ./subscriptions { dates }
+import ./subscriptions { dates, tiles }
 import ./trips { enter, in_march }
 
 with scenarios
@@ -214,5 +215,71 @@ test "a switch that races a trip and a closure goes through as it was shown, or 
           "March 5, March 12, March 19, March 26"
         }
     })
+  })
+}
+
+// ## Through the page
+
+test "a customer sees the new dates and end, and then switches" with test_tabs {
+  play(() => {
+    _ = two_rounds()
+    set_rounds([Round {}, offices, offices_on(:thursday), offices_on(:monday, is_offered: false)])
+    tab = signed_in("ann").open_tab("/")
+    expect tab.texts(css(".eyebrow")) == ["Every week · Fridays"]
+    tab.click("Switch round")
+    expect tab.texts(css("dialog option")) == ["Tuesdays", "Thursdays"]
+    expect tab.texts(css("dialog .alert p")) == [
+      "The switch starts with the round of Tuesday, Mar 9.",
+      "The dates will be Mar 5, Mar 9, Mar 16, and Mar 23.",
+      "The last bouquet will come on Mar 23, 2027.",
+    ]
+    tab.type("New round", "Thursdays")
+    expect tab.is_visible("The last bouquet will come on Mar 25, 2027.")
+    tab.click("Switch")
+    expect tiles(tab)
+      == ["Mar 5: Bouquet 1", "Mar 11: Bouquet 2", "Mar 18: Bouquet 3", "Mar 25: Bouquet 4"]
+    expect tab.texts(css(".eyebrow")) == ["Every week · Thursdays from Mar 11"]
+  })
+}
+
+test "a customer whose cutoff passes while they're deciding sees the later dates first"
+    with test_tabs {
+  play(() => {
+    (hers, _, _) = two_rounds()
+    wait(5 * 24h + 2h + 58m)
+    (ann, tab) = (signed_in("ann"), signed_in("ann").open_tab("/"))
+    tab.click("Switch round")
+    wait(2m)
+    tab.click("Switch")
+    expect tab.is_visible("The dates will be Mar 5, Mar 12, Mar 16, and Mar 23.")
+    expect dates(ann, hers) == ["March 5", "March 12", "March 19", "March 26"]
+    tab.click("Switch")
+    expect dates(ann, hers) == ["March 5", "March 12", "March 16", "March 23"]
+  })
+}
+
+test "a florist brings a switch forward, and is told if that can't be mailed" with test_tabs {
+  play(() => {
+    (_, his, _) = two_rounds()
+    switch_to(signed_in("bo"), his, fridays)
+    restart_with_mail(false)
+    tab = signed_in("admin").open_tab("/subscriptions/{his}")
+    tab.click("Switch round")
+    tab.type("New round", "Fridays")
+    tab.click("Switch")
+    expect tiles(tab)[0] == "Mar 5: Bouquet 1"
+    expect tab.screen().contains("please tell them yourself: bo.")
+  })
+}
+
+test "a shop with one round offers no choice of round" with test_tabs {
+  play(() => {
+    (ann, id) = (joined("ann"), sell("ann", 2))
+    expect not ann.open_tab("/").screen().contains("round")
+    tab = signed_in("admin").open_tab("/subscriptions/{id}")
+    expect not tab.is_visible("Switch round")
+    tab.click("Closures")
+    tab.click("Close the week of Mar 5")
+    expect not tab.screen().contains("round")
   })
 }

@@ -135,7 +135,6 @@ view ReopenDialog(asked: Reopening, all_rounds: [Choice], on.close) {
   var chosen = asked.rounds
 
   <dialog.Dialog aria-label="Reopen" on.close={on.close()}>
-    // allow(unchecked-edit): the rounds are just a suggestion, and nothing saved is replaced.
     <form
       on.submit={
         await Server.closures.reopen(asked.span, rounds: @chosen)
@@ -166,6 +165,7 @@ view CloseDialog(first: Week, choices: [WeekCount], all_rounds: [Choice], on.clo
   }
 
   <dialog.Dialog aria-label="Close some weeks" on.close={on.close()}>
+    // allow(unchecked-edit): none of these fields starts from a saved value.
     <form on.submit={await close(form)}>
       <h2>"Close some weeks"</h2>
       <label>

@@ -2,17 +2,21 @@
 import icons { Icon }
 import ../../src/calendar { Span }
 import ../../src/pauses
+import ../../src/state { Shop }
 import ../../src/subscriptions { Details }
 import ../../src/timeline { Slot, Status }
+import ./switch_dialog { SwitchDialog }
 import ./trip_dialog { TripDialog }
 import ./words
 
 // A customer of some years has a long history, so all but this many past weeks are folded away.
 const past_weeks_shown = 6
 
-pub view Dates(details: Details) {
+pub view Dates(details: Details, settings: Shop) {
   var shows_all = false
   var is_planning_trip = false
+  var is_switching = false
+  live other_rounds = switch_dialog.choices_for(details, settings)
   live past = details.slots.find_where(slot => slot.status is :unmarked or not slot.is_past)
     else details.slots.size
   live folded = if @shows_all { 0 } else { max(0, @past - past_weeks_shown) }
@@ -20,12 +24,22 @@ pub view Dates(details: Details) {
   <section>
     <header>
       <h2>"Dates"</h2>
-      if details.next is not none {
-        <button on.click={@is_planning_trip = true}>
-          <Icon name={icons.luggage}/>"Pause for a trip"
-        </button>
-      }
+      <div class="row">
+        if not @other_rounds.is_empty() {
+          <button on.click={@is_switching = true}>
+            <Icon name={icons.arrow_left_right}/>"Switch round"
+          </button>
+        }
+        if details.next is not none {
+          <button on.click={@is_planning_trip = true}>
+            <Icon name={icons.luggage}/>"Pause for a trip"
+          </button>
+        }
+      </div>
     </header>
+    if @is_switching and not @other_rounds.is_empty() {
+      <SwitchDialog details={details} among={@other_rounds} on.close={@is_switching = false}/>
+    }
     if @is_planning_trip {
       <TripDialog id={details.id} on.close={@is_planning_trip = false}/>
     }

@@ -2,12 +2,14 @@
 import icons { Icon }
 import router
 import ../../src/account
+import ../../src/shop
 import ../../src/subscriptions
 import ./layout { Shell }
 import ./subscription { SubscriptionView }
 
 view HomeScreen() at "/" in Shell {
   live mine = await Server.subscriptions.mine()
+  live settings = await Server.shop.settings()
   live is_florist = await Server.account.is_florist()
 
   task go_to_work {
@@ -29,6 +31,6 @@ view HomeScreen() at "/" in Shell {
   }
   for details in @mine {
     if @mine.size > 1 { <h2>"To {details.delivery.address}"</h2> }
-    <SubscriptionView details={details}/>
+    <SubscriptionView details={details} settings={@settings}/>
   }
 }

@@ -1,6 +1,6 @@
 // One subscription, as both its customer and the florist see it.
 import locale
-import ../../src/state { Payment }
+import ../../src/state { Payment, Shop }
 import ../../src/subscriptions { Details }
 import ./amend_dialogs { DeliveryDialog }
 import ./bouquet { Bouquet }
@@ -8,9 +8,9 @@ import ./dates { Dates }
 import ./time_off { TimeOff }
 import ./words
 
-pub view SubscriptionView(details: Details) {
-  <Overview details={details}/>
-  <Dates details={details}/>
+pub view SubscriptionView(details: Details, settings: Shop) {
+  <Overview details={details} settings={settings}/>
+  <Dates details={details} settings={settings}/>
   <div class="columns">
     <DeliverySection details={details}/>
     <TimeOff details={details}/>
@@ -18,14 +18,22 @@ pub view SubscriptionView(details: Details) {
   </div>
 }
 
-view Overview(details: Details) {
+fn routine(details: Details, settings: Shop) -> Text {
+  rhythm = words.rhythm(details.timing.rhythm)
+  if settings.rounds.size == 1 { return rhythm }
+  round = words.round(settings.rounds[details.round].timetable.delivery_day)
+  starts = details.round_starts else return "{rhythm} · {round}"
+  "{rhythm} · {round} from {words.day(starts)}"
+}
+
+view Overview(details: Details, settings: Shop) {
   live balance = details.balance
   live left = @balance.bought - @balance.delivered
 
   <div class="hero">
     <Bouquet blooms={@balance.delivered} buds={@left}/>
     <div>
-      <p class="eyebrow">{words.rhythm(details.timing.rhythm)}</p>
+      <p class="eyebrow">{routine(details, settings)}</p>
       <h2>
         if details.next is some(next) {
           "Next bouquet on {locale.date(next, :full)}"

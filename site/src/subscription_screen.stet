@@ -1,5 +1,6 @@
 // One subscription at an address of its own, which is how a florist reaches it.
 import ../../src/customers
+import ../../src/shop
 import ../../src/subscriptions
 import ./layout { Shell }
 import ./manage { ManageButtons }
@@ -7,6 +8,7 @@ import ./subscription { SubscriptionView }
 
 view SubscriptionScreen(id: Text) at "/subscriptions/{id}" in Shell {
   live details = await Server.subscriptions.one(id)
+  live settings = await Server.shop.settings()
 
   <title>{@details.customer.name}</title>
   <header>
@@ -25,7 +27,7 @@ view SubscriptionScreen(id: Text) at "/subscriptions/{id}" in Shell {
   if @details.may_manage and @details.customer.email is some(email) {
     <WaitingInvitation id={id} email="{email}"/>
   }
-  <SubscriptionView details={@details}/>
+  <SubscriptionView details={@details} settings={@settings}/>
 }
 
 view WaitingInvitation(id: Text, email: Text) {
