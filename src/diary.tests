@@ -31,6 +31,7 @@ pub data Card {
   bought: Int = 0,
   first: Int,
   weeks_apart: Int,
+  rounds: List<Int>,  // By week.
   due: List<Int> = [],
   delivered: Map<Int, Date> = Map(),
   missed: Map<Int, Date> = Map(),
@@ -43,10 +44,12 @@ pub data Card {
 pub data Diary {
   now: Moment,
   place: Place,
-  timetable: Timetable,
-  closed: Set<Int> = Set(),
+  timetables: List<Timetable>,  // By round.
+  not_offered: Set<Int> = Set(),
+  closed: Set<(Int, Int)> = Set(),  // Each has a round and a week.
+  closed_to_new_rounds: Set<Int> = Set(),
   cards: List<Card> = [],
-  in_ink: Map<Int, Date> = Map(),  // The weeks that were over when the settings last changed.
+  in_ink: Map<(Int, Int), Date> = Map(),  // The rounds that were over when the settings last changed.
 }
 
 // ## The clock
@@ -63,14 +66,19 @@ pub fn Diary.minute(self) -> Int {
 
 pub fn Diary.today(self) -> Int { @minute() / (24 * 60) }
 
-pub fn Diary.delivery_day(self, week: Int) -> Int { last_on(@timetable.delivery_day, 7 * week + 6) }
+pub fn Diary.rounds(self) -> List<Int> { List.filled_by(@timetables.size, i => i) }
 
-pub fn Diary.date_of_week(self, week: Int) -> Date {
-  @in_ink.get(week) else date_of(@delivery_day(week))
+pub fn Diary.delivery_day(self, round: Int, week: Int) -> Int {
+  last_on(@timetables[round].delivery_day, 7 * week + 6)
 }
 
-pub fn Diary.cutoff_minute(self, week: Int) -> Int {
-  (last_on(@timetable.cutoff_day, @delivery_day(week)) * 24 + @timetable.cutoff_hour) * 60
+pub fn Diary.date_of_round(self, round: Int, week: Int) -> Date {
+  @in_ink.get((round, week)) else date_of(@delivery_day(round, week))
+}
+
+pub fn Diary.cutoff_of_round(self, round: Int, week: Int) -> Int {
+  timetable = @timetables[round]
+  (last_on(timetable.cutoff_day, @delivery_day(round, week)) * 24 + timetable.cutoff_hour) * 60
 }
 
 fn last_on(weekday: Weekday, latest: Int) -> Int {
@@ -80,9 +88,25 @@ fn last_on(weekday: Weekday, latest: Int) -> Int {
   day
 }
 
-pub fn Diary.has_passed(self, week: Int) -> Bool { @delivery_day(week) < @today() }
+pub fn Diary.is_over(self, round: Int, week: Int) -> Bool { @delivery_day(round, week) < @today() }
 
-pub fn Diary.is_locked(self, week: Int) -> Bool { @cutoff_minute(week) <= @minute() }
+// ## One subscription's weeks
+
+pub fn Diary.round_of(self, at: Int, week: Int) -> Int { @cards[at].rounds[max(week, 0)] }
+
+fn Diary.day_of(self, at: Int, week: Int) -> Int { @delivery_day(@round_of(at, week), week) }
+
+pub fn Diary.date_of_week(self, at: Int, week: Int) -> Date { @date_of_round(@round_of(at, week), week) }
+
+pub fn Diary.cutoff_minute(self, at: Int, week: Int) -> Int {
+  min(@cutoff_of_round(@round_of(at, week), week), @cutoff_of_round(@round_of(at, week + 1), week + 1))
+}
+
+pub fn Diary.has_passed(self, at: Int, week: Int) -> Bool { @is_over(@round_of(at, week), week) }
+
+pub fn Diary.is_locked(self, at: Int, week: Int) -> Bool { @cutoff_minute(at, week) <= @minute() }
+
+pub fn Diary.is_closed(self, at: Int, week: Int) -> Bool { @closed.has((@round_of(at, week), week)) }
 
 // ## Moving bouquets
 
@@ -90,10 +114,12 @@ pub fn Card.has_turn(self, week: Int) -> Bool {
   week >= @first and (week - @first) % @weeks_apart == 0
 }
 
+pub fn Card.has_bouquet(self, week: Int) -> Bool { @due.has(week) or @delivered.has(week) }
+
 fn Diary.is_free(self, at: Int, week: Int) -> Bool {
   card = @cards[at]
   card.has_turn(week)
-    and not (@closed.has(week) or card.paused.has(week) or card.too_late.has(week))
+    and not (@is_closed(at, week) or card.paused.has(week) or card.too_late.has(week))
     and not (card.due.has(week) or card.delivered.has(week) or card.missed.has(week))
 }
 
@@ -107,7 +133,7 @@ fn Diary.write_in(edit self, at: Int) {
 
 fn Diary.rule_out_locked_turns(edit self, at: Int) {
   var week = @cards[at].first
-  while @is_locked(week) {
+  while @is_locked(at, week) {
     if @is_free(at, week) { @cards[at].too_late.add(week) }
     week += 1
   }
@@ -131,25 +157,26 @@ fn Diary.bring_back(edit self, at: Int, week: Int) {
 // Goes through the coming weeks after a florist's change. A trip takes each that it had left alone,
 // if it's now free or open, unless that had a bouquet already.
 fn Diary.hand_over_to_trips(edit self, at: Int, had: [Int]) {
-  for week in all_weeks.filter(it => not @has_passed(it) and @is_absent(at, it)) {
+  for week in all_weeks.filter(it => not @has_passed(at, it) and @is_absent(at, it)) {
     card = copy @cards[at]
     if had.has(week) or card.delivered.has(week) or card.missed.has(week) { continue }
-    if card.due.has(week) or @is_free(at, week) or not @is_locked(week) { @skip(at, week) }
+    if card.due.has(week) or @is_free(at, week) or not @is_locked(at, week) { @skip(at, week) }
   }
 }
 
 // ## Changes
 // Each returns whether the shop allows it. If not, the caller throws the diary's copy away.
 
-pub fn Diary.sell(edit self, bouquets: Int, weeks_apart: Int, first: Int) -> Bool {
-  @cards.push(Card { bought: bouquets, first, weeks_apart })
-  for _ in 0..bouquets { @write_in(@cards.size - 1) }
+pub fn Diary.sell(edit self, bouquets: Int, weeks_apart: Int, first: Int, round: Int) -> Bool {
+  at = @cards.size
+  @cards.push(Card { bought: bouquets, first, weeks_apart, rounds: List.filled(200, round) })
+  for _ in 0..bouquets { @write_in(at) }
 
-  not @has_passed(first)
+  not @has_passed(at, first)
 }
 
-fn Diary.may_move(self, weeks: [Int], is_florist: Bool) -> Bool {
-  not weeks.any(week => if is_florist { @has_passed(week) } else { @is_locked(week) })
+fn Diary.may_move(self, at: Int, weeks: [Int], is_florist: Bool) -> Bool {
+  not weeks.any(week => if is_florist { @has_passed(at, week) } else { @is_locked(at, week) })
 }
 
 fn Diary.skip(edit self, at: Int, week: Int) {
@@ -166,7 +193,7 @@ pub fn Diary.pause(edit self, at: Int, weeks: [Int], is_florist: Bool) -> Bool {
   @cards[at].on_their_own.extend(weeks)
   for week in weeks { @skip(at, week) }
 
-  @may_move(weeks, is_florist) and not weeks.any(week => @cards[at].delivered.has(week))
+  @may_move(at, weeks, is_florist) and not weeks.any(week => @cards[at].delivered.has(week))
 }
 
 pub fn Diary.resume(edit self, at: Int, weeks: [Int], is_florist: Bool) -> Bool {
@@ -177,23 +204,23 @@ pub fn Diary.resume(edit self, at: Int, weeks: [Int], is_florist: Bool) -> Bool 
     @stop_skipping(at, week)
   }
 
-  @may_move(weeks, is_florist)
+  @may_move(at, weeks, is_florist)
 }
 
-fn Diary.falls_in(self, absence: Absence, week: Int) -> Bool {
-  absence.first_day <= @delivery_day(week) <= absence.last_day and not absence.resumed.has(week)
+fn Diary.falls_in(self, at: Int, absence: Absence, week: Int) -> Bool {
+  absence.first_day <= @day_of(at, week) <= absence.last_day and not absence.resumed.has(week)
 }
 
-fn Diary.is_absent(self, at: Int, week: Int) -> Bool {
-  @cards[at].absences.any(it => @falls_in(it, week))
+pub fn Diary.is_absent(self, at: Int, week: Int) -> Bool {
+  @cards[at].absences.any(it => @falls_in(at, it, week))
 }
 
 pub fn Diary.go_away(edit self, at: Int, first_day: Int, last_day: Int, is_florist: Bool) -> Bool {
   absence = Absence { first_day, last_day }
   @cards[at].absences.retain(it => (it.first_day, it.last_day) != (first_day, last_day))
   @cards[at].absences.push(absence)
-  for week in all_weeks.filter(it => @falls_in(absence, it)) {
-    if @may_move([week], is_florist) {
+  for week in all_weeks.filter(it => @falls_in(at, absence, it)) {
+    if @may_move(at, [week], is_florist) {
       if @cards[at].delivered.has(week) { return false }
       @skip(at, week)
     } else if @cards[at].due.has(week) {
@@ -215,36 +242,50 @@ pub fn Diary.stay_home(
     else return true
   absence = @cards[at].absences.remove(place)
   for week in @cards[at].paused.keys() {
-    if not @falls_in(absence, week) or @is_absent(at, week) { continue }
-    if not @may_move([week], is_florist) { @cards[at].on_their_own.add(week) }
+    if not @falls_in(at, absence, week) or @is_absent(at, week) { continue }
+    if not @may_move(at, [week], is_florist) { @cards[at].on_their_own.add(week) }
     if not @cards[at].on_their_own.has(week) { @stop_skipping(at, week) }
   }
 
   true
 }
 
-pub fn Diary.close(edit self, weeks: [Int]) -> Bool {
-  (was, ahead) = (copy self, weeks.filter(it => not @has_passed(it)))
-  @closed.extend(ahead)
-  for week in ahead {
-    for at in 0..@cards.size { @move_to_end(at, week) }
-  }
+// Returns the rounds and weeks that a closure or a reopening is for, whether or not they're over.
+fn Diary.named(self, weeks: [Int], rounds: List<Int>?) -> List<(Int, Int)> {
+  weeks.flat_map(week => (rounds else @rounds()).map(round => (round, week)))
+}
 
-  for at, card in was.cards { @hand_over_to_trips(at, card.due) }
+pub fn Diary.close(edit self, weeks: [Int], rounds: List<Int>?) -> Bool {
+  was = copy self
+  ahead = @named(weeks, rounds).filter(it => not @is_over(it.0, it.1))
+  @closed.extend(ahead)
+  if rounds is none { @closed_to_new_rounds.extend(weeks.filter(it => it >= @today() / 7)) }
+  for at, card in was.cards {
+    for week in weeks.filter(it => @is_closed(at, it)) { @move_to_end(at, week) }
+
+    @hand_over_to_trips(at, card.due)
+  }
 
   not ahead.is_empty()
 }
 
-pub fn Diary.reopen(edit self, weeks: [Int]) -> Bool {
-  (was, ahead) = (copy self, weeks.filter(it => not @has_passed(it)))
-  for week in ahead {
-    @closed.swap_remove(week)
-    for at in 0..@cards.size { @bring_back(at, week) }
+pub fn Diary.reopen(edit self, weeks: [Int], rounds: List<Int>?) -> Bool {
+  (was, named) = (copy self, @named(weeks, rounds))
+  ahead = named.filter(it => not @is_over(it.0, it.1))
+  @closed.remove_all(Set.of(ahead))
+  for week in weeks.filter(it => it >= @today() / 7) {
+    if rounds is none or not @closed.any(it => it.1 == week) {
+      @closed_to_new_rounds.swap_remove(week)
+    }
   }
 
-  for at, card in was.cards { @hand_over_to_trips(at, card.due) }
+  for at, card in was.cards {
+    for week in weeks { @bring_back(at, week) }
 
-  closed = weeks.filter(it => was.closed.has(it))
+    @hand_over_to_trips(at, card.due)
+  }
+
+  closed = named.filter(it => was.closed.has(it))
   not ahead.is_empty() and (closed.is_empty() or closed.any(it => ahead.has(it)))
 }
 
@@ -252,7 +293,7 @@ pub fn Diary.deliver(edit self, at: Int, week: Int) -> Bool {
   if 7 * week > @today() { return false }
   place = @cards[at].due.find(week) else return @cards[at].delivered.has(week)
   _ = @cards[at].due.remove(place)
-  day = @date_of_week(week)
+  day = @date_of_week(at, week)
   @cards[at].delivered[week] = day
   true
 }
@@ -262,7 +303,7 @@ pub fn Diary.miss(edit self, at: Int, week: Int) -> Bool {
   if not @cards[at].due.has(week) { return @cards[at].missed.has(week) }
   @rule_out_locked_turns(at)
   @move_to_end(at, week)
-  day = @date_of_week(week)
+  day = @date_of_week(at, week)
   @cards[at].missed[week] = day
   true
 }
@@ -310,16 +351,16 @@ pub fn Diary.reschedule(edit self, at: Int, weeks_apart: Int, first: Int) -> Boo
   for _ in was.due { @write_in(at) }
   @hand_over_to_trips(at, was.due)
 
-  not @has_passed(first) and not was.due.any(week => @has_passed(week))
+  not @has_passed(at, first) and not was.due.any(week => @has_passed(at, week))
 }
 
-fn Diary.overdue(self) -> Int {
-  @cards.sum(card => card.due.count(week => @has_passed(week)))
-}
+fn Diary.overdue(self, at: Int) -> Int { @cards[at].due.count(week => @has_passed(at, week)) }
 
-fn Diary.go_over_absences(edit self, at: Int) {
-  for week in all_weeks.filter(it => not @has_passed(it)) {
+// Goes over the trips for each coming week that has a new day.
+fn Diary.go_over_absences(edit self, at: Int, was: Diary) {
+  for week in all_weeks.filter(it => not @has_passed(at, it)) {
     if @cards[at].delivered.has(week) or @cards[at].missed.has(week) { continue }
+    if @day_of(at, week) == was.day_of(at, week) { continue }
     if @is_absent(at, week) {
       @skip(at, week)
     } else if not @cards[at].on_their_own.has(week) {
@@ -328,22 +369,61 @@ fn Diary.go_over_absences(edit self, at: Int) {
   }
 }
 
-pub fn Diary.change_settings(edit self, place: Place, timetable: Timetable) -> Bool {
-  was = copy self
-  (@place, @timetable) = (place, timetable)
-  if @overdue() != was.overdue() { return false }
-  over = all_weeks.filter(it => it < @today() / 7 or (was.has_passed(it) and @has_passed(it)))
-  @in_ink = Map.of(over, week => (week, was.date_of_week(week)))
-  for at in 0..@cards.size {
-    if timetable.delivery_day != was.timetable.delivery_day { @go_over_absences(at) }
-    reopened = @cards[at].too_late.keys().filter(week => not @is_locked(week))
-    for week in reopened {
-      @cards[at].too_late.swap_remove(week)
-      @bring_back(at, week)
-    }
+fn Diary.give_back_open_turns(edit self, at: Int) {
+  for week in @cards[at].too_late.keys().filter(it => not @is_locked(at, it)) {
+    @cards[at].too_late.swap_remove(week)
+    @bring_back(at, week)
+  }
+}
 
-    @hand_over_to_trips(at, was.cards[at].due)
+pub fn Diary.change_settings(edit self, place: Place, timetables: [Timetable]) -> Bool {
+  was = copy self
+  (@place, @timetables) = (place, timetables)
+  if Set.of(timetables.map(it => it.delivery_day)).size < timetables.size { return false }
+  @in_ink.clear()
+  for round in was.rounds() {
+    for week in all_weeks {
+      if week < @today() / 7 or (was.is_over(round, week) and @is_over(round, week)) {
+        @in_ink[(round, week)] = was.date_of_round(round, week)
+      }
+    }
+  }
+
+  for round in was.timetables.size..timetables.size {
+    for week in was.closed_to_new_rounds { @closed.add((round, week)) }
+  }
+
+  for at, card in was.cards {
+    if @overdue(at) != was.overdue(at) { return false }
+    @go_over_absences(at, was)
+    @give_back_open_turns(at)
+    @hand_over_to_trips(at, card.due)
   }
 
   true
+}
+
+fn Diary.is_too_late_for(self, round: Int, week: Int, is_florist: Bool) -> Bool {
+  if is_florist { @is_over(round, week) } else { @cutoff_of_round(round, week) <= @minute() }
+}
+
+pub fn Diary.switch_round(edit self, at: Int, round: Int, is_florist: Bool) -> Bool {
+  (was, card) = (copy self, copy @cards[at])
+  staying = all_weeks.filter(week => {
+    @is_too_late_for(round, week, is_florist)
+      or @is_too_late_for(@round_of(at, week), week, is_florist)
+      or card.delivered.has(week)
+      or card.missed.has(week)
+  })
+
+  for week in (staying.last() else -1) + 1..card.rounds.size { @cards[at].rounds[week] = round }
+
+  for week in all_weeks {
+    if @is_closed(at, week) { @move_to_end(at, week) } else { @bring_back(at, week) }
+  }
+
+  @go_over_absences(at, was)
+  @give_back_open_turns(at)
+  @hand_over_to_trips(at, card.due)
+  is_florist or not @not_offered.has(round)
 }
