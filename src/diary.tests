@@ -49,7 +49,8 @@ pub data Diary {
   closed: Set<(Int, Int)> = Set(),  // Each has a round and a week.
   closed_to_new_rounds: Set<Int> = Set(),
   cards: List<Card> = [],
-  in_ink: Map<(Int, Int), Date> = Map(),  // The rounds that were over when the settings last changed.
+  // The rounds that were over when the settings last changed.
+  in_ink: Map<(Int, Int), Date> = Map(),
 }
 
 // ## The clock
@@ -96,17 +97,24 @@ pub fn Diary.round_of(self, at: Int, week: Int) -> Int { @cards[at].rounds[max(w
 
 fn Diary.day_of(self, at: Int, week: Int) -> Int { @delivery_day(@round_of(at, week), week) }
 
-pub fn Diary.date_of_week(self, at: Int, week: Int) -> Date { @date_of_round(@round_of(at, week), week) }
+pub fn Diary.date_of_week(self, at: Int, week: Int) -> Date {
+  @date_of_round(@round_of(at, week), week)
+}
 
 pub fn Diary.cutoff_minute(self, at: Int, week: Int) -> Int {
-  min(@cutoff_of_round(@round_of(at, week), week), @cutoff_of_round(@round_of(at, week + 1), week + 1))
+  min(
+    @cutoff_of_round(@round_of(at, week), week),
+    @cutoff_of_round(@round_of(at, week + 1), week + 1),
+  )
 }
 
 pub fn Diary.has_passed(self, at: Int, week: Int) -> Bool { @is_over(@round_of(at, week), week) }
 
 pub fn Diary.is_locked(self, at: Int, week: Int) -> Bool { @cutoff_minute(at, week) <= @minute() }
 
-pub fn Diary.is_closed(self, at: Int, week: Int) -> Bool { @closed.has((@round_of(at, week), week)) }
+pub fn Diary.is_closed(self, at: Int, week: Int) -> Bool {
+  @closed.has((@round_of(at, week), week))
+}
 
 // ## Moving bouquets
 
@@ -154,10 +162,12 @@ fn Diary.bring_back(edit self, at: Int, week: Int) {
   _ = due.pop()
 }
 
-// Goes through the coming weeks after a florist's change. A trip takes each that it had left alone,
-// if it's now free or open, unless that had a bouquet already.
-fn Diary.hand_over_to_trips(edit self, at: Int, had: [Int]) {
-  for week in all_weeks.filter(it => not @has_passed(at, it) and @is_absent(at, it)) {
+// Goes through the coming weeks after a change. A trip takes each that it had left alone, if it's
+// now free or open, unless that had a bouquet already.
+fn Diary.hand_over_to_trips(edit self, at: Int, had: [Int], from: Int = 0) {
+  for week in all_weeks.filter(
+    it => it >= from and not @has_passed(at, it) and @is_absent(at, it)
+  ) {
     card = copy @cards[at]
     if had.has(week) or card.delivered.has(week) or card.missed.has(week) { continue }
     if card.due.has(week) or @is_free(at, week) or not @is_locked(at, week) { @skip(at, week) }
@@ -190,8 +200,11 @@ fn Diary.stop_skipping(edit self, at: Int, week: Int) {
 }
 
 pub fn Diary.pause(edit self, at: Int, weeks: [Int], is_florist: Bool) -> Bool {
+  had = copy @cards[at].due
   @cards[at].on_their_own.extend(weeks)
   for week in weeks { @skip(at, week) }
+
+  @hand_over_to_trips(at, had, from: weeks[0])
 
   @may_move(at, weeks, is_florist) and not weeks.any(week => @cards[at].delivered.has(week))
 }
@@ -216,7 +229,7 @@ pub fn Diary.is_absent(self, at: Int, week: Int) -> Bool {
 }
 
 pub fn Diary.go_away(edit self, at: Int, first_day: Int, last_day: Int, is_florist: Bool) -> Bool {
-  absence = Absence { first_day, last_day }
+  (absence, had) = (Absence { first_day, last_day }, copy @cards[at].due)
   @cards[at].absences.retain(it => (it.first_day, it.last_day) != (first_day, last_day))
   @cards[at].absences.push(absence)
   for week in all_weeks.filter(it => @falls_in(at, absence, it)) {
@@ -226,6 +239,11 @@ pub fn Diary.go_away(edit self, at: Int, first_day: Int, last_day: Int, is_flori
     } else if @cards[at].due.has(week) {
       return false
     }
+  }
+
+  if all_weeks.first_where(it => @falls_in(at, absence, it) and @may_move(at, [it], is_florist))
+      is some(first) {
+    @hand_over_to_trips(at, had, from: first)
   }
 
   first_day >= @today()
@@ -259,7 +277,10 @@ pub fn Diary.close(edit self, weeks: [Int], rounds: List<Int>?) -> Bool {
   was = copy self
   ahead = @named(weeks, rounds).filter(it => not @is_over(it.0, it.1))
   @closed.extend(ahead)
-  if rounds is none { @closed_to_new_rounds.extend(weeks.filter(it => it >= @today() / 7)) }
+  if rounds is none {
+    @closed_to_new_rounds.extend(weeks.filter(it => it >= @today() / 7))
+  }
+
   for at, card in was.cards {
     for week in weeks.filter(it => @is_closed(at, it)) { @move_to_end(at, week) }
 
@@ -424,6 +445,6 @@ pub fn Diary.switch_round(edit self, at: Int, round: Int, is_florist: Bool) -> B
 
   @go_over_absences(at, was)
   @give_back_open_turns(at)
-  @hand_over_to_trips(at, card.due)
+  if is_florist { @hand_over_to_trips(at, card.due) }
   is_florist or not @not_offered.has(round)
 }
