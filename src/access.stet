@@ -106,6 +106,7 @@ pub fn earliest_week(user: User, today: Calendar) -> Week {
 pub fn may_switch_to(user: User, round: Round) -> Bool { round.is_offered or is_florist(user) }
 
 pub fn check_may_move(user: User, today: Calendar, span: Span) {
+  claim if succeeds { span.first >= today.upcoming_week() }
   claim if succeeds and user.role < Role.florist.rank() { span.first >= today.first_open_week() }
 
   // Nobody is refused weeks in the coming year whose cutoff is still ahead.

@@ -73,12 +73,23 @@ export mutation reschedule(
   claim if succeeds {
     saved_run(old db, seen.value.id) is some(was)
       and saved_run(db, seen.value.id) is some(saved)
-      and identical(saved, Run { ..was, rhythm, first_week, idle: saved.idle })
+      and identical(saved, Run { ..was, rhythm, first_week, idle: saved.idle, away: saved.away })
+      and saved.yields_only_to_trips(
+        was,
+        (old db).closed_weeks(was.rota),
+        (old db).calendar(now, was.rota),
+      )
       and every week: Week { not saved.idle.has(week) }
   }
 
   claim if succeeds {
     keeps_its_recipient(old db, db, seen.value.id) and spares_the_others(old db, db, seen.value.id)
+  }
+
+  claim if succeeds and saved_run(old db, seen.value.id) is some(was) {
+    (days, closed_weeks) = ((old db).calendar(now, was.rota), (old db).closed_weeks(was.rota))
+    saved_run(db, seen.value.id) is some(saved)
+      and saved.avoids_trips(closed_weeks, days, was.schedule(closed_weeks), days)
   }
 
   // No bouquet is moved from a day that has passed.

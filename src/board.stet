@@ -47,15 +47,53 @@ export query week_of(staff: Staff, db: State, now: Now, day: Date?) -> Board {
   }
 
   stops = all.filter_map(opened => stop_in(week, opened, closures, today))
-  lists = today.rounds_by_day(week).map(round => list_of(week, round, stops, closures, today))
-  shown = lists.filter(it => db.settings().rounds[it.round].is_offered or not it.stops.is_empty())
+  shown = shown_lists(week, stops, db.settings(), closures, today)
   Board {
     week,
-    date: (shown.first() else lists[0]).date,
+    date: shown.first()?.date else today.of_round(today.rounds_by_day(week)[0]).delivery_date(week),
     weeks_from_now: week - today.this_week(),
     rounds: shown,
     paused: stops.filter(stop => stop.slot.status is :paused),
   }
+}
+
+fn shown_lists(
+  week: Week,
+  stops: [Stop],
+  shop: Shop,
+  closures: Closures,
+  today: Almanac,
+) -> List<RoundList> {
+  // Each bouquet is on its own round's list and on no other, and no round is listed twice.
+  claim every stop in stops {
+    if stop.is_listed() and stop.round < today.timetables.size {
+      any list in result { list.stops.has(stop) }
+    }
+  }
+
+  claim every list in result {
+    every stop in list.stops { stops.has(stop) and stop.round == list.round }
+  }
+
+  claim every j in 0..result.size {
+    every i in 0..j { result[i].round != result[j].round }
+  }
+
+  var shown = List<RoundList>()
+  rounds = today.rounds_by_day(week)
+  for done, round in rounds {
+    invariant every list in shown { rounds[..done].has(list.round) }
+    invariant every stop in stops {
+      if stop.is_listed() and rounds[..done].has(stop.round) {
+        any list in shown { list.stops.has(stop) }
+      }
+    }
+
+    its = list_of(week, round, stops, closures, today)
+    if shop.rounds[round].is_offered or not its.stops.is_empty() { shown.push(its) }
+  }
+
+  shown
 }
 
 // The present week, until the last round that it shows is over.
@@ -88,6 +126,13 @@ fn list_of(
   closures: Closures,
   today: Almanac,
 ) -> RoundList {
+  claim result.round == round
+  claim every stop in stops {
+    result.stops.has(stop) == (stop.round == round and stop.is_listed())
+  }
+
+  claim every stop in result.stops { stops.has(stop) }
+
   days = today.of_round(round)
   RoundList {
     round,
@@ -183,7 +228,32 @@ fn Tally.add(edit self, run: Run, closures: Closures) {
 }
 
 fn add_one_each(edit counts: Map<(Week, RoundId), Int>, weeks: [Week], rota: Rota) {
-  for week in weeks { counts.get_or_insert((week, rota.round_in(week)), 0) += 1 }
+  proved require every j in 0..weeks.size {
+    every i in 0..j { weeks[i] != weeks[j] }
+  }
+
+  claim has_one_more_each(counts, old counts, weeks, rota)
+
+  for done, week in weeks {
+    invariant has_one_more_each(counts, old counts, weeks[..done], rota)
+
+    counts.get_or_insert((week, rota.round_in(week)), 0) += 1
+  }
+}
+
+spec fn has_one_more_each(
+  counts: Map<(Week, RoundId), Int>,
+  was: Map<(Week, RoundId), Int>,
+  weeks: [Week],
+  rota: Rota,
+) -> Bool {
+  every week: Week {
+    every round: RoundId {
+      (counts.get((week, round)) else 0)
+        == (was.get((week, round)) else 0)
+          + (if weeks.has(week) and rota.round_in(week) == round { 1 } else { 0 })
+    }
+  }
 }
 
 fn Tally.round_count(
@@ -206,6 +276,9 @@ fn Tally.round_count(
 }
 
 fn Tally.week_count(self, week: Week, shop: Shop, closures: Closures, today: Almanac) -> WeekCount {
+  claim result.count == result.rounds.sum(it => it.count)
+  claim result.rounds.map(it => it.round) == today.rounds_by_day(week)
+
   rounds = today.rounds_by_day(week).map(round => @round_count(week, round, closures, today))
   first = rounds.first_where(it => shop.rounds[it.round].is_offered or it.count > 0) else rounds[0]
   WeekCount {

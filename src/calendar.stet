@@ -1,7 +1,7 @@
 // The shop's weeks: the day on which each round's flowers go out, and when its cutoff passes.
 import time { Date }
 import zone { LocalTime }
-import ./rota { Rota, RoundId }
+import ./rota { Rota, RoundId, every_round }
 
 // Weeks run from Monday to Sunday, and are counted from January 5, 1970. The limit keeps every
 // week within the years that a Date can have.
@@ -85,9 +85,16 @@ pub fn Almanac.this_week(self) -> Week {
   (@day - first_monday).floor_div(7)
 }
 
-pub fn Almanac.rounds(self) -> List<RoundId> { List.filled_by(@timetables.size, i => RoundId(i)) }
+pub fn Almanac.rounds(self) -> List<RoundId> {
+  every_round.filter(round => round < @timetables.size)
+}
 
 pub fn Almanac.rounds_by_day(self, week: Week) -> List<RoundId> {
+  claim every round: RoundId { result.has(round) == (round < @timetables.size) }
+  claim every j in 0..result.size {
+    every i in 0..j { result[i] != result[j] }
+  }
+
   @rounds().sorted_by(round => @of_round(round).delivery_date(week).day_number())
 }
 
@@ -101,6 +108,12 @@ pub fn Almanac.is_ahead(self, week: Week, round: RoundId) -> Bool {
   week >= if round < @timetables.size { @of_round(round).upcoming_week() } else { @this_week() }
 }
 
+// A round has the default timetable until it's added. `State.rules` keeps every run off it till
+// then.
+fn Almanac.timetable_of(self, round: RoundId) -> Timetable {
+  @timetables.get(round) else Timetable {}
+}
+
 fn Almanac.former_days_of(self, round: RoundId) -> [FormerDay] {
   if round < @former_days.size { @former_days[round] } else { [] }
 }
@@ -111,7 +124,7 @@ pub fn Almanac.former_days_for(self, next: Almanac) -> List<List<FormerDay>> {
     Almanac { ..next, former_days: result }.calendar(rota).keeps_the_past_of(@calendar(rota))
   }
 
-  @rounds().map(round => @former_days_of_round(round, next))
+  List.filled_by(@timetables.size, round => @former_days_of_round(round, next))
 }
 
 fn Almanac.former_days_of_round(self, round: RoundId, next: Almanac) -> List<FormerDay> {
@@ -121,8 +134,8 @@ fn Almanac.former_days_of_round(self, round: RoundId, next: Almanac) -> List<For
   // A week that was over may be due again, if its new day is still ahead.
   var kept =
     @former_days_of(round).map(it => FormerDay { ..it, until: min(it.until, min(until, upcoming)) })
-  day = @timetables[round].delivery_day
-  if next.timetables[round].delivery_day != day { kept.push(FormerDay { day, until }) }
+  day = @timetable_of(round).delivery_day
+  if next.timetable_of(round).delivery_day != day { kept.push(FormerDay { day, until }) }
 
   kept
 }
@@ -134,7 +147,9 @@ pub fn Calendar.date(self) -> Date { @almanac.date() }
 
 pub fn Calendar.this_week(self) -> Week { @almanac.this_week() }
 
-fn Calendar.timetable_in(self, week: Int) -> Timetable { @almanac.timetables[@rota.round_in(week)] }
+fn Calendar.timetable_in(self, week: Int) -> Timetable {
+  @almanac.timetable_of(@rota.round_in(week))
+}
 
 // The first week whose delivery day is today or later.
 pub fn Calendar.upcoming_week(self) -> Week {
@@ -197,7 +212,8 @@ pub fn Calendar.has_moved(self, week: Week, was: Calendar) -> Bool {
 pub spec fn Calendar.keeps_the_past_of(self, was: Calendar) -> Bool {
   every week: Week {
     has_passed = was.delivery_day(week) < was.almanac.day and @delivery_day(week) < @almanac.day
-    if week < week_with(@almanac.day) or has_passed {
+    had_round = was.rota.round_in(week) < was.almanac.timetables.size
+    if had_round and (week < week_with(@almanac.day) or has_passed) {
       @delivery_date(week) == was.delivery_date(week)
     }
   }

@@ -2,11 +2,13 @@
 // read, so a subscription is only edited here if one of its trips has to take over a week.
 import calls
 import server/backend { Now, Staff, Tx, User }
-import ./access
+import ./access { keeps_its_recipient, saved_run, spares_the_others }
 import ./calendar { Almanac, Calendar, DatedSpan, Span, Week }
 import ./deadlines
 import ./notices
-import ./rota { RoundId, every_round }
+import ./rota { RoundId }
+import ./rules
+import ./run { Run }
 import ./shop
 import ./state { ClosedRounds, Closures, Reason, State }
 
@@ -56,18 +58,81 @@ export mutation close(
   reason: Reason,
   rounds: List<RoundId>? = none,
 ) {
-  (today, was) = (db.almanac(now), db.all_closures())
+  claim if succeeds {
+    closes_just(span, rounds, reason, old db, db, (old db).almanac(now))
+  }
+
+  claim if succeeds { honors_all_trips(old db, db, now) }
+
+  (before, today) = (copy db, db.almanac(now))
   check_some_ahead(db, today, span, rounds)
+  close_weeks(edit db, today, span, rounds, reason)
+  honor_trips(User.of_staff(staff), before, edit db, now)
+}
+
+fn close_weeks(edit db: State, today: Almanac, span: Span, rounds: List<RoundId>?, reason: Reason) {
+  claim closes_just(span, rounds, reason, old db, db, today)
+
   for week in max(span.first, today.this_week())..=span.last {
+    invariant every other: Week {
+      if span.has(other) and other < week {
+        is_closed_for(rounds, reason, old db, db, today, other)
+      } else {
+        identical(db.closures.row(other), (old db).closures.row(other))
+      }
+    }
+
     var closed = db.closures.get(week) else ClosedRounds {}
-    for round in every_round {
+    for round in 0..7 {
+      invariant every other: RoundId {
+        closed.reasons.get(other)
+          == if other < round and is_covered(week, other, rounds, today) {
+            some(reason)
+          } else {
+            reason_in(db, week, other)
+          }
+      }
+
       if is_covered(week, round, rounds, today) { closed.reasons[round] = reason }
     }
 
     db.closures.put(week, closed)
   }
+}
 
-  honor_trips(User.of_staff(staff), edit db, now, was)
+spec fn closes_just(
+  span: Span,
+  rounds: List<RoundId>?,
+  reason: Reason,
+  before: State,
+  after: State,
+  today: Almanac,
+) -> Bool {
+  every week: Week {
+    if span.has(week) {
+      is_closed_for(rounds, reason, before, after, today, week)
+    } else {
+      identical(after.closures.row(week), before.closures.row(week))
+    }
+  }
+}
+
+spec fn is_closed_for(
+  rounds: List<RoundId>?,
+  reason: Reason,
+  before: State,
+  after: State,
+  today: Almanac,
+  week: Week,
+) -> Bool {
+  every round: RoundId {
+    reason_in(after, week, round)
+      == if is_covered(week, round, rounds, today) {
+        some(reason)
+      } else {
+        reason_in(before, week, round)
+      }
+  }
 }
 
 export mutation reopen(
@@ -77,24 +142,82 @@ export mutation reopen(
   span: Span,
   rounds: List<RoundId>? = none,
 ) {
-  (before, today, was) = (copy db, db.almanac(tx.now), db.all_closures())
+  claim if succeeds {
+    reopens_just(span, rounds, old db, db, (old db).almanac(tx.now))
+  }
+
+  claim if succeeds { honors_all_trips(old db, db, tx.now) }
+
+  (florist, before, today) = (User.of_staff(staff), copy db, db.almanac(tx.now))
   check_some_ahead(db, today, span, rounds)
-  check_not_over(today, was, span, rounds)
+  check_not_over(today, db.all_closures(), span, rounds)
+  reopen_weeks(edit db, today, span, rounds)
+  honor_trips(florist, before, edit db, tx.now)
+  notices.announce(florist, db.subscriptions.all().keys(), before, edit db, edit tx)
+}
+
+fn reopen_weeks(edit db: State, today: Almanac, span: Span, rounds: List<RoundId>?) {
+  claim reopens_just(span, rounds, old db, db, today)
+
   for week in max(span.first, today.this_week())..=span.last {
+    invariant every other: Week {
+      if span.has(other) and other < week {
+        is_reopened_for(rounds, old db, db, today, other)
+      } else {
+        identical(db.closures.row(other), (old db).closures.row(other))
+      }
+    }
+
     var closed = db.closures.get(week) else continue
     closed.reasons.retain((round, _) => not is_covered(week, round, rounds, today))
 
     // Once the shop shows no closure in a week, none may lie in wait for a round that's added.
-    if today.rounds().any(round => closed.reasons.has(round)) {
+    if closed.reasons.any((round, _) => round < today.timetables.size) {
       db.closures.put(week, closed)
     } else {
       db.closures.remove(week)
     }
   }
+}
 
-  florist = User.of_staff(staff)
-  honor_trips(florist, edit db, tx.now, was)
-  notices.announce(florist, db.subscriptions.all().keys(), before, edit db, edit tx)
+spec fn reopens_just(
+  span: Span,
+  rounds: List<RoundId>?,
+  before: State,
+  after: State,
+  today: Almanac,
+) -> Bool {
+  every week: Week {
+    if span.has(week) {
+      is_reopened_for(rounds, before, after, today, week)
+    } else {
+      identical(after.closures.row(week), before.closures.row(week))
+    }
+  }
+}
+
+// A round that the shop has yet to add may be reopened too.
+spec fn is_reopened_for(
+  rounds: List<RoundId>?,
+  before: State,
+  after: State,
+  today: Almanac,
+  week: Week,
+) -> Bool {
+  every round: RoundId {
+    if is_covered(week, round, rounds, today) {
+      reason_in(after, week, round) is none
+    } else {
+      reason_in(after, week, round) == reason_in(before, week, round)
+        or (round >= today.timetables.size
+          and today.is_ahead(week, round)
+          and reason_in(after, week, round) is none)
+    }
+  }
+}
+
+spec fn reason_in(db: State, week: Week, round: RoundId) -> Reason? {
+  (try db.closures.row(week)).reasons.get(round)
 }
 
 fn is_covered(week: Week, round: RoundId, chosen: List<RoundId>?, today: Almanac) -> Bool {
@@ -125,14 +248,83 @@ fn check_not_over(today: Almanac, closures: Closures, span: Span, rounds: List<R
   deadlines.check_upcoming(today.of_round(round), Span.just(week))
 }
 
-fn honor_trips(florist: User, edit db: State, now: Moment, was: Closures) {
-  (almanac, closures) = (db.almanac(now), db.all_closures())
-  for id in db.subscriptions.all().keys() {
-    var opened = access.subscription(db, florist, id), run = copy opened.subscription.run
-    (today, had) = (almanac.calendar(run.rota), run.schedule(was.weeks(run.rota)))
-    run.honor_trips(closures.weeks(run.rota), today, had, today.upcoming_week())
-    if run == opened.subscription.run { continue }
-    opened.subscription.run = run
-    opened.save(edit db)
+// Call this once the closures have changed, with the State as it began.
+fn honor_trips(florist: User, before: State, edit db: State, now: Moment) {
+  spec was = before.all_closures()
+  claim if succeeds {
+    every id: Text {
+      is_honored_in(old db, db, id, was, (old db).all_closures(), (old db).almanac(now))
+    }
   }
+
+  (almanac, earlier, closures) = (db.almanac(now), before.all_closures(), db.all_closures())
+  ids = db.subscriptions.all().keys()
+  for done, id in ids {
+    invariant every other: Text {
+      if ids[..done].has(other) {
+        is_honored_in(old db, db, other, earlier, closures, almanac)
+      } else {
+        identical(db.subscriptions.row(other), (old db).subscriptions.row(other))
+      }
+    }
+
+    honor_trips_of(florist, edit db, id, earlier, closures, almanac)
+  }
+}
+
+fn honor_trips_of(
+  florist: User,
+  edit db: State,
+  id: Str,
+  was: Closures,
+  closures: Closures,
+  almanac: Almanac,
+) {
+  claim if succeeds {
+    is_honored_in(old db, db, id, was, closures, almanac) and spares_the_others(old db, db, id)
+  }
+
+  var opened = access.subscription(db, florist, id), run = copy opened.subscription.run
+  (today, had) = (almanac.calendar(run.rota), run.schedule(was.weeks(run.rota)))
+  run.honor_trips(closures.weeks(run.rota), today, had, today.upcoming_week())
+  prove run.avoids_trips(closures.weeks(run.rota), today, had, today)
+  if run.away == opened.subscription.run.away {
+    prove opened.subscription.run.avoids_trips(closures.weeks(run.rota), today, had, today)
+    return
+  }
+
+  opened.subscription.run = run
+  opened.save(edit db)
+}
+
+spec fn honors_all_trips(before: State, after: State, now: Moment) -> Bool {
+  (was, closures, almanac) = (before.all_closures(), after.all_closures(), before.almanac(now))
+  every id: Text { is_honored_in(before, after, id, was, closures, almanac) }
+}
+
+// The run's trips have taken over any week that would have put a bouquet in one, and nothing else
+// in it has changed.
+spec fn is_honored_in(
+  before: State,
+  after: State,
+  id: Str,
+  was: Closures,
+  closures: Closures,
+  almanac: Almanac,
+) -> Bool {
+  saved = saved_run(before, id) else return after.subscriptions.row(id) is none
+  (today, was_closed) = (almanac.calendar(saved.rota), was.weeks(saved.rota))
+  keeps_its_recipient(before, after, id)
+    and saved_run(after, id) is some(run)
+    and identical(run, Run { ..saved, away: run.away })
+    and run.yields_only_to_trips(saved, was_closed, today)
+    and rules.avoids_its_trips(
+      saved_run(before, id),
+      saved_run(after, id),
+      was,
+      closures,
+      almanac,
+      almanac,
+    )
+    and run.keeps_dates_before(today.upcoming_week(), saved, was_closed)
 }

@@ -31,7 +31,9 @@ export mutation mark(
 ) {
   claim if succeeds {
     every id in ids {
-      saved_run(db, id) is some(run) and mark_of(run, week) == outcome
+      saved_run(db, id) is some(run)
+        and mark_of(run, week) == outcome
+        and run.rota.round_in(week) == round
     }
   }
 
@@ -43,7 +45,9 @@ export mutation mark(
   for done, id in ids {
     invariant marks_only(ids, old db, db, closures, almanac, week, outcome)
     invariant every i in 0..done {
-      saved_run(db, ids[i]) is some(run) and mark_of(run, week) == outcome
+      saved_run(db, ids[i]) is some(run)
+        and mark_of(run, week) == outcome
+        and run.rota.round_in(week) == round
     }
 
     var opened = access.subscription(db, User.of_staff(staff), id)
@@ -93,8 +97,10 @@ spec fn is_marked(
   week: Week,
   outcome: Mark,
 ) -> Bool {
-  mark_of(run, week) == outcome
+  week <= today.this_week()
+    and mark_of(run, week) == outcome
     and differs_only_in_mark(was, run, week)
+    and identical(run.away, was.away)
     and (if outcome is :delivered { run.delivered.get(week) == today.delivery_date(week) })
     and if was.schedule(closed) returns had {
       had.has(week)
@@ -106,7 +112,7 @@ spec fn is_marked(
     }
 }
 
-// Apart from any weeks that are set aside, only this week's mark has changed.
+// Apart from any weeks that are set aside or taken by a trip, only this week's mark has changed.
 spec fn differs_only_in_mark(was: Run, run: Run, week: Week) -> Bool {
   identical(run, Run {
     ..was,
@@ -114,6 +120,7 @@ spec fn differs_only_in_mark(was: Run, run: Run, week: Week) -> Bool {
     missed: run.missed,
     missed_on: run.missed_on,
     idle: run.idle,
+    away: run.away,
   })
     and every other: Week {
       other == week
@@ -137,6 +144,18 @@ export query plan_undo(staff: Staff, db: State, now: Now, id: Text, week: Week) 
 data Undone { run: Run, elsewhere: List<Week> }
 
 fn undo(marked: Run, closed: Set<Week>, today: Calendar, week: Week) -> Undone {
+  claim if succeeds and marked.is_marked(week) {
+    is_unmarked(marked, result.run, closed, today, week)
+  }
+
+  claim if succeeds {
+    every agreed: Date? {
+      if every other in result.elsewhere { agreed == today.delivery_date(other) } {
+        adds_only(agreed, marked, result.run, closed, today, week)
+      }
+    }
+  }
+
   var run = copy marked
   run.unmark(closed, week, today.first_open_week())
   (had, freed) = (marked.schedule(closed), run.schedule(closed))
@@ -207,20 +226,27 @@ export mutation unmark(
   opened.save(edit db)
 }
 
-// The week has no mark. A missed bouquet is back in its week, and comes off the end. The other
-// dates stay, and any new one is in a week whose cutoff is ahead.
+// The week has no mark. A missed bouquet is back in its week and comes off the end, unless a trip
+// took that. The other dates stay, and any new one is in a week whose cutoff is ahead.
 spec fn is_unmarked(was: Run, run: Run, closed: Set<Week>, today: Calendar, week: Week) -> Bool {
   was_missed = mark_of(was, week) == some(:missed)
   mark_of(run, week) is none
+    and run.delivered.all((other, _) => was.delivered.has(other))
+    and run.missed.all(other => was.missed.has(other))
     and differs_only_in_mark(was, run, week)
+    and run.yields_only_to_trips(was, closed, today)
     and if was.schedule(closed) returns had {
-      if run.schedule(closed) returns now {
-        (if was_missed { now.has(week) })
-          and (every other in had { now.has(other) or (was_missed and other == had.last()) })
-          and every other in now {
-            other == week or had.has(other) or other >= today.first_open_week()
-          }
-      }
+      run.rests_only_before(today.first_open_week(), was, had)
+        and (mark_of(was, week) is none or run.avoids_trips(closed, today, had, today))
+        and if run.schedule(closed) returns now {
+          (if was_missed {
+            now.has(week) or (run.away.has(week) and run.is_on_a_trip(today, week))
+          })
+            and (every other in had { now.has(other) or (was_missed and other == had.last()) })
+            and every other in now {
+              other == week or had.has(other) or other >= today.first_open_week()
+            }
+        }
     }
 }
 

@@ -6,10 +6,11 @@ import ./access { keeps_its_recipient, saved_run, spares_the_others }
 import ./calendar { Calendar, Span, Week }
 import ./deadlines
 import ./run { Run, Trip }
+import ./run_proofs { earlier_weeks_are_spared }
 import ./state { State, no_account }
 
 export mutation pause(user: User, edit db: State, now: Now, id: Text, span: Span) {
-  claim if succeeds { sets_pauses(old db, db, id, span, true) }
+  claim if succeeds { sets_pauses(old db, db, now, id, span, true) }
   claim if is_theirs_to_move(old db, user, now, id, span) and saved_run(old db, id) is some(was) {
     succeeds == every week, _ in was.delivered { not span.has(week) }
   }
@@ -19,16 +20,26 @@ export mutation pause(user: User, edit db: State, now: Now, id: Text, span: Span
   (today, closed) = (db.calendar(now, run.rota), db.closed_weeks(run.rota))
   access.check_may_move(user, today, span)
   check_undelivered(run, span)
+  pause_weeks(edit run, span, closed, today)
+  opened.save(edit db)
+}
+
+fn pause_weeks(edit run: Run, span: Span, closed: Set<Week>, today: Calendar) {
+  claim run.keeps_dates_before(span.first, old run, closed) by {
+    earlier_weeks_are_spared(old run, run, closed, span.first)
+  }
+
+  claim run.yields_only_to_trips(old run, closed, today)
+
   had = run.schedule(closed)
   run.pause(span)
 
   // After a switch, a florist's pause can push a bouquet into another week that's past its cutoff.
   run.honor_trips(closed, today, had, span.first)
-  opened.save(edit db)
 }
 
 export mutation resume(user: User, edit db: State, now: Now, id: Text, span: Span) {
-  claim if succeeds { sets_pauses(old db, db, id, span, false) }
+  claim if succeeds { sets_pauses(old db, db, now, id, span, false) }
   claim if is_theirs_to_move(old db, user, now, id, span) { succeeds }
 
   var opened = access.subscription(db, user, id)
@@ -37,17 +48,36 @@ export mutation resume(user: User, edit db: State, now: Now, id: Text, span: Spa
   opened.save(edit db)
 }
 
-// Just these weeks of this one run were paused or resumed.
-spec fn sets_pauses(before: State, after: State, id: Str, span: Span, is_paused: Bool) -> Bool {
+// Just these weeks of this one run were paused or resumed, apart from any that a trip took over.
+spec fn sets_pauses(
+  before: State,
+  after: State,
+  now: Moment,
+  id: Str,
+  span: Span,
+  is_paused: Bool,
+) -> Bool {
   spares_the_others(before, after, id)
     and keeps_its_recipient(before, after, id)
     and saved_run(before, id) is some(was)
     and saved_run(after, id) is some(run)
     and identical(run, Run { ..was, paused: run.paused, trips: run.trips, away: run.away })
-    and (if is_paused { identical(run.trips, was.trips) } else { run.notes_resumption(was, span) })
-    and every week: Week {
+    and (every week: Week {
       run.paused.has(week) == (if span.has(week) { is_paused } else { was.paused.has(week) })
-        and run.away.has(week) == (was.away.has(week) and (is_paused or not span.has(week)))
+    })
+    and if is_paused {
+      identical(run.trips, was.trips)
+        and span.first >= before.calendar(now, was.rota).upcoming_week()
+        and run.keeps_dates_before(span.first, was, before.closed_weeks(was.rota))
+        and run.yields_only_to_trips(
+          was,
+          before.closed_weeks(was.rota),
+          before.calendar(now, was.rota),
+        )
+    } else {
+      run.notes_resumption(was, span) and every week: Week {
+        run.away.has(week) == (was.away.has(week) and not span.has(week))
+      }
     }
 }
 
@@ -120,9 +150,27 @@ export mutation add_trip(user: User, edit db: State, now: Now, id: Text, trip: T
 }
 
 fn enter_trip(edit run: Run, trip: Trip, weeks: Span?, closed: Set<Week>, today: Calendar) {
+  claim every from: Week {
+    if from <= (weeks?.first else from) {
+      (old run).differs_only_in_pauses(run, from) and run.keeps_dates_before(from, old run, closed)
+    }
+  } by {
+    earlier_weeks_are_spared(old run, run, closed, from)
+  }
+
+  claim every too_late: List<Date> {
+    if accounts_for(trip, weeks, too_late, old run, today) {
+      is_entered(trip, too_late, old run, run, today)
+    }
+  }
+
   had = run.schedule(closed)
   run.add_trip(trip, weeks)
   if weeks is some(span) { run.honor_trips(closed, today, had, span.first) }
+  prove identical(run, Run { ..old run, trips: run.trips, away: run.away })
+  prove every week: Week {
+    week >= (weeks?.first else week + 1) or run.away.has(week) == (old run).away.has(week)
+  }
 }
 
 export mutation cancel_trip(user: User, edit db: State, now: Now, id: Text, trip: Trip) {
@@ -159,8 +207,8 @@ spec fn moves_only_open_weeks(
     and was.differs_only_in_pauses(run, access.earliest_week(user, before.calendar(now, was.rota)))
 }
 
-// The trip is saved, and pauses no week outside it. Each of its delivery days is paused, delivered
-// or named as too late.
+// The trip is saved, and pauses no week outside it, though another trip may take one over. Each of
+// its delivery days is paused, delivered or named as too late.
 spec fn is_entered(trip: Trip, too_late: [Date], was: Run, run: Run, today: Calendar) -> Bool {
   run.trips.get(trip)?.size == 0
     and (every other: Trip {
@@ -172,6 +220,7 @@ spec fn is_entered(trip: Trip, too_late: [Date], was: Run, run: Run, today: Cale
         run.is_paused(week) or run.delivered.has(week) or too_late.has(today.delivery_date(week))
       } else {
         run.away.has(week) == was.away.has(week)
+          or (run.away.has(week) and was.is_on_a_trip(today, week))
       }
     }
 }

@@ -2,7 +2,7 @@
 import server/private_rows { Private }
 import ./access { saved_run }
 import ./calendar { Almanac, Calendar, Week }
-import ./rota { every_round }
+import ./rota { Rota, every_round }
 import ./run { Run }
 import ./state { ClosedRounds, Closures, Shop, State, Subscription }
 
@@ -29,14 +29,17 @@ pub fn keeps_earlier_rounds(old_row: Row, new_row: Row, today: Almanac) -> Bool 
   rota = inside(new_row)?.run.rota else return true
   is_known = rota.round < today.timetables.size
   was = inside(old_row)?.run else return is_known and rota.former.is_empty()
-  if rota == was.rota { return true }
+  rota == was.rota or (is_known and is_switched_in_time(was, rota, today))
+}
+
+// The rota is the run's own, apart from a switch that comes after every week that's past or marked.
+pub fn is_switched_in_time(run: Run, rota: Rota, today: Almanac) -> Bool {
   from = rota.since()
-  is_known
-    and rota == was.rota.switched(rota.round, from)
-    and from >= today.calendar(was.rota).upcoming_week()
+  rota == run.rota.switched(rota.round, from)
+    and from >= today.calendar(run.rota).upcoming_week()
     and from >= today.of_round(rota.round).upcoming_week()
-    and was.delivered.all((week, _) => week < from)
-    and was.missed.all(week => week < from)
+    and run.delivered.all((week, _) => week < from)
+    and run.missed.all(week => week < from)
 }
 
 pub fn is_open_to_customer(old_row: Row, new_row: Row, shop: Shop, today: Almanac) -> Bool {
@@ -44,7 +47,7 @@ pub fn is_open_to_customer(old_row: Row, new_row: Row, shop: Shop, today: Almana
   now = inside(new_row) else return false
   now.customer == was.customer
     and now.payments == was.payments
-    and (now.run.rota == was.run.rota or shop.rounds[now.run.rota.round].is_offered)
+    and (now.run.rota == was.run.rota or shop.rounds.get(now.run.rota.round)?.is_offered == true)
     and changes_only_open_weeks(was.run, now.run, today)
 }
 
@@ -131,21 +134,80 @@ pub spec fn keeps_its_past(saved: Run?, closures: Closures, was: Almanac, today:
 
 // Returns whether every bouquet that has a new day ahead of it is outside its customer's trips.
 pub fn avoids_all_trips(before: State, after: State, now: Moment) -> Bool {
+  claim result == avoids_every_trip(before, after, now)
+
   (was, was_closed) = (before.almanac(now), before.all_closures())
   (today, closed) = (after.almanac(now), after.all_closures())
-  for id in after.subscriptions.all().keys() {
-    run = inside(after.subscriptions.get(id))?.run else panic("the id came from this table")
-    earlier = inside(before.subscriptions.get(id))?.run else continue
-    had = earlier.schedule(was_closed.weeks(earlier.rota))
-    (days, old_days) = (today.calendar(run.rota), was.calendar(earlier.rota))
-    on_trips = run.weeks_on_trips(days)
-    for week in run.schedule(closed.weeks(run.rota)) {
-      if week < days.upcoming_week() or not on_trips.has(week) { continue }
-      if days.has_moved(week, old_days) or not had.has(week) { return false }
+  ids = after.subscriptions.all().keys()
+  for done, id in ids {
+    invariant every i in 0..done {
+      avoids_its_trips(
+        saved_run(before, ids[i]),
+        saved_run(after, ids[i]),
+        was_closed,
+        closed,
+        was,
+        today,
+      )
     }
+
+    (earlier, run) =
+      (inside(before.subscriptions.get(id))?.run, inside(after.subscriptions.get(id))?.run)
+    if not is_clear_of_trips(earlier, run, was_closed, closed, was, today) { return false }
   }
 
   true
+}
+
+fn is_clear_of_trips(
+  before: Run?,
+  after: Run?,
+  was_closed: Closures,
+  closed: Closures,
+  was: Almanac,
+  today: Almanac,
+) -> Bool {
+  claim result == avoids_its_trips(before, after, was_closed, closed, was, today)
+
+  earlier = before else return true
+  run = after else return true
+  had = earlier.schedule(was_closed.weeks(earlier.rota))
+  (days, old_days) = (today.calendar(run.rota), was.calendar(earlier.rota))
+  (on_trips, upcoming) = (run.weeks_on_trips(days), days.upcoming_week())
+  for week in run.schedule(closed.weeks(run.rota)) {
+    if week < upcoming or not on_trips.has(week) { continue }
+    if days.has_moved(week, old_days) or not had.has(week) { return false }
+  }
+
+  true
+}
+
+pub spec fn avoids_every_trip(before: State, after: State, now: Moment) -> Bool {
+  (was, was_closed) = (before.almanac(now), before.all_closures())
+  (today, closed) = (after.almanac(now), after.all_closures())
+  every id: Text {
+    avoids_its_trips(saved_run(before, id), saved_run(after, id), was_closed, closed, was, today)
+  }
+}
+
+pub spec fn avoids_its_trips(
+  before: Run?,
+  after: Run?,
+  was_closed: Closures,
+  closed: Closures,
+  was: Almanac,
+  today: Almanac,
+) -> Bool {
+  earlier = before else return true
+  run = after else return true
+  if earlier.schedule(was_closed.weeks(earlier.rota)) returns had {
+    run.has_no_new_day_on_trips(
+      closed.weeks(run.rota),
+      today.calendar(run.rota),
+      had,
+      was.calendar(earlier.rota),
+    )
+  }
 }
 
 pub fn has_had_a_delivery(row: Row) -> Bool {

@@ -175,7 +175,18 @@ fn Run.has_pauses_of(self, other: Run, until: Week) -> Bool {
 
 // Each week before this one has a bouquet just if it had one.
 pub spec fn Run.keeps_dates_before(self, first: Week, was: Run, closed: Set<Week>) -> Bool {
-  if was.schedule(closed) returns had {
+  @keeps_dates_across(first, was, closed, closed)
+}
+
+// The same across a switch, after which other weeks are closed.
+pub spec fn Run.keeps_dates_across(
+  self,
+  first: Week,
+  was: Run,
+  was_closed: Set<Week>,
+  closed: Set<Week>,
+) -> Bool {
+  if was.schedule(was_closed) returns had {
     if @schedule(closed) returns now {
       every week: Week {
         if week < first { now.has(week) == had.has(week) }
@@ -235,6 +246,10 @@ pub fn Run.add_trip(edit self, trip: Trip, weeks: Span?) {
     earlier_weeks_are_spared(old self, self, closed, from)
   }
 
+  claim every from: Week {
+    if from <= (weeks?.first else from) { (old self).differs_only_in_pauses(self, from) }
+  }
+
   claim @trips.get(trip)?.size == 0
   claim every other: Trip {
     other == trip or @trips.get(other) == (old @trips).get(other)
@@ -259,6 +274,12 @@ pub fn Run.cancel_trip(edit self, trip: Trip, today: Calendar, earliest: Week) {
   freed = needed.difference(@weeks_on_trips(today)).intersection(@away)
   @away.remove_all(freed)
   @paused.add_all(freed.filter(week => week < earliest))
+  prove every week: Week {
+    freed.has(week)
+      == ((old @away).has(week)
+        and (old self).is_on_a_trip(today, week)
+        and not @is_on_a_trip(today, week))
+  }
 }
 
 // The trip is gone. Each of its weeks from `earliest` on is freed, unless it's paused on its own or
@@ -296,13 +317,132 @@ pub fn Run.follow_trips(edit self, was: Calendar, today: Calendar) {
 // now free or open. `had` is the schedule before the change: an earlier release may have put one of
 // its bouquets inside a trip, and that keeps its date.
 pub fn Run.honor_trips(edit self, closed: Set<Week>, today: Calendar, had: [Week], earliest: Week) {
-  left_alone = @weeks_on_trips(today)
-    .difference(@away)
-    .filter(week => { week >= earliest and not (had.has(week) or @is_marked(week)) })
+  claim every week: Week {
+    @away.has(week)
+      == ((old @away).has(week)
+        or (week >= earliest and (old self).is_freed_for_trip(closed, today, had, week)))
+  }
 
-  @away.add_all(left_alone.filter(week => {
-    week >= today.first_open_week() or (@is_in_rhythm(week) and @is_free(closed, week))
-  }))
+  claim identical(self, Run { ..old self, away: @away })
+  claim @adds_none_on_trips(closed, today, had, earliest)
+  claim every others: Set<Week> { @keeps_dates_before(earliest, old self, others) } by {
+    earlier_weeks_are_spared(old self, self, others, earliest)
+  }
+
+  // No bouquet is moved from any other week.
+  claim if (old self).schedule(closed) returns was {
+    if @schedule(closed) returns now {
+      every week in was {
+        now.has(week) or (@away.has(week) and @is_on_a_trip(today, week) and not had.has(week))
+      }
+    }
+  } by {
+    dates_stay(old self, self, closed, (old self).schedule(closed), @schedule(closed), none)
+  }
+
+  first_open = today.first_open_week()
+  taken = @weeks_on_trips(today).filter(week => {
+    week >= earliest
+      and not (@away.has(week) or had.has(week) or @is_marked(week))
+      and (week >= first_open or (@is_in_rhythm(week) and @is_free(closed, week)))
+  })
+
+  prove every week: Week {
+    taken.has(week)
+      == (week >= earliest and not @away.has(week) and @is_freed_for_trip(closed, today, had, week))
+  }
+
+  @away.add_all(taken)
+}
+
+pub spec fn Run.is_freed_for_trip(
+  self,
+  closed: Set<Week>,
+  today: Calendar,
+  had: [Week],
+  week: Week,
+) -> Bool {
+  @is_on_a_trip(today, week)
+    and not (had.has(week) or @delivered.has(week) or @missed.has(week))
+    and (week >= today.first_open_week() or @can_take(closed, week))
+}
+
+// From `earliest` on, no bouquet is inside a trip unless it was there already.
+pub spec fn Run.adds_none_on_trips(
+  self,
+  closed: Set<Week>,
+  today: Calendar,
+  had: [Week],
+  earliest: Week,
+) -> Bool {
+  every week: Week {
+    if week >= earliest and @can_take(closed, week) and @is_on_a_trip(today, week) { had.has(week) }
+  }
+}
+
+// The trips still pause what they did. Any other week that they pause is in one, and had no
+// bouquet.
+pub spec fn Run.yields_only_to_trips(self, was: Run, closed: Set<Week>, today: Calendar) -> Bool {
+  if was.schedule(closed) returns had {
+    every week: Week {
+      @away.has(week) == was.away.has(week)
+        or (@away.has(week) and @is_on_a_trip(today, week) and not had.has(week))
+    }
+  }
+}
+
+// Of the weeks that have a new delivery day, the trips pause just those whose new day is in them,
+// apart from those that are marked or have passed. They free no other, and take none that had a
+// bouquet.
+pub spec fn Run.has_followed_trips(
+  self,
+  saved: Run,
+  had: [Week],
+  was: Calendar,
+  today: Calendar,
+) -> Bool {
+  every week: Week {
+    if week < today.upcoming_week() or saved.delivered.has(week) or saved.missed.has(week) {
+      @away.has(week) == saved.away.has(week)
+    } else if today.has_moved(week, was) {
+      @away.has(week) == saved.is_on_a_trip(today, week)
+    } else {
+      @away.has(week) == saved.away.has(week)
+        or (@away.has(week) and saved.is_on_a_trip(today, week) and not had.has(week))
+    }
+  }
+}
+
+// No coming day inside a trip can get a bouquet, unless the run had one on that very day.
+pub spec fn Run.avoids_trips(
+  self,
+  closed: Set<Week>,
+  today: Calendar,
+  had: [Week],
+  was: Calendar,
+) -> Bool {
+  every week: Week {
+    if week >= today.upcoming_week() and @can_take(closed, week) and @is_on_a_trip(today, week) {
+      had.has(week) and not today.has_moved(week, was)
+    }
+  }
+}
+
+// The same of just the weeks that the run reaches.
+pub spec fn Run.has_no_new_day_on_trips(
+  self,
+  closed: Set<Week>,
+  today: Calendar,
+  had: [Week],
+  was: Calendar,
+) -> Bool {
+  if @schedule(closed) returns weeks {
+    every week in weeks {
+      if week >= today.upcoming_week() and @is_on_a_trip(today, week) {
+        had.has(week) and not today.has_moved(week, was)
+      }
+    }
+  }
 }
 
 fn Run.is_settled(self, was: Calendar, today: Calendar, week: Week) -> Bool {

@@ -1,25 +1,39 @@
 // How the schedules before and after a change compare. None of this file runs.
-import ./calendar { Week }
+import ./calendar { Almanac, Week }
+import ./rota { RoundId }
+import ./rules
 import ./run { Run }
+import ./state { Closures }
 
-// Once a week's cutoff has passed, no pause or resumption of later weeks adds a bouquet to it or
-// takes one away. So the florist can buy flowers for that count. `State.rules` limits which pauses
-// a customer can change, and this shows that the limit is enough.
-pub proof fn locked_weeks_keep_their_bouquets(
+// Once a round's cutoff has passed, no pause, trip or switch of a customer's adds a bouquet to it
+// or takes one away. So the florist can buy flowers for that count. `State.rules` limits what a
+// customer can change, and this shows that the limit is enough.
+pub proof fn locked_rounds_keep_their_bouquets(
   before: Run,
   after: Run,
-  closed: Set<Week>,
-  first_open: Week,
+  closures: Closures,
+  today: Almanac,
   was: [Week],
   now: [Week],
 ) {
-  require before.differs_only_in_pauses(after, first_open)
-  require before.is_schedule(closed, was) and after.is_schedule(closed, now)
+  require rules.changes_only_open_weeks(before, after, today)
+  require before.is_schedule(closures.weeks(before.rota), was)
+  require after.is_schedule(closures.weeks(after.rota), now)
   claim every week: Week {
-    if week < first_open { was.has(week) == now.has(week) }
+    every round: RoundId {
+      if not today.of_round(round).is_before_cutoff(week) {
+        is_counted(before, was, week, round) == is_counted(after, now, week, round)
+      }
+    }
   }
 
-  schedules_begin_alike(before, after, closed, closed, first_open, was, now, was.size)
+  first_open = today.calendar(before.rota).first_open_week()
+  (was_closed, now_closed) = (closures.weeks(before.rota), closures.weeks(after.rota))
+  schedules_begin_alike(before, after, was_closed, now_closed, first_open, was, now, was.size)
+}
+
+spec fn is_counted(run: Run, scheduled: [Week], week: Week, round: RoundId) -> Bool {
+  run.rota.round_in(week) == round and (scheduled.has(week) or run.delivered.has(week))
 }
 
 // `State.rules` only lets weeks from the upcoming one on be closed or reopened. That never puts a
@@ -55,9 +69,29 @@ pub proof fn earlier_weeks_are_spared(before: Run, after: Run, closed: Set<Week>
 
   claim after.keeps_dates_before(first, before, closed)
 
-  if before.schedule(closed) returns was {
+  earlier_weeks_are_spared_across(before, after, closed, closed, first)
+}
+
+// The same across a switch, after which other weeks are closed.
+pub proof fn earlier_weeks_are_spared_across(
+  before: Run,
+  after: Run,
+  was_closed: Set<Week>,
+  closed: Set<Week>,
+  first: Week,
+) {
+  require before.remaining() == after.remaining()
+  require every week: Week {
+    if week < first {
+      before.can_take(was_closed, week) == after.can_take(closed, week)
+    }
+  }
+
+  claim after.keeps_dates_across(first, before, was_closed, closed)
+
+  if before.schedule(was_closed) returns was {
     if after.schedule(closed) returns now {
-      schedules_begin_alike(before, after, closed, closed, first, was, now, was.size)
+      schedules_begin_alike(before, after, was_closed, closed, first, was, now, was.size)
     }
   }
 }

@@ -7,7 +7,7 @@ import ./calendar { Almanac, Calendar, Week }
 import ./deadlines
 import ./notices
 import ./rota { Rota, RoundId }
-import ./rules { keeps_its_past }
+import ./rules { avoids_every_trip, keeps_its_past }
 import ./run { Run }
 import ./run_proofs { earlier_weeks_are_spared }
 import ./state { Closures, FormerDays, Shop, State }
@@ -44,6 +44,12 @@ export mutation update(staff: Staff, edit db: State, edit tx: Tx, change: Edit<S
     every id: Text {
       keeps_its_past(saved_run(old db, id), closed, was, db.almanac(tx.now))
     }
+  }
+
+  claim if succeeds { avoids_every_trip(old db, db, tx.now) }
+  claim if succeeds {
+    db.settings().rounds.size >= (old db).settings().rounds.size
+      and db.settings().has_a_day_for_each_round()
   }
 
   shop = change.over(db.settings())
@@ -134,7 +140,17 @@ fn adjust_run(
     was.calendar(rota),
     today.calendar(rota),
   )
-  if run == opened.subscription.run { return }
+  if run == opened.subscription.run {
+    proof equal_runs_are_adjusted(
+      opened.subscription.run,
+      run,
+      closures.weeks(rota),
+      was.calendar(rota),
+      today.calendar(rota),
+    )
+    return
+  }
+
   opened.subscription.run = run
   opened.save(edit db)
 }
@@ -173,9 +189,8 @@ spec fn is_adjusted_in(
     and is_adjusted(saved, run, closures.weeks(rota), was.calendar(rota), today.calendar(rota))
 }
 
-// The run gets back its idle weeks that are open again, and its misses keep their dates. If the
-// delivery day has changed, its trips pause just the weeks whose new day is in them, apart from
-// those that are marked or have passed.
+// The run gets back its idle weeks that are open again, its misses keep their dates, and its trips
+// follow any new delivery day.
 spec fn is_adjusted(
   saved: Run,
   run: Run,
@@ -187,17 +202,30 @@ spec fn is_adjusted(
     and (every week: Week {
       run.idle.has(week) == (saved.idle.has(week) and week < today.first_open_week())
     })
-    and (every week: Week {
-      is_marked = saved.delivered.has(week) or saved.missed.has(week)
-      if today.has_moved(week, was) and week >= today.upcoming_week() and not is_marked {
-        run.away.has(week) == saved.is_on_a_trip(today, week)
-      } else {
-        run.away.has(week) == saved.away.has(week)
-      }
+    and (if saved.schedule(closed) returns had {
+      run.has_followed_trips(saved, had, was, today) and run.avoids_trips(closed, today, had, was)
     })
     and (every week in saved.missed { run.date_of(today, week) == saved.date_of(was, week) })
     and (every week: Week {
       saved.missed.has(week) or run.missed_on.get(week) == saved.missed_on.get(week)
     })
     and run.keeps_dates_before(today.upcoming_week(), saved, closed)
+}
+
+proof fn equal_runs_are_adjusted(
+  saved: Run,
+  run: Run,
+  closed: Set<Week>,
+  was: Calendar,
+  today: Calendar,
+) {
+  require run == saved and is_adjusted(saved, run, closed, was, today)
+  claim is_adjusted(saved, saved, closed, was, today)
+
+  prove identical(run.trips, saved.trips)
+  prove every week: Week { run.away.has(week) == saved.away.has(week) }
+  prove every week: Week { run.can_take(closed, week) == saved.can_take(closed, week) }
+  prove every week: Week {
+    run.is_on_a_trip(today, week) == saved.is_on_a_trip(today, week)
+  }
 }

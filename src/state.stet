@@ -114,8 +114,20 @@ pub fn Closures.has(self, week: Week, round: RoundId) -> Bool { @reason(week, ro
 // Returns the weeks in which a run's round is closed.
 pub fn Closures.weeks(self, rota: Rota) -> Set<Week> {
   claim every week: Week { result.has(week) == @has(week, rota.round_in(week)) }
+  claim never panics
 
-  Set.of(@by_week.keys().filter(week => @has(week, rota.round_in(week))))
+  var weeks = Set<Week>()
+  all = @by_week.keys()
+  for done, week in all {
+    invariant weeks.size <= done
+    invariant every other: Week {
+      weeks.has(other) == (all[..done].has(other) and @has(other, rota.round_in(other)))
+    }
+
+    if @has(week, rota.round_in(week)) { weeks.add(week) }
+  }
+
+  weeks
 }
 
 pub data Customer { name: UserName, email: Email? = none }
@@ -169,7 +181,7 @@ pub fn State.settings(self) -> Shop { @shop else Shop {} }
 fn State.has_a_time_zone(self) -> Bool { tzdata.load(@settings().time_zone) is not none }
 
 pub fn State.all_closures(self) -> Closures {
-  claim every week: Week { result.by_week.get(week) == @closures.row(week) }
+  claim every week: Week { identical(result.by_week.get(week), @closures.row(week)) }
 
   Closures { by_week: @closures.all().to_map() }
 }
@@ -269,9 +281,6 @@ pub State is saved_state.Stored {
     )
     proved require kept_lists
 
-    // The other rules go by each run's round.
-    if not are_in_time { return }
-
     only_open_pauses = is_florist
       or subscriptions.all_changes(before.subscriptions, (_, old_row, new_row) => {
         rules.is_open_to_customer(old_row, new_row, before.settings(), today)
@@ -318,7 +327,7 @@ pub State is saved_state.Stored {
     proved require kept_past
 
     // New settings date every run afresh, so this looks at those that haven't changed too.
-    has_new_calendar = shop != before.shop and has_its_rounds and after.has_a_time_zone()
+    has_new_calendar = shop != before.shop and after.has_a_time_zone()
     none_cross =
       not has_new_calendar or rules.has_the_same_past(before, closed, today, after.almanac(tx.now))
 

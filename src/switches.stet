@@ -2,11 +2,13 @@
 import calls { Seen }
 import time { Date }
 import server/backend { Now, Tx, User }
-import ./access { Opened }
+import ./access { keeps_its_recipient, saved_run, spares_the_others }
 import ./calendar { Almanac, Week }
 import ./notices
 import ./rota { RoundId }
+import ./rules
 import ./run { Run }
+import ./run_proofs { earlier_weeks_are_spared_across }
 import ./shop
 import ./state { Closures, State }
 
@@ -23,6 +25,25 @@ export query plan(user: User, db: State, now: Now, id: Text, round: RoundId) -> 
 
 // `seen` is the plan that they confirmed, which a cutoff or another change may have overtaken.
 export mutation switch_round(user: User, edit db: State, edit tx: Tx, seen: Seen<SwitchPlan>) {
+  claim if succeeds {
+    saved_run(old db, seen.value.id) is some(was)
+      and saved_run(db, seen.value.id) is some(saved)
+      and is_switched(
+        user,
+        was,
+        saved,
+        seen.value.round,
+        (old db).all_closures(),
+        (old db).almanac(tx.now),
+      )
+      and seen.value
+        == plan_of(seen.value.id, saved, (old db).all_closures(), (old db).almanac(tx.now))
+  }
+
+  claim if succeeds {
+    keeps_its_recipient(old db, db, seen.value.id) and spares_the_others(old db, db, seen.value.id)
+  }
+
   SwitchPlan { id, round, .. } = seen.value
   var opened = access.subscription(db, user, id)
   check_may_choose(user, db, round)
@@ -55,27 +76,98 @@ fn plan_of(id: Str, run: Run, closures: Closures, almanac: Almanac) -> SwitchPla
 }
 
 fn switched(user: User, saved: Run, round: RoundId, closures: Closures, almanac: Almanac) -> Run {
+  claim is_switched(user, saved, result, round, closures, almanac)
+
   rota = saved.rota.switched(round, start_of(user, saved, round, almanac))
   (was, today) = (almanac.calendar(saved.rota), almanac.calendar(rota))
+  (was_closed, closed) = (closures.weeks(saved.rota), closures.weeks(rota))
+  (had, earliest) = (saved.schedule(was_closed), access.earliest_week(user, was))
+  prove today.upcoming_week() == was.upcoming_week() and earliest <= rota.since()
+  prove every week: Week {
+    if week < earliest { not today.has_moved(week, was) }
+  }
+
+  prove rules.is_switched_in_time(saved, rota, almanac)
   var run = Run { ..saved, rota }
 
   // A florist's switch can reopen a week that the run had set aside because its cutoff had passed.
   if access.is_florist(user) { run.wake_from(today.first_open_week()) }
   run.follow_trips(was, today)
-  had = saved.schedule(closures.weeks(saved.rota))
-  run.honor_trips(closures.weeks(rota), today, had, access.earliest_week(user, was))
+  run.honor_trips(closed, today, had, earliest)
+  prove every week: Week {
+    run.is_on_a_trip(today, week) == saved.is_on_a_trip(today, week)
+  }
+
+  prove run.has_followed_trips(saved, had, was, today)
+  prove every week: Week {
+    if week < earliest { run.away.has(week) == saved.away.has(week) }
+  }
+
+  prove access.is_florist(user)
+    or saved.differs_only_in_pauses(Run { ..run, rota: saved.rota }, earliest)
+  proof earlier_weeks_are_spared_across(saved, run, was_closed, closed, earliest)
   run
+}
+
+// The run is on the round from its start on, and its trips have followed. It keeps its bouquets,
+// its rhythm, its marks, its own pauses and its past.
+spec fn is_switched(
+  user: User,
+  saved: Run,
+  run: Run,
+  round: RoundId,
+  closures: Closures,
+  almanac: Almanac,
+) -> Bool {
+  (was, today) = (almanac.calendar(saved.rota), almanac.calendar(run.rota))
+  (was_closed, closed) = (closures.weeks(saved.rota), closures.weeks(run.rota))
+  identical(run, Run { ..saved, rota: run.rota, idle: run.idle, away: run.away })
+    and is_start(run.rota.since(), user, saved, round, almanac)
+    and run.rota == saved.rota.switched(round, run.rota.since())
+    and (every week: Week {
+      run.idle.has(week)
+        == (saved.idle.has(week)
+          and (week < today.first_open_week() or not access.is_florist(user)))
+    })
+    and rules.is_switched_in_time(saved, run.rota, almanac)
+    and today.upcoming_week() == was.upcoming_week()
+    and (access.is_florist(user) or rules.changes_only_open_weeks(saved, run, almanac))
+    and run.keeps_dates_across(access.earliest_week(user, was), saved, was_closed, closed)
+    and if saved.schedule(was_closed) returns had {
+      run.has_followed_trips(saved, had, was, today)
+        and run.has_no_new_day_on_trips(closed, today, had, was)
+    }
+}
+
+// The switch may start in this week and in each later one, but not in the week before.
+spec fn is_start(start: Week, user: User, run: Run, round: RoundId, today: Almanac) -> Bool {
+  (every week: Week { week < start or may_switch_in(week, user, run, round, today) })
+    and (start == 0 or not may_switch_in(start - 1, user, run, round, today))
+}
+
+spec fn may_switch_in(week: Week, user: User, run: Run, round: RoundId, today: Almanac) -> Bool {
+  (left, joined) = (today.calendar(run.rota), today.of_round(round))
+  not run.is_marked(week)
+    and if access.is_florist(user) {
+      week >= left.upcoming_week() and week >= joined.upcoming_week()
+    } else {
+      left.is_before_cutoff(week) and joined.is_before_cutoff(week)
+    }
 }
 
 // The first week from which the user may still move the run's dates, both as they are and on the
 // new round, and from which none is marked.
 fn start_of(user: User, run: Run, round: RoundId, today: Almanac) -> Week {
-  var start = max(
+  claim is_start(result, user, run, round, today)
+  claim result >= access.earliest_week(user, today.calendar(run.rota))
+  claim result >= access.earliest_week(user, today.of_round(round))
+  claim run.delivered.all((week, _) => week < result) and run.missed.all(week => week < result)
+
+  start = max(
     access.earliest_week(user, today.calendar(run.rota)),
     access.earliest_week(user, today.of_round(round)),
   )
 
-  for week in run.delivered.keys() + run.missed.keys() { start = max(start, week + 1) }
-
-  start
+  last_marked = (run.delivered.keys() + run.missed.keys()).max() else return start
+  max(start, last_marked + 1)
 }
