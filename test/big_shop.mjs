@@ -92,6 +92,30 @@ try {
   }
   await timed("deliveries/mark", { ids, week, round: 0, outcome: "delivered" });
   assert.equal((await call("board/outlook")).coming[0].rounds[0].delivered, 1000);
+
+  // The shop adds six rounds, spreads its customers over all seven, and closes for five years.
+  const saved = await call("shop/settings");
+  const days = ["sunday", "monday", "tuesday", "wednesday", "thursday", "friday", "saturday"];
+  const seven = days.map((delivery_day) => ({ timetable: { delivery_day }, is_offered: false }));
+  await timed("shop/update", { change: { was: saved, now: { ...saved, rounds: seven } } });
+  console.time("1,000 switches");
+  for (const [number, id] of ids.entries()) {
+    await call("switches/switch_round", { seen: await call("switches/plan", { id, round: number % 7 }) });
+  }
+  console.timeEnd("1,000 switches");
+  const next = (await timed("board/outlook")).coming[1];
+  const byDay = [143, 143, 143, 143, 143, 142, 143];
+  assert.deepEqual([next.count, next.rounds.map(({ count }) => count)], [1000, byDay]);
+  const lists = (await timed("board/week_of", { day: next.date })).rounds;
+  assert.deepEqual(lists.map(({ stops }) => stops.length), byDay);
+
+  const span = { first: week + 1, last: week + 260 };
+  await timed("closures/close", { span, reason: "r".repeat(60) });
+  await timed("closures/reopen", { span, rounds: [1, 2] });
+  assert.equal((await timed("board/outlook")).coming[1].count, 286);
+  assert.equal((await timed("board/week_of", { day: next.date })).rounds.length, 2);
+  assert.equal((await timed("closures/upcoming")).length, 1);
+  assert.equal((await timed("roster/all")).length, 1000);
 } finally {
   server.kill();
 }
