@@ -104,6 +104,17 @@ test "a florist adds a round, and stops offering it" with test_tabs {
   })
 }
 
+test "a shop's only round can be offered again" with test_tabs {
+  play(() => {
+    set_rounds([Round { is_offered: false }])
+    florist = signed_in("admin")
+    tab = florist.open_tab("/settings")
+    tab.click("Offered to customers")
+    tab.click("Save settings")
+    expect florist.send(Server.shop.settings()).rounds == [Round {}]
+  })
+}
+
 test "a sale chooses a round, even one that isn't offered, and the list shows it" with test_tabs {
   play(() => {
     tab = signed_in("admin").open_tab("/subscriptions/new")

@@ -115,7 +115,7 @@ view RoundFields(edit round: Draft<Round>, has_others: Bool) {
     whom = if has_others { "everyone on this round" } else { "every subscription" }
     <p class="muted">"{words.timetable(chosen)} This applies to {whom} at once."</p>
   }
-  if has_others {
+  if has_others or @round.is_offered.value() == false {
     <label><input type="checkbox" checked={edit @round.is_offered}/> "Offered to customers"</label>
   }
 }
