@@ -163,12 +163,14 @@ test "one round's list is printed alone" with test_tabs {
   play(() => {
     _ = two_rounds()
     tab = signed_in("admin").open_tab("/week")
-    on_paper = css(".round:not(.screen-only) .name")
     tab.click("Print Tuesday, Mar 2")
     wait(1s)
-    expect tab.texts(on_paper) == ["bo"] and tab.count(css(".hero.screen-only")) == 1
-    tab.click("Print")
-    expect tab.texts(on_paper) == ["bo", "ann", "cy"] and tab.count(css(".hero.screen-only")) == 0
+    tab.set_printing(true)
+    expect tab.texts(css(".name")) == ["bo"] and not tab.is_visible("3 bouquets")
+
+    // The next printout has every round again.
+    for is_printing in [false, true] { tab.set_printing(is_printing) }
+    expect tab.texts(css(".name")) == ["bo", "ann", "cy"] and tab.is_visible("3 bouquets")
   })
 }
 

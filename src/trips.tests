@@ -6,15 +6,15 @@ import test_tabs { css }
 import server/scenarios { TestClient, anonymous, checkpoint, wait }
 import ./account { joined, signed_in }
 import ./amendments
-import ./board
+import ./board { lists }
 import ./calendar { Timetable, Weekday, calendar_on, week, weeks }
 import ./closures
 import ./deadlines
 import ./deliveries { marking }
 import ./diary { date_of }
 import ./main { play }
-import ./notices { mails_to }
 import ./pauses
+import ./rounds { fridays, mailed, offices, set_rounds, two_rounds }
 import ./run { Trip, numbers, run_of }
 import ./sales { seen, sell }
 import ./shop { move_to, set_timetable }
@@ -118,14 +118,16 @@ test "a trip's week stays as it is if its new day has passed" {
   })
 }
 
+const on_saturdays = Round { timetable: Timetable { delivery_day: :saturday } }
+
 test "a trip takes over a marked week at Undo, which asks first" with test_tabs {
   (outcome, noun) = each((deliveries.Mark.delivered, "delivery"), (deliveries.Mark.missed, "miss"))
   play(() => {
-    (ann, florist, id) = (joined("ann"), signed_in("admin"), sell("ann", 4))
+    ((id, _, _), ann, florist) = (two_rounds(), signed_in("ann"), signed_in("admin"))
     wait(4 * 24h)
     florist.send(marking(id, 0, outcome))
     enter(ann, id, in_march(6, 7))
-    move_to(:saturday)
+    set_rounds([on_saturdays, offices])
     expect florist.send(Server.deliveries.unmark(id, week(0), outcome)) fails e
       and e.message == "That bouquet would now be owed on April 3. Click Undo again to confirm it."
 
@@ -143,19 +145,17 @@ test "a trip takes over a marked week at Undo, which asks first" with test_tabs 
 
 test "a trip takes over a week that was past its cutoff, when the shop reopens it" {
   play(() => {
-    (ann, _, florist) = (joined("ann"), joined("cy"), signed_in("admin"))
-    (id, _) = (sell("ann", 4), sell("cy", 4))
-    florist.send(Server.closures.close(weeks(0, 0), ""))
+    ((id, _, _), ann, florist) = (two_rounds(), signed_in("ann"), signed_in("admin"))
+    florist.send(Server.closures.close(weeks(0, 0), "", rounds: [fridays]))
     wait(2 * 24h)
     enter(ann, id, in_march(4, 14))
     since = checkpoint()
-    florist.send(Server.closures.reopen(weeks(0, 0)))
+    florist.send(Server.closures.reopen(weeks(0, 0), rounds: [fridays]))
     expect dates(ann, id) == ["March 19", "March 26", "April 2", "April 9"]
-    expect mails_to("ann", since).is_empty() and mails_to("cy", since).size == 1
-    expect florist.send(Server.board.outlook()).coming[0].count == 1
+    expect mailed(since) == ["cy"] and lists(florist) == ["2027-03-02: bo", "2027-03-05: cy"]
 
     florist.send(Server.pauses.resume(id, weeks(0, 0)))
-    move_to(:saturday)
+    set_rounds([on_saturdays, offices])
     expect dates(ann, id) == ["March 6", "March 20", "March 27", "April 3"]
   })
 }
