@@ -105,6 +105,8 @@ pub fn Almanac.of_round(self, round: RoundId) -> Calendar { @calendar(Rota { rou
 // Returns whether the round's day in this week is today or later. One that the shop has yet to add
 // could be on any day.
 pub fn Almanac.is_ahead(self, week: Week, round: RoundId) -> Bool {
+  claim if round < @timetables.size { result == (@of_round(round).delivery_day(week) >= @day) }
+
   week >= if round < @timetables.size { @of_round(round).upcoming_week() } else { @this_week() }
 }
 

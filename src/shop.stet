@@ -209,7 +209,7 @@ spec fn is_adjusted(
     and (every week: Week {
       saved.missed.has(week) or run.missed_on.get(week) == saved.missed_on.get(week)
     })
-    and run.keeps_dates_before(today.upcoming_week(), saved, closed)
+    and every others: Set<Week> { run.keeps_dates_before(today.upcoming_week(), saved, others) }
 }
 
 proof fn equal_runs_are_adjusted(
