@@ -44,11 +44,11 @@ Bouquets:
 - New settings apply at once, so a later cutoff can reopen a week. Every bouquet that's still ahead on a round takes its new delivery day, and other rounds are left alone. Rounds are part of the settings, so two can swap days in one save.
 - The current week keeps its date only if both its old day and its new one have passed. If a marked bouquet's date isn't its week's, the florist's list shows it, and Undo gives it the week's.
 - A round that isn't offered keeps its subscriptions, and florists can still sell it or switch anyone to it. A customer can't switch to it, even straight back. It's hidden in a week when its list is empty.
-- A customer's switch starts in the first week from which no cutoff has passed, on the new round or any that it leaves. A florist's starts in the first week in which neither delivery day has passed. Either starts after any marked week, so Undo returns that bouquet to its old round.
+- A customer's switch starts in the first week from which no cutoff has passed, on the new round or any that it leaves. A florist's starts in the first week in which neither delivery day has passed. Either starts after any marked week, so Undo returns that bouquet to its old round. A florist can bring a customer's switch forward by making it again.
 - A switch keeps the run's rhythm and its own pauses, and replaces any switch that would have started as late or later. It's refused if its dates change between being shown and being confirmed.
 - If a run's cutoff for one week is later than its cutoff for the next, the earlier time holds for both.
 - The list of subscriptions shows the round that each was last sold or switched to, even before the switch starts.
-- A closure or a reopening is for every round, including any added later, or for chosen ones. It leaves alone any round whose day has passed, and is refused if that leaves nothing in any of its weeks. A customer sees just the closures of their own round.
+- A closure or a reopening is for every round, including any added later, or for chosen ones. It leaves alone any round whose day has passed, and is refused if that leaves nothing in any of its weeks. A subscription's page lists just the closures of its own round.
 - A pause for a trip covers every delivery day in it, even one that's closed, off the run's rhythm or past its end. So it still holds if the shop reopens, or the run is renewed or rescheduled.
 - A trip is listed by its own dates until its last day is over. It needn't have a delivery day in it. Entering the same dates again replaces it.
 - When a week's delivery day changes, by new settings or a switch, a trip pauses each week whose new day is in it, whatever the cutoff. It frees a week whose new day isn't, unless that's paused on its own or by another trip. A week stays as it is if it's marked, if its new day has passed, or if someone resumed it after the trip was entered.
