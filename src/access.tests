@@ -102,6 +102,7 @@ fn try_florists_changes(customer: TestClient, id: Str) {
   ann = customer_named("ann")
   switching = Seen.of(SwitchPlan { id, round: 0, starts: date("2027-03-05"), dates: [] })
   for outsider in [copy customer, anonymous()] {
+    _ = outsider.post_call(Server.switches.plan(id, 0))
     _ = outsider.post_call(Server.switches.switch_round(switching))
     _ = outsider.post_call(Server.amendments.delete(Seen.of(Balance {
       id,

@@ -5,6 +5,7 @@ import ../../src/pauses
 import ../../src/state { Shop }
 import ../../src/subscriptions { Details }
 import ../../src/timeline { Slot, Status }
+import ./rounds { Choice }
 import ./switch_dialog { SwitchDialog }
 import ./trip_dialog { TripDialog }
 import ./words
@@ -15,7 +16,7 @@ const past_weeks_shown = 6
 pub view Dates(details: Details, settings: Shop) {
   var shows_all = false
   var is_planning_trip = false
-  var is_switching = false
+  var switch_among: List<Choice>? = none  // These stay as they were while the dialog is open.
   live other_rounds = switch_dialog.choices_for(details, settings)
   live past = details.slots.find_where(slot => slot.status is :unmarked or not slot.is_past)
     else details.slots.size
@@ -26,7 +27,7 @@ pub view Dates(details: Details, settings: Shop) {
       <h2>"Dates"</h2>
       <div class="row">
         if not @other_rounds.is_empty() {
-          <button on.click={@is_switching = true}>
+          <button on.click={@switch_among = @other_rounds}>
             <Icon name={icons.arrow_left_right}/>"Switch round"
           </button>
         }
@@ -37,8 +38,8 @@ pub view Dates(details: Details, settings: Shop) {
         }
       </div>
     </header>
-    if @is_switching and not @other_rounds.is_empty() {
-      <SwitchDialog details={details} among={@other_rounds} on.close={@is_switching = false}/>
+    if @switch_among is some(among) {
+      <SwitchDialog details={details} among={among} on.close={@switch_among = none}/>
     }
     if @is_planning_trip {
       <TripDialog id={details.id} on.close={@is_planning_trip = false}/>
