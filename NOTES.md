@@ -3,30 +3,31 @@
 ## Open questions
 Each says what the app does for now.
 
-- **Should a week that's closed for every round, and then reopened for some, stay closed for a round that's added later?** It does, for as long as any of the shop's rounds is still closed in it.
-- **Does a round that isn't offered have "nobody" in a week that all its customers skip?** Yes: it's hidden unless a bouquet is scheduled, delivered or missed on it. They're still listed as paused.
+- **If a run no longer reaches a week whose day was changed, and a bouquet is later pushed or renewed into it, which day does that come on?** The changed day, since the choice belongs to the week. In every other week it's the usual day.
+- **Do a week's first and last days on the closures calendar count a round that isn't offered and has no bouquet?** Yes, since closing the week closes that round too.
 
 ## Rules that must always hold
 Who may see and do what:
 - A **visitor** can only sign in or make an account.
-- A **customer** sees only their own subscriptions. They can pause and resume their own weeks, enter and cancel their own trips, switch to a round that's offered, and change where their flowers go. They can change nothing else.
+- A **customer** sees only their own subscriptions. They can pause and resume their own weeks, enter and cancel their own trips, switch to a round that's offered, change one bouquet's day to such a round's or back to their usual one, and change where their flowers go. They can change nothing else.
 - A **florist** sees every subscription. Only a florist records payments and refunds, marks bouquets, closes weeks, adds or changes rounds and changes the shop's settings.
 - An **admin** is a florist who also gives out roles.
 
 Rounds:
 - A shop has one to seven rounds, each on a different weekday. None is ever deleted.
-- In each week a subscription is on just one round. Every rule about the delivery day, the cutoff or a closure goes by that round.
+- In each week a subscription is on just one round: its usual one, unless that week's day was changed. Every rule about the delivery day, the cutoff or a closure goes by that round.
 - Every bouquet is on exactly one round's list, and a week's total is the sum of its rounds' counts.
 - Nothing that a customer does changes any round's count once its cutoff has passed.
 - A switch never changes the date or the round of an earlier week or a marked bouquet.
+- Changing a bouquet's day changes no other bouquet's date, and no week's total. It never changes a bouquet that's marked, or whose day has passed.
 
 Bouquets:
-- Delivered and scheduled bouquets always add up to the number bought, however pauses, trips, closures, switches and changes of day overlap.
+- Delivered and scheduled bouquets always add up to the number bought, however pauses, trips, closures, switches, changed days and new settings overlap.
 - The number bought is what was paid for, less what was refunded. A delivered bouquet can't be refunded.
 - No bouquet is scheduled in a week that's paused or closed, and a subscription never gets two in one week.
 - Nobody waits longer than they have to: a run takes every free week of its rhythm until it's used up.
 - A customer can't pause or resume a week whose cutoff has passed, even by entering or canceling a trip.
-- No reopening, settings, reschedule, switch or Undo puts a bouquet on a coming day inside a saved trip, except in a week that someone resumed.
+- No reopening, settings, reschedule, switch, change of day or Undo puts a bouquet on a coming day inside a saved trip, except in a week that someone resumed.
 - Only a scheduled bouquet can be marked delivered or missed, only once, and not before its week begins.
 - A bouquet that's added or made up never lands on a day that has passed.
 - New settings never move a bouquet into the past or out of it. If they would, they're refused until that bouquet is marked or moved.
@@ -43,12 +44,18 @@ Bouquets:
 - Until a florist saves the settings, there's one round. Its flowers go out on Fridays, and changes close on Tuesday at 6 PM UTC.
 - New settings apply at once, so a later cutoff can reopen a week. Every bouquet that's still ahead on a round takes its new delivery day, and other rounds are left alone. Rounds are part of the settings, so two can swap days in one save.
 - The current week keeps its date only if both its old day and its new one have passed. If a marked bouquet's date isn't its week's, the florist's list shows it, and Undo gives it the week's.
-- A round that isn't offered keeps its subscriptions, and florists can still sell it or switch anyone to it. A customer can't switch to it, even straight back. It's hidden in a week when its list is empty.
+- A round that isn't offered keeps its subscriptions, and florists can still sell it or switch anyone to it. A customer can't switch to it, even straight back. It's hidden in a week when its list is empty, even if that's because all its customers skip the week. They're still listed as paused.
 - A customer's switch starts in the first week from which no cutoff has passed, on the new round or any that it leaves. A florist's starts in the first week in which neither delivery day has passed. Either starts after any marked week, so Undo returns that bouquet to its old round. A florist can bring a customer's switch forward by making it again.
-- A switch keeps the run's rhythm and its own pauses, and replaces any switch that would have started as late or later. It's refused if its dates change between being shown and being confirmed.
+- A switch keeps the run's rhythm and its own pauses, and replaces any switch that would have started as late or later, and any changed days from its start on. It's refused if its dates change between being shown and being confirmed.
+- One coming bouquet can be changed to another round's day in its week. A customer needs both rounds' cutoffs to be ahead, and a florist both days. A customer may choose a round that's offered or the one that they're usually on that week, and a florist any.
+- “Change day” lists only the days that would be accepted. A day is refused if its round is closed, if it's inside a trip and the week wasn't resumed, or if its date has changed since it was listed. A week that's paused or closed has no bouquet to change.
+- A changed day belongs to its week, and outlasts a pause, a closure, a refund or a reschedule. Choosing the usual day takes it back. It's shown as changed, with its weekday, on the subscription's page and the florist's list.
+- A week that a late renewal or a miss passed over stays passed over, even if a change of day puts its cutoff ahead again.
 - If a run's cutoff for one week is later than its cutoff for the next, the earlier time holds for both.
-- The list of subscriptions shows the round that each was last sold or switched to, even before the switch starts.
+- The list of subscriptions shows the round that each was last sold or switched to, even before the switch starts. So does a subscription's page, and a changed day alters neither.
 - A closure or a reopening is for every round, including any added later, or for chosen ones. It leaves alone any round whose day has passed, and is refused if that leaves nothing in any of its weeks. A subscription's page lists just the closures of its own round.
+- A week that's closed for every round, and then reopened for some, stays closed for a round that's added later, for as long as any of the shop's rounds is still closed in it.
+- With several rounds, the closures calendar and its dialogs name a week by its first and last delivery days. The list of planned closures gives just the days that are closed.
 - A pause for a trip covers every delivery day in it, even one that's closed, off the run's rhythm or past its end. So it still holds if the shop reopens, or the run is renewed or rescheduled.
 - A trip is listed by its own dates until its last day is over. It needn't have a delivery day in it. Entering the same dates again replaces it.
 - When a week's delivery day changes, by new settings or a switch, a trip pauses each week whose new day is in it, whatever the cutoff. It frees a week whose new day isn't, unless that's paused on its own or by another trip. A week stays as it is if it's marked, if its new day has passed, or if someone resumed it after the trip was entered.
@@ -77,6 +84,6 @@ Bouquets:
 - A trip can't begin on a day that has passed. It may begin in a week past its cutoff only if that week has no bouquet. The pause then leaves that week out until it's freed, and the customer is told so.
 - The florist's screens offer the next 52 weeks for a closure or a start. Customers see a closure's reason and a payment's note.
 - Reopening a week brings its bouquets back, even after its cutoff, except for customers who had paused it or are on a trip.
-- When a reopening, new settings or a florist's switch puts a bouquet on a day when a subscription had none, its customer is mailed once. The mail gives the first such day and the run's new end, and says until when they can pause that day or, past its cutoff, to contact the shop. Someone with several subscriptions gets one mail for them all. A customer's own switch mails nobody.
+- When a reopening, new settings or a florist's switch or change of day puts a bouquet on a day when a subscription had none, its customer is mailed once. The mail gives the first such day and the run's new end, and says until when they can pause that day or, past its cutoff, to contact the shop. Someone with several subscriptions gets one mail for them all. A customer's own switch or change of day mails nobody.
 - The florist who made that change is shown the name on each subscription that couldn't be mailed, because it has no email address or mail isn't set up. No mail is kept for them.
 - A mail that fails is tried again, and never holds up or undoes the change. It says what's true when it's sent, and is dropped once none of its new days has a bouquet to come, or the subscription is no longer that customer's.
