@@ -102,6 +102,16 @@ pub fn Almanac.calendar(self, rota: Rota) -> Calendar { Calendar { almanac: self
 
 pub fn Almanac.of_round(self, round: RoundId) -> Calendar { @calendar(Rota { round }) }
 
+// Dates the weeks from the first day of any round to the last.
+pub fn Almanac.dated(self, span: Span) -> DatedSpan {
+  (first, last) = (@rounds_by_day(span.first), @rounds_by_day(span.last))
+  DatedSpan {
+    span,
+    from: @of_round(first[0]).delivery_date(span.first),
+    through: @of_round(last[last.size - 1]).delivery_date(span.last),
+  }
+}
+
 // Returns whether the round's day in this week is today or later. One that the shop has yet to add
 // could be on any day.
 pub fn Almanac.is_ahead(self, week: Week, round: RoundId) -> Bool {

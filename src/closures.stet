@@ -30,7 +30,8 @@ pub fn ahead_of(today: Calendar, closures: Closures) -> List<Closure> {
   })
 }
 
-pub data Planned { weeks: DatedSpan, reason: Text, rounds: List<RoundId> }
+// `weeks` is dated by the rounds that are closed, and `whole_weeks` by all of the shop's.
+pub data Planned { weeks: DatedSpan, whole_weeks: DatedSpan, reason: Text, rounds: List<RoundId> }
 
 // The same for the whole shop. Rounds that close for the same weeks and reason are joined too.
 export query upcoming(_: User, db: State, now: Now) -> List<Planned> {
@@ -39,8 +40,13 @@ export query upcoming(_: User, db: State, now: Now) -> List<Planned> {
   for round in today.rounds_by_day(today.this_week() + 1) {
     for closure in ahead_of(today.of_round(round), closures) {
       Closure { weeks, reason } = closure
-      edit planned =
-        joined.get_or_insert((weeks.span, copy reason), Planned { weeks, reason, rounds: [] })
+      edit planned = joined.get_or_insert((weeks.span, copy reason), Planned {
+        weeks,
+        whole_weeks: today.dated(weeks.span),
+        reason,
+        rounds: [],
+      })
+
       planned.weeks.through = weeks.through
       planned.rounds.push(round)
     }

@@ -147,28 +147,59 @@ test "the florist chooses which rounds to close and to reopen" with test_tabs {
   play(() => {
     _ = two_rounds()
     tab = signed_in("admin").open_tab("/closures")
-    tab.click("Close the week of Mar 23")
+    tab.click("Close the week of Mar 23 – Mar 26")
     expect tab.is_visible("3 bouquets will move to a later week.")
     tab.click("Just some")
     tab.click("Fridays")
     tab.type("Reason, which customers see", "Good Friday")
     expect tab.is_visible("2 bouquets will move to a later week.")
     tab.click("Close the shop")
-    tab.click("Close the week of Mar 9")
+    tab.click("Close the week of Mar 9 – Mar 12")
     tab.click("Close the shop")
     expect tab.texts(css(".planned p")) == ["Mar 9, 2027 – Mar 12, 2027", "Mar 26, 2027"]
     expect tab.texts(css(".week small"))[..4] == ["3 due", "Closed", "3 due", "1 due"]
     expect signed_in("bo").open_tab("/").texts(css(".time-off p")) == ["Mar 9, 2027"]
 
-    tab.click("Reopen the week of Mar 9")
+    tab.click("Reopen the week of Mar 9 – Mar 12")
     tab.click("Just some")
     tab.click("Tuesdays")
     tab.click("Reopen the shop")
     expect tab.texts(css(".planned p")) == ["Mar 12, 2027", "Mar 26, 2027"]
     expect tab.has_text(css(".planned li:last-child"), "Fridays only")
     tab.click("Reopen Mar 26, 2027")
+    expect tab.is_visible("Reopen for Mar 23, 2027 – Mar 26, 2027?")
     expect tab.is_checked("Fridays") and not tab.is_checked("Tuesdays")
     tab.click("Reopen the shop")
     expect tab.texts(css(".week small"))[..4] == ["3 due", "1 due", "3 due", "3 due"]
+  })
+}
+
+test "with several rounds, the calendar and its dialogs give a week's first and last days"
+    with test_tabs {
+  is_offered = each(true, false)
+  play(() => {
+    set_rounds([Round {}, offices_on(:tuesday, is_offered: is_offered)])
+    tab = signed_in("admin").open_tab("/closures")
+    expect tab.texts(css(".month:first-child .week strong"))[3..]
+      == ["Mar 23 – Mar 26", "Mar 30 – Apr 2"]
+    tab.click("Close the week of Mar 30 – Apr 2")
+    expect tab.texts(css("dialog option"))[..2]
+      == ["Mar 30 – Apr 2 only", "Mar 30 – Apr 9 (2 weeks)"]
+    tab.click("Close the shop")
+    expect tab.texts(css(".week.closed strong")) == ["Mar 30 – Apr 2"]
+    tab.click("Reopen the week of Mar 30 – Apr 2")
+    expect tab.is_visible("Reopen for Mar 30 – Apr 2?")
+  })
+}
+
+test "with one round, they give just its day" with test_tabs {
+  play(() => {
+    tab = signed_in("admin").open_tab("/closures")
+    expect tab.texts(css(".month:nth-child(2) .week strong")) == ["2", "9", "16", "23", "30"]
+    tab.click("Close the week of Apr 2")
+    expect tab.texts(css("dialog option"))[..2] == ["Apr 2 only", "Apr 2 – Apr 9 (2 weeks)"]
+    tab.click("Close the shop")
+    tab.click("Reopen Apr 2, 2027")
+    expect tab.is_visible("Reopen for Apr 2, 2027?")
   })
 }

@@ -1,5 +1,6 @@
 // The year ahead, where a florist closes and reopens weeks.
 import locale
+import time { Date }
 import widgets/dialog
 import ../../src/board { WeekCount }
 import ../../src/calendar { Span, Week }
@@ -15,10 +16,15 @@ import ./words
 // What a florist has asked to reopen, with the rounds to suggest.
 data Reopening { span: Span, days: Text, rounds: List<RoundId>? = none }
 
+// These count every round, offered or not, since closing the week closes them all.
+fn first_day(week: WeekCount) -> Date { week.rounds[0].date }
+
+fn last_day(week: WeekCount) -> Date { week.rounds[week.rounds.size - 1].date }
+
 view ClosuresScreen() at "/closures" in Shell {
   live outlook = await Server.board.outlook()
   live planned = await Server.closures.upcoming()
-  live months = Set.of(@outlook.coming.map(week => week.date.with_day(1))).keys()
+  live months = Set.of(@outlook.coming.map(week => first_day(week).with_day(1))).keys()
   live settings = await Server.shop.settings()
   live all_rounds = rounds.choices(@settings)
   var closing_from: Week? = none
@@ -40,7 +46,7 @@ view ClosuresScreen() at "/closures" in Shell {
         for month in @months key "{month}" {
           <div class="month">
             <h3>{locale.date(month, :month_and_year)}</h3>
-            for week in @outlook.coming if week.date.with_day(1) == month {
+            for week in @outlook.coming if first_day(week).with_day(1) == month {
               <WeekButton
                 week={week}
                 on.close={@closing_from = week.week}
@@ -67,29 +73,29 @@ view ClosuresScreen() at "/closures" in Shell {
 }
 
 view WeekButton(week: WeekCount, on.close, on.reopen: Reopening) {
-  live day = words.day(week.date)
+  live days = words.day_range(first_day(week), last_day(week))
   live ahead = week.rounds.filter(round => not round.is_past)
 
   if @ahead.all(round => round.is_closed) {
     <button
       class="plain week closed"
-      aria-label="Reopen the week of {@day}"
+      aria-label="Reopen the week of {@days}"
       on.click={on.reopen(Reopening {
         span: Span { first: week.week, last: week.week },
-        days: @day,
+        days: @days,
       })}
     >
-      <strong>"{week.date.day}"</strong><small>"Closed"</small>
+      <WeekDays week={week}/><small>"Closed"</small>
     </button>
   } else {
     is_partly_closed = @ahead.any(round => round.is_closed)
     <button
       class="plain week"
       class.partly={is_partly_closed}
-      aria-label="Close the week of {@day}"
+      aria-label="Close the week of {@days}"
       on.click={on.close()}
     >
-      <strong>"{week.date.day}"</strong>
+      <WeekDays week={week}/>
       <small>
         if week.count > 0 {
           "{week.count} due"
@@ -100,6 +106,16 @@ view WeekButton(week: WeekCount, on.close, on.reopen: Reopening) {
         }
       </small>
     </button>
+  }
+}
+
+view WeekDays(week: WeekCount) {
+  if week.rounds.size == 1 {
+    <strong>"{first_day(week).day}"</strong>
+  } else {
+    <strong class="range">
+      <span>"{words.day(first_day(week))} – "</span><span>{words.day(last_day(week))}</span>
+    </strong>
   }
 }
 
@@ -121,7 +137,7 @@ view PlannedList(planned: [Planned], all_rounds: [Choice], on.reopen: Reopening)
           <button
             class="small"
             aria-label="Reopen {days}"
-            on.click={on.reopen(Reopening { span: closure.weeks.span, days, rounds: only })}
+            on.click={on.reopen(Reopening { span: closure.weeks.span, days: words.days(closure.whole_weeks), rounds: only })}
           >
             "Reopen"
           </button>
@@ -172,12 +188,12 @@ view CloseDialog(first: Week, choices: [WeekCount], all_rounds: [Choice], on.clo
         if all_rounds.size > 1 { "No deliveries in the week of" } else { "No deliveries on" }
         <select value={edit @last}>
           for index, choice in choices {
-            from = words.day(choices[0].date)
+            days = words.day_range(first_day(choices[0]), last_day(choice))
             <option value="{choice.week}">
               if index == 0 {
-                "{from} only"
+                "{days} only"
               } else {
-                "{from} – {words.day(choice.date)} ({index + 1} weeks)"
+                "{days} ({index + 1} weeks)"
               }
             </option>
           }

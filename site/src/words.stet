@@ -12,6 +12,10 @@ pub fn day(date: Date) -> Text { locale.date(date, :month_and_day) }
 
 pub fn long_day(date: Date) -> Text { "{locale.date(date, :weekday)}, {day(date)}" }
 
+pub fn day_range(from: Date, through: Date) -> Text {
+  if from == through { day(from) } else { "{day(from)} – {day(through)}" }
+}
+
 pub fn date_or_dash(date: Date?) -> Text { date.map(it => locale.date(it)) else "–" }
 
 pub fn days(weeks: DatedSpan) -> Text { date_range(weeks.from, weeks.through) }
