@@ -247,6 +247,7 @@ fn slots_of(diary: Diary, at: Int) -> List<Slot> {
       status,
       number: if has_bouquet { count } else { none },
       is_past: diary.has_passed(at, number),
+      is_changed: false,
     })
   }
 

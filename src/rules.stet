@@ -2,7 +2,7 @@
 import server/private_rows { Private }
 import ./access { saved_run }
 import ./calendar { Almanac, Calendar, Week }
-import ./rota { Rota, every_round }
+import ./rota { Rota, RoundId, every_round }
 import ./run { Run }
 import ./state { ClosedRounds, Closures, Shop, State, Subscription }
 
@@ -28,8 +28,27 @@ fn inside(row: Row) -> Subscription? {
 pub fn keeps_earlier_rounds(old_row: Row, new_row: Row, today: Almanac) -> Bool {
   rota = inside(new_row)?.run.rota else return true
   is_known = rota.round < today.timetables.size
-  was = inside(old_row)?.run else return is_known and rota.former.is_empty()
-  rota == was.rota or (is_known and is_switched_in_time(was, rota, today))
+  was = inside(old_row)?.run
+    else return is_known and rota.former.is_empty() and rota.changed.size == 0
+  changes_days_in_time(was, rota, today) or (is_known and is_switched_in_time(was, rota, today))
+}
+
+// The rota is the run's own, apart from the days of any weeks that aren't past or marked.
+pub fn changes_days_in_time(run: Run, rota: Rota, today: Almanac) -> Bool {
+  changes_only_days(run.rota, rota, week => {
+    rota.round_in(week) < today.timetables.size
+      and week >= today.calendar(run.rota).upcoming_week()
+      and week >= today.calendar(rota).upcoming_week()
+      and not run.is_marked(week)
+  })
+}
+
+// The rotas have the same usual rounds, and only disagree about the day of a week that
+// `may_change`.
+fn changes_only_days(was: Rota, now: Rota, may_change: fn(Week) -> Bool) -> Bool {
+  now.usual() == was.usual()
+    and now.changed.all((week, round) => was.changed.get(week) == round or may_change(week))
+    and was.changed.all((week, _) => now.changed.has(week) or may_change(week))
 }
 
 // The rota is the run's own, apart from a switch that comes after every week that's past or marked.
@@ -47,16 +66,26 @@ pub fn is_open_to_customer(old_row: Row, new_row: Row, shop: Shop, today: Almana
   now = inside(new_row) else return false
   now.customer == was.customer
     and now.payments == was.payments
-    and (now.run.rota == was.run.rota or shop.rounds.get(now.run.rota.round)?.is_offered == true)
+    and joins_only_offered_rounds(was.run.rota, now.run.rota, shop)
     and changes_only_open_weeks(was.run, now.run, today)
 }
+
+// Going back to a week's usual round doesn't count as joining it.
+pub fn joins_only_offered_rounds(was: Rota, now: Rota, shop: Shop) -> Bool {
+  (now.usual() == was.usual() or is_offered(now.round, shop))
+    and now.changed.all((week, round) => was.changed.get(week) == round or is_offered(round, shop))
+}
+
+fn is_offered(round: RoundId, shop: Shop) -> Bool { shop.rounds.get(round)?.is_offered == true }
 
 // The runs differ only in their trips, and in the pauses and the round of weeks that are open.
 pub fn changes_only_open_weeks(was: Run, now: Run, today: Almanac) -> Bool {
   first_open = today.calendar(was.rota).first_open_week()
   (round, from) = (now.rota.round, now.rota.since())
   was.differs_only_in_pauses(Run { ..now, rota: was.rota }, first_open)
-    and (now.rota == was.rota
+    and (changes_only_days(was.rota, now.rota, week => {
+      week >= first_open and today.of_round(now.rota.round_in(week)).is_before_cutoff(week)
+    })
       or (now.rota == was.rota.switched(round, from)
         and from >= max(first_open, today.of_round(round).first_open_week())))
 }

@@ -287,7 +287,7 @@ pub State is saved_state.Stored {
       })
 
     kept_cutoff = tx.keeps_rule(
-      "a customer can change only their delivery details, and pauses or switch before their cutoff",
+      "a customer can change only their delivery details, and pauses or rounds before their cutoff",
       only_open_pauses,
     )
     proved require kept_cutoff

@@ -141,15 +141,18 @@ test "nor can they pause or free such a week by a trip" {
   )
 }
 
-// The same for a switch, in a shop whose round 1 is on Tuesdays. Round 2 is on Sundays, with a
+// The same for a new rota, in a shop whose round 1 is on Tuesdays. Round 2 is on Sundays, with a
 // cutoff that's still ahead, and round 3 isn't offered.
-fn may_switch(user_id: Str, was: Run, round: RoundId, from: Int) -> Bool {
+fn may_set_rota(user_id: Str, was: Run, rota: Rota) -> Bool {
   sundays = Round { timetable: Timetable { delivery_day: :sunday, cutoff_day: :saturday } }
   rounds: Rounds = [Round {}, offices, sundays, offices_on(:monday, is_offered: false)]
   var before = State { shop: Shop { rounds } }
   before.subscriptions.insert("1", row_with(was))
-  now = Run { ..was, rota: was.rota.switched(round, week(from)) }
-  is_allowed_from(before, user_id, db => db.subscriptions.put("1", row_with(now)))
+  is_allowed_from(before, user_id, db => db.subscriptions.put("1", row_with(Run { ..was, rota })))
+}
+
+fn may_switch(user_id: Str, was: Run, round: RoundId, from: Int) -> Bool {
+  may_set_rota(user_id, was, was.rota.switched(round, week(from)))
 }
 
 test "a week that's past or marked keeps its round" {
@@ -166,6 +169,42 @@ test "a customer switches only to a round that's offered, and before both cutoff
   expect may_switch("ann", one_bouquet(0), 2, 1) and may_switch("ann", on_sundays, 0, 1)
   expect not may_switch("ann", one_bouquet(0), 2, 0) and not may_switch("ann", on_sundays, 0, 0)
   expect may_switch("flo", one_bouquet(0), 3, 1) and not may_switch("ann", one_bouquet(0), 3, 1)
+}
+
+fn may_change_day(user_id: Str, was: Run, round: RoundId, number: Int) -> Bool {
+  may_set_rota(user_id, was, was.rota.with_day(week(number), round))
+}
+
+fn changed_to(round: RoundId, number: Int, usual: RoundId = 0) -> Run {
+  Run { ..one_bouquet(0), rota: Rota { round: usual }.with_day(week(number), round) }
+}
+
+test "a week that's past or marked keeps its day" {
+  expect may_change_day("flo", one_bouquet(0), 2, 0)
+    and may_change_day("flo", changed_to(2, 0), 0, 0)
+  expect not may_change_day("flo", one_bouquet(0), 1, 0)
+  expect not may_change_day("flo", changed_to(1, 0), each(0, 2), 0)
+  expect not may_change_day("flo", Run { ..one_bouquet(0), missed: week_set([0]) }, 2, 0)
+  expect not may_change_day("flo", one_bouquet(0), 4, 1)
+  expect not is_allowed("flo", db => db.subscriptions.put("3", row_with(changed_to(1, 1))))
+}
+
+test "a customer changes a day only before both cutoffs, and to their own round or an offered one" {
+  expect may_change_day("ann", one_bouquet(0), 2, 1)
+  expect not may_change_day("ann", one_bouquet(0), 2, 0)
+  expect not may_change_day("ann", changed_to(2, 0), 0, 0)
+  expect not may_change_day("ann", changed_to(0, 0, usual: 2), 2, 0)
+  expect may_change_day("flo", one_bouquet(0), 3, 1)
+    and not may_change_day("ann", one_bouquet(0), 3, 1)
+  expect may_change_day("ann", changed_to(0, 1, usual: 3), 3, 1)
+  expect may_change_day("ann", changed_to(3, 1), 2, 2)
+}
+
+test "a switch replaces the changed days from its start on, and no earlier one" {
+  was = Run { ..one_bouquet(0), rota: changed_to(2, 1).rota.with_day(week(2), 2) }
+  rota = was.rota.switched(1, week(2))
+  expect [0, 1, 2].map(it => rota.round_in(week(it))) == [0, 2, 1] and rota.usual_in(week(1)) == 0
+  expect may_set_rota("ann", was, rota) and not may_set_rota(each("ann", "flo"), was, rota.usual())
 }
 
 test "a customer can't change their run in any other way, or their name or payments" {

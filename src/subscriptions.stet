@@ -72,6 +72,7 @@ fn details(db: State, user: User, now: Moment, opened: Opened) -> Details {
   paused = run.paused.keys().filter(week => week >= may_move_from and not run.away.has(week))
   trips = run.trips.keys().filter(trip => trip.through >= today.date())
   joins = run.rota.former.last_where(it => it.round != run.rota.round)?.until else 0
+  usual = today.almanac.calendar(run.rota.usual())
   next = timeline.next_bouquet(slots)
   Details {
     id: opened.id,
@@ -79,7 +80,7 @@ fn details(db: State, user: User, now: Moment, opened: Opened) -> Details {
     delivery,
     payments,
     round: run.rota.round,
-    round_starts: if joins > today.upcoming_week() { today.delivery_date(joins) } else { none },
+    round_starts: if joins > usual.upcoming_week() { usual.delivery_date(joins) } else { none },
     timing: timing_of(opened, closed),
     balance: balance_of(opened),
     may_manage: access.is_florist(user),

@@ -6,8 +6,14 @@ import ./run { Run }
 // An `unmarked` bouquet's day has passed, and the florist hasn't yet said what became of it.
 pub type Status = delivered | scheduled | unmarked | missed | closed | paused
 
-// `number` says which bouquet of the run this is, if the week has one.
-pub data Slot { key week: Week, date: Date, status: Status, number: Int?, is_past: Bool }
+pub data Slot {
+  key week: Week,
+  date: Date,
+  status: Status,
+  number: Int?,  // Which bouquet of the run this is, if the week has one.
+  is_past: Bool,
+  is_changed: Bool,  // Whether it goes by another round than the run's usual one.
+}
 
 // Lists the run's weeks in order. Pauses and closures after its last bouquet are left out.
 pub fn slots(run: Run, closed: Set<Week>, today: Calendar) -> List<Slot> {
@@ -46,6 +52,7 @@ pub fn slots(run: Run, closed: Set<Week>, today: Calendar) -> List<Slot> {
     status: status_of(run, closed, today, week),
     number: bouquets.find(week).map(index => index + 1),
     is_past: week < today.upcoming_week(),
+    is_changed: run.rota.changed.has(week),
   })
 }
 

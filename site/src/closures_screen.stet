@@ -137,7 +137,11 @@ view PlannedList(planned: [Planned], all_rounds: [Choice], on.reopen: Reopening)
           <button
             class="small"
             aria-label="Reopen {days}"
-            on.click={on.reopen(Reopening { span: closure.weeks.span, days: words.days(closure.whole_weeks), rounds: only })}
+            on.click={on.reopen(Reopening {
+              span: closure.weeks.span,
+              days: words.days(closure.whole_weeks),
+              rounds: only,
+            })}
           >
             "Reopen"
           </button>
@@ -190,11 +194,7 @@ view CloseDialog(first: Week, choices: [WeekCount], all_rounds: [Choice], on.clo
           for index, choice in choices {
             days = words.day_range(first_day(choices[0]), last_day(choice))
             <option value="{choice.week}">
-              if index == 0 {
-                "{days} only"
-              } else {
-                "{days} ({index + 1} weeks)"
-              }
+              if index == 0 { "{days} only" } else { "{days} ({index + 1} weeks)" }
             </option>
           }
         </select>
