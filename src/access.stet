@@ -98,7 +98,7 @@ pub fn all(db: State, staff: Staff) -> List<Opened> {
   db.subscriptions.all().to_list().filter_map(((id, stored)) => open(florist, id, stored))
 }
 
-// Returns the first week that the user may pause or resume. The cutoff doesn't bind a florist.
+// Returns the first week that the user may still change. The cutoff doesn't bind a florist.
 pub fn earliest_week(user: User, today: Calendar) -> Week {
   if is_florist(user) { today.upcoming_week() } else { today.first_open_week() }
 }
@@ -115,8 +115,15 @@ pub fn check_may_move(user: User, today: Calendar, span: Span) {
   }
 
   deadlines.check_upcoming(today, span)
-  if span.first < earliest_week(user, today) {
-    day = deadlines.day_text(today.delivery_date(span.first))
+  check_in_time(user, today, span.first)
+}
+
+pub fn check_in_time(user: User, today: Calendar, week: Week) {
+  claim succeeds == (week >= earliest_week(user, today))
+
+  deadlines.check_not_past(today, week)
+  if week < earliest_week(user, today) {
+    day = deadlines.day_text(today.delivery_date(week))
     fail calls.invalid("The cutoff for {day} has passed, so only the shop can change that week.")
   }
 }

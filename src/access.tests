@@ -7,12 +7,13 @@ import ./account { joined, signed_in }
 import ./amendments
 import ./calendar { date, week, weeks }
 import ./closures
+import ./day_changes { DayChoice, change_day }
 import ./deliveries { marking }
 import ./main { play }
 import ./pauses
 import ./people { invited }
 import ./roster
-import ./rounds { offices, set_rounds, tuesdays }
+import ./rounds { fridays, offices, set_rounds, tuesdays }
 import ./sales { customer_named, sell, selling }
 import ./state { Round }
 import ./subscriptions { Balance, Timing }
@@ -55,6 +56,7 @@ test "only florists can tell a customer's email address, or where and when their
         _ = outsider.post_call(Server.pauses.pause(id, weeks(1, 2)))
         _ = outsider.post_call(Server.pauses.resume(id, weeks(1, 2)))
         _ = outsider.post_call(Server.switches.plan(id, tuesdays))
+        _ = outsider.post_call(Server.day_changes.choices(id, week(2)))
       }
     }
 
@@ -101,9 +103,12 @@ fn try_florists_changes(customer: TestClient, id: Str) {
   timing = Seen.of(Timing { id, rhythm: :weekly, next_week: week(0) })
   ann = customer_named("ann")
   switching = Seen.of(SwitchPlan { id, round: 0, starts: date("2027-03-05"), dates: [] })
+  friday = DayChoice { id, week: week(1), round: 0, date: date("2027-03-12"), is_usual: true }
   for outsider in [copy customer, anonymous()] {
     _ = outsider.post_call(Server.switches.plan(id, 0))
     _ = outsider.post_call(Server.switches.switch_round(switching))
+    _ = outsider.post_call(Server.day_changes.choices(id, week(1)))
+    _ = outsider.post_call(Server.day_changes.change(Seen.of(friday)))
     _ = outsider.post_call(Server.amendments.delete(Seen.of(Balance {
       id,
       bought: 12,
@@ -144,6 +149,7 @@ fn set_up_users(name: Str) -> Customer {
   user.send(Server.pauses.cancel_trip(id, in_march(13, 14)))
   set_rounds([Round {}, offices])
   switch_to(user, id, tuesdays)
+  change_day(user, id, 6, fridays)
   Customer {
     people: [user],
     staff: [copy admin, copy clerk],  // They may see every user's data.

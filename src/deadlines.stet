@@ -13,12 +13,15 @@ fn too_far() -> CallError {
   calls.invalid("That's more than {years_ahead} years away. Check the year.")
 }
 
+pub fn check_not_past(today: Calendar, week: Week) {
+  if week < today.upcoming_week() {
+    fail calls.invalid("{day_text(today.delivery_date(week))} has already passed.")
+  }
+}
+
 // Refuses weeks whose delivery day has passed, or is years away.
 pub fn check_upcoming(today: Calendar, span: Span) {
-  if span.first < today.upcoming_week() {
-    fail calls.invalid("{day_text(today.delivery_date(span.first))} has already passed.")
-  }
-
+  check_not_past(today, span.first)
   if span.last > today.upcoming_week() + 52 * years_ahead { fail too_far() }
 }
 

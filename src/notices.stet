@@ -54,9 +54,9 @@ fn days_due(run: Run, closures: Closures, almanac: Almanac) -> List<Date> {
   run.schedule(closures.weeks(run.rota)).map(week => today.delivery_date(week))
 }
 
-// The names of those who couldn't be mailed about this florist's latest reopening, settings or
-// switch. The change can't return them itself, since a form that edits the settings has to get
-// those back.
+// The names of those who couldn't be mailed about this florist's latest reopening, settings,
+// switch or change of day. The change can't return them itself, since a form that edits the
+// settings has to get those back.
 export query unmailed(staff: Staff, db: State) -> List<Text> {
   ids = (db.unmailed.get(staff.id) else []).filter(id => db.subscriptions.has(id))
   ids.map(id => access.subscription(db, User.of_staff(staff), id).subscription.customer.name)

@@ -2,6 +2,8 @@
 // exists. None of this file runs.
 import time { Date }
 import server/backend { Now, User }
+import ./calendar { Week }
+import ./day_changes
 import ./pauses
 import ./roles { Role }
 import ./rota { RoundId }
@@ -10,13 +12,18 @@ import ./subscriptions
 import ./switches
 
 // The queries that take a subscription's id from a customer. Add a case for each new one.
-pub type Question = details | trip(from: Date, through: Date) | other_round(RoundId)
+pub type Question =
+  | details
+  | trip(from: Date, through: Date)
+  | other_round(RoundId)
+  | other_days(Week)
 
 fn ask(question: Question, user: User, db: State, now: Now, id: Text) {
   match question {
     :details => _ = subscriptions.one(user, db, now, id)
     :trip(from, through) => _ = pauses.plan_trip(user, db, now, id, from, through)
     :other_round(round) => _ = switches.plan(user, db, now, id, round)
+    :other_days(week) => _ = day_changes.choices(user, db, now, id, week)
   }
 }
 

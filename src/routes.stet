@@ -7,6 +7,7 @@ import ./amendments
 import ./board
 import ./closures
 import ./customers
+import ./day_changes
 import ./deliveries
 import ./notice_mail
 import ./notices
@@ -34,6 +35,7 @@ pub fn add(edit router: backend.Router) {
   board.add_routes(edit router)
   closures.add_routes(edit router)
   customers.add_routes(edit router)
+  day_changes.add_routes(edit router)
   deliveries.add_routes(edit router)
   notices.add_routes(edit router)
   pauses.add_routes(edit router)

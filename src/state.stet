@@ -163,8 +163,8 @@ pub type State {
   pub subscriptions: store.Table<Text, Private<Subscription>, store.InMemory, SubscriptionIndexes> =
     store.Table(),
 
-  // By florist: the subscriptions that their latest reopening, settings or switch couldn't send a
-  // notice to.
+  // By florist: the subscriptions that their latest reopening, settings, switch or change of day
+  // couldn't send a notice to.
   pub unmailed: store.Table<Text, List<Text>> = store.Table(),
 }
 

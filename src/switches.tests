@@ -159,7 +159,7 @@ test "a florist's switch gives a late renewal the week that's open on its new ro
 
 // Ann's only bouquet is on Sunday, March 7, whose own cutoff is the day before. After that she's on
 // Mondays, and the cutoff for March 8 is on Wednesday, March 3. Returns her subscription.
-fn sunday_then_monday() -> Text {
+pub fn sunday_then_monday() -> Text {
   set_rounds([
     Round { timetable: Timetable { delivery_day: :sunday, cutoff_day: :saturday } },
     Round { timetable: Timetable { delivery_day: :monday, cutoff_day: :wednesday } },

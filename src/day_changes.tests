@@ -1,0 +1,262 @@
+import calls { ExportCall }
+import tasks
+import server/scenarios { TestClient, checkpoint, kill, start, wait }
+import ./account { joined, signed_in }
+import ./board { lists }
+import ./calendar { Timetable, date, week, weeks }
+import ./closures
+import ./deliveries { Mark, marking }
+import ./diary { date_of }
+import ./main { play }
+import ./notices { mails_to }
+import ./pauses
+import ./roster
+import ./rounds { fridays, mailed, offices, offices_on, set_rounds, tuesdays, two_rounds }
+import ./sales { seen, sell }
+import ./state { Round }
+import ./subscriptions { dates }
+import ./switches { sunday_then_monday, switch_to }
+import ./trips { enter, in_march }
+
+with scenarios
+
+const thursdays: RoundId = 2
+
+const unoffered_thursdays = Round {
+  timetable: Timetable { delivery_day: :thursday, cutoff_day: :monday, cutoff_hour: 12 },
+  is_offered: false,
+}
+
+// Chooses one of the days that are listed.
+pub fn change_day(client: TestClient, id: Str, number: Int, round: RoundId) {
+  listed = client.send(Server.day_changes.choices(id, week(number)))
+  choice = listed.first_where(it => it.round == round) else panic("that day isn't listed")
+  client.send(Server.day_changes.change(Seen.of(choice)))
+}
+
+// Asks for this day of March, whether or not it's listed.
+fn changing(id: Str, day: Int, round: RoundId) -> ExportCall<()> {
+  choice = DayChoice {
+    id,
+    week: week((day - 1) / 7),
+    round,
+    date: date_of(day - 1),
+    is_usual: false,
+  }
+
+  Server.day_changes.change(Seen.of(choice))
+}
+
+fn refusal(client: TestClient, call: ExportCall<()>) -> Text {
+  client.send(call) catch e { return e.message }
+  "It was accepted."
+}
+
+fn other_days(client: TestClient, id: Str, number: Int) -> List<Text> {
+  client.send(Server.day_changes.choices(id, week(number))).map(it => deadlines.day_text(it.date))
+}
+
+fn changed_days(client: TestClient, id: Str) -> List<Text> {
+  slots = client.send(Server.subscriptions.one(id)).slots
+  slots.filter(it => it.is_changed).map(it => deadlines.day_text(it.date))
+}
+
+fn counts(number: Int) -> List<Int> {
+  signed_in("admin").send(Server.board.outlook()).coming[number].rounds.map(it => it.count)
+}
+
+test "a customer changes one of their own days, and changes it back" {
+  play(() => {
+    ((hers, his, _), ann, since) = (two_rounds(), signed_in("ann"), checkpoint())
+    change_day(ann, hers, 2, tuesdays)
+    expect dates(ann, hers) == ["March 5", "March 12", "March 16", "March 26"]
+    expect changed_days(ann, hers) == ["March 16"] and counts(2) == [2, 1]
+    expect signed_in("admin").send(Server.roster.all())[0].round is :friday
+
+    change_day(ann, hers, 2, fridays)
+    expect dates(ann, hers) == ["March 5", "March 12", "March 19", "March 26"]
+    expect changed_days(ann, hers).is_empty() and counts(2) == [1, 2]
+    expect mailed(since).is_empty()
+
+    expect ann.send(Server.day_changes.choices(his, week(2))) fails e and e.kind is :not_found
+    expect ann.send(changing(his, 19, fridays)) fails e and e.kind is :not_found
+  })
+}
+
+test "a florist's change is mailed, and a renewal comes on the usual day" {
+  play(() => {
+    ((_, his, _), florist, since) = (two_rounds(), signed_in("admin"), checkpoint())
+    change_day(florist, his, 3, fridays)
+    expect dates(florist, his) == ["March 2", "March 9", "March 16", "March 26"]
+    expect mails_to("bo", since)[0]
+      .contains("on Friday, March 26, 2027, and your run ends on Friday, March 26, 2027.")
+    florist.send(Server.sales.renew(seen(florist, his), 2, ""))
+    expect dates(florist, his)[3..] == ["March 26", "March 30", "April 6"]
+    expect mailed(since) == ["bo"]
+  })
+}
+
+test "a changed day survives a pause, a restart and a resumption" {
+  play(() => {
+    ((hers, _, _), ann) = (two_rounds(), signed_in("ann"))
+    change_day(ann, hers, 2, tuesdays)
+    ann.send(Server.pauses.pause(hers, weeks(2, 2)))
+    expect dates(ann, hers) == ["March 5", "March 12", "March 26", "April 2"]
+    kill()
+    start([])
+    ann.send(Server.pauses.resume(hers, weeks(2, 2)))
+    expect dates(ann, hers) == ["March 5", "March 12", "March 16", "March 26"]
+  })
+}
+
+test "it stays with its week while the run doesn't reach that far" {
+  play(() => {
+    ((hers, _, _), ann) = (two_rounds(), signed_in("ann"))
+    ann.send(Server.pauses.pause(hers, weeks(1, 1)))
+    change_day(ann, hers, 4, tuesdays)
+    ann.send(Server.pauses.resume(hers, weeks(1, 1)))
+    expect dates(ann, hers) == ["March 5", "March 12", "March 19", "March 26"]
+    ann.send(Server.pauses.pause(hers, weeks(1, 2)))
+    expect dates(ann, hers) == ["March 5", "March 26", "March 30", "April 9"]
+  })
+}
+
+test "closures go by the chosen round" {
+  play(() => {
+    ((hers, _, cys), florist) = (two_rounds(), signed_in("admin"))
+    change_day(signed_in("ann"), hers, 2, tuesdays)
+    florist.send(Server.closures.close(weeks(2, 2), "", rounds: [fridays]))
+    expect dates(florist, hers) == ["March 5", "March 12", "March 16", "March 26"]
+    expect dates(florist, cys) == ["March 5", "March 12", "March 26", "April 2"]
+    expect refusal(florist, changing(hers, 19, fridays)) == "The shop is closed on March 19."
+    florist.send(Server.closures.close(weeks(2, 2), "", rounds: [tuesdays]))
+    expect dates(florist, hers) == ["March 5", "March 12", "March 26", "April 2"]
+  })
+}
+
+test "so do trips" {
+  play(() => {
+    ((hers, _, _), ann) = (two_rounds(), signed_in("ann"))
+    change_day(ann, hers, 2, tuesdays)
+    enter(ann, hers, in_march(18, 20))
+    expect dates(ann, hers) == ["March 5", "March 12", "March 16", "March 26"]
+    expect other_days(ann, hers, 2).is_empty()
+    for client in [copy ann, signed_in("admin")] {
+      expect refusal(client, changing(hers, 19, fridays)) == "March 19 is during a trip."
+    }
+
+    enter(ann, hers, in_march(15, 17))
+    expect dates(ann, hers) == ["March 5", "March 12", "March 26", "April 2"]
+  })
+}
+
+test "so do new settings, which refuse a choice that was listed before them" {
+  play(() => {
+    ((hers, _, _), ann, since) = (two_rounds(), signed_in("ann"), checkpoint())
+    change_day(ann, hers, 2, tuesdays)
+    set_rounds([Round {}, offices_on(:wednesday)])
+    expect ann.send(changing(hers, 23, tuesdays)) fails e and e.code == "changed_elsewhere"
+    expect dates(ann, hers) == ["March 5", "March 12", "March 17", "March 26"]
+    expect mailed(since) == ["ann", "bo"]
+  })
+}
+
+test "only a florist can choose a round that isn't offered, and a later switch replaces it" {
+  play(() => {
+    ((hers, _, _), ann, florist) = (two_rounds(), signed_in("ann"), signed_in("admin"))
+    set_rounds([Round {}, offices, unoffered_thursdays])
+    expect other_days(ann, hers, 2) == ["March 16"]
+    expect other_days(florist, hers, 2) == ["March 16", "March 18"]
+    expect refusal(ann, changing(hers, 18, thursdays)) == "The shop isn't offering that round."
+    expect refusal(florist, changing(hers, 18, 3)) == "There's no such round."
+    change_day(florist, hers, 2, thursdays)
+    expect dates(ann, hers) == ["March 5", "March 12", "March 18", "March 26"]
+    switch_to(ann, hers, tuesdays)
+    expect dates(ann, hers) == ["March 5", "March 9", "March 16", "March 23"]
+    expect changed_days(ann, hers).is_empty()
+  })
+}
+
+test "a customer can go back to the round that they're usually on that week, offered or not" {
+  play(() => {
+    ((hers, _, _), ann) = (two_rounds(), signed_in("ann"))
+    wait(5 * 24h + 4h)  // It's too late to join March 9, so her switch starts on March 16.
+    switch_to(ann, hers, tuesdays)
+    set_rounds([Round { is_offered: false }, offices, offices_on(:sunday)])
+    change_day(ann, hers, 1, 2)
+    expect other_days(ann, hers, 1) == ["March 12"] and other_days(ann, hers, 2) == ["March 21"]
+    change_day(ann, hers, 1, fridays)
+    change_day(ann, hers, 2, 2)
+    expect dates(ann, hers) == ["March 5", "March 12", "March 21", "March 23"]
+    shown = ann.send(Server.subscriptions.one(hers))
+    expect shown.round == tuesdays and shown.round_starts == date("2027-03-16")
+  })
+}
+
+test "both cutoffs bind a customer, and both days a florist" {
+  play(() => {
+    ((hers, his, cys), florist) = (two_rounds(), signed_in("admin"))
+    too_late = "The cutoff for March 2 has passed, so only the shop can change that week."
+    expect refusal(signed_in("ann"), changing(hers, 2, tuesdays)) == too_late
+    expect refusal(signed_in("bo"), changing(his, 5, fridays)) == too_late
+    change_day(florist, hers, 0, tuesdays)
+    wait(2 * 24h)
+    for call in [changing(his, 5, fridays), changing(cys, 2, tuesdays)] {
+      expect refusal(florist, call) == "March 2 has already passed."
+    }
+
+    expect lists(florist) == ["2027-03-02: ann bo", "2027-03-05: cy"]
+  })
+}
+
+test "only a bouquet that's still to come can be changed, however far ahead" {
+  outcome = each(Mark.delivered, Mark.missed)
+  play(() => {
+    ((hers, _, _), florist) = (two_rounds(), signed_in("admin"))
+    florist.send(marking(hers, 0, outcome))
+    florist.send(Server.pauses.pause(hers, weeks(1, 260)))
+    expect refusal(florist, changing(hers, 2, tuesdays))
+      == "The bouquet for March 5 has already been marked."
+    expect refusal(florist, changing(hers, 9, tuesdays))
+      == "There's no bouquet scheduled for March 12."
+    change_day(signed_in("ann"), hers, 262, tuesdays)
+    expect changed_days(florist, hers) == ["March 9"]  // In 2032.
+  })
+}
+
+test "a trip takes over the week before, if a florist's change puts its cutoff ahead again" {
+  play(() => {
+    (id, ann, florist) = (sunday_then_monday(), signed_in("ann"), signed_in("admin"))
+    florist.send(Server.closures.close(weeks(0, 0), ""))
+    wait(3 * 24h)
+    expect ann.send(Server.pauses.add_trip(id, in_march(7, 7))) == [date("2027-03-07")]
+    change_day(florist, id, 1, 0)
+
+    // A week that it's too late to resume stays paused, but only if the trip had taken it.
+    wait(3 * 24h)
+    ann.send(Server.pauses.cancel_trip(id, in_march(7, 7)))
+    florist.send(Server.closures.reopen(weeks(0, 0)))
+    expect dates(ann, id) == ["March 14"]
+  })
+}
+
+test "a change that races a closure and a trip never leaves a bouquet on that day" {
+  play(() => {
+    ((hers, _, _), ann, florist) = (two_rounds(), signed_in("ann"), signed_in("admin"))
+    simulate(only: [], () => {
+      replies = tasks.map_index(3, turn => match turn {
+        0 => ann.post_call(changing(hers, 16, tuesdays))
+        1 => ann.post_call(Server.pauses.add_trip(hers, in_march(15, 17)))
+        else => florist.post_call(Server.closures.close(weeks(2, 2), "", rounds: [tuesdays]))
+      })
+
+      expect replies[1].status() == 200 and replies[2].status() == 200
+      expect dates(ann, hers).join(", ")
+        == if replies[0].status() == 200 {
+          "March 5, March 12, March 26, April 2"
+        } else {
+          "March 5, March 12, March 19, March 26"
+        }
+    })
+  })
+}
