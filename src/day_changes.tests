@@ -1,5 +1,6 @@
 import calls { ExportCall }
 import tasks
+import test_tabs { css }
 import server/scenarios { TestClient, checkpoint, kill, start, wait }
 import ./account { joined, signed_in }
 import ./board { lists }
@@ -7,14 +8,14 @@ import ./calendar { Timetable, date, week, weeks }
 import ./closures
 import ./deliveries { Mark, marking }
 import ./diary { date_of }
-import ./main { play }
+import ./main { play, restart_with_mail }
 import ./notices { mails_to }
 import ./pauses
 import ./roster
 import ./rounds { fridays, mailed, offices, offices_on, set_rounds, tuesdays, two_rounds }
 import ./sales { seen, sell }
 import ./state { Round }
-import ./subscriptions { dates }
+import ./subscriptions { dates, tiles }
 import ./switches { sunday_then_monday, switch_to }
 import ./trips { enter, in_march }
 
@@ -258,5 +259,83 @@ test "a change that races a closure and a trip never leaves a bouquet on that da
           "March 5, March 12, March 19, March 26"
         }
     })
+  })
+}
+
+// ## Through the page
+
+test "a customer chooses a day by its date, sees it as changed, and takes it back" with test_tabs {
+  play(() => {
+    _ = two_rounds()
+    set_rounds([Round {}, offices, unoffered_thursdays, offices_on(:monday)])
+    tab = signed_in("ann").open_tab("/")
+    tab.click("Change day for Mar 5")
+    expect tab.is_visible("The bouquet for Friday, Mar 5 can't go out on any other day that week.")
+    tab.click("Cancel")
+
+    tab.click("Change day for Mar 19")
+    expect tab.texts(css("dialog .day")) == ["Monday, Mar 15", "Tuesday, Mar 16"]
+    tab.click("Tuesday, Mar 16")
+    expect tab.count(css("dialog .day")) == 0
+    expect tab.is_visible("That bouquet now comes on Tuesday, Mar 16.")
+    expect tiles(tab)
+      == ["Mar 5: Bouquet 1", "Mar 12: Bouquet 2", "Mar 16: Bouquet 3", "Mar 26: Bouquet 4"]
+    expect tab.texts(css(".slot .changed")) == ["Changed to Tuesday"]
+    expect tab.has_text(css(".slot:nth-child(3)"), "Changed to Tuesday")
+    expect tab.texts(css(".eyebrow")) == ["Every week · Fridays"]
+
+    tab.click("Change day for Mar 16")
+    expect tab.texts(css("dialog .day")) == ["Monday, Mar 15", "Friday, Mar 19 (usual day)"]
+    tab.click("Friday, Mar 19 (usual day)")
+    expect tiles(tab)[2] == "Mar 19: Bouquet 3" and tab.count(css(".slot .changed")) == 0
+  })
+}
+
+test "a florist changes a day, hears if that can't be mailed, and marks it with its new round"
+    with test_tabs {
+  play(() => {
+    (_, his, _) = two_rounds()
+    restart_with_mail(false)
+    florist = signed_in("admin")
+    page = florist.open_tab("/subscriptions/{his}")
+    page.click("Change day for Mar 23")
+    page.click("Friday, Mar 26")
+    expect page.screen().contains("please tell them yourself: bo.")
+    expect page.count(css("dialog .day")) == 0 and not page.is_visible("Cancel")
+    page.close()
+
+    wait(25 * 24h)
+    tab = florist.open_tab("/week")
+    expect tab.has_text(css("#round-0 li:nth-child(2)"), "Changed to Friday")
+    tab.click("Mark all delivered for Friday, Mar 26")
+    tab.click("Mark them")
+    expect lists(florist) == ["2027-03-23: ", "2027-03-26: ann bo cy"]
+    expect tab.texts(css("#round-0 .status")) == ["Delivered", "Delivered", "Delivered"]
+  })
+}
+
+test "a customer whose cutoff passes while they're choosing is told why" with test_tabs {
+  play(() => {
+    (hers, _, _) = two_rounds()
+    wait(5 * 24h + 2h + 58m)
+    tab = signed_in("ann").open_tab("/")
+    tab.click("Change day for Mar 12")
+    wait(2m)
+    tab.click("Tuesday, Mar 9")
+    expect tab.screen().contains("The cutoff for March 9 has passed")
+    expect dates(signed_in("ann"), hers) == ["March 5", "March 12", "March 19", "March 26"]
+  })
+}
+
+test "“Change day” is only beside “Pause”, and only with several rounds" with test_tabs {
+  play(() => {
+    (ann, id) = (joined("ann"), sell("ann", 2))
+    ann.send(Server.pauses.pause(id, weeks(1, 1)))
+    wait(2 * 24h)
+    tab = ann.open_tab("/")
+    expect tab.texts(css(".slot button")) == ["Resume", "Pause"]
+    set_rounds([Round {}, offices])
+    tab.reload()
+    expect tab.texts(css(".slot button")) == ["Resume", "Pause", "Change day"]
   })
 }

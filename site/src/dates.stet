@@ -1,10 +1,11 @@
 // A subscription's weeks, with a tile for each.
 import icons { Icon }
-import ../../src/calendar { Span }
+import ../../src/calendar { Span, Week }
 import ../../src/pauses
 import ../../src/state { Shop }
 import ../../src/subscriptions { Details }
 import ../../src/timeline { Slot, Status }
+import ./day_dialog { DayDialog }
 import ./rounds { Choice }
 import ./switch_dialog { SwitchDialog }
 import ./trip_dialog { TripDialog }
@@ -16,6 +17,7 @@ const past_weeks_shown = 6
 pub view Dates(details: Details, settings: Shop) {
   var shows_all = false
   var is_planning_trip = false
+  var changing_day: Week? = none
   var switch_among: List<Choice>? = none  // These stay as they were while the dialog is open.
   live other_rounds = switch_dialog.choices_for(details, settings)
   live past = details.slots.find_where(slot => slot.status is :unmarked or not slot.is_past)
@@ -44,6 +46,9 @@ pub view Dates(details: Details, settings: Shop) {
     if @is_planning_trip {
       <TripDialog id={details.id} on.close={@is_planning_trip = false}/>
     }
+    if @changing_day is some(week) {
+      <DayDialog details={details} week={week} on.close={@changing_day = none}/>
+    }
     if @folded > 0 {
       <p>
         <button class="link" on.click={@shows_all = true}>
@@ -51,10 +56,21 @@ pub view Dates(details: Details, settings: Shop) {
         </button>
       </p>
     }
-    <ol class="slots">
+    <ol class="slots" class.roomy={settings.rounds.size > 1}>
       for slot in details.slots[@folded..] {
         <SlotTile slot={slot}>
           <PauseButton details={details} slot={slot}/>
+          if settings.rounds.size > 1
+              and slot.status is :scheduled
+              and slot.week >= details.may_move_from {
+            <button
+              class="small"
+              aria-label="Change day for {words.day(slot.date)}"
+              on.click={@changing_day = slot.week}
+            >
+              "Change day"
+            </button>
+          }
           if details.may_manage and slot.status is :unmarked {
             <a class="button small" href="/week?of={slot.date}">"Mark it"</a>
           }
@@ -68,6 +84,9 @@ view SlotTile(slot: Slot, children: view()) {
   <li class="slot is-{slot.status.name}">
     <StatusIcon status={slot.status}/>
     <h3>{words.day(slot.date)}</h3>
+    if slot.is_changed {
+      <span class="changed">{words.changed_day(slot.date)}</span>
+    }
     <p>{caption(slot)}</p>
     <footer>children()</footer>
   </li>

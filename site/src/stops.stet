@@ -95,6 +95,9 @@ view StopRow(stop: Stop, day: Date, may_mark: Bool) {
             <span class="badge">"{number} of {stop.bought}"</span>
           }
         }
+        if stop.slot.is_changed {
+          <span class="badge">{words.changed_day(stop.slot.date)}</span>
+        }
         if stop.slot.date != day {
           <span class="badge">{words.long_day(stop.slot.date)}</span>
         }

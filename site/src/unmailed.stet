@@ -3,8 +3,8 @@ import locale
 import widgets/toasts
 import ../../src/notices
 
-// Call this after a reopening, new settings or a switch. The warning stays while they look up each
-// number.
+// Call this after a reopening, new settings, a switch or a change of day. The warning stays while
+// they look up each number.
 pub fn warn() {
   var names = await Server.notices.unmailed()
   if names.is_empty() { return }

@@ -16,6 +16,8 @@ pub fn day_range(from: Date, through: Date) -> Text {
   if from == through { day(from) } else { "{day(from)} – {day(through)}" }
 }
 
+pub fn changed_day(date: Date) -> Text { "Changed to {locale.date(date, :weekday)}" }
+
 pub fn date_or_dash(date: Date?) -> Text { date.map(it => locale.date(it)) else "–" }
 
 pub fn days(weeks: DatedSpan) -> Text { date_range(weeks.from, weeks.through) }

@@ -1,0 +1,1 @@
+.day { width: 100% }

@@ -1,0 +1,52 @@
+// Sends one bouquet on another day of its week.
+import calls
+import widgets/dialog
+import widgets/toasts
+import ../../src/calendar { Week }
+import ../../src/day_changes { DayChoice }
+import ../../src/subscriptions { Details }
+import ./unmailed
+import ./words
+
+pub view DayDialog(details: Details, week: Week, on.close) {
+  live choices = Server.day_changes.choices(details.id, week)
+  live slot = details.slots.first_where(it => it.week == week)
+
+  <dialog.Dialog aria-label="Change day" on.close={on.close()}>
+    <div class="stack">
+      <h2>"Change day"</h2>
+      if @choices.failure is some(refusal) {
+        <p class="alert warning" role="status">{refusal.message}</p>
+      } else if @choices is some(days) and @slot is some(slot) {
+        day = words.long_day(slot.date)
+        if days.is_empty() {
+          <p class="alert" role="status">
+            "The bouquet for {day} can't go out on any other day that week."
+          </p>
+        } else {
+          <p class="muted">"Choose another day for the bouquet on {day}. No other date changes."</p>
+        }
+        for choice in days {
+          <DayButton choice={choice} is_florist={details.may_manage} on.done={on.close()}/>
+        }
+      }
+      <footer class="row"><button class="end" on.click={on.close()}>"Cancel"</button></footer>
+    </div>
+  </dialog.Dialog>
+}
+
+view DayButton(choice: DayChoice, is_florist: Bool, on.done) {
+  live decision = calls.deciding_on(choice)
+
+  <button
+    class="day"
+    on.click={
+      await Server.day_changes.change(@decision.seen)
+      toasts.show("That bouquet now comes on {words.long_day(choice.date)}.", kind: :success)
+      if is_florist { await unmailed.warn() }
+      await on.done()
+    }
+  >
+    {words.long_day(choice.date)} if choice.is_usual { " (usual day)" }
+  </button>
+}
