@@ -31,7 +31,8 @@ pub data Card {
   bought: Int = 0,
   first: Int,
   weeks_apart: Int,
-  rounds: List<Int>,  // By week.
+  usual_rounds: List<Int>,  // By week.
+  other_rounds: Map<Int, Int> = Map(),  // For the weeks whose day was changed.
   due: List<Int> = [],
   delivered: Map<Int, Date> = Map(),
   missed: Map<Int, Date> = Map(),
@@ -93,7 +94,9 @@ pub fn Diary.is_over(self, round: Int, week: Int) -> Bool { @delivery_day(round,
 
 // ## One subscription's weeks
 
-pub fn Diary.round_of(self, at: Int, week: Int) -> Int { @cards[at].rounds[max(week, 0)] }
+pub fn Diary.round_of(self, at: Int, week: Int) -> Int {
+  @cards[at].other_rounds.get(week) else @cards[at].usual_rounds[max(week, 0)]
+}
 
 fn Diary.day_of(self, at: Int, week: Int) -> Int { @delivery_day(@round_of(at, week), week) }
 
@@ -179,7 +182,7 @@ fn Diary.hand_over_to_trips(edit self, at: Int, had: [Int], from: Int = 0) {
 
 pub fn Diary.sell(edit self, bouquets: Int, weeks_apart: Int, first: Int, round: Int) -> Bool {
   at = @cards.size
-  @cards.push(Card { bought: bouquets, first, weeks_apart, rounds: List.filled(200, round) })
+  @cards.push(Card { bought: bouquets, first, weeks_apart, usual_rounds: List.filled(200, round) })
   for _ in 0..bouquets { @write_in(at) }
 
   not @has_passed(at, first)
@@ -437,14 +440,36 @@ pub fn Diary.switch_round(edit self, at: Int, round: Int, is_florist: Bool) -> B
       or card.missed.has(week)
   })
 
-  for week in (staying.last() else -1) + 1..card.rounds.size { @cards[at].rounds[week] = round }
+  for week in (staying.last() else -1) + 1..card.usual_rounds.size {
+    @cards[at].usual_rounds[week] = round
+    _ = @cards[at].other_rounds.swap_remove(week)
+  }
 
   for week in all_weeks {
     if @is_closed(at, week) { @move_to_end(at, week) } else { @bring_back(at, week) }
   }
 
   @go_over_absences(at, was)
-  @give_back_open_turns(at)
-  if is_florist { @hand_over_to_trips(at, card.due) }
+  if is_florist {
+    @give_back_open_turns(at)
+    @hand_over_to_trips(at, card.due)
+  }
+
   is_florist or not @not_offered.has(round)
+}
+
+pub fn Diary.may_change_day(self, at: Int, week: Int, is_florist: Bool) -> Bool {
+  @cards[at].due.has(week) and @may_move(at, [week], is_florist)
+}
+
+pub fn Diary.change_day(edit self, at: Int, week: Int, round: Int, is_florist: Bool) -> Bool {
+  if not @may_change_day(at, week, is_florist) { return false }
+  card = copy @cards[at]
+  is_usual = round == card.usual_rounds[week]
+  @cards[at].other_rounds[week] = round
+  if is_usual { _ = @cards[at].other_rounds.swap_remove(week) }
+  if is_florist { @hand_over_to_trips(at, card.due) }
+  (is_florist or is_usual or not @not_offered.has(round))
+    and not @is_too_late_for(round, week, is_florist)
+    and not (@is_closed(at, week) or @is_absent(at, week))
 }

@@ -10,6 +10,7 @@ import ./amendments
 import ./board
 import ./calendar { Timetable, Weekday, week, weeks }
 import ./closures
+import ./day_changes { DayChoice }
 import ./deliveries { Mark }
 import ./diary { Diary, Place, all_weeks, date_of }
 import ./main { play }
@@ -46,9 +47,12 @@ type Kind =
   | refund
   | reschedule
   | switch_round
+  | change_day
 
-// Deliveries come up more often, so that runs end and are taken up again, and so do switches.
-const kinds: List<Kind> = Kind.all + [Kind.deliver, :deliver, :deliver, :switch_round]
+// Deliveries come up more often, so that runs end and are taken up again, and so do changes of
+// round.
+const kinds: List<Kind> = Kind.all
+  + [Kind.deliver, :deliver, :deliver, :switch_round, :change_day, :change_day, :change_day]
 
 fn pick<T: Copy>(edit rng: Rng, choices: [T]) -> T { copy choices[rng.below(choices.size)] }
 
@@ -75,8 +79,8 @@ fn draw_delay(edit rng: Rng, diary: Diary) -> Duration {
 }
 
 // `at` is the subscription, and `batch` has all those that a mark is for. `count` is a number of
-// weeks or of bouquets, and `days` has a trip's first and last. `round` is a switch's or a mark's,
-// and `rounds` has a closure's.
+// weeks or of bouquets, and `days` has a trip's first and last. `round` is a switch's, a changed
+// day's or a mark's, and `rounds` has a closure's.
 data Step {
   kind: Kind,
   at: Int,
@@ -95,7 +99,7 @@ fn Step.draw(edit rng: Rng, diary: Diary) -> Step {
   (kind, at) = (pick(edit rng, kinds), rng.below(owners.size))
   card = diary.cards[at]
   fitting = match kind {
-    :pause | :close => card.due.filter(it => it >= diary.today() / 7)
+    :pause | :close | :change_day => card.due.filter(it => it >= diary.today() / 7)
     :deliver | :miss => card.due
     :resume => card.paused.keys().sorted().reversed()
     :reopen => Set.of(diary.closed.map(it => it.1)).keys().sorted().reversed()
@@ -123,13 +127,13 @@ fn Step.draw(edit rng: Rng, diary: Diary) -> Step {
       (leaving, leaving + rng.below(pick(edit rng, [4, 40])))
     },
     rhythm: pick(edit rng, Rhythm.all),
-    round: if kind is :switch_round {
+    round: if kind is :switch_round | :change_day {
       pick(edit rng, diary.rounds())
     } else {
       diary.round_of(at, number)
     },
     rounds: if rng.below(2) == 0 { none } else { diary.rounds().filter(_ => rng.below(3) > 0) },
-    actor: if kind is :pause | :resume | :go_away | :stay_home | :switch_round {
+    actor: if kind is :pause | :resume | :go_away | :stay_home | :switch_round | :change_day {
       pick(edit rng, [owners[at], owners[at], "bo", "admin"])
     } else {
       "admin"
@@ -155,7 +159,7 @@ fn Step.owed_instead(self, diary: Diary) -> Date? {
 
 fn Step.write(self, edit diary: Diary) -> Bool {
   (span, is_florist) = (List.filled_by(@count, i => @week + i), @actor == "admin")
-  if not is_florist and @actor != owners[@at] { return false }
+  if not @may_see() { return false }
   match @kind {
     :pause => diary.pause(@at, span, is_florist)
     :resume => diary.resume(@at, span, is_florist)
@@ -173,6 +177,7 @@ fn Step.write(self, edit diary: Diary) -> Bool {
     :refund => diary.refund(@at, @count)
     :reschedule => diary.reschedule(@at, weeks_apart(@rhythm), @week)
     :switch_round => diary.switch_round(@at, @round, is_florist)
+    :change_day => diary.change_day(@at, @week, @round, is_florist)
   }
 }
 
@@ -202,6 +207,34 @@ fn Step.send(self, actor: TestClient, all: [Details], diary: Diary) {
     :reschedule =>
       actor.send(Server.amendments.reschedule(Seen.of(shown.timing), @rhythm, week(@week)))
     :switch_round => switch_to(actor, shown.id, @round)
+    :change_day => {
+      if @may_see() and diary.may_change_day(@at, @week, @actor == "admin") {
+        expect actor.send(Server.day_changes.choices(shown.id, week(@week)))
+          == @other_rounds(diary).map(round => @choice(shown.id, round, diary))
+      }
+
+      actor.send(Server.day_changes.change(Seen.of(@choice(shown.id, @round, diary))))
+    }
+  }
+}
+
+fn Step.may_see(self) -> Bool { @actor == "admin" or @actor == owners[@at] }
+
+// The other rounds that the bouquet could be changed to, in order of day.
+fn Step.other_rounds(self, diary: Diary) -> List<Int> {
+  by_day(diary, @week).filter(round => {
+    var tried = copy diary
+    round != diary.round_of(@at, @week) and Step { ..self, round }.write(edit tried)
+  })
+}
+
+fn Step.choice(self, id: Str, round: Int, diary: Diary) -> DayChoice {
+  DayChoice {
+    id,
+    week: week(@week),
+    round,
+    date: diary.date_of_round(round, @week),
+    is_usual: round == diary.cards[@at].usual_rounds[max(@week, 0)],
   }
 }
 
@@ -247,7 +280,7 @@ fn slots_of(diary: Diary, at: Int) -> List<Slot> {
       status,
       number: if has_bouquet { count } else { none },
       is_past: diary.has_passed(at, number),
-      is_changed: false,
+      is_changed: card.other_rounds.has(number),
     })
   }
 
@@ -385,6 +418,19 @@ fn expect_same_locked_counts(before: Diary, diary: Diary) {
   }
 }
 
+fn expect_only_its_day_moved(step: Step, before: [Details], after: [Details]) {
+  for at, was in before {
+    expect after[at].round == was.round and after[at].round_starts == was.round_starts
+    (had, has) = (was.slots.filter(is_bouquet), after[at].slots.filter(is_bouquet))
+    expect has.map(it => it.week) == had.map(it => it.week)
+    for i, slot in has {
+      expect slot == had[i] or (at == step.at and slot.week == week(step.week))
+    }
+  }
+}
+
+fn is_bouquet(slot: Slot) -> Bool { slot.number is not none }
+
 // ## What the mail should say
 
 fn bouquet_days(diary: Diary, at: Int) -> List<Date> {
@@ -488,9 +534,8 @@ fn take_step(step: Step, people: Map<Text, TestClient>, shown: [Details], edit d
     step.send(people[step.actor], shown, diary)
     diary = written
   } else {
-    may_see = step.actor == "admin" or step.actor == owners[step.at]
     expect step.send(people[step.actor], shown, diary) fails e
-      and e.kind == if may_see { :invalid } else { :not_found }
+      and e.kind == if step.may_see() { :invalid } else { :not_found }
   }
 }
 
@@ -514,9 +559,14 @@ test "through a whole season, the server agrees with a paper diary" {
         expect_notices(since, before, diary)
       } else {
         step = Step.draw(edit rng, diary)
+        earlier = if step.kind is :change_day { some(seen_by_customers(people)) } else { none }
         take_step(step, people, shown, edit diary)
+        if earlier is some(was) {
+          expect_only_its_day_moved(step, was, seen_by_customers(people))
+        }
+
         if step.actor != "admin" { expect_same_locked_counts(before, diary) }
-        if step.kind is :reopen | :switch_round and step.actor == "admin" {
+        if step.kind is :reopen | :switch_round | :change_day and step.actor == "admin" {
           expect_notices(since, before, diary)
         } else {
           expect mails_to("ann", since).is_empty() and mails_to("bo", since).is_empty()
