@@ -109,6 +109,24 @@ try {
   const lists = (await timed("board/week_of", { day: next.date })).rounds;
   assert.deepEqual(lists.map(({ stops }) => stops.length), byDay);
 
+  // Everyone takes the next week's bouquet on the first other day, and ten do so with all the rest.
+  async function changeDay(id, week) {
+    const [seen] = await call("day_changes/choices", { id, week });
+    await call("day_changes/change", { seen });
+  }
+  console.time("1,000 changes of day");
+  for (const id of ids) await changeDay(id, week + 2);
+  console.timeEnd("1,000 changes of day");
+  for (const id of ids.slice(0, 10)) {
+    const { slots } = await call("subscriptions/one", { id });
+    const later = slots.filter((slot) => slot.status === "scheduled" && slot.week > week + 2);
+    for (const slot of later) await changeDay(id, slot.week);
+    const changed = await call("subscriptions/one", { id });
+    assert.equal(changed.slots.filter((slot) => slot.is_changed).length, 102);
+  }
+  const { rounds: afterChanges } = (await timed("board/outlook")).coming[2];
+  assert.deepEqual(afterChanges.map(({ count }) => count), [857, 143, 0, 0, 0, 0, 0]);
+
   const span = { first: week + 1, last: week + 260 };
   await timed("closures/close", { span, reason: "r".repeat(60) });
   await timed("closures/reopen", { span, rounds: [1, 2] });
