@@ -188,6 +188,7 @@ pub fn Calendar.first_open_week(self) -> Week {
 
   // A week whose flowers have already gone out is never open.
   claim result >= @upcoming_week()
+  claim never panics
 
   week = @this_week()
   if not @is_before_cutoff(week + 1) { return week + 2 }

@@ -2,12 +2,14 @@
 import calls { Seen }
 import time { Date }
 import server/backend { Now, Tx, User }
-import ./access
+import ./access { keeps_its_recipient, saved_run, spares_the_others }
 import ./calendar { Almanac, Calendar, Week }
 import ./deadlines
 import ./notices
 import ./rota { RoundId }
+import ./rules
 import ./run { Run }
+import ./run_proofs { same_weeks_are_scheduled }
 import ./shop
 import ./state { Closures, Shop, State }
 
@@ -15,11 +17,36 @@ pub data DayChoice { id: Text, week: Week, key round: RoundId, date: Date, is_us
 
 // Lists the week's other days that this user could send its bouquet on, in order.
 export query choices(user: User, db: State, now: Now, id: Text, week: Week) -> List<DayChoice> {
+  claim if succeeds {
+    saved_run(db, id) is some(saved) and every round: RoundId {
+      (any choice in result { choice.round == round })
+        == (round < db.almanac(now).timetables.size
+          and round != saved.rota.round_in(week)
+          and may_change(
+            user,
+            saved,
+            week,
+            round,
+            db.settings(),
+            db.all_closures(),
+            db.almanac(now),
+          ))
+    }
+  }
+
   run = access.subscription(db, user, id).subscription.run
   (today, closures) = (db.almanac(now), db.all_closures())
   check_may_leave(user, run, week, closures.weeks(run.rota), today.calendar(run.rota))
   var found = List<DayChoice>()
-  for round in today.rounds_by_day(week) {
+  rounds = today.rounds_by_day(week)
+  for done, round in rounds {
+    invariant every other: RoundId {
+      (any choice in found { choice.round == other })
+        == (rounds[..done].has(other)
+          and other != run.rota.round_in(week)
+          and may_join(user, run, week, other, db.settings(), closures, today))
+    }
+
     if round == run.rota.round_in(week) { continue }
     check_may_join(user, run, week, round, db.settings(), closures, today) catch _ { continue }
     found.push(choice_of(id, run, week, round, today))
@@ -30,6 +57,21 @@ export query choices(user: User, db: State, now: Now, id: Text, week: Week) -> L
 
 // `seen` is the day that they chose, which new settings may since have moved.
 export mutation change(user: User, edit db: State, edit tx: Tx, seen: Seen<DayChoice>) {
+  spec choice = seen.value
+  spec days = (old db).almanac((old tx).now)
+  spec closed = (old db).all_closures()
+  claim if succeeds {
+    saved_run(old db, choice.id) is some(was)
+      and saved_run(db, choice.id) is some(saved)
+      and may_change(user, was, choice.week, choice.round, (old db).settings(), closed, days)
+      and is_changed(was, saved, choice.week, choice.round, closed, days)
+      and days.calendar(saved.rota).delivery_date(choice.week) == choice.date
+  }
+
+  claim if succeeds {
+    keeps_its_recipient(old db, db, choice.id) and spares_the_others(old db, db, choice.id)
+  }
+
   DayChoice { id, week, round, .. } = seen.value
   var opened = access.subscription(db, user, id)
   shop.check_has_round(db, round)
@@ -58,21 +100,115 @@ fn changed(
   closures: Closures,
   almanac: Almanac,
 ) -> Run {
+  claim succeeds == may_change(user, saved, week, round, settings, closures, almanac)
+  claim if succeeds { is_changed(saved, result, week, round, closures, almanac) }
+
+  // For the proofs of `State.rules`.
+  claim if succeeds and round < almanac.timetables.size {
+    rules.changes_days_in_time(saved, result.rota, almanac)
+  }
+
+  claim if succeeds and not access.is_florist(user) {
+    rules.changes_only_open_weeks(saved, result, almanac)
+      and rules.joins_only_offered_rounds(saved.rota, result.rota, settings)
+  }
+
   closed = closures.weeks(saved.rota)
   check_may_leave(user, saved, week, closed, almanac.calendar(saved.rota))
   check_may_join(user, saved, week, round, settings, closures, almanac)
   var run = Run { ..saved, rota: saved.rota.with_day(week, round) }
+  today = almanac.calendar(run.rota)
+  spec was = almanac.calendar(saved.rota)
+  prove not saved.is_on_a_trip(today, week)
+  prove run.rota.round_in(week) == round and not saved.is_marked(week)
+  prove today.delivery_date(week) == almanac.of_round(round).delivery_date(week)
+  prove every other: Week {
+    other == week or run.rota.round_in(other) == saved.rota.round_in(other)
+  }
+
+  prove every other: Week {
+    other == week or today.delivery_date(other) == was.delivery_date(other)
+  }
 
   // A florist's change can put the cutoff of the week before ahead again, and a trip may want that.
   if access.is_florist(user) {
-    today = almanac.calendar(run.rota)
     run.honor_trips(closed, today, saved.schedule(closed), today.upcoming_week())
   }
 
+  proof same_weeks_are_scheduled(saved, run, closed, closures.weeks(run.rota))
   run
 }
 
+// The week has a bouquet, and the user is in time for both rounds. The new one is theirs to choose,
+// isn't closed, and has its day outside their trips.
+spec fn may_change(
+  user: User,
+  run: Run,
+  week: Week,
+  round: RoundId,
+  settings: Shop,
+  closures: Closures,
+  almanac: Almanac,
+) -> Bool {
+  may_leave(user, run, week, closures.weeks(run.rota), almanac.calendar(run.rota))
+    and may_join(user, run, week, round, settings, closures, almanac)
+}
+
+spec fn may_leave(user: User, run: Run, week: Week, closed: Set<Week>, today: Calendar) -> Bool {
+  run.schedule(closed).has(week)
+    and week
+      >= if access.is_florist(user) { today.upcoming_week() } else { today.first_open_week() }
+}
+
+spec fn may_join(
+  user: User,
+  run: Run,
+  week: Week,
+  round: RoundId,
+  settings: Shop,
+  closures: Closures,
+  almanac: Almanac,
+) -> Bool {
+  today = almanac.of_round(round)
+  not (closures.has(week, round) or run.is_on_a_trip(today, week))
+    and if access.is_florist(user) {
+      week >= today.upcoming_week()
+    } else {
+      week >= today.first_open_week()
+        and (round == run.rota.usual_in(week) or settings.rounds.get(round)?.is_offered == true)
+    }
+}
+
+// Just this week is on another round, apart from any empty one that a trip took over.
+spec fn is_changed(
+  saved: Run,
+  run: Run,
+  week: Week,
+  round: RoundId,
+  closures: Closures,
+  almanac: Almanac,
+) -> Bool {
+  (was, today) = (almanac.calendar(saved.rota), almanac.calendar(run.rota))
+  (was_closed, closed) = (closures.weeks(saved.rota), closures.weeks(run.rota))
+  identical(run, Run { ..saved, rota: run.rota, away: run.away })
+    and run.rota.usual() == saved.rota.usual()
+    and run.rota.round_in(week) == round
+    and today.delivery_date(week) == almanac.of_round(round).delivery_date(week)
+    and run.rota.changed.has(week) == (round != saved.rota.usual_in(week))
+    and run.yields_only_to_trips(saved, was_closed, today)
+    and not run.is_on_a_trip(today, week)
+    // The same weeks have a bouquet, so no week's total changes, and every other keeps its date.
+    and run.has_the_weeks_of(saved, was_closed, closed)
+    and every other: Week {
+      other == week
+        or (run.rota.round_in(other) == saved.rota.round_in(other)
+          and run.date_of(today, other) == saved.date_of(was, other))
+    }
+}
+
 fn check_may_leave(user: User, run: Run, week: Week, closed: Set<Week>, today: Calendar) {
+  claim succeeds == may_leave(user, run, week, closed, today)
+
   day = deadlines.day_text(run.date_of(today, week))
   if run.is_marked(week) {
     fail calls.invalid("The bouquet for {day} has already been marked.")
@@ -96,6 +232,8 @@ fn check_may_join(
   closures: Closures,
   almanac: Almanac,
 ) {
+  claim succeeds == may_join(user, run, week, round, settings, closures, almanac)
+
   if round != run.rota.usual_in(week) and not access.may_switch_to(user, settings.rounds[round]) {
     fail calls.invalid("The shop isn't offering that round.")
   }

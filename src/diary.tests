@@ -31,7 +31,7 @@ pub data Card {
   bought: Int = 0,
   first: Int,
   weeks_apart: Int,
-  usual_rounds: List<Int>,  // By week.
+  usual_rounds: List<Int>,              // By week.
   other_rounds: Map<Int, Int> = Map(),  // For the weeks whose day was changed.
   due: List<Int> = [],
   delivered: Map<Int, Date> = Map(),

@@ -33,8 +33,14 @@ pub fn Rota.with_day(self, week: Week, round: RoundId) -> Rota {
   }
 
   claim every other: Int {
-    result.changed.has(other)
-      == if other == week { round != @usual_in(week) } else { @changed.has(other) }
+    result.changed.get(other)
+      == if other != week {
+        @changed.get(other)
+      } else if round != @usual_in(week) {
+        some(round)
+      } else {
+        none
+      }
   }
 
   var rota = copy self

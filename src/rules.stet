@@ -84,7 +84,7 @@ pub fn changes_only_open_weeks(was: Run, now: Run, today: Almanac) -> Bool {
   (round, from) = (now.rota.round, now.rota.since())
   was.differs_only_in_pauses(Run { ..now, rota: was.rota }, first_open)
     and (changes_only_days(was.rota, now.rota, week => {
-      week >= first_open and today.of_round(now.rota.round_in(week)).is_before_cutoff(week)
+      week >= max(first_open, today.of_round(now.rota.round_in(week)).first_open_week())
     })
       or (now.rota == was.rota.switched(round, from)
         and from >= max(first_open, today.of_round(round).first_open_week())))

@@ -195,6 +195,15 @@ pub spec fn Run.keeps_dates_across(
   }
 }
 
+// Each week at all has a bouquet just if it had one.
+pub spec fn Run.has_the_weeks_of(self, was: Run, was_closed: Set<Week>, closed: Set<Week>) -> Bool {
+  if was.schedule(was_closed) returns had {
+    if @schedule(closed) returns now {
+      every week: Week { now.has(week) == had.has(week) }
+    }
+  }
+}
+
 // ## Trips
 
 // The week's delivery day is in one of the trips, and nobody has resumed it since that was entered.

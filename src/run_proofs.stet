@@ -5,9 +5,9 @@ import ./rules
 import ./run { Run }
 import ./state { Closures }
 
-// Once a round's cutoff has passed, no pause, trip or switch of a customer's adds a bouquet to it
-// or takes one away. So the florist can buy flowers for that count. `State.rules` limits what a
-// customer can change, and this shows that the limit is enough.
+// Once a round's cutoff has passed, no pause, trip, switch or changed day of a customer's adds a
+// bouquet to it or takes one away. So the florist can buy flowers for that count. `State.rules`
+// limits what a customer can change, and this shows that the limit is enough.
 pub proof fn locked_rounds_keep_their_bouquets(
   before: Run,
   after: Run,
@@ -29,6 +29,15 @@ pub proof fn locked_rounds_keep_their_bouquets(
 
   first_open = today.calendar(before.rota).first_open_week()
   (was_closed, now_closed) = (closures.weeks(before.rota), closures.weeks(after.rota))
+  prove every week: Week {
+    before.rota.round_in(week) == after.rota.round_in(week)
+      or (week >= first_open and today.of_round(after.rota.round_in(week)).is_before_cutoff(week))
+  }
+
+  prove every week: Week {
+    week < first_open or today.of_round(before.rota.round_in(week)).is_before_cutoff(week)
+  }
+
   schedules_begin_alike(before, after, was_closed, now_closed, first_open, was, now, was.size)
 }
 
@@ -92,6 +101,32 @@ pub proof fn earlier_weeks_are_spared_across(
   if before.schedule(was_closed) returns was {
     if after.schedule(closed) returns now {
       schedules_begin_alike(before, after, was_closed, closed, first, was, now, was.size)
+    }
+  }
+}
+
+// Blocking weeks that had no bouquet makes no difference to the schedule.
+pub proof fn same_weeks_are_scheduled(
+  before: Run,
+  after: Run,
+  was_closed: Set<Week>,
+  closed: Set<Week>,
+) {
+  require before.remaining() == after.remaining()
+  require every week: Week {
+    if after.can_take(closed, week) { before.can_take(was_closed, week) }
+  }
+
+  require if before.schedule(was_closed) returns was {
+    every week in was { after.can_take(closed, week) }
+  }
+
+  claim after.has_the_weeks_of(before, was_closed, closed)
+
+  if before.schedule(was_closed) returns was {
+    if after.schedule(closed) returns now {
+      last = was.last() else return
+      schedules_begin_alike(before, after, was_closed, closed, last, was, now, was.size)
     }
   }
 }

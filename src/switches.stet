@@ -44,11 +44,28 @@ export mutation switch_round(user: User, edit db: State, edit tx: Tx, seen: Seen
     keeps_its_recipient(old db, db, seen.value.id) and spares_the_others(old db, db, seen.value.id)
   }
 
+  // For the proofs of `State.rules`.
+  claim if succeeds {
+    saved_run(old db, seen.value.id) is some(was)
+      and saved_run(db, seen.value.id) is some(saved)
+      and every week in saved.idle { was.idle.has(week) }
+  }
+
+  claim if succeeds and not access.is_florist(user) {
+    saved_run(old db, seen.value.id) is some(was)
+      and saved_run(db, seen.value.id) is some(saved)
+      and rules.joins_only_offered_rounds(was.rota, saved.rota, (old db).settings())
+  }
+
   SwitchPlan { id, round, .. } = seen.value
   var opened = access.subscription(db, user, id)
   check_may_choose(user, db, round)
   (before, today, closures) = (copy db, db.almanac(tx.now), db.all_closures())
   run = switched(user, opened.subscription.run, round, closures, today)
+  prove every week, its in run.rota.changed {
+    opened.subscription.run.rota.changed.get(week) == its
+  }
+
   seen.check_unchanged(
     plan_of(id, run, closures, today),
     "Those dates have changed since they were shown. Check them, and try again.",
