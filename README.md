@@ -22,64 +22,75 @@ Sign in at http://127.0.0.1:8081, choose the time zone and each round's delivery
 ## What's proved, and what's only tested
 The proofs are about calls that return, and take the store and the sign-in library on trust. They work in weeks and day numbers, and start from the day and the hour that the shop's clock shows.
 
+Some words that the lists use:
+- A **run** is one subscription's bouquets, and its **turns** are every week or every other week from its start.
+- A week is **marked** once its bouquet is recorded as delivered or missed.
+- A week is **open** to a customer until its cutoff, or until their next week's cutoff if that comes first.
+- An empty week is **set aside** so that a late renewal or a missed bouquet doesn't land in it.
+- A trip **takes over** a week when it pauses one that has its delivery day in the trip, and had no bouquet. This can happen along with any pause, trip, closure, reopening, reschedule, switch, change of day, Undo or new settings.
+
 **Proved of any run's schedule** (src/run.stet, src/run_proofs.stet):
 - Delivered and scheduled bouquets add up to the number bought, however pauses, trips, closures, switches and changed days overlap.
 - No bouquet is scheduled in a paused or closed week, and no week gets two.
-- A turn is only passed over if it's paused, closed, already marked or set aside. The next list says when one may be set aside.
+- A turn is only passed over if it's paused, closed, marked or set aside.
 - Pausing, resuming, closing or reopening weeks never changes which earlier weeks have a bouquet.
 
 **Proved of every change that the server can save,** and checked again at each save (src/state.stet). These don't cover rows that another release saved.
-- A customer can change only their own subscription, and there only the delivery details, the trips, the pauses and the rounds. A round that they choose is offered, or is their usual one for that week. They can't change whether a week is paused once its cutoff has passed.
-- So nothing that a customer does adds a bouquet to a round, or takes one from it, once that round's cutoff has passed (src/run_proofs.stet).
+- A customer can change only their own subscription, and there only the delivery details, the trips, the pauses and the rounds. A round that they choose is offered, or is their usual one for that week.
+- A customer can't pause or resume a week that's no longer open. Nothing that they do adds a bouquet to a round, or takes one from it, once that round's cutoff has passed (src/run_proofs.stet).
 - Only a florist changes the settings or the closures, and no round is closed or reopened once its day has passed.
-- No round is deleted, and no two share a day. A run is only sold on, switched to or changed for a week to a round that the shop has.
+- No round is deleted, no two share a day, and a run is only put on a round that the shop has.
 - A week that's marked, or whose day has passed, keeps its round.
-- Only a scheduled bouquet is marked delivered or missed, and not before its week begins.
-- A week is only set aside if the run had no bouquet in it and its cutoff has passed.
-- No change to a subscription puts a bouquet in a week whose delivery day has passed, unless it takes back that week's mark.
-- No change of settings moves a bouquet that's waiting to be marked into the past, or out of it.
-- No change of settings or closures puts a bouquet on a coming day inside a saved trip, unless its week was resumed after that trip was entered.
+- Only a scheduled bouquet is marked, and not before its week begins.
+- A week is only set aside if the run had no bouquet in it and it's no longer open.
+- No change to a subscription puts a bouquet on a day that has passed, unless it takes back that week's mark.
+- No change of settings moves an unmarked bouquet into the past, or out of it.
+- No change of settings or closures puts a bouquet on a coming day inside a trip, unless its week was resumed after that trip was entered.
 - A subscription with a bouquet marked delivered isn't deleted.
 
-**Proved of each request that's accepted,** with the closures and settings that are saved:
+**Proved of each request that's accepted,** going by the closures and settings that it finds:
 - A sale saves the number, the rhythm, the round and the first week that were asked for (src/sales.stet).
-- A renewal keeps every date, and adds its bouquets after them, in weeks whose cutoff is ahead. A refund takes its bouquets off the end.
-- A mark goes on every subscription that's listed and on no other, is only accepted for their own round, and changes none of their other dates, marks or pauses. A delivery is dated on its week's delivery day. A missed bouquet goes to the end, in a week whose cutoff is ahead (src/deliveries.stet).
-- Taking back a mark keeps the other dates, except that a missed bouquet returns to its week from the end, unless a trip takes that week. It adds a date in another week only if the request names that date.
-- A pause, a resumption, a closure or a reopening changes just the weeks that were asked for, and just the chosen rounds whose day is ahead (src/pauses.stet, src/closures.stet). A reopening may also open those weeks for rounds that have yet to be added. The only other change is that a trip may take over a week of its own that had no bouquet.
-- A new rhythm or start keeps the bouquets, the marks and the pauses, and moves no bouquet from a day that has passed (src/amendments.stet).
-- A switch starts in the first week from which nothing is marked and no cutoff has passed, or for a florist no delivery day, on either round (src/switches.stet). Earlier weeks keep their round, and past ones their bouquets. From then on, no day is changed. The run keeps its rhythm, its marks and its own pauses, its trips follow, and its dates are those that the request confirms.
-- A change of day puts just that week's bouquet on the chosen round, on the date that the request names (src/day_changes.stet). The same weeks have a bouquet as before, so no week's total changes, and every other week keeps its date and its round. The run's usual rounds stay, and choosing the usual one takes the change back. The only other change is that a trip may take over a week that had no bouquet.
-- A day is only changed for a scheduled bouquet, before both cutoffs or, for a florist, up to both days. The chosen round isn't closed. The days that are listed are just the other rounds' that pass these tests, that the user may choose, and that are outside their trips or in a week that was resumed.
-- No reschedule, switch, change of day or Undo puts a bouquet on a coming day inside a saved trip, unless its week was resumed.
-- A sale, a deletion or a change to one subscription touches no other. Of those, only a change of customer gives it to another account or name, and only a change of delivery details sends it elsewhere. Neither changes its run.
-- A trip's plan pauses no week outside the trip, and names any of its delivery days that it leaves neither paused nor delivered. So does entering the trip, though another trip may then take over a week (src/pauses.stet).
+- A renewal keeps every date, and adds its bouquets after them, in open weeks. A refund takes its bouquets off the end.
+- Marking marks all the subscriptions that were chosen and no other, each on its own round, and keeps their other dates, marks and pauses. A delivery gets its week's delivery date. A missed bouquet goes to the end, in an open week (src/deliveries.stet).
+- Undo keeps the other dates, except that a missed bouquet comes back from the end to its own week, unless a trip takes that over. It adds a date in another week only if the request names that date.
+- Just the weeks that were asked for are paused, resumed, closed or reopened. Just the chosen rounds whose day is ahead are closed or reopened, though a reopening may also cover rounds that have yet to be added (src/pauses.stet, src/closures.stet).
+- A reschedule keeps the number of bouquets, the marks and the pauses, and moves no bouquet from a day that has passed (src/amendments.stet).
+- A switch starts in the first week from which nothing is marked and neither round's cutoff has passed. For a florist it goes by the delivery days, and not the cutoffs (src/switches.stet). Earlier weeks keep their round, and past ones their bouquets. The run keeps its rhythm, its marks and its own pauses, and loses any changed days from that start on.
+- A change of day moves just that week's bouquet, to the round and the date that were chosen (src/day_changes.stet). No other bouquet's date or round changes, and no week's total. The run's usual round stays, and choosing it takes the change back.
+- A day is only changed for a scheduled bouquet, and to a round that isn't closed. A customer needs the week to be open on both rounds, and a florist needs neither day to have passed. “Change day” lists just the other rounds that this user could choose.
+- No reschedule, switch, change of day or Undo puts a bouquet on a coming day inside a trip, unless its week was resumed.
+- A sale, a deletion or a change to one subscription touches no other subscription. Only editing its customer or its delivery details changes who has it or where it goes, and neither edit changes its run.
+- Entering a trip pauses no week outside it. Any of its delivery days that's left neither paused nor delivered is reported as too late. The same goes for its preview (src/pauses.stet).
 - Canceling a trip frees just those of its weeks that the user may still move, and that aren't paused on their own or by another trip.
-- New settings give every run back the weeks that they reopen. Of the weeks that get a new delivery day, trips pause just those whose new day is in them, apart from those that are marked, past or resumed. They may also take over a week that had no bouquet. Nothing else in a run changes, and nor does who gets it (src/shop.stet).
-- New settings keep the date of each delivered or missed bouquet, of each unmarked one whose day has passed, and of each week before the current one.
+- When new settings or a switch give a week a new delivery day, a trip pauses it just if the new day is in that trip and the week wasn't resumed. Weeks that are marked or past stay as they are.
+- New settings free each week that was set aside and is now open again. Apart from that and their trips, runs and who gets them stay the same (src/shop.stet).
+- New settings keep the date of each marked bouquet, of each unmarked one whose day has passed, and of each week before the current one.
 
 **Also proved:**
-- A customer is never refused a pause or a resumption of their own weeks in the coming year whose cutoff is ahead, unless they're pausing a delivered one.
-- Each coming week's delivery and cutoff fall on the weekdays that the florist chose for the run's round. A week is open until its cutoff's hour, or the next week's if that's earlier (src/calendar.stet).
-- A run's list of weeks shows every scheduled and delivered bouquet as such, and no other week (src/timeline.stet).
-- The tally counts each bouquet of the subscriptions that it's given once, on its own round, and the forecast's total for a week is the sum of its rounds. Each bouquet that the week's screen is given goes on exactly one list, which is its own round's (src/board.stet).
-- A subscription opens for its customer and for florists, and for nobody else (src/access.stet). The compiler checks that queries have no other way to look inside one. The job that mails a notice can only open those of the account that it's for.
-- A customer who asks for someone else's subscription, or plans a trip, a switch or a change of day on it, gets the same refusal as if it didn't exist (src/privacy_proofs.stet).
+- A customer can always pause or resume their own open weeks in the coming year, except that they can't pause a delivered one.
+- Each coming week's delivery and cutoff fall on the weekdays that the florist chose for its round, and the cutoff passes at the chosen hour (src/calendar.stet).
+- A run's list of weeks shows every scheduled and delivered bouquet as such, and shows no other week as having one (src/timeline.stet).
+- The forecast's tally counts each bouquet once, on its own round, and a week's total is the sum of its rounds' counts. Turning that tally into each round's count is only tested (src/board.stet).
+- Each bouquet that's found for a week goes on just one round's list. Finding the bouquets, and which round each is on, is only tested.
+- A subscription can be read by its customer and by florists, and by nobody else (src/access.stet). The compiler checks that queries have no other way to look inside one. The job that mails a customer can only read that customer's.
+- A customer who asks for someone else's subscription, or previews a trip, a switch or a change of day on it, gets the same refusal as if it didn't exist (src/privacy_proofs.stet).
 
-**Checked on every save:** the number bought equals the payments less the refunds, no more than that are delivered, the shop's time zone exists, only a florist sets someone else's name, and only they change their own list of those who weren't mailed.
+**Checked on every save:**
+- The number bought equals the payments less the refunds, and no more than that are delivered.
+- The shop's time zone exists.
+- Only a florist sets someone else's name, and each florist changes only their own list of those who weren't mailed.
 
 **Only tested:**
 - Reading the shop's clock in its time zone, and turning day numbers into dates.
 - That valid trips, switches and changes of day and a florist's valid requests are accepted, and the limit of five years.
-- That closures, new settings, switches and changes of day leave a subscription's payments alone, and that changing one round moves no date on another.
+- That a florist's request leaves alone the closures, settings and record of payments that it isn't about, and that changing one round moves no date on another.
+- That a renewal, a miss or a pause never pushes a bouquet into a trip.
+- The dates in a preview: a sale's, a switch's, Undo's, the days that “Change day” lists, and the bouquets that a trip will move and its new end. So it's only tested that a switch gives the dates that it showed.
 - That data from before there were rounds opens as one round.
-- Which dates are shown as changed, the order and the dates of the days that are listed, and a week's first and last days on the closures calendar.
-- Which rounds are shown, when the first screen moves on, and the cutoff that's shown.
+- All that the screens show, including which dates are shown as changed, which rounds and cutoff are shown, when the first screen moves on, when Undo asks first, and a week's days on the closures calendar.
 - Who is mailed about a new day, what the mail says, trying it again, and what the florist is told of missing mail and waiting invitations.
-- When Undo asks first, and the date that it shows.
-- Which bouquets a trip's plan says will move, and its new end date.
-- Gathering the subscriptions for a list or a count, all that the screens show, and matching a sale to an account by its email address.
-- That changes to an address, a customer or the settings save what was typed.
+- Gathering the subscriptions for a list or a count, and matching a sale to an account by its email address.
+- That a name, an address or the settings are saved as they were typed.
 - People acting at once, lost replies, crashes and restarts (src/season.tests), and that no other reply leaks a customer's data (src/access.tests).
 
 src/diary.tests is a second, plain version of the shop's rules. src/diary_season.tests plays drawn seasons on both it and the server, with three subscriptions, four time zones and up to four rounds that keep changing. After each step it compares what was accepted, the customers' dates, trips and mail, and the florist's lists and counts.
