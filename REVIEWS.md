@@ -25,3 +25,39 @@ Each of these was seen, follows NOTES.md, and could hurt someone. They start in 
 6. **Changing next week's day can bring this week's cutoff forward.** Say that Fridays close on Thursday at 6 PM, and Mondays on Wednesday at noon. Ann changes March 12 to March 8, and the dialog says that no other date changes. On Wednesday afternoon she can't pause March 5, while the florist's list says that customers can until Thursday. Her own page does show the earlier time.
 7. **A week that's closed for every round can get a bouquet.** Bo is away March 1 to 2. On March 3 the florist closes three weeks for every round, which skips the Tuesday that has passed, and then moves Tuesdays to Thursday. Bo is due on March 4.
    - Before that move, Planned lists the one closure as two, “Fridays only” and “Tuesdays only”.
+
+## January 8, 2027: a second look, where the first didn't (d5a1512)
+**One bug found.**
+
+### One customer can stop the whole shop from closing a week or saving its settings
+It takes a script, a subscription and about a minute, and nobody would do it by accident. It was seen on the built server, from an empty shop with the default settings.
+
+**The input:**
+1. The florist sells Ann 12 weekly bouquets from this week, and marks the first delivered.
+2. Signed in as Ann, call `pauses/add_trip` with 8,000 different trips. Trip n, counting from 0, begins in 30 + n % 1500 days, and ends n / 1500 days after that, rounded down.
+3. As Ann, call `pauses/pause` and then `pauses/resume`, both for the 260 weeks from next week on. Every call so far is accepted.
+4. The florist closes next week, reopens it, or changes the shop's name.
+
+**The right answer:** step 4 is saved, even if some of Ann's calls have to be refused. NOTES.md says that a customer can change their own subscription and nothing else. It allows any number of calls, but no owner would want those to lock the florists out for good.
+
+**What the program did:** it refused all three with 413, “this needs more than a request's memory limit of 268435456 bytes: nothing was saved, so ask for less at once”. That doesn't say whose subscription is in the way.
+- I found no way back in the app. Restarting the server and disabling Ann's account don't help. Renewing or refunding her, canceling one of her trips, removing her email address and undoing her delivery all get the same 413. Her subscription can only be deleted if it has had no delivery.
+- If her bouquet isn't marked in step 1, marking the whole round delivered gets 413 too. Another customer can still be marked alone, and the week's list still opens.
+- The number matters. 7,500 trips do it too, 7,000 don't, and with 9,000 Ann's own resumption is refused. With 25,000 she does it by resuming 96 weeks, 32 at a time.
+
+### What else was tried
+- **Data from each of the three earlier releases** (15e1f92, e79b39a, 6a58113), upgraded at once or by stages, after a stop or a kill. In 36 shops of drawn changes, no date, count, payment, trip, closure, setting or account differed. They ran on the real clock, so none had a history of more than a week.
+- **The data folder:** a journal that's cut short, altered or missing, a link, a missing disk, a second server, and a new or taken ADMIN_EMAIL. Damage stops the start, except that a cut near the journal's end loses the last changes, and the log says so.
+- **Mail:** an invitation that waits 40 days for mail to be set up, a relay that's down, and nine kinds of refusal.
+- **Chromium on the built server:** printing, double clicks, the sale and trip forms by keyboard, a reload or a sign-out in the middle of a form, five languages and time zones for the browser, and 2,000 customers. Each time zone that it names is one that the shop offers.
+
+Backups weren't tried, since this copy of Stet lacks the tool that `stet deploy docker` needs. `stet release` passed, though its `--verify` lacks a tool too.
+
+### For the owner to decide
+Each of these was seen. The dates start from Monday, March 1, with one round on Fridays.
+
+1. **An invitation can be lost without the florist knowing.** With no mail, the florist is told that Ann's “will be sent once mail works”. Mail is then set up, but the relay is down for four days, and it's never sent. The warning has gone by then. An invitation is also dropped at the first try if the relay answers “550 relay not permitted”.
+   - Once an invitation is a week old, lost or just unread, Ann can't get in by herself. “Forgot your password?” sends nothing, and “Create an account” is refused. A renewal or a new sale doesn't invite her again. Only “Invite again” under People does.
+2. **A refund takes bouquets whose day has passed, if nobody has marked them.** Ann has four from March 5, and the first two go out unmarked. On March 13 the refund dialog says “They have 4 bouquets to come”, and accepts a refund of four. The florist is no longer asked about those two, and a renewal doesn't bring their weeks back. A reschedule is refused in the same state.
+3. **A trip doesn't cover the customer's next subscription.** Ann's run ends on March 12, and she enters a trip for March 17 to 28. If the florist records her next payment as a new subscription, and not a renewal, it delivers to the same address on March 19 and 26.
+4. **The sale form can suggest a stranger's account.** Anyone can join under the name “Ann Smith”, and is then offered when the florist types that name, with their email address beside it. Picking someone fills in their email, which stays if the name is typed over. Whoever has that email sees where the flowers go and when the customer is away.
