@@ -267,3 +267,37 @@ test "a trip that's entered while the delivery day is changing pauses the new da
     expect dates(ann, id) == ["March 6", "March 27", "April 3", "April 10"]
   })
 }
+
+// ## The limit on trips
+
+const too_many = "A subscription can have at most 20 trips that aren't over. Cancel one first."
+
+fn in_june(day: Int) -> Trip { in_march(92 + day, 92 + day) }
+
+test "a subscription has at most 20 trips that aren't over, whoever enters them" with test_tabs {
+  play(() => {
+    (ann, florist, id) = (joined("ann"), signed_in("admin"), sell("ann", 12))
+    for day in 1..=20 { enter(ann, id, in_june(day)) }
+    for client in [copy ann, florist] {
+      expect enter(client, id, in_june(21)) fails e and e.message == too_many
+    }
+
+    enter(ann, id, in_june(1))
+    ann.send(Server.pauses.cancel_trip(id, in_june(20)))
+    enter(ann, id, in_june(21))
+    expect enter(ann, id, in_june(22)) fails e and e.message == too_many
+
+    tab = ann.open_tab("/")
+    tab.click("Pause for a trip")
+    for field in ["First day away", "Last day away"] { tab.type(field, "2027-06-22") }
+    expect tab.is_visible(too_many) and not tab.is_visible("Pause these dates")
+    tab.close()
+
+    wait(92 * 24h)  // It's June 1, so that trip isn't over yet.
+    expect enter(signed_in("ann"), id, in_june(22)) fails e and e.message == too_many
+    wait(24h)
+    enter(signed_in("ann"), id, in_june(22))
+    expect signed_in("ann").send(Server.subscriptions.one(id)).trips
+      == (List.filled_by(18, i => i + 2) + [21, 22]).map(in_june)
+  })
+}

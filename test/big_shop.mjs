@@ -2,47 +2,16 @@
 // Runs the built server with 1,000 subscriptions of the largest size, and checks the florist's lists
 // and the changes that go through every subscription.
 import assert from "node:assert/strict";
-import { spawn } from "node:child_process";
-import { setTimeout as sleep } from "node:timers/promises";
+import { admin, newBrowser, plusDays, startServer, waitForServer, zoneAtNoon } from "./server.mjs";
 
-const { PROGRAM, URL: site } = process.env;
-const admin = { email: "admin@example.com", password: "a-long-test-password" };
-const server = spawn(PROGRAM, {
-  env: { ...process.env, ADMIN_EMAIL: admin.email, ADMIN_PASSWORD: admin.password },
-  stdio: "ignore",
-  timeout: 300_000,
-});
-let cookie = "";
-
-async function call(name, args = {}) {
-  const reply = await fetch(`${site}/_calls/${name}`, {
-    method: "POST",
-    headers: { "content-type": "application/json", origin: site, cookie },
-    body: JSON.stringify(args),
-  });
-  const body = await reply.text();
-  assert(reply.ok, `${name}: ${reply.status} ${body}`);
-  cookie = reply.headers.getSetCookie().map((line) => line.split(";")[0]).join("; ") || cookie;
-  return body && JSON.parse(body);
-}
+const server = startServer("ignore");
+const call = newBrowser();
 
 async function timed(name, args) {
   console.time(name);
   const result = await call(name, args);
   console.timeEnd(name);
   return result;
-}
-
-function plusDays(date, days) {
-  return new Date(Date.parse(date) + days * 86_400_000).toISOString().slice(0, 10);
-}
-
-async function waitForServer() {
-  for (let tries = 0; tries < 300; tries++) {
-    if (await fetch(`${site}/healthz`).then((reply) => reply.ok, () => false)) return;
-    await sleep(100);
-  }
-  assert.fail("The server didn't start.");
 }
 
 try {
@@ -75,11 +44,9 @@ try {
   const trip = { from: plusDays(lastAtHome.date, 1), through: plusDays(lastAtHome.date, 1700) };
   for (const { id } of roster) await call("pauses/add_trip", { id, trip });
 
-  // With delivery on Sunday, the upcoming week has always begun, so its bouquets can be marked. The
-  // time zone is one in which it's about noon, so that the week can't end meanwhile.
+  // With delivery on Sunday, the upcoming week has always begun, so its bouquets can be marked.
   const settings = await call("shop/settings");
-  const behind = new Date().getUTCHours() - 12;
-  const time_zone = `Etc/GMT${behind < 0 ? "" : "+"}${behind}`;
+  const time_zone = zoneAtNoon();
   const rounds = [{ timetable: { ...settings.rounds[0].timetable, delivery_day: "sunday" } }];
   await timed("shop/update", { change: { was: settings, now: { ...settings, time_zone, rounds } } });
   const onSundays = (await timed("board/outlook")).coming.filter(({ week }) => week >= first_week);
