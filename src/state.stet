@@ -292,6 +292,16 @@ pub State is saved_state.Stored {
     )
     proved require kept_cutoff
 
+    has_few_trips = subscriptions.all_changes(before.subscriptions, (_, old_row, new_row) => {
+      rules.adds_trips_within_limit(old_row, new_row, today)
+    })
+
+    kept_few_trips = tx.keeps_rule(
+      "a run that gains a trip has at most 20 that aren't over, and none that's long over",
+      has_few_trips,
+    )
+    proved require kept_few_trips
+
     keeps_history = subscriptions.all_changes(before.subscriptions, (_, old_row, new_row) => {
       new_row is not none or not rules.has_had_a_delivery(old_row)
     })

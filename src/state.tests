@@ -141,6 +141,30 @@ test "nor can they pause or free such a week by a trip" {
   )
 }
 
+// The same for the trips of Ann's run. Each is one day, given as a day of March.
+fn may_set_trips(user_id: Str, had: [Int], has: [Int]) -> Bool {
+  var before = State {}
+  before.subscriptions.insert("1", row_with(with_trips(had)))
+  is_allowed_from(before, user_id, db => db.subscriptions.put("1", row_with(with_trips(has))))
+}
+
+fn with_trips(days: [Int]) -> Run {
+  var run = one_bouquet(0)
+  for day in days { run.add_trip(in_march(day, day), none) }
+
+  run
+}
+
+test "a run that gains a trip has at most 20 that aren't over, and none that's long over" {
+  (user_id, days) = (each("ann", "flo"), List.filled_by(30, i => 3 + i))
+  expect may_set_trips(user_id, days[..19], days[..20])
+  expect not may_set_trips(user_id, days[..20], days[..21])
+  expect may_set_trips(user_id, days, days[1..]) and not may_set_trips(user_id, days[1..], days)
+  expect may_set_trips(user_id, [-4, 2], [-4, 2] + days[..20])
+  expect not may_set_trips(user_id, [-5], [-5, 3])
+  expect not is_allowed("flo", db => db.subscriptions.put("3", row_with(with_trips([3]))))
+}
+
 // The same for a new rota, in a shop whose round 1 is on Tuesdays. Round 2 is on Sundays, with a
 // cutoff that's still ahead, and round 3 isn't offered.
 fn may_set_rota(user_id: Str, was: Run, rota: Rota) -> Bool {

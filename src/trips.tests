@@ -20,6 +20,8 @@ import ./sales { seen, sell }
 import ./shop { move_to, set_timetable }
 import ./state { Round, Shop }
 import ./subscriptions { dates }
+import ./switches { switch_to }
+import ./day_changes
 
 with scenarios
 
@@ -299,5 +301,39 @@ test "a subscription has at most 20 trips that aren't over, whoever enters them"
     enter(signed_in("ann"), id, in_june(22))
     expect signed_in("ann").send(Server.subscriptions.one(id)).trips
       == (List.filled_by(18, i => i + 2) + [21, 22]).map(in_june)
+  })
+}
+
+// A florist's changes read every subscription, so one that could be grown without end would stop
+// them. Six years of paused weeks, at under 40 bytes each, fit in this.
+test "whatever a customer asks for, day after day, their subscription stays small" {
+  set_time_limit(5m)
+  seed = each(1..=3)
+  play(() => {
+    (id, _, _) = two_rounds()
+    var rng = random.new(seed)
+    for day in 0..120 {
+      (ann, open) = (signed_in("ann"), day / 7 + 2)
+      for _ in 0..6 {
+        from = day + rng.below(3)
+        through = from + if rng.below(50) == 0 { rng.below(1800) } else { rng.below(3) }
+        trip = Trip { from: date_of(from), through: date_of(through) }
+        expect ann.post_call(Server.pauses.add_trip(id, trip)).status() is 200 | 400
+      }
+
+      ann.send(Server.pauses.pause(id, weeks(open, open + rng.below(258))))
+      next = ann.send(Server.subscriptions.one(id)).slots.last() else panic("she has bouquets")
+      for choice in ann.send(Server.day_changes.choices(id, next.week)) {
+        ann.send(Server.day_changes.change(Seen.of(choice)))
+      }
+
+      ann.send(Server.pauses.resume(id, weeks(open, open + rng.below(258))))
+      if rng.below(10) == 0 { switch_to(ann, id, rng.below(2)) }
+      if day % 10 == 9 {
+        expect scenarios.stored_rows("subscriptions").all(row => row.value.size < 6 * 52 * 40)
+      }
+
+      wait(24h, jumps: 1)
+    }
   })
 }
