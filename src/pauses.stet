@@ -210,19 +210,14 @@ spec fn moves_only_open_weeks(
 // The trip is saved, and pauses no week outside it, though another trip may take one over. Each of
 // its delivery days is paused, delivered or named as too late.
 spec fn is_entered(trip: Trip, too_late: [Date], was: Run, run: Run, today: Calendar) -> Bool {
-  run.trips.get(trip)?.size == 0
-    and (every other: Trip {
-      other == trip or run.trips.get(other) == was.trips.get(other)
-    })
-    and identical(run.paused, was.paused)
-    and every week: Week {
-      if today.delivers_between(week, trip.from, trip.through) {
-        run.is_paused(week) or run.delivered.has(week) or too_late.has(today.delivery_date(week))
-      } else {
-        run.away.has(week) == was.away.has(week)
-          or (run.away.has(week) and was.is_on_a_trip(today, week))
-      }
+  run.trips.has_gained(trip, was.trips) and identical(run.paused, was.paused) and every week: Week {
+    if today.delivers_between(week, trip.from, trip.through) {
+      run.is_paused(week) or run.delivered.has(week) or too_late.has(today.delivery_date(week))
+    } else {
+      run.away.has(week) == was.away.has(week)
+        or (run.away.has(week) and was.is_on_a_trip(today, week))
     }
+  }
 }
 
 // Returns any weeks that the trip would pause, and the days that it's too late for. The span has

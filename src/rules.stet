@@ -93,8 +93,8 @@ pub fn changes_only_open_weeks(was: Run, now: Run, today: Almanac) -> Bool {
 // A florist's changes read every subscription, so none may be grown without end. One that an
 // earlier release let have more trips can keep them.
 pub fn adds_trips_within_limit(old_row: Row, new_row: Row, today: Almanac) -> Bool {
-  trips = inside(new_row)?.run.trips else return true
-  had = inside(old_row)?.run.trips else return trips.size == 0
+  trips = inside(new_row)?.run.trips.entered else return true
+  had = inside(old_row)?.run.trips.entered else return trips.size == 0
   trips.all((trip, _) => had.has(trip))
     or (trips.keys().count(trip => trip.through.day_number() >= today.day) <= 20
       and trips.all((trip, _) => trip.through.day_number() >= today.day - 7))

@@ -7,6 +7,7 @@ import time { Date }
 import ./calendar { Calendar, Span, Week }
 import ./rota { Rota }
 import ./run_proofs { dates_stay, no_more_than, earlier_weeks_are_spared, refunds_shorten }
+import ./trips { Trips }
 
 pub type Rhythm = weekly | every_other_week
 
@@ -25,10 +26,10 @@ pub data Run {
   delivered: Map<Week, Date> = Map(),  // These keep their dates if the delivery day is changed.
   paused: Set<Week> = Set(),           // These were paused on their own, whatever day they fall on.
   missed: Set<Week> = Set(),
-  missed_on: Map<Week, Date> = Map(),   // Only for those whose week has since had a new date.
-  idle: Set<Week> = Set(),              // These went by while the run had no bouquet to send.
-  trips: Map<Trip, Set<Week>> = Map(),  // With the weeks resumed since each was entered.
-  away: Set<Week> = Set(),              // These are paused by a trip.
+  missed_on: Map<Week, Date> = Map(),  // Only for those whose week has since had a new date.
+  idle: Set<Week> = Set(),             // These went by while the run had no bouquet to send.
+  trips: Trips = Trips {},
+  away: Set<Week> = Set(),  // These are paused by a trip.
   rota: Rota = Rota {},
 } where delivered.size <= bought
 
@@ -134,28 +135,17 @@ pub fn Run.resume(edit self, span: Span) {
   }
 
   resumed = @paused.union(@away).filter(week => span.has(week))
-  entered = @trips.keys()
-  for done, trip in entered {
-    invariant every other: Trip { @trips.has(other) == (old @trips).has(other) }
-    invariant every other, weeks in @trips {
-      every week: Week {
-        weeks.has(week)
-          == ((old @trips)[other].has(week) or (entered[..done].has(other) and resumed.has(week)))
-      }
-    }
-
-    @trips[trip].add_all(resumed)
-  }
-
+  @trips.resume(resumed)
   @paused.remove_all(resumed)
   @away.remove_all(resumed)
 }
 
 // The run has the same trips, and each has taken note of just those of the weeks that were paused.
 pub spec fn Run.notes_resumption(self, was: Run, span: Span) -> Bool {
-  (every trip: Trip { @trips.has(trip) == was.trips.has(trip) }) and every trip, resumed in @trips {
+  identical(@trips.entered, was.trips.entered) and every trip, _ in @trips.entered {
     every week: Week {
-      resumed.has(week) == (was.trips[trip].has(week) or (span.has(week) and was.is_paused(week)))
+      @trips.is_resumed(week, trip)
+        == (was.trips.is_resumed(week, trip) or (span.has(week) and was.is_paused(week)))
     }
   }
 }
@@ -208,8 +198,8 @@ pub spec fn Run.has_the_weeks_of(self, was: Run, was_closed: Set<Week>, closed: 
 
 // The week's delivery day is in one of the trips, and nobody has resumed it since that was entered.
 pub spec fn Run.is_on_a_trip(self, today: Calendar, week: Week) -> Bool {
-  any trip, resumed in @trips {
-    today.delivers_between(week, trip.from, trip.through) and not resumed.has(week)
+  any trip, _ in @trips.entered {
+    today.delivers_between(week, trip.from, trip.through) and not @trips.is_resumed(week, trip)
   }
 }
 
@@ -217,12 +207,12 @@ pub fn Run.weeks_on_trips(self, today: Calendar) -> Set<Week> {
   claim every week: Week { result.has(week) == @is_on_a_trip(today, week) }
 
   var weeks = Set<Week>()
-  for trip, resumed in @trips {
+  for trip, _ in @trips.entered {
     invariant every week: Week {
-      weeks.has(week) == any seen, its in @trips {
+      weeks.has(week) == any seen, _ in @trips.entered {
         not _rest.has(seen)
           and today.delivers_between(week, seen.from, seen.through)
-          and not its.has(week)
+          and not @trips.is_resumed(week, seen)
       }
     }
 
@@ -231,17 +221,18 @@ pub fn Run.weeks_on_trips(self, today: Calendar) -> Set<Week> {
     for week in span.first..=span.last {
       invariant every other: Week {
         weeks.has(other)
-          == (earlier.has(other) or (span.first <= other < week and not resumed.has(other)))
+          == (earlier.has(other)
+            or (span.first <= other < week and not @trips.is_resumed(other, trip)))
       }
 
-      if not resumed.has(week) { weeks.add(week) }
+      if not @trips.is_resumed(week, trip) { weeks.add(week) }
     }
   }
 
   weeks
 }
 
-// `weeks` has those that it's not too late to pause. The same dates again start the trip afresh.
+// `weeks` has those that it's not too late to pause.
 pub fn Run.add_trip(edit self, trip: Trip, weeks: Span?) {
   claim every week: Week {
     @away.has(week) == ((old @away).has(week) or (weeks is some(span) and span.has(week)))
@@ -259,14 +250,10 @@ pub fn Run.add_trip(edit self, trip: Trip, weeks: Span?) {
     if from <= (weeks?.first else from) { (old self).differs_only_in_pauses(self, from) }
   }
 
-  claim @trips.get(trip)?.size == 0
-  claim every other: Trip {
-    other == trip or @trips.get(other) == (old @trips).get(other)
-  }
-
+  claim @trips.has_gained(trip, old @trips)
   claim identical(self, Run { ..old self, trips: @trips, away: @away })
 
-  @trips[trip] = Set()
+  @trips.enter(trip)
   span = weeks else return
   for week in span.first..=span.last { @away.add(week) }
 }
@@ -279,7 +266,7 @@ pub fn Run.cancel_trip(edit self, trip: Trip, today: Calendar, earliest: Week) {
   }
 
   needed = @weeks_on_trips(today)
-  @trips.swap_remove(trip)
+  @trips.entered.swap_remove(trip)
   freed = needed.difference(@weeks_on_trips(today)).intersection(@away)
   @away.remove_all(freed)
   @paused.add_all(freed.filter(week => week < earliest))
@@ -295,8 +282,8 @@ pub fn Run.cancel_trip(edit self, trip: Trip, today: Calendar, earliest: Week) {
 // by another trip.
 pub spec fn Run.is_without(self, trip: Trip, was: Run, today: Calendar, earliest: Week) -> Bool {
   identical(self, Run { ..was, paused: @paused, trips: @trips, away: @away })
-    and not @trips.has(trip)
-    and (every other: Trip { other == trip or @trips.get(other) == was.trips.get(other) })
+    and not @trips.entered.has(trip)
+    and @trips.differs_only_at(trip, was.trips)
     and every week: Week {
       is_freed = week >= earliest
         and was.is_on_a_trip(today, week)

@@ -3,8 +3,8 @@
 import bytes
 import ./calendar { Weekday, date, week, weeks }
 import ./rounds { offices, offices_on }
-import ./run { week_set }
-import ./trips { in_march }
+import ./run { Trip, week_set }
+import ./trips { Trips, in_march }
 
 fn sample() -> Subscription {
   Subscription {
@@ -287,17 +287,17 @@ test "new settings move no bouquet into or out of the past" {
 test "a new delivery day puts no bouquet inside a trip, unless its week was resumed" {
   (saturdays, weekend) = (delivering_on(:saturday), in_march(13, 14))
   var run = one_bouquet(1)
-  run.trips[weekend] = Set()
+  run.trips.enter(weekend)
   expect not may_change_settings(Shop {}, saturdays, run)
   expect may_change_settings(Shop {}, saturdays, Run { ..run, away: week_set([1]) })
   expect may_change_settings(Shop {}, delivering_on(:thursday), run)
-  run.trips[weekend] = week_set([1])
+  run.trips.resume(week_set([1]))
   expect may_change_settings(Shop {}, saturdays, run)
 }
 
 test "nor does a reopening" {
   var run = one_bouquet(1), before = State {}
-  run.trips[in_march(11, 13)] = Set()
+  run.trips.enter(in_march(11, 13))
   before.closures.put(week(1), closed_for(0))
   for is_taken_over in [false, true] {
     if is_taken_over { run.away.add(week(1)) }
@@ -338,6 +338,39 @@ test "what was saved before there were rounds opens as one round" {
   mondays = FormerDay { day: :monday, until: week(0) }
   expect reopened<List<FormerDay>, FormerDays>([mondays]) == FormerDays { by_round: [[mondays]] }
   expect reopened<Reason, ClosedRounds>("Vacation")?.reasons.get(each(0, 6)) == "Vacation"
+}
+
+type Few = Int where 0 <= it <= 5
+type TripStep = enter(Few) | cancel(Few) | resume(Few) | upgrade
+
+test "trips that each kept their own resumed weeks open with the same ones, and go on alike" (
+  steps: List<TripStep>,
+) {
+  var earlier = Map<Trip, Set<Week>>(), trips = Trips {}
+  for step in steps + [TripStep.upgrade] {
+    match step {
+      :enter(day) => {
+        earlier[in_march(day, 31)] = Set()
+        trips.enter(in_march(day, 31))
+      }
+      :cancel(day) => {
+        _ = earlier.swap_remove(in_march(day, 31))
+        _ = trips.entered.swap_remove(in_march(day, 31))
+      }
+      :resume(number) => {
+        for trip in earlier.keys() { earlier[trip].add(week(number)) }
+        trips.resume(week_set([number]))
+      }
+      :upgrade => trips = reopened<Map<Trip, Set<Week>>, Trips>(earlier) else panic("it won't open")
+    }
+
+    expect Set.of(trips.entered.keys()) == Set.of(earlier.keys())
+    for trip, resumed in earlier {
+      for number in 0..=5 {
+        expect trips.is_resumed(week(number), trip) == resumed.has(week(number))
+      }
+    }
+  }
 }
 
 fn reopened<Old: store.Row, New: store.Row + Owned>(saved: Old) -> New? {

@@ -183,7 +183,7 @@ test "it also does when a later cutoff or a reschedule frees that week" {
 
 test "a bouquet that an earlier release put inside a trip keeps its date" {
   var run = run_of(2)
-  run.trips[in_march(4, 6)] = Set()
+  run.trips.enter(in_march(4, 6))
   run.honor_trips(Set(), calendar_on("2027-03-03"), run.schedule(Set()), week(0))
   expect numbers(run) == [0, 1]
 }
