@@ -12,6 +12,7 @@ Who may see and do what:
 - A **customer** sees only their own subscriptions. They can pause and resume their own weeks, enter and cancel their own trips, switch to a round that's offered, change one bouquet's day to such a round's or back to their usual one, and change where their flowers go. They can change nothing else.
 - A **florist** sees every subscription. Only a florist records payments and refunds, marks bouquets, closes weeks, adds or changes rounds and changes the shop's settings.
 - An **admin** is a florist who also gives out roles.
+- Nothing that one customer does keeps a florist from closing a week, marking, refunding or saving the settings.
 
 Rounds:
 - A shop has one to seven rounds, each on a different weekday. None is ever deleted.
@@ -58,6 +59,7 @@ Bouquets:
 - With several rounds, the closures calendar and its dialogs name a week by its first and last delivery days. The list of planned closures gives just the days that are closed.
 - A pause for a trip covers every delivery day in it, even one that's closed, off the run's rhythm or past its end. So it still holds if the shop reopens, or the run is renewed or rescheduled.
 - A trip is listed by its own dates until its last day is over. It needn't have a delivery day in it. Entering the same dates again replaces it.
+- The limit of 20 trips binds a florist too, and the trip's preview already gives the refusal. A subscription that has more from an earlier release keeps them, and can replace or cancel any, but adds none until fewer than 20 aren't over.
 - When a week's delivery day changes, by new settings or a switch, a trip pauses each week whose new day is in it, whatever the cutoff. It frees a week whose new day isn't, unless that's paused on its own or by another trip. A week stays as it is if it's marked, if its new day has passed, or if someone resumed it after the trip was entered.
 - A trip takes over a coming week that it had to leave alone, because that was marked or past its cutoff, at the moment that it's free for a bouquet or its cutoff is ahead again. It also does if a florist's closure, pause or trip would push a bouquet there. A bouquet that an earlier release put inside a trip stays there.
 - A pause with no trip behind it stays in its week, including any that was saved before trips kept their dates. It isn't listed separately while a trip pauses that week too.

@@ -2,7 +2,7 @@
 
 A prepaid flower subscription that counts deliveries, so skipped weeks and shop closures push the end date out and nobody loses a bouquet.
 
-- **Customers** see their dates and when their run ends, pause a week or a whole trip, take one bouquet on another day of its week, switch to another round, and keep their address up to date. A trip keeps its dates if the delivery day changes.
+- **Customers** see their dates and when their run ends, pause a week or a whole trip, take one bouquet on another day of its week, switch to another round, and keep their address up to date. A trip keeps its dates if the delivery day changes. A subscription can have at most 20 trips that aren't over.
 - **Florists** set up a round for each day that they deliver, record payments, renewals and refunds, close weeks for some rounds or all, see and print each round's bouquets, mark them delivered or missed, and see who is running out.
 - **Admins** are florists who also give out roles. Any admin can demote or disable another.
 
@@ -110,6 +110,6 @@ Stet's pages are experimental, and `stet doc KNOWN.pages` lists their known bugs
 For a hosting service, run `stet release --verify --target x86_64-linux-gnu` and then `stet deploy docker`, which adds a Dockerfile and out/backup. Ship everything in out/, and give it these settings. `stet doc DEPLOY BACKUPS` has the rest.
 - HOST=0.0.0.0 serves other machines, and PORT is 8080 by default. HOSTS lists the names that people call it by, separated by commas, such as notes.example.com or a router's nas.lan or nas.fritz.box. The server refuses any other, apart from an address or a local name such as localhost.
 - STET_BEHIND_PROXY=https says that a proxy in front of it handles TLS. With no proxy, as on a local network, set it to `none`. Passwords and cookies then travel unencrypted.
-- DATA is the folder that it saves in, which has to be on a disk that lasts. After the first start, set DATA_THERE=1, so that it won't start empty if that disk is missing. Back it up with `out/backup --from FOLDER --to NEW_FOLDER`, and never with cp. Do that before you upgrade from a release without rounds or without “Change day”, which can't open what this one saves.
+- DATA is the folder that it saves in, which has to be on a disk that lasts. After the first start, set DATA_THERE=1, so that it won't start empty if that disk is missing. Back it up with `out/backup --from FOLDER --to NEW_FOLDER`, and never with cp. Do that before you upgrade from a release without the limit on trips, which can't open what this one saves.
 - ADMIN_EMAIL and ADMIN_PASSWORD add an admin. Use an address that's yours, since its mail can reset the password. If no admin can sign in, a new address adds another.
 - SMTP is the mail relay's HOST:PORT, and SMTP_LOGIN is user:password@HOST if it needs a login. MAIL_FROM is the sender's address, and SITE_URL is where a mail's links lead. Without these, invitations wait, and the florist has to tell customers of new dates. A mail can arrive twice if the server stops just as it's sent.

@@ -249,7 +249,7 @@ pub fn Diary.go_away(edit self, at: Int, first_day: Int, last_day: Int, is_flori
     @hand_over_to_trips(at, had, from: first)
   }
 
-  first_day >= @today()
+  first_day >= @today() and @cards[at].absences.count(it => it.last_day >= @today()) <= 20
 }
 
 pub fn Diary.stay_home(

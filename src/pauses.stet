@@ -5,9 +5,11 @@ import server/backend { Now, User }
 import ./access { keeps_its_recipient, saved_run, spares_the_others }
 import ./calendar { Calendar, Span, Week }
 import ./deadlines
+import ./rules
 import ./run { Run, Trip }
 import ./run_proofs { earlier_weeks_are_spared }
 import ./state { State, no_account }
+import ./trips { max_trips }
 
 export mutation pause(user: User, edit db: State, now: Now, id: Text, span: Span) {
   claim if succeeds { sets_pauses(old db, db, now, id, span, true) }
@@ -140,6 +142,12 @@ export mutation add_trip(user: User, edit db: State, now: Now, id: Text, trip: T
       and is_entered(trip, result, was, saved, (old db).calendar(now, was.rota))
   }
 
+  claim if succeeds {
+    saved_run(old db, id) is some(was)
+      and saved_run(db, id) is some(saved)
+      and rules.are_within_limit(was.trips, saved.trips, (old db).almanac(now).day)
+  }
+
   var opened = access.subscription(db, user, id)
   edit run = opened.subscription.run
   (today, closed) = (db.calendar(now, run.rota), db.closed_weeks(run.rota))
@@ -164,8 +172,12 @@ fn enter_trip(edit run: Run, trip: Trip, weeks: Span?, closed: Set<Week>, today:
     }
   }
 
+  claim if (old run).trips.has_room_for(trip, today.date()) and trip.through >= today.date() {
+    rules.are_within_limit((old run).trips, run.trips, today.almanac.day)
+  }
+
   had = run.schedule(closed)
-  run.add_trip(trip, weeks)
+  run.add_trip(trip, weeks, today.date())
   if weeks is some(span) { run.honor_trips(closed, today, had, span.first) }
   prove identical(run, Run { ..old run, trips: run.trips, away: run.away })
   prove every week: Week {
@@ -210,14 +222,16 @@ spec fn moves_only_open_weeks(
 // The trip is saved, and pauses no week outside it, though another trip may take one over. Each of
 // its delivery days is paused, delivered or named as too late.
 spec fn is_entered(trip: Trip, too_late: [Date], was: Run, run: Run, today: Calendar) -> Bool {
-  run.trips.has_gained(trip, was.trips) and identical(run.paused, was.paused) and every week: Week {
-    if today.delivers_between(week, trip.from, trip.through) {
-      run.is_paused(week) or run.delivered.has(week) or too_late.has(today.delivery_date(week))
-    } else {
-      run.away.has(week) == was.away.has(week)
-        or (run.away.has(week) and was.is_on_a_trip(today, week))
+  run.trips.has_gained(trip, was.trips, today.date())
+    and identical(run.paused, was.paused)
+    and every week: Week {
+      if today.delivers_between(week, trip.from, trip.through) {
+        run.is_paused(week) or run.delivered.has(week) or too_late.has(today.delivery_date(week))
+      } else {
+        run.away.has(week) == was.away.has(week)
+          or (run.away.has(week) and was.is_on_a_trip(today, week))
+      }
     }
-  }
 }
 
 // Returns any weeks that the trip would pause, and the days that it's too late for. The span has
@@ -231,12 +245,21 @@ fn weeks_to_pause(
 ) -> (Span?, List<Date>) {
   claim if succeeds { accounts_for(trip, result.0, result.1, run, today) }
   claim if succeeds and result.0 is some(weeks) { weeks.first >= access.earliest_week(user, today) }
+  claim if succeeds {
+    run.trips.has_room_for(trip, today.date()) and trip.through >= today.date()
+  }
 
   if trip.through < trip.from {
     fail calls.invalid("The last day away can't be before the first.")
   }
 
   deadlines.check_dates(today, trip.from, trip.through)
+  if not run.trips.has_room_for(trip, today.date()) {
+    fail calls.invalid(
+      "A subscription can have at most {max_trips} trips that aren't over. Cancel one first."
+    )
+  }
+
   away = today.weeks_delivering(trip.from, trip.through) else return (none, [])
 
   // A cutoff that has passed only matters if that week has a bouquet.

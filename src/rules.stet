@@ -5,6 +5,7 @@ import ./calendar { Almanac, Calendar, Week }
 import ./rota { Rota, RoundId, every_round }
 import ./run { Run }
 import ./state { ClosedRounds, Closures, Shop, State, Subscription }
+import ./trips { Trips }
 
 pub fn spares_past_rounds(
   week: Week,
@@ -90,14 +91,18 @@ pub fn changes_only_open_weeks(was: Run, now: Run, today: Almanac) -> Bool {
         and from >= max(first_open, today.of_round(round).first_open_week())))
 }
 
+pub fn adds_trips_within_limit(old_row: Row, new_row: Row, today: Almanac) -> Bool {
+  trips = inside(new_row)?.run.trips else return true
+  had = inside(old_row)?.run.trips else return trips.entered.size == 0
+  are_within_limit(had, trips, today.day)
+}
+
 // A florist's changes read every subscription, so none may be grown without end. One that an
 // earlier release let have more trips can keep them.
-pub fn adds_trips_within_limit(old_row: Row, new_row: Row, today: Almanac) -> Bool {
-  trips = inside(new_row)?.run.trips.entered else return true
-  had = inside(old_row)?.run.trips.entered else return trips.size == 0
-  trips.all((trip, _) => had.has(trip))
-    or (trips.keys().count(trip => trip.through.day_number() >= today.day) <= 20
-      and trips.all((trip, _) => trip.through.day_number() >= today.day - 7))
+pub fn are_within_limit(had: Trips, trips: Trips, day: Int) -> Bool {
+  trips.entered.all((trip, _) => had.entered.has(trip))
+    or (trips.entered.keys().count(trip => trip.through.day_number() >= day) <= 20
+      and trips.entered.all((trip, _) => trip.through.day_number() >= day - 7))
 }
 
 pub fn marks_only_what_was_due(

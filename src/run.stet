@@ -6,6 +6,7 @@
 import time { Date }
 import ./calendar { Calendar, Span, Week }
 import ./rota { Rota }
+import ./rules
 import ./run_proofs { dates_stay, no_more_than, earlier_weeks_are_spared, refunds_shorten }
 import ./trips { Trips }
 
@@ -233,7 +234,7 @@ pub fn Run.weeks_on_trips(self, today: Calendar) -> Set<Week> {
 }
 
 // `weeks` has those that it's not too late to pause.
-pub fn Run.add_trip(edit self, trip: Trip, weeks: Span?) {
+pub fn Run.add_trip(edit self, trip: Trip, weeks: Span?, today: Date) {
   claim every week: Week {
     @away.has(week) == ((old @away).has(week) or (weeks is some(span) and span.has(week)))
   }
@@ -250,10 +251,14 @@ pub fn Run.add_trip(edit self, trip: Trip, weeks: Span?) {
     if from <= (weeks?.first else from) { (old self).differs_only_in_pauses(self, from) }
   }
 
-  claim @trips.has_gained(trip, old @trips)
+  claim @trips.has_gained(trip, old @trips, today)
+  claim if (old @trips).has_room_for(trip, today) and trip.through >= today {
+    rules.are_within_limit(old @trips, @trips, today.day_number())
+  }
+
   claim identical(self, Run { ..old self, trips: @trips, away: @away })
 
-  @trips.enter(trip)
+  @trips.enter(trip, today)
   span = weeks else return
   for week in span.first..=span.last { @away.add(week) }
 }
@@ -283,7 +288,10 @@ pub fn Run.cancel_trip(edit self, trip: Trip, today: Calendar, earliest: Week) {
 pub spec fn Run.is_without(self, trip: Trip, was: Run, today: Calendar, earliest: Week) -> Bool {
   identical(self, Run { ..was, paused: @paused, trips: @trips, away: @away })
     and not @trips.entered.has(trip)
-    and @trips.differs_only_at(trip, was.trips)
+    and identical(@trips.resumed, was.trips.resumed)
+    and (every other: Trip {
+      other == trip or @trips.entered.get(other) == was.trips.entered.get(other)
+    })
     and every week: Week {
       is_freed = week >= earliest
         and was.is_on_a_trip(today, week)

@@ -130,8 +130,9 @@ test "a customer can't pause a week whose cutoff has passed" {
 }
 
 test "nor can they pause or free such a week by a trip" {
-  expect may_edit("ann", it => it.run.add_trip(in_march(4, 14), weeks(1, 1)))
-  expect not may_edit("ann", it => it.run.add_trip(in_march(4, 14), weeks(0, 1)))
+  today = date("2027-03-03")
+  expect may_edit("ann", it => it.run.add_trip(in_march(4, 14), weeks(1, 1), today))
+  expect not may_edit("ann", it => it.run.add_trip(in_march(4, 14), weeks(0, 1), today))
   var before = State {}
   before.subscriptions.insert("1", row_with(Run { ..one_bouquet(0), away: week_set([0]) }))
   expect not is_allowed_from(
@@ -150,7 +151,7 @@ fn may_set_trips(user_id: Str, had: [Int], has: [Int]) -> Bool {
 
 fn with_trips(days: [Int]) -> Run {
   var run = one_bouquet(0)
-  for day in days { run.add_trip(in_march(day, day), none) }
+  for day in days { run.trips.entered[in_march(day, day)] = 0 }
 
   run
 }
@@ -287,7 +288,7 @@ test "new settings move no bouquet into or out of the past" {
 test "a new delivery day puts no bouquet inside a trip, unless its week was resumed" {
   (saturdays, weekend) = (delivering_on(:saturday), in_march(13, 14))
   var run = one_bouquet(1)
-  run.trips.enter(weekend)
+  run.trips.enter(weekend, weekend.from)
   expect not may_change_settings(Shop {}, saturdays, run)
   expect may_change_settings(Shop {}, saturdays, Run { ..run, away: week_set([1]) })
   expect may_change_settings(Shop {}, delivering_on(:thursday), run)
@@ -297,7 +298,7 @@ test "a new delivery day puts no bouquet inside a trip, unless its week was resu
 
 test "nor does a reopening" {
   var run = one_bouquet(1), before = State {}
-  run.trips.enter(in_march(11, 13))
+  run.trips.enter(in_march(11, 13), date("2027-03-01"))
   before.closures.put(week(1), closed_for(0))
   for is_taken_over in [false, true] {
     if is_taken_over { run.away.add(week(1)) }
@@ -351,7 +352,7 @@ test "trips that each kept their own resumed weeks open with the same ones, and 
     match step {
       :enter(day) => {
         earlier[in_march(day, 31)] = Set()
-        trips.enter(in_march(day, 31))
+        trips.enter(in_march(day, 31), date("2027-03-01"))
       }
       :cancel(day) => {
         _ = earlier.swap_remove(in_march(day, 31))

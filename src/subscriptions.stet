@@ -70,7 +70,7 @@ fn details(db: State, user: User, now: Moment, opened: Opened) -> Details {
   slots = timeline.slots(run, closed, today)
   may_move_from = access.earliest_week(user, today)
   paused = run.paused.keys().filter(week => week >= may_move_from and not run.away.has(week))
-  trips = run.trips.entered.keys().filter(trip => trip.through >= today.date())
+  trips = run.trips.not_over(today.date())
   joins = run.rota.former.last_where(it => it.round != run.rota.round)?.until else 0
   usual = today.almanac.calendar(run.rota.usual())
   next = timeline.next_bouquet(slots)

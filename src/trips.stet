@@ -1,7 +1,14 @@
 // A run's trips, and which weeks have been resumed since each was entered.
+import time { Date }
 import server/store
 import ./calendar { Week }
+import ./rules
 import ./run { Trip }
+
+pub const max_trips = 20  // Those that are over don't count.
+
+// A new time zone can turn the shop's clock back, so a trip isn't forgotten as soon as it's over.
+const days_kept = 7
 
 // The numbers only say which came later. A resumption is noted once, and not with each trip, so
 // that many trips and many weeks don't multiply.
@@ -31,24 +38,41 @@ pub fn Trips.is_resumed(self, week: Week, since: Trip) -> Bool {
     and resumption > entry
 }
 
-// The same dates again start the trip afresh.
-pub fn Trips.enter(edit self, trip: Trip) {
-  claim @has_gained(trip, old self)
-
-  @entered[trip] = @resumed.values().max() else 0
+pub fn Trips.not_over(self, today: Date) -> List<Trip> {
+  @entered.keys().filter(trip => trip.through.day_number() >= today.day_number())
 }
 
-// The trip is there, with none of its weeks resumed, and the others are as they were.
-pub spec fn Trips.has_gained(self, trip: Trip, was: Trips) -> Bool {
+pub fn Trips.has_room_for(self, trip: Trip, today: Date) -> Bool {
+  @entered.has(trip) or @not_over(today).size < max_trips
+}
+
+// The same dates again start the trip afresh. Those that are long over are forgotten.
+pub fn Trips.enter(edit self, trip: Trip, today: Date) {
+  claim @has_gained(trip, old self, today)
+  claim if (old self).has_room_for(trip, today) and trip.through >= today {
+    rules.are_within_limit(old self, self, today.day_number())
+  }
+
+  @entered.retain((other, _) => other.through.day_number() >= today.day_number() - days_kept)
+  prove @not_over(today).size == (old self).not_over(today).size
+  spec kept = @entered.keys()
+  @entered[trip] = @resumed.values().max() else 0
+  prove (old @entered).has(trip) or @entered.keys() == kept + [trip]
+  prove (old @entered).has(trip)
+    or @not_over(today).size <= 20
+    or not (old self).has_room_for(trip, today)
+}
+
+// The trip is there, with none of its weeks resumed. The others are as they were, unless they ended
+// over a week ago.
+pub spec fn Trips.has_gained(self, trip: Trip, was: Trips, today: Date) -> Bool {
   @entered.has(trip)
     and (every week: Week { not @is_resumed(week, trip) })
-    and @differs_only_at(trip, was)
-}
-
-pub spec fn Trips.differs_only_at(self, trip: Trip, was: Trips) -> Bool {
-  identical(@resumed, was.resumed) and every other: Trip {
-    other == trip or @entered.get(other) == was.entered.get(other)
-  }
+    and identical(@resumed, was.resumed)
+    and every other: Trip {
+      is_kept = other.through.day_number() >= today.day_number() - 7
+      other == trip or @entered.get(other) == if is_kept { was.entered.get(other) } else { none }
+    }
 }
 
 pub fn Trips.resume(edit self, weeks: Set<Week>) {

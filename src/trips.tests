@@ -183,7 +183,7 @@ test "it also does when a later cutoff or a reschedule frees that week" {
 
 test "a bouquet that an earlier release put inside a trip keeps its date" {
   var run = run_of(2)
-  run.trips.enter(in_march(4, 6))
+  run.trips.enter(in_march(4, 6), date_of(0))
   run.honor_trips(Set(), calendar_on("2027-03-03"), run.schedule(Set()), week(0))
   expect numbers(run) == [0, 1]
 }
@@ -301,6 +301,27 @@ test "a subscription has at most 20 trips that aren't over, whoever enters them"
     enter(signed_in("ann"), id, in_june(22))
     expect signed_in("ann").send(Server.subscriptions.one(id)).trips
       == (List.filled_by(18, i => i + 2) + [21, 22]).map(in_june)
+  })
+}
+
+test "a subscription that already has more keeps them, and can still replace one" {
+  var trips = Trips { entered: Map.of(List.filled_by(30, i => in_june(i + 1)), trip => (trip, 0)) }
+  expect trips.has_room_for(in_june(1), date_of(0))
+    and not trips.has_room_for(in_june(31), date_of(0))
+  trips.enter(in_june(1), date_of(0))
+  expect trips.not_over(date_of(0)).size == 30
+}
+
+test "a trip that has just ended still counts if a new time zone turns the clock back" {
+  play(() => {
+    (ann, florist, id) = (joined("ann"), signed_in("admin"), sell("ann", 2))
+    enter(ann, id, in_march(2, 2))
+    wait(40h)  // It's 1 AM on March 3, and still March 2 in Chicago.
+    enter(ann, id, in_june(1))
+    tuesdays = Round { timetable: Timetable { delivery_day: :tuesday } }
+    in_chicago = Shop { time_zone: "America/Chicago", rounds: [tuesdays] }
+    _ = florist.send(Server.shop.update(Edit.of(Shop {}, in_chicago)))
+    expect dates(ann, id) == ["March 9", "March 16"]
   })
 }
 
