@@ -183,6 +183,40 @@ test "a refund comes off the end, and can't include a delivered bouquet" with te
   })
 }
 
+test "a refund can't take a bouquet whose day has passed, and its dialog counts those apart"
+    with test_tabs {
+  play(() => {
+    (florist, id) = (signed_in("admin"), sell("ann", 4))
+    wait(12 * 24h)
+    (tab, before) =
+      (florist.open_tab("/subscriptions/{id}"), florist.send(Server.subscriptions.one(id)))
+    tab.click("Manage")
+    tab.click("Refund or cancel")
+    for too_many in ["3", "4", "5"] {
+      tab.type("Bouquets", too_many)
+      tab.click("Record refund")
+      expect florist.send(Server.subscriptions.one(id)) == before
+      expect tab.is_visible(
+        "Only 2 can be refunded. First mark the bouquet for March 5 as delivered or missed."
+      )
+    }
+
+    expect tab.has_text(css("dialog"), "They have 2 bouquets to come, and 2 still to be marked.")
+    tab.type("Bouquets", "2")
+    tab.click("Record refund")
+    expect florist.open_tab("/week").texts(css(".unmarked a")) == ["1 from Mar 5", "1 from Mar 12"]
+
+    florist.send(marking(id, 0))
+    florist.send(marking(id, 1, :missed))
+    expect dates(florist, id) == ["March 19"]
+    tab.click("Manage")
+    tab.click("Refund or cancel")
+    expect tab.has_text(css("dialog"), "They have 1 bouquet to come. A refund")
+    tab.click("Record refund")
+    expect figures(tab) == ["1", "1", "0", "Mar 5, 2027"]
+  })
+}
+
 test "a renewed run is canceled by one refund, however long it is" with test_tabs {
   play(() => {
     (florist, id) = (signed_in("admin"), sell("ann", 2))
