@@ -363,7 +363,10 @@ pub fn Diary.renew(edit self, at: Int, bouquets: Int) -> Bool {
 }
 
 pub fn Diary.refund(edit self, at: Int, bouquets: Int) -> Bool {
-  for _ in 0..bouquets { _ = @cards[at].due.pop() else return false }
+  for _ in 0..bouquets {
+    last = @cards[at].due.pop() else return false
+    if @has_passed(at, last) { return false }
+  }
 
   @cards[at].bought -= bouquets
   true

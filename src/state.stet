@@ -336,6 +336,14 @@ pub State is saved_state.Stored {
     kept_past = tx.keeps_rule("no bouquet lands on a day that has passed", are_ahead)
     proved require kept_past
 
+    spares_past = subscriptions.all_changes(before.subscriptions, (_, old_row, new_row) => {
+      rules.refunds_only_whats_to_come(old_row, new_row, closed, today)
+    })
+
+    kept_what_happened =
+      tx.keeps_rule("a refund takes no mark, and no bouquet whose day has passed", spares_past)
+    proved require kept_what_happened
+
     // New settings date every run afresh, so this looks at those that haven't changed too.
     has_new_calendar = shop != before.shop and after.has_a_time_zone()
     none_cross =

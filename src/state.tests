@@ -273,6 +273,19 @@ test "no bouquet lands on a day that has passed, unless its mark is taken back" 
   expect may_replace(delivered, was)
 }
 
+test "a refund takes no mark, and no bouquet whose day has passed" {
+  was = Run { ..one_bouquet(-1), bought: 3 }
+  expect may_replace(was, Run { ..was, bought: each(1, 2) })
+  expect not may_replace(was, Run { ..was, bought: 0 })
+  expect not may_replace(was, Run { ..was, bought: 2, paused: week_set([-1]) })
+  var delivered = copy was
+  delivered.delivered[week(-1)] = date("2027-02-26")
+  for marked in [delivered, Run { ..was, missed: week_set([-1]) }] {
+    expect may_replace(marked, Run { ..marked, bought: 1 })
+    expect not may_replace(marked, Run { ..was, bought: 1 })
+  }
+}
+
 test "new settings move no bouquet into or out of the past" {
   (tuesdays, wednesdays) = (delivering_on(:tuesday), delivering_on(:wednesday))
   still_tuesday = Shop { ..tuesdays, time_zone: "America/Chicago" }
