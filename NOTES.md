@@ -25,6 +25,7 @@ Rounds:
 Bouquets:
 - Delivered and scheduled bouquets always add up to the number bought, however pauses, trips, closures, switches, changed days and new settings overlap.
 - The number bought is what was paid for, less what was refunded. A delivered bouquet can't be refunded.
+- A refund never takes a bouquet whose day has passed.
 - No bouquet is scheduled in a week that's paused or closed, and a subscription never gets two in one week.
 - Nobody waits longer than they have to: a run takes every free week of its rhythm until it's used up.
 - A customer can't pause or resume a week whose cutoff has passed, even by entering or canceling a trip.
@@ -78,7 +79,7 @@ Bouquets:
 - Marking is refused if a bouquet has moved to another round since the list was shown.
 - A renewal adds to the end of the run. If that has ended, it starts again at its first turn whose cutoff hasn't passed.
 - There's no cap on renewals, and no rate limit on an account's calls.
-- A refund comes off the end. Refunding all that's left cancels the subscription. No amounts of money are kept.
+- A refund comes off the end, and can take today's bouquet. One that would reach an unmarked bouquet whose day has passed is refused whole, naming the earliest to mark. Its dialog counts those apart, but the “To come” figures and the renewal dialog include them. Refunding all that's left cancels the subscription. No amounts of money are kept.
 - A run that has ended stays on the “Running out” screen for eight weeks.
 - Only a florist can change a run's rhythm or start week, and only once its past bouquets are marked. Its pauses stay.
 - Changing a subscription's email address moves it to that account.

@@ -148,11 +148,17 @@ pub fn adds_no_past_date(old_row: Row, new_row: Row, closures: Closures, today: 
 }
 
 // Any change that leaves fewer bouquets bought counts as a refund.
-pub fn refunds_only_whats_to_come(old_row: Row, new_row: Row, closures: Closures, today: Almanac) -> Bool {
+pub fn refunds_only_whats_to_come(
+  old_row: Row,
+  new_row: Row,
+  closures: Closures,
+  today: Almanac,
+) -> Bool {
   was = inside(old_row)?.run else return true
   now = inside(new_row)?.run else return true
   if now.bought >= was.bought { return true }
-  (upcoming, has) = (today.calendar(was.rota).upcoming_week(), now.schedule(closures.weeks(now.rota)))
+  (upcoming, has) =
+    (today.calendar(was.rota).upcoming_week(), now.schedule(closures.weeks(now.rota)))
   now.delivered == was.delivered
     and now.missed == was.missed
     and was.schedule(closures.weeks(was.rota)).all(week => week >= upcoming or has.has(week))

@@ -199,6 +199,22 @@ pub proof fn refunds_shorten(before: Run, after: Run, closed: Set<Week>) {
   }
 }
 
+// A refund that leaves as many bouquets as come before `first` takes none of those.
+pub proof fn refunds_spare_earlier_weeks(before: Run, after: Run, closed: Set<Week>, first: Week) {
+  require after.bought <= before.bought
+    and identical(before, Run { ..after, bought: before.bought })
+  require if before.schedule(closed) returns was {
+    every i, week in was { week >= first or i < after.remaining() }
+  }
+
+  claim after.keeps_dates_before(first, before, closed)
+
+  refunds_shorten(before, after, closed)
+  if before.schedule(closed) returns was {
+    if after.schedule(closed) returns now { dates_stay(before, after, closed, was, now, none) }
+  }
+}
+
 // How many more bouquets come before this week than did, because of the one that changed.
 spec fn gained_before(week: Week, was: [Week], now: [Week], changed: Week?) -> Int {
   other = changed else return 0

@@ -9,6 +9,7 @@ import ./customers
 import ./deadlines
 import ./rota { Rota, RoundId }
 import ./run { Rhythm, Run, adds_only_at_the_end }
+import ./run_proofs { refunds_spare_earlier_weeks }
 import ./shop
 import ./state { Customer, Delivery, Note, Payment, State, Subscription }
 import ./subscriptions { Balance }
@@ -144,10 +145,22 @@ export mutation refund(
   }
 
   claim if succeeds {
+    saved_run(old db, seen.value.id) is some(was)
+      and saved_run(db, seen.value.id) is some(saved)
+      and saved.keeps_dates_before(
+        (old db).calendar(now, was.rota).upcoming_week(),
+        was,
+        (old db).closed_weeks(was.rota),
+      )
+  }
+
+  claim if succeeds {
     keeps_its_recipient(old db, db, seen.value.id) and spares_the_others(old db, db, seen.value.id)
   }
 
   var opened = unchanged(db, staff, seen), run = copy opened.subscription.run
+  (today, closed) = (db.calendar(now, run.rota), db.closed_weeks(run.rota))
+  check_none_has_passed(run, closed, today, bouquets)
   if bouquets > run.remaining() {
     fail calls.invalid(
       "Only {run.remaining()} can be refunded, since that's all that's left.",
@@ -156,11 +169,26 @@ export mutation refund(
   }
 
   run.refund(bouquets)
-  opened.subscription.record(
-    Payment { date: db.almanac(now).date(), bouquets: -bouquets, note },
-    run,
-  )
+  proof refunds_spare_earlier_weeks(opened.subscription.run, run, closed, today.upcoming_week())
+  opened.subscription.record(Payment { date: today.date(), bouquets: -bouquets, note }, run)
   opened.save(edit db)
+}
+
+// A bouquet whose day has passed may well have been delivered, though nobody has marked it.
+fn check_none_has_passed(run: Run, closed: Set<Week>, today: Calendar, bouquets: Int) {
+  claim if succeeds and run.schedule(closed) returns weeks {
+    every i, week in weeks { week >= today.upcoming_week() or i < weeks.size - bouquets }
+  }
+
+  weeks = run.schedule(closed)
+  last_past = weeks.find_last_where(week => week < today.upcoming_week()) else return
+  to_come = weeks.size - (last_past + 1)
+  if bouquets <= to_come { return }
+  day = deadlines.day_text(today.delivery_date(weeks[0]))
+  fail calls.invalid(
+    "Only {to_come} can be refunded. First mark the bouquet for {day} as delivered or missed.",
+    field: "bouquets",
+  )
 }
 
 fn unchanged(db: State, staff: Staff, seen: Seen<Balance>) -> Opened {

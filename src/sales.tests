@@ -209,6 +209,7 @@ test "a refund can't take a bouquet whose day has passed, and its dialog counts 
     florist.send(marking(id, 0))
     florist.send(marking(id, 1, :missed))
     expect dates(florist, id) == ["March 19"]
+    wait(5s)
     tab.click("Manage")
     tab.click("Refund or cancel")
     expect tab.has_text(css("dialog"), "They have 1 bouquet to come. A refund")

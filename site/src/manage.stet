@@ -51,7 +51,7 @@ pub view ManageButtons(details: Details) {
       :change_customer => <CustomerDialog details={details} on.close={@job = none}/>
       :reschedule => <RescheduleDialog timing={details.timing} on.close={@job = none}/>
       :renew => <RenewDialog name={@name} balance={details.balance} on.close={@job = none}/>
-      :refund => <RefundDialog name={@name} balance={details.balance} on.close={@job = none}/>
+      :refund => <RefundDialog details={details} on.close={@job = none}/>
     }
   }
 }

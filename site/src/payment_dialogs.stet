@@ -3,7 +3,8 @@ import calls
 import widgets/dialog
 import widgets/toasts
 import ../../src/sales
-import ../../src/subscriptions { Balance }
+import ../../src/subscriptions { Balance, Details }
+import ../../src/timeline { Slot }
 import ./layout { Field, FormButtons }
 import ./words
 
@@ -26,8 +27,8 @@ pub view RenewDialog(name: Str, balance: Balance, on.close) {
   </dialog.Dialog>
 }
 
-pub view RefundDialog(name: Str, balance: Balance, on.close) {
-  live decision = calls.deciding_on(balance)
+pub view RefundDialog(details: Details, on.close) {
+  live decision = calls.deciding_on(details.balance)
 
   <dialog.Dialog aria-label="Refund" on.close={on.close()}>
     <form
@@ -37,10 +38,8 @@ pub view RefundDialog(name: Str, balance: Balance, on.close) {
         await on.close()
       }
     >
-      <h2>"Refund {name}"</h2>
-      <p class="muted">
-        "{standing(balance)} A refund comes off the end, and refunding them all cancels the run."
-      </p>
+      <h2>"Refund {details.customer.name}"</h2>
+      <p class="muted">{refundable(details.slots)}</p>
       <PaymentFields suggested={1}/>
       <FormButtons submit="Record refund" on.cancel={on.close()}/>
     </form>
@@ -49,6 +48,14 @@ pub view RefundDialog(name: Str, balance: Balance, on.close) {
 
 fn standing(balance: Balance) -> Text {
   "They have {words.bouquets(balance.bought - balance.delivered)} to come."
+}
+
+fn refundable(slots: [Slot]) -> Text {
+  to_come = words.bouquets(slots.count(slot => slot.status is :scheduled))
+  match slots.count(slot => slot.status is :unmarked) {
+    0 => "They have {to_come} to come. A refund comes off the end, and refunding them all cancels the run."
+    unmarked => "They have {to_come} to come, and {unmarked} still to be marked. A refund comes off the end, and can only take those to come."
+  }
 }
 
 view PaymentFields(suggested: Int) {
