@@ -9,7 +9,7 @@ import ./closures
 import ./deliveries { marking }
 import ./main { play }
 import ./reset
-import ./subscriptions { dates, figures }
+import ./subscriptions { dates, figures, tiles }
 
 with scenarios
 
@@ -215,6 +215,24 @@ test "a refund can't take a bouquet whose day has passed, and its dialog counts 
     expect tab.has_text(css("dialog"), "They have 1 bouquet to come. A refund")
     tab.click("Record refund")
     expect figures(tab) == ["1", "1", "0", "Mar 5, 2027"]
+  })
+}
+
+test "a miss stays on the customer's dates and the week's list once it's refunded" with test_tabs {
+  play(() => {
+    (ann, florist, hers, his) = (joined("ann"), signed_in("admin"), sell("ann", 1), sell("bo", 1))
+    wait(4 * 24h)
+    florist.send(marking(hers, 0, :missed))
+    florist.send(Server.sales.refund(seen(florist, hers), 1, ""))
+    page = ann.open_tab("/")
+    expect figures(page) == ["0", "0", "0"] and tiles(page) == ["Mar 5: Missed, moved to the end"]
+
+    florist.send(Server.sales.refund(seen(florist, his), 1, ""))
+    tab = florist.open_tab("/week")
+    expect tab.texts(css(".stops .name")) == ["ann"] and tab.texts(css(".count")) == ["0 bouquets"]
+    expect tab.texts(css(".stops .status")) == ["Missed, moved to the end"]
+    tab.click("Undo for ann")
+    expect tab.screen().contains("has since been made up, moved or refunded, so it can't go back.")
   })
 }
 
