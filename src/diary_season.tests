@@ -254,7 +254,7 @@ fn status_in(diary: Diary, at: Int, number: Int) -> Status? {
     return if diary.has_passed(at, number) { :unmarked } else { :scheduled }
   }
 
-  if card.missed.has(number) and not bouquets.is_empty() { return :missed }
+  if card.missed.has(number) { return :missed }
   if not (card.has_turn(number) and bouquets.any(it => it > number)) { return none }
   if diary.is_closed(at, number) {
     :closed

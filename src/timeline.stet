@@ -17,9 +17,9 @@ pub data Slot {
 
 // Lists the run's weeks in order. Pauses and closures after its last bouquet are left out.
 pub fn slots(run: Run, closed: Set<Week>, today: Calendar) -> List<Slot> {
-  // Every bouquet is listed, and no other week is passed off as having one.
+  // Every bouquet and every mark is listed, and no other week is passed off as having one.
   claim every week: Week {
-    if run.schedule(closed).has(week) or run.delivered.has(week) {
+    if run.schedule(closed).has(week) or run.delivered.has(week) or run.missed.has(week) {
       any slot in result { slot.week == week }
     }
   }
@@ -27,6 +27,8 @@ pub fn slots(run: Run, closed: Set<Week>, today: Calendar) -> List<Slot> {
   claim every slot in result {
     (slot.status is :scheduled | :unmarked) == run.schedule(closed).has(slot.week)
       and (slot.status is :delivered) == run.delivered.has(slot.week)
+      and (slot.status is :missed)
+        == (run.missed.has(slot.week) and not run.delivered.has(slot.week))
       and slot.date == run.date_of(today, slot.week)
   }
 
