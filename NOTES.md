@@ -25,7 +25,7 @@ Rounds:
 Bouquets:
 - Delivered and scheduled bouquets always add up to the number bought, however pauses, trips, closures, switches, changed days and new settings overlap.
 - The number bought is what was paid for, less what was refunded. A delivered bouquet can't be refunded.
-- A refund never takes a bouquet whose day has passed.
+- A refund never takes a bouquet whose day has passed, and never hides a mark.
 - No bouquet is scheduled in a week that's paused or closed, and a subscription never gets two in one week.
 - Nobody waits longer than they have to: a run takes every free week of its rhythm until it's used up.
 - A customer can't pause or resume a week whose cutoff has passed, even by entering or canceling a trip.

@@ -37,7 +37,7 @@ pub fn slots(run: Run, closed: Set<Week>, today: Calendar) -> List<Slot> {
     bouquets.has(week) == (run.delivered.has(week) or run.schedule(closed).has(week))
   }
 
-  last = bouquets.last() else return []
+  last = bouquets.last() else run.first_week
   skipped = (run.paused.keys() + run.away.keys() + closed.keys()).filter(
     week => run.is_in_rhythm(week) and week < last
   )
