@@ -1,8 +1,11 @@
 import test_tabs { BrowserTab, css }
-import server/scenarios { checkpoint }
+import server/scenarios { checkpoint, wait }
 import ./account { joined, signed_in }
 import ./main { play, restart_with_mail }
 import ./notices { mails_to }
+import ./roster
+import ./sales { sell }
+import ./subscriptions
 
 with scenarios
 
@@ -47,5 +50,53 @@ test "however an address is entered, a newcomer is invited or the florist is tol
     tab.reload()
     expect mails_to("ann", since).size == if is_new { 1 } else { 0 }
     expect not tab.screen().contains(waiting)
+  })
+}
+
+// ## Picking someone on the sale form
+
+const name_field = "Customer's name"
+
+fn email_in(tab: BrowserTab) -> Text { tab.value(css("input[name=email]")) }
+
+fn suggestions(tab: BrowserTab) -> List<Text> { tab.texts(css("[role=option]")) }
+
+fn pick(tab: BrowserTab, name: Str) {
+  tab.type(name_field, name)
+  tab.click(css("[role=option]"))
+}
+
+test "typing over a name that was picked clears its email, but not one that was typed"
+    with test_tabs {
+  play(() => {
+    (ann, florist) = (joined("ann"), signed_in("admin"))
+    tab = florist.open_tab("/subscriptions/new")
+    pick(tab, "ann")
+    expect email_in(tab) == "ann@example.com"
+    tab.type(name_field, "Bo Jones")
+    expect email_in(tab) == ""
+    tab.type("Delivery address", "4 Elm St")
+    tab.click("Record payment")
+    expect florist.send(Server.roster.all()).map(it => it.customer)
+      == [Customer { name: "Bo Jones" }]
+    expect ann.send(Server.subscriptions.mine()).is_empty()
+
+    tab.visit("/subscriptions/new")
+    tab.type(css("input[name=email]"), "bo@example.com")
+    tab.type(name_field, "Bo Jones")
+    expect email_in(tab) == "bo@example.com"
+  })
+}
+
+test "a suggestion says so if its account has no subscription" with test_tabs {
+  play(() => {
+    (_, _) = (joined("ann"), sell("annie", 1))
+    tab = signed_in("admin").open_tab("/subscriptions/new")
+    tab.type(name_field, "ann")
+    expect suggestions(tab)
+      == ["ann (ann@example.com), no subscription", "annie (annie@example.com)"]
+    _ = sell("ann", 1)
+    wait(5s)
+    expect suggestions(tab) == ["ann (ann@example.com)", "annie (annie@example.com)"]
   })
 }
