@@ -1,3 +1,4 @@
+import random
 import test_tabs { BrowserTab, css }
 import server/scenarios { checkpoint, wait }
 import ./account { joined, signed_in }
@@ -98,5 +99,50 @@ test "a suggestion says so if its account has no subscription" with test_tabs {
     _ = sell("ann", 1)
     wait(5s)
     expect suggestions(tab) == ["ann (ann@example.com)", "annie (annie@example.com)"]
+  })
+}
+
+type Entry = pick_ann | pick_cy | type_name | type_email | retype_email | reload | leave_and_return
+
+test "however the form is filled in, it has no email but one that was typed or is for the name picked"
+    with test_tabs {
+  set_time_limit(5m)
+  seed = each(1..=12)
+  play(() => {
+    _ = (joined("ann"), joined("cy"))
+    tab = signed_in("admin").open_tab("/subscriptions/new")
+    var rng = random.new(seed), typed = "", picked: Text? = none
+    for step in 0..25 {
+      entry = Entry.all[rng.below(Entry.all.size)]
+      match entry {
+        :pick_ann | :pick_cy => {
+          name = if entry is :pick_ann { "ann" } else { "cy" }
+          pick(tab, name)
+          (typed, picked) = ("", "{name}@example.com")
+        }
+        :type_name => {
+          tab.type(name_field, "Bo {step}")
+          picked = none
+        }
+        :type_email | :retype_email => {
+          (typed, picked) =
+            (if entry is :type_email { "bo@example.com" } else { email_in(tab) }, none)
+          for text in ["x", typed] { tab.type(css("input[name=email]"), text) }
+        }
+        :reload | :leave_and_return => {
+          if entry is :reload {
+            tab.reload()
+          } else {
+            tab.click("Closures")
+            tab.back()
+          }
+
+          // The page doesn't always put back what was entered.
+          if email_in(tab) == "" { (typed, picked) = ("", none) }
+        }
+      }
+
+      expect email_in(tab) == (picked else typed)
+    }
   })
 }
