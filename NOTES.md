@@ -69,6 +69,7 @@ Bouquets:
 - Nothing can be paused, closed or started more than five years ahead.
 - A sale is for 1 to 104 bouquets, and can't start on a day that has passed. For a customer who is partway through a run, record what's left.
 - A sale to a new email address mails an invitation. If mail isn't set up yet, the sale is saved and the invitation waits. While there's no mail, the subscription's page tells florists so, for any customer who has yet to accept. A sale with no address is managed by the florist alone.
+- On the sale form, picking a suggestion fills in its email, in place of any that was there. Any change to the name then clears it, unless the florist has edited it since. A suggestion says “no subscription” if its account has none, not even one that has ended.
 - In the florist's list, a subscription is “Paused” if its next turn is. “Running out” comes before that.
 - A missed bouquet goes to the end of its run. If that has passed, it goes to the run's first turn whose cutoff hasn't.
 - A florist can take back a mark, except a miss whose week is no longer free, or whose run has no later bouquet to move back. Taking back a miss moves the run's last bouquet to that week, even after a renewal, when the miss may already have been made up or refunded.

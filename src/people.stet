@@ -34,6 +34,7 @@ pub data Person {
   role: Role,
   is_invited: Bool,
   is_disabled: Bool,
+  has_subscription: Bool,
   may_change: Bool,
 }
 
@@ -45,10 +46,13 @@ export query list(staff: Staff) -> List<Person> {
     role: roles.with_rank(member.role),
     is_invited: member.invited,
     is_disabled: member.disabled,
+    has_subscription: has_subscription(database.state(), member.id),
     may_change: member.role < staff.role
       or (member.role == staff.role and staff.role >= Role.admin.rank() and member.id != staff.id),
   })
 }
+
+fn has_subscription(db: State, id: Str) -> Bool { db.subscriptions.count_by(it => it.owner, id) > 0 }
 
 // Adds a member, and mails them a link. Until they've used it, inviting them again sends a new one.
 // Checking the mail settings needs a port, which a transaction can't use. So this returns `After`,
@@ -71,7 +75,7 @@ Invitation is backend.Change {
 
 // Removes someone who hasn't accepted, which ends their link and frees their address.
 export mutation withdraw(staff: Staff, edit db: State, edit tx: Tx, id: Text) {
-  if db.subscriptions.count_by(it => it.owner, id) > 0 {
+  if has_subscription(db, id) {
     fail calls.invalid("They have a subscription. Change its email address first, or delete it.")
   }
 

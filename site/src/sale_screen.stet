@@ -90,8 +90,15 @@ view CustomerFields() {
   live accounts = Server.people.list()
   var name = ""
   var email = ""
+  var is_email_picked = false
   live matches =
     (@accounts else []).filter(it => not @name.is_blank() and text_search.contains(it.name, @name))
+
+  // Whoever has the email can see and pause the run, so it mustn't outlast the name it came with.
+  fn rename(typed: Text) {
+    if @is_email_picked { (@email, @is_email_picked) = ("", false) }
+    @name = typed
+  }
 
   <div class="fields">
     <div>
@@ -103,17 +110,19 @@ view CustomerFields() {
           text={@name}
           options={@matches[..min(@matches.size, 8)]}
           no_options=""
-          on.input={@name = value}
-          on.pick={(@name, @email) = (value.name, value.email)}
+          on.input={rename(value)}
+          on.pick={(@name, @email, @is_email_picked) = (value.name, value.email, true)}
         >
-          view row(person) { "{person.name} ({person.email})" }
+          view row(person) {
+            "{person.name} ({person.email})" if not person.has_subscription { ", no subscription" }
+          }
         </combobox.Combobox>
       </label>
     </div>
     <div>
       <label>
         "Email, if they have one"
-        <input name="email" type="email" value={edit @email} autocomplete="off"/>
+        <input name="email" type="email" value={edit @email} on.input={@is_email_picked = false} autocomplete="off"/>
         <small>"A new address gets an invitation to sign in."</small>
       </label>
     </div>
