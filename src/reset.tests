@@ -1,9 +1,11 @@
+import tasks
 import test_tabs { open_tab }
-import server/scenarios { Reply, anonymous, checkpoint, wait }
-import ./account { joined, mailed_code, sign_in_by_form, signed_in }
+import server/scenarios { Reply, anonymous, checkpoint, kill, set_peer, start, wait }
+import ./account { joined, mailed_code, post_join, sign_in_by_form, signed_in }
 import ./main { play }
 import ./notices { mails_to }
 import ./people { id_of }
+import ./roles { Role }
 import ./sales { sell }
 import ./subscriptions { tiles }
 
@@ -74,5 +76,74 @@ test "a florist's expired invitation and a disabled account get no link, and the
       expect (reply.status(), reply.body) == (usual.status(), usual.body)
       expect mails_to(name, since).is_empty()
     }
+  })
+}
+
+fn opens_account(code: Str) -> Bool {
+  anonymous().post_call(Server.reset.set_password(code, "a-password")).status() < 300
+}
+
+test "whatever became of an invitation, a customer can get in, and staff only for a week"
+    with scenarios {
+  set_time_limit(5m)
+  (invited_as, role) =
+    (each(Role.customer, Role.florist), each(Role.customer, Role.florist, Role.admin))
+  (days, is_lost, is_disabled) = (each(6, 8, 400), each(false, true), each(false, true))
+  play(() => {
+    if is_lost { set_peer("smtp", :down) }
+    signed_in("admin").send(Server.people.invite("Ann", "ann@example.com", invited_as))
+    wait(days * 24h, jumps: 100)
+    set_peer("smtp", :ok)
+    (admin, id) = (signed_in("admin"), id_of(signed_in("admin"), "ann"))
+    admin.send(Server.people.set_role(id, role))
+    admin.send(Server.people.set_disabled(id, is_disabled))
+
+    // She asks every four minutes, and doesn't always spell her address the same way.
+    (since, usual) = (checkpoint(), ask_for_link("nobody"))
+    may_get_in = not is_disabled and (role is :customer or days < 7)
+    for turn, name in ["ann", "ANN", " ann", "Ann", "ann"] {
+      reply = ask_for_link(name)
+      expect (reply.status(), reply.body) == (usual.status(), usual.body)
+      expect mails_to("ann", since).size == if may_get_in { turn / 3 + 1 } else { 0 }
+      wait(4m)
+    }
+
+    if may_get_in {
+      expect opens_account(mailed_code("ann", since))
+      expect signed_in("ann").send(Server.account.is_florist()) == (role is not :customer)
+    }
+  })
+}
+
+test "only someone who can read an invited address's mail can choose its password" with scenarios {
+  days = each(0, 8)
+  play(() => {
+    (_, id) = (joined("eve"), sell("ann", 1))
+    wait(days * 24h)
+    since = checkpoint()
+    (reply, florist) = (ask_for_link("ann"), signed_in("admin"))
+    _ = (ask_for_link("eve"), post_join("ann", none), post_join("eva", none))
+    expect post_join("ann", mailed_code("eva", since)).status() >= 400
+    for guess in ["", reply.body, id, id_of(florist, "ann")] { expect not opens_account(guess) }
+
+    expect opens_account(mailed_code("eve", since))
+    expect anonymous().send(Server.account.sign_in("ann@example.com", "a-password")) fails _
+  })
+}
+
+test "several requests at once send one link, and a restart doesn't allow another" with scenarios {
+  play(() => {
+    _ = sell("ann", 1)
+    wait(8 * 24h)
+    since = checkpoint()
+    simulate(only: [], () => {
+      _ = tasks.map_index(3, _ => ask_for_link("ann"))
+      expect mails_to("ann", since).size == 1
+    })
+
+    kill()
+    start([])
+    _ = ask_for_link("ann")
+    expect mails_to("ann", since).size == 1 and opens_account(mailed_code("ann", since))
   })
 }
