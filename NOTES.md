@@ -12,6 +12,7 @@ Who may see and do what:
 - A **customer** sees only their own subscriptions. They can pause and resume their own weeks, enter and cancel their own trips, switch to a round that's offered, change one bouquet's day to such a round's or back to their usual one, and change where their flowers go. They can change nothing else.
 - A **florist** sees every subscription. Only a florist records payments and refunds, marks bouquets, closes weeks, adds or changes rounds and changes the shop's settings.
 - An **admin** is a florist who also gives out roles.
+- Only someone who can read an address's mail can choose its account's first password.
 - Nothing that one customer does keeps a florist from closing a week, marking, refunding or saving the settings.
 
 Rounds:
@@ -69,6 +70,7 @@ Bouquets:
 - Nothing can be paused, closed or started more than five years ahead.
 - A sale is for 1 to 104 bouquets, and can't start on a day that has passed. For a customer who is partway through a run, record what's left.
 - A sale to a new email address mails an invitation. If mail isn't set up yet, the sale is saved and the invitation waits. While there's no mail, the subscription's page tells florists so, for any customer who has yet to accept. A sale with no address is managed by the florist alone.
+- “Forgot your password?” invites a customer who has yet to accept afresh, with a link that lasts a week and ends the earlier one. It does so at most once in ten minutes, not counting a florist's invitations. It goes by the account's role at the time, so an invitation to be a florist or an admin lapses after a week. It mails no disabled account, and gives every address the same reply.
 - On the sale form, picking a suggestion fills in its email, in place of any that was there. Any change to the name then clears it, unless the florist has edited it since. A suggestion says “no subscription” if its account has none, not even one that has ended.
 - In the florist's list, a subscription is “Paused” if its next turn is. “Running out” comes before that.
 - A missed bouquet goes to the end of its run. If that has passed, it goes to the run's first turn whose cutoff hasn't.

@@ -46,7 +46,7 @@ pub fn send_links<D: members.Database>(database: D) {
       database,
       code => link_text(site_url, code, "an hour"),
       subject: "Reset your password",
-      invitation_text: code => link_text(site_url, code, "a week of being invited") + welcome,
+      invitation_text: code => link_text(site_url, code, invitation_limit) + welcome,
       invitation_subject: "Your account for flower deliveries",
     )
   }
@@ -58,5 +58,6 @@ fn link_text(site_url: Href, code: Str, limit: Str) -> Text {
   "{link}\n\nTo choose a password, open that link within {limit}. {closing}"
 }
 
+const invitation_limit = "a week of being invited, or of asking for it if you're a customer"
 const closing = "If you didn't expect this email, ignore it.\n"
 const welcome = "\nOnce you've signed in, you can see each bouquet's date, and pause for a trip.\n"

@@ -52,7 +52,9 @@ export query list(staff: Staff) -> List<Person> {
   })
 }
 
-fn has_subscription(db: State, id: Str) -> Bool { db.subscriptions.count_by(it => it.owner, id) > 0 }
+fn has_subscription(db: State, id: Str) -> Bool {
+  db.subscriptions.count_by(it => it.owner, id) > 0
+}
 
 // Adds a member, and mails them a link. Until they've used it, inviting them again sends a new one.
 // Checking the mail settings needs a port, which a transaction can't use. So this returns `After`,
@@ -81,6 +83,7 @@ export mutation withdraw(staff: Staff, edit db: State, edit tx: Tx, id: Text) {
 
   members.withdraw_invitation(edit tx, id, members.as_staff(staff), database)
   db.names.remove(id)
+  db.reinvited.remove(id)
 }
 
 export mutation set_role(staff: Staff, edit _db: State, edit tx: Tx, id: Text, role: Role) {

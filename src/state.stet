@@ -166,6 +166,9 @@ pub type State {
   // By florist: the subscriptions that their latest reopening, settings, switch or change of day
   // couldn't send a notice to.
   pub unmailed: store.Table<Text, List<Text>> = store.Table(),
+
+  // By user id: when “Forgot your password?” last invited a customer afresh.
+  pub reinvited: store.Table<Text, Moment> = store.Table(),
 }
 
 pub data SubscriptionIndexes { owner: store.Index<Text> }
@@ -227,7 +230,7 @@ pub State is saved_state.Stored {
   // nothing is saved. state.tests breaks each one on purpose.
   fn rules(before: State, after: State, edit tx: saved_state.Tx) {
     // A new table won't compile until it's listed here. Give it a rule, or write `name: _`.
-    State { shop, former_days, closures, names, subscriptions, unmailed } = after
+    State { shop, former_days, closures, names, subscriptions, unmailed, reinvited: _ } = after
     is_florist = tx.role >= Role.florist.rank()
 
     only_own_name = names.all_changes(before.names, (member_id, _, _) => member_id == tx.user_id)

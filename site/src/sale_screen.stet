@@ -122,7 +122,13 @@ view CustomerFields() {
     <div>
       <label>
         "Email, if they have one"
-        <input name="email" type="email" value={edit @email} on.input={@is_email_picked = false} autocomplete="off"/>
+        <input
+          name="email"
+          type="email"
+          value={edit @email}
+          on.input={@is_email_picked = false}
+          autocomplete="off"
+        />
         <small>"A new address gets an invitation to sign in."</small>
       </label>
     </div>

@@ -54,7 +54,7 @@ view JoinForm() {
 
   <form on.submit={join(form)}>
     <p class="muted">
-      "If you've given the shop your email address, you have an account already. Look for its invitation in your inbox."
+      "If you've given the shop your email address, you have an account already. Look for its invitation in your inbox, or go back and choose “Forgot your password?”"
     </p>
     <Field
       label="Email"
