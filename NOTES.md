@@ -69,7 +69,8 @@ Bouquets:
 - Canceling a trip frees its weeks, unless they're paused on their own or by another trip. A week that it's too late to resume stays paused, on its own.
 - Nothing can be paused, closed or started more than five years ahead.
 - A sale is for 1 to 104 bouquets, and can't start on a day that has passed. For a customer who is partway through a run, record what's left.
-- A sale to a new email address mails an invitation. If mail isn't set up yet, the sale is saved and the invitation waits. While there's no mail, the subscription's page tells florists so, for any customer who has yet to accept. A sale with no address is managed by the florist alone.
+- A sale to a new email address mails an invitation. If mail isn't set up yet, the sale is saved and the invitation waits. A sale with no address is managed by the florist alone.
+- While a customer has yet to accept, the subscription's page tells florists so, and whether the invitation is waiting for mail. Its “Invite again” is refused without mail or for a disabled account, and only an admin can use it for someone who was invited as staff.
 - “Forgot your password?” invites a customer who has yet to accept afresh, with a link that lasts a week and ends the earlier one. It does so at most once in ten minutes, not counting a florist's invitations. It goes by the account's role at the time, so an invitation to be a florist or an admin lapses after a week. It mails no disabled account, and gives every address the same reply.
 - On the sale form, picking a suggestion fills in its email, in place of any that was there. Any change to the name then clears it, unless the florist has edited it since. A suggestion says “no subscription” if its account has none, not even one that has ended.
 - In the florist's list, a subscription is “Paused” if its next turn is. “Running out” comes before that.

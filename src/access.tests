@@ -7,6 +7,7 @@ import ./account { joined, signed_in }
 import ./amendments
 import ./calendar { date, week, weeks }
 import ./closures
+import ./customers
 import ./day_changes { DayChoice, change_day }
 import ./deliveries { marking }
 import ./main { play }
@@ -116,6 +117,7 @@ fn try_florists_changes(customer: TestClient, id: Str) {
     })))
 
     _ = outsider.post_call(selling("ann", 12))
+    _ = outsider.post_call(Server.customers.invite_again(id))
     _ = outsider.post_call(Server.amendments.set_customer(id, Edit.of(ann, ann)))
     _ = outsider.post_call(Server.amendments.reschedule(timing, :weekly, week(1)))
     _ = outsider.post_call(Server.closures.close(weeks(1, 2), ""))

@@ -1,4 +1,5 @@
 // Ties each customer to the account that has their email address.
+import calls
 import server/backend { Staff, Tx, User }
 import server/members
 import server/password_reset
@@ -16,8 +17,25 @@ pub fn account_for(staff: Staff, edit db: State, edit tx: Tx, customer: Customer
   invited.id
 }
 
-// Returns whether this subscription's customer has an invitation that can't be mailed yet.
-export query is_invitation_waiting(staff: Staff, id: Text) -> Bool {
+// An invitation is `waiting` while it can't be mailed.
+pub type Invitation = waiting | not_accepted
+
+// Returns none unless this subscription's customer has yet to accept.
+export query invitation(staff: Staff, id: Text) -> Invitation? {
   owner = access.subscription(database.state(), User.of_staff(staff), id).owner
-  not mail_settings.is_set_up() and database.members().get(owner)?.invited == true
+  if database.members().get(owner)?.invited != true { return none }
+  if mail_settings.is_set_up() { :not_accepted } else { :waiting }
+}
+
+// Unlike `people.invite`, this leaves the account's name and role as they are.
+export mutation invite_again(staff: Staff, edit db: State, edit tx: Tx, id: Text) {
+  member = tx.members.get(access.subscription(db, User.of_staff(staff), id).owner)
+    else fail calls.invalid("This subscription has no email address.")
+  if not member.invited { fail calls.invalid("They've already accepted.") }
+  if member.disabled {
+    fail calls.invalid("Their account is disabled. Enable it under People first.")
+  }
+
+  if not mail_settings.is_set_up() { fail calls.forbidden("This site can't send email yet.") }
+  _ = password_reset.invite(edit tx, member.name, members.as_staff(staff), database)
 }

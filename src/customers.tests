@@ -1,9 +1,11 @@
 import random
 import test_tabs { BrowserTab, css }
 import server/scenarios { checkpoint, wait }
-import ./account { joined, signed_in }
+import ./account { joined, mailed_code, signed_in }
 import ./main { play, restart_with_mail }
 import ./notices { mails_to }
+import ./people { id_of, invited }
+import ./reset { opens_account }
 import ./roster
 import ./sales { sell }
 import ./subscriptions
@@ -28,6 +30,8 @@ test "without mail, a sale to a new address is saved, and says that its invitati
     tab = sell_by_form("ann@example.com")
     expect tab.is_visible("Paid for 12 bouquets")
     expect tab.screen().contains(waiting)
+    tab.click("Invite again")
+    expect tab.is_visible("This site can't send email yet.")
   })
 }
 
@@ -51,6 +55,37 @@ test "however an address is entered, a newcomer is invited or the florist is tol
     tab.reload()
     expect mails_to("ann", since).size == if is_new { 1 } else { 0 }
     expect not tab.screen().contains(waiting)
+    expect tab.screen().contains("has yet to accept") == is_new
+  })
+}
+
+test "a florist invites a customer again from their subscription, which ends the earlier link"
+    with test_tabs {
+  play(() => {
+    ((florist, _), since) = (invited("flo", :florist), checkpoint())
+    id = sell("ann", 2)
+    (earlier, tab) = (mailed_code("ann", since), florist.open_tab("/subscriptions/{id}"))
+    tab.click("Invite again")
+    expect tab.is_visible("A new invitation is on its way to ann@example.com.")
+    expect mails_to("ann", since).size == 2
+    expect not opens_account(earlier) and opens_account(mailed_code("ann", since))
+    expect florist.send(Server.customers.invite_again(id)) fails e
+      and e.message == "They've already accepted."
+  })
+}
+
+test "a florist can't use a sale to invite a disabled account or another florist again" {
+  play(() => {
+    ((florist, _), admin) = (invited("flo", :florist), signed_in("admin"))
+    admin.send(Server.people.invite("bo", "bo@example.com", :florist))
+    (his, cys) = (sell("bo", 2), sell("cy", 2))
+    admin.send(Server.people.set_disabled(id_of(admin, "cy"), true))
+    wait(8 * 24h)
+    since = checkpoint()
+    expect florist.send(Server.customers.invite_again(his)) fails e and e.kind is :forbidden
+    expect florist.send(Server.customers.invite_again(cys)) fails e
+      and e.message == "Their account is disabled. Enable it under People first."
+    expect mails_to("bo", since).is_empty() and mails_to("cy", since).is_empty()
   })
 }
 

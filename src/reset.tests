@@ -79,7 +79,7 @@ test "a florist's expired invitation and a disabled account get no link, and the
   })
 }
 
-fn opens_account(code: Str) -> Bool {
+pub fn opens_account(code: Str) -> Bool {
   anonymous().post_call(Server.reset.set_password(code, "a-password")).status() < 300
 }
 

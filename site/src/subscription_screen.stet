@@ -1,4 +1,5 @@
 // One subscription at an address of its own, which is how a florist reaches it.
+import widgets/toasts
 import ../../src/customers
 import ../../src/shop
 import ../../src/subscriptions
@@ -25,17 +26,31 @@ view SubscriptionScreen(id: Text) at "/subscriptions/{id}" in Shell {
     if @details.may_manage { <ManageButtons details={@details}/> }
   </header>
   if @details.may_manage and @details.customer.email is some(email) {
-    <WaitingInvitation id={id} email="{email}"/>
+    <InvitationNotice id={id} email="{email}"/>
   }
   <SubscriptionView details={@details} settings={@settings}/>
 }
 
-view WaitingInvitation(id: Text, email: Text) {
-  live is_waiting = Server.customers.is_invitation_waiting(id)
+view InvitationNotice(id: Text, email: Text) {
+  live invitation = Server.customers.invitation(id)
 
-  if @is_waiting == true {
-    <p class="alert warning" role="status">
-      "Mail isn't set up, so the invitation to {email} is waiting. It will be sent once mail works."
+  if @invitation is some(some(standing)) {
+    <p class="alert warning row" role="status">
+      <span>
+        "{email} has yet to accept the invitation."
+        if standing is :waiting {
+          " Mail isn't set up, so the invitation to {email} is waiting. It will be sent once mail works."
+        }
+      </span>
+      <button
+        class="small end"
+        on.click={
+          await Server.customers.invite_again(id)
+          toasts.show("A new invitation is on its way to {email}.")
+        }
+      >
+        "Invite again"
+      </button>
     </p>
   }
 }
