@@ -1,6 +1,6 @@
 import calls { ExportCall }
 import tasks
-import test_tabs { css }
+import test_tabs { BrowserTab, css }
 import server/scenarios { TestClient, checkpoint, kill, start, wait }
 import ./account { joined, signed_in }
 import ./board { lists }
@@ -288,6 +288,35 @@ test "a customer chooses a day by its date, sees it as changed, and takes it bac
     expect tab.texts(css("dialog .day")) == ["Monday, Mar 15", "Friday, Mar 19 (usual day)"]
     tab.click("Friday, Mar 19 (usual day)")
     expect tiles(tab)[2] == "Mar 19: Bouquet 3" and tab.count(css(".slot .changed")) == 0
+  })
+}
+
+fn reasons(tab: BrowserTab) -> List<Text> { tab.texts(css("dialog .ruled-out li")) }
+
+test "“Change day” says why each other day can't be chosen, but not of a round that's hidden"
+    with test_tabs {
+  play(() => {
+    ((hers, _, _), ann, florist) = (two_rounds(), signed_in("ann"), signed_in("admin"))
+    set_rounds([Round {}, offices, unoffered_thursdays])
+    florist.send(Server.closures.close(weeks(2, 2), "", rounds: [tuesdays]))
+    enter(ann, hers, in_march(22, 24))
+    wait(5 * 24h + 4h)
+    tab = ann.open_tab("/")
+    for (day, reason) in [
+      (12, "The cutoff for Tuesday, Mar 9 has passed."),
+      (19, "The shop is closed on Tuesday, Mar 16."),
+      (26, "Tuesday, Mar 23 is inside your trip."),
+    ] {
+      tab.click("Change day for Mar {day}")
+      expect reasons(tab) == [reason] and tab.count(css("dialog .day")) == 0
+      expect not tab.screen().contains("Thursday")
+      tab.click("Cancel")
+    }
+
+    office = florist.open_tab("/subscriptions/{hers}")
+    office.click("Change day for Mar 12")
+    expect office.texts(css("dialog .day")) == ["Tuesday, Mar 9", "Thursday, Mar 11"]
+    expect reasons(office).is_empty()
   })
 }
 
