@@ -1,10 +1,12 @@
 import calls { ExportCall }
+import random
 import tasks
 import test_tabs { BrowserTab, css }
+import zone
 import server/scenarios { TestClient, checkpoint, kill, start, wait }
 import ./account { joined, signed_in }
 import ./board { lists }
-import ./calendar { Timetable, date, week, weeks }
+import ./calendar { Timetable, Weekday, date, week, weeks }
 import ./closures
 import ./deliveries { Mark, marking }
 import ./diary { date_of }
@@ -319,6 +321,67 @@ test "“Change day” says why each other day can't be chosen, but not of a rou
     expect reasons(office).is_empty()
   })
 }
+
+// Ann's bouquet is on Sunday, March 14, and can be changed until that morning. Each other day has
+// a round, whose cutoff is at noon two days before it.
+test "each day that someone may know of is either offered or given a reason that's true"
+    with test_tabs {
+  set_time_limit(5m)
+  seed = each(1..=16)
+  play(() => {
+    var rng = random.new(seed)
+    days = List.filled_by(6, i => 8 + i)
+    (hidden, closed) = (days.filter(_ => rng.below(4) == 0), days.filter(_ => rng.below(4) == 0))
+    (leaves, today, is_florist) = (8 + rng.below(6), 6 + rng.below(7), seed % 2 == 0)
+    returns = min(leaves + rng.below(3), 13)
+    sundays = Round { timetable: Timetable { delivery_day: :sunday, cutoff_day: :sunday } }
+    set_rounds(
+      [sundays] + days.map(day => Round {
+        timetable: Timetable {
+          delivery_day: weekday_of(day),
+          cutoff_day: weekday_of(day - 2),
+          cutoff_hour: 12,
+        },
+        is_offered: not hidden.has(day),
+      })
+    )
+
+    (ann, florist, id) = (joined("ann"), signed_in("admin"), sell("ann", 1, from: 1))
+    for day in closed {
+      florist.send(Server.closures.close(weeks(1, 1), "", rounds: [day - 7]))
+    }
+
+    enter(ann, id, in_march(leaves, returns))
+    wait((today - 1) * 24h + 4h)
+    tab = (if is_florist { florist } else { ann }).open_tab("/subscriptions/{id}")
+    tab.click("Change day for Mar 14")
+
+    (offered, given) = (tab.texts(css("dialog .day")), reasons(tab))
+    known = days.filter(day => is_florist or not hidden.has(day))
+    expect offered.size + given.size == known.size
+    for day in known {
+      name = zone.format("%A, Mar %-d", date_of(day - 1).start_of_day())
+      var true_reasons = List<Text>()
+      if day < today { true_reasons.push("{name} has already passed.") }
+      if day - 2 <= today and not is_florist {
+        true_reasons.push("The cutoff for {name} has passed.")
+      }
+
+      if closed.has(day) { true_reasons.push("The shop is closed on {name}.") }
+      if leaves <= day <= returns {
+        true_reasons.push("{name} is inside {if is_florist { "their" } else { "your" }} trip.")
+      }
+
+      expect if true_reasons.is_empty() {
+        offered.has(name)
+      } else {
+        true_reasons.any(it => given.has(it))
+      }
+    }
+  })
+}
+
+fn weekday_of(day_of_march: Int) -> Weekday { Weekday.all[(day_of_march - 1) % 7] }
 
 test "a florist changes a day, hears if that can't be mailed, and marks it with its new round"
     with test_tabs {
