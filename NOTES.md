@@ -1,10 +1,7 @@
 # Notes
 
 ## Open questions
-Each says what the app does for now.
-
-- **If a run no longer reaches a week whose day was changed, and a bouquet is later pushed or renewed into it, which day does that come on?** The changed day, since the choice belongs to the week. In every other week it's the usual day.
-- **Do a week's first and last days on the closures calendar count a round that isn't offered and has no bouquet?** Yes, since closing the week closes that round too.
+None.
 
 ## Rules that must always hold
 Who may see and do what:
@@ -51,14 +48,15 @@ Bouquets:
 - A customer's switch starts in the first week from which no cutoff has passed, on the new round or any that it leaves. A florist's starts in the first week in which neither delivery day has passed. Either starts after any marked week, so Undo returns that bouquet to its old round. A florist can bring a customer's switch forward by making it again.
 - A switch keeps the run's rhythm and its own pauses, and replaces any switch that would have started as late or later, and any changed days from its start on. It's refused if its dates change between being shown and being confirmed.
 - One coming bouquet can be changed to another round's day in its week. A customer needs both rounds' cutoffs to be ahead, and a florist both days. A customer may choose a round that's offered or the one that they're usually on that week, and a florist any.
-- “Change day” lists only the days that would be accepted. A day is refused if its round is closed, if it's inside a trip and the week wasn't resumed, or if its date has changed since it was listed. A week that's paused or closed has no bouquet to change.
-- A changed day belongs to its week, and outlasts a pause, a closure, a refund or a reschedule. Choosing the usual day takes it back. It's shown as changed, with its weekday, on the subscription's page and the florist's list.
+- “Change day” offers only the days that would be accepted. It names each other day of the week with the first reason that applies: the day has passed, its cutoff has, it's closed, or it's inside a trip. A customer isn't shown a round that they may never choose.
+- A change of day is refused if its round is closed, if it's inside a trip and the week wasn't resumed, or if its date has changed since it was listed. A week that's paused or closed has no bouquet to change.
+- A changed day belongs to its week, and outlasts a pause, a closure, a refund or a reschedule. So a bouquet that's later pushed or renewed into that week comes on the changed day. Choosing the usual day takes it back. It's shown as changed, with its weekday, on the subscription's page and the florist's list.
 - A week that a late renewal or a miss passed over stays passed over, even if a change of day puts its cutoff ahead again.
 - If a run's cutoff for one week is later than its cutoff for the next, the earlier time holds for both.
 - The list of subscriptions shows the round that each was last sold or switched to, even before the switch starts. So does a subscription's page, and a changed day alters neither.
 - A closure or a reopening is for every round, including any added later, or for chosen ones. It leaves alone any round whose day has passed, and is refused if that leaves nothing in any of its weeks. A subscription's page lists just the closures of its own round.
 - A week that's closed for every round, and then reopened for some, stays closed for a round that's added later, for as long as any of the shop's rounds is still closed in it.
-- With several rounds, the closures calendar and its dialogs name a week by its first and last delivery days. The list of planned closures gives just the days that are closed.
+- With several rounds, the closures calendar and its dialogs name a week by its first and last delivery days, counting even a round that isn't offered and has no bouquet. The list of planned closures gives just the days that are closed.
 - A pause for a trip covers every delivery day in it, even one that's closed, off the run's rhythm or past its end. So it still holds if the shop reopens, or the run is renewed or rescheduled.
 - A trip is listed by its own dates until its last day is over. It needn't have a delivery day in it. Entering the same dates again replaces it.
 - The limit of 20 trips binds a florist too, and the trip's preview already gives the refusal. A subscription that has more from an earlier release keeps them, and can replace or cancel any, but adds none until fewer than 20 aren't over.

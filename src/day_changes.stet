@@ -55,6 +55,91 @@ export query choices(user: User, db: State, now: Now, id: Text, week: Week) -> L
   found
 }
 
+pub type Obstacle = passed | cutoff | closed | trip
+pub data RuledOut { key round: RoundId, date: Date, obstacle: Obstacle }
+
+// Lists the days that `choices` leaves out, apart from rounds that this user may never choose.
+export query ruled_out(user: User, db: State, now: Now, id: Text, week: Week) -> List<RuledOut> {
+  claim if succeeds {
+    saved_run(db, id) is some(saved) and every round: RoundId {
+      (any day in result { day.round == round })
+        == (round < db.almanac(now).timetables.size
+          and round != saved.rota.round_in(week)
+          and (access.is_florist(user)
+            or round == saved.rota.usual_in(week)
+            or db.settings().rounds[round].is_offered)
+          and not may_join(
+            user,
+            saved,
+            week,
+            round,
+            db.settings(),
+            db.all_closures(),
+            db.almanac(now),
+          ))
+    }
+  }
+
+  claim if succeeds {
+    saved_run(db, id) is some(saved) and every day in result {
+      day.obstacle.holds(user, saved, week, day.round, db.all_closures(), db.almanac(now))
+    }
+  }
+
+  run = access.subscription(db, user, id).subscription.run
+  (today, closures) = (db.almanac(now), db.all_closures())
+  today.rounds_by_day(week).filter_map(round => {
+    if round == run.rota.round_in(week) or not may_consider(user, run, week, round, db.settings()) {
+      return none
+    }
+
+    obstacle = try obstacle_to(user, run, week, round, closures, today)
+    RuledOut { round, date: today.of_round(round).delivery_date(week), obstacle }
+  })
+}
+
+fn obstacle_to(
+  user: User,
+  run: Run,
+  week: Week,
+  round: RoundId,
+  closures: Closures,
+  almanac: Almanac,
+) -> Obstacle? {
+  claim match result {
+    some(obstacle) => obstacle.holds(user, run, week, round, closures, almanac)
+    none => every other: Obstacle { not other.holds(user, run, week, round, closures, almanac) }
+  }
+
+  today = almanac.of_round(round)
+  if week < today.upcoming_week() { return :passed }
+  if week < access.earliest_week(user, today) { return :cutoff }
+  if closures.has(week, round) { return :closed }
+  if run.weeks_on_trips(today).has(week) { :trip } else { none }
+}
+
+spec fn Obstacle.holds(
+  self,
+  user: User,
+  run: Run,
+  week: Week,
+  round: RoundId,
+  closures: Closures,
+  almanac: Almanac,
+) -> Bool {
+  today = almanac.of_round(round)
+  match self {
+    :passed => week < today.upcoming_week()
+    :cutoff => not (today.is_before_cutoff(week) or access.is_florist(user))
+    :closed => closures.has(week, round)
+    :trip => run.is_on_a_trip(today, week)
+  }
+}
+
+fn may_consider(user: User, run: Run, week: Week, round: RoundId, settings: Shop) -> Bool {
+  round == run.rota.usual_in(week) or access.may_switch_to(user, settings.rounds[round])
+}
+
 // `seen` is the day that they chose, which new settings may since have moved.
 export mutation change(user: User, edit db: State, edit tx: Tx, seen: Seen<DayChoice>) {
   spec choice = seen.value
@@ -234,7 +319,7 @@ fn check_may_join(
 ) {
   claim succeeds == may_join(user, run, week, round, settings, closures, almanac)
 
-  if round != run.rota.usual_in(week) and not access.may_switch_to(user, settings.rounds[round]) {
+  if not may_consider(user, run, week, round, settings) {
     fail calls.invalid("The shop isn't offering that round.")
   }
 

@@ -17,6 +17,7 @@ pub type Question =
   | trip(from: Date, through: Date)
   | other_round(RoundId)
   | other_days(Week)
+  | days_ruled_out(Week)
 
 fn ask(question: Question, user: User, db: State, now: Now, id: Text) {
   match question {
@@ -24,6 +25,7 @@ fn ask(question: Question, user: User, db: State, now: Now, id: Text) {
     :trip(from, through) => _ = pauses.plan_trip(user, db, now, id, from, through)
     :other_round(round) => _ = switches.plan(user, db, now, id, round)
     :other_days(week) => _ = day_changes.choices(user, db, now, id, week)
+    :days_ruled_out(week) => _ = day_changes.ruled_out(user, db, now, id, week)
   }
 }
 

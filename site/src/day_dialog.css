@@ -1,1 +1,2 @@
 .day { width: 100% }
+.ruled-out { margin: 0 }

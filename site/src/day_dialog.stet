@@ -3,13 +3,14 @@ import calls
 import widgets/dialog
 import widgets/toasts
 import ../../src/calendar { Week }
-import ../../src/day_changes { DayChoice }
+import ../../src/day_changes { DayChoice, RuledOut }
 import ../../src/subscriptions { Details }
 import ./unmailed
 import ./words
 
 pub view DayDialog(details: Details, week: Week, on.close) {
   live choices = Server.day_changes.choices(details.id, week)
+  live ruled_out = Server.day_changes.ruled_out(details.id, week)
   live slot = details.slots.first_where(it => it.week == week)
 
   <dialog.Dialog aria-label="Change day" on.close={on.close()}>
@@ -29,10 +30,25 @@ pub view DayDialog(details: Details, week: Week, on.close) {
         for choice in days {
           <DayButton choice={choice} is_florist={details.may_manage} on.done={on.close()}/>
         }
+        if @ruled_out is some(others) and not others.is_empty() {
+          <ul class="ruled-out muted">
+            for other in others { <li>{reason(other, details.may_manage)}</li> }
+          </ul>
+        }
       }
       <footer class="row"><button class="end" on.click={on.close()}>"Cancel"</button></footer>
     </div>
   </dialog.Dialog>
+}
+
+fn reason(other: RuledOut, is_florist: Bool) -> Text {
+  day = words.long_day(other.date)
+  match other.obstacle {
+    :passed => "{day} has already passed."
+    :cutoff => "The cutoff for {day} has passed."
+    :closed => "The shop is closed on {day}."
+    :trip => "{day} is inside {if is_florist { "their" } else { "your" }} trip."
+  }
 }
 
 view DayButton(choice: DayChoice, is_florist: Bool, on.done) {
