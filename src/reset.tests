@@ -147,3 +147,12 @@ test "several requests at once send one link, and a restart doesn't allow anothe
     expect mails_to("ann", since).size == 1 and opens_account(mailed_code("ann", since))
   })
 }
+
+test "a visitor's hourly limit treats an invited customer's address like any other" with scenarios {
+  (often, last) = (each("ann", "nobody"), each("ann", "nobody"))
+  play(() => {
+    _ = sell("ann", 1)
+    expect List.filled_by(60, _ => ask_for_link(often).status()).all(status => status < 300)
+    expect ask_for_link(last).contains("There have been too many attempts.")
+  })
+}
