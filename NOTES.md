@@ -70,7 +70,7 @@ Bouquets:
 - A sale to a new email address mails an invitation. If mail isn't set up yet, the sale is saved and the invitation waits. A sale with no address is managed by the florist alone.
 - While a customer has yet to accept, the subscription's page tells florists so, and whether the invitation is waiting for mail. Its “Invite again” is refused without mail or for a disabled account, and only an admin can use it for someone who was invited as staff.
 - “Forgot your password?” invites a customer who has yet to accept afresh, with a link that lasts a week and ends the earlier one. It does so at most once in ten minutes, not counting a florist's invitations. It goes by the account's role at the time, so an invitation to be a florist or an admin lapses after a week. It mails no disabled account, and gives every address the same reply.
-- On the sale form, picking a suggestion fills in its email, in place of any that was there. Any change to the name then clears it, unless the florist has edited it since. A suggestion says “no subscription” if its account has none, not even one that has ended.
+- On the sale form, picking a suggestion fills in its email, in place of any that was there. Any change to the name then clears it, unless the florist has edited it since. A suggestion says “No subscription” if its account has none, not even one that has ended.
 - In the florist's list, a subscription is “Paused” if its next turn is. “Running out” comes before that.
 - A missed bouquet goes to the end of its run. If that has passed, it goes to the run's first turn whose cutoff hasn't.
 - A florist can take back a mark, except a miss whose week is no longer free, or whose run has no later bouquet to move back. Taking back a miss moves the run's last bouquet to that week, even after a renewal, when the miss may already have been made up or refunded.

@@ -130,7 +130,7 @@ test "a suggestion says so if its account has no subscription" with test_tabs {
     tab = signed_in("admin").open_tab("/subscriptions/new")
     tab.type(name_field, "ann")
     expect suggestions(tab)
-      == ["ann (ann@example.com), no subscription", "annie (annie@example.com)"]
+      == ["ann (ann@example.com) No subscription", "annie (annie@example.com)"]
     _ = sell("ann", 1)
     wait(5s)
     expect suggestions(tab) == ["ann (ann@example.com)", "annie (annie@example.com)"]

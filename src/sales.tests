@@ -136,7 +136,7 @@ test "the florist previews a run and records it, once, even if the reply is lost
     florist.send(Server.closures.close(weeks(3, 3), ""))
     tab = florist.open_tab("/subscriptions/new")
     tab.type("Customer's name", "an")
-    tab.click("ann (ann@example.com), no subscription")
+    tab.click("ann (ann@example.com) No subscription")
     tab.type("Delivery address", "4 Elm St")
     tab.type("Bouquets paid for", "3")
     tab.type("How often", "Every other week")

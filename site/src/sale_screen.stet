@@ -114,7 +114,10 @@ view CustomerFields() {
           on.pick={(@name, @email, @is_email_picked) = (value.name, value.email, true)}
         >
           view row(person) {
-            "{person.name} ({person.email})" if not person.has_subscription { ", no subscription" }
+            <span class="two-lines">
+              <span>"{person.name} ({person.email})"</span>
+              if not person.has_subscription { <small>"No subscription"</small> }
+            </span>
           }
         </combobox.Combobox>
       </label>
