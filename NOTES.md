@@ -30,7 +30,7 @@ Bouquets:
 - No reopening, settings, reschedule, switch, change of day or Undo puts a bouquet on a coming day inside a saved trip, except in a week that someone resumed.
 - Only a scheduled bouquet can be marked delivered or missed, only once, and not before its week begins.
 - A bouquet that's added or made up never lands on a day that has passed.
-- New settings never move a bouquet into the past or out of it. If they would, they're refused until that bouquet is marked or moved.
+- New settings never move a bouquet into the past or out of it. If they would, they're refused until that bouquet is marked or moved, even if its customer chose that day.
 - New settings never change the date of a bouquet that's delivered or missed, of an unmarked one whose day has passed, or of a week before the current one.
 - A renewal, a delivery or a miss never moves a run's other dates.
 - A round can't be closed or reopened in a week once its day has passed.

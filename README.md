@@ -13,7 +13,7 @@ Running it this way, and testing it, need Node 22.15 or later. Some tests need C
 
     ADMIN_EMAIL=you@example.com ADMIN_PASSWORD=a-long-password stet run --watch
 
-Sign in at http://127.0.0.1:8081, choose the time zone and each round's delivery day and cutoff under Settings, and record a subscription. Its customer is mailed an invitation, which `stet run` prints. Customers can also make an account first. They're also mailed when a reopened week, new settings or a florist's switch or change of day give them a bouquet on a new day.
+Sign in at http://127.0.0.1:8081, choose the time zone and each round's delivery day and cutoff under Settings, and record a subscription. Its customer is mailed an invitation, which `stet run` prints. If that expires or never arrives, “Forgot your password?” sends them another, and so does “Invite again” on the subscription's page. Customers can also make an account first. They're also mailed when a reopened week, new settings or a florist's switch or change of day give them a bouquet on a new day.
 
     stet prove --thorough
     stet test --thorough --scripts
@@ -44,6 +44,8 @@ Some words that the lists use:
 - Only a scheduled bouquet is marked, and not before its week begins.
 - A week is only set aside if the run had no bouquet in it and it's no longer open.
 - No change to a subscription puts a bouquet on a day that has passed, unless it takes back that week's mark.
+- A refund takes no bouquet whose day has passed, and changes no mark.
+- A subscription only gains a trip if it then has at most 20 that aren't over, and none that ended over a week ago.
 - No change of settings moves an unmarked bouquet into the past, or out of it.
 - No change of settings or closures puts a bouquet on a coming day inside a trip, unless its week was resumed after that trip was entered.
 - A subscription with a bouquet marked delivered isn't deleted.
@@ -57,10 +59,10 @@ Some words that the lists use:
 - A reschedule keeps the number of bouquets, the marks and the pauses, and moves no bouquet from a day that has passed (src/amendments.stet).
 - A switch starts in the first week from which nothing is marked and neither round's cutoff has passed. For a florist it goes by the delivery days, and not the cutoffs (src/switches.stet). Earlier weeks keep their round, and past ones their bouquets. The run keeps its rhythm, its marks and its own pauses, and loses any changed days from that start on.
 - A change of day moves just that week's bouquet, to the round and the date that were chosen (src/day_changes.stet). No other bouquet's date or round changes, and no week's total. The run's usual round stays, and choosing it takes the change back.
-- A day is only changed for a scheduled bouquet, and to a round that isn't closed. A customer needs the week to be open on both rounds, and a florist needs neither day to have passed. “Change day” lists just the other rounds that this user could choose.
+- A day is only changed for a scheduled bouquet, and to a round that isn't closed. A customer needs the week to be open on both rounds, and a florist needs neither day to have passed. “Change day” offers just the other rounds that this user could choose. It rules out all the rest, apart from those that a customer may never choose, each for a reason that's true.
 - No reschedule, switch, change of day or Undo puts a bouquet on a coming day inside a trip, unless its week was resumed.
 - A sale, a deletion or a change to one subscription touches no other subscription. Only editing its customer or its delivery details changes who has it or where it goes, and neither edit changes its run.
-- Entering a trip pauses no week outside it. Any of its delivery days that's left neither paused nor delivered is reported as too late. The same goes for its preview (src/pauses.stet).
+- Entering a trip pauses no week outside it. Any of its delivery days that's left neither paused nor delivered is reported as too late. The same goes for its preview (src/pauses.stet). It keeps every other trip, unless that ended over a week ago.
 - Canceling a trip frees just those of its weeks that the user may still move, and that aren't paused on their own or by another trip.
 - When new settings or a switch give a week a new delivery day, a trip pauses it just if the new day is in that trip and the week wasn't resumed. Weeks that are marked or past stay as they are.
 - New settings free each week that was set aside and is now open again. Apart from that and their trips, runs and who gets them stay the same (src/shop.stet).
@@ -69,7 +71,7 @@ Some words that the lists use:
 **Also proved:**
 - A customer can always pause or resume their own open weeks in the coming year, except that they can't pause a delivered one.
 - Each coming week's delivery and cutoff fall on the weekdays that the florist chose for its round, and the cutoff passes at the chosen hour (src/calendar.stet).
-- A run's list of weeks shows every scheduled and delivered bouquet as such, and shows no other week as having one (src/timeline.stet).
+- A run's list of weeks shows every scheduled and delivered bouquet and every miss as such, and shows no other week as having one (src/timeline.stet).
 - The forecast's tally counts each bouquet once, on its own round, and a week's total is the sum of its rounds' counts. Turning that tally into each round's count is only tested (src/board.stet).
 - Each bouquet that's found for a week goes on just one round's list. Finding the bouquets, and which round each is on, is only tested.
 - A subscription can be read by its customer and by florists, and by nobody else (src/access.stet). The compiler checks that queries have no other way to look inside one. The job that mails a customer can only read that customer's.
@@ -86,8 +88,10 @@ Some words that the lists use:
 - That a florist's request leaves alone the closures, settings and record of payments that it isn't about, and that changing one round moves no date on another.
 - That a renewal, a miss or a pause never pushes a bouquet into a trip.
 - The dates in a preview: a sale's, a switch's, Undo's, the days that “Change day” lists, and the bouquets that a trip will move and its new end. So it's only tested that a switch gives the dates that it showed.
-- That data from before there were rounds opens as one round.
-- All that the screens show, including which dates are shown as changed, which rounds and cutoff are shown, when the first screen moves on, when Undo asks first, and a week's days on the closures calendar.
+- That data from before there were rounds opens as one round, and that trips from an earlier release keep their resumed weeks.
+- That one customer's calls leave their subscription small (src/trips.tests), and the florist's changes within the server's memory (test/many_trips.mjs).
+- Whom “Forgot your password?” and “Invite again” mail and how often, that the reply is the same for every address, and that a first password takes a mailed link (src/reset.tests, src/customers.tests).
+- All that the screens show, including which dates are shown as changed, which rounds and cutoff are shown, when the first screen moves on, when Undo asks first, the refund dialog's counts, the sale form's suggestions and email, and a week's days on the closures calendar.
 - Who is mailed about a new day, what the mail says, trying it again, and what the florist is told of missing mail and waiting invitations.
 - Gathering the subscriptions for a list or a count, and matching a sale to an account by its email address.
 - That a name, an address or the settings are saved as they were typed.
@@ -96,12 +100,12 @@ Some words that the lists use:
 src/diary.tests is a second, plain version of the shop's rules. src/diary_season.tests plays drawn seasons on both it and the server, with three subscriptions, four time zones and up to four rounds that keep changing. After each step it compares what was accepted, the customers' dates, trips and mail, and the florist's lists and counts.
 
 ## Reading the code
-Start with src/run.stet, which lays out a run, src/rota.stet, which says what round it's on, and src/calendar.stet. src/state.stet has the saved data and its rules, and src/access.stet says who may do what. The files that src/routes.stet lists export what the screens in site/src/ call. package.stet limits what the server and the page can reach.
+Start with src/run.stet, which lays out a run, src/rota.stet, which says what round it's on, src/trips.stet and src/calendar.stet. src/state.stet has the saved data and its rules, and src/access.stet says who may do what. The files that src/routes.stet lists export what the screens in site/src/ call. package.stet limits what the server and the page can reach.
 
 The page uses Stet's look, data table, dialogs, menus, toasts, combobox and icons. These parts were left:
 - **data_table** for the week's deliveries, the renewals and the people. Those are the look's lists, since a row is a name with its buttons, and has no columns to compare.
 - **MultiSelect** for a closure's rounds, since there are at most seven, and checkboxes show them all at once.
-- **menus** for a bouquet's other days, which are in a dialog since it may have to say why there are none.
+- **menus** for a bouquet's other days, which are in a dialog since it has to say why some can't be chosen.
 - **tabs,** since each screen has its own address and a week's rounds are read one after another, and **tooltips,** since a phone can't hover and every hint is written out.
 
 ## Putting it online
