@@ -272,6 +272,10 @@ pub fn Run.cancel_trip(edit self, trip: Trip, today: Calendar, earliest: Week) {
 
   needed = @weeks_on_trips(today)
   @trips.entered.swap_remove(trip)
+  prove every other: Trip {
+    other == trip or @trips.entered.get(other) == (old @trips).entered.get(other)
+  }
+
   freed = needed.difference(@weeks_on_trips(today)).intersection(@away)
   @away.remove_all(freed)
   @paused.add_all(freed.filter(week => week < earliest))

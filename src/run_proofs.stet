@@ -209,7 +209,6 @@ pub proof fn refunds_spare_earlier_weeks(before: Run, after: Run, closed: Set<We
 
   claim after.keeps_dates_before(first, before, closed)
 
-  refunds_shorten(before, after, closed)
   if before.schedule(closed) returns was {
     if after.schedule(closed) returns now { dates_stay(before, after, closed, was, now, none) }
   }
