@@ -186,6 +186,24 @@ test "a round that isn't offered is only shown, and waited for, in weeks when it
   })
 }
 
+test "a miss keeps a round that isn't offered on the week's screen, but not in the forecast"
+    with test_tabs {
+  play(() => {
+    _ = two_rounds()
+    set_rounds([Round {}, offices_on(:tuesday, is_offered: false)])
+    wait(24h)
+    tab = signed_in("admin").open_tab("/week")
+    expect tab.texts(css(".forecast small"))[..2] == ["Mar 2", "Mar 9"]
+    tab.click("Missed for bo")
+    expect tab.texts(css(".round h2"))
+      == ["Tuesday, Mar 2 · 0 bouquets", "Friday, Mar 5 · 2 bouquets"]
+    expect tab.texts(css("#round-1 .name")) == ["bo"]
+    expect tab.texts(css("#round-1 .status")) == ["Missed, moved to the end"]
+    expect tab.texts(css(".forecast small"))[..2] == ["Mar 5", "Mar 9"]
+    expect tab.texts(css(".amount"))[..2] == ["2", "3"]
+  })
+}
+
 test "a week in which no round is shown lasts until the last one's day" with test_tabs {
   play(() => {
     set_rounds([Round { is_offered: false }, Round { ..offices, is_offered: false }])

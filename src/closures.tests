@@ -1,13 +1,14 @@
 import test_tabs { css }
-import server/scenarios { TestClient, wait }
+import server/scenarios { TestClient, checkpoint, wait }
 import ./account { joined, signed_in }
 import ./board { busy_shop, lists }
 import ./calendar { date, weeks }
 import ./main { play }
-import ./rounds { fridays, offices, offices_on, set_rounds, tuesdays, two_rounds }
+import ./rounds { fridays, mailed, offices, offices_on, set_rounds, tuesdays, two_rounds }
 import ./sales { sell }
 import ./state { Round }
 import ./subscriptions { dates }
+import ./trips { enter, in_march }
 
 with scenarios
 
@@ -140,6 +141,21 @@ test "a round that's added later is closed just in the weeks that were closed fo
     expect dates(florist, sell("di", 2, round: 2)) == ["March 4", "March 25"]
     expect florist.send(Server.board.outlook()).coming[..4].map(it => it.is_closed)
       == [false, true, false, false]
+  })
+}
+
+test "a round that had passed when its week was closed can be moved into that week" {
+  play(() => {
+    ((hers, his, _), florist) = (two_rounds(), signed_in("admin"))
+    enter(florist, his, in_march(1, 2))
+    wait(2 * 24h)
+    since = checkpoint()
+    florist.send(Server.closures.close(weeks(0, 2), ""))
+    expect dates(florist, his) == ["March 23", "March 30", "April 6", "April 13"]
+    set_rounds([Round {}, offices_on(:thursday)])
+    expect dates(florist, his) == ["March 4", "March 25", "April 1", "April 8"]
+    expect dates(florist, hers) == ["March 26", "April 2", "April 9", "April 16"]
+    expect mailed(since) == ["bo"]
   })
 }
 

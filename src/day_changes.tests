@@ -406,6 +406,31 @@ test "a florist changes a day, hears if that can't be mailed, and marks it with 
   })
 }
 
+test "changing next week's day can bring this week's cutoff forward" with test_tabs {
+  play(() => {
+    set_rounds([
+      Round { timetable: Timetable { cutoff_day: :thursday } },
+      Round {
+        timetable: Timetable { delivery_day: :monday, cutoff_day: :wednesday, cutoff_hour: 12 },
+      },
+    ])
+    (ann, id) = (joined("ann"), sell("ann", 4))
+    tab = ann.open_tab("/")
+    expect tab.has_text(css(".cutoff"), "until Thursday, Mar 4 at 6:00")
+    tab.click("Change day for Mar 12")
+    tab.click("Monday, Mar 8")
+    expect tab.has_text(css(".cutoff"), "until Wednesday, Mar 3 at 12:00")
+    tab.close()
+
+    wait(2 * 24h + 4h)
+    pausing = Server.pauses.pause(id, weeks(0, 0))
+    expect refusal(ann, pausing)
+      == "The cutoff for March 5 has passed, so only the shop can change that week."
+    signed_in("admin").send(pausing)
+    expect dates(ann, id) == ["March 8", "March 19", "March 26", "April 2"]
+  })
+}
+
 test "a customer whose cutoff passes while they're choosing is told why" with test_tabs {
   play(() => {
     (hers, _, _) = two_rounds()

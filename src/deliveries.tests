@@ -7,10 +7,10 @@ import ./calendar { Timetable, date, week, weeks }
 import ./closures
 import ./main { play }
 import ./pauses
-import ./sales { sell }
+import ./sales { seen, sell }
 import ./shop
 import ./state { Round, Shop }
-import ./subscriptions { dates }
+import ./subscriptions { dates, tiles }
 
 with scenarios
 
@@ -178,5 +178,20 @@ test "Undo asks first just if the bouquet can't go back to its own week" with te
     tab.click("Undo the delivery")
     expect dates(florist, id) == ["March 12", "March 19", "March 26", "April 2"]
     expect florist.send(Server.subscriptions.one(id)).balance.delivered == 0
+  })
+}
+
+test "Undo of a miss that was made up takes a renewed bouquet, in one click" with test_tabs {
+  play(() => {
+    (ann, florist, id) = (joined("ann"), signed_in("admin"), sell("ann", 1))
+    wait(4 * 24h)
+    florist.send(marking(id, 0, :missed))
+    wait(7 * 24h)
+    florist.send(marking(id, 1))
+    florist.send(Server.sales.renew(seen(florist, id), 2, ""))
+    expect dates(ann, id) == ["March 19", "March 26"]
+    florist.open_tab("/week?of=2027-03-05").click("Undo for ann")
+    expect tiles(ann.open_tab("/"))
+      == ["Mar 5: Not confirmed yet", "Mar 12: Delivered", "Mar 19: Bouquet 3"]
   })
 }

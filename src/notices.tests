@@ -1,4 +1,4 @@
-import calls { Edit }
+import calls { Edit, Seen }
 import tasks
 import test_tabs
 import server/scenarios { Checkpoint, checkpoint, kill, set_peer, start, wait }
@@ -100,6 +100,17 @@ test "a customer is mailed when a later cutoff brings their renewal forward" {
     since = checkpoint()
     set_timetable(Timetable { cutoff_day: :thursday })
     expect mails_to("ann", since) is [mail] and mail.contains("Street on Friday, March 12")
+  })
+}
+
+test "a reschedule mails nobody, even if it brings a bouquet forward to tomorrow" {
+  play(() => {
+    (ann, florist, id) = (joined("ann"), signed_in("admin"), sell("ann", 2, from: 4))
+    expect dates(ann, id) == ["April 2", "April 9"]
+    wait(3 * 24h)
+    (timing, since) = (Seen.of(florist.send(Server.subscriptions.one(id)).timing), checkpoint())
+    florist.send(Server.amendments.reschedule(timing, :weekly, week(0)))
+    expect dates(ann, id) == ["March 5", "March 12"] and mails_to("ann", since).is_empty()
   })
 }
 

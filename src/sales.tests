@@ -218,6 +218,25 @@ test "a refund can't take a bouquet whose day has passed, and its dialog counts 
   })
 }
 
+test "a refund takes today's bouquet until midnight, and “To come” still counts it afterward"
+    with test_tabs {
+  play(() => {
+    (florist, hers, his) = (signed_in("admin"), sell("ann", 2), sell("bo", 2))
+    wait(4 * 24h + 14h + 58m)  // It's 11:58 PM on March 5.
+    florist.send(Server.sales.refund(seen(florist, hers), 2, ""))
+    expect dates(florist, hers).is_empty()
+    wait(3m)
+    expect florist.send(Server.sales.refund(seen(florist, his), 2, "")) fails e
+      and e.message
+        == "Only 1 can be refunded. First mark the bouquet for March 5 as delivered or missed."
+
+    tab = florist.open_tab("/subscriptions/{his}")
+    expect figures(tab) == ["2", "0", "2", "Mar 12, 2027"]
+    tab.click("Renew")
+    expect tab.has_text(css("dialog"), "They have 2 bouquets to come.")
+  })
+}
+
 test "a miss stays on the customer's dates and the week's list once it's refunded" with test_tabs {
   play(() => {
     (ann, florist, hers, his) = (joined("ann"), signed_in("admin"), sell("ann", 1), sell("bo", 1))

@@ -108,6 +108,20 @@ test "trips follow a switch, and a week that's paused on its own stays paused" {
   })
 }
 
+test "a resumed week escapes a trip after a switch, even if that trip wasn't pausing it" {
+  play(() => {
+    ((hers, _, cys), ann, cy) = (two_rounds(), signed_in("ann"), signed_in("cy"))
+    enter(ann, hers, in_march(15, 17))
+    enter(cy, cys, in_march(15, 17))
+    ann.send(Server.pauses.pause(hers, weeks(2, 2)))
+    ann.send(Server.pauses.resume(hers, weeks(2, 2)))
+    switch_to(ann, hers, tuesdays)
+    switch_to(cy, cys, tuesdays)
+    expect dates(ann, hers) == ["March 5", "March 9", "March 16", "March 23"]
+    expect dates(cy, cys) == ["March 5", "March 9", "March 23", "March 30"]
+  })
+}
+
 test "a switch keeps the run's rhythm, and escapes the old round's closure" {
   play(() => {
     ((hers, _, _), ann) = (two_rounds(), signed_in("ann"))

@@ -201,6 +201,17 @@ test "canceling a trip frees a week past its cutoff only for a florist" {
   })
 }
 
+test "a trip covers its subscription's renewal, but not the customer's next subscription" {
+  play(() => {
+    (ann, florist, first) = (joined("ann"), signed_in("admin"), sell("ann", 2))
+    enter(ann, first, in_march(17, 28))
+    second = sell("ann", 2, from: 2)
+    florist.send(Server.sales.renew(seen(florist, first), 2, ""))
+    expect dates(ann, first) == ["March 5", "March 12", "April 2", "April 9"]
+    expect dates(ann, second) == ["March 19", "March 26"]
+  })
+}
+
 test "nobody can enter or cancel someone else's trip" {
   play(() => {
     (ann, bo, id) = (joined("ann"), joined("bo"), sell("ann", 2))
