@@ -53,7 +53,7 @@ test "only florists can tell a customer's email address, or where and when their
     hers = admin.send(Server.roster.all())[1].id
     for outsider in [bo, anonymous()] {
       for id in [his, hers] {
-        _ = outsider.post_call(Server.pauses.plan_trip(id, date("2027-03-08"), date("2027-03-28")))
+        _ = outsider.post_call(Server.trips.plan(id, date("2027-03-08"), date("2027-03-28")))
         _ = outsider.post_call(Server.pauses.pause(id, weeks(1, 2)))
         _ = outsider.post_call(Server.pauses.resume(id, weeks(1, 2)))
         _ = outsider.post_call(Server.switches.plan(id, tuesdays))
@@ -79,8 +79,8 @@ test "a customer can't tell whether someone else's subscription exists" with sce
     hers = json.decode<Text>(sale.body)
     _ = bo.post_call(Server.pauses.pause(hers, weeks(1, 2)))
     _ = bo.post_call(Server.pauses.resume(hers, weeks(1, 2)))
-    _ = bo.post_call(Server.pauses.add_trip(hers, in_march(8, 28)))
-    _ = bo.post_call(Server.pauses.cancel_trip(hers, in_march(8, 28)))
+    _ = bo.post_call(Server.trips.add(hers, in_march(8, 28)))
+    _ = bo.post_call(Server.trips.cancel(hers, in_march(8, 28)))
     try_florists_changes(bo, hers)
   })
 }
@@ -145,12 +145,10 @@ fn set_up_users(name: Str) -> Customer {
   admin.send(marking(id, 0))
   user.send(Server.pauses.pause(id, weeks(1, 3)))
   user.send(Server.pauses.resume(id, weeks(2, 2)))
-  _ = user.send(Server.pauses.plan_trip(id, date("2027-04-01"), date("2027-04-20")))
-  for trip in [in_march(13, 14), in_march(20, 28)] {
-    _ = user.send(Server.pauses.add_trip(id, trip))
-  }
+  _ = user.send(Server.trips.plan(id, date("2027-04-01"), date("2027-04-20")))
+  for trip in [in_march(13, 14), in_march(20, 28)] { _ = user.send(Server.trips.add(id, trip)) }
 
-  user.send(Server.pauses.cancel_trip(id, in_march(13, 14)))
+  user.send(Server.trips.cancel(id, in_march(13, 14)))
   set_rounds([Round {}, offices])
   switch_to(user, id, tuesdays)
   change_day(user, id, 6, fridays)

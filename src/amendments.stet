@@ -9,6 +9,7 @@ import ./run { Rhythm, Run }
 import ./sales { StartWeeks }
 import ./state { Customer, Delivery, State, Subscription }
 import ./subscriptions { Balance, Timing }
+import ./trips
 
 export mutation set_delivery(
   user: User,
@@ -74,8 +75,9 @@ export mutation reschedule(
     saved_run(old db, seen.value.id) is some(was)
       and saved_run(db, seen.value.id) is some(saved)
       and identical(saved, Run { ..was, rhythm, first_week, idle: saved.idle, away: saved.away })
-      and saved.yields_only_to_trips(
+      and trips.took_only_empty_weeks(
         was,
+        saved,
         (old db).closed_weeks(was.rota),
         (old db).calendar(now, was.rota),
       )
@@ -89,7 +91,7 @@ export mutation reschedule(
   claim if succeeds and saved_run(old db, seen.value.id) is some(was) {
     (days, closed_weeks) = ((old db).calendar(now, was.rota), (old db).closed_weeks(was.rota))
     saved_run(db, seen.value.id) is some(saved)
-      and saved.avoids_trips(closed_weeks, days, was.schedule(closed_weeks), days)
+      and trips.leave_no_day_free(saved, closed_weeks, days, was.schedule(closed_weeks), days)
   }
 
   // No bouquet is moved from a day that has passed.
@@ -114,7 +116,7 @@ export mutation reschedule(
 
   had = opened.subscription.run.schedule(closed)
   opened.subscription.run.restart(rhythm, first_week)
-  opened.subscription.run.honor_trips(closed, today, had, today.upcoming_week())
+  trips.take_over(edit opened.subscription.run, closed, today, had, today.upcoming_week())
   opened.save(edit db)
 }
 

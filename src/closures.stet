@@ -2,15 +2,13 @@
 // read, so a subscription is only edited here if one of its trips has to take over a week.
 import calls
 import server/backend { Now, Staff, Tx, User }
-import ./access { keeps_its_recipient, saved_run, spares_the_others }
 import ./calendar { Almanac, Calendar, DatedSpan, Span, Week }
 import ./deadlines
 import ./notices
 import ./rota { RoundId }
-import ./rules
-import ./run { Run }
 import ./shop
 import ./state { ClosedRounds, Closures, Reason, State }
+import ./trips
 
 pub data Closure { weeks: DatedSpan, reason: Text }
 
@@ -68,12 +66,12 @@ export mutation close(
     closes_just(span, rounds, reason, old db, db, (old db).almanac(now))
   }
 
-  claim if succeeds { honors_all_trips(old db, db, now) }
+  claim if succeeds { trips.took_over_in_every_run(old db, db, now) }
 
   (before, today) = (copy db, db.almanac(now))
   check_some_ahead(db, today, span, rounds)
   close_weeks(edit db, today, span, rounds, reason)
-  honor_trips(User.of_staff(staff), before, edit db, now)
+  trips.take_over_in_every_run(User.of_staff(staff), before, edit db, now)
 }
 
 fn close_weeks(edit db: State, today: Almanac, span: Span, rounds: List<RoundId>?, reason: Reason) {
@@ -152,13 +150,13 @@ export mutation reopen(
     reopens_just(span, rounds, old db, db, (old db).almanac(tx.now))
   }
 
-  claim if succeeds { honors_all_trips(old db, db, tx.now) }
+  claim if succeeds { trips.took_over_in_every_run(old db, db, tx.now) }
 
   (florist, before, today) = (User.of_staff(staff), copy db, db.almanac(tx.now))
   check_some_ahead(db, today, span, rounds)
   check_not_over(today, db.all_closures(), span, rounds)
   reopen_weeks(edit db, today, span, rounds)
-  honor_trips(florist, before, edit db, tx.now)
+  trips.take_over_in_every_run(florist, before, edit db, tx.now)
   notices.announce(florist, db.subscriptions.all().keys(), before, edit db, edit tx)
 }
 
@@ -252,85 +250,4 @@ fn check_not_over(today: Almanac, closures: Closures, span: Span, rounds: List<R
   if closed.any(((week, round)) => today.is_ahead(week, round)) { return }
   (week, round) = closed.last() else return
   deadlines.check_upcoming(today.of_round(round), Span.just(week))
-}
-
-// Call this once the closures have changed, with the State as it began.
-fn honor_trips(florist: User, before: State, edit db: State, now: Moment) {
-  spec was = before.all_closures()
-  claim if succeeds {
-    every id: Text {
-      is_honored_in(old db, db, id, was, (old db).all_closures(), (old db).almanac(now))
-    }
-  }
-
-  (almanac, earlier, closures) = (db.almanac(now), before.all_closures(), db.all_closures())
-  ids = db.subscriptions.all().keys()
-  for done, id in ids {
-    invariant every other: Text {
-      if ids[..done].has(other) {
-        is_honored_in(old db, db, other, earlier, closures, almanac)
-      } else {
-        identical(db.subscriptions.row(other), (old db).subscriptions.row(other))
-      }
-    }
-
-    honor_trips_of(florist, edit db, id, earlier, closures, almanac)
-  }
-}
-
-fn honor_trips_of(
-  florist: User,
-  edit db: State,
-  id: Str,
-  was: Closures,
-  closures: Closures,
-  almanac: Almanac,
-) {
-  claim if succeeds {
-    is_honored_in(old db, db, id, was, closures, almanac) and spares_the_others(old db, db, id)
-  }
-
-  var opened = access.subscription(db, florist, id), run = copy opened.subscription.run
-  (today, had) = (almanac.calendar(run.rota), run.schedule(was.weeks(run.rota)))
-  run.honor_trips(closures.weeks(run.rota), today, had, today.upcoming_week())
-  prove run.avoids_trips(closures.weeks(run.rota), today, had, today)
-  if run.away == opened.subscription.run.away {
-    prove opened.subscription.run.avoids_trips(closures.weeks(run.rota), today, had, today)
-    return
-  }
-
-  opened.subscription.run = run
-  opened.save(edit db)
-}
-
-spec fn honors_all_trips(before: State, after: State, now: Moment) -> Bool {
-  (was, closures, almanac) = (before.all_closures(), after.all_closures(), before.almanac(now))
-  every id: Text { is_honored_in(before, after, id, was, closures, almanac) }
-}
-
-// The run's trips have taken over any week that would have put a bouquet in one, and nothing else
-// in it has changed.
-spec fn is_honored_in(
-  before: State,
-  after: State,
-  id: Str,
-  was: Closures,
-  closures: Closures,
-  almanac: Almanac,
-) -> Bool {
-  saved = saved_run(before, id) else return after.subscriptions.row(id) is none
-  (today, was_closed) = (almanac.calendar(saved.rota), was.weeks(saved.rota))
-  keeps_its_recipient(before, after, id)
-    and saved_run(after, id) is some(run)
-    and identical(run, Run { ..saved, away: run.away })
-    and run.yields_only_to_trips(saved, was_closed, today)
-    and rules.avoids_its_trips(
-      saved_run(before, id),
-      saved_run(after, id),
-      was,
-      closures,
-      almanac,
-      almanac,
-    )
-    and run.keeps_dates_before(today.upcoming_week(), saved, was_closed)
 }

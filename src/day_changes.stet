@@ -12,6 +12,7 @@ import ./run { Run }
 import ./run_proofs { same_weeks_are_scheduled }
 import ./shop
 import ./state { Closures, Shop, State }
+import ./trips
 
 pub data DayChoice { id: Text, week: Week, key round: RoundId, date: Date, is_usual: Bool }
 
@@ -115,7 +116,7 @@ fn obstacle_to(
   if week < today.upcoming_week() { return :passed }
   if week < access.earliest_week(user, today) { return :cutoff }
   if closures.has(week, round) { return :closed }
-  if run.weeks_on_trips(today).has(week) { :trip } else { none }
+  if trips.covered_weeks(run, today).has(week) { :trip } else { none }
 }
 
 spec fn Obstacle.holds(
@@ -132,7 +133,7 @@ spec fn Obstacle.holds(
     :passed => week < today.upcoming_week()
     :cutoff => not (today.is_before_cutoff(week) or access.is_florist(user))
     :closed => closures.has(week, round)
-    :trip => run.is_on_a_trip(today, week)
+    :trip => trips.cover(run, today, week)
   }
 }
 
@@ -204,7 +205,7 @@ fn changed(
   var run = Run { ..saved, rota: saved.rota.with_day(week, round) }
   today = almanac.calendar(run.rota)
   spec was = almanac.calendar(saved.rota)
-  prove not saved.is_on_a_trip(today, week)
+  prove not trips.cover(saved, today, week)
   prove run.rota.round_in(week) == round and not saved.is_marked(week)
   prove today.delivery_date(week) == almanac.of_round(round).delivery_date(week)
   prove every other: Week {
@@ -217,7 +218,7 @@ fn changed(
 
   // A florist's change can put the cutoff of the week before ahead again, and a trip may want that.
   if access.is_florist(user) {
-    run.honor_trips(closed, today, saved.schedule(closed), today.upcoming_week())
+    trips.take_over(edit run, closed, today, saved.schedule(closed), today.upcoming_week())
   }
 
   proof same_weeks_are_scheduled(saved, run, closed, closures.weeks(run.rota))
@@ -255,7 +256,7 @@ spec fn may_join(
   almanac: Almanac,
 ) -> Bool {
   today = almanac.of_round(round)
-  not (closures.has(week, round) or run.is_on_a_trip(today, week))
+  not (closures.has(week, round) or trips.cover(run, today, week))
     and if access.is_florist(user) {
       week >= today.upcoming_week()
     } else {
@@ -280,8 +281,8 @@ spec fn is_changed(
     and run.rota.round_in(week) == round
     and today.delivery_date(week) == almanac.of_round(round).delivery_date(week)
     and run.rota.changed.has(week) == (round != saved.rota.usual_in(week))
-    and run.yields_only_to_trips(saved, was_closed, today)
-    and not run.is_on_a_trip(today, week)
+    and trips.took_only_empty_weeks(saved, run, was_closed, today)
+    and not trips.cover(run, today, week)
     // The same weeks have a bouquet, so no week's total changes, and every other keeps its date.
     and run.has_the_weeks_of(saved, was_closed, closed)
     and every other: Week {
@@ -327,5 +328,5 @@ fn check_may_join(
   access.check_in_time(user, today, week)
   day = deadlines.day_text(today.delivery_date(week))
   if closures.has(week, round) { fail calls.invalid("The shop is closed on {day}.") }
-  if run.weeks_on_trips(today).has(week) { fail calls.invalid("{day} is during a trip.") }
+  if trips.covered_weeks(run, today).has(week) { fail calls.invalid("{day} is during a trip.") }
 }

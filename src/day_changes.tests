@@ -232,12 +232,12 @@ test "a trip takes over the week before, if a florist's change puts its cutoff a
     (id, ann, florist) = (sunday_then_monday(), signed_in("ann"), signed_in("admin"))
     florist.send(Server.closures.close(weeks(0, 0), ""))
     wait(3 * 24h)
-    expect ann.send(Server.pauses.add_trip(id, in_march(7, 7))) == [date("2027-03-07")]
+    expect ann.send(Server.trips.add(id, in_march(7, 7))) == [date("2027-03-07")]
     change_day(florist, id, 1, 0)
 
     // A week that it's too late to resume stays paused, but only if the trip had taken it.
     wait(3 * 24h)
-    ann.send(Server.pauses.cancel_trip(id, in_march(7, 7)))
+    ann.send(Server.trips.cancel(id, in_march(7, 7)))
     florist.send(Server.closures.reopen(weeks(0, 0)))
     expect dates(ann, id) == ["March 14"]
   })
@@ -249,7 +249,7 @@ test "a change that races a closure and a trip never leaves a bouquet on that da
     simulate(only: [], () => {
       replies = tasks.map_index(3, turn => match turn {
         0 => ann.post_call(changing(hers, 16, tuesdays))
-        1 => ann.post_call(Server.pauses.add_trip(hers, in_march(15, 17)))
+        1 => ann.post_call(Server.trips.add(hers, in_march(15, 17)))
         else => florist.post_call(Server.closures.close(weeks(2, 2), "", rounds: [tuesdays]))
       })
 

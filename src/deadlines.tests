@@ -8,6 +8,7 @@ import ./main { play }
 import ./pauses
 import ./sales { sell }
 import ./subscriptions { Timing }
+import ./trips
 
 with scenarios
 
@@ -38,8 +39,8 @@ test "a trip can begin today, but not yesterday" {
     (ann, id) = (joined("ann"), sell("ann", 2))
     wait(24h)
     through = date("2027-03-05")
-    expect ann.send(Server.pauses.plan_trip(id, date("2027-03-02"), through)).moved == [through]
-    expect ann.send(Server.pauses.plan_trip(id, date("2027-03-01"), through)) fails e
+    expect ann.send(Server.trips.plan(id, date("2027-03-02"), through)).moved == [through]
+    expect ann.send(Server.trips.plan(id, date("2027-03-01"), through)) fails e
       and e.message == "March 1, 2027 has already passed."
   })
 }

@@ -8,6 +8,7 @@ import ./deadlines
 import ./rota { RoundId }
 import ./run { Run, adds_only_at_the_end }
 import ./state { Closures, State }
+import ./trips
 
 pub type Mark = delivered | missed
 
@@ -166,7 +167,7 @@ fn undo(marked: Run, closed: Set<Week>, today: Calendar, week: Week) -> Undone {
   }
 
   // If a trip takes the week, a missed bouquet stays at the end, which the florist doesn't expect.
-  run.honor_trips(closed, today, had, today.upcoming_week())
+  trips.take_over(edit run, closed, today, had, today.upcoming_week())
   expected = Set.of(had).intersection(Set.of(freed))
   elsewhere = run.schedule(closed).filter(other => other != week and not expected.has(other))
   Undone { run, elsewhere }
@@ -234,13 +235,13 @@ spec fn is_unmarked(was: Run, run: Run, closed: Set<Week>, today: Calendar, week
     and run.delivered.all((other, _) => was.delivered.has(other))
     and run.missed.all(other => was.missed.has(other))
     and differs_only_in_mark(was, run, week)
-    and run.yields_only_to_trips(was, closed, today)
+    and trips.took_only_empty_weeks(was, run, closed, today)
     and if was.schedule(closed) returns had {
       run.rests_only_before(today.first_open_week(), was, had)
-        and (mark_of(was, week) is none or run.avoids_trips(closed, today, had, today))
+        and (mark_of(was, week) is none or trips.leave_no_day_free(run, closed, today, had, today))
         and if run.schedule(closed) returns now {
           (if was_missed {
-            now.has(week) or (run.away.has(week) and run.is_on_a_trip(today, week))
+            now.has(week) or (run.away.has(week) and trips.cover(run, today, week))
           })
             and (every other in had { now.has(other) or (was_missed and other == had.last()) })
             and every other in now {

@@ -18,13 +18,14 @@ import ./notices { mails_to }
 import ./pauses
 import ./roster { Standing }
 import ./rota { RoundId }
-import ./run { Rhythm, Trip }
+import ./run { Rhythm }
 import ./sales { sell }
 import ./shop
 import ./state { Round, Shop }
 import ./subscriptions { Details }
 import ./switches { switch_to }
 import ./timeline { Slot, Status }
+import ./trips { Trip }
 
 with scenarios
 
@@ -189,8 +190,8 @@ fn Step.send(self, actor: TestClient, all: [Details], diary: Diary) {
   match @kind {
     :pause => actor.send(Server.pauses.pause(shown.id, span))
     :resume => actor.send(Server.pauses.resume(shown.id, span))
-    :go_away => _ = actor.send(Server.pauses.add_trip(shown.id, trip))
-    :stay_home => actor.send(Server.pauses.cancel_trip(shown.id, trip))
+    :go_away => _ = actor.send(Server.trips.add(shown.id, trip))
+    :stay_home => actor.send(Server.trips.cancel(shown.id, trip))
     :close => actor.send(Server.closures.close(span, "", rounds: rounds))
     :reopen => actor.send(Server.closures.reopen(span, rounds: rounds))
     :deliver => actor.send(Server.deliveries.mark(batch, week(@week), @round, :delivered))

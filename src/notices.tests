@@ -9,7 +9,7 @@ import ./closures
 import ./deliveries { marking }
 import ./main { play, restart_with_mail }
 import ./sales { Plan, customer_named, seen, sell }
-import ./shop { move_to, set_timetable }
+import ./shop { set_timetable }
 import ./state { Customer, Delivery, Shop }
 import ./subscriptions { dates }
 import ./trips { enter, in_march }

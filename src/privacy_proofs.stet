@@ -4,12 +4,12 @@ import time { Date }
 import server/backend { Now, User }
 import ./calendar { Week }
 import ./day_changes
-import ./pauses
 import ./roles { Role }
 import ./rota { RoundId }
 import ./state { State }
 import ./subscriptions
 import ./switches
+import ./trips
 
 // The queries that take a subscription's id from a customer. Add a case for each new one.
 pub type Question =
@@ -22,7 +22,7 @@ pub type Question =
 fn ask(question: Question, user: User, db: State, now: Now, id: Text) {
   match question {
     :details => _ = subscriptions.one(user, db, now, id)
-    :trip(from, through) => _ = pauses.plan_trip(user, db, now, id, from, through)
+    :trip(from, through) => _ = trips.plan(user, db, now, id, from, through)
     :other_round(round) => _ = switches.plan(user, db, now, id, round)
     :other_days(week) => _ = day_changes.choices(user, db, now, id, week)
     :days_ruled_out(week) => _ = day_changes.ruled_out(user, db, now, id, week)

@@ -20,6 +20,7 @@ import ./shop
 import ./state { database }
 import ./subscriptions
 import ./switches
+import ./trips
 
 // To keep one user from filling the server, add `calls_per_tenant` (`stet doc OVERLOAD`).
 pub fn config() -> http.Config {
@@ -46,6 +47,7 @@ pub fn add(edit router: backend.Router) {
   shop.add_routes(edit router)
   subscriptions.add_routes(edit router)
   switches.add_routes(edit router)
+  trips.add_routes(edit router)
   backend.add_sign_out(edit router, database)
   router.background(() => account_mail.send_codes(database))
   router.background(() => account_mail.send_links(database))

@@ -1,7 +1,7 @@
 // The tests that `State.rules` applies to the closures and the subscriptions.
 import server/private_rows { Private }
 import ./access { saved_run }
-import ./calendar { Almanac, Calendar, Week }
+import ./calendar { Almanac, Week }
 import ./rota { Rota, RoundId, every_round }
 import ./run { Run }
 import ./state { ClosedRounds, Closures, Shop, State, Subscription }
@@ -193,16 +193,16 @@ pub spec fn keeps_its_past(saved: Run?, closures: Closures, was: Almanac, today:
   }
 }
 
-// Returns whether every bouquet that has a new day ahead of it is outside its customer's trips.
-pub fn avoids_all_trips(before: State, after: State, now: Moment) -> Bool {
-  claim result == avoids_every_trip(before, after, now)
+// Returns the id of any subscription that has a new bouquet on a coming day inside a trip.
+pub fn find_run_sent_into_a_trip(before: State, after: State, now: Moment) -> Text? {
+  claim (result is none) == every_run_stays_out_of_trips(before, after, now)
 
   (was, was_closed) = (before.almanac(now), before.all_closures())
   (today, closed) = (after.almanac(now), after.all_closures())
   ids = after.subscriptions.all().keys()
   for done, id in ids {
     invariant every i in 0..done {
-      avoids_its_trips(
+      run_stays_out_of_trips(
         saved_run(before, ids[i]),
         saved_run(after, ids[i]),
         was_closed,
@@ -214,44 +214,53 @@ pub fn avoids_all_trips(before: State, after: State, now: Moment) -> Bool {
 
     (earlier, run) =
       (inside(before.subscriptions.get(id))?.run, inside(after.subscriptions.get(id))?.run)
-    if not is_clear_of_trips(earlier, run, was_closed, closed, was, today) { return false }
+    if find_week_sent_into_a_trip(earlier, run, was_closed, closed, was, today) is not none {
+      return id
+    }
   }
 
-  true
+  none
 }
 
-fn is_clear_of_trips(
+fn find_week_sent_into_a_trip(
   before: Run?,
   after: Run?,
   was_closed: Closures,
   closed: Closures,
   was: Almanac,
   today: Almanac,
-) -> Bool {
-  claim result == avoids_its_trips(before, after, was_closed, closed, was, today)
+) -> Week? {
+  claim (result is none) == run_stays_out_of_trips(before, after, was_closed, closed, was, today)
 
-  earlier = before else return true
-  run = after else return true
+  earlier = before else return none
+  run = after else return none
   had = earlier.schedule(was_closed.weeks(earlier.rota))
   (days, old_days) = (today.calendar(run.rota), was.calendar(earlier.rota))
-  (on_trips, upcoming) = (run.weeks_on_trips(days), days.upcoming_week())
+  (on_trips, upcoming) = (trips.covered_weeks(run, days), days.upcoming_week())
   for week in run.schedule(closed.weeks(run.rota)) {
     if week < upcoming or not on_trips.has(week) { continue }
-    if days.has_moved(week, old_days) or not had.has(week) { return false }
+    if days.has_moved(week, old_days) or not had.has(week) { return week }
   }
 
-  true
+  none
 }
 
-pub spec fn avoids_every_trip(before: State, after: State, now: Moment) -> Bool {
+pub spec fn every_run_stays_out_of_trips(before: State, after: State, now: Moment) -> Bool {
   (was, was_closed) = (before.almanac(now), before.all_closures())
   (today, closed) = (after.almanac(now), after.all_closures())
   every id: Text {
-    avoids_its_trips(saved_run(before, id), saved_run(after, id), was_closed, closed, was, today)
+    run_stays_out_of_trips(
+      saved_run(before, id),
+      saved_run(after, id),
+      was_closed,
+      closed,
+      was,
+      today,
+    )
   }
 }
 
-pub spec fn avoids_its_trips(
+pub spec fn run_stays_out_of_trips(
   before: Run?,
   after: Run?,
   was_closed: Closures,
@@ -262,7 +271,8 @@ pub spec fn avoids_its_trips(
   earlier = before else return true
   run = after else return true
   if earlier.schedule(was_closed.weeks(earlier.rota)) returns had {
-    run.has_no_new_day_on_trips(
+    trips.contain_no_new_bouquet(
+      run,
       closed.weeks(run.rota),
       today.calendar(run.rota),
       had,

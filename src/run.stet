@@ -6,7 +6,6 @@
 import time { Date }
 import ./calendar { Calendar, Span, Week }
 import ./rota { Rota }
-import ./rules
 import ./run_proofs { dates_stay, no_more_than, earlier_weeks_are_spared, refunds_shorten }
 import ./trips { Trips }
 
@@ -16,9 +15,6 @@ pub table Rhythm.weeks_apart(self) -> Int {
   :weekly           => 1
   :every_other_week => 2
 }
-
-// The first and last days that a customer is away.
-pub data Trip { from: Date, through: Date }
 
 pub data Run {
   bought: Size,
@@ -30,7 +26,7 @@ pub data Run {
   missed_on: Map<Week, Date> = Map(),  // Only for those whose week has since had a new date.
   idle: Set<Week> = Set(),             // These went by while the run had no bouquet to send.
   trips: Trips = Trips {},
-  away: Set<Week> = Set(),  // These are paused by a trip.
+  away: Set<Week> = Set(),  // These are paused by a trip. ./trips works out which.
   rota: Rota = Rota {},
 } where delivered.size <= bought
 
@@ -42,7 +38,7 @@ pub fn Run.is_in_rhythm(self, week: Week) -> Bool {
 
 pub fn Run.is_paused(self, week: Week) -> Bool { @paused.has(week) or @away.has(week) }
 
-fn Run.is_free(self, closed: Set<Week>, week: Week) -> Bool {
+pub fn Run.is_free(self, closed: Set<Week>, week: Week) -> Bool {
   not (closed.has(week)
     or @is_paused(week)
     or @delivered.has(week)
@@ -193,268 +189,6 @@ pub spec fn Run.has_the_weeks_of(self, was: Run, was_closed: Set<Week>, closed: 
       every week: Week { now.has(week) == had.has(week) }
     }
   }
-}
-
-// ## Trips
-
-// The week's delivery day is in one of the trips, and nobody has resumed it since that was entered.
-pub spec fn Run.is_on_a_trip(self, today: Calendar, week: Week) -> Bool {
-  any trip, _ in @trips.entered {
-    today.delivers_between(week, trip.from, trip.through) and not @trips.is_resumed(week, trip)
-  }
-}
-
-pub fn Run.weeks_on_trips(self, today: Calendar) -> Set<Week> {
-  claim every week: Week { result.has(week) == @is_on_a_trip(today, week) }
-
-  var weeks = Set<Week>()
-  for trip, _ in @trips.entered {
-    invariant every week: Week {
-      weeks.has(week) == any seen, _ in @trips.entered {
-        not _rest.has(seen)
-          and today.delivers_between(week, seen.from, seen.through)
-          and not @trips.is_resumed(week, seen)
-      }
-    }
-
-    spec earlier = weeks
-    span = today.weeks_delivering(trip.from, trip.through) else continue
-    for week in span.first..=span.last {
-      invariant every other: Week {
-        weeks.has(other)
-          == (earlier.has(other)
-            or (span.first <= other < week and not @trips.is_resumed(other, trip)))
-      }
-
-      if not @trips.is_resumed(week, trip) { weeks.add(week) }
-    }
-  }
-
-  weeks
-}
-
-// `weeks` has those that it's not too late to pause.
-pub fn Run.add_trip(edit self, trip: Trip, weeks: Span?, today: Date) {
-  claim every week: Week {
-    @away.has(week) == ((old @away).has(week) or (weeks is some(span) and span.has(week)))
-  }
-
-  claim every closed: Set<Week> {
-    every from: Week {
-      if from <= (weeks?.first else from) { @keeps_dates_before(from, old self, closed) }
-    }
-  } by {
-    earlier_weeks_are_spared(old self, self, closed, from)
-  }
-
-  claim every from: Week {
-    if from <= (weeks?.first else from) { (old self).differs_only_in_pauses(self, from) }
-  }
-
-  claim @trips.has_gained(trip, old @trips, today)
-  claim if (old @trips).has_room_for(trip, today) and trip.through >= today {
-    rules.are_within_limit(old @trips, @trips, today.day_number())
-  }
-
-  claim identical(self, Run { ..old self, trips: @trips, away: @away })
-
-  @trips.enter(trip, today)
-  span = weeks else return
-  for week in span.first..=span.last { @away.add(week) }
-}
-
-// Frees the weeks that no other trip needs. Those before `earliest` stay paused, on their own.
-pub fn Run.cancel_trip(edit self, trip: Trip, today: Calendar, earliest: Week) {
-  claim @is_without(trip, old self, today, earliest)
-  claim every closed: Set<Week> { @keeps_dates_before(earliest, old self, closed) } by {
-    earlier_weeks_are_spared(old self, self, closed, earliest)
-  }
-
-  needed = @weeks_on_trips(today)
-  @trips.entered.swap_remove(trip)
-  prove every other: Trip {
-    other == trip or @trips.entered.get(other) == (old @trips).entered.get(other)
-  }
-
-  freed = needed.difference(@weeks_on_trips(today)).intersection(@away)
-  @away.remove_all(freed)
-  @paused.add_all(freed.filter(week => week < earliest))
-  prove every week: Week {
-    freed.has(week)
-      == ((old @away).has(week)
-        and (old self).is_on_a_trip(today, week)
-        and not @is_on_a_trip(today, week))
-  }
-}
-
-// The trip is gone. Each of its weeks from `earliest` on is freed, unless it's paused on its own or
-// by another trip.
-pub spec fn Run.is_without(self, trip: Trip, was: Run, today: Calendar, earliest: Week) -> Bool {
-  identical(self, Run { ..was, paused: @paused, trips: @trips, away: @away })
-    and not @trips.entered.has(trip)
-    and identical(@trips.resumed, was.trips.resumed)
-    and (every other: Trip {
-      other == trip or @trips.entered.get(other) == was.trips.entered.get(other)
-    })
-    and every week: Week {
-      is_freed = week >= earliest
-        and was.is_on_a_trip(today, week)
-        and not (was.paused.has(week) or @is_on_a_trip(today, week))
-      @is_paused(week) == (was.is_paused(week) and not is_freed)
-    }
-}
-
-// Of the weeks that have a new delivery day, the trips pause those whose new day is in them.
-pub fn Run.follow_trips(edit self, was: Calendar, today: Calendar) {
-  claim every week: Week {
-    @away.has(week)
-      == if @is_settled(was, today, week) {
-        (old @away).has(week)
-      } else {
-        @is_on_a_trip(today, week)
-      }
-  }
-
-  claim identical(self, Run { ..old self, away: @away })
-
-  settled = @away.filter(week => @is_settled(was, today, week))
-  @away = settled.union(@weeks_on_trips(today).filter(week => not @is_settled(was, today, week)))
-}
-
-// Has the trips take over the weeks from `earliest` on that they had to leave alone, if those are
-// now free or open. `had` is the schedule before the change: an earlier release may have put one of
-// its bouquets inside a trip, and that keeps its date.
-pub fn Run.honor_trips(edit self, closed: Set<Week>, today: Calendar, had: [Week], earliest: Week) {
-  claim every week: Week {
-    @away.has(week)
-      == ((old @away).has(week)
-        or (week >= earliest and (old self).is_freed_for_trip(closed, today, had, week)))
-  }
-
-  claim identical(self, Run { ..old self, away: @away })
-  claim @adds_none_on_trips(closed, today, had, earliest)
-  claim every others: Set<Week> { @keeps_dates_before(earliest, old self, others) } by {
-    earlier_weeks_are_spared(old self, self, others, earliest)
-  }
-
-  // No bouquet is moved from any other week.
-  claim if (old self).schedule(closed) returns was {
-    if @schedule(closed) returns now {
-      every week in was {
-        now.has(week) or (@away.has(week) and @is_on_a_trip(today, week) and not had.has(week))
-      }
-    }
-  } by {
-    dates_stay(old self, self, closed, (old self).schedule(closed), @schedule(closed), none)
-  }
-
-  first_open = today.first_open_week()
-  taken = @weeks_on_trips(today).filter(week => {
-    week >= earliest
-      and not (@away.has(week) or had.has(week) or @is_marked(week))
-      and (week >= first_open or (@is_in_rhythm(week) and @is_free(closed, week)))
-  })
-
-  prove every week: Week {
-    taken.has(week)
-      == (week >= earliest and not @away.has(week) and @is_freed_for_trip(closed, today, had, week))
-  }
-
-  @away.add_all(taken)
-}
-
-pub spec fn Run.is_freed_for_trip(
-  self,
-  closed: Set<Week>,
-  today: Calendar,
-  had: [Week],
-  week: Week,
-) -> Bool {
-  @is_on_a_trip(today, week)
-    and not (had.has(week) or @delivered.has(week) or @missed.has(week))
-    and (week >= today.first_open_week() or @can_take(closed, week))
-}
-
-// From `earliest` on, no bouquet is inside a trip unless it was there already.
-pub spec fn Run.adds_none_on_trips(
-  self,
-  closed: Set<Week>,
-  today: Calendar,
-  had: [Week],
-  earliest: Week,
-) -> Bool {
-  every week: Week {
-    if week >= earliest and @can_take(closed, week) and @is_on_a_trip(today, week) { had.has(week) }
-  }
-}
-
-// The trips still pause what they did. Any other week that they pause is in one, and had no
-// bouquet.
-pub spec fn Run.yields_only_to_trips(self, was: Run, closed: Set<Week>, today: Calendar) -> Bool {
-  if was.schedule(closed) returns had {
-    every week: Week {
-      @away.has(week) == was.away.has(week)
-        or (@away.has(week) and @is_on_a_trip(today, week) and not had.has(week))
-    }
-  }
-}
-
-// Of the weeks that have a new delivery day, the trips pause just those whose new day is in them,
-// apart from those that are marked or have passed. They free no other, and take none that had a
-// bouquet.
-pub spec fn Run.has_followed_trips(
-  self,
-  saved: Run,
-  had: [Week],
-  was: Calendar,
-  today: Calendar,
-) -> Bool {
-  every week: Week {
-    if week < today.upcoming_week() or saved.delivered.has(week) or saved.missed.has(week) {
-      @away.has(week) == saved.away.has(week)
-    } else if today.has_moved(week, was) {
-      @away.has(week) == saved.is_on_a_trip(today, week)
-    } else {
-      @away.has(week) == saved.away.has(week)
-        or (@away.has(week) and saved.is_on_a_trip(today, week) and not had.has(week))
-    }
-  }
-}
-
-// No coming day inside a trip can get a bouquet, unless the run had one on that very day.
-pub spec fn Run.avoids_trips(
-  self,
-  closed: Set<Week>,
-  today: Calendar,
-  had: [Week],
-  was: Calendar,
-) -> Bool {
-  every week: Week {
-    if week >= today.upcoming_week() and @can_take(closed, week) and @is_on_a_trip(today, week) {
-      had.has(week) and not today.has_moved(week, was)
-    }
-  }
-}
-
-// The same of just the weeks that the run reaches.
-pub spec fn Run.has_no_new_day_on_trips(
-  self,
-  closed: Set<Week>,
-  today: Calendar,
-  had: [Week],
-  was: Calendar,
-) -> Bool {
-  if @schedule(closed) returns weeks {
-    every week in weeks {
-      if week >= today.upcoming_week() and @is_on_a_trip(today, week) {
-        had.has(week) and not today.has_moved(week, was)
-      }
-    }
-  }
-}
-
-fn Run.is_settled(self, was: Calendar, today: Calendar, week: Week) -> Bool {
-  not today.has_moved(week, was) or week < today.upcoming_week() or @is_marked(week)
 }
 
 // ## Deliveries

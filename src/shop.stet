@@ -7,10 +7,11 @@ import ./calendar { Almanac, Calendar, Week }
 import ./deadlines
 import ./notices
 import ./rota { Rota, RoundId }
-import ./rules { avoids_every_trip, keeps_its_past }
+import ./rules { every_run_stays_out_of_trips, keeps_its_past }
 import ./run { Run }
 import ./run_proofs { earlier_weeks_are_spared }
 import ./state { Closures, FormerDays, Shop, State }
+import ./trips
 
 export query settings(_: User, db: State) -> Shop { db.settings() }
 
@@ -46,7 +47,7 @@ export mutation update(staff: Staff, edit db: State, edit tx: Tx, change: Edit<S
     }
   }
 
-  claim if succeeds { avoids_every_trip(old db, db, tx.now) }
+  claim if succeeds { every_run_stays_out_of_trips(old db, db, tx.now) }
   claim if succeeds {
     db.settings().rounds.size >= (old db).settings().rounds.size
       and db.settings().has_a_day_for_each_round()
@@ -163,8 +164,8 @@ fn adjusted(saved: Run, closed: Set<Week>, was: Calendar, today: Calendar) -> Ru
 
   // New settings can reopen a week that the run had set aside because its cutoff had passed.
   run.wake_from(today.first_open_week())
-  run.follow_trips(was, today)
-  run.honor_trips(closed, today, saved.schedule(closed), today.upcoming_week())
+  trips.follow_new_days(edit run, was, today)
+  trips.take_over(edit run, closed, today, saved.schedule(closed), today.upcoming_week())
   prove every others: Set<Week> {
     run.keeps_dates_before(today.upcoming_week(), saved, others)
   } by {
@@ -203,7 +204,8 @@ spec fn is_adjusted(
       run.idle.has(week) == (saved.idle.has(week) and week < today.first_open_week())
     })
     and (if saved.schedule(closed) returns had {
-      run.has_followed_trips(saved, had, was, today) and run.avoids_trips(closed, today, had, was)
+      trips.have_followed_new_days(saved, run, had, was, today)
+        and trips.leave_no_day_free(run, closed, today, had, was)
     })
     and (every week in saved.missed { run.date_of(today, week) == saved.date_of(was, week) })
     and (every week: Week {
@@ -226,6 +228,6 @@ proof fn equal_runs_are_adjusted(
   prove every week: Week { run.away.has(week) == saved.away.has(week) }
   prove every week: Week { run.can_take(closed, week) == saved.can_take(closed, week) }
   prove every week: Week {
-    run.is_on_a_trip(today, week) == saved.is_on_a_trip(today, week)
+    trips.cover(run, today, week) == trips.cover(saved, today, week)
   }
 }

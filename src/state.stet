@@ -356,7 +356,7 @@ pub State is saved_state.Stored {
     proved require kept_days
 
     has_new_days = has_new_calendar or not closures.all_changes(before.closures, (_, _, _) => false)
-    are_home = not has_new_days or rules.avoids_all_trips(before, after, tx.now)
+    are_home = not has_new_days or rules.find_run_sent_into_a_trip(before, after, tx.now) is none
     kept_trips = tx.keeps_rule("new settings or closures put no bouquet inside a trip", are_home)
     proved require kept_trips
   }

@@ -3,8 +3,8 @@
 import bytes
 import ./calendar { Weekday, date, week, weeks }
 import ./rounds { offices, offices_on }
-import ./run { Trip, week_set }
-import ./trips { Trips, in_march }
+import ./run { week_set }
+import ./trips { Trip, Trips, in_march }
 
 fn sample() -> Subscription {
   Subscription {
@@ -131,8 +131,11 @@ test "a customer can't pause a week whose cutoff has passed" {
 
 test "nor can they pause or free such a week by a trip" {
   today = date("2027-03-03")
-  expect may_edit("ann", it => it.run.add_trip(in_march(4, 14), weeks(1, 1), today))
-  expect not may_edit("ann", it => it.run.add_trip(in_march(4, 14), weeks(0, 1), today))
+  expect may_edit("ann", it => trips.pause_for(edit it.run, in_march(4, 14), weeks(1, 1), today))
+  expect not may_edit(
+    "ann",
+    it => trips.pause_for(edit it.run, in_march(4, 14), weeks(0, 1), today),
+  )
   var before = State {}
   before.subscriptions.insert("1", row_with(Run { ..one_bouquet(0), away: week_set([0]) }))
   expect not is_allowed_from(

@@ -6,9 +6,10 @@ import ./access { Opened }
 import ./calendar { DatedSpan, Week }
 import ./closures { Closure }
 import ./rota { RoundId }
-import ./run { Rhythm, Trip }
+import ./run { Rhythm }
 import ./state { Customer, Delivery, Payment, State, Subscription }
 import ./timeline { Slot }
+import ./trips { Trip }
 
 // A florist passes this back with a payment or a refund, so that two can't record the same one.
 pub data Balance { id: Text, bought: Int, delivered: Int }

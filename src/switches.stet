@@ -11,6 +11,7 @@ import ./run { Run }
 import ./run_proofs { earlier_weeks_are_spared_across }
 import ./shop
 import ./state { Closures, State }
+import ./trips
 
 // `starts` is the round's day in the week when the switch would start. `dates` has each bouquet
 // that isn't marked, so its last is the run's end.
@@ -109,13 +110,13 @@ fn switched(user: User, saved: Run, round: RoundId, closures: Closures, almanac:
 
   // A florist's switch can reopen a week that the run had set aside because its cutoff had passed.
   if access.is_florist(user) { run.wake_from(today.first_open_week()) }
-  run.follow_trips(was, today)
-  run.honor_trips(closed, today, had, earliest)
+  trips.follow_new_days(edit run, was, today)
+  trips.take_over(edit run, closed, today, had, earliest)
   prove every week: Week {
-    run.is_on_a_trip(today, week) == saved.is_on_a_trip(today, week)
+    trips.cover(run, today, week) == trips.cover(saved, today, week)
   }
 
-  prove run.has_followed_trips(saved, had, was, today)
+  prove trips.have_followed_new_days(saved, run, had, was, today)
   prove every week: Week {
     if week < earliest { run.away.has(week) == saved.away.has(week) }
   }
@@ -151,8 +152,8 @@ spec fn is_switched(
     and (access.is_florist(user) or rules.changes_only_open_weeks(saved, run, almanac))
     and run.keeps_dates_across(access.earliest_week(user, was), saved, was_closed, closed)
     and if saved.schedule(was_closed) returns had {
-      run.has_followed_trips(saved, had, was, today)
-        and run.has_no_new_day_on_trips(closed, today, had, was)
+      trips.have_followed_new_days(saved, run, had, was, today)
+        and trips.contain_no_new_bouquet(run, closed, today, had, was)
     }
 }
 

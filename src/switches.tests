@@ -217,7 +217,7 @@ test "a switch that races a trip and a closure goes through as it was shown, or 
     simulate(only: [], () => {
       replies = tasks.map_index(3, turn => match turn {
         0 => ann.post_call(switching)
-        1 => ann.post_call(Server.pauses.add_trip(hers, in_march(15, 17)))
+        1 => ann.post_call(Server.trips.add(hers, in_march(15, 17)))
         else => florist.post_call(Server.closures.close(weeks(3, 3), "", rounds: [tuesdays]))
       })
 

@@ -1,9 +1,19 @@
-// A run's trips, and which weeks have been resumed since each was entered.
+// Trips: the dates when a customer is away. This file has what a run saves of them, and its parts
+// have the rest. ./rules checks them on every save, with tests of its own.
+part trips/calls, trips/weeks, trips/closures
+
+import calls
 import time { Date }
+import server/backend { Now, User }
 import server/store
-import ./calendar { Week }
+import ./access { keeps_its_recipient, saved_run, spares_the_others }
+import ./calendar { Almanac, Calendar, Span, Week }
+import ./deadlines
+import ./pauses
 import ./rules
-import ./run { Trip }
+import ./run { Run }
+import ./run_proofs { dates_stay, earlier_weeks_are_spared }
+import ./state { Closures, State }
 
 pub const max_trips = 20  // Those that are over don't count.
 
@@ -97,3 +107,6 @@ pub fn Trips.resume(edit self, weeks: Set<Week>) {
     @resumed[week] = latest + 1
   }
 }
+
+// The first and last days that a customer is away.
+pub data Trip { from: Date, through: Date }

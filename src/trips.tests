@@ -7,21 +7,21 @@ import server/scenarios { TestClient, anonymous, checkpoint, wait }
 import ./account { joined, signed_in }
 import ./amendments
 import ./board { lists }
-import ./calendar { Timetable, Weekday, calendar_on, week, weeks }
+import ./calendar { Timetable, Weekday, calendar_on, date, week, weeks }
 import ./closures
+import ./day_changes
 import ./deadlines
 import ./deliveries { marking }
 import ./diary { date_of }
 import ./main { play }
 import ./pauses
 import ./rounds { fridays, mailed, offices, set_rounds, two_rounds }
-import ./run { Trip, numbers, run_of }
+import ./run { numbers, run_of }
 import ./sales { seen, sell }
 import ./shop { move_to, set_timetable }
 import ./state { Round, Shop }
-import ./subscriptions { dates }
+import ./subscriptions { dates, figures }
 import ./switches { switch_to }
-import ./day_changes
 
 with scenarios
 
@@ -30,8 +30,111 @@ pub fn in_march(from: Int, through: Int) -> Trip {
 }
 
 pub fn enter(client: TestClient, id: Str, trip: Trip) {
-  _ = client.send(Server.pauses.add_trip(id, trip))
+  _ = client.send(Server.trips.add(id, trip))
 }
+
+// ## Entering a trip
+
+test "a trip may begin in a week whose cutoff has passed, unless that week has a bouquet" {
+  play(() => {
+    (ann, due, not_due) = (joined("ann"), sell("ann", 2), sell("ann", 2, from: 1))
+    wait(2 * 24h)
+    (from, through) = (date("2027-03-04"), date("2027-03-14"))
+    expect ann.send(Server.trips.plan(due, from, through)) fails e
+      and e.message == "The cutoff for March 5 has passed, so only the shop can change that week."
+    expect ann.send(Server.trips.plan(not_due, from, through)) == TripPlan {
+      span: weeks(1, 1),
+      moved: [date("2027-03-12")],
+      ends: date("2027-03-26"),
+      too_late: [date("2027-03-05")],
+    }
+
+    signed_in("admin").send(Server.pauses.pause(due, weeks(0, 0)))
+    expect ann.send(Server.trips.plan(due, from, through)).too_late.is_empty()
+  })
+}
+
+test "a trip with impossible dates is refused in words" {
+  play(() => {
+    (ann, id) = (joined("ann"), sell("ann", 2))
+    for (from, through, reason) in [
+      ("2027-03-20", "2027-03-10", "can't be before the first"),
+      ("2026-03-06", "2026-03-20", "has already passed"),
+      ("0027-03-06", "2027-03-20", "has already passed"),
+      ("2027-03-06", "2207-03-20", "Check the year"),
+      ("2027-03-06", "9999-12-31", "Check the year"),
+    ] {
+      expect ann.send(Server.trips.plan(id, date(from), date(through))) fails e
+        and e.message.contains(reason)
+      expect ann.send(Server.trips.add(id, Trip {
+        from: date(from),
+        through: date(through),
+      })) fails e and e.message.contains(reason)
+    }
+  })
+}
+
+test "a customer sees what a trip would do, pauses for it, and cancels it" with test_tabs {
+  play(() => {
+    (ann, _) = (joined("ann"), sell("ann", 4))
+    signed_in("admin").send(Server.closures.close(weeks(2, 2), "Vacation"))
+    tab = ann.open_tab("/")
+    tab.click("Pause for a trip")
+    tab.type("First day away", "2027-03-10")
+    tab.type("Last day away", "2027-03-09")
+    expect tab.is_visible("The last day away can't be before the first.")
+    tab.type("Last day away", "2027-03-28")
+    expect tab.is_visible(
+      "This moves 2 bouquets (Mar 12 and Mar 26), so the last one will come on Apr 16, 2027."
+    )
+    tab.click("Pause these dates")
+    expect figures(tab) == ["4", "0", "4", "Apr 16, 2027"]
+    expect tab.texts(css(".time-off p")) == ["Mar 10, 2027 – Mar 28, 2027", "Mar 19, 2027"]
+    expect tab.texts(css(".time-off small")) == ["Trip", "Shop closed: Vacation"]
+    tab.click("Cancel the trip for Mar 10, 2027 – Mar 28, 2027")
+    expect figures(tab) == ["4", "0", "4", "Apr 2, 2027"]
+  })
+}
+
+test "a customer is told if it's too late for a trip's pause to cover its first week"
+    with test_tabs {
+  play(() => {
+    (ann, florist, id) = (joined("ann"), signed_in("admin"), sell("ann", 2, :every_other_week))
+    florist.send(Server.closures.close(weeks(0, 0), ""))
+    wait(2 * 24h)
+    tab = ann.open_tab("/")
+    tab.click("Pause for a trip")
+    tab.type("First day away", "2027-03-06")
+    tab.type("Last day away", "2027-03-14")
+    expect tab.is_visible("No bouquet is due in those dates now. A pause will keep it that way.")
+    tab.type("First day away", "2027-03-04")
+    expect tab.texts(css("dialog .alert")) == [
+      "No bouquet is due in those dates now.",
+      "Mar 5 is past its cutoff, so it isn't paused yet. It has no bouquet, and won't get one while this trip stands.",
+    ]
+
+    tab.click("Pause these dates")
+    florist.send(Server.closures.reopen(weeks(0, 0)))
+    expect dates(ann, id) == ["March 19", "April 2"]
+  })
+}
+
+test "a pause whose year was mistyped doesn't pass for a short one" with test_tabs {
+  play(() => {
+    (ann, _) = (joined("ann"), sell("ann", 2))
+    tab = ann.open_tab("/")
+    tab.click("Pause for a trip")
+    tab.type("First day away", "2027-03-03")
+    tab.type("Last day away", "2028-03-14")
+    tab.click("Pause these dates")
+    expect tab.texts(css(".time-off p")) == ["Mar 3, 2027 – Mar 14, 2028"]
+    expect tab.is_visible("Next bouquet on Friday, March 17, 2028")
+    expect signed_in("admin").open_tab("/running-out").texts(css(".renewals small"))
+      == ["2 of 2 left · ends Mar 24, 2028"]
+  })
+}
+
+// ## What becomes of a trip afterward
 
 test "a trip keeps its dates, and its pause follows the delivery day" with test_tabs {
   play(() => {
@@ -90,7 +193,7 @@ test "a trip frees no week that's paused on its own or by another trip" {
     for trip in [in_march(12, 12), in_march(19, 19), in_march(18, 21)] { enter(ann, id, trip) }
     expect ann.send(Server.subscriptions.one(id)).pauses.is_empty()
     if is_canceled {
-      for day in [12, 19] { ann.send(Server.pauses.cancel_trip(id, in_march(day, day))) }
+      for day in [12, 19] { ann.send(Server.trips.cancel(id, in_march(day, day))) }
       expect dates(ann, id) == ["March 5", "March 26"]
     }
 
@@ -184,7 +287,7 @@ test "it also does when a later cutoff or a reschedule frees that week" {
 test "a bouquet that an earlier release put inside a trip keeps its date" {
   var run = run_of(2)
   run.trips.enter(in_march(4, 6), date_of(0))
-  run.honor_trips(Set(), calendar_on("2027-03-03"), run.schedule(Set()), week(0))
+  take_over(edit run, Set(), calendar_on("2027-03-03"), run.schedule(Set()), week(0))
   expect numbers(run) == [0, 1]
 }
 
@@ -193,8 +296,8 @@ test "canceling a trip frees a week past its cutoff only for a florist" {
     (ann, hers, theirs) = (joined("ann"), sell("ann", 1), sell("ann", 1))
     for id in [hers, theirs] { enter(ann, id, in_march(4, 14)) }
     wait(2 * 24h)
-    ann.send(Server.pauses.cancel_trip(hers, in_march(4, 14)))
-    signed_in("admin").send(Server.pauses.cancel_trip(theirs, in_march(4, 14)))
+    ann.send(Server.trips.cancel(hers, in_march(4, 14)))
+    signed_in("admin").send(Server.trips.cancel(theirs, in_march(4, 14)))
     expect dates(ann, hers) == ["March 12"] and dates(ann, theirs) == ["March 5"]
     move_to(:saturday)
     expect dates(ann, hers) == ["March 13"]
@@ -216,7 +319,7 @@ test "nobody can enter or cancel someone else's trip" {
   play(() => {
     (ann, bo, id) = (joined("ann"), joined("bo"), sell("ann", 2))
     enter(ann, id, in_march(8, 14))
-    canceling = Server.pauses.cancel_trip(id, in_march(8, 14))
+    canceling = Server.trips.cancel(id, in_march(8, 14))
     expect enter(bo, id, in_march(1, 7)) fails e and e.kind is :not_found
     expect bo.send(canceling) fails e and e.kind is :not_found
     expect anonymous().send(canceling) fails e and e.kind is :signed_out
@@ -296,7 +399,7 @@ test "a subscription has at most 20 trips that aren't over, whoever enters them"
     }
 
     enter(ann, id, in_june(1))
-    ann.send(Server.pauses.cancel_trip(id, in_june(20)))
+    ann.send(Server.trips.cancel(id, in_june(20)))
     enter(ann, id, in_june(21))
     expect enter(ann, id, in_june(22)) fails e and e.message == too_many
 
@@ -350,7 +453,7 @@ test "whatever a customer asks for, day after day, their subscription stays smal
         from = day + rng.below(3)
         through = from + if rng.below(50) == 0 { rng.below(1800) } else { rng.below(3) }
         trip = Trip { from: date_of(from), through: date_of(through) }
-        expect ann.post_call(Server.pauses.add_trip(id, trip)).status() is 200 | 400
+        expect ann.post_call(Server.trips.add(id, trip)).status() is 200 | 400
       }
 
       ann.send(Server.pauses.pause(id, weeks(open, open + rng.below(258))))

@@ -42,7 +42,7 @@ try {
   // Everyone leaves on a Saturday, for nearly five years.
   const lastAtHome = coming.find(({ week }) => week === first_week + 4);
   const trip = { from: plusDays(lastAtHome.date, 1), through: plusDays(lastAtHome.date, 1700) };
-  for (const { id } of roster) await call("pauses/add_trip", { id, trip });
+  for (const { id } of roster) await call("trips/add", { id, trip });
 
   // With delivery on Sunday, the upcoming week has always begun, so its bouquets can be marked.
   const settings = await call("shop/settings");

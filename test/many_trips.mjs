@@ -48,7 +48,7 @@ try {
     return { from, through: plusDays(from, Math.floor(n / 1500)) };
   });
   for (const trip of trips) {
-    await ann("pauses/add_trip", { id, trip }).catch((error) => assert.match(error.message, /at most 20/));
+    await ann("trips/add", { id, trip }).catch((error) => assert.match(error.message, /at most 20/));
   }
   const span = { first: week + 1, last: week + 260 };
   await ann("pauses/pause", { id, span });

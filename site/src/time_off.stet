@@ -1,6 +1,7 @@
 // The trips, pauses and closures that are still ahead, including any after the run's last bouquet.
 import ../../src/pauses
 import ../../src/subscriptions { Details }
+import ../../src/trips
 import ./words
 
 pub view TimeOff(details: Details) {
@@ -14,7 +15,7 @@ pub view TimeOff(details: Details) {
           <button
             class="small"
             aria-label="Cancel the trip for {days}"
-            on.click={await Server.pauses.cancel_trip(details.id, trip)}
+            on.click={await Server.trips.cancel(details.id, trip)}
           >
             "Cancel trip"
           </button>

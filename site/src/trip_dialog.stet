@@ -3,8 +3,7 @@ import locale
 import time { Date }
 import widgets/dialog
 import widgets/toasts
-import ../../src/pauses { TripPlan }
-import ../../src/run { Trip }
+import ../../src/trips { Trip, TripPlan }
 import ./layout { Field }
 import ./words
 
@@ -30,7 +29,7 @@ pub view TripDialog(id: Text, on.close) {
 }
 
 view TripPreview(id: Text, from: Date, through: Date, on.close) {
-  live plan = Server.pauses.plan_trip(id, from, through)
+  live plan = Server.trips.plan(id, from, through)
 
   if @plan.failure is some(refusal) {
     <p class="alert warning" role="status">{refusal.message}</p>
@@ -46,7 +45,7 @@ view TripPreview(id: Text, from: Date, through: Date, on.close) {
       <button
         class="primary"
         on.click={
-          too_late = await Server.pauses.add_trip(id, Trip { from, through })
+          too_late = await Server.trips.add(id, Trip { from, through })
           toasts.show("The pause is saved.", kind: :success)
           for day in too_late { toasts.show(too_late_for(day), duration: 0s) }
 
