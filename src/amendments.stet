@@ -74,14 +74,20 @@ export mutation reschedule(
   claim if succeeds {
     saved_run(old db, seen.value.id) is some(was)
       and saved_run(db, seen.value.id) is some(saved)
-      and identical(saved, Run { ..was, rhythm, first_week, idle: saved.idle, away: saved.away })
+      and identical(saved, Run {
+        ..was,
+        rhythm,
+        first_week,
+        set_aside: saved.set_aside,
+        away: saved.away,
+      })
       and trips.took_only_empty_weeks(
         was,
         saved,
         (old db).closed_weeks(was.rota),
         (old db).calendar(now, was.rota),
       )
-      and every week: Week { not saved.idle.has(week) }
+      and every week: Week { not saved.set_aside.has(week) }
   }
 
   claim if succeeds {

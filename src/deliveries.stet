@@ -105,7 +105,7 @@ spec fn is_marked(
     and (if outcome is :delivered { run.delivered.get(week) == today.delivery_date(week) })
     and if was.schedule(closed) returns had {
       had.has(week)
-        and run.rests_only_before(today.first_open_week(), was, had)
+        and run.sets_aside_only_before(today.first_open_week(), was, had)
         and if run.schedule(closed) returns now {
           (every other in had { now.has(other) == (other != week) })
             and adds_only_at_the_end(had, now, today.first_open_week())
@@ -120,7 +120,7 @@ spec fn differs_only_in_mark(was: Run, run: Run, week: Week) -> Bool {
     delivered: run.delivered,
     missed: run.missed,
     missed_on: run.missed_on,
-    idle: run.idle,
+    set_aside: run.set_aside,
     away: run.away,
   })
     and every other: Week {
@@ -237,7 +237,7 @@ spec fn is_unmarked(was: Run, run: Run, closed: Set<Week>, today: Calendar, week
     and differs_only_in_mark(was, run, week)
     and trips.took_only_empty_weeks(was, run, closed, today)
     and if was.schedule(closed) returns had {
-      run.rests_only_before(today.first_open_week(), was, had)
+      run.sets_aside_only_before(today.first_open_week(), was, had)
         and (mark_of(was, week) is none or trips.leave_no_day_free(run, closed, today, had, today))
         and if run.schedule(closed) returns now {
           (if was_missed {

@@ -39,7 +39,7 @@ pub data Card {
   paused: Set<Int> = Set(),
   on_their_own: Set<Int> = Set(),  // The paused weeks that don't depend on a trip.
   absences: List<Absence> = [],
-  too_late: Set<Int> = Set(),  // Turns whose cutoff had passed when a bouquet was written in.
+  set_aside: Set<Int> = Set(),  // Turns whose cutoff had passed when a bouquet was written in.
 }
 
 pub data Diary {
@@ -130,7 +130,7 @@ pub fn Card.has_bouquet(self, week: Int) -> Bool { @due.has(week) or @delivered.
 fn Diary.is_free(self, at: Int, week: Int) -> Bool {
   card = @cards[at]
   card.has_turn(week)
-    and not (@is_closed(at, week) or card.paused.has(week) or card.too_late.has(week))
+    and not (@is_closed(at, week) or card.paused.has(week) or card.set_aside.has(week))
     and not (card.due.has(week) or card.delivered.has(week) or card.missed.has(week))
 }
 
@@ -142,10 +142,10 @@ fn Diary.write_in(edit self, at: Int) {
   @cards[at].due.push(week)
 }
 
-fn Diary.rule_out_locked_turns(edit self, at: Int) {
+fn Diary.set_aside_locked_turns(edit self, at: Int) {
   var week = @cards[at].first
   while @is_locked(at, week) {
-    if @is_free(at, week) { @cards[at].too_late.add(week) }
+    if @is_free(at, week) { @cards[at].set_aside.add(week) }
     week += 1
   }
 }
@@ -325,7 +325,7 @@ pub fn Diary.deliver(edit self, at: Int, week: Int) -> Bool {
 pub fn Diary.miss(edit self, at: Int, week: Int) -> Bool {
   if 7 * week > @today() { return false }
   if not @cards[at].due.has(week) { return @cards[at].missed.has(week) }
-  @rule_out_locked_turns(at)
+  @set_aside_locked_turns(at)
   @move_to_end(at, week)
   day = @date_of_week(at, week)
   @cards[at].missed[week] = day
@@ -335,7 +335,7 @@ pub fn Diary.miss(edit self, at: Int, week: Int) -> Bool {
 pub fn Diary.undo_delivery(edit self, at: Int, week: Int) -> Bool {
   if not @cards[at].delivered.has(week) { return not @cards[at].missed.has(week) }
   had = copy @cards[at].due
-  @rule_out_locked_turns(at)
+  @set_aside_locked_turns(at)
   @write_in(at)
   _ = @cards[at].delivered.swap_remove(week)
   @bring_back(at, week)
@@ -346,7 +346,7 @@ pub fn Diary.undo_delivery(edit self, at: Int, week: Int) -> Bool {
 pub fn Diary.undo_miss(edit self, at: Int, week: Int) -> Bool {
   if not @cards[at].missed.has(week) { return not @cards[at].delivered.has(week) }
   had = copy @cards[at].due
-  @rule_out_locked_turns(at)
+  @set_aside_locked_turns(at)
   @cards[at].missed.swap_remove(week)
   @bring_back(at, week)
   is_back = @cards[at].due.has(week)
@@ -355,7 +355,7 @@ pub fn Diary.undo_miss(edit self, at: Int, week: Int) -> Bool {
 }
 
 pub fn Diary.renew(edit self, at: Int, bouquets: Int) -> Bool {
-  @rule_out_locked_turns(at)
+  @set_aside_locked_turns(at)
   for _ in 0..bouquets { @write_in(at) }
 
   @cards[at].bought += bouquets
@@ -374,7 +374,7 @@ pub fn Diary.refund(edit self, at: Int, bouquets: Int) -> Bool {
 
 pub fn Diary.reschedule(edit self, at: Int, weeks_apart: Int, first: Int) -> Bool {
   was = copy @cards[at]
-  @cards[at] = Card { ..was, first, weeks_apart, due: [], too_late: Set() }
+  @cards[at] = Card { ..was, first, weeks_apart, due: [], set_aside: Set() }
   for _ in was.due { @write_in(at) }
   @hand_over_to_trips(at, was.due)
 
@@ -397,8 +397,8 @@ fn Diary.go_over_absences(edit self, at: Int, was: Diary) {
 }
 
 fn Diary.give_back_open_turns(edit self, at: Int) {
-  for week in @cards[at].too_late.keys().filter(it => not @is_locked(at, it)) {
-    @cards[at].too_late.swap_remove(week)
+  for week in @cards[at].set_aside.keys().filter(it => not @is_locked(at, it)) {
+    @cards[at].set_aside.swap_remove(week)
     @bring_back(at, week)
   }
 }

@@ -122,18 +122,20 @@ fn is_due(week: Week, scheduled: [Week], this_week: Week) -> Bool {
   week <= this_week and scheduled.has(week)
 }
 
-// An idle week is the only kind that a run skips without anyone asking it to.
-pub fn idles_only_empty_weeks(
+// A week that's set aside is the only kind that a run skips without anyone asking it to.
+pub fn sets_aside_only_empty_weeks(
   old_row: Row,
   new_row: Row,
   closures: Closures,
   today: Almanac,
 ) -> Bool {
   now = inside(new_row) else return true
-  was = inside(old_row) else return now.run.idle.size == 0
+  was = inside(old_row) else return now.run.set_aside.size == 0
   had = was.run.schedule(closures.weeks(was.run.rota))
   first_open = today.calendar(was.run.rota).first_open_week()
-  now.run.idle.all(week => was.run.idle.has(week) or (week < first_open and not had.has(week)))
+  now.run.set_aside.all(
+    week => was.run.set_aside.has(week) or (week < first_open and not had.has(week))
+  )
 }
 
 // A bouquet whose mark is taken back isn't new to its week, so it may return there.

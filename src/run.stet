@@ -4,6 +4,7 @@
 // its dates are laid out afresh from that. So there's nothing to push along when a week is paused
 // or closed, and a week that's both can't be counted twice.
 import time { Date }
+import server/store
 import ./calendar { Calendar, Span, Week }
 import ./rota { Rota }
 import ./run_proofs { dates_stay, no_more_than, earlier_weeks_are_spared, refunds_shorten }
@@ -24,11 +25,14 @@ pub data Run {
   paused: Set<Week> = Set(),           // These were paused on their own, whatever day they fall on.
   missed: Set<Week> = Set(),
   missed_on: Map<Week, Date> = Map(),  // Only for those whose week has since had a new date.
-  idle: Set<Week> = Set(),             // These went by while the run had no bouquet to send.
+  set_aside: Set<Week> = Set(),        // These went by while the run had no bouquet to send.
   trips: Trips = Trips {},
   away: Set<Week> = Set(),  // These are paused by a trip. ./trips works out which.
   rota: Rota = Rota {},
 } where delivered.size <= bought
+
+// Shops have saved that field under its earlier name.
+pub Run is store.Row { set_aside as "idle" }
 
 pub fn Run.remaining(self) -> Size { @bought - @delivered.size }
 
@@ -43,7 +47,7 @@ pub fn Run.is_free(self, closed: Set<Week>, week: Week) -> Bool {
     or @is_paused(week)
     or @delivered.has(week)
     or @missed.has(week)
-    or @idle.has(week))
+    or @set_aside.has(week))
 }
 
 // What a schedule is: the free weeks of the run's rhythm, in order and with none passed over, until
@@ -69,7 +73,7 @@ pub spec fn Run.can_take(self, closed: Set<Week>, week: Week) -> Bool {
     and not @away.has(week)
     and not @delivered.has(week)
     and not @missed.has(week)
-    and not @idle.has(week)
+    and not @set_aside.has(week)
 }
 
 // Returns the week of each bouquet that's still to come, in order.
@@ -257,14 +261,14 @@ pub fn Run.miss(edit self, closed: Set<Week>, week: Week, first_open: Week) {
   }
 
   claim @adds_nothing_before(closed, first_open, had)
-  claim @rests_only_before(first_open, old self, had)
+  claim @sets_aside_only_before(first_open, old self, had)
   claim every other: Week {
     @missed.has(other) == (other == week or (old @missed).has(other))
   }
 
-  claim identical(self, Run { ..old self, missed: @missed, idle: @idle })
+  claim identical(self, Run { ..old self, missed: @missed, set_aside: @set_aside })
 
-  @rest_until(closed, first_open)
+  @set_aside_until(closed, first_open)
   @missed.add(week)
 }
 
@@ -290,7 +294,7 @@ pub fn Run.unmark(edit self, closed: Set<Week>, week: Week, first_open: Week) {
   }
 
   claim @adds_nothing_before(closed, first_open, had + [week])
-  claim @rests_only_before(first_open, old self, had)
+  claim @sets_aside_only_before(first_open, old self, had)
   claim every other: Week {
     @missed.has(other) == (other != week and (old @missed).has(other))
       and @missed_on.get(other) == (if other == week { none } else { (old @missed_on).get(other) })
@@ -302,10 +306,10 @@ pub fn Run.unmark(edit self, closed: Set<Week>, week: Week, first_open: Week) {
     delivered: @delivered,
     missed: @missed,
     missed_on: @missed_on,
-    idle: @idle,
+    set_aside: @set_aside,
   })
 
-  @rest_until(closed, first_open)
+  @set_aside_until(closed, first_open)
   _ = @delivered.swap_remove(week)
   @missed.swap_remove(week)
   @missed_on.swap_remove(week)
@@ -323,10 +327,10 @@ pub fn Run.add_bouquets(edit self, closed: Set<Week>, count: Size, first_open: W
   }
 
   claim @adds_nothing_before(closed, first_open, had)
-  claim @rests_only_before(first_open, old self, had)
-  claim identical(self, Run { ..old self, bought: @bought, idle: @idle })
+  claim @sets_aside_only_before(first_open, old self, had)
+  claim identical(self, Run { ..old self, bought: @bought, set_aside: @set_aside })
 
-  @rest_until(closed, first_open)
+  @set_aside_until(closed, first_open)
   @bought += count
 }
 
@@ -352,43 +356,43 @@ pub spec fn Run.is_start_of(self, longer: Run, closed: Set<Week>) -> Bool {
   }
 }
 
-// The weeks before the new first week no longer matter, and those after it mustn't stay idle.
+// The weeks before the new first week no longer matter, and those after it mustn't stay set aside.
 pub fn Run.restart(edit self, rhythm: Rhythm, first_week: Week) {
   // It keeps its bouquets, its marks and its pauses.
-  claim identical(self, Run { ..old self, rhythm, first_week, idle: @idle })
+  claim identical(self, Run { ..old self, rhythm, first_week, set_aside: @set_aside })
 
   // Only those and the closures make it skip a turn.
-  claim every week: Week { not @idle.has(week) }
+  claim every week: Week { not @set_aside.has(week) }
 
   (@rhythm, @first_week) = (rhythm, first_week)
-  @idle.clear()
+  @set_aside.clear()
 }
 
 // Sets aside the free weeks between the run's end and `first_open`. Otherwise a bouquet that's
 // added to a run which ended a while ago would be laid out in the past.
-fn Run.rest_until(edit self, closed: Set<Week>, first_open: Week) {
+fn Run.set_aside_until(edit self, closed: Set<Week>, first_open: Week) {
   claim @adds_nothing_before(closed, first_open, old @schedule(closed))
-  claim @rests_only_before(first_open, old self, old @schedule(closed))
-  claim identical(self, Run { ..old self, idle: @idle })
+  claim @sets_aside_only_before(first_open, old self, old @schedule(closed))
+  claim identical(self, Run { ..old self, set_aside: @set_aside })
 
   scheduled = @schedule(closed)
   for week in @first_week..first_open {
-    if @is_free(closed, week) and not scheduled.has(week) { @idle.add(week) }
+    if @is_free(closed, week) and not scheduled.has(week) { @set_aside.add(week) }
   }
 }
 
-// Frees the weeks from `first_open` on that `rest_until` had set aside.
-pub fn Run.wake_from(edit self, first_open: Week) {
+// Frees the weeks from `first_open` on that were set aside.
+pub fn Run.free_set_aside_from(edit self, first_open: Week) {
   claim every week: Week {
-    @idle.has(week) == ((old @idle).has(week) and week < first_open)
+    @set_aside.has(week) == ((old @set_aside).has(week) and week < first_open)
   }
 
-  claim identical(self, Run { ..old self, idle: @idle })
+  claim identical(self, Run { ..old self, set_aside: @set_aside })
   claim every closed: Set<Week> { @keeps_dates_before(first_open, old self, closed) } by {
     earlier_weeks_are_spared(old self, self, closed, first_open)
   }
 
-  @idle.retain(week => week < first_open)
+  @set_aside.retain(week => week < first_open)
 }
 
 // Any week that's new comes after all those that the run had, and isn't before `first_open`.
@@ -398,11 +402,11 @@ pub spec fn adds_only_at_the_end(had: [Week], has: [Week], first_open: Week) -> 
   }
 }
 
-// A week only becomes idle if it's before `first_open` and had no bouquet, and it then stays idle.
-pub spec fn Run.rests_only_before(self, first_open: Week, was: Run, had: [Week]) -> Bool {
+// A week is only set aside if it's before `first_open` and had no bouquet, and it then stays so.
+pub spec fn Run.sets_aside_only_before(self, first_open: Week, was: Run, had: [Week]) -> Bool {
   every week: Week {
-    @idle.has(week) == was.idle.has(week)
-      or (@idle.has(week) and week < first_open and not had.has(week))
+    @set_aside.has(week) == was.set_aside.has(week)
+      or (@set_aside.has(week) and week < first_open and not had.has(week))
   }
 }
 

@@ -118,7 +118,7 @@ export mutation renew(
 // The run keeps every date that it had, and its new ones follow, in weeks whose cutoff is ahead.
 spec fn is_renewed(was: Run, run: Run, closed: Set<Week>, today: Calendar, bouquets: Int) -> Bool {
   run.bought == was.bought + bouquets
-    and identical(run, Run { ..was, bought: run.bought, idle: run.idle })
+    and identical(run, Run { ..was, bought: run.bought, set_aside: run.set_aside })
     and if was.schedule(closed) returns had {
       if run.schedule(closed) returns now {
         (every week in had { now.has(week) })

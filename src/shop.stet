@@ -163,7 +163,7 @@ fn adjusted(saved: Run, closed: Set<Week>, was: Calendar, today: Calendar) -> Ru
   run.keep_missed_dates(was, today)
 
   // New settings can reopen a week that the run had set aside because its cutoff had passed.
-  run.wake_from(today.first_open_week())
+  run.free_set_aside_from(today.first_open_week())
   trips.follow_new_days(edit run, was, today)
   trips.take_over(edit run, closed, today, saved.schedule(closed), today.upcoming_week())
   prove every others: Set<Week> {
@@ -190,8 +190,8 @@ spec fn is_adjusted_in(
     and is_adjusted(saved, run, closures.weeks(rota), was.calendar(rota), today.calendar(rota))
 }
 
-// The run gets back its idle weeks that are open again, its misses keep their dates, and its trips
-// follow any new delivery day.
+// The run gets back the weeks that were set aside and are open again, its misses keep their dates,
+// and its trips follow any new delivery day.
 spec fn is_adjusted(
   saved: Run,
   run: Run,
@@ -199,9 +199,14 @@ spec fn is_adjusted(
   was: Calendar,
   today: Calendar,
 ) -> Bool {
-  identical(run, Run { ..saved, missed_on: run.missed_on, idle: run.idle, away: run.away })
+  identical(run, Run {
+    ..saved,
+    missed_on: run.missed_on,
+    set_aside: run.set_aside,
+    away: run.away,
+  })
     and (every week: Week {
-      run.idle.has(week) == (saved.idle.has(week) and week < today.first_open_week())
+      run.set_aside.has(week) == (saved.set_aside.has(week) and week < today.first_open_week())
     })
     and (if saved.schedule(closed) returns had {
       trips.have_followed_new_days(saved, run, had, was, today)

@@ -322,11 +322,11 @@ pub State is saved_state.Stored {
     proved require kept_marks
 
     were_empty = subscriptions.all_changes(before.subscriptions, (_, old_row, new_row) => {
-      rules.idles_only_empty_weeks(old_row, new_row, closed, today)
+      rules.sets_aside_only_empty_weeks(old_row, new_row, closed, today)
     })
 
     kept_turns = tx.keeps_rule(
-      "a run only gives up a free week that had no bouquet and is past its cutoff",
+      "a run only sets aside a free week that had no bouquet and is past its cutoff",
       were_empty,
     )
     proved require kept_turns

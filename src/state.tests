@@ -257,11 +257,11 @@ test "only a scheduled bouquet is missed, and not before its week" {
   expect not may_replace(one_bouquet(0), missed, closed: [0])
 }
 
-test "a run only gives up a week that had no bouquet and is past its cutoff" {
+test "a run only sets aside a week that had no bouquet and is past its cutoff" {
   was = one_bouquet(-1)
-  expect may_replace(was, Run { ..was, idle: week_set([0]) })
-  expect not may_replace(was, Run { ..was, idle: week_set([each(-1, 1)]) })
-  expect not may_replace(was, Run { ..was, idle: week_set([0]) }, closed: [-1])
+  expect may_replace(was, Run { ..was, set_aside: week_set([0]) })
+  expect not may_replace(was, Run { ..was, set_aside: week_set([each(-1, 1)]) })
+  expect not may_replace(was, Run { ..was, set_aside: week_set([0]) }, closed: [-1])
 }
 
 test "no bouquet lands on a day that has passed, unless its mark is taken back" {
@@ -323,7 +323,7 @@ test "nor does a reopening" {
   }
 }
 
-test "a new run can't start in the past, or with weeks that are marked or idle" {
+test "a new run can't start in the past, or with weeks that are marked or set aside" {
   fresh = one_bouquet(0)
   var delivered = copy fresh
   delivered.delivered[week(0)] = date("2027-03-05")
@@ -331,7 +331,7 @@ test "a new run can't start in the past, or with weeks that are marked or idle" 
     one_bouquet(-1),
     delivered,
     Run { ..fresh, missed: week_set([0]) },
-    Run { ..fresh, idle: week_set([0]) },
+    Run { ..fresh, set_aside: week_set([0]) },
   ] {
     expect not is_allowed("flo", db => db.subscriptions.put("3", row_with(run)))
   }

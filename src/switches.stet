@@ -49,7 +49,7 @@ export mutation switch_round(user: User, edit db: State, edit tx: Tx, seen: Seen
   claim if succeeds {
     saved_run(old db, seen.value.id) is some(was)
       and saved_run(db, seen.value.id) is some(saved)
-      and every week in saved.idle { was.idle.has(week) }
+      and every week in saved.set_aside { was.set_aside.has(week) }
   }
 
   claim if succeeds and not access.is_florist(user) {
@@ -109,7 +109,7 @@ fn switched(user: User, saved: Run, round: RoundId, closures: Closures, almanac:
   var run = Run { ..saved, rota }
 
   // A florist's switch can reopen a week that the run had set aside because its cutoff had passed.
-  if access.is_florist(user) { run.wake_from(today.first_open_week()) }
+  if access.is_florist(user) { run.free_set_aside_from(today.first_open_week()) }
   trips.follow_new_days(edit run, was, today)
   trips.take_over(edit run, closed, today, had, earliest)
   prove every week: Week {
@@ -139,12 +139,12 @@ spec fn is_switched(
 ) -> Bool {
   (was, today) = (almanac.calendar(saved.rota), almanac.calendar(run.rota))
   (was_closed, closed) = (closures.weeks(saved.rota), closures.weeks(run.rota))
-  identical(run, Run { ..saved, rota: run.rota, idle: run.idle, away: run.away })
+  identical(run, Run { ..saved, rota: run.rota, set_aside: run.set_aside, away: run.away })
     and is_start(run.rota.since(), user, saved, round, almanac)
     and run.rota == saved.rota.switched(round, run.rota.since())
     and (every week: Week {
-      run.idle.has(week)
-        == (saved.idle.has(week)
+      run.set_aside.has(week)
+        == (saved.set_aside.has(week)
           and (week < today.first_open_week() or not access.is_florist(user)))
     })
     and rules.is_switched_in_time(saved, run.rota, almanac)
