@@ -36,10 +36,10 @@ pub spec fn saved_subscription(db: State, id: Str) -> Subscription? {
 // The subscription still belongs to the same person, and its flowers go to the same place.
 pub spec fn keeps_its_recipient(before: State, after: State, id: Str) -> Bool {
   after.subscriptions.row(id)?.owner == before.subscriptions.row(id)?.owner
-    and saved_subscription(before, id) is some(was)
-    and saved_subscription(after, id) is some(now)
-    and identical(now.customer, was.customer)
-    and identical(now.delivery, was.delivery)
+    and saved_subscription(before, id) is some(old_subscription)
+    and saved_subscription(after, id) is some(subscription)
+    and identical(subscription.customer, old_subscription.customer)
+    and identical(subscription.delivery, old_subscription.delivery)
 }
 
 pub spec fn spares_the_others(before: State, after: State, id: Str) -> Bool {
@@ -99,31 +99,31 @@ pub fn all(db: State, staff: Staff) -> List<Opened> {
 }
 
 // Returns the first week that the user may still change. The cutoff doesn't bind a florist.
-pub fn earliest_week(user: User, today: Calendar) -> Week {
-  if is_florist(user) { today.upcoming_week() } else { today.first_open_week() }
+pub fn earliest_week(user: User, calendar: Calendar) -> Week {
+  if is_florist(user) { calendar.upcoming_week() } else { calendar.first_open_week() }
 }
 
 pub fn may_switch_to(user: User, round: Round) -> Bool { round.is_offered or is_florist(user) }
 
-pub fn check_may_move(user: User, today: Calendar, span: Span) {
-  claim if succeeds { span.first >= today.upcoming_week() }
-  claim if succeeds and user.role < Role.florist.rank() { span.first >= today.first_open_week() }
+pub fn check_may_move(user: User, calendar: Calendar, span: Span) {
+  claim if succeeds { span.first >= calendar.upcoming_week() }
+  claim if succeeds and user.role < Role.florist.rank() { span.first >= calendar.first_open_week() }
 
   // Nobody is refused weeks in the coming year whose cutoff is still ahead.
-  claim if span.first >= today.first_open_week() and span.last <= today.upcoming_week() + 52 {
+  claim if span.first >= calendar.first_open_week() and span.last <= calendar.upcoming_week() + 52 {
     succeeds
   }
 
-  deadlines.check_upcoming(today, span)
-  check_in_time(user, today, span.first)
+  deadlines.check_upcoming(calendar, span)
+  check_in_time(user, calendar, span.first)
 }
 
-pub fn check_in_time(user: User, today: Calendar, week: Week) {
-  claim succeeds == (week >= earliest_week(user, today))
+pub fn check_in_time(user: User, calendar: Calendar, week: Week) {
+  claim succeeds == (week >= earliest_week(user, calendar))
 
-  deadlines.check_not_past(today, week)
-  if week < earliest_week(user, today) {
-    day = deadlines.day_text(today.delivery_date(week))
+  deadlines.check_not_past(calendar, week)
+  if week < earliest_week(user, calendar) {
+    day = deadlines.day_text(calendar.delivery_date(week))
     fail calls.invalid("The cutoff for {day} has passed, so only the shop can change that week.")
   }
 }

@@ -18,9 +18,9 @@ export mutation set_delivery(
   change: Edit<Delivery>,
 ) -> Delivery {
   claim if succeeds {
-    saved_subscription(old db, id) is some(was)
-      and saved_subscription(db, id) is some(saved)
-      and identical(saved, Subscription { ..was, delivery: result })
+    saved_subscription(old db, id) is some(old_subscription)
+      and saved_subscription(db, id) is some(subscription)
+      and identical(subscription, Subscription { ..old_subscription, delivery: result })
       and spares_the_others(old db, db, id)
   }
 
@@ -43,9 +43,9 @@ export mutation set_customer(
   change: Edit<Customer>,
 ) -> Customer {
   claim if succeeds {
-    saved_subscription(old db, id) is some(was)
-      and saved_subscription(db, id) is some(saved)
-      and identical(saved, Subscription { ..was, customer: result })
+    saved_subscription(old db, id) is some(old_subscription)
+      and saved_subscription(db, id) is some(subscription)
+      and identical(subscription, Subscription { ..old_subscription, customer: result })
       and spares_the_others(old db, db, id)
   }
 
@@ -72,57 +72,63 @@ export mutation reschedule(
   first_week: Week,
 ) {
   claim if succeeds {
-    saved_run(old db, seen.value.id) is some(was)
-      and saved_run(db, seen.value.id) is some(saved)
-      and identical(saved, Run {
-        ..was,
+    saved_run(old db, seen.value.id) is some(old_run)
+      and saved_run(db, seen.value.id) is some(run)
+      and identical(run, Run {
+        ..old_run,
         rhythm,
         first_week,
-        set_aside: saved.set_aside,
-        away: saved.away,
+        set_aside: run.set_aside,
+        away: run.away,
       })
       and trips.took_only_empty_weeks(
-        was,
-        saved,
-        (old db).closed_weeks(was.rota),
-        (old db).calendar(now, was.rota),
+        old_run,
+        run,
+        (old db).closed_weeks(old_run.rota),
+        (old db).calendar(now, old_run.rota),
       )
-      and every week: Week { not saved.set_aside.has(week) }
+      and every week: Week { not run.set_aside.has(week) }
   }
 
   claim if succeeds {
     keeps_its_recipient(old db, db, seen.value.id) and spares_the_others(old db, db, seen.value.id)
   }
 
-  claim if succeeds and saved_run(old db, seen.value.id) is some(was) {
-    (days, closed_weeks) = ((old db).calendar(now, was.rota), (old db).closed_weeks(was.rota))
-    saved_run(db, seen.value.id) is some(saved)
-      and trips.leave_no_day_free(saved, closed_weeks, days, was.schedule(closed_weeks), days)
+  claim if succeeds and saved_run(old db, seen.value.id) is some(old_run) {
+    (calendar, closed) = ((old db).calendar(now, old_run.rota), (old db).closed_weeks(old_run.rota))
+    saved_run(db, seen.value.id) is some(run)
+      and trips.leave_no_day_free(run, closed, calendar, old_run.schedule(closed), calendar)
   }
 
   // No bouquet is moved from a day that has passed.
-  claim if succeeds and saved_run(old db, seen.value.id) is some(was) {
-    every week in was.schedule((old db).closed_weeks(was.rota)) {
-      week >= (old db).calendar(now, was.rota).upcoming_week()
+  claim if succeeds and saved_run(old db, seen.value.id) is some(old_run) {
+    every week in old_run.schedule((old db).closed_weeks(old_run.rota)) {
+      week >= (old db).calendar(now, old_run.rota).upcoming_week()
     }
   }
 
   var opened = access.subscription(db, User.of_staff(staff), seen.value.id)
   rota = copy opened.subscription.run.rota
-  (today, closed) = (db.calendar(now, rota), db.closed_weeks(rota))
+  (calendar, closed) = (db.calendar(now, rota), db.closed_weeks(rota))
   timing = subscriptions.timing_of(opened, closed)
   seen.check_unchanged(timing)
-  deadlines.check_upcoming(today, Span.just(first_week))
+  deadlines.check_upcoming(calendar, Span.just(first_week))
 
   // That bouquet may well have been delivered, and moving it would send it twice.
-  if timing.next_week is some(week) and week < today.upcoming_week() {
-    day = deadlines.day_text(today.delivery_date(week))
+  if timing.next_week is some(week) and week < calendar.upcoming_week() {
+    day = deadlines.day_text(calendar.delivery_date(week))
     fail calls.invalid("First mark the bouquet for {day} as delivered or missed.")
   }
 
-  had = opened.subscription.run.schedule(closed)
+  old_schedule = opened.subscription.run.schedule(closed)
   opened.subscription.run.restart(rhythm, first_week)
-  trips.take_over(edit opened.subscription.run, closed, today, had, today.upcoming_week())
+  trips.take_over(
+    edit opened.subscription.run,
+    closed,
+    calendar,
+    old_schedule,
+    calendar.upcoming_week(),
+  )
   opened.save(edit db)
 }
 

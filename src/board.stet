@@ -40,18 +40,19 @@ pub data Board {
 
 // Gives the week that has this day, or else the one that the florist is working on.
 export query week_of(staff: Staff, db: State, now: Now, day: Date?) -> Board {
-  (all, today, closures) = (access.all(db, staff), db.almanac(now), db.all_closures())
+  (all, almanac, closures) = (access.all(db, staff), db.almanac(now), db.all_closures())
   week = match day {
     some(date) => calendar.week_of(date) else fail calls.not_found("There's no such week.")
-    none => working_week(db.settings(), all, closures, today)
+    none => working_week(db.settings(), all, closures, almanac)
   }
 
-  stops = all.filter_map(opened => stop_in(week, opened, closures, today))
-  shown = shown_lists(week, stops, db.settings(), closures, today)
+  stops = all.filter_map(opened => stop_in(week, opened, closures, almanac))
+  shown = shown_lists(week, stops, db.settings(), closures, almanac)
   Board {
     week,
-    date: shown.first()?.date else today.of_round(today.rounds_by_day(week)[0]).delivery_date(week),
-    weeks_from_now: week - today.this_week(),
+    date: shown.first()?.date
+      else almanac.of_round(almanac.rounds_by_day(week)[0]).delivery_date(week),
+    weeks_from_now: week - almanac.this_week(),
     rounds: shown,
     paused: stops.filter(stop => stop.slot.status is :paused),
   }
@@ -62,11 +63,11 @@ fn shown_lists(
   stops: [Stop],
   shop: Shop,
   closures: Closures,
-  today: Almanac,
+  almanac: Almanac,
 ) -> List<RoundList> {
   // Each bouquet is on its own round's list and on no other, and no round is listed twice.
   claim every stop in stops {
-    if stop.is_listed() and stop.round < today.timetables.size {
+    if stop.is_listed() and stop.round < almanac.timetables.size {
       any list in result { list.stops.has(stop) }
     }
   }
@@ -80,7 +81,7 @@ fn shown_lists(
   }
 
   var shown = List<RoundList>()
-  rounds = today.rounds_by_day(week)
+  rounds = almanac.rounds_by_day(week)
   for done, round in rounds {
     invariant every list in shown { rounds[..done].has(list.round) }
     invariant every stop in stops {
@@ -89,7 +90,7 @@ fn shown_lists(
       }
     }
 
-    its = list_of(week, round, stops, closures, today)
+    its = list_of(week, round, stops, closures, almanac)
     if shop.rounds[round].is_offered or not its.stops.is_empty() { shown.push(its) }
   }
 
@@ -97,23 +98,23 @@ fn shown_lists(
 }
 
 // The present week, until the last round that it shows is over.
-fn working_week(shop: Shop, all: [Opened], closures: Closures, today: Almanac) -> Week {
-  week = today.this_week()
-  shown = today.rounds().filter(round => {
+fn working_week(shop: Shop, all: [Opened], closures: Closures, almanac: Almanac) -> Week {
+  week = almanac.this_week()
+  shown = almanac.rounds().filter(round => {
     shop.rounds[round].is_offered or all.any(opened => {
       opened.subscription.run.rota.round_in(week) == round
-        and stop_in(week, opened, closures, today) is some(stop)
+        and stop_in(week, opened, closures, almanac) is some(stop)
         and stop.is_listed()
     })
   })
 
-  rounds = if shown.is_empty() { today.rounds() } else { shown }
-  if rounds.any(round => today.is_ahead(week, round)) { week } else { week + 1 }
+  rounds = if shown.is_empty() { almanac.rounds() } else { shown }
+  if rounds.any(round => almanac.is_ahead(week, round)) { week } else { week + 1 }
 }
 
-fn stop_in(week: Week, opened: Opened, closures: Closures, today: Almanac) -> Stop? {
+fn stop_in(week: Week, opened: Opened, closures: Closures, almanac: Almanac) -> Stop? {
   Subscription { customer, delivery, run, .. } = opened.subscription
-  slots = timeline.slots(run, closures.weeks(run.rota), today.calendar(run.rota))
+  slots = timeline.slots(run, closures.weeks(run.rota), almanac.calendar(run.rota))
   slot = try slots.first_where(it => it.week == week)
   round = run.rota.round_in(week)
   Stop { id: opened.id, name: customer.name, delivery, bought: run.bought, round, slot }
@@ -124,7 +125,7 @@ fn list_of(
   round: RoundId,
   stops: [Stop],
   closures: Closures,
-  today: Almanac,
+  almanac: Almanac,
 ) -> RoundList {
   claim result.round == round
   claim every stop in stops {
@@ -133,12 +134,12 @@ fn list_of(
 
   claim every stop in result.stops { stops.has(stop) }
 
-  days = today.of_round(round)
+  calendar = almanac.of_round(round)
   RoundList {
     round,
-    date: days.delivery_date(week),
+    date: calendar.delivery_date(week),
     closure: closures.reason(week, round),
-    cutoff: days.coming_cutoff(week),
+    cutoff: calendar.coming_cutoff(week),
     stops: stops.filter(stop => stop.round == round and stop.is_listed()),
   }
 }
@@ -168,14 +169,14 @@ pub data Outlook {
 }
 
 export query outlook(staff: Staff, db: State, now: Now) -> Outlook {
-  (all, today, closures) = (access.all(db, staff), db.almanac(now), db.all_closures())
+  (all, almanac, closures) = (access.all(db, staff), db.almanac(now), db.all_closures())
   (tally, shop) = (Tally.of_all(all, closures), db.settings())
-  first = working_week(shop, all, closures, today)
-  past = tally.scheduled.keys().filter(((week, round)) => not today.is_ahead(week, round))
+  first = working_week(shop, all, closures, almanac)
+  past = tally.scheduled.keys().filter(((week, round)) => not almanac.is_ahead(week, round))
   Outlook {
-    coming: List.filled_by(52, ahead => tally.week_count(first + ahead, shop, closures, today)),
+    coming: List.filled_by(52, ahead => tally.week_count(first + ahead, shop, closures, almanac)),
     unmarked: past
-      .map(((week, round)) => tally.round_count(week, round, closures, today))
+      .map(((week, round)) => tally.round_count(week, round, closures, almanac))
       .sorted_by(it => it.date.day_number()),
   }
 }
@@ -243,14 +244,14 @@ fn add_one_each(edit counts: Map<(Week, RoundId), Int>, weeks: [Week], rota: Rot
 
 spec fn has_one_more_each(
   counts: Map<(Week, RoundId), Int>,
-  was: Map<(Week, RoundId), Int>,
+  old_counts: Map<(Week, RoundId), Int>,
   weeks: [Week],
   rota: Rota,
 ) -> Bool {
   every week: Week {
     every round: RoundId {
       (counts.get((week, round)) else 0)
-        == (was.get((week, round)) else 0)
+        == (old_counts.get((week, round)) else 0)
           + (if weeks.has(week) and rota.round_in(week) == round { 1 } else { 0 })
     }
   }
@@ -261,25 +262,31 @@ fn Tally.round_count(
   week: Week,
   round: RoundId,
   closures: Closures,
-  today: Almanac,
+  almanac: Almanac,
 ) -> RoundCount {
   delivered = @delivered.get((week, round)) else 0
   RoundCount {
     week,
     round,
-    date: today.of_round(round).delivery_date(week),
+    date: almanac.of_round(round).delivery_date(week),
     count: delivered + (@scheduled.get((week, round)) else 0),
     delivered,
     is_closed: closures.has(week, round),
-    is_past: not today.is_ahead(week, round),
+    is_past: not almanac.is_ahead(week, round),
   }
 }
 
-fn Tally.week_count(self, week: Week, shop: Shop, closures: Closures, today: Almanac) -> WeekCount {
+fn Tally.week_count(
+  self,
+  week: Week,
+  shop: Shop,
+  closures: Closures,
+  almanac: Almanac,
+) -> WeekCount {
   claim result.count == result.rounds.sum(it => it.count)
-  claim result.rounds.map(it => it.round) == today.rounds_by_day(week)
+  claim result.rounds.map(it => it.round) == almanac.rounds_by_day(week)
 
-  rounds = today.rounds_by_day(week).map(round => @round_count(week, round, closures, today))
+  rounds = almanac.rounds_by_day(week).map(round => @round_count(week, round, closures, almanac))
   first = rounds.first_where(it => shop.rounds[it.round].is_offered or it.count > 0) else rounds[0]
   WeekCount {
     week,

@@ -77,7 +77,7 @@ pub data Almanac {
   hour: time.Hour,
 }
 
-pub fn Almanac.date(self) -> Date { Date.from_day_number(@day) }
+pub fn Almanac.today(self) -> Date { Date.from_day_number(@day) }
 
 pub fn Almanac.this_week(self) -> Week {
   claim result == week_with(@day)
@@ -155,7 +155,7 @@ fn Almanac.former_days_of_round(self, round: RoundId, next: Almanac) -> List<For
 // The weeks as one run has them. Each goes by the round that the run is then on.
 pub data Calendar { almanac: Almanac, rota: Rota }
 
-pub fn Calendar.date(self) -> Date { @almanac.date() }
+pub fn Calendar.today(self) -> Date { @almanac.today() }
 
 pub fn Calendar.this_week(self) -> Week { @almanac.this_week() }
 
@@ -217,17 +217,18 @@ pub fn Calendar.delivery_date(self, week: Week) -> Date {
 }
 
 // Returns whether new settings or a switch have given the week another delivery day.
-pub fn Calendar.has_moved(self, week: Week, was: Calendar) -> Bool {
-  @delivery_day(week) != was.delivery_day(week)
+pub fn Calendar.has_moved(self, week: Week, old_calendar: Calendar) -> Bool {
+  @delivery_day(week) != old_calendar.delivery_day(week)
 }
 
 // Each week before the current one keeps its date, and so does that if its day has passed by both.
-pub spec fn Calendar.keeps_the_past_of(self, was: Calendar) -> Bool {
+pub spec fn Calendar.keeps_the_past_of(self, old_calendar: Calendar) -> Bool {
   every week: Week {
-    has_passed = was.delivery_day(week) < was.almanac.day and @delivery_day(week) < @almanac.day
-    had_round = was.rota.round_in(week) < was.almanac.timetables.size
+    has_passed = old_calendar.delivery_day(week) < old_calendar.almanac.day
+      and @delivery_day(week) < @almanac.day
+    had_round = old_calendar.rota.round_in(week) < old_calendar.almanac.timetables.size
     if had_round and (week < week_with(@almanac.day) or has_passed) {
-      @delivery_date(week) == was.delivery_date(week)
+      @delivery_date(week) == old_calendar.delivery_date(week)
     }
   }
 }

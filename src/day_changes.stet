@@ -19,13 +19,13 @@ pub data DayChoice { id: Text, week: Week, key round: RoundId, date: Date, is_us
 // Lists the week's other days that this user could send its bouquet on, in order.
 export query choices(user: User, db: State, now: Now, id: Text, week: Week) -> List<DayChoice> {
   claim if succeeds {
-    saved_run(db, id) is some(saved) and every round: RoundId {
+    saved_run(db, id) is some(its_run) and every round: RoundId {
       (any choice in result { choice.round == round })
         == (round < db.almanac(now).timetables.size
-          and round != saved.rota.round_in(week)
+          and round != its_run.rota.round_in(week)
           and may_change(
             user,
-            saved,
+            its_run,
             week,
             round,
             db.settings(),
@@ -36,21 +36,21 @@ export query choices(user: User, db: State, now: Now, id: Text, week: Week) -> L
   }
 
   run = access.subscription(db, user, id).subscription.run
-  (today, closures) = (db.almanac(now), db.all_closures())
-  check_may_leave(user, run, week, closures.weeks(run.rota), today.calendar(run.rota))
+  (almanac, closures) = (db.almanac(now), db.all_closures())
+  check_may_leave(user, run, week, closures.weeks(run.rota), almanac.calendar(run.rota))
   var found = List<DayChoice>()
-  rounds = today.rounds_by_day(week)
+  rounds = almanac.rounds_by_day(week)
   for done, round in rounds {
     invariant every other: RoundId {
       (any choice in found { choice.round == other })
         == (rounds[..done].has(other)
           and other != run.rota.round_in(week)
-          and may_join(user, run, week, other, db.settings(), closures, today))
+          and may_join(user, run, week, other, db.settings(), closures, almanac))
     }
 
     if round == run.rota.round_in(week) { continue }
-    check_may_join(user, run, week, round, db.settings(), closures, today) catch _ { continue }
-    found.push(choice_of(id, run, week, round, today))
+    check_may_join(user, run, week, round, db.settings(), closures, almanac) catch _ { continue }
+    found.push(choice_of(id, run, week, round, almanac))
   }
 
   found
@@ -62,16 +62,16 @@ pub data RuledOut { key round: RoundId, date: Date, obstacle: Obstacle }
 // Lists the days that `choices` leaves out, apart from rounds that this user may never choose.
 export query ruled_out(user: User, db: State, now: Now, id: Text, week: Week) -> List<RuledOut> {
   claim if succeeds {
-    saved_run(db, id) is some(saved) and every round: RoundId {
+    saved_run(db, id) is some(its_run) and every round: RoundId {
       (any day in result { day.round == round })
         == (round < db.almanac(now).timetables.size
-          and round != saved.rota.round_in(week)
+          and round != its_run.rota.round_in(week)
           and (access.is_florist(user)
-            or round == saved.rota.usual_in(week)
+            or round == its_run.rota.usual_in(week)
             or db.settings().rounds[round].is_offered)
           and not may_join(
             user,
-            saved,
+            its_run,
             week,
             round,
             db.settings(),
@@ -82,20 +82,20 @@ export query ruled_out(user: User, db: State, now: Now, id: Text, week: Week) ->
   }
 
   claim if succeeds {
-    saved_run(db, id) is some(saved) and every day in result {
-      day.obstacle.holds(user, saved, week, day.round, db.all_closures(), db.almanac(now))
+    saved_run(db, id) is some(its_run) and every day in result {
+      day.obstacle.holds(user, its_run, week, day.round, db.all_closures(), db.almanac(now))
     }
   }
 
   run = access.subscription(db, user, id).subscription.run
-  (today, closures) = (db.almanac(now), db.all_closures())
-  today.rounds_by_day(week).filter_map(round => {
+  (almanac, closures) = (db.almanac(now), db.all_closures())
+  almanac.rounds_by_day(week).filter_map(round => {
     if round == run.rota.round_in(week) or not may_consider(user, run, week, round, db.settings()) {
       return none
     }
 
-    obstacle = try obstacle_to(user, run, week, round, closures, today)
-    RuledOut { round, date: today.of_round(round).delivery_date(week), obstacle }
+    obstacle = try obstacle_to(user, run, week, round, closures, almanac)
+    RuledOut { round, date: almanac.of_round(round).delivery_date(week), obstacle }
   })
 }
 
@@ -112,11 +112,11 @@ fn obstacle_to(
     none => every other: Obstacle { not other.holds(user, run, week, round, closures, almanac) }
   }
 
-  today = almanac.of_round(round)
-  if week < today.upcoming_week() { return :passed }
-  if week < access.earliest_week(user, today) { return :cutoff }
+  calendar = almanac.of_round(round)
+  if week < calendar.upcoming_week() { return :passed }
+  if week < access.earliest_week(user, calendar) { return :cutoff }
   if closures.has(week, round) { return :closed }
-  if trips.covered_weeks(run, today).has(week) { :trip } else { none }
+  if trips.covered_weeks(run, calendar).has(week) { :trip } else { none }
 }
 
 spec fn Obstacle.holds(
@@ -128,12 +128,12 @@ spec fn Obstacle.holds(
   closures: Closures,
   almanac: Almanac,
 ) -> Bool {
-  today = almanac.of_round(round)
+  calendar = almanac.of_round(round)
   match self {
-    :passed => week < today.upcoming_week()
-    :cutoff => not (today.is_before_cutoff(week) or access.is_florist(user))
+    :passed => week < calendar.upcoming_week()
+    :cutoff => not (calendar.is_before_cutoff(week) or access.is_florist(user))
     :closed => closures.has(week, round)
-    :trip => trips.cover(run, today, week)
+    :trip => trips.cover(run, calendar, week)
   }
 }
 
@@ -144,14 +144,22 @@ fn may_consider(user: User, run: Run, week: Week, round: RoundId, settings: Shop
 // `seen` is the day that they chose, which new settings may since have moved.
 export mutation change(user: User, edit db: State, edit tx: Tx, seen: Seen<DayChoice>) {
   spec choice = seen.value
-  spec days = (old db).almanac((old tx).now)
-  spec closed = (old db).all_closures()
+  spec old_almanac = (old db).almanac((old tx).now)
+  spec old_closures = (old db).all_closures()
   claim if succeeds {
-    saved_run(old db, choice.id) is some(was)
-      and saved_run(db, choice.id) is some(saved)
-      and may_change(user, was, choice.week, choice.round, (old db).settings(), closed, days)
-      and is_changed(was, saved, choice.week, choice.round, closed, days)
-      and days.calendar(saved.rota).delivery_date(choice.week) == choice.date
+    saved_run(old db, choice.id) is some(old_run)
+      and saved_run(db, choice.id) is some(run)
+      and may_change(
+        user,
+        old_run,
+        choice.week,
+        choice.round,
+        (old db).settings(),
+        old_closures,
+        old_almanac,
+      )
+      and is_changed(old_run, run, choice.week, choice.round, old_closures, old_almanac)
+      and old_almanac.calendar(run.rota).delivery_date(choice.week) == choice.date
   }
 
   claim if succeeds {
@@ -161,10 +169,10 @@ export mutation change(user: User, edit db: State, edit tx: Tx, seen: Seen<DayCh
   DayChoice { id, week, round, .. } = seen.value
   var opened = access.subscription(db, user, id)
   shop.check_has_round(db, round)
-  (before, today, closures) = (copy db, db.almanac(tx.now), db.all_closures())
-  run = changed(user, opened.subscription.run, week, round, db.settings(), closures, today)
+  (before, almanac, closures) = (copy db, db.almanac(tx.now), db.all_closures())
+  run = changed(user, opened.subscription.run, week, round, db.settings(), closures, almanac)
   seen.check_unchanged(
-    choice_of(id, run, week, round, today),
+    choice_of(id, run, week, round, almanac),
     "That day has changed since it was shown. Check it, and try again.",
   )
   opened.subscription.run = run
@@ -172,56 +180,56 @@ export mutation change(user: User, edit db: State, edit tx: Tx, seen: Seen<DayCh
   if access.is_florist(user) { notices.announce(user, [id], before, edit db, edit tx) }
 }
 
-fn choice_of(id: Str, run: Run, week: Week, round: RoundId, today: Almanac) -> DayChoice {
-  date = today.of_round(round).delivery_date(week)
+fn choice_of(id: Str, run: Run, week: Week, round: RoundId, almanac: Almanac) -> DayChoice {
+  date = almanac.of_round(round).delivery_date(week)
   DayChoice { id, week, round, date, is_usual: round == run.rota.usual_in(week) }
 }
 
 fn changed(
   user: User,
-  saved: Run,
+  old_run: Run,
   week: Week,
   round: RoundId,
   settings: Shop,
   closures: Closures,
   almanac: Almanac,
 ) -> Run {
-  claim succeeds == may_change(user, saved, week, round, settings, closures, almanac)
-  claim if succeeds { is_changed(saved, result, week, round, closures, almanac) }
+  claim succeeds == may_change(user, old_run, week, round, settings, closures, almanac)
+  claim if succeeds { is_changed(old_run, result, week, round, closures, almanac) }
 
   // For the proofs of `State.rules`.
   claim if succeeds and round < almanac.timetables.size {
-    rules.changes_days_in_time(saved, result.rota, almanac)
+    rules.changes_days_in_time(old_run, result.rota, almanac)
   }
 
   claim if succeeds and not access.is_florist(user) {
-    rules.changes_only_open_weeks(saved, result, almanac)
-      and rules.joins_only_offered_rounds(saved.rota, result.rota, settings)
+    rules.changes_only_open_weeks(old_run, result, almanac)
+      and rules.joins_only_offered_rounds(old_run.rota, result.rota, settings)
   }
 
-  closed = closures.weeks(saved.rota)
-  check_may_leave(user, saved, week, closed, almanac.calendar(saved.rota))
-  check_may_join(user, saved, week, round, settings, closures, almanac)
-  var run = Run { ..saved, rota: saved.rota.with_day(week, round) }
-  today = almanac.calendar(run.rota)
-  spec was = almanac.calendar(saved.rota)
-  prove not trips.cover(saved, today, week)
-  prove run.rota.round_in(week) == round and not saved.is_marked(week)
-  prove today.delivery_date(week) == almanac.of_round(round).delivery_date(week)
+  closed = closures.weeks(old_run.rota)
+  check_may_leave(user, old_run, week, closed, almanac.calendar(old_run.rota))
+  check_may_join(user, old_run, week, round, settings, closures, almanac)
+  var run = Run { ..old_run, rota: old_run.rota.with_day(week, round) }
+  calendar = almanac.calendar(run.rota)
+  spec old_calendar = almanac.calendar(old_run.rota)
+  prove not trips.cover(old_run, calendar, week)
+  prove run.rota.round_in(week) == round and not old_run.is_marked(week)
+  prove calendar.delivery_date(week) == almanac.of_round(round).delivery_date(week)
   prove every other: Week {
-    other == week or run.rota.round_in(other) == saved.rota.round_in(other)
+    other == week or run.rota.round_in(other) == old_run.rota.round_in(other)
   }
 
   prove every other: Week {
-    other == week or today.delivery_date(other) == was.delivery_date(other)
+    other == week or calendar.delivery_date(other) == old_calendar.delivery_date(other)
   }
 
   // A florist's change can put the cutoff of the week before ahead again, and a trip may want that.
   if access.is_florist(user) {
-    trips.take_over(edit run, closed, today, saved.schedule(closed), today.upcoming_week())
+    trips.take_over(edit run, closed, calendar, old_run.schedule(closed), calendar.upcoming_week())
   }
 
-  proof same_weeks_are_scheduled(saved, run, closed, closures.weeks(run.rota))
+  proof same_weeks_are_scheduled(old_run, run, closed, closures.weeks(run.rota))
   run
 }
 
@@ -240,10 +248,10 @@ spec fn may_change(
     and may_join(user, run, week, round, settings, closures, almanac)
 }
 
-spec fn may_leave(user: User, run: Run, week: Week, closed: Set<Week>, today: Calendar) -> Bool {
+spec fn may_leave(user: User, run: Run, week: Week, closed: Set<Week>, calendar: Calendar) -> Bool {
   run.schedule(closed).has(week)
     and week
-      >= if access.is_florist(user) { today.upcoming_week() } else { today.first_open_week() }
+      >= if access.is_florist(user) { calendar.upcoming_week() } else { calendar.first_open_week() }
 }
 
 spec fn may_join(
@@ -255,47 +263,47 @@ spec fn may_join(
   closures: Closures,
   almanac: Almanac,
 ) -> Bool {
-  today = almanac.of_round(round)
-  not (closures.has(week, round) or trips.cover(run, today, week))
+  calendar = almanac.of_round(round)
+  not (closures.has(week, round) or trips.cover(run, calendar, week))
     and if access.is_florist(user) {
-      week >= today.upcoming_week()
+      week >= calendar.upcoming_week()
     } else {
-      week >= today.first_open_week()
+      week >= calendar.first_open_week()
         and (round == run.rota.usual_in(week) or settings.rounds.get(round)?.is_offered == true)
     }
 }
 
 // Just this week is on another round, apart from any empty one that a trip took over.
 spec fn is_changed(
-  saved: Run,
+  old_run: Run,
   run: Run,
   week: Week,
   round: RoundId,
   closures: Closures,
   almanac: Almanac,
 ) -> Bool {
-  (was, today) = (almanac.calendar(saved.rota), almanac.calendar(run.rota))
-  (was_closed, closed) = (closures.weeks(saved.rota), closures.weeks(run.rota))
-  identical(run, Run { ..saved, rota: run.rota, away: run.away })
-    and run.rota.usual() == saved.rota.usual()
+  (old_calendar, calendar) = (almanac.calendar(old_run.rota), almanac.calendar(run.rota))
+  (old_closed, closed) = (closures.weeks(old_run.rota), closures.weeks(run.rota))
+  identical(run, Run { ..old_run, rota: run.rota, away: run.away })
+    and run.rota.usual() == old_run.rota.usual()
     and run.rota.round_in(week) == round
-    and today.delivery_date(week) == almanac.of_round(round).delivery_date(week)
-    and run.rota.changed.has(week) == (round != saved.rota.usual_in(week))
-    and trips.took_only_empty_weeks(saved, run, was_closed, today)
-    and not trips.cover(run, today, week)
+    and calendar.delivery_date(week) == almanac.of_round(round).delivery_date(week)
+    and run.rota.changed.has(week) == (round != old_run.rota.usual_in(week))
+    and trips.took_only_empty_weeks(old_run, run, old_closed, calendar)
+    and not trips.cover(run, calendar, week)
     // The same weeks have a bouquet, so no week's total changes, and every other keeps its date.
-    and run.has_the_weeks_of(saved, was_closed, closed)
+    and run.has_the_weeks_of(old_run, old_closed, closed)
     and every other: Week {
       other == week
-        or (run.rota.round_in(other) == saved.rota.round_in(other)
-          and run.date_of(today, other) == saved.date_of(was, other))
+        or (run.rota.round_in(other) == old_run.rota.round_in(other)
+          and run.date_of(calendar, other) == old_run.date_of(old_calendar, other))
     }
 }
 
-fn check_may_leave(user: User, run: Run, week: Week, closed: Set<Week>, today: Calendar) {
-  claim succeeds == may_leave(user, run, week, closed, today)
+fn check_may_leave(user: User, run: Run, week: Week, closed: Set<Week>, calendar: Calendar) {
+  claim succeeds == may_leave(user, run, week, closed, calendar)
 
-  day = deadlines.day_text(run.date_of(today, week))
+  day = deadlines.day_text(run.date_of(calendar, week))
   if run.is_marked(week) {
     fail calls.invalid("The bouquet for {day} has already been marked.")
   }
@@ -304,7 +312,7 @@ fn check_may_leave(user: User, run: Run, week: Week, closed: Set<Week>, today: C
     fail calls.invalid("There's no bouquet scheduled for {day}.")
   }
 
-  access.check_in_time(user, today, week)
+  access.check_in_time(user, calendar, week)
 }
 
 // A closure or a trip would push the bouquet to the end of the run, and so change two weeks'
@@ -324,9 +332,9 @@ fn check_may_join(
     fail calls.invalid("The shop isn't offering that round.")
   }
 
-  today = almanac.of_round(round)
-  access.check_in_time(user, today, week)
-  day = deadlines.day_text(today.delivery_date(week))
+  calendar = almanac.of_round(round)
+  access.check_in_time(user, calendar, week)
+  day = deadlines.day_text(calendar.delivery_date(week))
   if closures.has(week, round) { fail calls.invalid("The shop is closed on {day}.") }
-  if trips.covered_weeks(run, today).has(week) { fail calls.invalid("{day} is during a trip.") }
+  if trips.covered_weeks(run, calendar).has(week) { fail calls.invalid("{day} is during a trip.") }
 }

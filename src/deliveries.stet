@@ -53,14 +53,14 @@ export mutation mark(
 
     var opened = access.subscription(db, User.of_staff(staff), id)
     rota = copy opened.subscription.run.rota
-    (today, closed) = (almanac.calendar(rota), closures.weeks(rota))
-    deadlines.check_begun(today, week)
-    check_on_round(opened, today, week, round)
+    (calendar, closed) = (almanac.calendar(rota), closures.weeks(rota))
+    deadlines.check_begun(calendar, week)
+    check_on_round(opened, calendar, week, round)
     if mark_of(opened.subscription.run, week) == outcome { continue }
-    check_scheduled(opened, closed, today, week)
+    check_scheduled(opened, closed, calendar, week)
     match outcome {
-      :delivered => opened.subscription.run.deliver(closed, week, today.delivery_date(week))
-      :missed => opened.subscription.run.miss(closed, week, today.first_open_week())
+      :delivered => opened.subscription.run.deliver(closed, week, calendar.delivery_date(week))
+      :missed => opened.subscription.run.miss(closed, week, calendar.first_open_week())
     }
 
     opened.save(edit db)
@@ -73,7 +73,7 @@ spec fn marks_only(
   before: State,
   after: State,
   closures: Closures,
-  today: Almanac,
+  almanac: Almanac,
   week: Week,
   outcome: Mark,
 ) -> Bool {
@@ -81,9 +81,16 @@ spec fn marks_only(
     identical(after.subscriptions.row(id), before.subscriptions.row(id))
       or (ids.has(id)
         and keeps_its_recipient(before, after, id)
-        and saved_run(before, id) is some(was)
+        and saved_run(before, id) is some(old_run)
         and saved_run(after, id) is some(run)
-        and is_marked(was, run, closures.weeks(was.rota), today.calendar(was.rota), week, outcome))
+        and is_marked(
+          old_run,
+          run,
+          closures.weeks(old_run.rota),
+          almanac.calendar(old_run.rota),
+          week,
+          outcome,
+        ))
   }
 }
 
@@ -91,32 +98,32 @@ spec fn marks_only(
 // marks are as they were, and a bouquet that makes up for it comes last, in a week whose cutoff is
 // ahead.
 spec fn is_marked(
-  was: Run,
+  old_run: Run,
   run: Run,
   closed: Set<Week>,
-  today: Calendar,
+  calendar: Calendar,
   week: Week,
   outcome: Mark,
 ) -> Bool {
-  week <= today.this_week()
+  week <= calendar.this_week()
     and mark_of(run, week) == outcome
-    and differs_only_in_mark(was, run, week)
-    and identical(run.away, was.away)
-    and (if outcome is :delivered { run.delivered.get(week) == today.delivery_date(week) })
-    and if was.schedule(closed) returns had {
-      had.has(week)
-        and run.sets_aside_only_before(today.first_open_week(), was, had)
-        and if run.schedule(closed) returns now {
-          (every other in had { now.has(other) == (other != week) })
-            and adds_only_at_the_end(had, now, today.first_open_week())
+    and differs_only_in_mark(old_run, run, week)
+    and identical(run.away, old_run.away)
+    and (if outcome is :delivered { run.delivered.get(week) == calendar.delivery_date(week) })
+    and if old_run.schedule(closed) returns old_schedule {
+      old_schedule.has(week)
+        and run.sets_aside_only_before(calendar.first_open_week(), old_run, old_schedule)
+        and if run.schedule(closed) returns schedule {
+          (every other in old_schedule { schedule.has(other) == (other != week) })
+            and adds_only_at_the_end(old_schedule, schedule, calendar.first_open_week())
         }
     }
 }
 
 // Apart from any weeks that are set aside or taken by a trip, only this week's mark has changed.
-spec fn differs_only_in_mark(was: Run, run: Run, week: Week) -> Bool {
+spec fn differs_only_in_mark(old_run: Run, run: Run, week: Week) -> Bool {
   identical(run, Run {
-    ..was,
+    ..old_run,
     delivered: run.delivered,
     missed: run.missed,
     missed_on: run.missed_on,
@@ -125,9 +132,9 @@ spec fn differs_only_in_mark(was: Run, run: Run, week: Week) -> Bool {
   })
     and every other: Week {
       other == week
-        or (run.delivered.get(other) == was.delivered.get(other)
-          and run.missed_on.get(other) == was.missed_on.get(other)
-          and run.missed.has(other) == was.missed.has(other))
+        or (run.delivered.get(other) == old_run.delivered.get(other)
+          and run.missed_on.get(other) == old_run.missed_on.get(other)
+          and run.missed.has(other) == old_run.missed.has(other))
     }
 }
 
@@ -135,40 +142,40 @@ spec fn differs_only_in_mark(was: Run, run: Run, week: Week) -> Bool {
 // can go back to its own week.
 export query plan_undo(staff: Staff, db: State, now: Now, id: Text, week: Week) -> Date? {
   run = access.subscription(db, User.of_staff(staff), id).subscription.run
-  today = db.calendar(now, run.rota)
-  undo(run, db.closed_weeks(run.rota), today, week).elsewhere
+  calendar = db.calendar(now, run.rota)
+  undo(run, db.closed_weeks(run.rota), calendar, week).elsewhere
     .first()
-    .map(it => today.delivery_date(it))
+    .map(it => calendar.delivery_date(it))
 }
 
 // A run without one of its marks, and any other week in which that bouquet is then owed.
 data Undone { run: Run, elsewhere: List<Week> }
 
-fn undo(marked: Run, closed: Set<Week>, today: Calendar, week: Week) -> Undone {
-  claim if succeeds and marked.is_marked(week) {
-    is_unmarked(marked, result.run, closed, today, week)
+fn undo(old_run: Run, closed: Set<Week>, calendar: Calendar, week: Week) -> Undone {
+  claim if succeeds and old_run.is_marked(week) {
+    is_unmarked(old_run, result.run, closed, calendar, week)
   }
 
   claim if succeeds {
     every agreed: Date? {
-      if every other in result.elsewhere { agreed == today.delivery_date(other) } {
-        adds_only(agreed, marked, result.run, closed, today, week)
+      if every other in result.elsewhere { agreed == calendar.delivery_date(other) } {
+        adds_only(agreed, old_run, result.run, closed, calendar, week)
       }
     }
   }
 
-  var run = copy marked
-  run.unmark(closed, week, today.first_open_week())
-  (had, freed) = (marked.schedule(closed), run.schedule(closed))
-  if mark_of(marked, week) == some(:missed) and not freed.has(week) {
+  var run = copy old_run
+  run.unmark(closed, week, calendar.first_open_week())
+  (old_schedule, freed) = (old_run.schedule(closed), run.schedule(closed))
+  if mark_of(old_run, week) == some(:missed) and not freed.has(week) {
     fail calls.invalid(
       "That bouquet has since been made up, moved or refunded, so it can't go back."
     )
   }
 
   // If a trip takes the week, a missed bouquet stays at the end, which the florist doesn't expect.
-  trips.take_over(edit run, closed, today, had, today.upcoming_week())
-  expected = Set.of(had).intersection(Set.of(freed))
+  trips.take_over(edit run, closed, calendar, old_schedule, calendar.upcoming_week())
+  expected = Set.of(old_schedule).intersection(Set.of(freed))
   elsewhere = run.schedule(closed).filter(other => other != week and not expected.has(other))
   Undone { run, elsewhere }
 }
@@ -185,26 +192,26 @@ export mutation unmark(
   agreed: Date? = none,
 ) {
   claim if succeeds {
-    saved_run(old db, id) is some(was)
+    saved_run(old db, id) is some(old_run)
       and saved_run(db, id) is some(run)
       and is_unmarked(
-        was,
+        old_run,
         run,
-        (old db).closed_weeks(was.rota),
-        (old db).calendar(now, was.rota),
+        (old db).closed_weeks(old_run.rota),
+        (old db).calendar(now, old_run.rota),
         week,
       )
   }
 
   claim if succeeds {
-    saved_run(old db, id) is some(was)
+    saved_run(old db, id) is some(old_run)
       and saved_run(db, id) is some(run)
       and adds_only(
         agreed,
-        was,
+        old_run,
         run,
-        (old db).closed_weeks(was.rota),
-        (old db).calendar(now, was.rota),
+        (old db).closed_weeks(old_run.rota),
+        (old db).calendar(now, old_run.rota),
         week,
       )
   }
@@ -215,80 +222,89 @@ export mutation unmark(
 
   var opened = access.subscription(db, User.of_staff(staff), id)
   rota = copy opened.subscription.run.rota
-  (today, closed) = (db.calendar(now, rota), db.closed_weeks(rota))
+  (calendar, closed) = (db.calendar(now, rota), db.closed_weeks(rota))
   current = mark_of(opened.subscription.run, week) else return
   if current != seen {
     fail calls.invalid("Someone has since marked that bouquet as {current.name}.")
   }
 
-  undone = undo(opened.subscription.run, closed, today, week)
-  check_agreed(agreed, undone.elsewhere, today)
+  undone = undo(opened.subscription.run, closed, calendar, week)
+  check_agreed(agreed, undone.elsewhere, calendar)
   opened.subscription.run = undone.run
   opened.save(edit db)
 }
 
 // The week has no mark. A missed bouquet is back in its week and comes off the end, unless a trip
 // took that. The other dates stay, and any new one is in a week whose cutoff is ahead.
-spec fn is_unmarked(was: Run, run: Run, closed: Set<Week>, today: Calendar, week: Week) -> Bool {
-  was_missed = mark_of(was, week) == some(:missed)
+spec fn is_unmarked(
+  old_run: Run,
+  run: Run,
+  closed: Set<Week>,
+  calendar: Calendar,
+  week: Week,
+) -> Bool {
+  was_missed = mark_of(old_run, week) == some(:missed)
   mark_of(run, week) is none
-    and run.delivered.all((other, _) => was.delivered.has(other))
-    and run.missed.all(other => was.missed.has(other))
-    and differs_only_in_mark(was, run, week)
-    and trips.took_only_empty_weeks(was, run, closed, today)
-    and if was.schedule(closed) returns had {
-      run.sets_aside_only_before(today.first_open_week(), was, had)
-        and (mark_of(was, week) is none or trips.leave_no_day_free(run, closed, today, had, today))
-        and if run.schedule(closed) returns now {
+    and run.delivered.all((other, _) => old_run.delivered.has(other))
+    and run.missed.all(other => old_run.missed.has(other))
+    and differs_only_in_mark(old_run, run, week)
+    and trips.took_only_empty_weeks(old_run, run, closed, calendar)
+    and if old_run.schedule(closed) returns old_schedule {
+      run.sets_aside_only_before(calendar.first_open_week(), old_run, old_schedule)
+        and (mark_of(old_run, week) is none
+          or trips.leave_no_day_free(run, closed, calendar, old_schedule, calendar))
+        and if run.schedule(closed) returns schedule {
           (if was_missed {
-            now.has(week) or (run.away.has(week) and trips.cover(run, today, week))
+            schedule.has(week) or (run.away.has(week) and trips.cover(run, calendar, week))
           })
-            and (every other in had { now.has(other) or (was_missed and other == had.last()) })
-            and every other in now {
-              other == week or had.has(other) or other >= today.first_open_week()
+            and (every other in old_schedule {
+              schedule.has(other) or (was_missed and other == old_schedule.last())
+            })
+            and every other in schedule {
+              other == week or old_schedule.has(other) or other >= calendar.first_open_week()
             }
         }
     }
 }
 
-fn check_agreed(agreed: Date?, weeks: [Week], today: Calendar) {
-  claim succeeds == every week in weeks { agreed == today.delivery_date(week) }
+fn check_agreed(agreed: Date?, weeks: [Week], calendar: Calendar) {
+  claim succeeds == every week in weeks { agreed == calendar.delivery_date(week) }
 
-  other = weeks.first_where(it => agreed != today.delivery_date(it)) else return
-  day = deadlines.day_text(today.delivery_date(other))
+  other = weeks.first_where(it => agreed != calendar.delivery_date(it)) else return
+  day = deadlines.day_text(calendar.delivery_date(other))
   fail calls.invalid("That bouquet would now be owed on {day}. Click Undo again to confirm it.")
 }
 
 // No bouquet appears outside this week, unless the florist agreed to its day.
 spec fn adds_only(
   agreed: Date?,
-  was: Run,
+  old_run: Run,
   run: Run,
   closed: Set<Week>,
-  today: Calendar,
+  calendar: Calendar,
   week: Week,
 ) -> Bool {
-  if was.schedule(closed) returns had {
-    if run.schedule(closed) returns now {
-      every other in now {
-        other == week or had.has(other) or agreed == today.delivery_date(other)
+  if old_run.schedule(closed) returns old_schedule {
+    if run.schedule(closed) returns schedule {
+      every other in schedule {
+        other == week or old_schedule.has(other) or agreed == calendar.delivery_date(other)
       }
     }
   }
 }
 
 // A list that's out of date mustn't tick off a bouquet that now goes out on another day.
-fn check_on_round(opened: Opened, today: Calendar, week: Week, round: RoundId) {
+fn check_on_round(opened: Opened, calendar: Calendar, week: Week, round: RoundId) {
   (name, run) = (opened.subscription.customer.name, opened.subscription.run)
   if run.rota.round_in(week) == round { return }
-  day = deadlines.day_text(run.date_of(today, week))
+  day = deadlines.day_text(run.date_of(calendar, week))
   fail calls.invalid("{name} is now on the round of {day}, so nothing was marked.")
 }
 
-fn check_scheduled(opened: Opened, closed: Set<Week>, today: Calendar, week: Week) {
+fn check_scheduled(opened: Opened, closed: Set<Week>, calendar: Calendar, week: Week) {
   (name, run) = (opened.subscription.customer.name, opened.subscription.run)
   if run.schedule(closed).has(week) { return }
-  day = deadlines.day_text(run.date_of(today, week))
+  day = deadlines.day_text(run.date_of(calendar, week))
   if mark_of(run, week) is some(other) {
     fail calls.invalid("{name}'s bouquet for {day} is already marked as {other.name}.")
   }

@@ -47,7 +47,7 @@ pub data Diary {
   place: Place,
   timetables: List<Timetable>,  // By round.
   not_offered: Set<Int> = Set(),
-  closed: Set<(Int, Int)> = Set(),  // Each has a round and a week.
+  closures: Set<(Int, Int)> = Set(),  // Each has a round and a week.
   closed_to_new_rounds: Set<Int> = Set(),
   cards: List<Card> = [],
   // The rounds that were over when the settings last changed.
@@ -116,7 +116,7 @@ pub fn Diary.has_passed(self, at: Int, week: Int) -> Bool { @is_over(@round_of(a
 pub fn Diary.is_locked(self, at: Int, week: Int) -> Bool { @cutoff_minute(at, week) <= @minute() }
 
 pub fn Diary.is_closed(self, at: Int, week: Int) -> Bool {
-  @closed.has((@round_of(at, week), week))
+  @closures.has((@round_of(at, week), week))
 }
 
 // ## Moving bouquets
@@ -279,7 +279,7 @@ fn Diary.named(self, weeks: [Int], rounds: List<Int>?) -> List<(Int, Int)> {
 pub fn Diary.close(edit self, weeks: [Int], rounds: List<Int>?) -> Bool {
   was = copy self
   ahead = @named(weeks, rounds).filter(it => not @is_over(it.0, it.1))
-  @closed.extend(ahead)
+  @closures.extend(ahead)
   if rounds is none {
     @closed_to_new_rounds.extend(weeks.filter(it => it >= @today() / 7))
   }
@@ -296,9 +296,9 @@ pub fn Diary.close(edit self, weeks: [Int], rounds: List<Int>?) -> Bool {
 pub fn Diary.reopen(edit self, weeks: [Int], rounds: List<Int>?) -> Bool {
   (was, named) = (copy self, @named(weeks, rounds))
   ahead = named.filter(it => not @is_over(it.0, it.1))
-  @closed.remove_all(Set.of(ahead))
+  @closures.remove_all(Set.of(ahead))
   for week in weeks.filter(it => it >= @today() / 7) {
-    if rounds is none or not @closed.any(it => it.1 == week) {
+    if rounds is none or not @closures.any(it => it.1 == week) {
       @closed_to_new_rounds.swap_remove(week)
     }
   }
@@ -309,8 +309,8 @@ pub fn Diary.reopen(edit self, weeks: [Int], rounds: List<Int>?) -> Bool {
     @hand_over_to_trips(at, card.due)
   }
 
-  closed = named.filter(it => was.closed.has(it))
-  not ahead.is_empty() and (closed.is_empty() or closed.any(it => ahead.has(it)))
+  reopened = named.filter(it => was.closures.has(it))
+  not ahead.is_empty() and (reopened.is_empty() or reopened.any(it => ahead.has(it)))
 }
 
 pub fn Diary.deliver(edit self, at: Int, week: Int) -> Bool {
@@ -417,7 +417,7 @@ pub fn Diary.change_settings(edit self, place: Place, timetables: [Timetable]) -
   }
 
   for round in was.timetables.size..timetables.size {
-    for week in was.closed_to_new_rounds { @closed.add((round, week)) }
+    for week in was.closed_to_new_rounds { @closures.add((round, week)) }
   }
 
   for at, card in was.cards {

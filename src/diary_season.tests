@@ -67,11 +67,11 @@ fn draw_timetable(edit rng: Rng) -> Timetable {
 
 // Many steps are taken in the minute before or after a cutoff or a midnight.
 fn draw_delay(edit rng: Rng, diary: Diary) -> Duration {
-  (near, now) = (pick(edit rng, [-1, 0]), diary.minute())
+  (near, minute) = (pick(edit rng, [-1, 0]), diary.minute())
   at = rng.below(owners.size)
   minutes = match rng.below(6) {
-    0 => diary.cutoff_minute(at, first_open(diary, at)) + near - now
-    1 => (diary.today() + 1) * 24 * 60 + near - now
+    0 => diary.cutoff_minute(at, first_open(diary, at)) + near - minute
+    1 => (diary.today() + 1) * 24 * 60 + near - minute
     2 => rng.below(9 * 24 * 60)
     else => 0
   }
@@ -103,7 +103,7 @@ fn Step.draw(edit rng: Rng, diary: Diary) -> Step {
     :pause | :close | :change_day => card.due.filter(it => it >= diary.today() / 7)
     :deliver | :miss => card.due
     :resume => card.paused.keys().sorted().reversed()
-    :reopen => Set.of(diary.closed.map(it => it.1)).keys().sorted().reversed()
+    :reopen => Set.of(diary.closures.map(it => it.1)).keys().sorted().reversed()
     :undo_delivery => card.delivered.keys().reversed()
     :undo_miss => card.missed.keys().reversed()
     else => []
@@ -388,7 +388,7 @@ fn count_in(diary: Diary, number: Int) -> board.WeekCount {
     date: diary.date_of_round(round, number),
     count: on_round(diary, round, number).count(at => diary.cards[at].has_bouquet(number)),
     delivered: on_round(diary, round, number).count(at => diary.cards[at].delivered.has(number)),
-    is_closed: diary.closed.has((round, number)),
+    is_closed: diary.closures.has((round, number)),
     is_past: diary.is_over(round, number),
   })
 
@@ -412,9 +412,9 @@ fn expect_nobody_is_out(diary: Diary) {
 
 fn expect_same_locked_counts(before: Diary, diary: Diary) {
   for number in all_weeks[..diary.today() / 7 + 3] {
-    (was, now) = (count_in(before, number).rounds, count_in(diary, number).rounds)
-    for i, it in now {
-      if diary.cutoff_of_round(it.round, number) <= diary.minute() { expect it == was[i] }
+    (old_counts, counts) = (count_in(before, number).rounds, count_in(diary, number).rounds)
+    for i, it in counts {
+      if diary.cutoff_of_round(it.round, number) <= diary.minute() { expect it == old_counts[i] }
     }
   }
 }

@@ -55,11 +55,11 @@ fn write(db: State, now: Moment, job: Job<Notice>) -> Letter? {
 // Returns none if no bouquet is still to come on one of those days.
 fn describe(db: State, now: Moment, subscription: Subscription, days: Set<Date>) -> Text? {
   run = subscription.run
-  today = db.calendar(now, run.rota)
-  ahead = run.schedule(db.closed_weeks(run.rota)).filter(week => week >= today.upcoming_week())
-  first = try ahead.first_where(week => days.has(today.delivery_date(week)))
-  (day, ends) = (today.delivery_date(first), today.delivery_date(try ahead.last()))
-  advice: Text = match today.coming_cutoff(first) {
+  calendar = db.calendar(now, run.rota)
+  ahead = run.schedule(db.closed_weeks(run.rota)).filter(week => week >= calendar.upcoming_week())
+  first = try ahead.first_where(week => days.has(calendar.delivery_date(week)))
+  (day, ends) = (calendar.delivery_date(first), calendar.delivery_date(try ahead.last()))
+  advice: Text = match calendar.coming_cutoff(first) {
     some(cutoff) => {
       hour = zone.format("%-I %p", cutoff.date.at(cutoff.time))
       "You can pause it until {long_day(cutoff.date)} at {hour}, shop time."

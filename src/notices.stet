@@ -29,14 +29,14 @@ pub Notices is jobs.Queue {
 pub fn announce(florist: User, ids: [Text], before: State, edit db: State, edit tx: Tx) {
   claim identical(db, State { ..old db, unmailed: db.unmailed })
 
-  (was, was_closed) = (before.almanac(tx.now), before.all_closures())
-  (today, closed) = (db.almanac(tx.now), db.all_closures())
+  (old_almanac, old_closures) = (before.almanac(tx.now), before.all_closures())
+  (almanac, closures) = (db.almanac(tx.now), db.all_closures())
   var by_owner = Map<Text, List<News>>(), left_out = List<Text>()
   for id in ids {
-    (earlier, opened) =
+    (old_opened, opened) =
       (access.subscription(before, florist, id), access.subscription(db, florist, id))
-    had = Set.of(days_due(earlier.subscription.run, was_closed, was))
-    days = days_due(opened.subscription.run, closed, today).filter(day => not had.has(day))
+    old_days = Set.of(days_due(old_opened.subscription.run, old_closures, old_almanac))
+    days = days_due(opened.subscription.run, closures, almanac).filter(day => not old_days.has(day))
     if days.is_empty() { continue }
     if opened.subscription.customer.email is not none and mail_settings.is_set_up() {
       by_owner.get_or_insert(opened.owner, []).push(News { id: opened.id, days })
@@ -50,8 +50,8 @@ pub fn announce(florist: User, ids: [Text], before: State, edit db: State, edit 
 }
 
 fn days_due(run: Run, closures: Closures, almanac: Almanac) -> List<Date> {
-  today = almanac.calendar(run.rota)
-  run.schedule(closures.weeks(run.rota)).map(week => today.delivery_date(week))
+  calendar = almanac.calendar(run.rota)
+  run.schedule(closures.weeks(run.rota)).map(week => calendar.delivery_date(week))
 }
 
 // The names of those who couldn't be mailed about this florist's latest reopening, settings,

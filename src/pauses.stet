@@ -11,31 +11,32 @@ import ./trips
 
 export mutation pause(user: User, edit db: State, now: Now, id: Text, span: Span) {
   claim if succeeds { sets_pauses(old db, db, now, id, span, true) }
-  claim if is_theirs_to_move(old db, user, now, id, span) and saved_run(old db, id) is some(was) {
-    succeeds == every week, _ in was.delivered { not span.has(week) }
+  claim if is_theirs_to_move(old db, user, now, id, span)
+      and saved_run(old db, id) is some(old_run) {
+    succeeds == every week, _ in old_run.delivered { not span.has(week) }
   }
 
   var opened = access.subscription(db, user, id)
   edit run = opened.subscription.run
-  (today, closed) = (db.calendar(now, run.rota), db.closed_weeks(run.rota))
-  access.check_may_move(user, today, span)
+  (calendar, closed) = (db.calendar(now, run.rota), db.closed_weeks(run.rota))
+  access.check_may_move(user, calendar, span)
   check_undelivered(run, span)
-  pause_weeks(edit run, span, closed, today)
+  pause_weeks(edit run, span, closed, calendar)
   opened.save(edit db)
 }
 
-fn pause_weeks(edit run: Run, span: Span, closed: Set<Week>, today: Calendar) {
+fn pause_weeks(edit run: Run, span: Span, closed: Set<Week>, calendar: Calendar) {
   claim run.keeps_dates_before(span.first, old run, closed) by {
     earlier_weeks_are_spared(old run, run, closed, span.first)
   }
 
-  claim trips.took_only_empty_weeks(old run, run, closed, today)
+  claim trips.took_only_empty_weeks(old run, run, closed, calendar)
 
-  had = run.schedule(closed)
+  old_schedule = run.schedule(closed)
   run.pause(span)
 
   // After a switch, a florist's pause can push a bouquet into another week that's past its cutoff.
-  trips.take_over(edit run, closed, today, had, span.first)
+  trips.take_over(edit run, closed, calendar, old_schedule, span.first)
 }
 
 export mutation resume(user: User, edit db: State, now: Now, id: Text, span: Span) {
@@ -59,25 +60,25 @@ spec fn sets_pauses(
 ) -> Bool {
   spares_the_others(before, after, id)
     and keeps_its_recipient(before, after, id)
-    and saved_run(before, id) is some(was)
+    and saved_run(before, id) is some(old_run)
     and saved_run(after, id) is some(run)
-    and identical(run, Run { ..was, paused: run.paused, trips: run.trips, away: run.away })
+    and identical(run, Run { ..old_run, paused: run.paused, trips: run.trips, away: run.away })
     and (every week: Week {
-      run.paused.has(week) == (if span.has(week) { is_paused } else { was.paused.has(week) })
+      run.paused.has(week) == (if span.has(week) { is_paused } else { old_run.paused.has(week) })
     })
     and if is_paused {
-      identical(run.trips, was.trips)
-        and span.first >= before.calendar(now, was.rota).upcoming_week()
-        and run.keeps_dates_before(span.first, was, before.closed_weeks(was.rota))
+      identical(run.trips, old_run.trips)
+        and span.first >= before.calendar(now, old_run.rota).upcoming_week()
+        and run.keeps_dates_before(span.first, old_run, before.closed_weeks(old_run.rota))
         and trips.took_only_empty_weeks(
-          was,
+          old_run,
           run,
-          before.closed_weeks(was.rota),
-          before.calendar(now, was.rota),
+          before.closed_weeks(old_run.rota),
+          before.calendar(now, old_run.rota),
         )
     } else {
-      run.notes_resumption(was, span) and every week: Week {
-        run.away.has(week) == (was.away.has(week) and not span.has(week))
+      run.notes_resumption(old_run, span) and every week: Week {
+        run.away.has(week) == (old_run.away.has(week) and not span.has(week))
       }
     }
 }

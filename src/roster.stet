@@ -23,8 +23,8 @@ pub data Summary {
 }
 
 export query all(staff: Staff, db: State, now: Now) -> List<Summary> {
-  (today, closures) = (db.almanac(now), db.all_closures())
-  access.all(db, staff).map(opened => summary(db, today, closures, opened))
+  (almanac, closures) = (db.almanac(now), db.all_closures())
+  access.all(db, staff).map(opened => summary(db, almanac, closures, opened))
 }
 
 // Whom to ask about another run. Those who are running out come soonest first, and those who have
@@ -34,7 +34,7 @@ pub data Renewals { running_out: List<Summary>, just_ended: List<Summary> }
 const days_listed_after_ending = 56
 
 export query renewals(staff: Staff, db: State, now: Now) -> Renewals {
-  (summaries, today) = (all(staff, db, now), db.almanac(now).date())
+  (summaries, today) = (all(staff, db, now), db.almanac(now).today())
   running_out = summaries.filter(it => it.standing is :running_out)
   just_ended = summaries.filter(
     it => it.standing is :ended and it.days_left(today) >= -days_listed_after_ending
@@ -50,14 +50,14 @@ fn Summary.days_left(self, today: Date) -> Int {
   @ends.map(ends => time.days_between(today, ends)) else Int.min_value()
 }
 
-fn summary(db: State, today: Almanac, closures: Closures, opened: Opened) -> Summary {
+fn summary(db: State, almanac: Almanac, closures: Closures, opened: Opened) -> Summary {
   Subscription { customer, delivery, run, .. } = opened.subscription
-  slots = timeline.slots(run, closures.weeks(run.rota), today.calendar(run.rota))
+  slots = timeline.slots(run, closures.weeks(run.rota), almanac.calendar(run.rota))
   Summary {
     id: opened.id,
     customer,
     delivery,
-    round: today.timetables[run.rota.round].delivery_day,
+    round: almanac.timetables[run.rota.round].delivery_day,
     rhythm: run.rhythm,
     balance: subscriptions.balance_of(opened),
     standing: standing_of(slots, db.settings().running_out_at),

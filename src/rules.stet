@@ -9,12 +9,12 @@ import ./trips { Trips }
 
 pub fn spares_past_rounds(
   week: Week,
-  was: ClosedRounds?,
-  now: ClosedRounds?,
-  today: Almanac,
+  old_row: ClosedRounds?,
+  new_row: ClosedRounds?,
+  almanac: Almanac,
 ) -> Bool {
   every_round.all(round => {
-    today.is_ahead(week, round) or was?.reasons.get(round) == now?.reasons.get(round)
+    almanac.is_ahead(week, round) or old_row?.reasons.get(round) == new_row?.reasons.get(round)
   })
 }
 
@@ -26,81 +26,84 @@ fn inside(row: Row) -> Subscription? {
   stored.read(private_rows.read_as(stored.owner))
 }
 
-pub fn keeps_earlier_rounds(old_row: Row, new_row: Row, today: Almanac) -> Bool {
+pub fn keeps_earlier_rounds(old_row: Row, new_row: Row, almanac: Almanac) -> Bool {
   rota = inside(new_row)?.run.rota else return true
-  is_known = rota.round < today.timetables.size
-  was = inside(old_row)?.run
-    else return is_known and rota.former.is_empty() and rota.changed.size == 0
-  changes_days_in_time(was, rota, today) or (is_known and is_switched_in_time(was, rota, today))
+  is_known = rota.round < almanac.timetables.size
+  old_run =
+    inside(old_row)?.run else return is_known and rota.former.is_empty() and rota.changed.size == 0
+  changes_days_in_time(old_run, rota, almanac)
+    or (is_known and is_switched_in_time(old_run, rota, almanac))
 }
 
 // The rota is the run's own, apart from the days of any weeks that aren't past or marked.
-pub fn changes_days_in_time(run: Run, rota: Rota, today: Almanac) -> Bool {
+pub fn changes_days_in_time(run: Run, rota: Rota, almanac: Almanac) -> Bool {
   changes_only_days(run.rota, rota, week => {
-    rota.round_in(week) < today.timetables.size
-      and week >= today.calendar(run.rota).upcoming_week()
-      and week >= today.calendar(rota).upcoming_week()
+    rota.round_in(week) < almanac.timetables.size
+      and week >= almanac.calendar(run.rota).upcoming_week()
+      and week >= almanac.calendar(rota).upcoming_week()
       and not run.is_marked(week)
   })
 }
 
 // The rotas have the same usual rounds, and only disagree about the day of a week that
 // `may_change`.
-fn changes_only_days(was: Rota, now: Rota, may_change: fn(Week) -> Bool) -> Bool {
-  now.usual() == was.usual()
-    and now.changed.all((week, round) => was.changed.get(week) == round or may_change(week))
-    and was.changed.all((week, _) => now.changed.has(week) or may_change(week))
+fn changes_only_days(old_rota: Rota, rota: Rota, may_change: fn(Week) -> Bool) -> Bool {
+  rota.usual() == old_rota.usual()
+    and rota.changed.all((week, round) => old_rota.changed.get(week) == round or may_change(week))
+    and old_rota.changed.all((week, _) => rota.changed.has(week) or may_change(week))
 }
 
 // The rota is the run's own, apart from a switch that comes after every week that's past or marked.
-pub fn is_switched_in_time(run: Run, rota: Rota, today: Almanac) -> Bool {
+pub fn is_switched_in_time(run: Run, rota: Rota, almanac: Almanac) -> Bool {
   from = rota.since()
   rota == run.rota.switched(rota.round, from)
-    and from >= today.calendar(run.rota).upcoming_week()
-    and from >= today.of_round(rota.round).upcoming_week()
+    and from >= almanac.calendar(run.rota).upcoming_week()
+    and from >= almanac.of_round(rota.round).upcoming_week()
     and run.delivered.all((week, _) => week < from)
     and run.missed.all(week => week < from)
 }
 
-pub fn is_open_to_customer(old_row: Row, new_row: Row, shop: Shop, today: Almanac) -> Bool {
-  was = inside(old_row) else return false
-  now = inside(new_row) else return false
-  now.customer == was.customer
-    and now.payments == was.payments
-    and joins_only_offered_rounds(was.run.rota, now.run.rota, shop)
-    and changes_only_open_weeks(was.run, now.run, today)
+pub fn is_open_to_customer(old_row: Row, new_row: Row, shop: Shop, almanac: Almanac) -> Bool {
+  old_subscription = inside(old_row) else return false
+  subscription = inside(new_row) else return false
+  subscription.customer == old_subscription.customer
+    and subscription.payments == old_subscription.payments
+    and joins_only_offered_rounds(old_subscription.run.rota, subscription.run.rota, shop)
+    and changes_only_open_weeks(old_subscription.run, subscription.run, almanac)
 }
 
 // Going back to a week's usual round doesn't count as joining it.
-pub fn joins_only_offered_rounds(was: Rota, now: Rota, shop: Shop) -> Bool {
-  (now.usual() == was.usual() or is_offered(now.round, shop))
-    and now.changed.all((week, round) => was.changed.get(week) == round or is_offered(round, shop))
+pub fn joins_only_offered_rounds(old_rota: Rota, rota: Rota, shop: Shop) -> Bool {
+  (rota.usual() == old_rota.usual() or is_offered(rota.round, shop))
+    and rota.changed.all(
+      (week, round) => old_rota.changed.get(week) == round or is_offered(round, shop)
+    )
 }
 
 fn is_offered(round: RoundId, shop: Shop) -> Bool { shop.rounds.get(round)?.is_offered == true }
 
 // The runs differ only in their trips, and in the pauses and the round of weeks that are open.
-pub fn changes_only_open_weeks(was: Run, now: Run, today: Almanac) -> Bool {
-  first_open = today.calendar(was.rota).first_open_week()
-  (round, from) = (now.rota.round, now.rota.since())
-  was.differs_only_in_pauses(Run { ..now, rota: was.rota }, first_open)
-    and (changes_only_days(was.rota, now.rota, week => {
-      week >= max(first_open, today.of_round(now.rota.round_in(week)).first_open_week())
+pub fn changes_only_open_weeks(old_run: Run, run: Run, almanac: Almanac) -> Bool {
+  first_open = almanac.calendar(old_run.rota).first_open_week()
+  (round, from) = (run.rota.round, run.rota.since())
+  old_run.differs_only_in_pauses(Run { ..run, rota: old_run.rota }, first_open)
+    and (changes_only_days(old_run.rota, run.rota, week => {
+      week >= max(first_open, almanac.of_round(run.rota.round_in(week)).first_open_week())
     })
-      or (now.rota == was.rota.switched(round, from)
-        and from >= max(first_open, today.of_round(round).first_open_week())))
+      or (run.rota == old_run.rota.switched(round, from)
+        and from >= max(first_open, almanac.of_round(round).first_open_week())))
 }
 
-pub fn adds_trips_within_limit(old_row: Row, new_row: Row, today: Almanac) -> Bool {
+pub fn adds_trips_within_limit(old_row: Row, new_row: Row, almanac: Almanac) -> Bool {
   trips = inside(new_row)?.run.trips else return true
-  had = inside(old_row)?.run.trips else return trips.entered.size == 0
-  are_within_limit(had, trips, today.day)
+  old_trips = inside(old_row)?.run.trips else return trips.entered.size == 0
+  are_within_limit(old_trips, trips, almanac.day)
 }
 
 // A florist's changes read every subscription, so none may be grown without end. One that an
 // earlier release let have more trips can keep them.
-pub fn are_within_limit(had: Trips, trips: Trips, day: Int) -> Bool {
-  trips.entered.all((trip, _) => had.entered.has(trip))
+pub fn are_within_limit(old_trips: Trips, trips: Trips, day: Int) -> Bool {
+  trips.entered.all((trip, _) => old_trips.entered.has(trip))
     or (trips.entered.keys().count(trip => trip.through.day_number() >= day) <= 20
       and trips.entered.all((trip, _) => trip.through.day_number() >= day - 7))
 }
@@ -111,11 +114,16 @@ pub fn marks_only_what_was_due(
   closures: Closures,
   this_week: Week,
 ) -> Bool {
-  now = inside(new_row) else return true
-  was = inside(old_row) else return now.run.delivered.size == 0 and now.run.missed.size == 0
-  had = was.run.schedule(closures.weeks(was.run.rota))
-  now.run.delivered.all((week, _) => was.run.delivered.has(week) or is_due(week, had, this_week))
-    and now.run.missed.all(week => was.run.missed.has(week) or is_due(week, had, this_week))
+  subscription = inside(new_row) else return true
+  old_subscription = inside(old_row)
+    else return subscription.run.delivered.size == 0 and subscription.run.missed.size == 0
+  old_schedule = old_subscription.run.schedule(closures.weeks(old_subscription.run.rota))
+  subscription.run.delivered.all(
+    (week, _) => old_subscription.run.delivered.has(week) or is_due(week, old_schedule, this_week)
+  )
+    and subscription.run.missed.all(
+      week => old_subscription.run.missed.has(week) or is_due(week, old_schedule, this_week)
+    )
 }
 
 fn is_due(week: Week, scheduled: [Week], this_week: Week) -> Bool {
@@ -127,25 +135,29 @@ pub fn sets_aside_only_empty_weeks(
   old_row: Row,
   new_row: Row,
   closures: Closures,
-  today: Almanac,
+  almanac: Almanac,
 ) -> Bool {
-  now = inside(new_row) else return true
-  was = inside(old_row) else return now.run.set_aside.size == 0
-  had = was.run.schedule(closures.weeks(was.run.rota))
-  first_open = today.calendar(was.run.rota).first_open_week()
-  now.run.set_aside.all(
-    week => was.run.set_aside.has(week) or (week < first_open and not had.has(week))
+  subscription = inside(new_row) else return true
+  old_subscription = inside(old_row) else return subscription.run.set_aside.size == 0
+  old_schedule = old_subscription.run.schedule(closures.weeks(old_subscription.run.rota))
+  first_open = almanac.calendar(old_subscription.run.rota).first_open_week()
+  subscription.run.set_aside.all(
+    week => old_subscription.run.set_aside.has(week)
+      or (week < first_open and not old_schedule.has(week))
   )
 }
 
 // A bouquet whose mark is taken back isn't new to its week, so it may return there.
-pub fn adds_no_past_date(old_row: Row, new_row: Row, closures: Closures, today: Almanac) -> Bool {
-  now = inside(new_row) else return true
-  upcoming = today.calendar(now.run.rota).upcoming_week()
-  was = inside(old_row) else return now.run.first_week >= upcoming
-  had = was.run.schedule(closures.weeks(was.run.rota))
-  now.run.schedule(closures.weeks(now.run.rota)).all(week => {
-    week >= upcoming or had.has(week) or was.run.delivered.has(week) or was.run.missed.has(week)
+pub fn adds_no_past_date(old_row: Row, new_row: Row, closures: Closures, almanac: Almanac) -> Bool {
+  subscription = inside(new_row) else return true
+  upcoming = almanac.calendar(subscription.run.rota).upcoming_week()
+  old_subscription = inside(old_row) else return subscription.run.first_week >= upcoming
+  old_schedule = old_subscription.run.schedule(closures.weeks(old_subscription.run.rota))
+  subscription.run.schedule(closures.weeks(subscription.run.rota)).all(week => {
+    week >= upcoming
+      or old_schedule.has(week)
+      or old_subscription.run.delivered.has(week)
+      or old_subscription.run.missed.has(week)
   })
 }
 
@@ -154,43 +166,58 @@ pub fn refunds_only_whats_to_come(
   old_row: Row,
   new_row: Row,
   closures: Closures,
-  today: Almanac,
+  almanac: Almanac,
 ) -> Bool {
-  was = inside(old_row)?.run else return true
-  now = inside(new_row)?.run else return true
-  if now.bought >= was.bought { return true }
-  (upcoming, has) =
-    (today.calendar(was.rota).upcoming_week(), now.schedule(closures.weeks(now.rota)))
-  now.delivered == was.delivered
-    and now.missed == was.missed
-    and was.schedule(closures.weeks(was.rota)).all(week => week >= upcoming or has.has(week))
+  old_run = inside(old_row)?.run else return true
+  run = inside(new_row)?.run else return true
+  if run.bought >= old_run.bought { return true }
+  (upcoming, schedule) =
+    (almanac.calendar(old_run.rota).upcoming_week(), run.schedule(closures.weeks(run.rota)))
+  run.delivered == old_run.delivered
+    and run.missed == old_run.missed
+    and old_run.schedule(closures.weeks(old_run.rota))
+      .all(week => week >= upcoming or schedule.has(week))
 }
 
 // Returns whether the same bouquets are in the past by both almanacs.
-pub fn has_the_same_past(db: State, closures: Closures, was: Almanac, today: Almanac) -> Bool {
-  claim result == every id: Text { keeps_its_past(saved_run(db, id), closures, was, today) }
+pub fn has_the_same_past(
+  db: State,
+  closures: Closures,
+  old_almanac: Almanac,
+  almanac: Almanac,
+) -> Bool {
+  claim result == every id: Text {
+    keeps_its_past(saved_run(db, id), closures, old_almanac, almanac)
+  }
 
   ids = db.subscriptions.all().keys()
   for done, id in ids {
-    invariant every i in 0..done { keeps_its_past(saved_run(db, ids[i]), closures, was, today) }
+    invariant every i in 0..done {
+      keeps_its_past(saved_run(db, ids[i]), closures, old_almanac, almanac)
+    }
 
     run = inside(db.subscriptions.get(id))?.run else panic("the id came from this table")
-    (first, next) =
-      (was.calendar(run.rota).upcoming_week(), today.calendar(run.rota).upcoming_week())
+    (old_upcoming, upcoming) =
+      (old_almanac.calendar(run.rota).upcoming_week(), almanac.calendar(run.rota).upcoming_week())
     for week in run.schedule(closures.weeks(run.rota)) {
-      if (week < first) != (week < next) { return false }
+      if (week < old_upcoming) != (week < upcoming) { return false }
     }
   }
 
   true
 }
 
-pub spec fn keeps_its_past(saved: Run?, closures: Closures, was: Almanac, today: Almanac) -> Bool {
-  run = saved else return true
+pub spec fn keeps_its_past(
+  stored: Run?,
+  closures: Closures,
+  old_almanac: Almanac,
+  almanac: Almanac,
+) -> Bool {
+  run = stored else return true
   if run.schedule(closures.weeks(run.rota)) returns weeks {
     every week in weeks {
-      (week < was.calendar(run.rota).upcoming_week())
-        == (week < today.calendar(run.rota).upcoming_week())
+      (week < old_almanac.calendar(run.rota).upcoming_week())
+        == (week < almanac.calendar(run.rota).upcoming_week())
     }
   }
 }
@@ -199,24 +226,25 @@ pub spec fn keeps_its_past(saved: Run?, closures: Closures, was: Almanac, today:
 pub fn find_run_sent_into_a_trip(before: State, after: State, now: Moment) -> Text? {
   claim (result is none) == every_run_stays_out_of_trips(before, after, now)
 
-  (was, was_closed) = (before.almanac(now), before.all_closures())
-  (today, closed) = (after.almanac(now), after.all_closures())
+  (old_almanac, old_closures) = (before.almanac(now), before.all_closures())
+  (almanac, closures) = (after.almanac(now), after.all_closures())
   ids = after.subscriptions.all().keys()
   for done, id in ids {
     invariant every i in 0..done {
       run_stays_out_of_trips(
         saved_run(before, ids[i]),
         saved_run(after, ids[i]),
-        was_closed,
-        closed,
-        was,
-        today,
+        old_closures,
+        closures,
+        old_almanac,
+        almanac,
       )
     }
 
-    (earlier, run) =
+    (old_run, run) =
       (inside(before.subscriptions.get(id))?.run, inside(after.subscriptions.get(id))?.run)
-    if find_week_sent_into_a_trip(earlier, run, was_closed, closed, was, today) is not none {
+    if find_week_sent_into_a_trip(old_run, run, old_closures, closures, old_almanac, almanac)
+        is not none {
       return id
     }
   }
@@ -225,60 +253,61 @@ pub fn find_run_sent_into_a_trip(before: State, after: State, now: Moment) -> Te
 }
 
 fn find_week_sent_into_a_trip(
-  before: Run?,
-  after: Run?,
-  was_closed: Closures,
-  closed: Closures,
-  was: Almanac,
-  today: Almanac,
+  old_stored: Run?,
+  stored: Run?,
+  old_closures: Closures,
+  closures: Closures,
+  old_almanac: Almanac,
+  almanac: Almanac,
 ) -> Week? {
-  claim (result is none) == run_stays_out_of_trips(before, after, was_closed, closed, was, today)
+  claim (result is none)
+    == run_stays_out_of_trips(old_stored, stored, old_closures, closures, old_almanac, almanac)
 
-  earlier = before else return none
-  run = after else return none
-  had = earlier.schedule(was_closed.weeks(earlier.rota))
-  (days, old_days) = (today.calendar(run.rota), was.calendar(earlier.rota))
-  (on_trips, upcoming) = (trips.covered_weeks(run, days), days.upcoming_week())
-  for week in run.schedule(closed.weeks(run.rota)) {
+  old_run = old_stored else return none
+  run = stored else return none
+  old_schedule = old_run.schedule(old_closures.weeks(old_run.rota))
+  (calendar, old_calendar) = (almanac.calendar(run.rota), old_almanac.calendar(old_run.rota))
+  (on_trips, upcoming) = (trips.covered_weeks(run, calendar), calendar.upcoming_week())
+  for week in run.schedule(closures.weeks(run.rota)) {
     if week < upcoming or not on_trips.has(week) { continue }
-    if days.has_moved(week, old_days) or not had.has(week) { return week }
+    if calendar.has_moved(week, old_calendar) or not old_schedule.has(week) { return week }
   }
 
   none
 }
 
 pub spec fn every_run_stays_out_of_trips(before: State, after: State, now: Moment) -> Bool {
-  (was, was_closed) = (before.almanac(now), before.all_closures())
-  (today, closed) = (after.almanac(now), after.all_closures())
+  (old_almanac, old_closures) = (before.almanac(now), before.all_closures())
+  (almanac, closures) = (after.almanac(now), after.all_closures())
   every id: Text {
     run_stays_out_of_trips(
       saved_run(before, id),
       saved_run(after, id),
-      was_closed,
-      closed,
-      was,
-      today,
+      old_closures,
+      closures,
+      old_almanac,
+      almanac,
     )
   }
 }
 
 pub spec fn run_stays_out_of_trips(
-  before: Run?,
-  after: Run?,
-  was_closed: Closures,
-  closed: Closures,
-  was: Almanac,
-  today: Almanac,
+  old_stored: Run?,
+  stored: Run?,
+  old_closures: Closures,
+  closures: Closures,
+  old_almanac: Almanac,
+  almanac: Almanac,
 ) -> Bool {
-  earlier = before else return true
-  run = after else return true
-  if earlier.schedule(was_closed.weeks(earlier.rota)) returns had {
+  old_run = old_stored else return true
+  run = stored else return true
+  if old_run.schedule(old_closures.weeks(old_run.rota)) returns old_schedule {
     trips.contain_no_new_bouquet(
       run,
-      closed.weeks(run.rota),
-      today.calendar(run.rota),
-      had,
-      was.calendar(earlier.rota),
+      closures.weeks(run.rota),
+      almanac.calendar(run.rota),
+      old_schedule,
+      old_almanac.calendar(old_run.rota),
     )
   }
 }

@@ -142,11 +142,11 @@ pub fn Run.resume(edit self, span: Span) {
 }
 
 // The run has the same trips, and each has taken note of just those of the weeks that were paused.
-pub spec fn Run.notes_resumption(self, was: Run, span: Span) -> Bool {
-  identical(@trips.entered, was.trips.entered) and every trip, _ in @trips.entered {
+pub spec fn Run.notes_resumption(self, old_run: Run, span: Span) -> Bool {
+  identical(@trips.entered, old_run.trips.entered) and every trip, _ in @trips.entered {
     every week: Week {
       @trips.is_resumed(week, trip)
-        == (was.trips.is_resumed(week, trip) or (span.has(week) and was.is_paused(week)))
+        == (old_run.trips.is_resumed(week, trip) or (span.has(week) and old_run.is_paused(week)))
     }
   }
 }
@@ -165,32 +165,37 @@ fn Run.has_pauses_of(self, other: Run, until: Week) -> Bool {
 }
 
 // Each week before this one has a bouquet just if it had one.
-pub spec fn Run.keeps_dates_before(self, first: Week, was: Run, closed: Set<Week>) -> Bool {
-  @keeps_dates_across(first, was, closed, closed)
+pub spec fn Run.keeps_dates_before(self, first: Week, old_run: Run, closed: Set<Week>) -> Bool {
+  @keeps_dates_across(first, old_run, closed, closed)
 }
 
 // The same across a switch, after which other weeks are closed.
 pub spec fn Run.keeps_dates_across(
   self,
   first: Week,
-  was: Run,
-  was_closed: Set<Week>,
+  old_run: Run,
+  old_closed: Set<Week>,
   closed: Set<Week>,
 ) -> Bool {
-  if was.schedule(was_closed) returns had {
-    if @schedule(closed) returns now {
+  if old_run.schedule(old_closed) returns old_schedule {
+    if @schedule(closed) returns schedule {
       every week: Week {
-        if week < first { now.has(week) == had.has(week) }
+        if week < first { schedule.has(week) == old_schedule.has(week) }
       }
     }
   }
 }
 
 // Each week at all has a bouquet just if it had one.
-pub spec fn Run.has_the_weeks_of(self, was: Run, was_closed: Set<Week>, closed: Set<Week>) -> Bool {
-  if was.schedule(was_closed) returns had {
-    if @schedule(closed) returns now {
-      every week: Week { now.has(week) == had.has(week) }
+pub spec fn Run.has_the_weeks_of(
+  self,
+  old_run: Run,
+  old_closed: Set<Week>,
+  closed: Set<Week>,
+) -> Bool {
+  if old_run.schedule(old_closed) returns old_schedule {
+    if @schedule(closed) returns schedule {
+      every week: Week { schedule.has(week) == old_schedule.has(week) }
     }
   }
 }
@@ -200,14 +205,17 @@ pub spec fn Run.has_the_weeks_of(self, was: Run, was_closed: Set<Week>, closed: 
 pub fn Run.is_marked(self, week: Week) -> Bool { @delivered.has(week) or @missed.has(week) }
 
 // A bouquet that's marked has its own date, and any other takes its week's.
-pub fn Run.date_of(self, today: Calendar, week: Week) -> Date {
-  @delivered.get(week) else @missed_on.get(week) else today.delivery_date(week)
+pub fn Run.date_of(self, calendar: Calendar, week: Week) -> Date {
+  @delivered.get(week) else @missed_on.get(week) else calendar.delivery_date(week)
 }
 
 // Writes down the date of each missed bouquet whose week is getting a new one. Doing it now, and
 // not as they're marked, also covers the misses that were saved before dates were kept.
-pub fn Run.keep_missed_dates(edit self, was: Calendar, today: Calendar) {
-  claim every week in @missed { @date_of(today, week) == (old self).date_of(was, week) }
+pub fn Run.keep_missed_dates(edit self, old_calendar: Calendar, calendar: Calendar) {
+  claim every week in @missed {
+    @date_of(calendar, week) == (old self).date_of(old_calendar, week)
+  }
+
   claim every week: Week {
     @missed.has(week) or @missed_on.get(week) == (old @missed_on).get(week)
   }
@@ -219,25 +227,27 @@ pub fn Run.keep_missed_dates(edit self, was: Calendar, today: Calendar) {
       if _rest.has(other) {
         @missed_on.get(other) == (old @missed_on).get(other)
       } else {
-        @date_of(today, other) == (old self).date_of(was, other)
+        @date_of(calendar, other) == (old self).date_of(old_calendar, other)
       }
     }
 
-    date = was.delivery_date(week)
-    if date != today.delivery_date(week) and not @missed_on.has(week) { @missed_on[week] = date }
+    date = old_calendar.delivery_date(week)
+    if date != calendar.delivery_date(week) and not @missed_on.has(week) { @missed_on[week] = date }
   }
 }
 
 pub fn Run.deliver(edit self, closed: Set<Week>, week: Week, date: Date) {
   require @schedule(closed).has(week)
-  spec had = old @schedule(closed)
+  spec old_schedule = old @schedule(closed)
 
   // That bouquet leaves the schedule, and no other date moves.
-  claim if @schedule(closed) returns now {
-    every other: Week { now.has(other) == (had.has(other) and other != week) }
+  claim if @schedule(closed) returns schedule {
+    every other: Week {
+      schedule.has(other) == (old_schedule.has(other) and other != week)
+    }
   } by {
-    dates_stay(old self, self, closed, had, @schedule(closed), week)
-    dates_stay(self, old self, closed, @schedule(closed), had, week)
+    dates_stay(old self, self, closed, old_schedule, @schedule(closed), week)
+    dates_stay(self, old self, closed, @schedule(closed), old_schedule, week)
   }
 
   claim every other: Week {
@@ -251,17 +261,17 @@ pub fn Run.deliver(edit self, closed: Set<Week>, week: Week, date: Date) {
 
 // A missed bouquet is still owed, so it goes to the end of the run.
 pub fn Run.miss(edit self, closed: Set<Week>, week: Week, first_open: Week) {
-  spec had = old @schedule(closed)
+  spec old_schedule = old @schedule(closed)
   claim @remaining() == old @remaining()
-  claim if @schedule(closed) returns now {
-    (every other in had { now.has(other) == (other != week) })
-      and adds_only_at_the_end(had, now, first_open)
+  claim if @schedule(closed) returns schedule {
+    (every other in old_schedule { schedule.has(other) == (other != week) })
+      and adds_only_at_the_end(old_schedule, schedule, first_open)
   } by {
-    dates_stay(old self, self, closed, had, @schedule(closed), week)
+    dates_stay(old self, self, closed, old_schedule, @schedule(closed), week)
   }
 
-  claim @adds_nothing_before(closed, first_open, had)
-  claim @sets_aside_only_before(first_open, old self, had)
+  claim @adds_nothing_before(closed, first_open, old_schedule)
+  claim @sets_aside_only_before(first_open, old self, old_schedule)
   claim every other: Week {
     @missed.has(other) == (other == week or (old @missed).has(other))
   }
@@ -274,27 +284,28 @@ pub fn Run.miss(edit self, closed: Set<Week>, week: Week, first_open: Week) {
 
 // Takes back a mark of delivered or missed.
 pub fn Run.unmark(edit self, closed: Set<Week>, week: Week, first_open: Week) {
-  spec had = old @schedule(closed)
+  spec old_schedule = old @schedule(closed)
   spec was_delivered = (old @delivered).has(week)
 
   // The other dates stay, except that the last one goes if a missed bouquet gets its week back.
-  claim if @schedule(closed) returns now {
-    every other in had {
-      now.has(other) or (other == had.last() and not was_delivered and now.has(week))
+  claim if @schedule(closed) returns schedule {
+    every other in old_schedule {
+      schedule.has(other)
+        or (other == old_schedule.last() and not was_delivered and schedule.has(week))
     }
   } by {
-    dates_stay(old self, self, closed, had, @schedule(closed), week)
+    dates_stay(old self, self, closed, old_schedule, @schedule(closed), week)
   }
 
   // A delivered bouquet is owed in its own week again, if that's still free.
-  claim if @schedule(closed) returns now {
-    if was_delivered and week <= first_open and @can_take(closed, week) { now.has(week) }
+  claim if @schedule(closed) returns schedule {
+    if was_delivered and week <= first_open and @can_take(closed, week) { schedule.has(week) }
   } by {
-    no_more_than(@schedule(closed), had)
+    no_more_than(@schedule(closed), old_schedule)
   }
 
-  claim @adds_nothing_before(closed, first_open, had + [week])
-  claim @sets_aside_only_before(first_open, old self, had)
+  claim @adds_nothing_before(closed, first_open, old_schedule + [week])
+  claim @sets_aside_only_before(first_open, old self, old_schedule)
   claim every other: Week {
     @missed.has(other) == (other != week and (old @missed).has(other))
       and @missed_on.get(other) == (if other == week { none } else { (old @missed_on).get(other) })
@@ -318,16 +329,17 @@ pub fn Run.unmark(edit self, closed: Set<Week>, week: Week, first_open: Week) {
 // ## Renewals
 
 pub fn Run.add_bouquets(edit self, closed: Set<Week>, count: Size, first_open: Week) {
-  spec had = old @schedule(closed)
+  spec old_schedule = old @schedule(closed)
   claim @remaining() == (old @remaining()) + count
-  claim if @schedule(closed) returns now {
-    (every week in had { now.has(week) }) and adds_only_at_the_end(had, now, first_open)
+  claim if @schedule(closed) returns schedule {
+    (every week in old_schedule { schedule.has(week) })
+      and adds_only_at_the_end(old_schedule, schedule, first_open)
   } by {
-    dates_stay(old self, self, closed, had, @schedule(closed), none)
+    dates_stay(old self, self, closed, old_schedule, @schedule(closed), none)
   }
 
-  claim @adds_nothing_before(closed, first_open, had)
-  claim @sets_aside_only_before(first_open, old self, had)
+  claim @adds_nothing_before(closed, first_open, old_schedule)
+  claim @sets_aside_only_before(first_open, old self, old_schedule)
   claim identical(self, Run { ..old self, bought: @bought, set_aside: @set_aside })
 
   @set_aside_until(closed, first_open)
@@ -349,9 +361,10 @@ pub fn Run.refund(edit self, count: Size) {
 
 // This run's dates are the first of the longer one's.
 pub spec fn Run.is_start_of(self, longer: Run, closed: Set<Week>) -> Bool {
-  if longer.schedule(closed) returns had {
-    if @schedule(closed) returns now {
-      (every week in now { had.has(week) }) and adds_only_at_the_end(now, had, 0)
+  if longer.schedule(closed) returns old_schedule {
+    if @schedule(closed) returns schedule {
+      (every week in schedule { old_schedule.has(week) })
+        and adds_only_at_the_end(schedule, old_schedule, 0)
     }
   }
 }
@@ -396,17 +409,23 @@ pub fn Run.free_set_aside_from(edit self, first_open: Week) {
 }
 
 // Any week that's new comes after all those that the run had, and isn't before `first_open`.
-pub spec fn adds_only_at_the_end(had: [Week], has: [Week], first_open: Week) -> Bool {
-  every week in has {
-    had.has(week) or (week >= first_open and every earlier in had { earlier < week })
+pub spec fn adds_only_at_the_end(old_schedule: [Week], schedule: [Week], first_open: Week) -> Bool {
+  every week in schedule {
+    old_schedule.has(week)
+      or (week >= first_open and every earlier in old_schedule { earlier < week })
   }
 }
 
 // A week is only set aside if it's before `first_open` and had no bouquet, and it then stays so.
-pub spec fn Run.sets_aside_only_before(self, first_open: Week, was: Run, had: [Week]) -> Bool {
+pub spec fn Run.sets_aside_only_before(
+  self,
+  first_open: Week,
+  old_run: Run,
+  old_schedule: [Week],
+) -> Bool {
   every week: Week {
-    @set_aside.has(week) == was.set_aside.has(week)
-      or (@set_aside.has(week) and week < first_open and not had.has(week))
+    @set_aside.has(week) == old_run.set_aside.has(week)
+      or (@set_aside.has(week) and week < first_open and not old_schedule.has(week))
   }
 }
 
@@ -415,9 +434,9 @@ pub spec fn Run.adds_nothing_before(
   self,
   closed: Set<Week>,
   first_open: Week,
-  had: [Week],
+  old_schedule: [Week],
 ) -> Bool {
   every week: Week {
-    if week < first_open and @can_take(closed, week) { had.has(week) }
+    if week < first_open and @can_take(closed, week) { old_schedule.has(week) }
   }
 }

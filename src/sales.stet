@@ -36,19 +36,22 @@ export query start_weeks(_: Staff, db: State, now: Now) -> List<StartWeeks> {
 }
 
 pub fn start_weeks_on(db: State, now: Moment, rota: Rota) -> StartWeeks {
-  (today, closed) = (db.calendar(now, rota), db.closed_weeks(rota))
-  choices = today.coming_weeks(52)
-    .map(week => StartWeek { week, date: today.delivery_date(week), is_closed: closed.has(week) })
+  (calendar, closed) = (db.calendar(now, rota), db.closed_weeks(rota))
+  choices = calendar.coming_weeks(52).map(week => StartWeek {
+    week,
+    date: calendar.delivery_date(week),
+    is_closed: closed.has(week),
+  })
 
-  StartWeeks { choices, first_open: today.first_open_week() }
+  StartWeeks { choices, first_open: calendar.first_open_week() }
 }
 
 export query preview(_: Staff, db: State, now: Now, plan: Plan) -> List<Date> {
   shop.check_has_round(db, plan.round)
   run = plan.run()
-  today = db.calendar(now, run.rota)
-  deadlines.check_upcoming(today, Span.just(plan.first_week))
-  run.schedule(db.closed_weeks(run.rota)).map(week => today.delivery_date(week))
+  calendar = db.calendar(now, run.rota)
+  deadlines.check_upcoming(calendar, Span.just(plan.first_week))
+  run.schedule(db.closed_weeks(run.rota)).map(week => calendar.delivery_date(week))
 }
 
 // Returns the new subscription's id.
@@ -73,10 +76,10 @@ export mutation start(
   claim if succeeds { spares_the_others(old db, db, result) }
 
   shop.check_has_round(db, plan.round)
-  today = db.calendar(tx.now, plan.run().rota)
-  deadlines.check_upcoming(today, Span.just(plan.first_week))
+  calendar = db.calendar(tx.now, plan.run().rota)
+  deadlines.check_upcoming(calendar, Span.just(plan.first_week))
   owner = customers.account_for(staff, edit db, edit tx, customer)
-  payment = Payment { date: today.date(), bouquets: plan.bouquets, note }
+  payment = Payment { date: calendar.today(), bouquets: plan.bouquets, note }
   subscription = Subscription { customer, delivery, payments: [payment], run: plan.run() }
   id = tx.new_id()
   db.subscriptions.insert(id, Private(owner, subscription))
@@ -93,13 +96,13 @@ export mutation renew(
   note: Note,
 ) {
   claim if succeeds {
-    saved_run(old db, seen.value.id) is some(was)
-      and saved_run(db, seen.value.id) is some(saved)
+    saved_run(old db, seen.value.id) is some(old_run)
+      and saved_run(db, seen.value.id) is some(run)
       and is_renewed(
-        was,
-        saved,
-        (old db).closed_weeks(was.rota),
-        (old db).calendar(now, was.rota),
+        old_run,
+        run,
+        (old db).closed_weeks(old_run.rota),
+        (old db).calendar(now, old_run.rota),
         bouquets,
       )
   }
@@ -109,20 +112,26 @@ export mutation renew(
   }
 
   var opened = unchanged(db, staff, seen), run = copy opened.subscription.run
-  today = db.calendar(now, run.rota)
-  run.add_bouquets(db.closed_weeks(run.rota), bouquets, today.first_open_week())
-  opened.subscription.record(Payment { date: today.date(), bouquets, note }, run)
+  calendar = db.calendar(now, run.rota)
+  run.add_bouquets(db.closed_weeks(run.rota), bouquets, calendar.first_open_week())
+  opened.subscription.record(Payment { date: calendar.today(), bouquets, note }, run)
   opened.save(edit db)
 }
 
 // The run keeps every date that it had, and its new ones follow, in weeks whose cutoff is ahead.
-spec fn is_renewed(was: Run, run: Run, closed: Set<Week>, today: Calendar, bouquets: Int) -> Bool {
-  run.bought == was.bought + bouquets
-    and identical(run, Run { ..was, bought: run.bought, set_aside: run.set_aside })
-    and if was.schedule(closed) returns had {
-      if run.schedule(closed) returns now {
-        (every week in had { now.has(week) })
-          and adds_only_at_the_end(had, now, today.first_open_week())
+spec fn is_renewed(
+  old_run: Run,
+  run: Run,
+  closed: Set<Week>,
+  calendar: Calendar,
+  bouquets: Int,
+) -> Bool {
+  run.bought == old_run.bought + bouquets
+    and identical(run, Run { ..old_run, bought: run.bought, set_aside: run.set_aside })
+    and if old_run.schedule(closed) returns old_schedule {
+      if run.schedule(closed) returns schedule {
+        (every week in old_schedule { schedule.has(week) })
+          and adds_only_at_the_end(old_schedule, schedule, calendar.first_open_week())
       }
     }
 }
@@ -137,20 +146,20 @@ export mutation refund(
   note: Note,
 ) {
   claim if succeeds {
-    saved_run(old db, seen.value.id) is some(was)
-      and saved_run(db, seen.value.id) is some(saved)
-      and saved.bought == was.bought - bouquets
-      and identical(saved, Run { ..was, bought: saved.bought })
-      and every closed: Set<Week> { saved.is_start_of(was, closed) }
+    saved_run(old db, seen.value.id) is some(old_run)
+      and saved_run(db, seen.value.id) is some(run)
+      and run.bought == old_run.bought - bouquets
+      and identical(run, Run { ..old_run, bought: run.bought })
+      and every closed: Set<Week> { run.is_start_of(old_run, closed) }
   }
 
   claim if succeeds {
-    saved_run(old db, seen.value.id) is some(was)
-      and saved_run(db, seen.value.id) is some(saved)
-      and saved.keeps_dates_before(
-        (old db).calendar(now, was.rota).upcoming_week(),
-        was,
-        (old db).closed_weeks(was.rota),
+    saved_run(old db, seen.value.id) is some(old_run)
+      and saved_run(db, seen.value.id) is some(run)
+      and run.keeps_dates_before(
+        (old db).calendar(now, old_run.rota).upcoming_week(),
+        old_run,
+        (old db).closed_weeks(old_run.rota),
       )
   }
 
@@ -159,8 +168,8 @@ export mutation refund(
   }
 
   var opened = unchanged(db, staff, seen), run = copy opened.subscription.run
-  (today, closed) = (db.calendar(now, run.rota), db.closed_weeks(run.rota))
-  check_none_has_passed(run, closed, today, bouquets)
+  (calendar, closed) = (db.calendar(now, run.rota), db.closed_weeks(run.rota))
+  check_none_has_passed(run, closed, calendar, bouquets)
   if bouquets > run.remaining() {
     fail calls.invalid(
       "Only {run.remaining()} can be refunded, since that's all that's left.",
@@ -169,22 +178,24 @@ export mutation refund(
   }
 
   run.refund(bouquets)
-  proof refunds_spare_earlier_weeks(opened.subscription.run, run, closed, today.upcoming_week())
-  opened.subscription.record(Payment { date: today.date(), bouquets: -bouquets, note }, run)
+  proof refunds_spare_earlier_weeks(opened.subscription.run, run, closed, calendar.upcoming_week())
+  opened.subscription.record(Payment { date: calendar.today(), bouquets: -bouquets, note }, run)
   opened.save(edit db)
 }
 
 // A bouquet whose day has passed may well have been delivered, though nobody has marked it.
-fn check_none_has_passed(run: Run, closed: Set<Week>, today: Calendar, bouquets: Int) {
+fn check_none_has_passed(run: Run, closed: Set<Week>, calendar: Calendar, bouquets: Int) {
   claim if succeeds and run.schedule(closed) returns weeks {
-    every i, week in weeks { week >= today.upcoming_week() or i < weeks.size - bouquets }
+    every i, week in weeks {
+      week >= calendar.upcoming_week() or i < weeks.size - bouquets
+    }
   }
 
   weeks = run.schedule(closed)
-  last_past = weeks.find_last_where(week => week < today.upcoming_week()) else return
+  last_past = weeks.find_last_where(week => week < calendar.upcoming_week()) else return
   to_come = weeks.size - (last_past + 1)
   if bouquets <= to_come { return }
-  day = deadlines.day_text(today.delivery_date(weeks[0]))
+  day = deadlines.day_text(calendar.delivery_date(weeks[0]))
   fail calls.invalid(
     "Only {to_come} can be refunded. First mark the bouquet for {day} as delivered or missed.",
     field: "bouquets",

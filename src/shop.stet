@@ -27,23 +27,23 @@ pub fn check_has_round(db: State, round: RoundId) {
 
 // allow(mass-assignment): a florist may change every setting.
 export mutation update(staff: Staff, edit db: State, edit tx: Tx, change: Edit<Shop>) -> Shop {
-  spec was = (old db).almanac((old tx).now)
-  spec closed = (old db).all_closures()
+  spec old_almanac = (old db).almanac((old tx).now)
+  spec old_closures = (old db).all_closures()
   claim if succeeds {
     every id: Text {
-      is_adjusted_in(old db, db, id, closed, was, db.almanac(tx.now))
+      is_adjusted_in(old db, db, id, old_closures, old_almanac, db.almanac(tx.now))
     }
   }
 
   claim if succeeds {
     every rota: Rota {
-      db.calendar(tx.now, rota).keeps_the_past_of(was.calendar(rota))
+      db.calendar(tx.now, rota).keeps_the_past_of(old_almanac.calendar(rota))
     }
   }
 
   claim if succeeds {
     every id: Text {
-      keeps_its_past(saved_run(old db, id), closed, was, db.almanac(tx.now))
+      keeps_its_past(saved_run(old db, id), old_closures, old_almanac, db.almanac(tx.now))
     }
   }
 
@@ -63,18 +63,18 @@ export mutation update(staff: Staff, edit db: State, edit tx: Tx, change: Edit<S
 
   check_rounds(db.settings(), shop)
   (florist, before) = (User.of_staff(staff), copy db)
-  (earlier, closures) = (db.almanac(tx.now), db.all_closures())
+  (old_almanac, closures) = (db.almanac(tx.now), db.all_closures())
   db.shop = shop
-  db.former_days = FormerDays { by_round: earlier.former_days_for(db.almanac(tx.now)) }
-  today = db.almanac(tx.now)
-  check_same_past(florist, db, closures, earlier, today)
-  adjust_runs(florist, edit db, closures, earlier, today)
+  db.former_days = FormerDays { by_round: old_almanac.former_days_for(db.almanac(tx.now)) }
+  almanac = db.almanac(tx.now)
+  check_same_past(florist, db, closures, old_almanac, almanac)
+  adjust_runs(florist, edit db, closures, old_almanac, almanac)
   notices.announce(florist, db.subscriptions.all().keys(), before, edit db, edit tx)
   shop
 }
 
-fn check_rounds(was: Shop, shop: Shop) {
-  if shop.rounds.size < was.rounds.size {
+fn check_rounds(old_shop: Shop, shop: Shop) {
+  if shop.rounds.size < old_shop.rounds.size {
     fail calls.invalid("A round can't be deleted. Stop offering it instead.")
   }
 
@@ -85,39 +85,57 @@ fn check_rounds(was: Shop, shop: Shop) {
 
 // A bouquet that slipped into the past would never be made, and one that came out of it would be
 // sent twice.
-fn check_same_past(florist: User, db: State, closures: Closures, was: Almanac, today: Almanac) {
+fn check_same_past(
+  florist: User,
+  db: State,
+  closures: Closures,
+  old_almanac: Almanac,
+  almanac: Almanac,
+) {
   claim if succeeds {
-    every id: Text { keeps_its_past(saved_run(db, id), closures, was, today) }
+    every id: Text {
+      keeps_its_past(saved_run(db, id), closures, old_almanac, almanac)
+    }
   }
 
   ids = db.subscriptions.all().keys()
   for done, id in ids {
-    invariant every i in 0..done { keeps_its_past(saved_run(db, ids[i]), closures, was, today) }
+    invariant every i in 0..done {
+      keeps_its_past(saved_run(db, ids[i]), closures, old_almanac, almanac)
+    }
 
     run = access.subscription(db, florist, id).subscription.run
-    (old_days, days) = (was.calendar(run.rota), today.calendar(run.rota))
+    (old_calendar, calendar) = (old_almanac.calendar(run.rota), almanac.calendar(run.rota))
     for week in run.schedule(closures.weeks(run.rota)) {
-      deadlines.check_same_side(old_days, days, week)
+      deadlines.check_same_side(old_calendar, calendar, week)
     }
   }
 }
 
-fn adjust_runs(florist: User, edit db: State, closures: Closures, was: Almanac, today: Almanac) {
+fn adjust_runs(
+  florist: User,
+  edit db: State,
+  closures: Closures,
+  old_almanac: Almanac,
+  almanac: Almanac,
+) {
   claim if succeeds {
-    every id: Text { is_adjusted_in(old db, db, id, closures, was, today) }
+    every id: Text {
+      is_adjusted_in(old db, db, id, closures, old_almanac, almanac)
+    }
   }
 
   ids = db.subscriptions.all().keys()
   for done, id in ids {
     invariant every other: Text {
       if ids[..done].has(other) {
-        is_adjusted_in(old db, db, other, closures, was, today)
+        is_adjusted_in(old db, db, other, closures, old_almanac, almanac)
       } else {
         identical(db.subscriptions.row(other), (old db).subscriptions.row(other))
       }
     }
 
-    adjust_run(florist, edit db, id, closures, was, today)
+    adjust_run(florist, edit db, id, closures, old_almanac, almanac)
   }
 }
 
@@ -126,11 +144,12 @@ fn adjust_run(
   edit db: State,
   id: Str,
   closures: Closures,
-  was: Almanac,
-  today: Almanac,
+  old_almanac: Almanac,
+  almanac: Almanac,
 ) {
   claim if succeeds {
-    is_adjusted_in(old db, db, id, closures, was, today) and spares_the_others(old db, db, id)
+    is_adjusted_in(old db, db, id, closures, old_almanac, almanac)
+      and spares_the_others(old db, db, id)
   }
 
   var opened = access.subscription(db, florist, id)
@@ -138,16 +157,16 @@ fn adjust_run(
   run = adjusted(
     opened.subscription.run,
     closures.weeks(rota),
-    was.calendar(rota),
-    today.calendar(rota),
+    old_almanac.calendar(rota),
+    almanac.calendar(rota),
   )
   if run == opened.subscription.run {
     proof equal_runs_are_adjusted(
       opened.subscription.run,
       run,
       closures.weeks(rota),
-      was.calendar(rota),
-      today.calendar(rota),
+      old_almanac.calendar(rota),
+      almanac.calendar(rota),
     )
     return
   }
@@ -156,20 +175,20 @@ fn adjust_run(
   opened.save(edit db)
 }
 
-fn adjusted(saved: Run, closed: Set<Week>, was: Calendar, today: Calendar) -> Run {
-  claim is_adjusted(saved, result, closed, was, today)
+fn adjusted(old_run: Run, closed: Set<Week>, old_calendar: Calendar, calendar: Calendar) -> Run {
+  claim is_adjusted(old_run, result, closed, old_calendar, calendar)
 
-  var run = copy saved
-  run.keep_missed_dates(was, today)
+  var run = copy old_run
+  run.keep_missed_dates(old_calendar, calendar)
 
   // New settings can reopen a week that the run had set aside because its cutoff had passed.
-  run.free_set_aside_from(today.first_open_week())
-  trips.follow_new_days(edit run, was, today)
-  trips.take_over(edit run, closed, today, saved.schedule(closed), today.upcoming_week())
+  run.free_set_aside_from(calendar.first_open_week())
+  trips.follow_new_days(edit run, old_calendar, calendar)
+  trips.take_over(edit run, closed, calendar, old_run.schedule(closed), calendar.upcoming_week())
   prove every others: Set<Week> {
-    run.keeps_dates_before(today.upcoming_week(), saved, others)
+    run.keeps_dates_before(calendar.upcoming_week(), old_run, others)
   } by {
-    earlier_weeks_are_spared(saved, run, others, today.upcoming_week())
+    earlier_weeks_are_spared(old_run, run, others, calendar.upcoming_week())
   }
 
   run
@@ -180,59 +199,69 @@ spec fn is_adjusted_in(
   after: State,
   id: Str,
   closures: Closures,
-  was: Almanac,
-  today: Almanac,
+  old_almanac: Almanac,
+  almanac: Almanac,
 ) -> Bool {
-  saved = saved_run(before, id) else return after.subscriptions.row(id) is none
-  rota = saved.rota
+  old_run = saved_run(before, id) else return after.subscriptions.row(id) is none
+  rota = old_run.rota
   keeps_its_recipient(before, after, id)
     and saved_run(after, id) is some(run)
-    and is_adjusted(saved, run, closures.weeks(rota), was.calendar(rota), today.calendar(rota))
+    and is_adjusted(
+      old_run,
+      run,
+      closures.weeks(rota),
+      old_almanac.calendar(rota),
+      almanac.calendar(rota),
+    )
 }
 
 // The run gets back the weeks that were set aside and are open again, its misses keep their dates,
 // and its trips follow any new delivery day.
 spec fn is_adjusted(
-  saved: Run,
+  old_run: Run,
   run: Run,
   closed: Set<Week>,
-  was: Calendar,
-  today: Calendar,
+  old_calendar: Calendar,
+  calendar: Calendar,
 ) -> Bool {
   identical(run, Run {
-    ..saved,
+    ..old_run,
     missed_on: run.missed_on,
     set_aside: run.set_aside,
     away: run.away,
   })
     and (every week: Week {
-      run.set_aside.has(week) == (saved.set_aside.has(week) and week < today.first_open_week())
+      run.set_aside.has(week) == (old_run.set_aside.has(week) and week < calendar.first_open_week())
     })
-    and (if saved.schedule(closed) returns had {
-      trips.have_followed_new_days(saved, run, had, was, today)
-        and trips.leave_no_day_free(run, closed, today, had, was)
+    and (if old_run.schedule(closed) returns old_schedule {
+      trips.have_followed_new_days(old_run, run, old_schedule, old_calendar, calendar)
+        and trips.leave_no_day_free(run, closed, calendar, old_schedule, old_calendar)
     })
-    and (every week in saved.missed { run.date_of(today, week) == saved.date_of(was, week) })
+    and (every week in old_run.missed {
+      run.date_of(calendar, week) == old_run.date_of(old_calendar, week)
+    })
     and (every week: Week {
-      saved.missed.has(week) or run.missed_on.get(week) == saved.missed_on.get(week)
+      old_run.missed.has(week) or run.missed_on.get(week) == old_run.missed_on.get(week)
     })
-    and every others: Set<Week> { run.keeps_dates_before(today.upcoming_week(), saved, others) }
+    and every others: Set<Week> {
+      run.keeps_dates_before(calendar.upcoming_week(), old_run, others)
+    }
 }
 
 proof fn equal_runs_are_adjusted(
-  saved: Run,
+  old_run: Run,
   run: Run,
   closed: Set<Week>,
-  was: Calendar,
-  today: Calendar,
+  old_calendar: Calendar,
+  calendar: Calendar,
 ) {
-  require run == saved and is_adjusted(saved, run, closed, was, today)
-  claim is_adjusted(saved, saved, closed, was, today)
+  require run == old_run and is_adjusted(old_run, run, closed, old_calendar, calendar)
+  claim is_adjusted(old_run, old_run, closed, old_calendar, calendar)
 
-  prove identical(run.trips, saved.trips)
-  prove every week: Week { run.away.has(week) == saved.away.has(week) }
-  prove every week: Week { run.can_take(closed, week) == saved.can_take(closed, week) }
+  prove identical(run.trips, old_run.trips)
+  prove every week: Week { run.away.has(week) == old_run.away.has(week) }
+  prove every week: Week { run.can_take(closed, week) == old_run.can_take(closed, week) }
   prove every week: Week {
-    trips.cover(run, today, week) == trips.cover(saved, today, week)
+    trips.cover(run, calendar, week) == trips.cover(old_run, calendar, week)
   }
 }

@@ -253,9 +253,9 @@ pub State is saved_state.Stored {
     kept_rounds = tx.keeps_rule("no round is deleted, and no two share a day", has_its_rounds)
     proved require kept_rounds
 
-    (today, closed) = (before.almanac(tx.now), before.all_closures())
+    (almanac, old_closures) = (before.almanac(tx.now), before.all_closures())
     closed_in_time = closures.all_changes(before.closures, (week, old_row, new_row) => {
-      is_florist and rules.spares_past_rounds(week, old_row, new_row, today)
+      is_florist and rules.spares_past_rounds(week, old_row, new_row, almanac)
     })
 
     kept_closures = tx.keeps_rule(
@@ -275,7 +275,7 @@ pub State is saved_state.Stored {
     proved require kept_only_own
 
     are_in_time = subscriptions.all_changes(before.subscriptions, (_, old_row, new_row) => {
-      rules.keeps_earlier_rounds(old_row, new_row, today)
+      rules.keeps_earlier_rounds(old_row, new_row, almanac)
     })
 
     kept_lists = tx.keeps_rule(
@@ -286,7 +286,7 @@ pub State is saved_state.Stored {
 
     only_open_pauses = is_florist
       or subscriptions.all_changes(before.subscriptions, (_, old_row, new_row) => {
-        rules.is_open_to_customer(old_row, new_row, before.settings(), today)
+        rules.is_open_to_customer(old_row, new_row, before.settings(), almanac)
       })
 
     kept_cutoff = tx.keeps_rule(
@@ -296,7 +296,7 @@ pub State is saved_state.Stored {
     proved require kept_cutoff
 
     has_few_trips = subscriptions.all_changes(before.subscriptions, (_, old_row, new_row) => {
-      rules.adds_trips_within_limit(old_row, new_row, today)
+      rules.adds_trips_within_limit(old_row, new_row, almanac)
     })
 
     kept_few_trips = tx.keeps_rule(
@@ -314,7 +314,7 @@ pub State is saved_state.Stored {
     proved require kept_history
 
     were_due = subscriptions.all_changes(before.subscriptions, (_, old_row, new_row) => {
-      rules.marks_only_what_was_due(old_row, new_row, closed, today.this_week())
+      rules.marks_only_what_was_due(old_row, new_row, old_closures, almanac.this_week())
     })
 
     kept_marks =
@@ -322,7 +322,7 @@ pub State is saved_state.Stored {
     proved require kept_marks
 
     were_empty = subscriptions.all_changes(before.subscriptions, (_, old_row, new_row) => {
-      rules.sets_aside_only_empty_weeks(old_row, new_row, closed, today)
+      rules.sets_aside_only_empty_weeks(old_row, new_row, old_closures, almanac)
     })
 
     kept_turns = tx.keeps_rule(
@@ -333,14 +333,14 @@ pub State is saved_state.Stored {
 
     are_ahead = subscriptions.all_changes(before.subscriptions, (_, old_row, new_row) => {
       // If this change moves the delivery day, the new one is what counts.
-      rules.adds_no_past_date(old_row, new_row, closed, after.almanac(tx.now))
+      rules.adds_no_past_date(old_row, new_row, old_closures, after.almanac(tx.now))
     })
 
     kept_past = tx.keeps_rule("no bouquet lands on a day that has passed", are_ahead)
     proved require kept_past
 
     spares_past = subscriptions.all_changes(before.subscriptions, (_, old_row, new_row) => {
-      rules.refunds_only_whats_to_come(old_row, new_row, closed, today)
+      rules.refunds_only_whats_to_come(old_row, new_row, old_closures, almanac)
     })
 
     kept_what_happened =
@@ -349,8 +349,8 @@ pub State is saved_state.Stored {
 
     // New settings date every run afresh, so this looks at those that haven't changed too.
     has_new_calendar = shop != before.shop and after.has_a_time_zone()
-    none_cross =
-      not has_new_calendar or rules.has_the_same_past(before, closed, today, after.almanac(tx.now))
+    none_cross = not has_new_calendar
+      or rules.has_the_same_past(before, old_closures, almanac, after.almanac(tx.now))
 
     kept_days = tx.keeps_rule("new settings move no bouquet into or out of the past", none_cross)
     proved require kept_days

@@ -49,18 +49,18 @@ fn row_with(run: Run) -> Private<Subscription> {
 }
 
 // The same for the florist, who saves one run in place of another while these weeks are closed.
-fn may_replace(was: Run, now: Run, closed: [Int] = []) -> Bool {
+fn may_replace(old_run: Run, run: Run, closed: [Int] = []) -> Bool {
   var before = State {}
-  before.subscriptions.insert("1", row_with(was))
+  before.subscriptions.insert("1", row_with(old_run))
   for number in closed { before.closures.put(week(number), closed_for(0)) }
-  is_allowed_from(before, "flo", db => db.subscriptions.put("1", row_with(now)))
+  is_allowed_from(before, "flo", db => db.subscriptions.put("1", row_with(run)))
 }
 
 // The same for the florist's change of settings, in a shop that has this one run.
-fn may_change_settings(was: Shop, now: Shop, run: Run) -> Bool {
-  var before = State { shop: was }
+fn may_change_settings(old_shop: Shop, shop: Shop, run: Run) -> Bool {
+  var before = State { shop: old_shop }
   before.subscriptions.insert("1", row_with(run))
-  is_allowed_from(before, "flo", db => { db.shop = now })
+  is_allowed_from(before, "flo", db => { db.shop = shop })
 }
 
 fn delivering_on(delivery_day: Weekday) -> Shop {
@@ -171,16 +171,19 @@ test "a run that gains a trip has at most 20 that aren't over, and none that's l
 
 // The same for a new rota, in a shop whose round 1 is on Tuesdays. Round 2 is on Sundays, with a
 // cutoff that's still ahead, and round 3 isn't offered.
-fn may_set_rota(user_id: Str, was: Run, rota: Rota) -> Bool {
+fn may_set_rota(user_id: Str, old_run: Run, rota: Rota) -> Bool {
   sundays = Round { timetable: Timetable { delivery_day: :sunday, cutoff_day: :saturday } }
   rounds: Rounds = [Round {}, offices, sundays, offices_on(:monday, is_offered: false)]
   var before = State { shop: Shop { rounds } }
-  before.subscriptions.insert("1", row_with(was))
-  is_allowed_from(before, user_id, db => db.subscriptions.put("1", row_with(Run { ..was, rota })))
+  before.subscriptions.insert("1", row_with(old_run))
+  is_allowed_from(before, user_id, db => db.subscriptions.put("1", row_with(Run {
+    ..old_run,
+    rota,
+  })))
 }
 
-fn may_switch(user_id: Str, was: Run, round: RoundId, from: Int) -> Bool {
-  may_set_rota(user_id, was, was.rota.switched(round, week(from)))
+fn may_switch(user_id: Str, old_run: Run, round: RoundId, from: Int) -> Bool {
+  may_set_rota(user_id, old_run, old_run.rota.switched(round, week(from)))
 }
 
 test "a week that's past or marked keeps its round" {
@@ -199,8 +202,8 @@ test "a customer switches only to a round that's offered, and before both cutoff
   expect may_switch("flo", one_bouquet(0), 3, 1) and not may_switch("ann", one_bouquet(0), 3, 1)
 }
 
-fn may_change_day(user_id: Str, was: Run, round: RoundId, number: Int) -> Bool {
-  may_set_rota(user_id, was, was.rota.with_day(week(number), round))
+fn may_change_day(user_id: Str, old_run: Run, round: RoundId, number: Int) -> Bool {
+  may_set_rota(user_id, old_run, old_run.rota.with_day(week(number), round))
 }
 
 fn changed_to(round: RoundId, number: Int, usual: RoundId = 0) -> Run {
@@ -229,10 +232,11 @@ test "a customer changes a day only before both cutoffs, and to their own round 
 }
 
 test "a switch replaces the changed days from its start on, and no earlier one" {
-  was = Run { ..one_bouquet(0), rota: changed_to(2, 1).rota.with_day(week(2), 2) }
-  rota = was.rota.switched(1, week(2))
+  old_run = Run { ..one_bouquet(0), rota: changed_to(2, 1).rota.with_day(week(2), 2) }
+  rota = old_run.rota.switched(1, week(2))
   expect [0, 1, 2].map(it => rota.round_in(week(it))) == [0, 2, 1] and rota.usual_in(week(1)) == 0
-  expect may_set_rota("ann", was, rota) and not may_set_rota(each("ann", "flo"), was, rota.usual())
+  expect may_set_rota("ann", old_run, rota)
+    and not may_set_rota(each("ann", "flo"), old_run, rota.usual())
 }
 
 test "a customer can't change their run in any other way, or their name or payments" {
@@ -258,44 +262,48 @@ test "only a scheduled bouquet is missed, and not before its week" {
 }
 
 test "a run only sets aside a week that had no bouquet and is past its cutoff" {
-  was = one_bouquet(-1)
-  expect may_replace(was, Run { ..was, set_aside: week_set([0]) })
-  expect not may_replace(was, Run { ..was, set_aside: week_set([each(-1, 1)]) })
-  expect not may_replace(was, Run { ..was, set_aside: week_set([0]) }, closed: [-1])
+  old_run = one_bouquet(-1)
+  expect may_replace(old_run, Run { ..old_run, set_aside: week_set([0]) })
+  expect not may_replace(old_run, Run { ..old_run, set_aside: week_set([each(-1, 1)]) })
+  expect not may_replace(old_run, Run { ..old_run, set_aside: week_set([0]) }, closed: [-1])
 }
 
 test "no bouquet lands on a day that has passed, unless its mark is taken back" {
-  was = one_bouquet(-2)
-  expect not may_replace(was, Run { ..was, bought: 2 })
-  expect may_replace(was, Run { ..was, bought: 2 }, closed: [-1])
-  expect not may_replace(was, Run { ..was, missed: week_set([-2]) })
-  expect not may_replace(was, one_bouquet(-1))
-  expect may_replace(Run { ..was, missed: week_set([-2]) }, was)
-  var delivered = copy was
+  old_run = one_bouquet(-2)
+  expect not may_replace(old_run, Run { ..old_run, bought: 2 })
+  expect may_replace(old_run, Run { ..old_run, bought: 2 }, closed: [-1])
+  expect not may_replace(old_run, Run { ..old_run, missed: week_set([-2]) })
+  expect not may_replace(old_run, one_bouquet(-1))
+  expect may_replace(Run { ..old_run, missed: week_set([-2]) }, old_run)
+  var delivered = copy old_run
   delivered.delivered[week(-2)] = date("2027-02-19")
-  expect may_replace(delivered, was)
+  expect may_replace(delivered, old_run)
 }
 
 test "a refund takes no mark, and no bouquet whose day has passed" {
-  was = Run { ..one_bouquet(-1), bought: 3 }
-  expect may_replace(was, Run { ..was, bought: each(1, 2) })
-  expect not may_replace(was, Run { ..was, bought: 0 })
-  expect not may_replace(was, Run { ..was, bought: 2, paused: week_set([-1]) })
-  var delivered = copy was
+  old_run = Run { ..one_bouquet(-1), bought: 3 }
+  expect may_replace(old_run, Run { ..old_run, bought: each(1, 2) })
+  expect not may_replace(old_run, Run { ..old_run, bought: 0 })
+  expect not may_replace(old_run, Run { ..old_run, bought: 2, paused: week_set([-1]) })
+  var delivered = copy old_run
   delivered.delivered[week(-1)] = date("2027-02-26")
-  for marked in [delivered, Run { ..was, missed: week_set([-1]) }] {
+  for marked in [delivered, Run { ..old_run, missed: week_set([-1]) }] {
     expect may_replace(marked, Run { ..marked, bought: 1 })
-    expect not may_replace(marked, Run { ..was, bought: 1 })
+    expect not may_replace(marked, Run { ..old_run, bought: 1 })
   }
 }
 
 test "new settings move no bouquet into or out of the past" {
   (tuesdays, wednesdays) = (delivering_on(:tuesday), delivering_on(:wednesday))
   still_tuesday = Shop { ..tuesdays, time_zone: "America/Chicago" }
-  for (was, now) in [(wednesdays, tuesdays), (tuesdays, wednesdays), (tuesdays, still_tuesday)] {
-    expect not may_change_settings(was, now, one_bouquet(0))
-    expect may_change_settings(was, now, one_bouquet(-1))
-    expect may_change_settings(was, now, one_bouquet(1))
+  for (old_shop, shop) in [
+    (wednesdays, tuesdays),
+    (tuesdays, wednesdays),
+    (tuesdays, still_tuesday),
+  ] {
+    expect not may_change_settings(old_shop, shop, one_bouquet(0))
+    expect may_change_settings(old_shop, shop, one_bouquet(-1))
+    expect may_change_settings(old_shop, shop, one_bouquet(1))
   }
 
   expect may_change_settings(Shop {}, wednesdays, one_bouquet(0))

@@ -3,8 +3,8 @@ import time { Date }
 import zone { LocalTime }
 import server/backend { Now, User }
 import ./access { Opened }
-import ./calendar { DatedSpan, Week }
-import ./closures { Closure }
+import ./calendar { DatedSpan, Week, spans }
+import ./closures { Closure, ahead_of }
 import ./rota { RoundId }
 import ./run { Rhythm }
 import ./state { Customer, Delivery, Payment, State, Subscription }
@@ -66,14 +66,14 @@ export query one(user: User, db: State, now: Now, id: Text) -> Details {
 
 fn details(db: State, user: User, now: Moment, opened: Opened) -> Details {
   Subscription { customer, delivery, payments, run } = opened.subscription
-  (today, shop_closures) = (db.calendar(now, run.rota), db.all_closures())
-  closed = shop_closures.weeks(run.rota)
-  slots = timeline.slots(run, closed, today)
-  may_move_from = access.earliest_week(user, today)
+  (calendar, closures) = (db.calendar(now, run.rota), db.all_closures())
+  closed = closures.weeks(run.rota)
+  slots = timeline.slots(run, closed, calendar)
+  may_move_from = access.earliest_week(user, calendar)
   paused = run.paused.keys().filter(week => week >= may_move_from and not run.away.has(week))
-  trips = run.trips.not_over(today.date())
+  trips = run.trips.not_over(calendar.today())
   joins = run.rota.former.last_where(it => it.round != run.rota.round)?.until else 0
-  usual = today.almanac.calendar(run.rota.usual())
+  usual = calendar.almanac.calendar(run.rota.usual())
   next = timeline.next_bouquet(slots)
   Details {
     id: opened.id,
@@ -86,11 +86,11 @@ fn details(db: State, user: User, now: Moment, opened: Opened) -> Details {
     balance: balance_of(opened),
     may_manage: access.is_florist(user),
     may_move_from,
-    pauses: calendar.spans(paused, (_, _) => true).map(span => today.dated(span)),
-    closures: closures.ahead_of(today, shop_closures),
+    pauses: spans(paused, (_, _) => true).map(span => calendar.dated(span)),
+    closures: ahead_of(calendar, closures),
     trips: trips.sorted_by(trip => (trip.from, trip.through)),
     next: next?.date,
-    next_cutoff: if next is some(slot) { today.coming_cutoff(slot.week) } else { none },
+    next_cutoff: if next is some(slot) { calendar.coming_cutoff(slot.week) } else { none },
     ends: timeline.end_date(slots),
     slots,
   }

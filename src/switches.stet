@@ -20,25 +20,25 @@ pub data SwitchPlan { id: Text, round: RoundId, starts: Date, dates: List<Date> 
 export query plan(user: User, db: State, now: Now, id: Text, round: RoundId) -> SwitchPlan {
   opened = access.subscription(db, user, id)
   check_may_choose(user, db, round)
-  (today, closures) = (db.almanac(now), db.all_closures())
-  plan_of(id, switched(user, opened.subscription.run, round, closures, today), closures, today)
+  (almanac, closures) = (db.almanac(now), db.all_closures())
+  plan_of(id, switched(user, opened.subscription.run, round, closures, almanac), closures, almanac)
 }
 
 // `seen` is the plan that they confirmed, which a cutoff or another change may have overtaken.
 export mutation switch_round(user: User, edit db: State, edit tx: Tx, seen: Seen<SwitchPlan>) {
   claim if succeeds {
-    saved_run(old db, seen.value.id) is some(was)
-      and saved_run(db, seen.value.id) is some(saved)
+    saved_run(old db, seen.value.id) is some(old_run)
+      and saved_run(db, seen.value.id) is some(run)
       and is_switched(
         user,
-        was,
-        saved,
+        old_run,
+        run,
         seen.value.round,
         (old db).all_closures(),
         (old db).almanac(tx.now),
       )
       and seen.value
-        == plan_of(seen.value.id, saved, (old db).all_closures(), (old db).almanac(tx.now))
+        == plan_of(seen.value.id, run, (old db).all_closures(), (old db).almanac(tx.now))
   }
 
   claim if succeeds {
@@ -47,28 +47,28 @@ export mutation switch_round(user: User, edit db: State, edit tx: Tx, seen: Seen
 
   // For the proofs of `State.rules`.
   claim if succeeds {
-    saved_run(old db, seen.value.id) is some(was)
-      and saved_run(db, seen.value.id) is some(saved)
-      and every week in saved.set_aside { was.set_aside.has(week) }
+    saved_run(old db, seen.value.id) is some(old_run)
+      and saved_run(db, seen.value.id) is some(run)
+      and every week in run.set_aside { old_run.set_aside.has(week) }
   }
 
   claim if succeeds and not access.is_florist(user) {
-    saved_run(old db, seen.value.id) is some(was)
-      and saved_run(db, seen.value.id) is some(saved)
-      and rules.joins_only_offered_rounds(was.rota, saved.rota, (old db).settings())
+    saved_run(old db, seen.value.id) is some(old_run)
+      and saved_run(db, seen.value.id) is some(run)
+      and rules.joins_only_offered_rounds(old_run.rota, run.rota, (old db).settings())
   }
 
   SwitchPlan { id, round, .. } = seen.value
   var opened = access.subscription(db, user, id)
   check_may_choose(user, db, round)
-  (before, today, closures) = (copy db, db.almanac(tx.now), db.all_closures())
-  run = switched(user, opened.subscription.run, round, closures, today)
+  (before, almanac, closures) = (copy db, db.almanac(tx.now), db.all_closures())
+  run = switched(user, opened.subscription.run, round, closures, almanac)
   prove every week, its in run.rota.changed {
     opened.subscription.run.rota.changed.get(week) == its
   }
 
   seen.check_unchanged(
-    plan_of(id, run, closures, today),
+    plan_of(id, run, closures, almanac),
     "Those dates have changed since they were shown. Check them, and try again.",
   )
   opened.subscription.run = run
@@ -84,46 +84,47 @@ fn check_may_choose(user: User, db: State, round: RoundId) {
 }
 
 fn plan_of(id: Str, run: Run, closures: Closures, almanac: Almanac) -> SwitchPlan {
-  today = almanac.calendar(run.rota)
+  calendar = almanac.calendar(run.rota)
   SwitchPlan {
     id,
     round: run.rota.round,
-    starts: today.delivery_date(run.rota.since()),
-    dates: run.schedule(closures.weeks(run.rota)).map(week => today.delivery_date(week)),
+    starts: calendar.delivery_date(run.rota.since()),
+    dates: run.schedule(closures.weeks(run.rota)).map(week => calendar.delivery_date(week)),
   }
 }
 
-fn switched(user: User, saved: Run, round: RoundId, closures: Closures, almanac: Almanac) -> Run {
-  claim is_switched(user, saved, result, round, closures, almanac)
+fn switched(user: User, old_run: Run, round: RoundId, closures: Closures, almanac: Almanac) -> Run {
+  claim is_switched(user, old_run, result, round, closures, almanac)
 
-  rota = saved.rota.switched(round, start_of(user, saved, round, almanac))
-  (was, today) = (almanac.calendar(saved.rota), almanac.calendar(rota))
-  (was_closed, closed) = (closures.weeks(saved.rota), closures.weeks(rota))
-  (had, earliest) = (saved.schedule(was_closed), access.earliest_week(user, was))
-  prove today.upcoming_week() == was.upcoming_week() and earliest <= rota.since()
+  rota = old_run.rota.switched(round, start_of(user, old_run, round, almanac))
+  (old_calendar, calendar) = (almanac.calendar(old_run.rota), almanac.calendar(rota))
+  (old_closed, closed) = (closures.weeks(old_run.rota), closures.weeks(rota))
+  (old_schedule, earliest) =
+    (old_run.schedule(old_closed), access.earliest_week(user, old_calendar))
+  prove calendar.upcoming_week() == old_calendar.upcoming_week() and earliest <= rota.since()
   prove every week: Week {
-    if week < earliest { not today.has_moved(week, was) }
+    if week < earliest { not calendar.has_moved(week, old_calendar) }
   }
 
-  prove rules.is_switched_in_time(saved, rota, almanac)
-  var run = Run { ..saved, rota }
+  prove rules.is_switched_in_time(old_run, rota, almanac)
+  var run = Run { ..old_run, rota }
 
   // A florist's switch can reopen a week that the run had set aside because its cutoff had passed.
-  if access.is_florist(user) { run.free_set_aside_from(today.first_open_week()) }
-  trips.follow_new_days(edit run, was, today)
-  trips.take_over(edit run, closed, today, had, earliest)
+  if access.is_florist(user) { run.free_set_aside_from(calendar.first_open_week()) }
+  trips.follow_new_days(edit run, old_calendar, calendar)
+  trips.take_over(edit run, closed, calendar, old_schedule, earliest)
   prove every week: Week {
-    trips.cover(run, today, week) == trips.cover(saved, today, week)
+    trips.cover(run, calendar, week) == trips.cover(old_run, calendar, week)
   }
 
-  prove trips.have_followed_new_days(saved, run, had, was, today)
+  prove trips.have_followed_new_days(old_run, run, old_schedule, old_calendar, calendar)
   prove every week: Week {
-    if week < earliest { run.away.has(week) == saved.away.has(week) }
+    if week < earliest { run.away.has(week) == old_run.away.has(week) }
   }
 
   prove access.is_florist(user)
-    or saved.differs_only_in_pauses(Run { ..run, rota: saved.rota }, earliest)
-  proof earlier_weeks_are_spared_across(saved, run, was_closed, closed, earliest)
+    or old_run.differs_only_in_pauses(Run { ..run, rota: old_run.rota }, earliest)
+  proof earlier_weeks_are_spared_across(old_run, run, old_closed, closed, earliest)
   run
 }
 
@@ -131,40 +132,46 @@ fn switched(user: User, saved: Run, round: RoundId, closures: Closures, almanac:
 // its rhythm, its marks, its own pauses and its past.
 spec fn is_switched(
   user: User,
-  saved: Run,
+  old_run: Run,
   run: Run,
   round: RoundId,
   closures: Closures,
   almanac: Almanac,
 ) -> Bool {
-  (was, today) = (almanac.calendar(saved.rota), almanac.calendar(run.rota))
-  (was_closed, closed) = (closures.weeks(saved.rota), closures.weeks(run.rota))
-  identical(run, Run { ..saved, rota: run.rota, set_aside: run.set_aside, away: run.away })
-    and is_start(run.rota.since(), user, saved, round, almanac)
-    and run.rota == saved.rota.switched(round, run.rota.since())
+  (old_calendar, calendar) = (almanac.calendar(old_run.rota), almanac.calendar(run.rota))
+  (old_closed, closed) = (closures.weeks(old_run.rota), closures.weeks(run.rota))
+  identical(run, Run { ..old_run, rota: run.rota, set_aside: run.set_aside, away: run.away })
+    and is_start(run.rota.since(), user, old_run, round, almanac)
+    and run.rota == old_run.rota.switched(round, run.rota.since())
     and (every week: Week {
       run.set_aside.has(week)
-        == (saved.set_aside.has(week)
-          and (week < today.first_open_week() or not access.is_florist(user)))
+        == (old_run.set_aside.has(week)
+          and (week < calendar.first_open_week() or not access.is_florist(user)))
     })
-    and rules.is_switched_in_time(saved, run.rota, almanac)
-    and today.upcoming_week() == was.upcoming_week()
-    and (access.is_florist(user) or rules.changes_only_open_weeks(saved, run, almanac))
-    and run.keeps_dates_across(access.earliest_week(user, was), saved, was_closed, closed)
-    and if saved.schedule(was_closed) returns had {
-      trips.have_followed_new_days(saved, run, had, was, today)
-        and trips.contain_no_new_bouquet(run, closed, today, had, was)
+    and rules.is_switched_in_time(old_run, run.rota, almanac)
+    and calendar.upcoming_week() == old_calendar.upcoming_week()
+    and (access.is_florist(user) or rules.changes_only_open_weeks(old_run, run, almanac))
+    and run.keeps_dates_across(
+      access.earliest_week(user, old_calendar),
+      old_run,
+      old_closed,
+      closed,
+    )
+    and if old_run.schedule(old_closed) returns old_schedule {
+      trips.have_followed_new_days(old_run, run, old_schedule, old_calendar, calendar)
+        and trips.contain_no_new_bouquet(run, closed, calendar, old_schedule, old_calendar)
     }
 }
 
 // The switch may start in this week and in each later one, but not in the week before.
-spec fn is_start(start: Week, user: User, run: Run, round: RoundId, today: Almanac) -> Bool {
-  (every week: Week { week < start or may_switch_in(week, user, run, round, today) })
-    and (start == 0 or not may_switch_in(start - 1, user, run, round, today))
+spec fn is_start(start: Week, user: User, run: Run, round: RoundId, almanac: Almanac) -> Bool {
+  (every week: Week {
+    week < start or may_switch_in(week, user, run, round, almanac)
+  }) and (start == 0 or not may_switch_in(start - 1, user, run, round, almanac))
 }
 
-spec fn may_switch_in(week: Week, user: User, run: Run, round: RoundId, today: Almanac) -> Bool {
-  (left, joined) = (today.calendar(run.rota), today.of_round(round))
+spec fn may_switch_in(week: Week, user: User, run: Run, round: RoundId, almanac: Almanac) -> Bool {
+  (left, joined) = (almanac.calendar(run.rota), almanac.of_round(round))
   not run.is_marked(week)
     and if access.is_florist(user) {
       week >= left.upcoming_week() and week >= joined.upcoming_week()
@@ -175,15 +182,15 @@ spec fn may_switch_in(week: Week, user: User, run: Run, round: RoundId, today: A
 
 // The first week from which the user may still move the run's dates, both as they are and on the
 // new round, and from which none is marked.
-fn start_of(user: User, run: Run, round: RoundId, today: Almanac) -> Week {
-  claim is_start(result, user, run, round, today)
-  claim result >= access.earliest_week(user, today.calendar(run.rota))
-  claim result >= access.earliest_week(user, today.of_round(round))
+fn start_of(user: User, run: Run, round: RoundId, almanac: Almanac) -> Week {
+  claim is_start(result, user, run, round, almanac)
+  claim result >= access.earliest_week(user, almanac.calendar(run.rota))
+  claim result >= access.earliest_week(user, almanac.of_round(round))
   claim run.delivered.all((week, _) => week < result) and run.missed.all(week => week < result)
 
   start = max(
-    access.earliest_week(user, today.calendar(run.rota)),
-    access.earliest_week(user, today.of_round(round)),
+    access.earliest_week(user, almanac.calendar(run.rota)),
+    access.earliest_week(user, almanac.of_round(round)),
   )
 
   last_marked = (run.delivered.keys() + run.missed.keys()).max() else return start

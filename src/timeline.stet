@@ -16,7 +16,7 @@ pub data Slot {
 }
 
 // Lists the run's weeks in order. Pauses and closures after its last bouquet are left out.
-pub fn slots(run: Run, closed: Set<Week>, today: Calendar) -> List<Slot> {
+pub fn slots(run: Run, closed: Set<Week>, calendar: Calendar) -> List<Slot> {
   // Every bouquet and every mark is listed, and no other week is passed off as having one.
   claim every week: Week {
     if run.schedule(closed).has(week) or run.delivered.has(week) or run.missed.has(week) {
@@ -29,7 +29,7 @@ pub fn slots(run: Run, closed: Set<Week>, today: Calendar) -> List<Slot> {
       and (slot.status is :delivered) == run.delivered.has(slot.week)
       and (slot.status is :missed)
         == (run.missed.has(slot.week) and not run.delivered.has(slot.week))
-      and slot.date == run.date_of(today, slot.week)
+      and slot.date == run.date_of(calendar, slot.week)
   }
 
   bouquets = (run.delivered.keys() + run.schedule(closed)).sorted()
@@ -50,10 +50,10 @@ pub fn slots(run: Run, closed: Set<Week>, today: Calendar) -> List<Slot> {
 
   weeks.map(week => Slot {
     week,
-    date: run.date_of(today, week),
-    status: status_of(run, closed, today, week),
+    date: run.date_of(calendar, week),
+    status: status_of(run, closed, calendar, week),
     number: bouquets.find(week).map(index => index + 1),
-    is_past: week < today.upcoming_week(),
+    is_past: week < calendar.upcoming_week(),
     is_changed: run.rota.changed.has(week),
   })
 }
@@ -62,10 +62,10 @@ pub fn next_bouquet(all: [Slot]) -> Slot? { all.first_where(slot => slot.status 
 
 pub fn end_date(all: [Slot]) -> Date? { all.last_where(slot => slot.number is not none)?.date }
 
-fn status_of(run: Run, closed: Set<Week>, today: Calendar, week: Week) -> Status {
+fn status_of(run: Run, closed: Set<Week>, calendar: Calendar, week: Week) -> Status {
   if run.delivered.has(week) { return :delivered }
   if run.missed.has(week) { return :missed }
   if closed.has(week) { return :closed }
   if run.is_paused(week) { return :paused }
-  if week < today.upcoming_week() { :unmarked } else { :scheduled }
+  if week < calendar.upcoming_week() { :unmarked } else { :scheduled }
 }

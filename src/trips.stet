@@ -75,13 +75,14 @@ pub fn Trips.enter(edit self, trip: Trip, today: Date) {
 
 // The trip is there, with none of its weeks resumed. The others are as they were, unless they ended
 // over a week ago.
-pub spec fn Trips.has_gained(self, trip: Trip, was: Trips, today: Date) -> Bool {
+pub spec fn Trips.has_gained(self, trip: Trip, old_trips: Trips, today: Date) -> Bool {
   @entered.has(trip)
     and (every week: Week { not @is_resumed(week, trip) })
-    and identical(@resumed, was.resumed)
+    and identical(@resumed, old_trips.resumed)
     and every other: Trip {
       is_kept = other.through.day_number() >= today.day_number() - 7
-      other == trip or @entered.get(other) == if is_kept { was.entered.get(other) } else { none }
+      other == trip
+        or @entered.get(other) == if is_kept { old_trips.entered.get(other) } else { none }
     }
 }
 

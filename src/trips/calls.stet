@@ -14,26 +14,26 @@ export query plan(
   through: Date,
 ) -> TripPlan {
   claim if succeeds {
-    saved_run(db, id) is some(saved)
+    saved_run(db, id) is some(old_run)
       and accounts_for(
         Trip { from, through },
         result.span,
         result.too_late,
-        saved,
-        db.calendar(now, saved.rota),
+        old_run,
+        db.calendar(now, old_run.rota),
       )
   }
 
   var run = access.subscription(db, user, id).subscription.run
-  (today, closed) = (db.calendar(now, run.rota), db.closed_weeks(run.rota))
+  (calendar, closed) = (db.calendar(now, run.rota), db.closed_weeks(run.rota))
   trip = Trip { from, through }
-  (span, too_late) = weeks_to_pause(user, today, closed, run, trip)
-  moved = run.schedule(closed).filter(week => today.delivers_between(week, from, through))
-  enter_trip(edit run, trip, span, closed, today)
+  (span, too_late) = weeks_to_pause(user, calendar, closed, run, trip)
+  moved = run.schedule(closed).filter(week => calendar.delivers_between(week, from, through))
+  enter_trip(edit run, trip, span, closed, calendar)
   TripPlan {
     span,
-    moved: moved.map(week => today.delivery_date(week)),
-    ends: run.schedule(closed).last().map(week => today.delivery_date(week)),
+    moved: moved.map(week => calendar.delivery_date(week)),
+    ends: run.schedule(closed).last().map(week => calendar.delivery_date(week)),
     too_late,
   }
 }
@@ -43,27 +43,27 @@ export query plan(
 export mutation add(user: User, edit db: State, now: Now, id: Text, trip: Trip) -> List<Date> {
   claim if succeeds { moves_only_open_weeks(old db, db, user, now, id) }
   claim if succeeds {
-    saved_run(old db, id) is some(was)
-      and saved_run(db, id) is some(saved)
-      and is_entered(trip, result, was, saved, (old db).calendar(now, was.rota))
+    saved_run(old db, id) is some(old_run)
+      and saved_run(db, id) is some(run)
+      and is_entered(trip, result, old_run, run, (old db).calendar(now, old_run.rota))
   }
 
   claim if succeeds {
-    saved_run(old db, id) is some(was)
-      and saved_run(db, id) is some(saved)
-      and rules.are_within_limit(was.trips, saved.trips, (old db).almanac(now).day)
+    saved_run(old db, id) is some(old_run)
+      and saved_run(db, id) is some(run)
+      and rules.are_within_limit(old_run.trips, run.trips, (old db).almanac(now).day)
   }
 
   var opened = access.subscription(db, user, id)
   edit run = opened.subscription.run
-  (today, closed) = (db.calendar(now, run.rota), db.closed_weeks(run.rota))
-  (span, too_late) = weeks_to_pause(user, today, closed, run, trip)
-  enter_trip(edit run, trip, span, closed, today)
+  (calendar, closed) = (db.calendar(now, run.rota), db.closed_weeks(run.rota))
+  (span, too_late) = weeks_to_pause(user, calendar, closed, run, trip)
+  enter_trip(edit run, trip, span, closed, calendar)
   opened.save(edit db)
   too_late
 }
 
-fn enter_trip(edit run: Run, trip: Trip, weeks: Span?, closed: Set<Week>, today: Calendar) {
+fn enter_trip(edit run: Run, trip: Trip, weeks: Span?, closed: Set<Week>, calendar: Calendar) {
   claim every from: Week {
     if from <= (weeks?.first else from) {
       (old run).differs_only_in_pauses(run, from) and run.keeps_dates_before(from, old run, closed)
@@ -73,18 +73,22 @@ fn enter_trip(edit run: Run, trip: Trip, weeks: Span?, closed: Set<Week>, today:
   }
 
   claim every too_late: List<Date> {
-    if accounts_for(trip, weeks, too_late, old run, today) {
-      is_entered(trip, too_late, old run, run, today)
+    if accounts_for(trip, weeks, too_late, old run, calendar) {
+      is_entered(trip, too_late, old run, run, calendar)
     }
   }
 
-  claim if (old run).trips.has_room_for(trip, today.date()) and trip.through >= today.date() {
-    rules.are_within_limit((old run).trips, run.trips, today.almanac.day)
+  claim if (old run).trips.has_room_for(trip, calendar.today())
+      and trip.through >= calendar.today() {
+    rules.are_within_limit((old run).trips, run.trips, calendar.almanac.day)
   }
 
-  had = run.schedule(closed)
-  pause_for(edit run, trip, weeks, today.date())
-  if weeks is some(span) { take_over(edit run, closed, today, had, span.first) }
+  old_schedule = run.schedule(closed)
+  pause_for(edit run, trip, weeks, calendar.today())
+  if weeks is some(span) {
+    take_over(edit run, closed, calendar, old_schedule, span.first)
+  }
+
   prove identical(run, Run { ..old run, trips: run.trips, away: run.away })
   prove every week: Week {
     week >= (weeks?.first else week + 1) or run.away.has(week) == (old run).away.has(week)
@@ -124,20 +128,20 @@ pub fn pause_for(edit run: Run, trip: Trip, weeks: Span?, today: Date) {
 export mutation cancel(user: User, edit db: State, now: Now, id: Text, trip: Trip) {
   claim if succeeds { moves_only_open_weeks(old db, db, user, now, id) }
   claim if succeeds {
-    saved_run(old db, id) is some(was)
+    saved_run(old db, id) is some(old_run)
       and saved_run(db, id) is some(run)
       and is_canceled(
         trip,
-        was,
+        old_run,
         run,
-        (old db).calendar(now, was.rota),
-        access.earliest_week(user, (old db).calendar(now, was.rota)),
+        (old db).calendar(now, old_run.rota),
+        access.earliest_week(user, (old db).calendar(now, old_run.rota)),
       )
   }
 
   var opened = access.subscription(db, user, id)
-  today = db.calendar(now, opened.subscription.run.rota)
-  cancel_trip(edit opened.subscription.run, trip, today, access.earliest_week(user, today))
+  calendar = db.calendar(now, opened.subscription.run.rota)
+  cancel_trip(edit opened.subscription.run, trip, calendar, access.earliest_week(user, calendar))
   opened.save(edit db)
 }
 
@@ -198,21 +202,31 @@ spec fn moves_only_open_weeks(
 ) -> Bool {
   spares_the_others(before, after, id)
     and keeps_its_recipient(before, after, id)
-    and saved_run(before, id) is some(was)
+    and saved_run(before, id) is some(old_run)
     and saved_run(after, id) is some(run)
-    and was.differs_only_in_pauses(run, access.earliest_week(user, before.calendar(now, was.rota)))
+    and old_run.differs_only_in_pauses(
+      run,
+      access.earliest_week(user, before.calendar(now, old_run.rota)),
+    )
 }
 
 // The trip is saved, and pauses no week outside it, though another trip may take one over. Each of
 // its delivery days is paused, delivered or named as too late.
-spec fn is_entered(trip: Trip, too_late: [Date], was: Run, run: Run, today: Calendar) -> Bool {
-  run.trips.has_gained(trip, was.trips, today.date())
-    and identical(run.paused, was.paused)
+spec fn is_entered(
+  trip: Trip,
+  too_late: [Date],
+  old_run: Run,
+  run: Run,
+  calendar: Calendar,
+) -> Bool {
+  run.trips.has_gained(trip, old_run.trips, calendar.today())
+    and identical(run.paused, old_run.paused)
     and every week: Week {
-      if today.delivers_between(week, trip.from, trip.through) {
-        run.is_paused(week) or run.delivered.has(week) or too_late.has(today.delivery_date(week))
+      if calendar.delivers_between(week, trip.from, trip.through) {
+        run.is_paused(week) or run.delivered.has(week) or too_late.has(calendar.delivery_date(week))
       } else {
-        run.away.has(week) == was.away.has(week) or (run.away.has(week) and cover(was, today, week))
+        run.away.has(week) == old_run.away.has(week)
+          or (run.away.has(week) and cover(old_run, calendar, week))
       }
     }
 }
@@ -221,52 +235,57 @@ spec fn is_entered(trip: Trip, too_late: [Date], was: Run, run: Run, today: Cale
 // closed weeks too, so the pause still holds if the shop reopens.
 fn weeks_to_pause(
   user: User,
-  today: Calendar,
+  calendar: Calendar,
   closed: Set<Week>,
   run: Run,
   trip: Trip,
 ) -> (Span?, List<Date>) {
-  claim if succeeds { accounts_for(trip, result.0, result.1, run, today) }
-  claim if succeeds and result.0 is some(weeks) { weeks.first >= access.earliest_week(user, today) }
+  claim if succeeds { accounts_for(trip, result.0, result.1, run, calendar) }
+  claim if succeeds and result.0 is some(weeks) {
+    weeks.first >= access.earliest_week(user, calendar)
+  }
+
   claim if succeeds {
-    run.trips.has_room_for(trip, today.date()) and trip.through >= today.date()
+    run.trips.has_room_for(trip, calendar.today()) and trip.through >= calendar.today()
   }
 
   if trip.through < trip.from {
     fail calls.invalid("The last day away can't be before the first.")
   }
 
-  deadlines.check_dates(today, trip.from, trip.through)
-  if not run.trips.has_room_for(trip, today.date()) {
+  deadlines.check_dates(calendar, trip.from, trip.through)
+  if not run.trips.has_room_for(trip, calendar.today()) {
     fail calls.invalid(
       "A subscription can have at most {max_trips} trips that aren't over. Cancel one first."
     )
   }
 
-  away = today.weeks_delivering(trip.from, trip.through) else return (none, [])
+  covered = calendar.weeks_delivering(trip.from, trip.through) else return (none, [])
 
   // A cutoff that has passed only matters if that week has a bouquet.
-  if run.schedule(closed).first_where(week => away.has(week)) is some(due) {
-    access.check_may_move(user, today, Span.just(due))
+  if run.schedule(closed).first_where(week => covered.has(week)) is some(due) {
+    access.check_may_move(user, calendar, Span.just(due))
   }
 
-  first = max(away.first, access.earliest_week(user, today))
+  first = max(covered.first, access.earliest_week(user, calendar))
   var too_late = List<Date>()
-  for week in away.first..first {
+  for week in covered.first..first {
     invariant every other: Week {
-      if away.has(other) and other < week {
-        run.is_paused(other) or run.delivered.has(other) or too_late.has(today.delivery_date(other))
+      if covered.has(other) and other < week {
+        run.is_paused(other)
+          or run.delivered.has(other)
+          or too_late.has(calendar.delivery_date(other))
       }
     }
 
-    if away.has(week) and not (run.is_paused(week) or run.delivered.has(week)) {
-      too_late.push(today.delivery_date(week))
+    if covered.has(week) and not (run.is_paused(week) or run.delivered.has(week)) {
+      too_late.push(calendar.delivery_date(week))
     }
   }
 
-  if first > away.last { return (none, too_late) }
-  span = Span { first, last: away.last }
-  access.check_may_move(user, today, span)
+  if first > covered.last { return (none, too_late) }
+  span = Span { first, last: covered.last }
+  access.check_may_move(user, calendar, span)
   pauses.check_undelivered(run, span)
   (span, too_late)
 }
@@ -278,13 +297,13 @@ spec fn accounts_for(
   weeks: Span?,
   too_late: [Date],
   run: Run,
-  today: Calendar,
+  calendar: Calendar,
 ) -> Bool {
   every week: Week {
     if weeks is some(span) and span.has(week) {
-      today.delivers_between(week, trip.from, trip.through)
-    } else if today.delivers_between(week, trip.from, trip.through) {
-      run.is_paused(week) or run.delivered.has(week) or too_late.has(today.delivery_date(week))
+      calendar.delivers_between(week, trip.from, trip.through)
+    } else if calendar.delivers_between(week, trip.from, trip.through) {
+      run.is_paused(week) or run.delivered.has(week) or too_late.has(calendar.delivery_date(week))
     }
   }
 }
