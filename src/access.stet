@@ -123,7 +123,6 @@ pub fn check_in_time(user: User, calendar: Calendar, week: Week) {
 
   deadlines.check_not_past(calendar, week)
   if week < earliest_week(user, calendar) {
-    day = deadlines.day_text(calendar.delivery_date(week))
-    fail calls.invalid("The cutoff for {day} has passed, so only the shop can change that week.")
+    fail deadlines.past_cutoff(calendar.delivery_date(week))
   }
 }

@@ -57,8 +57,8 @@ test "only florists can tell a customer's email address, or where and when their
         _ = outsider.post_call(Server.pauses.pause(id, weeks(1, 2)))
         _ = outsider.post_call(Server.pauses.resume(id, weeks(1, 2)))
         _ = outsider.post_call(Server.switches.plan(id, tuesdays))
-        _ = outsider.post_call(Server.day_changes.choices(id, week(2)))
-        _ = outsider.post_call(Server.day_changes.ruled_out(id, week(0)))
+        _ = outsider.post_call(Server.day_changes.other_days(id, week(2)))
+        _ = outsider.post_call(Server.day_changes.other_days(id, week(0)))
       }
     }
 
@@ -109,8 +109,8 @@ fn try_florists_changes(customer: TestClient, id: Str) {
   for outsider in [copy customer, anonymous()] {
     _ = outsider.post_call(Server.switches.plan(id, 0))
     _ = outsider.post_call(Server.switches.switch_round(switching))
-    _ = outsider.post_call(Server.day_changes.choices(id, week(1)))
-    _ = outsider.post_call(Server.day_changes.ruled_out(id, week(0)))
+    _ = outsider.post_call(Server.day_changes.other_days(id, week(1)))
+    _ = outsider.post_call(Server.day_changes.other_days(id, week(0)))
     _ = outsider.post_call(Server.day_changes.change(Seen.of(friday)))
     _ = outsider.post_call(Server.amendments.delete(Seen.of(Balance {
       id,

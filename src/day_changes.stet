@@ -15,63 +15,34 @@ import ./state { Closures, Shop, State }
 import ./trips
 
 pub data DayChoice { id: Text, week: Week, key round: RoundId, date: Date, is_usual: Bool }
-
-// Lists the week's other days that this user could send its bouquet on, in order.
-export query choices(user: User, db: State, now: Now, id: Text, week: Week) -> List<DayChoice> {
-  claim if succeeds {
-    saved_run(db, id) is some(its_run) and every round: RoundId {
-      (any choice in result { choice.round == round })
-        == (round < db.almanac(now).timetables.size
-          and round != its_run.rota.round_in(week)
-          and may_change(
-            user,
-            its_run,
-            week,
-            round,
-            db.settings(),
-            db.all_closures(),
-            db.almanac(now),
-          ))
-    }
-  }
-
-  run = access.subscription(db, user, id).subscription.run
-  (almanac, closures) = (db.almanac(now), db.all_closures())
-  check_may_leave(user, run, week, closures.weeks(run.rota), almanac.calendar(run.rota))
-  var found = List<DayChoice>()
-  rounds = almanac.rounds_by_day(week)
-  for done, round in rounds {
-    invariant every other: RoundId {
-      (any choice in found { choice.round == other })
-        == (rounds[..done].has(other)
-          and other != run.rota.round_in(week)
-          and may_join(user, run, week, other, db.settings(), closures, almanac))
-    }
-
-    if round == run.rota.round_in(week) { continue }
-    check_may_join(user, run, week, round, db.settings(), closures, almanac) catch _ { continue }
-    found.push(choice_of(id, run, week, round, almanac))
-  }
-
-  found
-}
-
 pub type Obstacle = passed | cutoff | closed | trip
 pub data RuledOut { key round: RoundId, date: Date, obstacle: Obstacle }
 
-// Lists the days that `choices` leaves out, apart from rounds that this user may never choose.
-export query ruled_out(user: User, db: State, now: Now, id: Text, week: Week) -> List<RuledOut> {
+// Each list is in order of day. A round that this user may never choose is in neither.
+pub data OtherDays { choices: List<DayChoice> = [], ruled_out: List<RuledOut> = [] }
+
+// Sorts the week's other days into those that this user could send its bouquet on, and the rest.
+export query other_days(user: User, db: State, now: Now, id: Text, week: Week) -> OtherDays {
   claim if succeeds {
-    saved_run(db, id) is some(its_run) and every round: RoundId {
-      (any day in result { day.round == round })
+    saved_run(db, id) is some(run) and every round: RoundId {
+      (any choice in result.choices { choice.round == round })
         == (round < db.almanac(now).timetables.size
-          and round != its_run.rota.round_in(week)
+          and round != run.rota.round_in(week)
+          and may_change(user, run, week, round, db.settings(), db.all_closures(), db.almanac(now)))
+    }
+  }
+
+  claim if succeeds {
+    saved_run(db, id) is some(run) and every round: RoundId {
+      (any day in result.ruled_out { day.round == round })
+        == (round < db.almanac(now).timetables.size
+          and round != run.rota.round_in(week)
           and (access.is_florist(user)
-            or round == its_run.rota.usual_in(week)
+            or round == run.rota.usual_in(week)
             or db.settings().rounds[round].is_offered)
           and not may_join(
             user,
-            its_run,
+            run,
             week,
             round,
             db.settings(),
@@ -82,23 +53,48 @@ export query ruled_out(user: User, db: State, now: Now, id: Text, week: Week) ->
   }
 
   claim if succeeds {
-    saved_run(db, id) is some(its_run) and every day in result {
-      day.obstacle.holds(user, its_run, week, day.round, db.all_closures(), db.almanac(now))
+    saved_run(db, id) is some(run) and every day in result.ruled_out {
+      day.obstacle.holds(user, run, week, day.round, db.all_closures(), db.almanac(now))
     }
   }
 
   run = access.subscription(db, user, id).subscription.run
-  (almanac, closures) = (db.almanac(now), db.all_closures())
-  almanac.rounds_by_day(week).filter_map(round => {
-    if round == run.rota.round_in(week) or not may_consider(user, run, week, round, db.settings()) {
-      return none
+  (settings, closures, almanac) = (db.settings(), db.all_closures(), db.almanac(now))
+  check_may_leave(user, run, week, closures.weeks(run.rota), almanac.calendar(run.rota))
+  others = almanac.rounds_by_day(week).filter(round => {
+    round != run.rota.round_in(week) and may_consider(user, run, week, round, settings)
+  })
+
+  var days = OtherDays {}
+  for done, round in others {
+    invariant every other: RoundId {
+      (any choice in days.choices { choice.round == other })
+        == (others[..done].has(other)
+          and may_join(user, run, week, other, settings, closures, almanac))
     }
 
-    obstacle = try obstacle_to(user, run, week, round, closures, almanac)
-    RuledOut { round, date: almanac.of_round(round).delivery_date(week), obstacle }
-  })
+    invariant every other: RoundId {
+      (any day in days.ruled_out { day.round == other })
+        == (others[..done].has(other)
+          and not may_join(user, run, week, other, settings, closures, almanac))
+    }
+
+    invariant every day in days.ruled_out {
+      day.obstacle.holds(user, run, week, day.round, closures, almanac)
+    }
+
+    choice = choice_of(id, run, week, round, almanac)
+    match obstacle_to(user, run, week, round, closures, almanac) {
+      none => days.choices.push(choice)
+      some(obstacle) => days.ruled_out.push(RuledOut { round, date: choice.date, obstacle })
+    }
+  }
+
+  days
 }
 
+// Returns the first reason why the bouquet can't go on this round's day. A closure or a trip would
+// push it to the end of the run, and so change two weeks' totals.
 fn obstacle_to(
   user: User,
   run: Run,
@@ -315,8 +311,6 @@ fn check_may_leave(user: User, run: Run, week: Week, closed: Set<Week>, calendar
   access.check_in_time(user, calendar, week)
 }
 
-// A closure or a trip would push the bouquet to the end of the run, and so change two weeks'
-// totals.
 fn check_may_join(
   user: User,
   run: Run,
@@ -332,9 +326,12 @@ fn check_may_join(
     fail calls.invalid("The shop isn't offering that round.")
   }
 
-  calendar = almanac.of_round(round)
-  access.check_in_time(user, calendar, week)
-  day = deadlines.day_text(calendar.delivery_date(week))
-  if closures.has(week, round) { fail calls.invalid("The shop is closed on {day}.") }
-  if trips.covered_weeks(run, calendar).has(week) { fail calls.invalid("{day} is during a trip.") }
+  obstacle = obstacle_to(user, run, week, round, closures, almanac) else return
+  date = almanac.of_round(round).delivery_date(week)
+  fail match obstacle {
+    :passed => deadlines.already_passed(date)
+    :cutoff => deadlines.past_cutoff(date)
+    :closed => calls.invalid("The shop is closed on {deadlines.day_text(date)}.")
+    :trip => calls.invalid("{deadlines.day_text(date)} is during a trip.")
+  }
 }

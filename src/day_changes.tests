@@ -32,7 +32,7 @@ const unoffered_thursdays = Round {
 
 // Chooses one of the days that are listed.
 pub fn change_day(client: TestClient, id: Str, number: Int, round: RoundId) {
-  listed = client.send(Server.day_changes.choices(id, week(number)))
+  listed = client.send(Server.day_changes.other_days(id, week(number))).choices
   choice = listed.first_where(it => it.round == round) else panic("that day isn't listed")
   client.send(Server.day_changes.change(Seen.of(choice)))
 }
@@ -55,8 +55,9 @@ fn refusal(client: TestClient, call: ExportCall<()>) -> Text {
   "It was accepted."
 }
 
-fn other_days(client: TestClient, id: Str, number: Int) -> List<Text> {
-  client.send(Server.day_changes.choices(id, week(number))).map(it => deadlines.day_text(it.date))
+fn offered_days(client: TestClient, id: Str, number: Int) -> List<Text> {
+  client.send(Server.day_changes.other_days(id, week(number))).choices
+    .map(it => deadlines.day_text(it.date))
 }
 
 fn changed_days(client: TestClient, id: Str) -> List<Text> {
@@ -81,7 +82,7 @@ test "a customer changes one of their own days, and changes it back" {
     expect changed_days(ann, hers).is_empty() and counts(2) == [1, 2]
     expect mailed(since).is_empty()
 
-    expect ann.send(Server.day_changes.choices(his, week(2))) fails e and e.kind is :not_found
+    expect ann.send(Server.day_changes.other_days(his, week(2))) fails e and e.kind is :not_found
     expect ann.send(changing(his, 19, fridays)) fails e and e.kind is :not_found
   })
 }
@@ -143,7 +144,7 @@ test "so do trips" {
     change_day(ann, hers, 2, tuesdays)
     enter(ann, hers, in_march(18, 20))
     expect dates(ann, hers) == ["March 5", "March 12", "March 16", "March 26"]
-    expect other_days(ann, hers, 2).is_empty()
+    expect offered_days(ann, hers, 2).is_empty()
     for client in [copy ann, signed_in("admin")] {
       expect refusal(client, changing(hers, 19, fridays)) == "March 19 is during a trip."
     }
@@ -168,8 +169,8 @@ test "only a florist can choose a round that isn't offered, and a later switch r
   play(() => {
     ((hers, _, _), ann, florist) = (two_rounds(), signed_in("ann"), signed_in("admin"))
     set_rounds([Round {}, offices, unoffered_thursdays])
-    expect other_days(ann, hers, 2) == ["March 16"]
-    expect other_days(florist, hers, 2) == ["March 16", "March 18"]
+    expect offered_days(ann, hers, 2) == ["March 16"]
+    expect offered_days(florist, hers, 2) == ["March 16", "March 18"]
     expect refusal(ann, changing(hers, 18, thursdays)) == "The shop isn't offering that round."
     expect refusal(florist, changing(hers, 18, 3)) == "There's no such round."
     change_day(florist, hers, 2, thursdays)
@@ -187,7 +188,7 @@ test "a customer can go back to the round that they're usually on that week, off
     switch_to(ann, hers, tuesdays)
     set_rounds([Round { is_offered: false }, offices, offices_on(:sunday)])
     change_day(ann, hers, 1, 2)
-    expect other_days(ann, hers, 1) == ["March 12"] and other_days(ann, hers, 2) == ["March 21"]
+    expect offered_days(ann, hers, 1) == ["March 12"] and offered_days(ann, hers, 2) == ["March 21"]
     change_day(ann, hers, 1, fridays)
     change_day(ann, hers, 2, 2)
     expect dates(ann, hers) == ["March 5", "March 12", "March 21", "March 23"]

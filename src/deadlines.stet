@@ -13,10 +13,18 @@ fn too_far() -> CallError {
   calls.invalid("That's more than {years_ahead} years away. Check the year.")
 }
 
+pub fn already_passed(date: Date) -> CallError {
+  calls.invalid("{day_text(date)} has already passed.")
+}
+
+pub fn past_cutoff(date: Date) -> CallError {
+  calls.invalid(
+    "The cutoff for {day_text(date)} has passed, so only the shop can change that week."
+  )
+}
+
 pub fn check_not_past(calendar: Calendar, week: Week) {
-  if week < calendar.upcoming_week() {
-    fail calls.invalid("{day_text(calendar.delivery_date(week))} has already passed.")
-  }
+  if week < calendar.upcoming_week() { fail already_passed(calendar.delivery_date(week)) }
 }
 
 // Refuses weeks whose delivery day has passed, or is years away.

@@ -210,7 +210,7 @@ fn Step.send(self, actor: TestClient, all: [Details], diary: Diary) {
     :switch_round => switch_to(actor, shown.id, @round)
     :change_day => {
       if @may_see() and diary.may_change_day(@at, @week, @actor == "admin") {
-        expect actor.send(Server.day_changes.choices(shown.id, week(@week)))
+        expect actor.send(Server.day_changes.other_days(shown.id, week(@week))).choices
           == @other_rounds(diary).map(round => @choice(shown.id, round, diary))
       }
 

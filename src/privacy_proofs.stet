@@ -17,15 +17,13 @@ pub type Question =
   | trip(from: Date, through: Date)
   | other_round(RoundId)
   | other_days(Week)
-  | days_ruled_out(Week)
 
 fn ask(question: Question, user: User, db: State, now: Now, id: Text) {
   match question {
     :details => _ = subscriptions.one(user, db, now, id)
     :trip(from, through) => _ = trips.plan(user, db, now, id, from, through)
     :other_round(round) => _ = switches.plan(user, db, now, id, round)
-    :other_days(week) => _ = day_changes.choices(user, db, now, id, week)
-    :days_ruled_out(week) => _ = day_changes.ruled_out(user, db, now, id, week)
+    :other_days(week) => _ = day_changes.other_days(user, db, now, id, week)
   }
 }
 

@@ -458,7 +458,7 @@ test "whatever a customer asks for, day after day, their subscription stays smal
 
       ann.send(Server.pauses.pause(id, weeks(open, open + rng.below(258))))
       next = ann.send(Server.subscriptions.one(id)).slots.last() else panic("she has bouquets")
-      for choice in ann.send(Server.day_changes.choices(id, next.week)) {
+      for choice in ann.send(Server.day_changes.other_days(id, next.week)).choices {
         ann.send(Server.day_changes.change(Seen.of(choice)))
       }
 

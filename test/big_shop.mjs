@@ -78,7 +78,7 @@ try {
 
   // Everyone takes the next week's bouquet on the first other day, and ten do so with all the rest.
   async function changeDay(id, week) {
-    const [seen] = await call("day_changes/choices", { id, week });
+    const [seen] = (await call("day_changes/other_days", { id, week })).choices;
     await call("day_changes/change", { seen });
   }
   console.time("1,000 changes of day");

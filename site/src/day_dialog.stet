@@ -9,30 +9,29 @@ import ./unmailed
 import ./words
 
 pub view DayDialog(details: Details, week: Week, on.close) {
-  live choices = Server.day_changes.choices(details.id, week)
-  live ruled_out = Server.day_changes.ruled_out(details.id, week)
+  live other_days = Server.day_changes.other_days(details.id, week)
   live slot = details.slots.first_where(it => it.week == week)
 
   <dialog.Dialog aria-label="Change day" on.close={on.close()}>
     <div class="stack">
       <h2>"Change day"</h2>
-      if @choices.failure is some(refusal) {
+      if @other_days.failure is some(refusal) {
         <p class="alert warning" role="status">{refusal.message}</p>
-      } else if @choices is some(days) and @slot is some(slot) {
+      } else if @other_days is some(days) and @slot is some(slot) {
         day = words.long_day(slot.date)
-        if days.is_empty() {
+        if days.choices.is_empty() {
           <p class="alert" role="status">
             "The bouquet for {day} can't go out on any other day that week."
           </p>
         } else {
           <p class="muted">"Choose another day for the bouquet on {day}. No other date changes."</p>
         }
-        for choice in days {
+        for choice in days.choices {
           <DayButton choice={choice} is_florist={details.may_manage} on.done={on.close()}/>
         }
-        if @ruled_out is some(others) and not others.is_empty() {
+        if not days.ruled_out.is_empty() {
           <ul class="ruled-out muted">
-            for other in others { <li>{reason(other, details.may_manage)}</li> }
+            for other in days.ruled_out { <li>{reason(other, details.may_manage)}</li> }
           </ul>
         }
       }
