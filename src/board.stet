@@ -22,6 +22,19 @@ pub data Stop {
 
 fn Stop.is_listed(self) -> Bool { @slot.status is not :paused | :closed }
 
+fn Stop.is_on_list_of(self, round: RoundId) -> Bool { @round == round and @is_listed() }
+
+// A round matters in a week if it's offered, or else if it has something in that week. On the
+// week's screen that's anyone on its list, even a miss, which the florist may want to undo. In the
+// forecast it's only a bouquet that's counted, which a miss isn't.
+fn rounds_that_matter(
+  rounds: [RoundId],
+  shop: Shop,
+  has_something: fn(RoundId) -> Bool,
+) -> List<RoundId> {
+  rounds.filter(round => shop.rounds[round].is_offered or has_something(round))
+}
+
 pub data RoundList {
   key round: RoundId,
   date: Date,
@@ -80,31 +93,23 @@ fn shown_lists(
     every i in 0..j { result[i].round != result[j].round }
   }
 
-  var shown = List<RoundList>()
-  rounds = almanac.rounds_by_day(week)
-  for done, round in rounds {
-    invariant every list in shown { rounds[..done].has(list.round) }
-    invariant every stop in stops {
-      if stop.is_listed() and rounds[..done].has(stop.round) {
-        any list in shown { list.stops.has(stop) }
-      }
-    }
+  shown = rounds_that_matter(almanac.rounds_by_day(week), shop, round => {
+    stops.any(stop => stop.is_on_list_of(round))
+  })
 
-    its = list_of(week, round, stops, closures, almanac)
-    if shop.rounds[round].is_offered or not its.stops.is_empty() { shown.push(its) }
-  }
-
-  shown
+  shown.map(round => list_of(week, round, stops, closures, almanac))
 }
 
 // The present week, until the last round that it shows is over.
 fn working_week(shop: Shop, all: [Opened], closures: Closures, almanac: Almanac) -> Week {
   week = almanac.this_week()
-  shown = almanac.rounds().filter(round => {
-    shop.rounds[round].is_offered or all.any(opened => {
+
+  // A stop takes a whole run to be laid out, so this only looks at the runs on that round.
+  shown = rounds_that_matter(almanac.rounds(), shop, round => {
+    all.any(opened => {
       opened.subscription.run.rota.round_in(week) == round
         and stop_in(week, opened, closures, almanac) is some(stop)
-        and stop.is_listed()
+        and stop.is_on_list_of(round)
     })
   })
 
@@ -140,7 +145,7 @@ fn list_of(
     date: calendar.delivery_date(week),
     closure: closures.reason(week, round),
     cutoff: calendar.coming_cutoff(week),
-    stops: stops.filter(stop => stop.round == round and stop.is_listed()),
+    stops: stops.filter(stop => stop.is_on_list_of(round)),
   }
 }
 
@@ -157,7 +162,7 @@ pub data RoundCount {
 
 pub data WeekCount {
   key week: Week,
-  date: Date,  // That of its first round that's offered or has a bouquet.
+  date: Date,  // That of its first round that matters.
   count: Int,
   is_closed: Bool,
   rounds: List<RoundCount>,  // All of them, in order of day.
@@ -257,6 +262,10 @@ spec fn has_one_more_each(
   }
 }
 
+fn Tally.count(self, week: Week, round: RoundId) -> Int {
+  (@scheduled.get((week, round)) else 0) + (@delivered.get((week, round)) else 0)
+}
+
 fn Tally.round_count(
   self,
   week: Week,
@@ -264,13 +273,12 @@ fn Tally.round_count(
   closures: Closures,
   almanac: Almanac,
 ) -> RoundCount {
-  delivered = @delivered.get((week, round)) else 0
   RoundCount {
     week,
     round,
     date: almanac.of_round(round).delivery_date(week),
-    count: delivered + (@scheduled.get((week, round)) else 0),
-    delivered,
+    count: @count(week, round),
+    delivered: @delivered.get((week, round)) else 0,
     is_closed: closures.has(week, round),
     is_past: not almanac.is_ahead(week, round),
   }
@@ -286,11 +294,12 @@ fn Tally.week_count(
   claim result.count == result.rounds.sum(it => it.count)
   claim result.rounds.map(it => it.round) == almanac.rounds_by_day(week)
 
-  rounds = almanac.rounds_by_day(week).map(round => @round_count(week, round, closures, almanac))
-  first = rounds.first_where(it => shop.rounds[it.round].is_offered or it.count > 0) else rounds[0]
+  by_day = almanac.rounds_by_day(week)
+  rounds = by_day.map(round => @round_count(week, round, closures, almanac))
+  counted = rounds_that_matter(by_day, shop, round => @count(week, round) > 0)
   WeekCount {
     week,
-    date: first.date,
+    date: almanac.of_round(counted.first() else by_day[0]).delivery_date(week),
     count: rounds.sum(it => it.count),
     is_closed: rounds.all(it => it.is_closed),
     rounds,
