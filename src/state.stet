@@ -1,5 +1,7 @@
-// What the server saves, and the rules that it follows. Rows are held in memory, and each change is
-// synced to a log on disk before the reply is sent.
+// What the server saves. Rows are held in memory, and each change is synced to a log on disk before
+// the reply is sent.
+part rule_list
+
 import email { Email }
 import json { Json }
 import time
@@ -181,7 +183,7 @@ pub State is store.Tables
 
 pub fn State.settings(self) -> Shop { @shop else Shop {} }
 
-fn State.has_a_time_zone(self) -> Bool { tzdata.load(@settings().time_zone) is not none }
+pub fn State.has_a_time_zone(self) -> Bool { tzdata.load(@settings().time_zone) is not none }
 
 pub fn State.all_closures(self) -> Closures {
   claim every week: Week { identical(result.by_week.get(week), @closures.row(week)) }
@@ -219,150 +221,4 @@ pub const store_options: saved_state.Options = saved_state.Options {
     // the rest, so say that in your README.
     top_role: Role.admin.rank(),
   },
-}
-
-pub State is saved_state.Stored {
-  keeps_members = true
-  keeps_jobs = true
-  staff_role = Role.florist.rank()  // The lowest rank for an export that takes `Staff`.
-
-  // This runs after every change, whichever mutation, job or sign-up made it. If a rule is broken,
-  // nothing is saved. state.tests breaks each one on purpose.
-  fn rules(before: State, after: State, edit tx: saved_state.Tx) {
-    // A new table won't compile until it's listed here. Give it a rule, or write `name: _`.
-    State { shop, former_days, closures, names, subscriptions, unmailed, reinvited: _ } = after
-    is_florist = tx.role >= Role.florist.rank()
-
-    only_own_name = names.all_changes(before.names, (member_id, _, _) => member_id == tx.user_id)
-    tx.guard_rule("only a florist can set someone else's name", is_florist or only_own_name)
-
-    only_own_list =
-      unmailed.all_changes(before.unmailed, (id, _, _) => is_florist and id == tx.user_id)
-    tx.guard_rule("only a florist can change their list of those who weren't mailed", only_own_list)
-
-    kept_settings = tx.keeps_rule(
-      "only a florist can change the shop's settings",
-      is_florist or (shop == before.shop and former_days == before.former_days),
-    )
-    proved require kept_settings
-
-    has_its_rounds = shop == before.shop
-      or (after.settings().rounds.size >= before.settings().rounds.size
-        and after.settings().has_a_day_for_each_round())
-
-    kept_rounds = tx.keeps_rule("no round is deleted, and no two share a day", has_its_rounds)
-    proved require kept_rounds
-
-    (almanac, old_closures) = (before.almanac(tx.now), before.all_closures())
-    closed_in_time = closures.all_changes(before.closures, (week, old_row, new_row) => {
-      is_florist and rules.spares_past_rounds(week, old_row, new_row, almanac)
-    })
-
-    kept_closures = tx.keeps_rule(
-      "only a florist can close or reopen a round, and only up to its delivery day",
-      closed_in_time,
-    )
-    proved require kept_closures
-
-    only_own = subscriptions.all_changes(before.subscriptions, (_, old_row, new_row) => {
-      tx.user_id != no_account and old_row?.owner == tx.user_id and new_row?.owner == tx.user_id
-    })
-
-    kept_only_own = tx.keeps_rule(
-      "a customer can edit only their own subscription, and can't add or remove one",
-      is_florist or only_own,
-    )
-    proved require kept_only_own
-
-    are_in_time = subscriptions.all_changes(before.subscriptions, (_, old_row, new_row) => {
-      rules.keeps_earlier_rounds(old_row, new_row, almanac)
-    })
-
-    kept_lists = tx.keeps_rule(
-      "a run is on one of the shop's rounds, and a week that's past or marked keeps its round",
-      are_in_time,
-    )
-    proved require kept_lists
-
-    only_open_pauses = is_florist
-      or subscriptions.all_changes(before.subscriptions, (_, old_row, new_row) => {
-        rules.is_open_to_customer(old_row, new_row, before.settings(), almanac)
-      })
-
-    kept_cutoff = tx.keeps_rule(
-      "a customer can change only their delivery details, and pauses or rounds before their cutoff",
-      only_open_pauses,
-    )
-    proved require kept_cutoff
-
-    has_few_trips = subscriptions.all_changes(before.subscriptions, (_, old_row, new_row) => {
-      rules.adds_trips_within_limit(old_row, new_row, almanac)
-    })
-
-    kept_few_trips = tx.keeps_rule(
-      "a run that gains a trip has at most 20 that aren't over, and none that's long over",
-      has_few_trips,
-    )
-    proved require kept_few_trips
-
-    keeps_history = subscriptions.all_changes(before.subscriptions, (_, old_row, new_row) => {
-      new_row is not none or not rules.has_had_a_delivery(old_row)
-    })
-
-    kept_history =
-      tx.keeps_rule("a subscription that has had a delivery isn't deleted", keeps_history)
-    proved require kept_history
-
-    were_due = subscriptions.all_changes(before.subscriptions, (_, old_row, new_row) => {
-      rules.marks_only_what_was_due(old_row, new_row, old_closures, almanac.this_week())
-    })
-
-    kept_marks =
-      tx.keeps_rule("only a scheduled bouquet is marked, and not before its week", were_due)
-    proved require kept_marks
-
-    were_empty = subscriptions.all_changes(before.subscriptions, (_, old_row, new_row) => {
-      rules.sets_aside_only_empty_weeks(old_row, new_row, old_closures, almanac)
-    })
-
-    kept_turns = tx.keeps_rule(
-      "a run only sets aside a free week that had no bouquet and is past its cutoff",
-      were_empty,
-    )
-    proved require kept_turns
-
-    are_ahead = subscriptions.all_changes(before.subscriptions, (_, old_row, new_row) => {
-      // If this change moves the delivery day, the new one is what counts.
-      rules.adds_no_past_date(old_row, new_row, old_closures, after.almanac(tx.now))
-    })
-
-    kept_past = tx.keeps_rule("no bouquet lands on a day that has passed", are_ahead)
-    proved require kept_past
-
-    spares_past = subscriptions.all_changes(before.subscriptions, (_, old_row, new_row) => {
-      rules.refunds_only_whats_to_come(old_row, new_row, old_closures, almanac)
-    })
-
-    kept_what_happened =
-      tx.keeps_rule("a refund takes no mark, and no bouquet whose day has passed", spares_past)
-    proved require kept_what_happened
-
-    // New settings date every run afresh, so this looks at those that haven't changed too.
-    has_new_calendar = shop != before.shop and after.has_a_time_zone()
-    none_cross = not has_new_calendar
-      or rules.has_the_same_past(before, old_closures, almanac, after.almanac(tx.now))
-
-    kept_days = tx.keeps_rule("new settings move no bouquet into or out of the past", none_cross)
-    proved require kept_days
-
-    has_new_days = has_new_calendar or not closures.all_changes(before.closures, (_, _, _) => false)
-    are_home = not has_new_days or rules.find_run_sent_into_a_trip(before, after, tx.now) is none
-    kept_trips = tx.keeps_rule("new settings or closures put no bouquet inside a trip", are_home)
-    proved require kept_trips
-  }
-
-  fn invariants(before: State, after: State, edit checks: saved_state.Checks) {
-    has_zone = after.shop == before.shop or after.has_a_time_zone()
-    checks.guard_rule("the shop's time zone exists", has_zone)
-  }
 }

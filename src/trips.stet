@@ -15,7 +15,8 @@ import ./run { Run }
 import ./run_proofs { dates_stay, earlier_weeks_are_spared }
 import ./state { Closures, State }
 
-pub const max_trips = 20  // Those that are over don't count.
+// Those that are over don't count. `rules.are_within_limit` has its own copy of both these limits.
+const max_trips = 20
 
 // A new time zone can turn the shop's clock back, so a trip isn't forgotten as soon as it's over.
 const days_kept = 7
@@ -69,12 +70,12 @@ pub fn Trips.enter(edit self, trip: Trip, today: Date) {
   @entered[trip] = @resumed.values().max() else 0
   prove (old @entered).has(trip) or @entered.keys() == kept + [trip]
   prove (old @entered).has(trip)
-    or @not_over(today).size <= 20
+    or @not_over(today).size <= max_trips
     or not (old self).has_room_for(trip, today)
 }
 
 // The trip is there, with none of its weeks resumed. The others are as they were, unless they ended
-// over a week ago.
+// over a week ago. The 7 isn't `days_kept`, so that a slip in that constant fails the proof.
 pub spec fn Trips.has_gained(self, trip: Trip, old_trips: Trips, today: Date) -> Bool {
   @entered.has(trip)
     and (every week: Week { not @is_resumed(week, trip) })
