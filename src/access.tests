@@ -3,23 +3,23 @@ import json
 import server/access_test { Customer }
 import server/scenarios { TestClient, anonymous }
 import server/two_worlds
-import ./account { joined, signed_in }
 import ./amendments
-import ./calendar { date, week, weeks }
 import ./closures
 import ./customers
-import ./day_changes { DayChoice, change_day }
-import ./deliveries { marking }
+import ./day_changes { DayChoice }
+import ./deliveries
+import ./helpers {
+  change_day, customer_named, date, fridays, in_march, invited, joined, marking, offices, sell,
+  selling, set_rounds, signed_in, switch_to, tuesdays, week, weeks,
+}
 import ./main { play }
 import ./pauses
-import ./people { invited }
+import ./people
 import ./roster
-import ./rounds { fridays, offices, set_rounds, tuesdays }
-import ./sales { customer_named, sell, selling }
 import ./state { Round }
 import ./subscriptions { Balance, Timing }
-import ./switches { SwitchPlan, switch_to }
-import ./trips { in_march }
+import ./switches { SwitchPlan }
+import ./trips
 
 // This fails if a user can see or change what's another's, or use what's only for staff. It finds
 // each export by itself. What's meant for everyone is listed here.

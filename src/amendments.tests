@@ -1,13 +1,11 @@
 import test_tabs { css }
 import server/scenarios { wait }
-import ./account { joined, signed_in }
-import ./calendar { week, weeks }
 import ./closures
-import ./deliveries { marking }
+import ./helpers { dates, joined, marking, seen, sell, signed_in, week, weeks }
 import ./main { play }
 import ./pauses
-import ./sales { seen, sell }
-import ./subscriptions { dates }
+import ./sales
+import ./subscriptions
 
 with scenarios
 

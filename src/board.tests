@@ -1,29 +1,15 @@
 import test_tabs { BrowserTab, css }
-import server/scenarios { TestClient, wait }
-import ./account { joined, signed_in }
-import ./calendar { date, week, weeks }
-import ./closures
-import ./deliveries { marking }
+import server/scenarios { wait }
+import ./deliveries
+import ./helpers {
+  busy_shop, date, figures, fridays, joined, lists, marking, offices, offices_on, sell, set_rounds,
+  signed_in, tiles, tuesdays, two_rounds, week, weeks,
+}
 import ./main { play }
 import ./pauses
-import ./rounds { fridays, offices, offices_on, set_rounds, tuesdays, two_rounds }
-import ./sales { sell }
 import ./state { Round }
-import ./subscriptions { figures, tiles }
 
 with scenarios
-
-// Week:  0  1  2  3  4  5  6
-// Ann    x  x  -  x  x
-// Bo     x     -     x     x
-// Cy     p  x  -  x            The shop is closed in week 2, and Cy has paused week 0.
-pub fn busy_shop() -> TestClient {
-  florist = signed_in("admin")
-  (_, _, cy) = (sell("bo", 3, :every_other_week), sell("ann", 4), sell("cy", 2))
-  florist.send(Server.pauses.pause(cy, weeks(0, 0)))
-  florist.send(Server.closures.close(weeks(2, 2), "Vacation"))
-  florist
-}
 
 test "each week's count includes what's delivered, and what's left unmarked is remembered" {
   play(() => {
@@ -115,12 +101,6 @@ test "a new shop has nothing to make, and is asked to set itself up" with test_t
 }
 
 // ## Several rounds
-
-// Reads each round that's shown as "2027-03-02: bo".
-pub fn lists(florist: TestClient, day: Str? = none) -> List<Text> {
-  rounds = florist.send(Server.board.week_of(day.map(it => date(it)))).rounds
-  rounds.map(list => "{list.date}: {list.stops.map(it => copy it.name).join(" ")}")
-}
 
 fn days_later(days: Int, tab: BrowserTab) -> BrowserTab {
   tab.close()

@@ -1,17 +1,5 @@
+import ./helpers { calendar_on, date, week, weeks }
 import ./rota { FormerRound }
-
-pub fn date(text: Str) -> Date { Date.parse(text) else panic("not a date") }
-
-// Counts from the week in which every scene starts, so `week(0)` delivers on Friday, March 5, 2027.
-pub fn week(number: Int) -> Week { 2982 + number }
-
-pub fn weeks(first: Int, last: Int) -> Span { Span { first: week(first), last: week(last) } }
-
-pub fn calendar_on(day: Str, hour: time.Hour = 9, timetable: Timetable = Timetable {}) -> Calendar {
-  Almanac { timetables: [timetable], former_days: [], day: date(day).day_number(), hour }.of_round(
-    0
-  )
-}
 
 test "a week's flowers go out on Friday, and its cutoff is on Tuesday" {
   monday = calendar_on("2027-03-01")

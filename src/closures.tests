@@ -1,14 +1,13 @@
 import test_tabs { css }
 import server/scenarios { TestClient, checkpoint, wait }
-import ./account { joined, signed_in }
-import ./board { busy_shop, lists }
-import ./calendar { date, weeks }
+import ./board
+import ./helpers {
+  busy_shop, date, dates, enter, fridays, in_march, joined, lists, mailed, offices, offices_on,
+  sell, set_rounds, signed_in, tuesdays, two_rounds, weeks,
+}
 import ./main { play }
-import ./rounds { fridays, mailed, offices, offices_on, set_rounds, tuesdays, two_rounds }
-import ./sales { sell }
 import ./state { Round }
-import ./subscriptions { dates }
-import ./trips { enter, in_march }
+import ./subscriptions
 
 with scenarios
 

@@ -1,13 +1,12 @@
 import random
 import test_tabs { BrowserTab, css }
 import server/scenarios { checkpoint, wait }
-import ./account { joined, mailed_code, signed_in }
-import ./main { play, restart_with_mail }
-import ./notices { mails_to }
-import ./people { id_of, invited }
-import ./reset { opens_account }
+import ./helpers {
+  id_of, invited, joined, mailed_code, mails_to, opens_account, restart_with_mail, sell, signed_in,
+}
+import ./main { play }
+import ./people
 import ./roster
-import ./sales { sell }
 import ./subscriptions
 
 with scenarios

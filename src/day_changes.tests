@@ -4,22 +4,22 @@ import tasks
 import test_tabs { BrowserTab, css }
 import zone
 import server/scenarios { TestClient, checkpoint, kill, start, wait }
-import ./account { joined, signed_in }
-import ./board { lists }
-import ./calendar { Timetable, Weekday, date, week, weeks }
+import ./board
+import ./calendar { Timetable, Weekday }
 import ./closures
-import ./deliveries { Mark, marking }
-import ./diary { date_of }
-import ./main { play, restart_with_mail }
-import ./notices { mails_to }
+import ./deliveries { Mark }
+import ./helpers {
+  change_day, date, date_of, dates, enter, fridays, in_march, joined, lists, mailed, mails_to,
+  marking, offices, offices_on, restart_with_mail, round_on, seen, sell, set_rounds, signed_in,
+  sunday_then_monday, switch_to, tiles, tuesdays, two_rounds, week, weeks,
+}
+import ./main { play }
 import ./pauses
 import ./roster
-import ./rounds { fridays, mailed, offices, offices_on, set_rounds, tuesdays, two_rounds }
-import ./sales { seen, sell }
+import ./sales
 import ./state { Round }
-import ./subscriptions { dates, tiles }
-import ./switches { sunday_then_monday, switch_to }
-import ./trips { enter, in_march }
+import ./subscriptions
+import ./trips
 
 with scenarios
 
@@ -28,13 +28,6 @@ const thursdays: RoundId = 2
 const unoffered_thursdays = Round {
   timetable: Timetable { delivery_day: :thursday, cutoff_day: :monday, cutoff_hour: 12 },
   is_offered: false,
-}
-
-// Chooses one of the days that are listed.
-pub fn change_day(client: TestClient, id: Str, number: Int, round: RoundId) {
-  listed = client.send(Server.day_changes.other_days(id, week(number))).choices
-  choice = listed.first_where(it => it.round == round) else panic("that day isn't listed")
-  client.send(Server.day_changes.change(Seen.of(choice)))
 }
 
 // Asks for this day of March, whether or not it's listed.
@@ -335,7 +328,7 @@ test "each day that someone may know of is either offered or given a reason that
     (hidden, closed) = (days.filter(_ => rng.below(4) == 0), days.filter(_ => rng.below(4) == 0))
     (leaves, today, is_florist) = (8 + rng.below(6), 6 + rng.below(7), seed % 2 == 0)
     returns = min(leaves + rng.below(3), 13)
-    sundays = Round { timetable: Timetable { delivery_day: :sunday, cutoff_day: :sunday } }
+    sundays = round_on(:sunday, cutoff_day: :sunday)
     set_rounds(
       [sundays] + days.map(day => Round {
         timetable: Timetable {

@@ -1,12 +1,10 @@
 import calls { ExportCall, Seen }
 import server/scenarios { wait }
-import ./account { joined, signed_in }
 import ./amendments
-import ./calendar { date, week, weeks }
 import ./closures
+import ./helpers { date, joined, sell, signed_in, week, weeks }
 import ./main { play }
 import ./pauses
-import ./sales { sell }
 import ./subscriptions { Timing }
 import ./trips
 

@@ -1,27 +1,17 @@
-import calls { Edit, ExportCall, Seen }
+import calls { Seen }
 import test_tabs { css }
 import server/scenarios { wait }
-import ./account { joined, signed_in }
 import ./amendments
-import ./calendar { Timetable, date, week, weeks }
 import ./closures
+import ./helpers {
+  date, dates, joined, marking, move_to, seen, sell, signed_in, tiles, week, weeks,
+}
 import ./main { play }
 import ./pauses
-import ./sales { seen, sell }
-import ./shop
-import ./state { Round, Shop }
-import ./subscriptions { dates, tiles }
+import ./sales
+import ./subscriptions
 
 with scenarios
-
-pub fn marking(
-  id: Str,
-  number: Int,
-  outcome: Mark = :delivered,
-  round: RoundId = 0,
-) -> ExportCall<()> {
-  Server.deliveries.mark([id], week(number), round, outcome)
-}
 
 test "a bouquet counts once, however often it's marked, and the mark can be taken back" {
   play(() => {
@@ -105,8 +95,7 @@ test "a delivery keeps its date if its week is then closed, or the delivery day 
     (florist, id) = (signed_in("admin"), sell("ann", 2))
     florist.send(marking(id, 0))
     florist.send(Server.closures.close(weeks(0, 0), "The van broke down"))
-    saturdays = Shop { rounds: [Round { timetable: Timetable { delivery_day: :saturday } }] }
-    _ = florist.send(Server.shop.update(Edit.of(Shop {}, saturdays)))
+    move_to(:saturday)
     slots = florist.send(Server.subscriptions.one(id)).slots
     expect slots.map(it => "{it.date} {it.status.name}")
       == ["2027-03-05 delivered", "2027-03-13 scheduled"]

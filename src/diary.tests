@@ -2,7 +2,8 @@
 // written down, and is crossed out and written in again when it moves. It calls none of the
 // server's code. Weeks and days are counted from Monday, March 1, 2027.
 import time { Date }
-import ./calendar { Timetable, Weekday, date }
+import ./calendar { Timetable, Weekday }
+import ./helpers { date, date_of }
 
 pub table Place | zone: Str {
   greenwich     | "UTC"
@@ -58,8 +59,6 @@ pub data Diary {
 
 // A season stays within these weeks.
 pub const all_weeks: List<Int> = List.filled_by(100, i => i)
-
-pub fn date_of(day: Int) -> Date { date("2027-03-01").plus_days(day) else panic("it's near") }
 
 // By the shop's clock.
 pub fn Diary.minute(self) -> Int {

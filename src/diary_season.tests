@@ -1,29 +1,28 @@
 // Drawn seasons with several subscriptions, in which the time zone and the rounds keep changing.
 // The server has to accept just the steps that the diary does, and then show just what it has.
-import calls { Edit, Seen }
+import calls { Seen }
 import random { Rng }
 import time { Date }
 import zone { LocalTime }
 import server/scenarios { Checkpoint, TestClient, checkpoint, wait }
-import ./account { joined, signed_in }
 import ./amendments
 import ./board
-import ./calendar { Timetable, Weekday, week, weeks }
+import ./calendar { Timetable, Weekday }
 import ./closures
 import ./day_changes { DayChoice }
 import ./deliveries { Mark }
-import ./diary { Diary, Place, all_weeks, date_of }
+import ./diary { Diary, Place, all_weeks }
+import ./helpers {
+  date_of, joined, mails_to, saving_settings, sell, signed_in, switch_to, week, weeks,
+}
 import ./main { play }
-import ./notices { mails_to }
 import ./pauses
 import ./roster { Standing }
 import ./rota { RoundId }
 import ./run { Rhythm }
-import ./sales { sell }
-import ./shop
+import ./sales
 import ./state { Round, Shop }
 import ./subscriptions { Details }
-import ./switches { switch_to }
 import ./timeline { Slot, Status }
 import ./trips { Trip }
 
@@ -469,11 +468,11 @@ fn expect_notices(since: Checkpoint, before: Diary, diary: Diary) {
 
 // ## The season
 
-fn save_settings(florist: TestClient, diary: Diary) {
+fn copy_settings(florist: TestClient, diary: Diary) {
   rounds = diary.rounds()
     .map(it => Round { timetable: diary.timetables[it], is_offered: not diary.not_offered.has(it) })
   wanted = Shop { time_zone: diary.place.zone, rounds }
-  _ = florist.send(Server.shop.update(Edit.of(florist.send(Server.shop.settings()), wanted)))
+  _ = florist.send(saving_settings(florist, shop => { shop = wanted }))
 }
 
 fn try_new_settings(edit rng: Rng, florist: TestClient, edit diary: Diary) {
@@ -487,10 +486,10 @@ fn try_new_settings(edit rng: Rng, florist: TestClient, edit diary: Diary) {
 
   written.not_offered = Set.of(diary.rounds().filter(_ => rng.below(4) == 0))
   if written.change_settings(pick(edit rng, Place.all), timetables) {
-    save_settings(florist, written)
+    copy_settings(florist, written)
     diary = written
   } else {
-    expect save_settings(florist, written) fails e and e.kind is :invalid
+    expect copy_settings(florist, written) fails e and e.kind is :invalid
   }
 }
 
@@ -507,7 +506,7 @@ fn open_shop(edit rng: Rng) -> Diary {
     }),
   }
 
-  save_settings(signed_in("admin"), diary)
+  copy_settings(signed_in("admin"), diary)
   for owner in owners {
     (bouquets, rhythm) = (1 + rng.below(5), pick(edit rng, Rhythm.all))
     round = pick(edit rng, diary.rounds())

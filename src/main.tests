@@ -1,6 +1,6 @@
 // Scenes run the real main on a simulated network, disk and clock.
 import server/scenarios
-import ./account { joined }  // so that stet eval has it
+import ./helpers { joined }  // so that stet eval has it
 
 // Starts the server and runs a scene. Put any settings that the server needs here, as in "LIMIT=5".
 pub fn play(scene: fn()) {
@@ -13,8 +13,4 @@ pub fn play(scene: fn()) {
   ]
 
   scenarios.run(main, settings: settings, scene)
-}
-
-pub fn restart_with_mail(is_set_up: Bool) {
-  scenarios.start([if is_set_up { "MAIL_FROM=app@example.com" } else { "MAIL_FROM=" }])
 }

@@ -1,25 +1,19 @@
 import calls { Edit, Seen }
 import tasks
 import test_tabs
-import server/scenarios { Checkpoint, checkpoint, kill, set_peer, start, wait }
-import ./account { joined, signed_in }
+import server/scenarios { checkpoint, kill, set_peer, start, wait }
 import ./amendments
-import ./calendar { Timetable, week, weeks }
 import ./closures
-import ./deliveries { marking }
-import ./main { play, restart_with_mail }
-import ./sales { Plan, customer_named, seen, sell }
-import ./shop { set_timetable }
+import ./helpers {
+  customer_named, dates, enter, in_march, joined, mails_to, marking, restart_with_mail, round_on,
+  seen, sell, set_rounds, signed_in, week, weeks,
+}
+import ./main { play }
+import ./sales { Plan }
 import ./state { Customer, Delivery, Shop }
-import ./subscriptions { dates }
-import ./trips { enter, in_march }
+import ./subscriptions
 
 with scenarios
-
-pub fn mails_to(name: Str, since: Checkpoint) -> List<Text> {
-  wait(2s)
-  since.outgoing_calls("MAIL {name}@example.com").map(it => copy it.body)
-}
 
 // Ann, Bo and Cy each have four weekly bouquets, and Cy has no email address. Returns Ann's and
 // Bo's.
@@ -98,7 +92,7 @@ test "a customer is mailed when a later cutoff brings their renewal forward" {
     wait(9 * 24h)
     florist.send(Server.sales.renew(seen(florist, id), 2, ""))
     since = checkpoint()
-    set_timetable(Timetable { cutoff_day: :thursday })
+    set_rounds([round_on(:friday, cutoff_day: :thursday)])
     expect mails_to("ann", since) is [mail] and mail.contains("Street on Friday, March 12")
   })
 }

@@ -1,14 +1,8 @@
-import calls { Edit }
 import test_tabs { css }
 import server/scenarios { anonymous, wait }
-import ./account { joined, signed_in }
-import ./calendar { weeks }
 import ./closures
+import ./helpers { dates, figures, joined, save_settings, sell, signed_in, tiles, weeks }
 import ./main { play }
-import ./sales { sell }
-import ./shop
-import ./state { Shop }
-import ./subscriptions { dates, figures, tiles }
 
 with scenarios
 
@@ -30,7 +24,7 @@ test "a pause that overlaps a closure costs nothing, and holds when the shop reo
 test "after the cutoff, by the shop's clock, only a florist can pause or resume the week" {
   play(() => {
     (ann, florist, id) = (joined("ann"), signed_in("admin"), sell("ann", 2))
-    _ = florist.send(Server.shop.update(Edit.of(Shop {}, Shop { time_zone: "America/New_York" })))
+    save_settings(shop => { shop.time_zone = "America/New_York" })
     (pausing, resuming) =
       (Server.pauses.pause(id, weeks(0, 1)), Server.pauses.resume(id, weeks(0, 1)))
 

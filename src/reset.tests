@@ -1,13 +1,14 @@
 import tasks
 import test_tabs { open_tab }
 import server/scenarios { Reply, anonymous, checkpoint, kill, set_peer, start, wait }
-import ./account { joined, mailed_code, post_join, sign_in_by_form, signed_in }
+import ./account
+import ./helpers {
+  id_of, joined, mailed_code, mails_to, opens_account, post_join, sell, sign_in_by_form, signed_in,
+  tiles,
+}
 import ./main { play }
-import ./notices { mails_to }
-import ./people { id_of }
+import ./people
 import ./roles { Role }
-import ./sales { sell }
-import ./subscriptions { tiles }
 
 test "a mailed link replaces a forgotten password, and works once" with scenarios, test_tabs {
   play(() => {
@@ -77,10 +78,6 @@ test "a florist's expired invitation and a disabled account get no link, and the
       expect mails_to(name, since).is_empty()
     }
   })
-}
-
-pub fn opens_account(code: Str) -> Bool {
-  anonymous().post_call(Server.reset.set_password(code, "a-password")).status() < 300
 }
 
 test "whatever became of an invitation, a customer can get in, and staff only for a week"

@@ -1,14 +1,8 @@
-import calls { Edit }
 import test_tabs { css }
 import server/scenarios { wait }
-import ./account { joined, signed_in }
-import ./calendar { weeks }
-import ./deliveries { marking }
+import ./helpers { joined, marking, save_settings, sell, signed_in, weeks }
 import ./main { play }
 import ./pauses
-import ./sales { sell }
-import ./shop
-import ./state { Shop }
 
 with scenarios
 
@@ -79,7 +73,7 @@ test "a run is running out even if the florist is behind with marking it" with t
 test "the florist chooses how early to be warned" {
   play(() => {
     (florist, _, _) = (signed_in("admin"), sell("ann", 5), sell("bo", 6))
-    _ = florist.send(Server.shop.update(Edit.of(Shop {}, Shop { running_out_at: 5 })))
+    save_settings(shop => { shop.running_out_at = 5 })
     expect florist.send(Server.roster.renewals()).running_out.map(it => it.balance.bought) == [5]
   })
 }

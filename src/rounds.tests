@@ -1,48 +1,16 @@
 // A shop with several rounds.
-import calls { Edit }
 import test_tabs { css }
-import server/scenarios { Checkpoint, checkpoint, wait }
-import ./account { joined, signed_in }
-import ./calendar { Timetable, Weekday }
+import server/scenarios { checkpoint, wait }
+import ./calendar { Weekday }
+import ./helpers {
+  dates, figures, mailed, offices, offices_on, round_on, sell, set_rounds, signed_in, tuesdays,
+  two_rounds,
+}
 import ./main { play }
-import ./notices { mails_to }
-import ./rota { RoundId }
-import ./sales { sell }
 import ./shop
-import ./state { Round, Shop }
-import ./subscriptions { dates, figures }
+import ./state { Round }
 
 with scenarios
-
-pub const fridays: RoundId = 0
-pub const tuesdays: RoundId = 1
-
-pub const offices = Round {
-  timetable: Timetable { delivery_day: :tuesday, cutoff_day: :saturday, cutoff_hour: 12 },
-}
-
-pub fn set_rounds(rounds: [Round]) {
-  florist = signed_in("admin")
-  saved = florist.send(Server.shop.settings())
-  _ = florist.send(Server.shop.update(Edit.of(saved, Shop { ..saved, rounds })))
-}
-
-pub fn offices_on(delivery_day: Weekday, is_offered: Bool = true) -> Round {
-  Round { timetable: Timetable { ..offices.timetable, delivery_day }, is_offered }
-}
-
-// Ann and Cy have four bouquets on Fridays, and Bo has four on Tuesdays. Returns Ann's, Bo's and
-// Cy's subscriptions.
-pub fn two_rounds() -> (Text, Text, Text) {
-  _ = (joined("ann"), joined("bo"), joined("cy"))
-  set_rounds([Round {}, offices])
-  (sell("ann", 4), sell("bo", 4, round: tuesdays), sell("cy", 4))
-}
-
-// Who of the three has been mailed, with a name for each mail.
-pub fn mailed(since: Checkpoint) -> List<Text> {
-  ["ann", "bo", "cy"].flat_map(name => mails_to(name, since).map(_ => Text(name)))
-}
 
 test "a round moves to a day that's free, and only its customers' dates change" {
   play(() => {
@@ -63,7 +31,7 @@ test "each round keeps its own past, and is only held up by its own unmarked bou
     wait(2 * 24h)  // It's Wednesday, March 3.
     expect set_rounds([Round {}, offices_on(:thursday)]) fails e
       and e.message.contains("make the bouquets for March 2 due again")
-    set_rounds([Round { timetable: Timetable { delivery_day: :saturday } }, offices_on(:monday)])
+    set_rounds([round_on(:saturday), offices_on(:monday)])
     wait(7 * 24h)
     expect dates(florist, his) == ["March 2", "March 8", "March 15", "March 22"]
     expect dates(florist, hers) == ["March 6", "March 13", "March 20", "March 27"]

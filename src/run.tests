@@ -1,15 +1,4 @@
-import ./calendar { date, week }
-
-pub fn run_of(bought: Size, rhythm: Rhythm = :weekly) -> Run {
-  Run { bought, rhythm, first_week: week(0) }
-}
-
-pub fn week_set(numbers: [Int]) -> Set<Week> { Set.of(numbers.map(week)) }
-
-// The schedule, counted as `week` counts.
-pub fn numbers(run: Run, closed: [Int] = []) -> List<Int> {
-  run.schedule(week_set(closed)).map(scheduled => scheduled - week(0))
-}
+import ./helpers { date, numbers, run_of, week, week_set }
 
 test "a run comes weekly, or every other week" {
   expect numbers(run_of(3)) == [0, 1, 2]

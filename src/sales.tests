@@ -1,43 +1,15 @@
-import calls { ExportCall }
-import email { Email }
 import tasks
 import test_tabs { css }
-import server/scenarios { TestClient, anonymous, checkpoint, wait }
-import ./account { joined, mailed_code, signed_in }
-import ./calendar { week, weeks }
+import server/scenarios { anonymous, checkpoint, wait }
 import ./closures
-import ./deliveries { marking }
+import ./helpers {
+  dates, figures, joined, mailed_code, marking, seen, sell, selling, signed_in, tiles, weeks,
+}
 import ./main { play }
 import ./reset
-import ./subscriptions { dates, figures, tiles }
+import ./subscriptions
 
 with scenarios
-
-pub fn customer_named(name: Str) -> Customer {
-  Customer { name, email: Email.read("{name}@example.com") }
-}
-
-pub fn selling(
-  name: Str,
-  bouquets: Quantity,
-  rhythm: Rhythm = :weekly,
-  from: Int = 0,
-  round: RoundId = 0,
-) -> ExportCall<Text> {
-  plan = Plan { bouquets, rhythm, first_week: week(from), round }
-  Server.sales.start(customer_named(name), Delivery { address: "1 {name} Street" }, plan, "Cash")
-}
-
-// Has the admin record a sale, and returns its id.
-pub fn sell(
-  name: Str,
-  bouquets: Quantity,
-  rhythm: Rhythm = :weekly,
-  from: Int = 0,
-  round: RoundId = 0,
-) -> Text {
-  signed_in("admin").send(selling(name, bouquets, rhythm, from, round))
-}
 
 test "a sale goes to the account that has the address, whatever its capitals" {
   play(() => {
@@ -63,10 +35,6 @@ test "a run can't start in the past, and a customer can't record one" {
     expect sell("ann", 3, from: -1) fails e and e.message == "February 26 has already passed."
     expect joined("ann").send(selling("ann", 12)) fails e and e.kind is :forbidden
   })
-}
-
-pub fn seen(florist: TestClient, id: Str) -> Seen<Balance> {
-  Seen.of(florist.send(Server.subscriptions.one(id)).balance)
 }
 
 test "a renewal follows on from the run, or from the next open week if that has ended" {

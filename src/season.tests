@@ -4,17 +4,17 @@ import calls { ExportCall, Seen }
 import random
 import tasks
 import server/scenarios { TestClient, kill, start, wait }
-import ./account { joined, signed_in }
 import ./amendments
 import ./board
-import ./calendar { Week, week, weeks }
+import ./calendar { Week }
 import ./closures
-import ./deliveries { Mark, marking }
+import ./deliveries { Mark }
+import ./helpers { dates, joined, marking, seen, sell, signed_in, week, weeks }
 import ./main { play }
 import ./pauses
 import ./run { Rhythm }
-import ./sales { seen, sell }
-import ./subscriptions { Details, dates }
+import ./sales
+import ./subscriptions { Details }
 
 with scenarios
 

@@ -1,12 +1,13 @@
 import test_tabs { css }
 import server/scenarios { wait }
-import ./account { joined, signed_in }
-import ./calendar { Timetable, Weekday, week }
-import ./deliveries { marking }
+import ./calendar { Timetable, Weekday }
+import ./deliveries
+import ./helpers {
+  dates, joined, marking, move_to, round_on, saving_settings, seen, sell, set_rounds, signed_in,
+  tiles, week,
+}
 import ./main { play }
-import ./sales { seen, sell }
-import ./state { Round }
-import ./subscriptions { dates, tiles }
+import ./sales
 
 with scenarios
 
@@ -44,21 +45,10 @@ test "a customer can't move the cutoff" with test_tabs {
   play(() => {
     ann = joined("ann")
     expect not ann.open_tab("/").is_visible("Settings")
-    lax = Shop { rounds: [Round { timetable: Timetable { cutoff_day: :friday } }] }
-    expect ann.send(Server.shop.update(Edit.of(Shop {}, lax))) fails e and e.kind is :forbidden
+    lax = saving_settings(ann, shop => { shop.rounds[0].timetable.cutoff_day = :friday })
+    expect ann.send(lax) fails e and e.kind is :forbidden
   })
 }
-
-pub fn set_timetable(timetable: Timetable) {
-  florist = signed_in("admin")
-  saved = florist.send(Server.shop.settings())
-  _ = florist.send(Server.shop.update(Edit.of(saved, Shop {
-    ..saved,
-    rounds: [Round { timetable }],
-  })))
-}
-
-pub fn move_to(delivery_day: Weekday) { set_timetable(Timetable { delivery_day }) }
 
 test "a renewal that just missed the cutoff gets that week if new settings reopen it" {
   play(() => {
@@ -66,9 +56,9 @@ test "a renewal that just missed the cutoff gets that week if new settings reope
     florist.send(marking(id, 0))
     wait(9 * 24h)  // It's Wednesday, March 10, and this week's cutoff has passed.
     florist.send(Server.sales.renew(seen(florist, id), 2, ""))
-    set_timetable(Timetable { cutoff_day: :monday })
+    set_rounds([round_on(:friday, cutoff_day: :monday)])
     expect dates(florist, id) == ["March 19", "March 26"]
-    set_timetable(Timetable { cutoff_day: :thursday })
+    set_rounds([round_on(:friday, cutoff_day: :thursday)])
     expect dates(florist, id) == ["March 12", "March 19"]
   })
 }
@@ -79,7 +69,7 @@ test "a miss is made up in a week that new settings have reopened" {
     florist.send(marking(id, 0))
     wait(9 * 24h)
     florist.send(Server.deliveries.unmark(id, week(0), :delivered))
-    set_timetable(Timetable { cutoff_day: :thursday })
+    set_rounds([round_on(:friday, cutoff_day: :thursday)])
     florist.send(marking(id, 0, :missed))
     expect dates(florist, id) == ["March 12"]
   })
@@ -91,7 +81,7 @@ test "a later delivery day reopens a week whose old day had passed" {
     florist.send(marking(id, 0))
     wait(12 * 24h)  // It's Saturday, March 13.
     florist.send(Server.sales.renew(seen(florist, id), 1, ""))
-    set_timetable(Timetable { delivery_day: :sunday, cutoff_day: :saturday })
+    set_rounds([round_on(:sunday, cutoff_day: :saturday)])
     expect dates(florist, id) == ["March 14"]
   })
 }
@@ -99,16 +89,16 @@ test "a later delivery day reopens a week whose old day had passed" {
 test "an earlier delivery day waits if it would put this week's bouquets in the past" {
   play(() => {
     (florist, id) = (signed_in("admin"), sell("ann", 2))
-    tuesdays = Timetable { delivery_day: :tuesday, cutoff_day: :monday }
+    on_tuesdays = round_on(:tuesday, cutoff_day: :monday)
     wait(2 * 24h)  // It's Wednesday, March 3.
-    expect set_timetable(tuesdays) fails e
+    expect set_rounds([on_tuesdays]) fails e
       and e.message
         == "That would move the bouquets for March 5 to a day that has passed. Save it once they're marked delivered or missed."
     expect dates(florist, id) == ["March 5", "March 12"]
 
     wait(2 * 24h)
     florist.send(marking(id, 0))
-    set_timetable(tuesdays)
+    set_rounds([on_tuesdays])
     expect dates(florist, id) == ["March 9"]
   })
 }
@@ -116,15 +106,15 @@ test "an earlier delivery day waits if it would put this week's bouquets in the 
 test "a later delivery day waits if it would make yesterday's bouquets due again" {
   play(() => {
     (florist, id) = (signed_in("admin"), sell("ann", 2))
-    sundays = Timetable { delivery_day: :sunday, cutoff_day: :saturday }
+    on_sundays = round_on(:sunday, cutoff_day: :saturday)
     wait(5 * 24h)  // It's Saturday, March 6.
-    expect set_timetable(sundays) fails e
+    expect set_rounds([on_sundays]) fails e
       and e.message
         == "That would make the bouquets for March 5 due again. Save it once they're marked delivered or missed."
     expect dates(florist, id) == ["March 5", "March 12"]
 
     florist.send(marking(id, 0))
-    set_timetable(sundays)
+    set_rounds([on_sundays])
     expect dates(florist, id) == ["March 14"]
   })
 }

@@ -1,10 +1,9 @@
 // These tests break each rule in `State.rules` on purpose. The mutations never do, so nothing else
 // would notice if a rule were weakened or removed.
 import bytes
-import ./calendar { Weekday, date, week, weeks }
-import ./rounds { offices, offices_on }
-import ./run { week_set }
-import ./trips { Trip, Trips, in_march }
+import ./calendar { Weekday }
+import ./helpers { date, in_march, offices, offices_on, round_on, week, week_set, weeks }
+import ./trips { Trip, Trips }
 
 fn sample() -> Subscription {
   Subscription {
@@ -107,7 +106,7 @@ test "only a florist can change the settings, and only to a real time zone" {
 }
 
 test "no round is deleted, and no two share a day" {
-  (fridays, tuesdays) = (Round {}, Round { timetable: Timetable { delivery_day: :tuesday } })
+  (fridays, tuesdays) = (Round {}, round_on(:tuesday))
   both = Shop { rounds: [fridays, tuesdays] }
   expect may_change_settings(Shop {}, both, one_bouquet(1))
   expect not may_change_settings(both, Shop {}, one_bouquet(1))
@@ -172,7 +171,7 @@ test "a run that gains a trip has at most 20 that aren't over, and none that's l
 // The same for a new rota, in a shop whose round 1 is on Tuesdays. Round 2 is on Sundays, with a
 // cutoff that's still ahead, and round 3 isn't offered.
 fn may_set_rota(user_id: Str, old_run: Run, rota: Rota) -> Bool {
-  sundays = Round { timetable: Timetable { delivery_day: :sunday, cutoff_day: :saturday } }
+  sundays = round_on(:sunday, cutoff_day: :saturday)
   rounds: Rounds = [Round {}, offices, sundays, offices_on(:monday, is_offered: false)]
   var before = State { shop: Shop { rounds } }
   before.subscriptions.insert("1", row_with(old_run))

@@ -1,31 +1,10 @@
-import test_tabs { BrowserTab, css, open_tab }
-import server/scenarios { TestClient, anonymous, wait }
-import ./account { join_by_form, joined, signed_in }
-import ./calendar { weeks }
+import test_tabs { open_tab }
+import server/scenarios { anonymous, wait }
 import ./closures
-import ./deadlines
-import ./deliveries { marking }
+import ./helpers { figures, join_by_form, joined, marking, sell, signed_in, tiles, weeks }
 import ./main { play }
-import ./sales { sell }
 
 with scenarios
-
-// The days of the bouquets that haven't been delivered. Each reading also checks that none is lost.
-pub fn dates(client: TestClient, id: Str) -> List<Text> {
-  shown = client.send(Server.subscriptions.one(id))
-  to_come = shown.slots.filter(slot => slot.status is :scheduled | :unmarked)
-  delivered = shown.slots.count(slot => slot.status is :delivered)
-  expect delivered + to_come.size == shown.payments.sum(payment => payment.bouquets)
-  to_come.map(slot => deadlines.day_text(slot.date))
-}
-
-// Reads each tile as "Mar 5: Bouquet 1".
-pub fn tiles(tab: BrowserTab) -> List<Text> {
-  (days, captions) = (tab.texts(css(".slot h3")), tab.texts(css(".slot p")))
-  List.filled_by(days.size, i => "{days[i]}: {captions[i]}")
-}
-
-pub fn figures(tab: BrowserTab) -> List<Text> { tab.texts(css(".figures dd")) }
 
 test "a customer sees their dates, and sees them move when the shop closes" with test_tabs {
   play(() => {

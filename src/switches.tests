@@ -1,29 +1,22 @@
 import tasks
 import test_tabs { css }
-import server/scenarios { TestClient, checkpoint, wait }
-import ./account { joined, signed_in }
-import ./board { lists }
-import ./calendar { Timetable, date, week, weeks }
+import server/scenarios { checkpoint, wait }
+import ./board
 import ./closures
-import ./deliveries { Mark, marking }
-import ./main { play, restart_with_mail }
-import ./notices { mails_to }
+import ./deliveries { Mark }
+import ./helpers {
+  date, dates, enter, fridays, in_march, joined, lists, mailed, mails_to, marking, offices,
+  offices_on, restart_with_mail, seen, sell, set_rounds, signed_in, sunday_then_monday, switch_to,
+  tiles, tuesdays, two_rounds, week, weeks,
+}
+import ./main { play }
 import ./pauses
-import ./rounds { fridays, mailed, offices, offices_on, set_rounds, tuesdays, two_rounds }
-import ./sales { seen, sell }
+import ./sales
 import ./state { Round }
-import ./subscriptions { dates, tiles }
-import ./trips { enter, in_march }
+import ./subscriptions
+import ./trips
 
 with scenarios
-
-// This also checks that the dates are those that were shown.
-pub fn switch_to(client: TestClient, id: Str, round: RoundId) {
-  shown = client.send(Server.switches.plan(id, round))
-  client.send(Server.switches.switch_round(Seen.of(shown)))
-  slots = client.send(Server.subscriptions.one(id)).slots
-  expect slots.filter(it => it.status is :scheduled | :unmarked).map(it => it.date) == shown.dates
-}
 
 test "a customer's switch waits for the new round's first open week, and mails nobody" {
   play(() => {
@@ -169,18 +162,6 @@ test "a florist's switch gives a late renewal the week that's open on its new ro
     switch_to(florist, id, fridays)
     expect dates(florist, id) == ["March 12"]
   })
-}
-
-// Ann's only bouquet is on Sunday, March 7, whose own cutoff is the day before. After that she's on
-// Mondays, and the cutoff for March 8 is on Wednesday, March 3. Returns her subscription.
-pub fn sunday_then_monday() -> Text {
-  set_rounds([
-    Round { timetable: Timetable { delivery_day: :sunday, cutoff_day: :saturday } },
-    Round { timetable: Timetable { delivery_day: :monday, cutoff_day: :wednesday } },
-  ])
-  (ann, id) = (joined("ann"), sell("ann", 1))
-  switch_to(ann, id, 1)
-  id
 }
 
 test "a cutoff that's later than the next week's closes with that one" {

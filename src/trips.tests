@@ -1,37 +1,27 @@
 // Trips, and what becomes of them when the shop changes its delivery day.
-import calls { Edit, Seen }
+import calls { Seen }
 import random
 import tasks
 import test_tabs { css }
-import server/scenarios { TestClient, anonymous, checkpoint, wait }
-import ./account { joined, signed_in }
+import server/scenarios { anonymous, checkpoint, wait }
 import ./amendments
-import ./board { lists }
-import ./calendar { Timetable, Weekday, calendar_on, date, week, weeks }
+import ./calendar { Weekday }
 import ./closures
 import ./day_changes
 import ./deadlines
-import ./deliveries { marking }
-import ./diary { date_of }
+import ./deliveries
+import ./helpers {
+  calendar_on, date, date_of, dates, enter, figures, fridays, in_march, joined, lists, mailed,
+  marking, move_to, numbers, offices, round_on, run_of, save_settings, saving_settings, seen, sell,
+  set_rounds, signed_in, switch_to, two_rounds, week, weeks,
+}
 import ./main { play }
 import ./pauses
-import ./rounds { fridays, mailed, offices, set_rounds, two_rounds }
-import ./run { numbers, run_of }
-import ./sales { seen, sell }
-import ./shop { move_to, set_timetable }
-import ./state { Round, Shop }
-import ./subscriptions { dates, figures }
-import ./switches { switch_to }
+import ./sales
+import ./state { Shop }
+import ./subscriptions
 
 with scenarios
-
-pub fn in_march(from: Int, through: Int) -> Trip {
-  Trip { from: date_of(from - 1), through: date_of(through - 1) }
-}
-
-pub fn enter(client: TestClient, id: Str, trip: Trip) {
-  _ = client.send(Server.trips.add(id, trip))
-}
 
 // ## Entering a trip
 
@@ -223,8 +213,6 @@ test "a trip's week stays as it is if its new day has passed" {
   })
 }
 
-const on_saturdays = Round { timetable: Timetable { delivery_day: :saturday } }
-
 test "a trip takes over a marked week at Undo, which asks first" with test_tabs {
   (outcome, noun) = each((deliveries.Mark.delivered, "delivery"), (deliveries.Mark.missed, "miss"))
   play(() => {
@@ -232,7 +220,7 @@ test "a trip takes over a marked week at Undo, which asks first" with test_tabs 
     wait(4 * 24h)
     florist.send(marking(id, 0, outcome))
     enter(ann, id, in_march(6, 7))
-    set_rounds([on_saturdays, offices])
+    set_rounds([round_on(:saturday), offices])
     expect florist.send(Server.deliveries.unmark(id, week(0), outcome)) fails e
       and e.message == "That bouquet would now be owed on April 3. Click Undo again to confirm it."
 
@@ -260,7 +248,7 @@ test "a trip takes over a week that was past its cutoff, when the shop reopens i
     expect mailed(since) == ["cy"] and lists(florist) == ["2027-03-02: bo", "2027-03-05: cy"]
 
     florist.send(Server.pauses.resume(id, weeks(0, 0)))
-    set_rounds([on_saturdays, offices])
+    set_rounds([round_on(:saturday), offices])
     expect dates(ann, id) == ["March 6", "March 20", "March 27", "April 3"]
   })
 }
@@ -272,9 +260,9 @@ test "it also does when a later cutoff or a reschedule frees that week" {
     florist.send(marking(id, 0))
     wait(9 * 24h)  // It's Wednesday, March 10, and this week's cutoff has passed.
     enter(ann, id, in_march(11, 13))
-    if change == "cutoff, then renew" { set_timetable(Timetable { cutoff_day: :thursday }) }
+    if change == "cutoff, then renew" { set_rounds([round_on(:friday, cutoff_day: :thursday)]) }
     florist.send(Server.sales.renew(seen(florist, id), 1, ""))
-    if change == "renew, then cutoff" { set_timetable(Timetable { cutoff_day: :thursday }) }
+    if change == "renew, then cutoff" { set_rounds([round_on(:friday, cutoff_day: :thursday)]) }
     if change == "reschedule" {
       timing = Seen.of(florist.send(Server.subscriptions.one(id)).timing)
       florist.send(Server.amendments.reschedule(timing, :weekly, week(1)))
@@ -372,11 +360,11 @@ test "on any delivery day, bouquets come in the first weeks when the customer is
 test "a trip that's entered while the delivery day is changing pauses the new days" {
   play(() => {
     (ann, florist, id) = (joined("ann"), signed_in("admin"), sell("ann", 4))
-    saturdays = Shop { rounds: [Round { timetable: Timetable { delivery_day: :saturday } }] }
+    moving = saving_settings(florist, shop => { shop.rounds = [round_on(:saturday)] })
     simulate(only: [], () => {
       _ = tasks.map_index(2, turn => match turn {
         0 => enter(ann, id, in_march(13, 21))
-        else => _ = florist.send(Server.shop.update(Edit.of(Shop {}, saturdays)))
+        else => _ = florist.send(moving)
       })
     })
 
@@ -428,13 +416,14 @@ test "a subscription that already has more keeps them, and can still replace one
 
 test "a trip that has just ended still counts if a new time zone turns the clock back" {
   play(() => {
-    (ann, florist, id) = (joined("ann"), signed_in("admin"), sell("ann", 2))
+    (ann, id) = (joined("ann"), sell("ann", 2))
     enter(ann, id, in_march(2, 2))
     wait(40h)  // It's 1 AM on March 3, and still March 2 in Chicago.
     enter(ann, id, in_june(1))
-    tuesdays = Round { timetable: Timetable { delivery_day: :tuesday } }
-    in_chicago = Shop { time_zone: "America/Chicago", rounds: [tuesdays] }
-    _ = florist.send(Server.shop.update(Edit.of(Shop {}, in_chicago)))
+    save_settings(shop => {
+      shop = Shop { time_zone: "America/Chicago", rounds: [round_on(:tuesday)] }
+    })
+
     expect dates(ann, id) == ["March 9", "March 16"]
   })
 }
