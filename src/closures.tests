@@ -207,7 +207,7 @@ test "with several rounds, the calendar and its dialogs give a week's first and 
   })
 }
 
-test "with one round, they give just its day" with test_tabs {
+test "with one round, the calendar and its dialogs name a week by that round's day" with test_tabs {
   play(() => {
     tab = signed_in("admin").open_tab("/closures")
     expect tab.texts(css(".month:nth-child(2) .week strong")) == ["2", "9", "16", "23", "30"]

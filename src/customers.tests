@@ -138,7 +138,7 @@ test "a suggestion says so if its account has no subscription" with test_tabs {
 
 type Entry = pick_ann | pick_cy | type_name | type_email | retype_email | reload | leave_and_return
 
-test "however the form is filled in, it has no email but one that was typed or is for the name picked"
+test "the sale form never has an email but one that was typed or is for the name picked"
     with test_tabs {
   set_time_limit(5m)
   seed = each(1..=12)

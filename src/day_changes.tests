@@ -80,7 +80,7 @@ test "a customer changes one of their own days, and changes it back" {
   })
 }
 
-test "a florist's change is mailed, and a renewal comes on the usual day" {
+test "a florist's change of day is mailed, and a renewal comes on the usual day" {
   play(() => {
     ((_, his, _), florist, since) = (two_rounds(), signed_in("admin"), checkpoint())
     change_day(florist, his, 3, fridays)
@@ -106,7 +106,7 @@ test "a changed day survives a pause, a restart and a resumption" {
   })
 }
 
-test "it stays with its week while the run doesn't reach that far" {
+test "a changed day stays with its week while the run doesn't reach that far" {
   play(() => {
     ((hers, _, _), ann) = (two_rounds(), signed_in("ann"))
     ann.send(Server.pauses.pause(hers, weeks(1, 1)))
@@ -118,7 +118,7 @@ test "it stays with its week while the run doesn't reach that far" {
   })
 }
 
-test "closures go by the chosen round" {
+test "closures go by a changed day's round" {
   play(() => {
     ((hers, _, cys), florist) = (two_rounds(), signed_in("admin"))
     change_day(signed_in("ann"), hers, 2, tuesdays)
@@ -131,7 +131,7 @@ test "closures go by the chosen round" {
   })
 }
 
-test "so do trips" {
+test "trips go by a changed day's date" {
   play(() => {
     ((hers, _, _), ann) = (two_rounds(), signed_in("ann"))
     change_day(ann, hers, 2, tuesdays)
@@ -147,7 +147,7 @@ test "so do trips" {
   })
 }
 
-test "so do new settings, which refuse a choice that was listed before them" {
+test "new settings move a changed day with its round, and refuse a choice listed before them" {
   play(() => {
     ((hers, _, _), ann, since) = (two_rounds(), signed_in("ann"), checkpoint())
     change_day(ann, hers, 2, tuesdays)
@@ -190,7 +190,7 @@ test "a customer can go back to the round that they're usually on that week, off
   })
 }
 
-test "both cutoffs bind a customer, and both days a florist" {
+test "a change of day needs both cutoffs ahead for a customer, and both days for a florist" {
   play(() => {
     ((hers, his, cys), florist) = (two_rounds(), signed_in("admin"))
     too_late = "The cutoff for March 2 has passed, so only the shop can change that week."
@@ -425,7 +425,7 @@ test "changing next week's day can bring this week's cutoff forward" with test_t
   })
 }
 
-test "a customer whose cutoff passes while they're choosing is told why" with test_tabs {
+test "a customer whose cutoff passes while they're choosing a day is told why" with test_tabs {
   play(() => {
     (hers, _, _) = two_rounds()
     wait(5 * 24h + 2h + 58m)

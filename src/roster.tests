@@ -30,7 +30,8 @@ test "a customer can't list the subscriptions" {
   })
 }
 
-test "those about to run out are listed soonest first, until they renew" with test_tabs {
+test "subscriptions that are about to run out are listed soonest first, until they're renewed"
+    with test_tabs {
   play(() => {
     florist = signed_in("admin")
     _ = (sell("ann", 3, :every_other_week), sell("bo", 4))

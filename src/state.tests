@@ -128,7 +128,7 @@ test "a customer can't pause a week whose cutoff has passed" {
   expect not may_edit("ann", it => it.run.pause(weeks(0, 2)))
 }
 
-test "nor can they pause or free such a week by a trip" {
+test "a customer's trip can't pause or free a week whose cutoff has passed" {
   today = date("2027-03-03")
   expect may_edit("ann", it => trips.pause_for(edit it.run, in_march(4, 14), weeks(1, 1), today))
   expect not may_edit(
@@ -319,7 +319,7 @@ test "a new delivery day puts no bouquet inside a trip, unless its week was resu
   expect may_change_settings(Shop {}, saturdays, run)
 }
 
-test "nor does a reopening" {
+test "a reopening puts no bouquet inside a trip" {
   var run = one_bouquet(1), before = State {}
   run.trips.enter(in_march(11, 13), date("2027-03-01"))
   before.closures.put(week(1), closed_for(0))

@@ -29,7 +29,7 @@ test "a customer's switch waits for the new round's first open week, and mails n
   })
 }
 
-test "after that round's next cutoff it waits a week longer" {
+test "a customer's switch waits a week longer once the new round's next cutoff has passed" {
   play(() => {
     ((hers, _, _), ann) = (two_rounds(), signed_in("ann"))
     wait(5 * 24h + 4h)
@@ -174,7 +174,7 @@ test "a cutoff that's later than the next week's closes with that one" {
   })
 }
 
-test "a florist who then moves that bouquet doesn't push it into a trip" {
+test "a florist who moves a bouquet doesn't push it into a trip that's past its cutoff" {
   change = each("pause", "trip", "close")
   play(() => {
     (id, ann, florist) = (sunday_then_monday(), signed_in("ann"), signed_in("admin"))
@@ -237,7 +237,7 @@ test "a customer sees the new dates and end, and then switches" with test_tabs {
   })
 }
 
-test "a customer whose cutoff passes while they're deciding sees the later dates first"
+test "a customer whose cutoff passes while they're deciding on a switch sees the later dates first"
     with test_tabs {
   play(() => {
     (hers, _, _) = two_rounds()

@@ -160,7 +160,7 @@ test "a trip with no delivery day in it is kept, and can be canceled" with test_
   })
 }
 
-test "a week that was resumed stays so, until the trip is entered again" {
+test "a trip's week that was resumed stays so, until the trip is entered again" {
   play(() => {
     (ann, id) = (joined("ann"), sell("ann", 4))
     enter(ann, id, in_march(8, 28))
@@ -253,7 +253,7 @@ test "a trip takes over a week that was past its cutoff, when the shop reopens i
   })
 }
 
-test "it also does when a later cutoff or a reschedule frees that week" {
+test "a trip takes over a week past its cutoff when a later cutoff or a reschedule frees it" {
   change = each("cutoff, then renew", "renew, then cutoff", "reschedule")
   play(() => {
     (ann, florist, id) = (joined("ann"), signed_in("admin"), sell("ann", 1))
@@ -406,7 +406,7 @@ test "a subscription has at most 20 trips that aren't over, whoever enters them"
   })
 }
 
-test "a subscription that already has more keeps them, and can still replace one" {
+test "a subscription that already has over 20 trips keeps them, and can still replace one" {
   var trips = Trips { entered: Map.of(List.filled_by(30, i => in_june(i + 1)), trip => (trip, 0)) }
   expect trips.has_room_for(in_june(1), date_of(0))
     and not trips.has_room_for(in_june(31), date_of(0))
