@@ -18,10 +18,10 @@ pub fn account_for(staff: Staff, edit db: State, edit tx: Tx, customer: Customer
 }
 
 // An invitation is `waiting` while it can't be mailed.
-pub type Invitation = waiting | not_accepted
+pub type InvitationStatus = waiting | not_accepted
 
 // Returns none unless this subscription's customer has yet to accept.
-export query invitation(staff: Staff, id: Text) -> Invitation? {
+export query invitation_status(staff: Staff, id: Text) -> InvitationStatus? {
   owner = access.subscription(database.state(), User.of_staff(staff), id).owner
   if database.members().get(owner)?.invited != true { return none }
   if mail_settings.is_set_up() { :not_accepted } else { :waiting }

@@ -11,7 +11,6 @@ import time { Date }
 import server/scenarios {
   Checkpoint, Reply, TestClient, anonymous, as_user, becomes_true, checkpoint, last_as_reply, wait,
 }
-import ../share/joining { anyone_may_join }
 import ./account
 import ./board
 import ./calendar { Almanac, Calendar, Span, Timetable, Week, Weekday }
@@ -57,7 +56,6 @@ pub fn signed_in(name: Str) -> TestClient {
 }
 
 pub fn joined(name: Str) -> TestClient {
-  if not anyone_may_join { return invited(name).0 }
   since = checkpoint()
   _ = post_join(name, none)
   as_user(name).with_login(post_join(name, mailed_code(name, since)))
@@ -81,11 +79,6 @@ pub fn post_join(name: Str, code: Text?) -> Reply {
 }
 
 pub fn join_by_form(tab: BrowserTab, name: Str) {
-  if not anyone_may_join {
-    _ = invited(name)
-    return sign_in_by_form(tab, name, "a-password")
-  }
-
   tab.click("Create an account")
   tab.type("Email", "{name}@example.com")
   tab.type("Name", name)

@@ -32,13 +32,13 @@ view SubscriptionScreen(id: Text) at "/subscriptions/{id}" in Shell {
 }
 
 view InvitationNotice(id: Text, email: Text) {
-  live invitation = Server.customers.invitation(id)
+  live status = Server.customers.invitation_status(id)
 
-  if @invitation is some(some(standing)) {
+  if @status is some(some(status)) {
     <p class="alert warning row" role="status">
       <span>
         "{email} has yet to accept the invitation."
-        if standing is :waiting {
+        if status is :waiting {
           " Mail isn't set up, so the invitation to {email} is waiting. It will be sent once mail works."
         }
       </span>
