@@ -9,8 +9,8 @@ import ./customers
 import ./day_changes { DayChoice }
 import ./deliveries
 import ./helpers {
-  change_day, customer_named, date, fridays, in_march, invited, joined, marking, offices, sell,
-  selling, set_rounds, signed_in, switch_to, tuesdays, week, weeks,
+  change_day, customer_named, date, fridays, in_march, invited, joined, marking, offices,
+  offices_on, sell, selling, set_rounds, signed_in, switch_to, tuesdays, week, weeks,
 }
 import ./main { play }
 import ./pauses
@@ -149,8 +149,11 @@ fn set_up_users(name: Str) -> Customer {
   for trip in [in_march(13, 14), in_march(20, 28)] { _ = user.send(Server.trips.add(id, trip)) }
 
   user.send(Server.trips.cancel(id, in_march(13, 14)))
-  set_rounds([Round {}, offices])
+  set_rounds([Round {}, offices, offices_on(:sunday)])
   switch_to(user, id, tuesdays)
+
+  // This gives “Change day” a day to rule out, as well as one to offer.
+  admin.send(Server.closures.close(weeks(6, 6), "", rounds: [2]))
   change_day(user, id, 6, fridays)
   Customer {
     people: [user],
