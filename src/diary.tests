@@ -1,6 +1,6 @@
-// A model of the shop, written from NOTES.md: a paper diary, in which each bouquet has its week
-// written down, and is crossed out and written in again when it moves. It calls none of the
-// server's code. Weeks and days are counted from Monday, March 1, 2027.
+// A model of the shop, written from README.md and NOTES.md: a paper diary, in which each bouquet
+// has its week written down, and is crossed out and written in again when it moves. It calls none
+// of the server's code. Weeks and days are counted from Monday, March 1, 2027.
 import time { Date }
 import ./calendar { Timetable, Weekday }
 import ./helpers { date, date_of }
