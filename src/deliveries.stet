@@ -42,6 +42,21 @@ export mutation mark(
     marks_only(ids, old db, db, (old db).all_closures(), (old db).almanac(now), week, outcome)
   }
 
+  // For the proofs of `State.rules`.
+  claim if succeeds {
+    every id: Text {
+      if saved_run(old db, id) is some(old_run) and saved_run(db, id) is some(run) {
+        if old_run.schedule((old db).closed_weeks(old_run.rota)) returns old_schedule {
+          every other in run.set_aside {
+            old_run.set_aside.has(other)
+              or (other < (old db).calendar(now, old_run.rota).first_open_week()
+                and not old_schedule.has(other))
+          }
+        }
+      }
+    }
+  }
+
   (almanac, closures) = (db.almanac(now), db.all_closures())
   for done, id in ids {
     invariant marks_only(ids, old db, db, closures, almanac, week, outcome)

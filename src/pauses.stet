@@ -16,6 +16,16 @@ export mutation pause(user: User, edit db: State, now: Now, id: Text, span: Span
     succeeds == every week, _ in old_run.delivered { not span.has(week) }
   }
 
+  // For the proofs of `State.rules`.
+  claim if succeeds {
+    saved_run(old db, id) is some(old_run)
+      and saved_run(db, id) is some(run)
+      and old_run.differs_only_in_pauses(
+        run,
+        access.earliest_week(user, (old db).calendar(now, old_run.rota)),
+      )
+  }
+
   var opened = access.subscription(db, user, id)
   edit run = opened.subscription.run
   (calendar, closed) = (db.calendar(now, run.rota), db.closed_weeks(run.rota))
@@ -31,6 +41,9 @@ fn pause_weeks(edit run: Run, span: Span, closed: Set<Week>, calendar: Calendar)
   }
 
   claim trips.took_only_empty_weeks(old run, run, closed, calendar)
+  claim every from: Week {
+    if from <= span.first { (old run).differs_only_in_pauses(run, from) }
+  }
 
   old_schedule = run.schedule(closed)
   run.pause(span)
