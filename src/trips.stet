@@ -1,5 +1,5 @@
-// Trips: the dates when a customer is away. This file has what a run saves of them, and its parts
-// have the rest. ./rules checks them on every save, with tests of its own.
+// Trips: the dates when a customer is away. This file has what a run saves of them. Its parts have
+// the calls, the weeks that trips pause, and what a closure does to those.
 part trips/calls, trips/weeks, trips/closures
 
 import calls
@@ -14,6 +14,9 @@ import ./rules
 import ./run { Run }
 import ./run_proofs { dates_stay, earlier_weeks_are_spared }
 import ./state { Closures, State }
+
+// The first and last days that a customer is away.
+pub data Trip { from: Date, through: Date }
 
 // Those that are over don't count. `rules.are_within_limit` has its own copy of both these limits.
 const max_trips = 20
@@ -109,6 +112,3 @@ pub fn Trips.resume(edit self, weeks: Set<Week>) {
     @resumed[week] = latest + 1
   }
 }
-
-// The first and last days that a customer is away.
-pub data Trip { from: Date, through: Date }
